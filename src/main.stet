@@ -1,0 +1,47 @@
+// lapwent FILE
+//
+// Loads a session's samples, and shows where one lap lost time to another.
+import cli
+import io
+import screen_io { ScreenIo }
+import terminal
+import extra/term_ui as ui
+import ./app { App }
+import ./session_file
+import ./view
+
+// Shows where one racing lap lost time to another.
+data Options { file: cli.File }
+
+Options is cli.Cli { file as "FILE" }
+
+// How long the program has to finish after a signal such as SIGTERM.
+const time_to_stop = 5s
+
+fn load(path: Path) -> App { App.new(session_file.parse(io.read_text(path))) }
+
+// Takes over the terminal, runs the view until it ends, and then puts the terminal back.
+fn run_on_screen(edit app: App) -> ui.Ending {
+  (ending, received) = terminal.full_screen(time_to_stop, screen => with ScreenIo = screen.io() {
+    ui.run(edit app, (edit draft, edit provider) => with ui.View = edit provider {
+      view.show(edit draft)
+    })
+  })
+
+  // If a signal stopped the program, it exits by that signal once main has returned.
+  if received is some(signal) { Signals.exit_with_signal(signal) }
+  ending
+}
+
+fn main() -> u8 {
+  options = cli.read<Options>("lapwent") catch e { return cli.report(e) }
+  var app = load(options.file.path()) catch e { return io.report(1, "lapwent: {e}") }
+  ending = run_on_screen(edit app) catch e {
+    return io.report(1, "lapwent: can't use the terminal: {e}")
+  }
+
+  match ending {
+    :quit => 0
+    :interrupted => 130  // as a shell reports Ctrl-C
+  }
+}

@@ -1,0 +1,72 @@
+// What a logger recorded in one session: its samples, and when the car crossed each line.
+
+// Milliseconds on the logger's clock, which may count from 1970.
+pub type Millis = Int where -10_000_000_000_000 <= it <= 10_000_000_000_000
+
+// Speed is in km/h, and the pedals are in percent.
+pub data Reading { speed: F64, throttle: F64, brake: F64 }
+
+pub data Sample { time: Millis, reading: Reading }
+pub type Line = finish | sector(Int) | pit_in | pit_out
+pub data SectorCrossing { time: Millis, line: Int }
+pub data PitCrossing { time: Millis, is_entry: Bool }
+
+// A beacon often fires on several samples as the car passes it.
+const beacon_echo_ms = 1000
+
+pub type Recording {
+  pub readonly samples: List<Sample> = [],
+  // When the logger wrote a sample that lacks a value.
+  pub readonly blanks: List<Millis> = [],
+  pub readonly finishes: List<Millis> = [],
+  pub readonly sector_crossings: List<SectorCrossing> = [],
+  pub readonly pit_crossings: List<PitCrossing> = [],
+}
+  // Each list is in order of time, so that a lap can find its part by a binary search.
+  claim every i in 0..@samples.size {
+    every j in 0..i { @samples[j].time < @samples[i].time }
+  }
+  claim every i in 0..@blanks.size {
+    every j in 0..i { @blanks[j] <= @blanks[i] }
+  }
+  claim every i in 0..@finishes.size {
+    every j in 0..i { @finishes[j] < @finishes[i] }
+  }
+  claim every i in 0..@pit_crossings.size {
+    every j in 0..i { @pit_crossings[j].time <= @pit_crossings[i].time }
+  }
+
+pub fn Recording.new() -> Recording { Recording {} }
+
+pub fn Recording.add_sample(edit self, sample: Sample) {
+  require @samples.is_empty() or @samples[@samples.size - 1].time < sample.time
+
+  @samples.push(sample)
+}
+
+pub fn Recording.add_blank(edit self, time: Millis) {
+  require @blanks.is_empty() or @blanks[@blanks.size - 1] <= time
+
+  @blanks.push(time)
+}
+
+// Crossings have to be added in order of time.
+pub fn Recording.add_crossing(edit self, time: Millis, line: Line) {
+  require @pit_crossings.is_empty() or @pit_crossings[@pit_crossings.size - 1].time <= time
+
+  match line {
+    :finish => {
+      if @finishes.last() is some(last) and time - last < beacon_echo_ms { return }
+      @finishes.push(time)
+    }
+    :sector(number) => {
+      if @sector_crossings.last() is some(last) {
+        if last.line == number and time - last.time < beacon_echo_ms { return }
+      }
+
+      @sector_crossings.push(SectorCrossing { time, line: number })
+    }
+    :pit_in => @pit_crossings.push(PitCrossing { time, is_entry: true })
+    :pit_out => @pit_crossings.push(PitCrossing { time, is_entry: false })
+  }
+}

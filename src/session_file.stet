@@ -1,0 +1,108 @@
+// Reads a session's CSV file. README.md describes the format.
+import csv
+import ./recording { Line, Millis, Reading, Recording, Sample }
+
+pub table Problem | message: LogLine {
+  missing_column  | "the first row has to name the columns time, speed, throttle, brake and line"
+  bad_time        | "the time has to be a number of seconds"
+  time_reversed   | "the time is earlier than the row before"
+  time_repeated   | "there's already a sample for this millisecond"
+  bad_speed       | "the speed has to be from 0 to 1000 km/h"
+  bad_throttle    | "the throttle has to be a percentage"
+  bad_brake       | "the brake has to be a percentage"
+  bad_line        | "the line has to be finish, pit_in, pit_out, or a sector line such as s1"
+}
+
+pub data BadRow { line_number: Int, problem: Problem }
+
+pub BadRow is Shown {
+  fn text(self) -> LogLine { "line {@line_number}: {@problem.message}" }
+}
+
+const max_speed = 1000.0
+
+// A pedal's sensor reads a little past each end of its travel.
+const min_pedal = -10.0
+const max_pedal = 110.0
+
+// Where each value is in a row.
+type Columns { time: Size, speed: Size, throttle: Size, brake: Size, line: Size }
+
+pub fn parse(text: Str) -> Recording {
+  var rows = csv.named_reader(text, ',')
+  rows.rename_columns(name => name.trim().lower_ascii())
+  columns = find_columns(rows.names) else fail BadRow { line_number: 1, problem: :missing_column }
+
+  var session = Recording.new(), latest: Millis? = none
+  while rows.next() {
+    latest = add_row(edit session, rows.row, columns, latest) catch problem {
+      fail BadRow { line_number: rows.line, problem }
+    }
+  }
+
+  session
+}
+
+fn find_columns(names: [Text]) -> Columns? {
+  Columns {
+    time: try names.find("time"),
+    speed: try names.find("speed"),
+    throttle: try names.find("throttle"),
+    brake: try names.find("brake"),
+    line: try names.find("line"),
+  }
+}
+
+// Returns the row's time. `latest` is the time of the row before.
+fn add_row(edit session: Recording, row: [Text], columns: Columns, latest: Millis?) -> Millis {
+  time = parse_time(row[columns.time].trim()) else fail Problem.bad_time
+  if latest is some(before) and time < before { fail Problem.time_reversed }
+
+  line = row[columns.line].trim()
+  if not line.is_empty() {
+    session.add_crossing(time, parse_line(line) else fail Problem.bad_line)
+  }
+
+  values = (
+    parse_value(row[columns.speed], 0.0, max_speed, :bad_speed),
+    parse_value(row[columns.throttle], min_pedal, max_pedal, :bad_throttle),
+    parse_value(row[columns.brake], min_pedal, max_pedal, :bad_brake),
+  )
+
+  match values {
+    (some(speed), some(throttle), some(brake)) => {
+      if session.samples.last()?.time == time { fail Problem.time_repeated }
+      session.add_sample(Sample { time, reading: Reading { speed, throttle, brake } })
+    }
+    // A row with just a line gives the exact time of a crossing between two samples.
+    (none, none, none) if not line.is_empty() => {}
+    else => session.add_blank(time)
+  }
+
+  time
+}
+
+fn parse_time(cell: Str) -> Millis? {
+  seconds = try cell.to_float()
+  Millis.of(try (seconds * 1000.0).round().to_int())
+}
+
+// Other names are refused, or a misspelled pit line would pass as a sector line.
+fn parse_line(cell: Str) -> Line? {
+  name = cell.lower_ascii()
+  match name {
+    "finish" => :finish
+    "pit_in" => :pit_in
+    "pit_out" => :pit_out
+    else => :sector(try (try name.strip_prefix("s")).parse_digits(10))
+  }
+}
+
+// Returns none if the logger had no value.
+fn parse_value(cell: Str, low: F64, high: F64, problem: Problem) -> F64? {
+  text = cell.trim()
+  if text.is_empty() or text.equals_no_case_ascii("nan") { return none }
+  value = text.to_float() else fail problem
+  if not (low <= value <= high) { fail problem }
+  value
+}
