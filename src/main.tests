@@ -24,7 +24,7 @@ test "q quits, and the terminal is put back" {
   run_as_written()
   Stdin.after(2s, "q")
   expect main() == 0 and Terminal.mode is :normal
-  expect Stdout.out.contains("sample")
+  expect Stdout.out.contains("laps")
 }
 
 test "Ctrl-C isn't a success" {

@@ -6,6 +6,18 @@ pub type Millis = Int where -10_000_000_000_000 <= it <= 10_000_000_000_000
 // Speed is in km/h, and the pedals are in percent.
 pub data Reading { speed: F64, throttle: F64, brake: F64 }
 
+// Returns the reading that's `done` out of `whole` steps along the way to `next`.
+pub fn Reading.toward(self, next: Reading, done: Int, whole: Int) -> Reading {
+  require whole > 0
+
+  share = F64(done) / F64(whole)
+  Reading {
+    speed: @speed + (next.speed - @speed) * share,
+    throttle: @throttle + (next.throttle - @throttle) * share,
+    brake: @brake + (next.brake - @brake) * share,
+  }
+}
+
 pub data Sample { time: Millis, reading: Reading }
 pub type Line = finish | sector(Int) | pit_in | pit_out
 pub data SectorCrossing { time: Millis, line: Int }
@@ -69,4 +81,15 @@ pub fn Recording.add_crossing(edit self, time: Millis, line: Line) {
     :pit_in => @pit_crossings.push(PitCrossing { time, is_entry: true })
     :pit_out => @pit_crossings.push(PitCrossing { time, is_entry: false })
   }
+}
+
+// Interpolates between the samples on each side. Past either end, it's the nearest sample.
+pub fn Recording.reading_at(self, time: Millis) -> Reading {
+  require not @samples.is_empty()
+
+  index = @samples.partition_point(sample => sample.time <= time)
+  if index == 0 { return @samples[0].reading }
+  before = @samples[index - 1]
+  after = @samples.get(index) else return before.reading
+  before.reading.toward(after.reading, time - before.time, after.time - before.time)
 }

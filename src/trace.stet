@@ -1,0 +1,64 @@
+// One lap's readings, laid out along the track.
+import ./recording { Reading }
+
+// `time` is in milliseconds and `position` in millimetres, both from the finish line.
+pub data Point { time: Size, position: Size, reading: Reading }
+
+pub type Trace { pub readonly points: List<Point> }
+  claim @points.size >= 1 and @points[0].time == 0 and @points[0].position == 0
+  // Neither the clock nor the car goes backward.
+  claim every i in 0..@points.size {
+    every j in 0..i {
+      @points[j].time <= @points[i].time and @points[j].position <= @points[i].position
+    }
+  }
+
+pub fn Trace.new(reading: Reading) -> Trace {
+  Trace { points: [Point { time: 0, position: 0, reading }] }
+}
+
+pub fn Trace.last(self) -> Point { @points[@points.size - 1] }
+pub fn Trace.duration(self) -> Size { @last().time }
+pub fn Trace.length(self) -> Size { @last().position }
+
+pub fn Trace.add(edit self, point: Point) {
+  require point.time >= @duration() and point.position >= @length()
+  claim @duration() == point.time and @length() == point.position
+
+  @points.push(point)
+}
+
+// Returns the index of the first point that's at or past this position.
+pub fn Trace.index_at(self, position: Int) -> Size {
+  @points.partition_point(point => point.position < position)
+}
+
+// Returns when the car reached this position.
+pub fn Trace.time_at(self, position: Size) -> Size {
+  require position <= @length()
+  claim result <= @duration()
+  claim if position == 0 { result == 0 }
+  claim if 0 < position == @length() { result == @duration() }
+
+  if position == 0 { return 0 }
+  if position == @length() { return @duration() }
+  index = @index_at(position)
+  before = @points[index - 1]
+  after = @points[index]
+  elapsed = (after.time - before.time).mul_div(
+    position - before.position,
+    after.position - before.position,
+    :half_up,
+  ) else panic("a share of a time fits in an Int")
+  before.time + elapsed
+}
+
+pub fn Trace.reading_at(self, position: Size) -> Reading {
+  require position <= @length()
+
+  index = @index_at(position)
+  after = @points[index]
+  if index == 0 { return after.reading }
+  before = @points[index - 1]
+  before.reading.toward(after.reading, position - before.position, after.position - before.position)
+}
