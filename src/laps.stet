@@ -1,4 +1,5 @@
 // Splits a session into laps, and measures each one's distance from its speed.
+import ./flaws { Flaw, Gap }
 import ./recording { Millis, Reading, Recording }
 import ./trace { Point, Trace }
 
@@ -10,25 +11,86 @@ pub type Lap {
   // Its positions are by the car's own speed sensor, which drifts.
   pub readonly trace: Trace,
   pub readonly splits: List<Split>,
+  pub readonly gaps: List<Gap>,
+  pub readonly is_pit_lap: Bool,
+  // This is false if the finish beacon was missed or fired early, or the car left the track.
+  pub readonly is_one_circuit: Bool,
 }
   claim @trace.length() > 0
 
 pub fn Lap.time(self) -> Size { @trace.duration() }
 
+pub fn Lap.flaw(self) -> Flaw? {
+  if @is_pit_lap { return :pits }
+  if not @gaps.is_empty() { return :missing_samples }
+  if not @is_one_circuit { return :not_one_circuit }
+  none
+}
+
+pub fn Lap.can_be_reference(self) -> Bool {
+  claim result == (not @is_pit_lap and @gaps.is_empty() and @is_one_circuit)
+
+  @flaw() is none
+}
+
+// Whether the lap's time and flaws are what the recording shows from `start` to `end`.
+spec fn is_true_to(lap: Lap, session: Recording, interval: Int, start: Int, end: Int) -> Bool {
+  lap.time() == end - start
+    and lap.is_pit_lap == flaws.visits_pits(session.pit_crossings, start, end)
+    and lap.gaps.is_empty() == flaws.is_fully_sampled(session, interval, start, end)
+}
+
 // A lap runs from one crossing of the finish line to the next.
 pub fn split(session: Recording) -> List<Lap> {
+  claim result.size
+    == if session.samples.is_empty() { 0 } else { max(session.finishes.size - 1, 0) }
+  claim every i in 0..result.size {
+    (start, end) = (session.finishes[i], session.finishes[i + 1])
+    is_true_to(result[i], session, flaws.usual_interval(session.samples), start, end)
+  }
+
   if session.samples.is_empty() { return [] }
+  interval = flaws.usual_interval(session.samples)
   var laps = List<Lap>()
   for number in 1..session.finishes.size {
-    laps.push(cut_lap(session, number, session.finishes[number - 1], session.finishes[number]))
+    (start, end) = (session.finishes[number - 1], session.finishes[number])
+    laps.push(cut_lap(session, interval, number, start, end))
+  }
+
+  lengths = laps.filter_map(lap => if lap.can_be_reference() { lap.trace.length() } else { none })
+  usual = flaws.usual_length(lengths) else return laps
+  for edit lap in laps {
+    if not flaws.is_near_length(lap.trace.length(), usual) { lap.is_one_circuit = false }
   }
 
   laps
 }
 
-fn cut_lap(session: Recording, number: Size, start: Millis, end: Millis) -> Lap {
+// Returns the index of the fastest lap that can be the reference, other than `excluded`.
+pub fn fastest_sound_lap(laps: [Lap], excluded: Size? = none) -> Size? {
+  claim if result is some(best) {
+    best < laps.size and result != excluded and laps[best].can_be_reference()
+  }
+
+  claim every i in 0..laps.size {
+    if laps[i].can_be_reference() and excluded != i {
+      result is some(best) and laps[best].time() <= laps[i].time()
+    }
+  }
+
+  var fastest: Size? = none
+  for index, lap in laps {
+    if excluded == index or not lap.can_be_reference() { continue }
+    if fastest is some(best) and laps[best].time() <= lap.time() { continue }
+    fastest = index
+  }
+
+  fastest
+}
+
+fn cut_lap(session: Recording, interval: Int, number: Size, start: Millis, end: Millis) -> Lap {
   require start < end and not session.samples.is_empty()
-  claim result.time() == end - start
+  claim is_true_to(result, session, interval, start, end)
 
   var trace = Trace.new(session.reading_at(start)), splits = List<Split>()
   crossings = session.sector_crossings
@@ -40,7 +102,15 @@ fn cut_lap(session: Recording, number: Size, start: Millis, end: Millis) -> Lap 
   }
 
   drive_to_line(edit trace, session, start, end)
-  Lap { number, trace, splits }
+  crosses_each_line_once = Set.of(splits.map(crossed => crossed.line)).size == splits.size
+  Lap {
+    number,
+    trace,
+    splits,
+    gaps: flaws.find_gaps(session, interval, start, end),
+    is_pit_lap: flaws.is_pit_lap(session, start, end),
+    is_one_circuit: crosses_each_line_once,
+  }
 }
 
 // Adds the samples up to a timing line, and then a point on the line itself.

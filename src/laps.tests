@@ -1,4 +1,5 @@
 import ./helpers { coasting, record, steady }
+import ./recording { Line, Sample }
 
 test "laps run between finish crossings, and the ends of the session are left out" {
   laps = split(steady(30_000, [(2017, :finish), (12_050, :finish), (22_000, :finish)]))
@@ -23,4 +24,73 @@ test "a session without two finish crossings, or without samples, has no laps" {
   expect split(steady(5000, [])).is_empty()
   expect split(steady(5000, [(1000, :finish)])).is_empty()
   expect split(record(5000, [(0, :finish), (5000, :finish)], _ => none)).is_empty()
+}
+
+fn flaws_of(session: Recording) -> List<Flaw?> { split(session).map(lap => lap.flaw()) }
+
+// Four laps of 10 s, with these other crossings.
+fn four_laps(others: [(Int, Line)]) -> Recording {
+  steady(40_000, List.filled_by(5, i => (i * 10_000, Line.finish)) + others)
+}
+
+test "the laps into, inside and out of the pits are pit laps" {
+  expect flaws_of(four_laps([(12_000, :pit_in), (18_000, :pit_out)])) == [none, :pits, none, none]
+  expect flaws_of(four_laps([(9000, :pit_in), (21_000, :pit_out)])) == [:pits, :pits, :pits, none]
+  expect flaws_of(four_laps([(10_000, :pit_in), (11_000, :pit_out)])) == [:pits, :pits, none, none]
+}
+
+test "a pit line that was missed hides no pit lap" {
+  expect flaws_of(four_laps([(11_000, :pit_out)])) == [:pits, :pits, none, none]
+  expect flaws_of(four_laps([(29_000, :pit_in)])) == [none, none, :pits, :pits]
+}
+
+test "one lost sample flaws its lap, or both laps if it's on the line" {
+  lost = each(15_000, 20_000)
+  finishes = List.filled_by(4, i => (i * 10_000, Line.finish))
+  session = record(30_000, finishes, time => if time == lost { none } else { coasting(36.0) })
+  expect flaws_of(session)
+    == [none, :missing_samples, if lost == 20_000 { :missing_samples } else { none }]
+}
+
+test "a sample with a blank value flaws its lap" {
+  var session = four_laps([])
+  session.add_blank(25_050)
+  expect flaws_of(session) == [none, none, :missing_samples, none]
+}
+
+test "a lap that the samples don't reach is missing samples" {
+  finishes: List<(Int, Line)> = [(-200, :finish), (10_000, :finish), (20_200, :finish)]
+  expect flaws_of(steady(20_000, finishes)) == [:missing_samples, :missing_samples]
+  expect flaws_of(steady(10_000, [(-50, :finish), (10_050, :finish)])) == [none]
+}
+
+test "a logger's jitter isn't a missing sample, but a very slow logger's wait is" {
+  interval = each(100, 2000)
+  var session = Recording.new()
+  for i in 0..=100 {
+    session.add_sample(Sample { time: i * interval + i % 3 * 10, reading: coasting(36.0) })
+  }
+
+  for time in [0, 100 * interval] { session.add_crossing(time, :finish) }
+  expect flaws_of(session) == [if interval == 100 { none } else { :missing_samples }]
+}
+
+test "the pieces of a lap that a false beacon cut aren't circuits" {
+  session = steady(20_000, [(0, :finish), (10_000, :finish), (13_000, :finish), (20_000, :finish)])
+  expect flaws_of(session) == [none, :not_one_circuit, :not_one_circuit]
+  expect fastest_sound_lap(split(session)) == 0
+}
+
+test "two laps that a missed beacon joined aren't one circuit" {
+  finishes: List<(Int, Line)> = [(0, :finish), (10_000, :finish), (30_000, :finish)]
+  sectors = List.filled_by(3, i => (i * 10_000 + 5000, Line.sector(1)))
+  expect flaws_of(steady(30_000, finishes + sectors)) == [none, :not_one_circuit]
+  expect flaws_of(steady(40_000, finishes + [(40_000, :finish)])) == [none, :not_one_circuit, none]
+}
+
+test "a faster lap through the pits isn't chosen, and a tie goes to the earlier lap" {
+  finishes = [0, 9800, 19_800, 29_800].map(time => (time, Line.finish))
+  laps = split(steady(30_000, finishes + [(1000, :pit_in), (2000, :pit_out)]))
+  expect fastest_sound_lap(laps) == 1 and fastest_sound_lap(laps, excluded: 1) == 2
+  expect fastest_sound_lap(laps[..1]) is none
 }
