@@ -1,4 +1,4 @@
-// lapwent FILE
+// lapwent FILE, or lapwent --demo
 //
 // Loads a session's samples, and shows where one lap lost time to another.
 import cli
@@ -7,18 +7,25 @@ import screen_io { ScreenIo }
 import terminal
 import extra/term_ui as ui
 import ./app { App }
+import ./demo
 import ./session_file
 import ./view
 
 // Shows where one racing lap lost time to another.
-data Options { file: cli.File }
+data Options {
+  file: cli.File?,  // a CSV file with the columns time, speed, throttle, brake and line
+  demo: Bool,       // show a simulated session
+} where demo == (file is none), "give either a FILE or --demo"
 
 Options is cli.Cli { file as "FILE" }
 
 // How long the program has to finish after a signal such as SIGTERM.
 const time_to_stop = 5s
 
-fn load(path: Path) -> App { App.new(session_file.parse(io.read_text(path))) }
+fn load(file: cli.File?) -> App {
+  text = if file is some(named) { io.read_text(named.path()) } else { demo.session() }
+  App.new(session_file.parse(text))
+}
 
 // Takes over the terminal, runs the view until it ends, and then puts the terminal back.
 fn run_on_screen(edit app: App) -> ui.Ending {
@@ -35,7 +42,7 @@ fn run_on_screen(edit app: App) -> ui.Ending {
 
 fn main() -> u8 {
   options = cli.read<Options>("lapwent") catch e { return cli.report(e) }
-  var app = load(options.file.path()) catch e { return io.report(1, "lapwent: {e}") }
+  var app = load(options.file) catch e { return io.report(1, "lapwent: {e}") }
   ending = run_on_screen(edit app) catch e {
     return io.report(1, "lapwent: can't use the terminal: {e}")
   }

@@ -57,3 +57,13 @@ test "it says so if the file is missing" {
   Fs.files.clear()
   expect main() == 1 and Log.lines.any(line => line.contains("no such file"))
 }
+
+test "--demo needs no file, but without it a file is required" {
+  run_as_written()
+  Env.arguments = ["--demo"]
+  Stdin.after(1s, "q")
+  expect main() == 0
+
+  Env.arguments = []
+  expect main() == 2 and Log.lines.any(line => line.contains("either a FILE or --demo"))
+}
