@@ -1,0 +1,101 @@
+// Two laps side by side, section by section.
+import ./alignment
+import ./corners
+import ./laps { Lap }
+import ./sections { Layout, Section }
+import ./trace { Trace }
+
+// The milliseconds that each lap took over one section.
+pub data Timing { reference: Int, lap: Int }
+
+// A gain is a negative loss.
+pub fn Timing.loss(self) -> Int { @lap - @reference }
+
+pub type Comparison {
+  pub readonly reference: Lap,
+  pub readonly lap: Lap,
+  // The lap's trace, on the reference's track positions.
+  pub readonly aligned: Trace,
+  pub readonly layout: Layout,
+  // One for each of the layout's sections.
+  pub readonly timings: List<Timing>,
+}
+  // A lap through the pits, or with missing samples, is never the reference.
+  claim not @reference.is_pit_lap and @reference.gaps.is_empty() and @reference.is_one_circuit
+  claim @aligned.duration() == @lap.time()
+  // Both laps are measured between the same boundaries, which cover the whole track.
+  claim @layout.length == @reference.trace.length() and @layout.length == @aligned.length()
+  claim @timings.size == @layout.sections.size
+  claim every i in 0..@timings.size {
+    is_timed_over(@timings[i], @layout.sections[i], @reference.trace, @aligned)
+  }
+  // The gains and losses add up to the lap time difference.
+  claim @timings.sum(timing => timing.lap - timing.reference) == @lap.time() - @reference.time()
+
+spec fn is_timed_over(timing: Timing, section: Section, reference: Trace, lap: Trace) -> Bool {
+  timing.reference == reference.time_at(section.end) - reference.time_at(section.start)
+    and timing.lap == lap.time_at(section.end) - lap.time_at(section.start)
+}
+
+// The sections come from the reference alone, so they stay put while other laps are tried.
+pub fn Comparison.new(reference: Lap, lap: Lap) -> Comparison {
+  proved require reference.can_be_reference()
+  claim result.reference.number == reference.number and result.lap.number == lap.number
+
+  aligned = alignment.align(reference, lap)
+  layout = corners.find_layout(reference.trace)
+  timings = time_sections(layout, reference.trace, aligned)
+  Comparison { reference, lap, aligned, layout, timings }
+}
+
+// The time at each boundary is rounded, and not each section's time, so no rounding adds up.
+fn time_sections(layout: Layout, reference: Trace, lap: Trace) -> List<Timing> {
+  require layout.length == reference.length() and layout.length == lap.length()
+  claim result.size == layout.sections.size
+  claim every i in 0..result.size { is_timed_over(result[i], layout.sections[i], reference, lap) }
+  claim result.sum(timing => timing.lap - timing.reference) == lap.duration() - reference.duration()
+
+  var timings = List<Timing>()
+  for index, section in layout.sections {
+    invariant timings.size == index
+    invariant every i in 0..index {
+      is_timed_over(timings[i], layout.sections[i], reference, lap)
+    }
+
+    invariant {
+      reached = if index == 0 { 0 } else { layout.sections[index - 1].end }
+      timings.sum(timing => timing.lap - timing.reference)
+        == lap.time_at(reached) - reference.time_at(reached)
+    }
+
+    timings.push(Timing {
+      reference: reference.time_at(section.end) - reference.time_at(section.start),
+      lap: lap.time_at(section.end) - lap.time_at(section.start),
+    })
+  }
+
+  timings
+}
+
+// How many milliseconds the lap is behind the reference at this position.
+pub fn Comparison.loss_at(self, position: Size) -> Int {
+  require position <= @layout.length
+  claim if position == 0 { result == 0 }
+  claim if position == @layout.length { result == @total_loss() }
+
+  @aligned.time_at(position) - @reference.trace.time_at(position)
+}
+
+pub fn Comparison.total_loss(self) -> Int {
+  claim result == @timings.sum(timing => timing.lap - timing.reference)
+
+  @lap.time() - @reference.time()
+}
+
+// Returns the index of the section that lost the most time, or the first such section.
+pub fn Comparison.worst_section(self) -> Size {
+  claim result < @timings.size
+  claim every timing in @timings { timing.loss() <= @timings[result].loss() }
+
+  @timings.find_min_by(timing => -timing.loss()) else panic("there's always a section")
+}
