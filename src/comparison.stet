@@ -1,7 +1,9 @@
 // Two laps side by side, section by section.
 import ./alignment
 import ./corners
+import ./flaws { Gap }
 import ./laps { Lap }
+import ./marks { Marks }
 import ./sections { Layout, Section }
 import ./trace { Trace }
 
@@ -11,6 +13,9 @@ pub data Timing { reference: Int, lap: Int }
 // A gain is a negative loss.
 pub fn Timing.loss(self) -> Int { @lap - @reference }
 
+// How each lap took a corner. The lap has no marks if it's missing samples there.
+pub data CornerMarks { reference: Marks, lap: Marks? }
+
 pub type Comparison {
   pub readonly reference: Lap,
   pub readonly lap: Lap,
@@ -19,13 +24,15 @@ pub type Comparison {
   pub readonly layout: Layout,
   // One for each of the layout's sections.
   pub readonly timings: List<Timing>,
+  // One for each section too, which is none if that isn't a corner.
+  pub readonly marks: List<CornerMarks?>,
 }
   // A lap through the pits, or with missing samples, is never the reference.
   claim not @reference.is_pit_lap and @reference.gaps.is_empty() and @reference.is_one_circuit
   claim @aligned.duration() == @lap.time()
   // Both laps are measured between the same boundaries, which cover the whole track.
   claim @layout.length == @reference.trace.length() and @layout.length == @aligned.length()
-  claim @timings.size == @layout.sections.size
+  claim @timings.size == @layout.sections.size and @marks.size == @layout.sections.size
   claim every i in 0..@timings.size {
     is_timed_over(@timings[i], @layout.sections[i], @reference.trace, @aligned)
   }
@@ -45,7 +52,22 @@ pub fn Comparison.new(reference: Lap, lap: Lap) -> Comparison {
   aligned = alignment.align(reference, lap)
   layout = corners.find_layout(reference.trace)
   timings = time_sections(layout, reference.trace, aligned)
-  Comparison { reference, lap, aligned, layout, timings }
+  found = layout.sections.map(section => mark_corner(section, reference.trace, aligned, lap.gaps))
+  Comparison { reference, lap, aligned, layout, timings, marks: found }
+}
+
+fn mark_corner(section: Section, reference: Trace, lap: Trace, gaps: [Gap]) -> CornerMarks? {
+  :corner(corner) = section.part else return none
+  found = marks.find(lap, corner, section.end)
+
+  // A gap could hide the real braking point or lowest speed, anywhere that they were looked for.
+  from = lap.time_at(min(section.start, found.braking.position() else section.start))
+  to = lap.time_at(max(section.end, found.full_throttle.position() else corner.exit_end))
+  has_gap = gaps.any(gap => gap.from <= to and from <= gap.to)
+  CornerMarks {
+    reference: marks.find(reference, corner, section.end),
+    lap: if has_gap { none } else { found },
+  }
 }
 
 // The time at each boundary is rounded, and not each section's time, so no rounding adds up.

@@ -44,3 +44,27 @@ test "no section takes negative time, and each lap's sections add up to its time
   expect both.timings.sum(timing => timing.reference) == [first, second][best]
   expect both.timings.sum(timing => timing.lap) == [first, second][1 - best]
 }
+
+test "a corner in which samples are missing has no marks for that lap" {
+  found = demo_laps()
+  both = compare(found[2], found[4])
+  unmarked = List
+    .filled_by(both.marks.size, i => i)
+    .filter(i => both.marks[i] is some(corner) and corner.lap is none)
+  expect unmarked.map(i => both.layout.sections[i].name()) == ["Turn 3"]
+}
+
+test "the marks show the mistakes that the demo's driver made in Turn 4" {
+  found = demo_laps()
+  some(CornerMarks { reference, lap: some(lap) }) = compare(found[2], found[3]).marks[4] else {
+    panic("both laps have marks")
+  }
+
+  // The driver braked at 15.5 m/s² in place of 17, was 3.6 km/h slower, and waited 18 m longer.
+  (:at(reference_braking), :at(braking)) =
+    (reference.braking, lap.braking) else panic("both braked")
+  expect 8000 <= reference_braking - braking <= 18_000
+  expect 2.5 <= reference.lowest_speed - lap.lowest_speed <= 4.7
+  expect (reference.full_throttle, lap.full_throttle) is (:at(early), :at(late))
+    and 14_000 <= late - early <= 22_000
+}

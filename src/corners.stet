@@ -58,17 +58,10 @@ fn lead_in(previous_apex: Size, entry: Size) -> Size {
   max(entry - lead_probes, (previous_apex + entry + 1) / 2)
 }
 
-// Each speed is the median of five probes, so that a locked wheel doesn't look like a corner.
 fn probe(trace: Trace) -> List<Probe> {
-  points = List.filled_by(trace.duration().ceil_div(probe_interval_ms) + 1, i => {
+  List.filled_by(trace.duration().ceil_div(probe_interval_ms) + 1, i => {
     time = min(i * probe_interval_ms, trace.duration())
-    trace.points[trace.points.partition_point(point => point.time < time)]
-  })
-
-  List.filled_by(points.size, i => {
-    reach = min(min(i, points.size - 1 - i), 2)
-    nearby = points[i - reach..=i + reach].map(point => point.reading.speed)
-    Probe { position: points[i].position, speed: nearby.sorted_by(speed => speed)[reach] }
+    Probe { position: trace.point_at_time(time).position, speed: trace.steady_speed(time) }
   })
 }
 

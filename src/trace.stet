@@ -4,6 +4,9 @@ import ./recording { Reading }
 // `time` is in milliseconds and `position` in millimetres, both from the finish line.
 pub data Point { time: Size, position: Size, reading: Reading }
 
+// How far to each side `steady_speed` looks.
+pub const steadying_ms = 200
+
 pub type Trace { pub readonly points: List<Point> }
   claim @points.size >= 1 and @points[0].time == 0 and @points[0].position == 0
   // Neither the clock nor the car goes backward.
@@ -61,4 +64,20 @@ pub fn Trace.reading_at(self, position: Size) -> Reading {
   if index == 0 { return after.reading }
   before = @points[index - 1]
   before.reading.toward(after.reading, position - before.position, after.position - before.position)
+}
+
+// Returns the first point at or after this time.
+pub fn Trace.point_at_time(self, time: Size) -> Point {
+  require time <= @duration()
+
+  @points[@points.partition_point(point => point.time < time)]
+}
+
+// Returns the median of five speeds around this time, which leaves out a wheel's brief lock.
+pub fn Trace.steady_speed(self, time: Size) -> F64 {
+  require time <= @duration()
+
+  reach = min(min(time, @duration() - time), steadying_ms)
+  nearby = [-reach, -reach / 2, 0, reach / 2, reach].map(offset => @point_at_time(time + offset))
+  nearby.sorted_by(point => point.reading.speed)[2].reading.speed
 }

@@ -1,0 +1,81 @@
+import ./helpers { one_lap, ramp }
+import ./recording { Reading }
+
+// The car slows from 5 s, and is slowest at 8 s.
+fn usual_speed(time: Int) -> F64 {
+  ramp([(0, 150.0), (5000, 200.0), (8000, 80.0), (15_000, 200.0)], time)
+}
+
+// The pedal is fully down during each of these periods.
+fn pedal(periods: [(Int, Int)], time: Int) -> F64 {
+  if periods.any(((from, to)) => from <= time < to) { 100.0 } else { 0.0 }
+}
+
+type Driven { trace: Trace, marks: Marks }
+
+fn drive(brake: [(Int, Int)], throttle: [(Int, Int)], locks_at: Int? = none) -> Driven {
+  lap = one_lap(15_000, time => Reading {
+    speed: if locks_at == time { 10.0 } else { usual_speed(time) },
+    throttle: pedal(throttle, time),
+    brake: pedal(brake, time),
+  })
+
+  section = corners.find_layout(lap.trace).sections[1]
+  :corner(corner) = section.part else panic("the second section is the corner")
+  Driven { trace: lap.trace, marks: find(lap.trace, corner, section.end) }
+}
+
+fn Driven.at(self, time: Size) -> Onset { :at(@trace.point_at_time(time).position) }
+
+test "a corner's three marks are at the samples that show them" {
+  lap = drive([(5000, 7800)], [(0, 5000), (9000, 16_000)])
+  expect lap.marks.braking == lap.at(5000) and lap.marks.full_throttle == lap.at(9000)
+  expect Onset.at(lap.marks.lowest_at) == lap.at(8000) and lap.marks.lowest_speed == 80.0
+}
+
+test "a tap on the straight, or a second press, isn't the braking point" {
+  lap = drive([(2000, 2200), (4800, 6000), (6300, 7800)], [])
+  expect lap.marks.braking == lap.at(4800)
+}
+
+test "a blip or a stab isn't the return to full throttle, and a gear change doesn't move it" {
+  lap = drive([], [(6000, 6500), (8200, 8400), (9000, 11_000), (11_100, 16_000)])
+  expect lap.marks.full_throttle == lap.at(9000)
+}
+
+test "full throttle may come before the lowest speed" {
+  lap = drive([], [(0, 5000), (7700, 16_000)])
+  expect lap.marks.full_throttle == lap.at(7700)
+}
+
+test "a locked wheel isn't the lowest speed" {
+  expect drive([], [], locks_at: 6000).marks.lowest_speed == 80.0
+}
+
+test "a pedal that's never pressed, or never released, has no mark" {
+  untouched = drive([], []).marks
+  expect untouched.braking == :absent and untouched.full_throttle == :absent
+  held = drive([(0, 16_000)], [(0, 16_000)]).marks
+  expect held.braking == :already and held.full_throttle == :already
+}
+
+test "whatever the pedals do, a mark is at a sample where its pedal goes down" (
+  brake: List<(u8, u8)>,
+  throttle: List<(u8, u8)>,
+) {
+  lap = drive(
+    brake.map(((from, length)) => (Int(from) * 60, Int(from) * 60 + Int(length) * 10)),
+    throttle.map(((from, length)) => (Int(from) * 60, Int(from) * 60 + Int(length) * 10)),
+  )
+  points = lap.trace.points
+  if lap.marks.braking is :at(position) {
+    index = lap.trace.index_at(position)
+    expect points[index - 1].reading.brake == 0.0 and points[index].reading.brake == 100.0
+    expect position <= lap.marks.lowest_at
+  }
+
+  if lap.marks.full_throttle is :at(position) {
+    index = lap.trace.index_at(position)
+    expect points[index - 1].reading.throttle == 0.0 and points[index].reading.throttle == 100.0
+  }
+}
