@@ -1,0 +1,69 @@
+// Puts times, distances and the differences between two laps into a race engineer's words.
+import ./comparison { Comparison }
+import ./marks { Marks, Onset }
+
+// Smaller differences are within what a logger's rate and a sensor's drift can account for.
+const min_distance_mm = 5000
+const min_speed_difference = 2.0
+
+pub fn seconds(ms: Int) -> Text {
+  sign = if ms < 0 { "-" } else { "" }
+  "{sign}{ms.abs() / 1000}.{(ms.abs() % 1000).zero_pad(3)}"
+}
+
+// A loss has a plus, as on a timing screen.
+pub fn loss(ms: Int) -> Text {
+  if ms > 0 { "+{seconds(ms)}" } else { seconds(ms) }
+}
+
+pub fn lap_time(ms: Size) -> Text { "{ms / 60_000}:{seconds(ms % 60_000).pad_start(6, '0')}" }
+
+pub fn metres(mm: Size) -> Text { "{(mm + 500) / 1000} m" }
+
+// Says what the lap did differently from the reference in this section.
+pub fn how(both: Comparison, section: Size) -> Text {
+  corner = both.marks[section] else return ""
+  lap = corner.lap else return "samples are missing here"
+  found = differences(corner.reference, lap)
+  if found.is_empty() { "much the same" } else { found.join(", ") }
+}
+
+fn differences(reference: Marks, lap: Marks) -> List<Text> {
+  [
+    braking_difference(reference.braking, lap.braking),
+    speed_difference(lap.lowest_speed - reference.lowest_speed),
+    throttle_difference(reference.full_throttle, lap.full_throttle),
+  ].filter_map(difference => difference)
+}
+
+fn braking_difference(reference: Onset, lap: Onset) -> Text? {
+  match (reference, lap) {
+    (:at(usual), :at(actual)) => "braked {try shift(actual - usual)}"
+    (:absent, :absent) | (:already, :already) => none
+    (:absent, _) => "extra braking"
+    (_, :absent) => "no braking"
+    (:at(_), :already) => "braked earlier"
+    (:already, :at(_)) => "braked later"
+  }
+}
+
+fn speed_difference(faster_by: F64) -> Text? {
+  if faster_by.abs() < min_speed_difference { return none }
+  "{faster_by.abs().to_fixed(0)} km/h {if faster_by > 0.0 { "faster" } else { "slower" }}"
+}
+
+fn throttle_difference(reference: Onset, lap: Onset) -> Text? {
+  match (reference, lap) {
+    (:at(usual), :at(actual)) => "throttle {try shift(actual - usual)}"
+    (:absent, :absent) | (:already, :already) => none
+    (_, :absent) => "no full throttle"
+    (_, :already) => "no lift"
+    (:absent, :at(_)) => "reached full throttle"
+    (:already, :at(_)) => "lifted"
+  }
+}
+
+fn shift(later_by: Int) -> Text? {
+  if later_by.abs() < min_distance_mm { return none }
+  "{metres(later_by.abs())} {if later_by > 0 { "later" } else { "earlier" }}"
+}
