@@ -1,7 +1,88 @@
-// What the viewer is showing. This module knows nothing about the screen.
-import ./laps
-import ./recording { Recording }
+// Which laps and which section are being looked at. This module knows nothing about the screen.
+import ./comparison { Comparison }
+import ./laps { Lap }
 
-pub type App { pub readonly lap_count: Size }
+pub type Unusable = too_few_laps(Size) | no_sound_lap(pit_laps: Size, with_gaps: Size, others: Size)
 
-pub fn App.new(session: Recording) -> App { App { lap_count: laps.split(session).size } }
+pub Unusable is Shown {
+  fn text(self) -> LogLine {
+    match self {
+      :too_few_laps(count) => "it takes two whole laps to compare, and this session has {count}"
+      :no_sound_lap(pit_laps, with_gaps, others) => "no lap can be the reference: {pit_laps} through the pits, {with_gaps} with missing samples, {others} not one circuit"
+    }
+  }
+}
+
+// The screen copies this for every key, so the large parts are Frozen.
+pub type App {
+  pub readonly laps: Frozen<List<Lap>>,
+  pub readonly reference: Size,
+  pub readonly compared: Size,
+  pub readonly comparison: Frozen<Comparison>,
+  pub readonly section: Size,
+}
+  claim @reference < @laps.size and @compared < @laps.size and @reference != @compared
+  claim @laps[@reference].can_be_reference()
+  // The comparison is never a stale one.
+  claim identical(@comparison.reference, @laps[@reference])
+  claim identical(@comparison.lap, @laps[@compared])
+  claim @section < @comparison.timings.size
+
+// Compares the second fastest sound lap with the fastest, and selects where it lost the most.
+pub fn App.new(take all: List<Lap>) -> App {
+  claim succeeds == (all.size >= 2 and all.any(lap => lap.can_be_reference()))
+  claim if succeeds {
+    every lap in all {
+      if lap.can_be_reference() { result.comparison.reference.time() <= lap.time() }
+    }
+  }
+
+  if all.size < 2 { fail Unusable.too_few_laps(all.size) }
+  reference = laps.fastest_sound_lap(all) else fail Unusable.no_sound_lap(
+    all.count(lap => lap.flaw() == :pits),
+    all.count(lap => lap.flaw() == :missing_samples),
+    all.count(lap => lap.flaw() == :not_one_circuit),
+  )
+
+  neighbor = if reference == 0 { 1 } else { reference - 1 }
+  compared = laps.fastest_sound_lap(all, excluded: reference) else neighbor
+  both = Comparison.new(all[reference], all[compared])
+  section = both.worst_section()
+  App { laps: Frozen.of(all), reference, compared, comparison: Frozen.of(both), section }
+}
+
+// Fails with the lap's flaw if it has one. If it's the compared lap, the two change places.
+pub fn App.set_reference(edit self, index: Size) {
+  require index < @laps.size
+  claim succeeds == (old @laps)[index].can_be_reference()
+  claim if succeeds { @reference == index } else { identical(self, old self) }
+
+  if @laps[index].flaw() is some(flaw) { fail flaw }
+  if index == @reference { return }
+  compared = if index == @compared { @reference } else { @compared }
+  both = Comparison.new(@laps[index], @laps[compared])
+
+  // Another reference has other sections.
+  section = both.worst_section()
+  self = App { laps: @laps, reference: index, compared, comparison: Frozen.of(both), section }
+}
+
+pub fn App.compare(edit self, index: Size) {
+  require index < @laps.size and index != @reference
+  claim @compared == index and @reference == old @reference and @section == old @section
+
+  both = Comparison.new(@laps[@reference], @laps[index])
+  self = App { ..self, compared: index, comparison: Frozen.of(both) }
+}
+
+// Goes round the session's laps, past the reference.
+pub fn App.compare_next(edit self, is_forward: Bool) {
+  step = if is_forward { 1 } else { -1 }
+  next = (@compared + step).floor_mod(@laps.size)
+  @compare(if next == @reference { (next + step).floor_mod(@laps.size) } else { next })
+}
+
+// Goes round the track, so any index will do.
+pub fn App.select(edit self, section: Int) {
+  @section = section.floor_mod(@comparison.timings.size)
+}

@@ -32,6 +32,7 @@ pub type Comparison {
   claim @aligned.duration() == @lap.time()
   // Both laps are measured between the same boundaries, which cover the whole track.
   claim @layout.length == @reference.trace.length() and @layout.length == @aligned.length()
+  claim @layout == corners.find_layout(@reference.trace)
   claim @timings.size == @layout.sections.size and @marks.size == @layout.sections.size
   claim every i in 0..@timings.size {
     is_timed_over(@timings[i], @layout.sections[i], @reference.trace, @aligned)
@@ -47,7 +48,7 @@ spec fn is_timed_over(timing: Timing, section: Section, reference: Trace, lap: T
 // The sections come from the reference alone, so they stay put while other laps are tried.
 pub fn Comparison.new(reference: Lap, lap: Lap) -> Comparison {
   proved require reference.can_be_reference()
-  claim result.reference.number == reference.number and result.lap.number == lap.number
+  claim identical(result.reference, reference) and identical(result.lap, lap)
 
   aligned = alignment.align(reference, lap)
   layout = corners.find_layout(reference.trace)

@@ -8,6 +8,7 @@ import terminal
 import extra/term_ui as ui
 import ./app { App }
 import ./demo
+import ./laps
 import ./session_file
 import ./view
 
@@ -24,7 +25,7 @@ const time_to_stop = 5s
 
 fn load(file: cli.File?) -> App {
   text = if file is some(named) { io.read_text(named.path()) } else { demo.session() }
-  App.new(session_file.parse(text))
+  App.new(laps.split(session_file.parse(text)))
 }
 
 // Takes over the terminal, runs the view until it ends, and then puts the terminal back.

@@ -4,10 +4,11 @@ import system { FakeDisk, FakeEnv, FakeLog, FakeStdin, FakeStdout }
 import unix { FakeTerminal }
 
 const header = "time,speed,throttle,brake,line\n"
+const two_laps = "{header}0,50,0,0,finish\n1,50,0,0,finish\n2,50,0,0,finish\n"
 
 fn disk_with_session() -> FakeDisk {
   var disk = FakeDisk.new()
-  disk.files["session.csv"] = copy "{header}0,50,0,0,finish\n".bytes
+  disk.files["session.csv"] = copy two_laps.bytes
   disk
 }
 
@@ -24,7 +25,7 @@ test "q quits, and the terminal is put back" {
   run_as_written()
   Stdin.after(2s, "q")
   expect main() == 0 and Terminal.mode is :normal
-  expect Stdout.out.contains("laps")
+  expect Stdout.out.contains("against")
 }
 
 test "Ctrl-C isn't a success" {
@@ -66,4 +67,11 @@ test "--demo needs no file, but without it a file is required" {
 
   Env.arguments = []
   expect main() == 2 and Log.lines.any(line => line.contains("either a FILE or --demo"))
+}
+
+test "a session with nothing to compare is refused" {
+  run_as_written()
+  Fs.files["session.csv"] = copy header.bytes
+  expect main() == 1
+  expect Log.lines == ["lapwent: it takes two whole laps to compare, and this session has 0"]
 }

@@ -3,7 +3,7 @@ import extra/term_ui as ui
 import ./app { App }
 
 pub fn show(edit app: App) {
-  ui.label(app.lap_count.with_noun("lap", "laps"))
+  ui.label("Lap {app.comparison.lap.number} against lap {app.comparison.reference.number}")
   ui.spacer()
   if ui.is_pressed(:char('q'), help: "quit") { ui.quit() }
   ui.key_help()
