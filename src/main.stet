@@ -10,7 +10,7 @@ import ./app { App }
 import ./demo
 import ./laps
 import ./session_file
-import ./view
+import ./view { Viewer }
 
 // Shows where one racing lap lost time to another.
 data Options {
@@ -29,9 +29,10 @@ fn load(file: cli.File?) -> App {
 }
 
 // Takes over the terminal, runs the view until it ends, and then puts the terminal back.
-fn run_on_screen(edit app: App) -> ui.Ending {
+fn run_on_screen(take app: App) -> ui.Ending {
+  var viewer = Viewer.new(app)
   (ending, received) = terminal.full_screen(time_to_stop, screen => with ScreenIo = screen.io() {
-    ui.run(edit app, (edit draft, edit provider) => with ui.View = edit provider {
+    ui.run(edit viewer, (edit draft, edit provider) => with ui.View = edit provider {
       view.show(edit draft)
     })
   })
@@ -43,8 +44,8 @@ fn run_on_screen(edit app: App) -> ui.Ending {
 
 fn main() -> u8 {
   options = cli.read<Options>("lapwent") catch e { return cli.report(e) }
-  var app = load(options.file) catch e { return io.report(1, "lapwent: {e}") }
-  ending = run_on_screen(edit app) catch e {
+  app = load(options.file) catch e { return io.report(1, "lapwent: {e}") }
+  ending = run_on_screen(app) catch e {
     return io.report(1, "lapwent: can't use the terminal: {e}")
   }
 

@@ -26,7 +26,7 @@ pub fn show(edit app: App, columns: Size, rows: Size) {
   ui.canvas(height: :fixed(1), (edit frame) => draw_names(edit frame, both, span, selected))
   ui.canvas(height: :weighted(2), (edit frame) => {
     draw_boundaries(edit frame, both, span, selected)
-    _ = plots.draw_speed(edit frame, both, span)
+    plots.draw_speed(edit frame, both, span)
   })
 
   ui.canvas(height: :fixed(1), (edit frame) => chart.distance_axis(edit frame, span))

@@ -32,12 +32,9 @@ pub fn channel(both: Comparison, positions: [Size], value: fn(Reading) -> F64) -
   [reference, lap]
 }
 
-// Returns the scale that it chose.
-pub fn draw_speed(edit frame: Frame, both: Comparison, span: Span) -> Scale {
+pub fn draw_speed(edit frame: Frame, both: Comparison, span: Span) {
   lines = channel(both, span.positions(frame), reading => reading.speed)
-  scale = chart.fit_scale("km/h", lines, 10.0)
-  chart.draw(edit frame, scale, lines)
-  scale
+  chart.draw(edit frame, chart.fit_scale("km/h", lines, 10.0), lines)
 }
 
 // Plots the time lost since `origin`. It's red where it's rising and green where it's falling.

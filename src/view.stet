@@ -7,19 +7,38 @@ import ./laps { Lap }
 import ./overview
 import ./plots
 import ./wording
+import ./zoom
 
-pub fn show(edit app: App) {
-  title(app.comparison)
-  ui.with_size((columns, rows) => overview.show(edit app, columns, rows))
-  ui.label(" ↑↓ section  w worst  [ ] lap  q quit", style: Style { dim: true })
+pub type Viewer { app: App, is_zoomed: Bool = false }
 
-  if ui.is_pressed(:left) { app.select(app.section - 1) }
-  if ui.is_pressed(:right) { app.select(app.section + 1) }
+pub fn Viewer.new(take app: App) -> Viewer { Viewer { app } }
+
+pub fn show(edit viewer: Viewer) {
+  title(viewer.app.comparison)
+  if viewer.is_zoomed {
+    zoom.show(viewer.app.comparison, viewer.app.section)
+    hint("←→ section  Esc whole lap  w worst  [ ] lap  q quit")
+    if ui.is_pressed(:escape) { viewer.is_zoomed = false }
+  } else {
+    ui.with_size((columns, rows) => overview.show(edit viewer.app, columns, rows))
+    hint("↑↓ section  Enter zoom  w worst  [ ] lap  q quit")
+  }
+
+  if ui.is_pressed(:enter) { viewer.is_zoomed = not viewer.is_zoomed }
+  choice_keys(edit viewer.app)
+  if ui.is_pressed(:char('q')) { ui.quit() }
+}
+
+// In the overview, the table takes Up and Down first.
+fn choice_keys(edit app: App) {
+  if ui.is_pressed(:left) or ui.is_pressed(:up) { app.select(app.section - 1) }
+  if ui.is_pressed(:right) or ui.is_pressed(:down) { app.select(app.section + 1) }
   if ui.is_pressed(:char('w')) { app.select(app.comparison.worst_section()) }
   if ui.is_pressed(:char('[')) { app.compare_next(is_forward: false) }
   if ui.is_pressed(:char(']')) { app.compare_next(is_forward: true) }
-  if ui.is_pressed(:char('q')) { ui.quit() }
 }
+
+fn hint(keys: Str) { ui.label(" {keys}", style: Style { dim: true }) }
 
 fn lap_title(lap: Lap) -> Text { "{lap.number}  {wording.lap_time(lap.time())}" }
 
