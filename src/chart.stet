@@ -50,8 +50,6 @@ fn Scale.dot_row(self, frame: Frame, value: F64) -> Int {
   ((@high - value) / (@high - @low) * F64(last)).round().to_int_clamped(0, last)
 }
 
-pub fn Scale.row(self, frame: Frame, value: F64) -> Int { @dot_row(frame, value) / 4 }
-
 data Cell { dots: u8 = 0, color: Color = :usual }
 
 // Unicode's bit for each dot of a braille cell, by column and row.
@@ -113,8 +111,9 @@ pub fn label(edit frame: Frame, row: Int, text: Str, style: Style) {
   frame.put(0, row, text.pad_start(gutter - 2), style)
 }
 
-pub fn level_line(edit frame: Frame, row: Int) {
-  frame.put(gutter, row, "┈".repeat(plot_width(frame)), faint)
+pub fn level_line(edit frame: Frame, scale: Scale, value: F64) {
+  if frame.rows == 0 { return }
+  frame.put(gutter, scale.dot_row(frame, value) / 4, "┈".repeat(plot_width(frame)), faint)
 }
 
 pub fn upright_line(edit frame: Frame, span: Span, position: Size, style: Style) {

@@ -48,7 +48,7 @@ pub fn draw_loss(edit frame: Frame, both: Comparison, span: Span, origin: Size) 
 
   zero: List<Dot?> = [Dot { value: 0.0, color: :usual }]
   scale = chart.fit_scale("lost, s", [line, zero], 0.05, decimals: 2)
-  chart.level_line(edit frame, scale.row(frame, 0.0))
+  chart.level_line(edit frame, scale, 0.0)
   chart.draw(edit frame, scale, [line])
 }
 

@@ -3,13 +3,14 @@ import extra/term_ui as ui
 import extra/tui { Run, Style }
 import ./app { App }
 import ./comparison { Comparison }
+import ./lap_picker { Picker }
 import ./laps { Lap }
 import ./overview
 import ./plots
 import ./wording
 import ./zoom
 
-pub type Viewer { app: App, is_zoomed: Bool = false }
+pub type Viewer { app: App, is_zoomed: Bool = false, picker: Picker? = none }
 
 pub fn Viewer.new(take app: App) -> Viewer { Viewer { app } }
 
@@ -17,16 +18,20 @@ pub fn show(edit viewer: Viewer) {
   title(viewer.app.comparison)
   if viewer.is_zoomed {
     zoom.show(viewer.app.comparison, viewer.app.section)
-    hint("←→ section  Esc whole lap  w worst  [ ] lap  q quit")
+    hint("←→ section  Esc whole lap  w worst  [ ] next lap  l laps  q quit")
     if ui.is_pressed(:escape) { viewer.is_zoomed = false }
   } else {
     ui.with_size((columns, rows) => overview.show(edit viewer.app, columns, rows))
-    hint("↑↓ section  Enter zoom  w worst  [ ] lap  q quit")
+    hint("↑↓ section  Enter zoom  w worst  [ ] next lap  l laps  q quit")
   }
 
   if ui.is_pressed(:enter) { viewer.is_zoomed = not viewer.is_zoomed }
   choice_keys(edit viewer.app)
   if ui.is_pressed(:char('q')) { ui.quit() }
+  if ui.is_pressed(:char('l')) { viewer.picker = Picker.new(viewer.app) }
+  if edit viewer.picker is some(picker) {
+    if lap_picker.show(edit picker, edit viewer.app) { viewer.picker = none }
+  }
 }
 
 // In the overview, the table takes Up and Down first.

@@ -1,6 +1,8 @@
 // A Session runs the view with no terminal.
 import extra/tui { Frame }
-import ./helpers { demo_laps }
+import ./helpers { demo_laps, record }
+import ./laps
+import ./recording { Line, Reading }
 
 const escape = "\x1b"
 const up = "\x1b[A"
@@ -91,4 +93,71 @@ test "a corner with missing samples has no marks for that lap" {
   frame = screen_after("]{left}\r")
   expect mark_columns(frame, "Lap 3").size == 3 and mark_columns(frame, "Lap 5").is_empty()
   expect frame.text().contains("samples are missing here")
+}
+
+fn title_after(keys: Str) -> Text { screen_after(keys).text().lines()[0] }
+
+test "the list of laps chooses the lap to compare, or the reference" {
+  expect title_after("l{up}{up}\r").contains("Lap 2")
+  expect title_after("l{up}{up}r").contains("reference lap 2")
+  expect not screen_after("l{up}{up}r").text().contains("Esc close")
+  expect screen_after("l{down}{escape}").text() == screen_after("").text()
+}
+
+test "the list says why it refuses a choice" {
+  expect screen_after("l{down}r").text().contains("can't be the reference: missing samples")
+  expect screen_after("l{down}{down}r").text().contains("can't be the reference: through the pits")
+  expect screen_after("l{up}\r").text().contains("That's the reference")
+  expect title_after("l{down}r{escape}") == title_after("")
+}
+
+test "q quits from every screen" {
+  var viewer = Viewer.new(App.new(demo_laps())), session = ui.Session.new((80, 24))
+  session.send_keys(each("q", "\rq", "lq"))
+  _ = render(edit session, edit viewer)
+  expect session.has_quit()
+}
+
+type LostSamples = Int where 0 <= it <= 40
+
+// Speeds are random, and one lap has a pit stop and a stretch without samples.
+fn odd_session(speeds: [u8], lost: LostSamples) -> List<Lap> {
+  lines: List<(Int, Line)> = [
+    (0, :finish),
+    (4000, :sector(1)),
+    (8000, :finish),
+    (9000, :pit_in),
+    (10_000, :pit_out),
+    (11_000, :sector(1)),
+    (15_000, :finish),
+    (23_000, :finish),
+  ]
+
+  laps.split(record(23_000, lines, time => {
+    if 10_000 <= time < 10_000 + lost * 100 { return none }
+    value = if speeds.is_empty() { 0 } else { Int(speeds[time / 600 % speeds.size]) }
+    Reading { speed: F64(value), throttle: F64(value % 2 * 100), brake: F64(value % 3 * 50) }
+  }))
+}
+
+test "no session, screen size or keys make the view panic" (
+  speeds: List<u8>,
+  lost: LostSamples,
+  columns: u8,
+  rows: u8,
+  choices: List<u8>,
+) {
+  var viewer = Viewer.new(App.new(odd_session(speeds, lost)))
+  var session = ui.Session.new((Int(columns), Int(rows) % 64))
+  _ = render(edit session, edit viewer)
+  for choice in choices.first_items(30) {
+    events = session.active_events()
+    session.send_event(events[choice % events.size])
+    _ = render(edit session, edit viewer)
+    expect viewer.app.comparison.reference.number != 2
+  }
+}
+
+test "a screen with no room for the charts still has the title" {
+  expect screen_after(each("", "\r"), (80, each(1..10))).text().starts_with(" Lap 4")
 }
