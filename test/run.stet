@@ -1,0 +1,69 @@
+// Types into the built program, PROGRAM, on a terminal of its own, and checks what it draws for an
+// hour's session at 1,000 samples a second.
+import exec
+import io
+import math { tau }
+import net
+import settings
+import tasks
+import extra/tui
+
+const lap_count = 40
+const corner_count = 12
+
+// Every lap has the same speeds at the same places, scaled to its time, and lap 1 is the fastest.
+fn lap_ms(lap: Int) -> Int { 90_000 + lap * 123 }
+
+fn write_session(path: Path) {
+  io.save_with(path, add => {
+    add("time,speed,throttle,brake,line\n")
+    var start = 0
+    for lap in 0..=lap_count {
+      for ms in 0..lap_ms(lap) {
+        phase = tau * F64(corner_count * ms) / F64(lap_ms(lap))
+        speed = (150.0 + 70.0 * phase.cos()) * 90_000.0 / F64(lap_ms(lap))
+        pedals = if phase.sin() > 0.0 { "0,80" } else { "100,0" }
+        line = if ms == 0 { "finish" } else { "" }
+        add("{(F64(start + ms) / 1000.0).to_fixed(3)},{speed.to_fixed(2)},{pedals},{line}\n")
+      }
+
+      start += lap_ms(lap)
+    }
+  })
+}
+
+// Plays the program's output on `screen`, which is a terminal emulator, until that shows `text`.
+fn wait_for(terminal: net.Conn, edit screen: tui.Pane, text: Str) {
+  while not screen.frame(0).text().contains(text) {
+    output = tasks.limit_waits(60s, () => terminal.next()) catch _ { none }
+    _ = screen.push(output else panic("it didn't show {text}, but {screen.frame(0).text()}"))
+  }
+}
+
+fn main() {
+  write_session("hour.csv")
+  program = settings.program("PROGRAM") else panic("PROGRAM isn't set")
+  options = exec.Start {
+    input: :terminal,
+    output: :terminal,
+    rows: 44,
+    columns: 80,
+    input_permit: exec.any_input(),
+  }
+
+  :started(child) = exec.start("{program} hour.csv", options) else panic("it didn't start")
+  terminal = Exec.stream(child, :input) else panic("it has no terminal")
+  var screen = tui.Pane.new(80, 44, 0)
+  wait_for(terminal, edit screen, "Lap 2  1:30.123   against   reference lap 1  1:30.000")
+  wait_for(terminal, edit screen, "Turn 12")
+  wait_for(terminal, edit screen, "Total     +0.123")
+  terminal.add("[".bytes)
+  wait_for(terminal, edit screen, "Total     +4.797")
+  terminal.add("\r".bytes)
+  wait_for(terminal, edit screen, "80.0 km/h at")
+  terminal.add("q".bytes)
+
+  // Read to the end, since it can't end while the terminal's buffer is full.
+  while tasks.limit_waits(10s, () => terminal.next()) is not none {}
+  if not exec.wait_for_end(child) is :exited(0) { panic("it didn't end cleanly") }
+}
