@@ -13,10 +13,12 @@ pub fn Picker.new(app: App) -> Picker { Picker { cursor: app.compared } }
 // Returns true when it should close.
 pub fn show(edit picker: Picker, edit app: App) -> Bool {
   var is_done = false
-  ui.dialog("laps", "Laps", width: :fixed(64), () => {
-    height = min(app.laps.size, 14)
-    cursor =
-      ui.list("list", app.laps.size, picker.cursor, height: :fixed(height), i => lap_row(app, i))
+
+  // The border and the two lines under the list take four rows. On a short screen, the list
+  // shrinks.
+  height = min(app.laps.size, 14) + 4
+  ui.dialog("laps", "Laps", width: :fixed(64), height: :at_most(height), () => {
+    cursor = ui.list("list", app.laps.size, picker.cursor, i => lap_row(app, i))
     if cursor != picker.cursor { picker = Picker { cursor } }
 
     ui.label(" {picker.refusal}", style: Style { color: :red })

@@ -12,10 +12,16 @@ pub fn loss_color(ms: Int) -> Color {
   if ms > 0 { :red } else if ms < 0 { :green } else { :usual }
 }
 
-// Nothing is drawn for the lap where it has no samples.
-fn is_in_gap(both: Comparison, position: Size) -> Bool {
-  time = both.aligned.time_at(position)
-  both.lap.gaps.any(gap => gap.from < time < gap.to)
+// Leaves out the dots, one for each position, where the lap has no samples. A failing logger can
+// leave far more gaps than there are dots, so this goes through the gaps just once.
+fn break_at_gaps(edit line: List<Dot?>, both: Comparison, positions: [Size]) {
+  times = positions.map(position => both.aligned.time_at(position))
+  for gap in both.lap.gaps {
+    for i in times.partition_point(time => time <= gap.from)..times.size {
+      if times[i] >= gap.to { break }
+      line[i] = none
+    }
+  }
 }
 
 // Returns the reference's line and the lap's, for one value of their readings.
@@ -24,11 +30,11 @@ pub fn channel(both: Comparison, positions: [Size], value: fn(Reading) -> F64) -
     some(Dot { value: value(both.reference.trace.reading_at(position)), color: reference_color })
   })
 
-  lap: List<Dot?> = positions.map(position => {
-    if is_in_gap(both, position) { return none }
-    Dot { value: value(both.aligned.reading_at(position)), color: lap_color }
+  var lap: List<Dot?> = positions.map(position => {
+    some(Dot { value: value(both.aligned.reading_at(position)), color: lap_color })
   })
 
+  break_at_gaps(edit lap, both, positions)
   [reference, lap]
 }
 
@@ -41,11 +47,11 @@ pub fn draw_speed(edit frame: Frame, both: Comparison, span: Span) {
 pub fn draw_loss(edit frame: Frame, both: Comparison, span: Span, origin: Size) {
   positions = span.positions(frame)
   losses = positions.map(position => both.loss_at(position) - both.loss_at(origin))
-  line: List<Dot?> = List.filled_by(positions.size, i => {
-    if is_in_gap(both, positions[i]) { return none }
-    Dot { value: F64(losses[i]) / 1000.0, color: trend_color(losses, i) }
+  var line: List<Dot?> = List.filled_by(positions.size, i => {
+    some(Dot { value: F64(losses[i]) / 1000.0, color: trend_color(losses, i) })
   })
 
+  break_at_gaps(edit line, both, positions)
   zero: List<Dot?> = [Dot { value: 0.0, color: :usual }]
   scale = chart.fit_scale("lost, s", [line, zero], 0.05, decimals: 2)
   chart.level_line(edit frame, scale, 0.0)

@@ -161,3 +161,8 @@ test "no session, screen size or keys make the view panic" (
 test "a screen with no room for the charts still has the title" {
   expect screen_after(each("", "\r"), (80, each(1..10))).text().starts_with(" Lap 4")
 }
+
+test "on a short screen, the list of laps still says why it refuses a choice" {
+  text = screen_after("l{down}r", (80, 8)).text()
+  expect text.contains("Lap 5") and text.contains("can't be the reference")
+}
