@@ -12,3 +12,29 @@
 4. At each timing line that both laps crossed, the gap is the one that the timing gives, however far the speed sensor has drifted.
 5. A braking point, a lowest speed or a return to full throttle is only marked where the samples show it.
 6. A damaged file is refused, with the line at fault. It's never shown as if it were sound.
+
+## Other rules
+Laps
+- A lap runs between two finish crossings, and laps count from 1. What comes before the first or after the last isn't shown.
+- A finish or sector line that fires again within a second was crossed once.
+- After `pit_in`, the car counts as in the pits until the next pit line. Before `pit_out`, it counts as in them since the last one, or since the session began.
+- Samples are missing if two are over 1.5 times the usual interval apart. That interval is the session's median, and at most a second.
+- A lap is "not one circuit" if it crosses a sector line twice, or is over 5% off the length that most laps agree on. It can't be the reference either.
+- A *sound* lap has none of those three flaws. Of two equally fast ones, the earlier is chosen.
+- If there's only one sound lap, the lap before it is compared, or the one after if it's the first.
+- Making the compared lap the reference swaps the two.
+- A session with fewer than two laps, or no sound lap, is refused with exit code 1, as a damaged file is.
+- A file is damaged if it has two samples in one millisecond, a speed outside 0 to 1,000 km/h, a pedal outside -10% to 110%, or an unknown line.
+
+Track and corners
+- Track position is the reference's own distance. The other lap is scaled to it between the timing lines that both crossed. Speeds are shown as they were logged.
+- A corner is where the reference's speed falls by 8 km/h and rises by as much. So a bend that's taken flat out isn't one, and the numbers may differ from the circuit's.
+- A corner's section starts 1.5 s before the reference slows, or halfway from the last apex if that's later, and includes the straight after it.
+- "Start" runs from the line to the first corner. There's a "Finish" section only if the reference slows before the line.
+
+Marks
+- The braking point is the first sample at 5% brake or more, in the press that follows the lap's top speed before the corner.
+- The lowest speed ignores a dip of under about 0.2 s, such as a locked wheel.
+- Full throttle is 95% or more, held for 0.3 s.
+- A lap has no marks in a corner where it's missing samples.
+- Differences of under 5 m or 2 km/h aren't put into words.

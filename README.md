@@ -1,3 +1,80 @@
 # Where the Lap Went
 
-Shows where one racing lap lost time to another. SPEC.md says what it has to do.
+A terminal program that aligns two racing laps by track position, and shows which corner lost the time and how.
+
+    stet build
+    tmp/main --demo         # a simulated practice session
+    tmp/main session.csv    # your own
+
+It opens on the second fastest sound lap, against the fastest, with the worst corner selected. A plus is time lost.
+
+```
+ Lap 4  1:12.379   against   reference lap 3  1:10.734   +1.645 s
+                                ▾s1                     ▾s2
+    1.65 │                                    ┊          ┊             ⢠⠔⠒⠒⠉⠉⠉⠉⠉
+         │                                    ┊     ⢀⠔⠒⠉⠉⠉⠉⠉⠉⠉⠉⠉⠉⠉⠉⠉⠉⠉⠉⠁
+ lost, s │                                    ┊     ⡎    ┊
+         │                                    ┊    ⢠⠃    ┊
+         │          ⣀⣀⣀⣀⣀⣀⣀⣀⡠⠤⠤⠤⠤⠤⠤⠤⠤⣀⣀⣀⣀⣀⣀⣀⣀⣀⣀⣀⣀⡠⠤⠊     ┊
+   -0.05 └⠤⠤⠤⠤⠤⠤⠤⠤⠒⠉┈┈┈┈┈┈┈┈┈┈┈┈┈┈┈┈┈┈┈┈┈┈┈┈┈┈┈┈┈┈┈┈┈┈┈┈┈┈┈┈┈┈┈┈┈┈┈┈┈┈┈┈┈┈┈┈┈┈┈┈
+          ▏    ▏T1      ▏T2     ▏T3           ▏T4        ▏T5      ▏T6
+     280 │⠒⠒⠒⠒⠚⠉⠉⢳⡄      ⣀⣀     ⣀⡠⠤⡀     ⢀⣀⠤⠤⠖⠒⠒⠲⡄      ⢀⣀⠤⡀   ⢀⣠⠤⠤⠒⠢⡀     ⢀⣀⡤⠤⠔
+    km/h │        ⠹⣆  ⡠⠔⠉⠁ ⢳⡀⡠⠒⠉   ⠱⡀ ⢀⠔⠊⠁    ┊  ⠙⡄  ⢀⡴⠚⠉┊ ⠘⡤⠔⠋⠁     ⠱⡄ ⢀⡤⠚⠉
+         │         ⠸⡄⡜      ⠋       ⢳⠔⠁       ┊   ⠹⡀⣰⠋   ┊            ⢱⣠⠋
+      50 └          ⠋                         ┊    ⢗⠇    ┊             ⠁
+  metres  ╵0       ╵500     ╵1000   ╵1500    ╵2000    ╵2500    ╵3000    ╵3500
+ Section     Lost  How
+ Start     -0.006
+ Turn 1    +0.229  braked 33 m earlier
+ Turn 2    +0.114  6 km/h slower
+ Turn 3    -0.104  3 km/h faster
+ Turn 4    +1.130  braked 16 m earlier, 4 km/h slower, throttle 17 m later
+ Turn 5    +0.017  much the same
+ Turn 6    +0.265  throttle 12 m later
+ Total     +1.645
+ ↑↓ section  Enter zoom  w worst  [ ] next lap  l laps  q quit
+```
+
+| Key | What it does |
+|-|-|
+| arrows | Choose a section |
+| Enter, Esc | Zoom in and out. B, L and T mark each lap's braking point, lowest speed and return to full throttle |
+| w | Go to the section that lost the most |
+| [ and ] | Compare the previous or the next lap |
+| l | List the laps. There, Enter compares one, and r makes it the reference |
+| q | Quit |
+
+The reference is cyan and the other lap is yellow. A screen of 100 columns also shows each lap's section times.
+
+## The file
+A session is a CSV file with these five columns, in any order. Other columns are ignored.
+
+    time,speed,throttle,brake,line
+    0.000,212.4,100,0,finish
+    0.500,215.0,100,0,
+    1.000,217.1,100,0,
+    1.017,,,,finish
+    1.500,218.9,100,0,
+    2.000,220.2,100,0,finish
+
+- `time` is in seconds, and is read to the millisecond. It can't go backward. A logger may take from 1 to 1,000 samples a second.
+- `speed` is in km/h, and `throttle` and `brake` are in percent. A value that's blank or NaN makes the sample a missing one.
+- `line` is the line that the car crossed at that time, if any: `finish`, a sector line (`s1`, `s2` and so on), `pit_in` or `pit_out`. A row with just a time and a line gives a crossing between two samples.
+
+An hour at 1,000 samples a second opens in about half a second, and takes 260 MB.
+
+## What's proved
+- The sections' gains and losses add up to the lap time difference, to the millisecond. A lap's time is the time between its two finish crossings.
+- Both laps are timed between the same boundaries. The sections cover the track with no gap or overlap, and don't move when another lap is compared.
+- A lap that crossed a pit line, was in the pit lane, or has a blank or skipped sample is never the reference. A sample counts as skipped by the logger's usual interval. Finding that interval is only tested, and so is reading the file's rows.
+- The first reference is the fastest sound lap, and any sound lap can be made the reference. Telling that a lap isn't one circuit of the track is only tested.
+
+These hold for calls that return. That nothing panics is only tested, on generated sessions, screen sizes and keys.
+
+## What's only tested
+- Refusing a damaged file, with the line at fault.
+- Distance, the correction of drift, and that the gap at each timing line is the timed one.
+- Finding the corners and their marks, and putting the differences into words.
+- The screens, including that the table as it's printed adds up.
+
+That a lap's time and position never go backward is checked as each point is added.
