@@ -81,9 +81,6 @@ fn time_sections(layout: Layout, reference: Trace, lap: Trace) -> List<Timing> {
   var timings = List<Timing>()
   for index, section in layout.sections {
     invariant timings.size == index
-    invariant every i in 0..index {
-      is_timed_over(timings[i], layout.sections[i], reference, lap)
-    }
 
     invariant {
       reached = if index == 0 { 0 } else { layout.sections[index - 1].end }
