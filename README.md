@@ -6,7 +6,7 @@ A terminal program that aligns two racing laps by track position, and shows whic
     tmp/main --demo         # a simulated practice session
     tmp/main session.csv    # your own
 
-It opens on the second fastest sound lap, against the fastest, with the worst corner selected. A plus is time lost.
+It opens on the second fastest sound lap, against the fastest, with the worst corner selected. A lap is sound if it's one whole circuit, with no pit visit and no missing samples. A plus is time lost.
 
 ```
  Lap 4  1:12.379   against   reference lap 3  1:10.734   +1.645 s
@@ -55,7 +55,8 @@ A session is a CSV file with these five columns, in any order. Other columns are
     1.000,217.1,100,0,
     1.017,,,,finish
     1.500,218.9,100,0,
-    2.000,220.2,100,0,finish
+    2.000,220.2,100,0,
+    2.021,,,,finish
 
 - `time` is in seconds, and is read to the millisecond. It can't go backward. A logger may take from 1 to 1,000 samples a second.
 - `speed` is in km/h, and `throttle` and `brake` are in percent. A value that's blank or NaN makes the sample a missing one.
@@ -73,7 +74,7 @@ These hold for calls that return. That nothing panics is only tested, on generat
 
 ## What's only tested
 - Refusing a damaged file, with the line at fault.
-- Distance, the correction of drift, and that the gap at each timing line is the timed one.
+- Distance, the time at a position between two samples, the correction of drift, and that the gap at each timing line is the timed one.
 - Finding the corners and their marks, and putting the differences into words.
 - The screens, including that the table as it's printed adds up.
 

@@ -70,6 +70,7 @@ pub fn App.set_reference(edit self, index: Size) {
 pub fn App.compare(edit self, index: Size) {
   require index < @laps.size and index != @reference
   claim @compared == index and @reference == old @reference and @section == old @section
+  claim @comparison.layout == old @comparison.layout
 
   both = Comparison.new(@laps[@reference], @laps[index])
   self = App { ..self, compared: index, comparison: Frozen.of(both) }
