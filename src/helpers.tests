@@ -36,3 +36,47 @@ pub fn one_lap(end: Millis, reading: fn(Int) -> Reading?) -> Lap {
 }
 
 pub fn demo_laps() -> List<Lap> { laps.split(session_file.parse(demo.session())) }
+
+// One lap, in milliseconds from its start. It's flat out apart from the periods that are listed.
+pub data Drive {
+  speeds: List<(Int, F64)>,
+  off: List<(Int, Int)> = [],
+  braking: List<(Int, Int)> = [],
+  missing: List<(Int, Int)> = [],
+}
+
+fn is_within(periods: [(Int, Int)], time: Int) -> Bool {
+  periods.any(((from, to)) => from <= time < to)
+}
+
+fn Drive.end(self) -> Int { @speeds[@speeds.size - 1].0 }
+
+fn Drive.reading(self, time: Int) -> Reading? {
+  if is_within(@missing, time) { return none }
+  is_braking = is_within(@braking, time)
+  Reading {
+    speed: ramp(@speeds, time),
+    throttle: if is_braking or is_within(@off, time) { 0.0 } else { 100.0 },
+    brake: if is_braking { 80.0 } else { 0.0 },
+  }
+}
+
+pub fn two_laps(first: Drive, second: Drive) -> List<Lap> {
+  (middle, end) = (first.end(), first.end() + second.end())
+  laps.split(record(end, [(0, :finish), (middle, :finish), (end, :finish)], time => {
+    if time < middle { first.reading(time) } else { second.reading(time - middle) }
+  }))
+}
+
+// 1940 m with one corner, whose section starts at 425 m. It brakes from 500 m to 580 m. The speeds
+// that are `added` go on the straight after that.
+pub fn plain_lap(added: [(Int, F64)] = [], end: Int = 40_000) -> Drive {
+  corner: List<(Int, F64)> = [(0, 180.0), (10_000, 180.0), (12_000, 108.0), (16_000, 180.0)]
+  Drive { speeds: corner + added + [(end, 180.0)], braking: [(10_000, 12_000)] }
+}
+
+// Lifts at 1240 m, and loses 0.3 s.
+pub fn lift_after_corner() -> Drive {
+  lap = plain_lap([(26_000, 180.0), (28_000, 162.0), (32_000, 180.0)], end: 40_300)
+  Drive { ..lap, off: [(26_000, 28_000)] }
+}

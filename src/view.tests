@@ -1,6 +1,6 @@
 // A Session runs the view with no terminal.
 import extra/tui { Frame }
-import ./helpers { demo_laps, record }
+import ./helpers { Drive, demo_laps, lift_after_corner, plain_lap, record, two_laps }
 import ./laps
 import ./recording { Line, Reading }
 
@@ -14,11 +14,15 @@ fn render(edit session: ui.Session, edit viewer: Viewer) -> Frame {
   session.render((edit provider) => with ui.View = edit provider { show(edit viewer) })
 }
 
-// Returns the demo's screen after these keys are typed.
-fn screen_after(keys: Str, size: (Int, Int) = (80, 24)) -> Frame {
-  var viewer = Viewer.new(App.new(demo_laps())), session = ui.Session.new(size)
+// Returns the screen after these keys are typed.
+fn screen_of(all: List<Lap>, keys: Str, size: (Int, Int) = (80, 24)) -> Frame {
+  var viewer = Viewer.new(App.new(all)), session = ui.Session.new(size)
   session.send_keys(keys, uses_alt: false)
   render(edit session, edit viewer)
+}
+
+fn screen_after(keys: Str, size: (Int, Int) = (80, 24)) -> Frame {
+  screen_of(demo_laps(), keys, size)
 }
 
 fn selected_after(keys: Str) -> Text { ui.highlighted_text(screen_after(keys)) }
@@ -165,4 +169,64 @@ test "a screen with no room for the charts still has the title" {
 test "on a short screen, the list of laps still says why it refuses a choice" {
   text = screen_after("l{down}r", (80, 8)).text()
   expect text.contains("Lap 5") and text.contains("can't be the reference")
+}
+
+// Returns the screen's rows, with one space between words.
+fn rows_of(frame: Frame) -> List<Text> {
+  frame.text().lines().map(row => row.words().map(word => "{word}").join(" "))
+}
+
+// Returns the table's rows for the sections.
+fn table_of(lap: Drive, reference: Drive = plain_lap()) -> List<Text> {
+  rows = rows_of(screen_of(two_laps(reference, lap), ""))
+  rows.filter(row => row.starts_with("Start") or row.starts_with("Turn"))
+}
+
+// Zooms in on the section that lost the most.
+fn zoom_of(lap: Drive) -> Frame { screen_of(two_laps(plain_lap(), lap), "\r") }
+
+test "a lift where the reference is flat out is told in the table and in the zoom" {
+  expect table_of(lift_after_corner()) == ["Start 0.000", "Turn 1 +0.300 lifted at 1240 m"]
+  expect rows_of(zoom_of(lift_after_corner())).has("lifted at 1240 m")
+}
+
+test "an extra lift is told in a section that isn't a corner" {
+  lift: List<(Int, F64)> = [(0, 180.0), (2000, 180.0), (3000, 162.0), (6000, 180.0)]
+  lap = Drive {
+    speeds: lift + [(10_200, 180.0), (12_200, 108.0), (16_200, 180.0), (40_200, 180.0)],
+    off: [(2000, 3000)],
+    braking: [(10_200, 12_200)],
+  }
+
+  expect table_of(lap) == ["Start +0.200 lifted at 100 m", "Turn 1 0.000 much the same"]
+  expect rows_of(zoom_of(lap)).has("lifted at 100 m")
+}
+
+test "extra lifts are told in track order, with or without the brake" {
+  first: List<(Int, F64)> = [(20_000, 180.0), (21_000, 162.0), (24_000, 180.0)]
+  lap = Drive {
+    ..plain_lap(first + [(30_000, 180.0), (31_000, 162.0), (34_000, 180.0)], end: 40_400),
+    off: [(20_000, 21_000)],
+    braking: [(10_000, 12_000), (30_000, 31_000)],
+  }
+
+  expect table_of(lap)[1] == "Turn 1 +0.400 lifted at 940 m, braked at 1430 m"
+}
+
+test "a lift lasts at least half a second" {
+  (short, long) = ([(26_000, 26_400)], [(26_000, 26_500)])
+  expect table_of(Drive { ..plain_lap(), off: short })[1] == "Turn 1 0.000 much the same"
+  expect table_of(Drive { ..plain_lap(), off: long })[1] == "Turn 1 0.000 lifted at 1240 m"
+}
+
+test "a lift isn't extra where the reference lifts too, but is where it only changes gear" {
+  lifting = Drive { ..plain_lap(), off: [(27_000, 28_000)] }
+  changing_gear = Drive { ..plain_lap(), off: [(27_000, 27_200)] }
+  expect table_of(lift_after_corner(), lifting)[1] == "Turn 1 +0.300 much the same"
+  expect table_of(lift_after_corner(), changing_gear)[1] == "Turn 1 +0.300 lifted at 1240 m"
+}
+
+test "a corner with missing samples tells no lift, whether or not that touches them" {
+  lap = Drive { ..lift_after_corner(), missing: [each((26_500, 27_500), (35_000, 36_000))] }
+  expect table_of(lap)[1] == "Turn 1 +0.300 samples are missing here"
 }
