@@ -12,6 +12,7 @@
 4. At each timing line that both laps crossed, the gap is the one that the timing gives, however far the speed sensor has drifted.
 5. A braking point, a lowest speed or a return to full throttle is only marked where the samples show it.
 6. A damaged file is refused, with the line at fault. It's never shown as if it were sound.
+7. Every extra lift that's told is in the samples, at the place given.
 
 ## Other rules
 Laps
@@ -38,3 +39,10 @@ Marks
 - Full throttle is 95% or more, held for 0.3 s.
 - A lap has no marks in a corner where it's missing samples.
 - Differences of under 5 m or 2 km/h aren't put into words.
+
+Lifts
+- A *lift* lasts from a sample under 95% throttle to the next at 95% or more, or to the lap's end, and is at least 0.5 s long. One that began before the finish line counts from the lap's first sample.
+- A lift of the compared lap is *extra* if, by track position, it overlaps no lift of the reference and covers no corner's apex. Two lifts don't overlap if one ends where the other begins, but an apex at either end of a lift is covered.
+- An extra lift is told in the section where it begins, Start and Finish included, in the table and in the zoom: "lifted at 1240 m", or "braked at 1240 m" if the brake reaches 5% during it.
+- Extra lifts come after the corner's own differences, in track order. "much the same" is only for a corner with nothing to tell.
+- A lift isn't told if it touches missing samples, even at one of its ends. A corner that says "samples are missing here" says only that.

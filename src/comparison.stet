@@ -3,6 +3,7 @@ import ./alignment
 import ./corners
 import ./flaws { Gap }
 import ./laps { Lap }
+import ./lifts { ExtraLift }
 import ./marks { Marks }
 import ./sections { Layout, Section }
 import ./trace { Trace }
@@ -26,6 +27,8 @@ pub type Comparison {
   pub readonly timings: List<Timing>,
   // One for each section too, which is none if that isn't a corner.
   pub readonly marks: List<CornerMarks?>,
+  // In track order.
+  extra_lifts: List<ExtraLift>,
 }
   // A lap through the pits, or with missing samples, is never the reference.
   claim not @reference.is_pit_lap and @reference.gaps.is_empty() and @reference.is_one_circuit
@@ -53,8 +56,16 @@ pub fn Comparison.new(reference: Lap, lap: Lap) -> Comparison {
   aligned = alignment.align(reference, lap)
   layout = corners.find_layout(reference.trace)
   timings = time_sections(layout, reference.trace, aligned)
+  extra_lifts = lifts.find_extra(
+    reference.trace,
+    reference.lifts,
+    aligned,
+    lap.lifts,
+    layout.apexes(),
+    lap.gaps,
+  )
   found = layout.sections.map(section => mark_corner(section, reference.trace, aligned, lap.gaps))
-  Comparison { reference, lap, aligned, layout, timings, marks: found }
+  Comparison { reference, lap, aligned, layout, timings, marks: found, extra_lifts }
 }
 
 fn mark_corner(section: Section, reference: Trace, lap: Trace, gaps: [Gap]) -> CornerMarks? {
@@ -95,6 +106,12 @@ fn time_sections(layout: Layout, reference: Trace, lap: Trace) -> List<Timing> {
   }
 
   timings
+}
+
+// A lift belongs to the section in which it begins.
+pub fn Comparison.extra_lifts_in(self, index: Size) -> [ExtraLift] {
+  section = @layout.sections[index]
+  lifts.beginning_in(@extra_lifts, section.start, section.end)
 }
 
 // How many milliseconds the lap is behind the reference at this position.

@@ -1,5 +1,6 @@
 // Splits a session into laps, and measures each one's distance from its speed.
 import ./flaws { Flaw, Gap }
+import ./lifts { Lift }
 import ./recording { Millis, Reading, Recording }
 import ./trace { Point, Trace }
 
@@ -11,6 +12,7 @@ pub type Lap {
   // Its positions are by the car's own speed sensor, which drifts.
   pub readonly trace: Trace,
   pub readonly splits: List<Split>,
+  pub readonly lifts: List<Lift>,
   pub readonly gaps: List<Gap>,
   pub readonly is_pit_lap: Bool,
   // This is false if the finish beacon was missed or fired early, or the car left the track.
@@ -107,6 +109,7 @@ fn cut_lap(session: Recording, interval: Int, number: Size, start: Millis, end: 
     number,
     trace,
     splits,
+    lifts: lifts.find(session, start, end),
     gaps: flaws.find_gaps(session, interval, start, end),
     is_pit_lap: flaws.is_pit_lap(session, start, end),
     is_one_circuit: crosses_each_line_once,

@@ -3,10 +3,6 @@ import ./corners
 import ./sections { Corner }
 import ./trace { Point, Trace, steadying_ms }
 
-// In percent of a pedal's travel.
-const braking_threshold = 5.0
-const full_throttle_threshold = 95.0
-
 // A shorter stab, such as the blip of a downshift, isn't a return to full throttle.
 const full_throttle_hold_ms = 300
 
@@ -47,8 +43,8 @@ fn slowest_point(trace: Trace, first: Size, last: Size) -> Size {
   first + from + exact
 }
 
-fn is_braking(point: Point) -> Bool { point.reading.brake >= braking_threshold }
-fn is_full_throttle(point: Point) -> Bool { point.reading.throttle >= full_throttle_threshold }
+fn is_braking(point: Point) -> Bool { point.reading.is_braking() }
+fn is_full_throttle(point: Point) -> Bool { point.reading.is_full_throttle() }
 
 // The search starts from the lap's top speed, which skips a tap of the brake on the straight.
 fn braking_point(trace: Trace, approach: Size, lowest: Size) -> Onset {

@@ -6,6 +6,12 @@ pub type Millis = Int where -10_000_000_000_000 <= it <= 10_000_000_000_000
 // Speed is in km/h, and the pedals are in percent.
 pub data Reading { speed: F64, throttle: F64, brake: F64 }
 
+const braking_threshold = 5.0
+const full_throttle_threshold = 95.0
+
+pub fn Reading.is_braking(self) -> Bool { @brake >= braking_threshold }
+pub fn Reading.is_full_throttle(self) -> Bool { @throttle >= full_throttle_threshold }
+
 // Returns the reading that's `done` out of `whole` steps along the way to `next`.
 pub fn Reading.toward(self, next: Reading, done: Int, whole: Int) -> Reading {
   require whole > 0

@@ -38,6 +38,10 @@ pub fn Layout.new(length: Size) -> Layout {
   Layout { sections: [Section { start: 0, end: length, part: :start_straight }], length }
 }
 
+pub fn Layout.apexes(self) -> List<Size> {
+  @sections.filter_map(section => if section.part is :corner(corner) { corner.apex } else { none })
+}
+
 // Gives the rest of the lap, from `start`, to a new section. If that leaves nothing of the last
 // section, the new one takes its place.
 pub fn Layout.begin(edit self, start: Size, part: Part) {

@@ -73,6 +73,8 @@ pub fn Trace.point_at_time(self, time: Size) -> Point {
   @points[@points.partition_point(point => point.time < time)]
 }
 
+pub fn Trace.position_at(self, time: Size) -> Size { @point_at_time(time).position }
+
 // Returns the median of five speeds around this time, which leaves out a wheel's brief lock.
 pub fn Trace.steady_speed(self, time: Size) -> F64 {
   require time <= @duration()

@@ -1,5 +1,6 @@
 // Puts times, distances and the differences between two laps into a race engineer's words.
 import ./comparison { Comparison }
+import ./lifts { ExtraLift }
 import ./marks { Marks, Onset }
 
 // Smaller differences are within what a logger's rate and a sensor's drift can account for.
@@ -22,10 +23,15 @@ pub fn metres(mm: Size) -> Text { "{(mm + 500) / 1000} m" }
 
 // Says what the lap did differently from the reference in this section.
 pub fn how(both: Comparison, section: Size) -> Text {
-  corner = both.marks[section] else return ""
+  told = both.extra_lifts_in(section).filter(extra => not extra.touches_gap).map(extra_lift)
+  corner = both.marks[section] else return told.join(", ")
   lap = corner.lap else return "samples are missing here"
-  found = differences(corner.reference, lap)
+  found = differences(corner.reference, lap) + told
   if found.is_empty() { "much the same" } else { found.join(", ") }
+}
+
+fn extra_lift(extra: ExtraLift) -> Text {
+  "{if extra.lift.is_braked { "braked" } else { "lifted" }} at {metres(extra.start)}"
 }
 
 fn differences(reference: Marks, lap: Marks) -> List<Text> {

@@ -100,7 +100,8 @@ fn summary(both: Comparison, index: Size) {
     },
   ]
   ui.styled_text(runs, wraps: false)
-  if section.part is :corner(_) { ui.label(" {wording.how(both, index)}") }
+  how = wording.how(both, index)
+  if not how.is_empty() { ui.label(" {how}") }
 }
 
 // Marks that fall in one column are put side by side, so that none hides another.

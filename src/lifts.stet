@@ -1,0 +1,73 @@
+// Finds where a lap came off the throttle, and which of those lifts the reference didn't make.
+import ./flaws { Gap }
+import ./recording { Millis, Recording }
+import ./trace { Trace }
+
+// A shorter one may be just a gear change.
+const min_lift_ms = 500
+
+// From a sample that's off full throttle to the next that's on it, or to the lap's end. The times
+// are in milliseconds from the start of the lap.
+pub data Lift { from: Size, to: Size, is_braked: Bool }
+
+// A lift where the reference was flat out. `start` and `end` are its track positions.
+pub data ExtraLift { lift: Lift, start: Size, end: Size, touches_gap: Bool = false }
+
+// This reads the samples and not the lap's trace, whose points on the timing lines are estimates.
+pub fn find(session: Recording, start: Millis, end: Millis) -> List<Lift> {
+  samples = session.samples
+  past = samples.partition_point(sample => sample.time < end)
+  var found = List<Lift>(), first = samples.partition_point(sample => sample.time < start)
+  while first < past {
+    var next = first, is_braked = false
+    while next < past and not samples[next].reading.is_full_throttle() {
+      if samples[next].reading.is_braking() { is_braked = true }
+      next += 1
+    }
+
+    from = samples[first].time - start
+    to = (if next < past { samples[next].time } else { end }) - start
+    if to - from >= min_lift_ms { found.push(Lift { from, to, is_braked }) }
+    first = next + 1
+  }
+
+  found
+}
+
+// Returns the lifts of the lap that overlap none of the reference's and cover no apex. Every list
+// but `gaps` is in track order.
+pub fn find_extra(
+  reference: Trace,
+  usual: [Lift],
+  aligned: Trace,
+  actual: [Lift],
+  apexes: [Size],
+  gaps: [Gap],
+) -> List<ExtraLift> {
+  var extra = List<ExtraLift>()
+  for lift in actual {
+    (start, end) = (aligned.position_at(lift.from), aligned.position_at(lift.to))
+    other = usual.get(usual.partition_point(each => reference.position_at(each.to) <= start))
+    if other is some(next) and reference.position_at(next.from) < end { continue }
+    if apexes.get(apexes.partition_point(apex => apex < start)) is some(apex) and apex <= end {
+      continue
+    }
+
+    extra.push(ExtraLift { lift, start, end })
+  }
+
+  for gap in gaps {
+    for i in extra.partition_point(each => each.lift.to < gap.from)..extra.size {
+      if extra[i].lift.from > gap.to { break }
+      extra[i].touches_gap = true
+    }
+  }
+
+  extra
+}
+
+// Returns those that begin at or after `start`, and before `end`.
+pub fn beginning_in(extra: [ExtraLift], start: Int, end: Int) -> [ExtraLift] {
+  rest = extra[extra.partition_point(each => each.start < start)..]
+  rest[..rest.partition_point(each => each.start < end)]
+}

@@ -1,0 +1,39 @@
+import ./helpers { one_lap, record }
+import ./recording { Line, Reading }
+
+// The car covers 10 m each second.
+fn off_during(periods: [(Int, Int)], time: Int) -> Reading {
+  is_off = periods.any(((from, to)) => from <= time < to)
+  Reading { speed: 36.0, throttle: if is_off { 0.0 } else { 100.0 }, brake: 0.0 }
+}
+
+fn times(found: [Lift]) -> List<(Int, Int)> { found.map(lift => (Int(lift.from), Int(lift.to))) }
+
+test "a lift across the finish line is cut there, and each part has to be long enough" {
+  session = record(6000, [], time => off_during([(2600, 3700), (5000, 7000)], time))
+  expect find(session, 0, 3000).is_empty() and times(find(session, 0, 3100)) == [(2600, 3100)]
+  expect times(find(session, 2950, 5950)) == [(50, 750), (2050, 3000)]
+}
+
+fn extra_in(usual: [(Int, Int)], apexes: [Size], gaps: [Gap] = []) -> List<ExtraLift> {
+  reference = one_lap(9000, time => off_during(usual, time))
+  lap = one_lap(9000, time => off_during([(3000, 4000)], time))
+  find_extra(reference.trace, reference.lifts, lap.trace, lap.lifts, apexes, gaps)
+}
+
+test "two lifts don't overlap if one ends where the other begins" {
+  expect extra_in([(2000, 3000), (4000, 5000)], []).size == 1
+  expect extra_in([each((2000, 3100), (3900, 5000), (3200, 3800), (0, 9000))], []).is_empty()
+}
+
+test "a lift covers an apex that's at either of its ends" {
+  expect extra_in([], [29_999, 40_001]).size == 1
+  expect extra_in([], [10_000, each(30_000, 35_000, 40_000), 80_000]).is_empty()
+}
+
+test "a lift touches a gap that's in it or at either of its ends" {
+  apart = [Gap { from: 4100, to: 5000 }, Gap { from: 2000, to: 2900 }]
+  expect not extra_in([], [], apart)[0].touches_gap
+  (from, to) = each((2000, 3000), (3500, 3500), (4000, 5000))
+  expect extra_in([], [], apart + [Gap { from, to }])[0].touches_gap
+}
