@@ -230,3 +230,32 @@ test "a corner with missing samples tells no lift, whether or not that touches t
   lap = Drive { ..lift_after_corner(), missing: [each((26_500, 27_500), (35_000, 36_000))] }
   expect table_of(lap)[1] == "Turn 1 +0.300 samples are missing here"
 }
+
+// Returns the zoom's row of marks for each lap, without the lap's name.
+fn marks_of(frame: Frame) -> List<Text> {
+  rows_of(frame).filter(row => row.contains("km/h at")).map(row => "{row["Lap 1 ".size..]}")
+}
+
+const plain_marks = "500 m 108.0 km/h at 580 m 580 m"
+
+test "braking after a corner doesn't take its marks" {
+  lap = Drive {
+    ..plain_lap([(26_000, 180.0), (28_000, 90.0), (32_000, 180.0)], end: 41_500),
+    braking: [(10_000, 12_000), (26_000, 28_000)],
+  }
+
+  expect table_of(lap)[1] == "Turn 1 +1.500 braked at 1240 m"
+  expect marks_of(zoom_of(lap)) == [plain_marks, plain_marks]
+}
+
+test "braking before a corner doesn't take its braking point" {
+  approach: List<(Int, F64)> = [(0, 180.0), (1000, 180.0), (3000, 144.0), (12_000, 144.0)]
+  lap = Drive {
+    speeds: approach + [(14_000, 108.0), (18_000, 180.0), (42_200, 180.0)],
+    braking: [(1000, 3000), (12_000, 14_000)],
+  }
+
+  expect table_of(lap) == ["Start +1.625 braked at 50 m", "Turn 1 +0.575 throttle 10 m earlier"]
+  expect marks_of(screen_of(two_laps(plain_lap(), lap), "{down}\r"))
+    == [plain_marks, "500 m 108.0 km/h at 570 m 570 m"]
+}
