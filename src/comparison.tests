@@ -1,6 +1,6 @@
-import ./helpers { coasting, demo_laps, record }
+import ./helpers { Drive, coasting, demo_laps, one_lap, record }
 import ./laps
-import ./recording { Line }
+import ./recording { Line, Reading }
 
 fn compare(reference: Lap, lap: Lap) -> Comparison {
   if not reference.can_be_reference() { panic("the test's reference is flawed") }
@@ -67,4 +67,117 @@ test "the marks show the mistakes that the demo's driver made in Turn 4" {
   expect 2.5 <= reference.lowest_speed - lap.lowest_speed <= 4.7
   expect (reference.full_throttle, lap.full_throttle) is (:at(early), :at(late))
     and 14_000 <= late - early <= 22_000
+}
+
+// Turn 1 is a plain corner, after a tap of the brake that doesn't slow the car. The braking for
+// Turn 2 starts at a kink, long before the rest of it. In Turn 3 the car goes on slowing at full
+// throttle, and Turn 4 is flat out.
+const circuit = Drive {
+  speeds: [
+    (4000, 180.0),
+    (6000, 108.0),
+    (10_000, 180.0),
+    (13_000, 180.0),
+    (13_300, 174.0),
+    (16_000, 174.0),
+    (17_500, 110.0),
+    (21_000, 180.0),
+    (23_000, 180.0),
+    (26_500, 120.0),
+    (29_000, 180.0),
+    (31_000, 180.0),
+    (33_000, 160.0),
+    (35_000, 180.0),
+    (37_000, 180.0),
+    (38_000, 150.0),
+  ],
+  off: [(17_500, 18_500)],
+  braking: [
+    (2000, 2200),
+    (4000, 6000),
+    (13_000, 13_300),
+    (16_000, 17_500),
+    (23_000, 24_000),
+    (37_000, 38_000),
+  ],
+}
+
+// A reading for each 100 ms. In that time the car covers a whole number of times 8 mm, so a stretch
+// that's driven at a half or a quarter of the speed is just as long.
+fn circuit_readings() -> List<Reading> {
+  List.filled_by(circuit.end() / 100 + 1, i => {
+    reading = circuit.reading(i * 100) else panic("it has every sample")
+    Reading { ..reading, speed: (reading.speed / 0.288).round() * 0.288 }
+  })
+}
+
+fn lap_of(readings: [Reading]) -> Lap {
+  one_lap((readings.size - 1) * 100, time => readings[time / 100])
+}
+
+table Slowing | times: Size {
+  not_at_all  | 1
+  to_half     | 2
+  to_quarter  | 4
+}
+
+// With `overlapping`, the brake goes down before the throttle comes up, and is released after.
+type Brake = unused | used | overlapping
+
+// These count the reference's samples. The car stays slow for `recovery` of them after the lift.
+type Place = Int where 2 <= it <= 350
+type Length = Int where 0 <= it <= 20
+data Mistake { from: Place, length: Length, recovery: Length, slowing: Slowing, brake: Brake }
+
+// Drives the circuit with each mistake that fits where the reference is flat out, and is clear of
+// its slowest points. Every other sample is the reference's, at the same track position.
+fn drive_with(mistakes: [Mistake], reference: Lap) -> Lap {
+  readings = circuit_readings()
+  apexes = corners.find_layout(reference.trace).apexes().map(apex => reference.trace.index_at(apex))
+  var is_free = readings.map(reading => reading.throttle == 100.0)
+  var driven = readings.map(reading => List.filled(1, reading))
+  for mistake in mistakes {
+    (from, times) = (mistake.from, mistake.slowing.times)
+    to = from + max(mistake.length, 5.ceil_div(times))
+    margin = if mistake.brake is :overlapping { 2 } else { 1 }
+    if is_free[from - margin..to + margin].has(false) { continue }
+    if apexes.any(apex => from <= apex and apex - 5 < to) { continue }
+    for i in from..to + mistake.recovery {
+      if not is_free[i] or apexes.has(i + 5) { break }
+      is_free[i] = false
+      driven[i] = List.filled(times, Reading {
+        speed: readings[i].speed / F64(times),
+        throttle: if i < to { 0.0 } else { 100.0 },
+        brake: if i < to and mistake.brake is not :unused { 80.0 } else { 0.0 },
+      })
+    }
+
+    if mistake.brake is :overlapping {
+      (driven[from - 1][0].brake, driven[to][0].brake) = (80.0, 80.0)
+      (is_free[from - 1], is_free[to]) = (false, false)
+    }
+  }
+
+  lap_of(driven.flat_map(samples => samples))
+}
+
+fn expect_same_marks(mistakes: [Mistake]) {
+  reference = lap_of(circuit_readings())
+  lap = drive_with(mistakes, reference)
+  found = compare(reference, lap).marks.filter_map(corner => corner)
+  expect lap.trace.length() == reference.trace.length() and found.size == 4
+  for corner in found { expect corner.lap == corner.reference }
+}
+
+test "a corner that both laps took alike has the same marks, whatever the extra lifts" (
+  mistakes: List<Mistake>,
+) {
+  expect_same_marks(mistakes)
+}
+
+test "a corner keeps its marks wherever one extra lift begins" {
+  (slowing, brake) = each((Slowing.to_half, Brake.overlapping), (:to_quarter, :unused))
+  for from in 2..=350 {
+    expect_same_marks([Mistake { from, length: 0, recovery: 10, slowing, brake }])
+  }
 }

@@ -49,9 +49,9 @@ fn is_within(periods: [(Int, Int)], time: Int) -> Bool {
   periods.any(((from, to)) => from <= time < to)
 }
 
-fn Drive.end(self) -> Int { @speeds[@speeds.size - 1].0 }
+pub fn Drive.end(self) -> Int { @speeds[@speeds.size - 1].0 }
 
-fn Drive.reading(self, time: Int) -> Reading? {
+pub fn Drive.reading(self, time: Int) -> Reading? {
   if is_within(@missing, time) { return none }
   is_braking = is_within(@braking, time)
   Reading {
