@@ -13,6 +13,7 @@
 5. A braking point, a lowest speed or a return to full throttle is only marked where the samples show it.
 6. A damaged file is refused, with the line at fault. It's never shown as if it were sound.
 7. Every extra lift that's told is in the samples, at the place given.
+8. A corner that both laps took alike has the same marks for both, whatever extra lifts come before or after it.
 
 ## Other rules
 Laps
@@ -34,9 +35,11 @@ Track and corners
 - "Start" runs from the line to the first corner. There's a "Finish" section only if the reference slows before the line.
 
 Marks
-- The braking point is the first sample at 5% brake or more, in the press that follows the lap's top speed before the corner.
+- The braking point is the first sample at 5% brake or more, in the press that follows the lap's top speed before the corner. With an extra lift before the corner, that top speed counts from the lift, and comes no later than the reference's.
 - The lowest speed ignores a dip of under about 0.2 s, such as a locked wheel.
-- Full throttle is 95% or more, held for 0.3 s.
+- Full throttle is 95% or more, held for 0.3 s or until an extra lift.
+- An extra lift doesn't take a corner's marks, even if it isn't told. Nor does the braking that runs into it or on from it, or the low speed that it leaves. The marks all come before the first extra lift after the apex.
+- If the brake is held from an extra lift into the corner, the lap is "already braking" there.
 - A lap has no marks in a corner where it's missing samples.
 - Differences of under 5 m or 2 km/h aren't put into words.
 

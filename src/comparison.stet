@@ -64,13 +64,22 @@ pub fn Comparison.new(reference: Lap, lap: Lap) -> Comparison {
     layout.apexes(),
     lap.gaps,
   )
-  found = layout.sections.map(section => mark_corner(section, reference.trace, aligned, lap.gaps))
+  found = layout.sections.map(section => {
+    mark_corner(section, reference.trace, aligned, extra_lifts, lap.gaps)
+  })
+
   Comparison { reference, lap, aligned, layout, timings, marks: found, extra_lifts }
 }
 
-fn mark_corner(section: Section, reference: Trace, lap: Trace, gaps: [Gap]) -> CornerMarks? {
+fn mark_corner(
+  section: Section,
+  reference: Trace,
+  lap: Trace,
+  extra_lifts: [ExtraLift],
+  gaps: [Gap],
+) -> CornerMarks? {
   :corner(corner) = section.part else return none
-  found = marks.find(lap, corner, section.end)
+  found = marks.find(lap, corner, section.end, extra_lifts)
 
   // A gap could hide the real braking point or lowest speed, anywhere that they were looked for.
   from = lap.time_at(min(section.start, found.braking.position() else section.start))

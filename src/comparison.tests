@@ -133,7 +133,9 @@ data Mistake { from: Place, length: Length, recovery: Length, slowing: Slowing, 
 // its slowest points. Every other sample is the reference's, at the same track position.
 fn drive_with(mistakes: [Mistake], reference: Lap) -> Lap {
   readings = circuit_readings()
-  apexes = corners.find_layout(reference.trace).apexes().map(apex => reference.trace.index_at(apex))
+  itself = compare(reference, reference)
+  lowest = itself.marks.filter_map(corner => corner?.reference.lowest_at)
+  slowest = (itself.layout.apexes() + lowest).map(position => reference.trace.index_at(position))
   var is_free = readings.map(reading => reading.throttle == 100.0)
   var driven = readings.map(reading => List.filled(1, reading))
   for mistake in mistakes {
@@ -141,9 +143,9 @@ fn drive_with(mistakes: [Mistake], reference: Lap) -> Lap {
     to = from + max(mistake.length, 5.ceil_div(times))
     margin = if mistake.brake is :overlapping { 2 } else { 1 }
     if is_free[from - margin..to + margin].has(false) { continue }
-    if apexes.any(apex => from <= apex and apex - 5 < to) { continue }
+    if slowest.any(at => from <= at and at - 5 < to) { continue }
     for i in from..to + mistake.recovery {
-      if not is_free[i] or apexes.has(i + 5) { break }
+      if not is_free[i] or slowest.has(i + 5) { break }
       is_free[i] = false
       driven[i] = List.filled(times, Reading {
         speed: readings[i].speed / F64(times),

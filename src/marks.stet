@@ -1,5 +1,6 @@
 // Finds how a lap took a corner: where it braked, was slowest and got back to full throttle.
 import ./corners
+import ./lifts { ExtraLift, Lift }
 import ./sections { Corner }
 import ./trace { Point, Trace, steadying_ms }
 
@@ -15,17 +16,75 @@ pub fn Onset.position(self) -> Size? {
 
 pub data Marks { braking: Onset, lowest_at: Size, lowest_speed: F64, full_throttle: Onset }
 
-// The lowest speed is looked for up to `end`, where the next section starts.
-pub fn find(trace: Trace, corner: Corner, end: Size) -> Marks {
-  approach = trace.index_at(corner.approach)
-  entry = trace.index_at(corner.entry)
-  lowest = slowest_point(trace, entry, trace.index_at(end))
+// Where a corner's marks are looked for, as indexes of a lap's points. None is past `limit`, which
+// is the lap's last point, or the last before the first extra lift that follows the apex.
+type Search {
+  approach: Size,
+  entry: Size,
+  apex: Size,
+  end: Size,
+  exit_end: Size,
+  limit: Size,
+  // The extra lifts between the approach and the apex.
+  earlier: [ExtraLift],
+}
+
+// The lowest speed is looked for up to `end`, where the next section starts. None of the lap's
+// `extra` lifts takes a mark: the search passes over those before the apex, and stops at the next.
+pub fn find(trace: Trace, corner: Corner, end: Size, extra: [ExtraLift] = []) -> Marks {
+  earlier = lifts.beginning_in(extra, corner.approach, corner.apex)
+  next = lifts.beginning_in(extra, corner.apex, trace.length()).first_items(1)
+  reach = if next is [later] { lead_up(trace, later.lift).size } else { trace.points.size }
+  limit = max(reach - 1, 0)
+  search = Search {
+    approach: min(trace.index_at(corner.approach), limit),
+    entry: min(trace.index_at(corner.entry), limit),
+    apex: min(trace.index_at(corner.apex), limit),
+    end: min(trace.index_at(end), limit),
+    exit_end: min(trace.index_at(corner.exit_end), limit),
+    limit,
+    earlier,
+  }
+
+  lowest = slowest_point(trace, search)
+  ignored = (earlier + next).map(each => period_around(trace, each.lift))
   Marks {
-    braking: braking_point(trace, approach, lowest),
+    braking: braking_point(trace, search, lowest, ignored),
     lowest_at: trace.points[lowest].position,
     lowest_speed: trace.points[lowest].reading.speed,
-    full_throttle: return_to_full_throttle(trace, entry, lowest, trace.index_at(corner.exit_end)),
+    full_throttle: return_to_full_throttle(trace, search, lowest, ignored),
   }
+}
+
+fn is_braking(point: Point) -> Bool { point.reading.is_braking() }
+fn is_full_throttle(point: Point) -> Bool { point.reading.is_full_throttle() }
+
+// Returns the points before a lift, up to the last that's at full throttle.
+fn lead_up(trace: Trace, lift: Lift) -> [Point] {
+  points = trace.points[..trace.index_at_time(lift.from)]
+  if points.find_last_where(is_full_throttle) is some(last) { points[..=last] } else { points[..0] }
+}
+
+// From one time in the lap up to another.
+type Period { from: Size, to: Size }
+
+// A driver's feet can overlap, so this takes in any braking that runs into the lift or on from it.
+fn period_around(trace: Trace, lift: Lift) -> Period {
+  before = lead_up(trace, lift).last_where(point => not has_both_pedals(point))
+  after =
+    trace.points[trace.index_at_time(lift.to)..].first_where(point => not has_both_pedals(point))
+  Period {
+    from: if before is some(point) { point.time + 1 } else { 0 },
+    to: after?.time else trace.duration(),
+  }
+}
+
+fn has_both_pedals(point: Point) -> Bool { is_full_throttle(point) and is_braking(point) }
+
+// The periods are in order.
+fn is_during(periods: [Period], point: Point) -> Bool {
+  next = periods.get(periods.partition_point(period => period.to <= point.time))
+  next is some(period) and period.from <= point.time
 }
 
 fn steady_speeds(trace: Trace, first: Size, last: Size) -> List<F64> {
@@ -33,9 +92,25 @@ fn steady_speeds(trace: Trace, first: Size, last: Size) -> List<F64> {
 }
 
 // The steady speed says roughly where the car was slowest, and the samples near there say exactly.
-fn slowest_point(trace: Trace, first: Size, last: Size) -> Size {
-  points = trace.points[first..=last]
-  rough = steady_speeds(trace, first, last).find_min_by(speed => speed) else panic("it has a point")
+fn slowest_point(trace: Trace, search: Search) -> Size {
+  var first = search.entry, last_steady = search.end
+
+  // The car is still slow when an extra lift ends, so start from the best speed that it regains.
+  if search.earlier.last() is some(extra) {
+    resumed = trace.index_at_time(extra.lift.to)
+    fastest = steady_speeds(trace, resumed, search.apex).find_min_by(speed => -speed)
+    first = max(first, resumed + (fastest else panic("the lift ends before the apex")))
+  }
+
+  // The steady speed looks ahead, and mustn't see a later extra lift.
+  if search.limit < trace.points.size - 1 {
+    clear = trace.index_at_time(trace.points[search.limit].time - steadying_ms)
+    last_steady = min(last_steady, max(clear, search.apex))
+  }
+
+  points = trace.points[first..=search.end]
+  rough = steady_speeds(trace, first, last_steady).find_min_by(speed => speed)
+    else panic("it has a point")
   time = points[rough].time
   from = points.partition_point(point => point.time < time - steadying_ms)
   to = points.partition_point(point => point.time <= time + steadying_ms)
@@ -43,28 +118,42 @@ fn slowest_point(trace: Trace, first: Size, last: Size) -> Size {
   first + from + exact
 }
 
-fn is_braking(point: Point) -> Bool { point.reading.is_braking() }
-fn is_full_throttle(point: Point) -> Bool { point.reading.is_full_throttle() }
-
-// The search starts from the lap's top speed, which skips a tap of the brake on the straight.
-fn braking_point(trace: Trace, approach: Size, lowest: Size) -> Onset {
-  speeds = steady_speeds(trace, approach, lowest)
-  top = approach + corners.end_of_top_speed(speeds, 0, speeds.size - 1)
-  pressed = trace.points[top..=lowest].find_where(is_braking) else return :absent
-  onset(trace.points[approach..top + pressed + 1], is_braking)
+// A lap may never regain the speed that it had before an extra lift, or may do so late. So with
+// one, its top speed counts from that lift, and ends no later than the reference's does.
+fn end_of_top_speed(trace: Trace, search: Search, lowest: Size) -> Size {
+  resumed = search.earlier.map(extra => trace.index_at_time(extra.lift.to))
+  first = resumed.last_where(index => index <= search.entry) else search.approach
+  speeds = steady_speeds(trace, first, if resumed.is_empty() { lowest } else { search.entry })
+  first + corners.end_of_top_speed(speeds, 0, speeds.size - 1)
 }
 
-fn return_to_full_throttle(trace: Trace, entry: Size, lowest: Size, exit_end: Size) -> Onset {
-  for index in lowest..=exit_end {
-    if holds_full_throttle(trace.points[index..]) {
-      return onset(trace.points[entry..=index], is_full_throttle)
+// The search starts from the lap's top speed, which skips a tap of the brake on the straight.
+fn braking_point(trace: Trace, search: Search, lowest: Size, ignored: [Period]) -> Onset {
+  top = end_of_top_speed(trace, search, lowest)
+  pressed = trace.points[top..=lowest].find_where(point => {
+    is_braking(point) and not is_during(ignored, point)
+  }) else return :absent
+
+  found = onset(trace.points[search.approach..top + pressed + 1], is_braking)
+
+  // If the brake has been held since an extra lift, no sample shows a press for this corner.
+  is_held = found is :at(position) and search.earlier.any(each => each.start <= position < each.end)
+  if is_held { :already } else { found }
+}
+
+fn return_to_full_throttle(trace: Trace, search: Search, lowest: Size, ignored: [Period]) -> Onset {
+  for index in lowest..=search.exit_end {
+    if holds_full_throttle(trace.points[index..=search.limit]) {
+      return onset(trace.points[search.entry..=index], point => {
+        is_full_throttle(point) or is_during(ignored, point)
+      })
     }
   }
 
   :absent
 }
 
-// Whether the throttle is full from the first of these points, for long enough or to the lap's end.
+// Whether the throttle is full from the first of these points, for long enough or to the last.
 fn holds_full_throttle(points: [Point]) -> Bool {
   for point in points {
     if not is_full_throttle(point) { return false }

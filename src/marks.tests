@@ -79,3 +79,30 @@ test "whatever the pedals do, a mark is at a sample where its pedal goes down" (
     expect points[index - 1].reading.throttle == 0.0 and points[index].reading.throttle == 100.0
   }
 }
+
+// The corner's marks for a lap with these pedals, given that its lifts in `extra` are extra ones.
+fn with_extra(brake: [(Int, Int)], throttle: [(Int, Int)], extra: [(Int, Int)]) -> Marks {
+  lap = drive(brake, throttle).trace
+  section = corners.find_layout(lap).sections[1]
+  :corner(corner) = section.part else panic("the second section is the corner")
+  find(lap, corner, section.end, extra.map(((from, to)) => ExtraLift {
+    lift: Lift { from, to, is_braked: true },
+    start: lap.position_at(from),
+    end: lap.position_at(to),
+  }))
+}
+
+test "full throttle needn't be held if it's an extra lift that cuts it short" {
+  found = with_extra([(5000, 7800)], [(0, 5000), (9000, 9100), (10_000, 16_000)], [(9100, 10_000)])
+  expect found == drive([(5000, 7800)], [(0, 5000), (9000, 16_000)]).marks
+}
+
+test "a brake that's held from an extra lift into the corner has no braking point" {
+  found = with_extra([(3000, 7800)], [(0, 3000), (4900, 5000), (9000, 16_000)], [(3000, 4900)])
+  expect found.braking == :already
+}
+
+test "an extra lift from the line to past the corner's entry doesn't take its braking point" {
+  found = with_extra([(0, 5500), (6000, 7800)], [(5500, 6000), (9000, 16_000)], [(0, 5500)])
+  expect found == drive([(6000, 7800)], [(0, 6000), (9000, 16_000)]).marks
+}

@@ -66,11 +66,15 @@ pub fn Trace.reading_at(self, position: Size) -> Reading {
   before.reading.toward(after.reading, position - before.position, after.position - before.position)
 }
 
-// Returns the first point at or after this time.
+// Returns the index of the first point at or after this time.
+pub fn Trace.index_at_time(self, time: Int) -> Size {
+  @points.partition_point(point => point.time < time)
+}
+
 pub fn Trace.point_at_time(self, time: Size) -> Point {
   require time <= @duration()
 
-  @points[@points.partition_point(point => point.time < time)]
+  @points[@index_at_time(time)]
 }
 
 pub fn Trace.position_at(self, time: Size) -> Size { @point_at_time(time).position }
