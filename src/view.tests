@@ -259,3 +259,9 @@ test "braking before a corner doesn't take its braking point" {
   expect marks_of(screen_of(two_laps(plain_lap(), lap), "{down}\r"))
     == [plain_marks, "500 m 108.0 km/h at 570 m 570 m"]
 }
+
+test "the zoom takes in an extra lift, and the time that it lost" {
+  rows = rows_of(zoom_of(lift_after_corner()))
+  expect rows.any(row => row.starts_with("metres") and row.contains("╵1800"))
+  expect rows.any(row => row.starts_with("0.30 │"))
+}
