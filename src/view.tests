@@ -1,5 +1,6 @@
 // A Session runs the view with no terminal.
 import extra/tui { Frame }
+import ./chart { Span }
 import ./helpers { Drive, demo_laps, lift_after_corner, plain_lap, record, two_laps }
 import ./laps
 import ./recording { Line, Reading }
@@ -264,4 +265,29 @@ test "the zoom takes in an extra lift, and the time that it lost" {
   rows = rows_of(zoom_of(lift_after_corner()))
   expect rows.any(row => row.starts_with("metres") and row.contains("╵1800"))
   expect rows.any(row => row.starts_with("0.30 │"))
+}
+
+// The place of the reference's braking point on the screen shows which stretch of track is drawn.
+fn zoom_covers(frame: Frame, start: Size, end: Size) -> Bool {
+  Span { start, end }.column(frame, 500_000) == mark_columns(frame, "Lap 1")[0] + 8
+}
+
+test "the zoom takes in the whole section, wherever in that an extra lift begins" {
+  from = each(8500, 9400, 12_100) + each(0, 10_000, 20_000, 27_400)
+  lap = Drive {
+    ..plain_lap(),
+    off: [(from, from + 500)],
+    missing: each([], [(from + 200, from + 300)]),
+  }
+
+  expect zoom_covers(
+    screen_of(two_laps(plain_lap(), lap), "{down}\r", (200, 40)),
+    425_000,
+    1_940_000,
+  )
+}
+
+test "the zoom leaves out most of the straight if no extra lift begins in the section" {
+  lap = Drive { ..plain_lap(), off: [each((2000, 3000), (8400, 9400), (26_000, 26_400))] }
+  expect zoom_covers(screen_of(two_laps(plain_lap(), lap), "{down}\r", (200, 40)), 425_000, 657_500)
 }
