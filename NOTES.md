@@ -49,3 +49,4 @@ Lifts
 - An extra lift is told in the section where it begins, Start and Finish included, in the table and in the zoom: "lifted at 1240 m", or "braked at 1240 m" if the brake reaches 5% during it.
 - Extra lifts come after the corner's own differences, in track order. "much the same" is only for a corner with nothing to tell.
 - A lift isn't told if it touches missing samples, even at one of its ends. A corner that says "samples are missing here" says only that.
+- The zoom on a section with an extra lift takes in the whole section, even if the lift isn't told.

@@ -18,7 +18,7 @@ type Pin { letter: Str, position: Size }
 pub fn show(both: Comparison, index: Size) {
   section = both.layout.sections[index]
   sides = sides_of(both, index)
-  span = visible_span(section, sides)
+  span = visible_span(section, sides, has_extra_lift: not both.extra_lifts_in(index).is_empty())
   summary(both, index)
   ui.canvas(height: :weighted(3), (edit frame) => {
     for side in sides {
@@ -67,13 +67,15 @@ fn Side.pins(self) -> List<Pin> {
   all.filter_map(((letter, position)) => Pin { letter, position: try position })
 }
 
-// Covers every mark, but leaves out most of a long straight after the corner.
-fn visible_span(section: Section, sides: [Side]) -> Span {
+// Covers every mark, but leaves out most of a long straight after the corner, unless the section
+// has an extra lift.
+fn visible_span(section: Section, sides: [Side], has_extra_lift: Bool) -> Span {
   positions = sides.flat_map(side => side.pins().map(pin => pin.position))
   (some(first), some(last)) = (positions.min(), positions.max())
     else return Span { start: section.start, end: section.end }
 
   start = min(section.start, first)
+  if has_extra_lift { return Span { start, end: max(last, section.end) } }
   run_out = max((last - start) / 2, 50_000)
   Span { start, end: max(min(last + run_out, section.end), max(last, section.start + 1)) }
 }
