@@ -50,3 +50,4 @@ Lifts
 - Extra lifts come after the corner's own differences, in track order. "much the same" is only for a corner with nothing to tell.
 - A lift isn't told if it touches missing samples, even at one of its ends. A corner that says "samples are missing here" says only that.
 - The zoom on a section with an extra lift takes in the whole section, even if the lift isn't told.
+- In a section with an extra lift, words that are too long for one row go on in the next.

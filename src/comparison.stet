@@ -123,6 +123,10 @@ pub fn Comparison.extra_lifts_in(self, index: Size) -> [ExtraLift] {
   lifts.beginning_in(@extra_lifts, section.start, section.end)
 }
 
+pub fn Comparison.has_extra_lift(self, index: Size) -> Bool {
+  not @extra_lifts_in(index).is_empty()
+}
+
 // How many milliseconds the lap is behind the reference at this position.
 pub fn Comparison.loss_at(self, position: Size) -> Int {
   require position <= @layout.length

@@ -33,9 +33,8 @@ pub fn show(edit app: App, columns: Size, rows: Size) {
 
   shows_times = columns >= columns_for_times
   count = both.timings.size
-  height = min(count, max(rows / 3, 1))
   heading_row(both, shows_times)
-  app.select(ui.list("sections", count, selected, height: :fixed(height), index => {
+  app.select(ui.list("sections", count, selected, height: :at_most(max(rows / 3, 1)), index => {
     section_row(both, index, shows_times)
   }))
 
@@ -88,7 +87,14 @@ fn section_row(both: Comparison, index: Size, shows_times: Bool) {
   name = both.layout.sections[index].name()
   start =
     times_text(name, wording.seconds(timing.reference), wording.seconds(timing.lap), shows_times)
-  timing_row(start, timing.loss(), wording.how(both, index), Style {})
+  how = wording.how(both, index)
+  if not both.has_extra_lift(index) { return timing_row(start, timing.loss(), how, Style {}) }
+
+  // Extra lifts come last, so on one row they'd be the first thing to be cut off.
+  ui.row(() => {
+    timing_row(start, timing.loss(), "", Style {})
+    ui.text(how, width: :fill)
+  })
 }
 
 fn total_row(both: Comparison, shows_times: Bool) {

@@ -291,3 +291,18 @@ test "the zoom leaves out most of the straight if no extra lift begins in the se
   lap = Drive { ..plain_lap(), off: [each((2000, 3000), (8400, 9400), (26_000, 26_400))] }
   expect zoom_covers(screen_of(two_laps(plain_lap(), lap), "{down}\r", (200, 40)), 425_000, 657_500)
 }
+
+test "extra lifts aren't cut off when the words are too long for one row" {
+  slow: List<(Int, F64)> = [(0, 180.0), (9000, 180.0), (12_000, 90.0), (17_000, 180.0)]
+  lap = Drive {
+    speeds: slow + [(41_000, 180.0)],
+    off: [(12_000, 13_000), (20_000, 21_000)],
+    braking: [(9000, 12_000), (30_000, 31_000)],
+  }
+
+  all = two_laps(plain_lap(), lap)
+  how = wording.how(App.new(all).comparison, 1)
+  expect how.size > 80 and how.ends_with("braked at 1393 m")
+  text = rows_of(screen_of(all, each("", "\r"), (each(60, 80, 100), 24))).join(" ")
+  expect text.contains(how) and text.contains("w worst")
+}

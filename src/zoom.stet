@@ -18,7 +18,7 @@ type Pin { letter: Str, position: Size }
 pub fn show(both: Comparison, index: Size) {
   section = both.layout.sections[index]
   sides = sides_of(both, index)
-  span = visible_span(section, sides, has_extra_lift: not both.extra_lifts_in(index).is_empty())
+  span = visible_span(section, sides, both.has_extra_lift(index))
   summary(both, index)
   ui.canvas(height: :weighted(3), (edit frame) => {
     for side in sides {
@@ -103,7 +103,12 @@ fn summary(both: Comparison, index: Size) {
   ]
   ui.styled_text(runs, wraps: false)
   how = wording.how(both, index)
-  if not how.is_empty() { ui.label(" {how}") }
+  if how.is_empty() { return }
+  if both.has_extra_lift(index) {
+    ui.column(padding: (1, 0), () => ui.text(how))
+  } else {
+    ui.label(" {how}")
+  }
 }
 
 // Marks that fall in one column are put side by side, so that none hides another.
