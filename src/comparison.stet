@@ -42,6 +42,7 @@ pub type Comparison {
   }
   // The gains and losses add up to the lap time difference.
   claim @timings.sum(timing => timing.lap - timing.reference) == @lap.time() - @reference.time()
+  claim every extra in @extra_lifts { lifts.is_placed(extra, @lap.lifts, @aligned) }
 
 spec fn is_timed_over(timing: Timing, section: Section, reference: Trace, lap: Trace) -> Bool {
   timing.reference == reference.time_at(section.end) - reference.time_at(section.start)

@@ -35,11 +35,12 @@ pub fn Lap.can_be_reference(self) -> Bool {
   @flaw() is none
 }
 
-// Whether the lap's time and flaws are what the recording shows from `start` to `end`.
+// Whether the lap's time, flaws and lifts are what the recording shows from `start` to `end`.
 spec fn is_true_to(lap: Lap, session: Recording, interval: Int, start: Int, end: Int) -> Bool {
   lap.time() == end - start
     and lap.is_pit_lap == flaws.visits_pits(session.pit_crossings, start, end)
     and lap.gaps.is_empty() == flaws.is_fully_sampled(session, interval, start, end)
+    and every lift in lap.lifts { lifts.is_in_samples(lift, session.samples, start, end) }
 }
 
 // A lap runs from one crossing of the finish line to the next.

@@ -1,6 +1,6 @@
 // Finds where a lap came off the throttle, and which of those lifts the reference didn't make.
 import ./flaws { Gap }
-import ./recording { Millis, Recording }
+import ./recording { Millis, Recording, Sample }
 import ./trace { Trace }
 
 // A shorter one may be just a gear change.
@@ -13,14 +13,44 @@ pub data Lift { from: Size, to: Size, is_braked: Bool }
 // A lift where the reference was flat out. `start` and `end` are its track positions.
 pub data ExtraLift { lift: Lift, start: Size, end: Size, touches_gap: Bool = false }
 
+// Whether the samples of the lap from `start` to `end` show this lift, no longer and no shorter.
+pub spec fn is_in_samples(lift: Lift, samples: [Sample], start: Int, end: Int) -> Bool {
+  (from, to) = (start + lift.from, start + lift.to)
+  from + 500 <= to <= end
+    and any i in 0..samples.size {
+      samples[i].time == from
+        and (i == 0 or samples[i - 1].time < start or samples[i - 1].reading.throttle >= 95.0)
+    }
+    and every sample in samples {
+      not (from <= sample.time < to and sample.reading.throttle >= 95.0)
+    }
+    and (to == end
+      or any sample in samples { sample.time == to and sample.reading.throttle >= 95.0 })
+    and lift.is_braked
+      == any sample in samples { from <= sample.time < to and sample.reading.brake >= 5.0 }
+}
+
 // This reads the samples and not the lap's trace, whose points on the timing lines are estimates.
 pub fn find(session: Recording, start: Millis, end: Millis) -> List<Lift> {
+  claim every lift in result { is_in_samples(lift, session.samples, start, end) }
+
   samples = session.samples
   past = samples.partition_point(sample => sample.time < end)
   var found = List<Lift>(), first = samples.partition_point(sample => sample.time < start)
   while first < past {
+    invariant every lift in found { is_in_samples(lift, samples, start, end) }
+    invariant first >= past or samples[first].time >= start
+    invariant first == 0
+      or first >= past
+      or samples[first - 1].time < start
+      or samples[first - 1].reading.throttle >= 95.0
+
     var next = first, is_braked = false
     while next < past and not samples[next].reading.is_full_throttle() {
+      invariant first <= next <= past
+      invariant every i in first..next { not samples[i].reading.is_full_throttle() }
+      invariant is_braked == any i in first..next { samples[i].reading.is_braking() }
+
       if samples[next].reading.is_braking() { is_braked = true }
       next += 1
     }
@@ -34,6 +64,12 @@ pub fn find(session: Recording, start: Millis, end: Millis) -> List<Lift> {
   found
 }
 
+// Whether this is one of a lap's own lifts, and starts where the car was at its first sample.
+pub spec fn is_placed(extra: ExtraLift, own: [Lift], aligned: Trace) -> Bool {
+  first = aligned.points.get(aligned.index_at_time(extra.lift.from))
+  own.has(extra.lift) and first is some(point) and point.position == extra.start
+}
+
 // Returns the lifts of the lap that overlap none of the reference's and cover no apex. Every list
 // but `gaps` is in track order.
 pub fn find_extra(
@@ -44,6 +80,8 @@ pub fn find_extra(
   apexes: [Size],
   gaps: [Gap],
 ) -> List<ExtraLift> {
+  claim every each in result { is_placed(each, actual, aligned) }
+
   var extra = List<ExtraLift>()
   for lift in actual {
     (start, end) = (aligned.position_at(lift.from), aligned.position_at(lift.to))
