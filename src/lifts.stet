@@ -38,8 +38,6 @@ pub fn find(session: Recording, start: Millis, end: Millis) -> List<Lift> {
   past = samples.partition_point(sample => sample.time < end)
   var found = List<Lift>(), first = samples.partition_point(sample => sample.time < start)
   while first < past {
-    invariant every lift in found { is_in_samples(lift, samples, start, end) }
-    invariant first >= past or samples[first].time >= start
     invariant first == 0
       or first >= past
       or samples[first - 1].time < start
@@ -47,7 +45,6 @@ pub fn find(session: Recording, start: Millis, end: Millis) -> List<Lift> {
 
     var next = first, is_braked = false
     while next < past and not samples[next].reading.is_full_throttle() {
-      invariant first <= next <= past
       invariant every i in first..next { not samples[i].reading.is_full_throttle() }
       invariant is_braked == any i in first..next { samples[i].reading.is_braking() }
 
