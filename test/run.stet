@@ -12,6 +12,7 @@ const lap_count = 40
 const corner_count = 12
 
 // Every lap has the same speeds at the same places, scaled to its time, and lap 1 is the fastest.
+// The last lap also comes off the throttle on every straight.
 fn lap_ms(lap: Int) -> Int { 90_000 + lap * 123 }
 
 fn write_session(path: Path) {
@@ -22,7 +23,8 @@ fn write_session(path: Path) {
       for ms in 0..lap_ms(lap) {
         phase = tau * F64(corner_count * ms) / F64(lap_ms(lap))
         speed = (150.0 + 70.0 * phase.cos()) * 90_000.0 / F64(lap_ms(lap))
-        pedals = if phase.sin() > 0.0 { "0,80" } else { "100,0" }
+        is_extra_lift = lap == lap_count - 1 and phase.sin() < -0.95
+        pedals = if phase.sin() > 0.0 { "0,80" } else if is_extra_lift { "0,0" } else { "100,0" }
         line = if ms == 0 { "finish" } else { "" }
         add("{(F64(start + ms) / 1000.0).to_fixed(3)},{speed.to_fixed(2)},{pedals},{line}\n")
       }
@@ -59,6 +61,7 @@ fn main() {
   wait_for(terminal, edit screen, "Total     +0.123")
   terminal.add("[".bytes)
   wait_for(terminal, edit screen, "Total     +4.797")
+  wait_for(terminal, edit screen, "lifted at")
   terminal.add("\r".bytes)
   wait_for(terminal, edit screen, "80.0 km/h at")
   terminal.add("q".bytes)
