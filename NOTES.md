@@ -1,9 +1,8 @@
 # Notes
 
 ## Open questions
-- SPEC.md names no file format. The viewer reads one session from one CSV file, which README.md describes. Should it also compare laps from two files, such as a teammate's?
-- Speed, throttle and brake don't say where a lap ends or where the pits are, so the file has to mark the timing lines and the pit lines. If a logger marks no pit lines, its pit laps can't be told from slow laps.
-- SPEC.md bars pit laps and laps with missing samples only as the reference. They can still be compared with it, under a warning.
+- If the reference lifts for a bend too, however lightly, the other lap's lift there isn't extra. So it isn't told, and if it's much deeper it can still take the marks of the nearest corner. Should it?
+- A lap's own slowing for a corner is an extra lift if it ends before the apex and overlaps no lift of the reference, as when that comes off the throttle for under 0.5 s. The corner then reads like "no braking, no lift, braked at 480 m". Should such a lift count as the corner's?
 
 ## Rules that must always hold
 1. The gains and losses of all sections add up to the lap time difference, to the millisecond.
@@ -17,6 +16,8 @@
 
 ## Other rules
 Laps
+- The viewer reads one session from one file, and knows pit laps only from its pit lines.
+- A flawed lap can be compared with the reference, under a warning.
 - A lap runs between two finish crossings, and laps count from 1. What comes before the first or after the last isn't shown.
 - A finish or sector line that fires again within a second was crossed once.
 - After `pit_in`, the car counts as in the pits until the next pit line. Before `pit_out`, it counts as in them since the last one, or since the session began.
