@@ -71,7 +71,7 @@ An hour at 1,000 samples a second opens in about half a second, and takes 260 MB
 - Both laps are timed between the same boundaries. The sections cover the track with no gap or overlap, and don't move when another lap is compared.
 - A lap that crossed a pit line, was in the pit lane, or has a blank or skipped sample is never the reference. A sample counts as skipped by the logger's usual interval. Finding that interval is only tested, and so is reading the file's rows.
 - The first reference is the fastest sound lap, and any sound lap can be made the reference. Telling that a lap isn't one circuit of the track is only tested.
-- Every extra lift is in the lap's samples. It runs from a sample where the throttle drops under 95%, or the lap's first, to the next at 95% or more, or the lap's end, and lasts at least 0.5 s. It counts as braked just when one of its samples has 5% brake or more, and its place is the lap's track position at its first sample.
+- Every extra lift is in the lap's samples. It runs from a sample where the throttle drops under 95%, or the lap's first, to the next at 95% or more, or the lap's end, and lasts at least 0.5 s. It counts as braked just when one of its samples has 5% brake or more, and its place is read from the aligned lap at the time of its first sample.
 
 These hold for calls that return. That nothing panics is only tested, on generated sessions, screen sizes and keys.
 
