@@ -306,3 +306,22 @@ test "extra lifts aren't cut off when the words are too long for one row" {
   text = rows_of(screen_of(all, each("", "\r"), (each(60, 80, 100), 24))).join(" ")
   expect text.contains(how) and text.contains("w worst")
 }
+
+// 2000 m with one corner, whose apex comes 2 s after a dab of the brake.
+fn dab_laps(released: Int) -> List<Lap> {
+  corner: List<(Int, F64)> = [(10_400, 162.0), (12_400, 144.0)]
+  reference = Drive {
+    speeds: [(10_000, 180.0)] + corner + [(16_200, 180.0), (40_700, 180.0)],
+    braking: [(10_000, released)],
+  }
+
+  two_laps(reference, Drive {
+    speeds: [(9600, 180.0)] + corner + [(17_000, 180.0), (40_800, 180.0)],
+    braking: [(9600, released)],
+  })
+}
+
+test "a short dab is the reference's lift for its corner" {
+  rows = rows_of(screen_of(dab_laps(released: each(10_400, 10_500)), ""))
+  expect rows.has("Turn 1 +0.100 braked 20 m earlier")
+}
