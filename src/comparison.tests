@@ -1,4 +1,4 @@
-import ./helpers { Drive, coasting, demo_laps, one_lap, record }
+import ./helpers { Drive, coasting, demo_laps, one_lap, record, two_laps }
 import ./laps
 import ./recording { Line, Reading }
 
@@ -181,5 +181,26 @@ test "a corner keeps its marks wherever one extra lift begins" {
   (slowing, brake) = each((Slowing.to_half, Brake.overlapping), (:to_quarter, :unused))
   for from in 2..=350 {
     expect_same_marks([Mistake { from, length: 0, recovery: 10, slowing, brake }])
+  }
+}
+
+// Both laps have the same speeds, and are slowest at 12.4 s.
+fn braking_during(from: Int, to: Int) -> Drive {
+  Drive {
+    speeds: [(10_000, 180.0), (12_400, 144.0), (16_200, 180.0), (20_000, 180.0)],
+    braking: [(from, to)],
+  }
+}
+
+test "braking that overlaps the reference's for a corner is marked, however short that is" {
+  dab_end = 10_000 + each(1..=6) * 100
+  for from in 9000..dab_end by 100 {
+    for to in max(from, 10_000) + 100..=11_500 by 100 {
+      all = two_laps(braking_during(10_000, dab_end), braking_during(from, to))
+      both = compare(all[0], all[1])
+      found = both.marks[1]?.lap else panic("the lap has marks")
+      expect found.braking == :at(both.aligned.position_at(from))
+      expect found.full_throttle == :at(both.aligned.position_at(to))
+    }
   }
 }

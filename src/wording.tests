@@ -78,7 +78,9 @@ fn reading_of(moves: [Move], time: Int, speed: F64) -> Reading {
 // `from` and `to` are times in the lap, and `start` and `end` are track positions.
 data ModelLift { from: Int, to: Int, start: Int, end: Int, verb: Str }
 
-// Reads the lifts of the lap that starts at `line` straight from the logger's samples.
+fn ModelLift.is_long(self) -> Bool { @to - @from >= 500 }
+
+// Reads each time off the throttle in the lap that starts at `line`, from the logger's samples.
 fn model_lifts(samples: [Sample], line: Int, trace: Trace) -> List<ModelLift> {
   own = samples
     .map(sample => Sample { ..sample, time: sample.time - line })
@@ -89,7 +91,6 @@ fn model_lifts(samples: [Sample], line: Int, trace: Trace) -> List<ModelLift> {
     if index > 0 and own[index - 1].reading.throttle < 95.0 { continue }
     from = sample.time
     to = own[index..].first_where(next => next.reading.throttle >= 95.0)?.time else trace.duration()
-    if to - from < 500 { continue }
     brakes = own.any(each => from <= each.time < to and each.reading.brake >= 5.0)
     (start, end) = (trace.point_at_time(from).position, trace.point_at_time(to).position)
     found.push(ModelLift { from, to, start, end, verb: if brakes { "braked" } else { "lifted" } })
@@ -131,9 +132,14 @@ test "a section tells just the extra lifts that the samples show, where they beg
   sections = both.layout.sections
   expect sections.map(section => section.name()) == ["Start", "Turn 1", "Turn 2", "Finish"]
 
-  of_reference = model_lifts(session.samples, 0, both.reference.trace)
+  returns = both.marks.filter_map(corner => (try corner).reference.full_throttle.position())
+  of_reference = model_lifts(session.samples, 0, both.reference.trace).filter(lift => {
+    lift.is_long() or returns.any(position => lift.start < position <= lift.end)
+  })
+
   told = model_lifts(session.samples, middle, both.aligned).filter(lift => {
-    not of_reference.any(other => other.start < lift.end and lift.start < other.end)
+    lift.is_long()
+      and not of_reference.any(other => other.start < lift.end and lift.start < other.end)
       and not sections.any(
         each => each.part is :corner(turn) and lift.start <= turn.apex <= lift.end
       )
