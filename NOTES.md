@@ -2,7 +2,6 @@
 
 ## Open questions
 - If the reference lifts for a bend too, however lightly, the other lap's lift there isn't extra. So it isn't told, and if it's much deeper it can still take the marks of the nearest corner. Should it?
-- A lap's own slowing for a corner is an extra lift if it ends before the apex and overlaps no lift of the reference, as when that comes off the throttle for under 0.5 s. The corner then reads like "no braking, no lift, braked at 480 m". Should such a lift count as the corner's?
 
 ## Rules that must always hold
 1. The gains and losses of all sections add up to the lap time difference, to the millisecond.
@@ -46,6 +45,7 @@ Marks
 
 Lifts
 - A *lift* lasts from a sample under 95% throttle to the next at 95% or more, or to the lap's end, and is at least 0.5 s long. One that began before the finish line counts from the lap's first sample.
+- The time off the throttle that ends at the reference's return to full throttle is its lift for that corner, however short it is.
 - A lift of the compared lap is *extra* if, by track position, it overlaps no lift of the reference and covers no corner's apex. Two lifts don't overlap if one ends where the other begins, but an apex at either end of a lift is covered.
 - An extra lift is told in the section where it begins, Start and Finish included, in the table and in the zoom: "lifted at 1240 m", or "braked at 1240 m" if the brake reaches 5% during it.
 - Extra lifts come after the corner's own differences, in track order. "much the same" is only for a corner with nothing to tell.

@@ -1,5 +1,6 @@
 // Two laps side by side, section by section.
 import ./alignment
+import ./baseline
 import ./corners
 import ./flaws { Gap }
 import ./laps { Lap }
@@ -57,16 +58,11 @@ pub fn Comparison.new(reference: Lap, lap: Lap) -> Comparison {
   aligned = alignment.align(reference, lap)
   layout = corners.find_layout(reference.trace)
   timings = time_sections(layout, reference.trace, aligned)
-  extra_lifts = lifts.find_extra(
-    reference.trace,
-    reference.lifts,
-    aligned,
-    lap.lifts,
-    layout.apexes(),
-    lap.gaps,
-  )
-  found = layout.sections.map(section => {
-    mark_corner(section, reference.trace, aligned, extra_lifts, lap.gaps)
+  usual = baseline.find(reference, layout)
+  extra_lifts =
+    lifts.find_extra(reference.trace, usual.lifts, aligned, lap.lifts, layout.apexes(), lap.gaps)
+  found = List.filled_by(layout.sections.size, i => {
+    mark_corner(layout.sections[i], try usual.marks[i], aligned, extra_lifts, lap.gaps)
   })
 
   Comparison { reference, lap, aligned, layout, timings, marks: found, extra_lifts }
@@ -74,7 +70,7 @@ pub fn Comparison.new(reference: Lap, lap: Lap) -> Comparison {
 
 fn mark_corner(
   section: Section,
-  reference: Trace,
+  reference: Marks,
   lap: Trace,
   extra_lifts: [ExtraLift],
   gaps: [Gap],
@@ -86,10 +82,7 @@ fn mark_corner(
   from = lap.time_at(min(section.start, found.braking.position() else section.start))
   to = lap.time_at(max(section.end, found.full_throttle.position() else corner.exit_end))
   has_gap = gaps.any(gap => gap.from <= to and from <= gap.to)
-  CornerMarks {
-    reference: marks.find(reference, corner, section.end),
-    lap: if has_gap { none } else { found },
-  }
+  CornerMarks { reference, lap: if has_gap { none } else { found } }
 }
 
 // The time at each boundary is rounded, and not each section's time, so no rounding adds up.

@@ -187,7 +187,7 @@ test "a corner keeps its marks wherever one extra lift begins" {
 // Both laps have the same speeds, and are slowest at 12.4 s.
 fn braking_during(from: Int, to: Int) -> Drive {
   Drive {
-    speeds: [(10_000, 180.0), (12_400, 144.0), (16_200, 180.0), (20_000, 180.0)],
+    speeds: [(10_000, 180.0), (10_400, 162.0), (12_400, 144.0), (16_200, 180.0), (20_000, 180.0)],
     braking: [(from, to)],
   }
 }

@@ -12,6 +12,7 @@ pub type Lap {
   // Its positions are by the car's own speed sensor, which drifts.
   pub readonly trace: Trace,
   pub readonly splits: List<Split>,
+  // Every time off the throttle, however brief.
   pub readonly lifts: List<Lift>,
   pub readonly gaps: List<Gap>,
   pub readonly is_pit_lap: Bool,

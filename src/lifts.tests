@@ -7,11 +7,14 @@ fn off_during(periods: [(Int, Int)], time: Int) -> Reading {
   Reading { speed: 36.0, throttle: if is_off { 0.0 } else { 100.0 }, brake: 0.0 }
 }
 
-fn times(found: [Lift]) -> List<(Int, Int)> { found.map(lift => (Int(lift.from), Int(lift.to))) }
+fn times(found: [Lift]) -> List<(Int, Int)> {
+  found.filter(lift => not lift.is_brief()).map(lift => (Int(lift.from), Int(lift.to)))
+}
 
 test "a lift across the finish line is cut there, and each part has to be long enough" {
   session = record(6000, [], time => off_during([(2600, 3700), (5000, 7000)], time))
-  expect find(session, 0, 3000).is_empty() and times(find(session, 0, 3100)) == [(2600, 3100)]
+  expect times(find(session, 0, 3000)).is_empty()
+    and times(find(session, 0, 3100)) == [(2600, 3100)]
   expect times(find(session, 2950, 5950)) == [(50, 750), (2050, 3000)]
 }
 
