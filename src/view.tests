@@ -325,3 +325,88 @@ test "a short dab is the reference's lift for its corner" {
   rows = rows_of(screen_of(dab_laps(released: each(10_400, 10_500)), ""))
   expect rows.has("Turn 1 +0.100 braked 20 m earlier")
 }
+
+// The plain lap with a light lift at 1240 m, which sheds 7.2 km/h.
+fn bend_lap() -> Drive {
+  lap = plain_lap([(26_000, 180.0), (27_000, 172.8), (31_000, 180.0)], end: 40_100)
+  Drive { ..lap, off: [(26_000, 27_000)] }
+}
+
+// The plain lap, which also brakes at 1240 m for 2 s, down to this speed.
+fn braking_for_bend(speed: F64, end: Int) -> Drive {
+  lap = plain_lap([(26_000, 180.0), (28_000, speed), (32_000, 180.0)], end)
+  Drive { ..lap, braking: [(10_000, 12_000), (26_000, 28_000)] }
+}
+
+// Zooms in on Turn 1, whichever section lost the most.
+fn turn_of(lap: Drive, reference: Drive) -> Frame {
+  all = two_laps(reference, lap)
+  screen_of(all, if App.new(all).section == 1 { "\r" } else { "{down}\r" }, (200, 40))
+}
+
+test "a bend that both laps lift for doesn't take the marks of the corner before it" {
+  frame = turn_of(braking_for_bend(90.0, end: 41_500), bend_lap())
+  expect marks_of(frame) == [plain_marks, plain_marks]
+}
+
+// Both of these laps lift at 100 m, and brake for Turn 1 at 500 m.
+const early_bend_lap = Drive {
+  speeds: [
+    (2000, 180.0),
+    (3000, 172.8),
+    (7000, 180.0),
+    (10_100, 180.0),
+    (12_100, 108.0),
+    (16_100, 180.0),
+    (40_100, 180.0),
+  ],
+  off: [(2000, 3000)],
+  braking: [(10_100, 12_100)],
+}
+
+const early_dab_lap = Drive {
+  speeds: [
+    (2000, 180.0),
+    (3000, 162.0),
+    (10_500, 176.4),
+    (12_500, 108.0),
+    (16_400, 180.0),
+    (40_500, 180.0),
+  ],
+  braking: [(2000, 3000), (10_500, 12_500)],
+}
+
+fn braking_points(frame: Frame) -> List<Text> { marks_of(frame).map(row => "{row.cut('m').0}m") }
+
+test "a bend that both laps lift for doesn't take the braking point of the corner after it" {
+  expect table_of(early_dab_lap, early_bend_lap)[1] == "Turn 1 +0.043 much the same"
+  expect braking_points(turn_of(early_dab_lap, early_bend_lap)) == ["500 m", "500 m"]
+}
+
+test "a light lift doesn't take the reference's own braking point" {
+  approach: List<(Int, F64)> = [(2300, 180.0), (3300, 172.8), (10_300, 172.8)]
+  reference = Drive {
+    speeds: approach + [(12_300, 108.0), (16_100, 180.0), (40_300, 180.0)],
+    braking: [(2300, 3300), (10_300, 12_300)],
+  }
+
+  lap = braking_for_bend(144.0, end: 40_600)
+  expect table_of(lap, reference)[1] == "Turn 1 +0.300 braked at 1240 m"
+  expect braking_points(turn_of(lap, reference)) == ["500 m", "500 m"]
+}
+
+test "a corner that's braked for in two goes keeps the first as its braking point" {
+  first: List<(Int, F64)> = [(6000, 180.0), (8000, 144.0), (10_500, 144.0)]
+  reference = Drive {
+    speeds: first + [(12_500, 108.0), (16_500, 180.0), (40_900, 180.0)],
+    braking: [(6000, 8000), (10_500, 12_500)],
+  }
+
+  earlier: List<(Int, F64)> = [(5200, 180.0), (7200, 144.0), (10_700, 144.0)]
+  lap = Drive {
+    speeds: earlier + [(12_700, 108.0), (16_700, 180.0), (41_100, 180.0)],
+    braking: [(5200, 7200), (10_700, 12_700)],
+  }
+
+  expect table_of(lap, reference)[1] == "Turn 1 +0.200 braked 40 m earlier"
+}
