@@ -204,3 +204,109 @@ test "braking that overlaps the reference's for a corner is marked, however shor
     }
   }
 }
+
+// In what follows, a speed is in steps of 0.288 km/h, each of which covers 8 mm in a sample.
+const top_steps = 625
+const straight_samples = 160
+
+// The pedals for each sample of a corner: b is braking, o is off the throttle, and - is flat out.
+table Style | pedals: Str {
+  braked    | "bbbbbbbbbbbbbbbbbbbb"
+  coasted   | "oooooooooooooooooooo"
+  dabbed    | "bbb-----------------"
+  two_goes  | "bbbbbbbbb-----bbbbbb"
+}
+
+// These count samples. A bend's lift comes `wait` after whatever is before it.
+type Wait = Int where 5 <= it <= 25
+type LiftLength = Int where 5 <= it <= 15
+
+// This is under 20 km/h.
+type Shed = Int where 0 <= it <= 69
+
+data Bend { wait: Wait, length: LiftLength, shed: Shed, is_braked: Bool, is_regained: Bool }
+type Bends = List<Bend> where it.size <= 3
+
+// A straight with each lap's own lifts, and then a corner that both take alike. With `has_tap`,
+// both tap the brake just before it.
+data Leg { reference: Bends, lap: Bends, has_tap: Bool, style: Style }
+
+fn at_steps(steps: Int, pedals: u8 = '-') -> Reading {
+  Reading {
+    speed: F64(steps) * 0.288,
+    throttle: if pedals is 'b' | 'o' { 0.0 } else { 100.0 },
+    brake: if pedals is 'b' | 't' { 80.0 } else { 0.0 },
+  }
+}
+
+// A lift whose speed is regained sheds `depth` percent of its `shed`.
+fn drive_straight(bends: [Bend], depth: Int, has_tap: Bool) -> List<Reading> {
+  var samples = List<(Int, u8)>(), speed = top_steps
+  for bend in bends {
+    shed = if bend.is_regained { bend.shed * depth / 100 } else { bend.shed }
+    samples.grow_by(bend.wait, (speed, '-'))
+    for i in 0..bend.length {
+      samples.push((speed - shed * i / bend.length, if bend.is_braked { 'b' } else { 'o' }))
+    }
+
+    if bend.is_regained {
+      for i in 0..5 { samples.push((speed - shed + shed * i / 5, '-')) }
+    } else {
+      speed -= shed
+    }
+  }
+
+  // One sample of a locked wheel makes every straight exactly as long.
+  left = straight_samples * top_steps - samples.sum(sample => sample.0)
+  samples.grow_by(left / speed, (speed, '-'))
+  samples.insert(2, (left % speed, '-'))
+  if has_tap { samples[samples.size - 5].1 = 't' }
+  samples.map(((steps, pedals)) => at_steps(steps, pedals))
+}
+
+fn drive_corner(style: Style) -> List<Reading> {
+  way_in = List.filled_by(20, i => at_steps(400 - i * 10, style.pedals[i]))
+  way_in + List.filled_by(18, i => at_steps(200 + i * 25))
+}
+
+fn expect_same_marks_after_bends(legs: [Leg]) {
+  // If the reference regained 8 km/h, the bend would be a corner.
+  reference = lap_of(legs.flat_map(leg => {
+    drive_straight(leg.reference, depth: 39, leg.has_tap) + drive_corner(leg.style)
+  }))
+
+  lap = lap_of(legs.flat_map(leg => {
+    drive_straight(leg.lap, depth: 400, leg.has_tap) + drive_corner(leg.style)
+  }))
+
+  found = compare(reference, lap).marks.filter_map(corner => corner)
+  expect lap.trace.length() == reference.trace.length() and found.size == legs.size
+  for corner in found { expect corner.lap == corner.reference }
+
+  // Both laps could agree on the wrong place, so they have to agree with a lap that has no bends.
+  plain = lap_of(legs.flat_map(leg => drive_straight([], 0, leg.has_tap) + drive_corner(leg.style)))
+  expect compare(plain, plain).marks.filter_map(corner => corner) == found
+}
+
+test "a corner that both laps took alike has the same marks, whichever lap lifts for a bend" (
+  first: Leg,
+  second: Leg,
+  third: Leg,
+) {
+  expect_same_marks_after_bends([first, second, third])
+}
+
+test "each kind of corner keeps its marks, with each kind of bend in either lap" {
+  (style, has_tap) = (each(Style.all), each(false, true))
+  var choices: List<Bends> = [[]]
+  for (is_braked, is_regained) in [(false, false), (false, true), (true, false), (true, true)] {
+    choices.push([Bend { wait: 10, length: 10, shed: 69, is_braked, is_regained }])
+  }
+
+  for reference in choices {
+    for lap in choices {
+      leg = Leg { reference, lap, has_tap, style }
+      expect_same_marks_after_bends([leg, leg])
+    }
+  }
+}
