@@ -1,7 +1,7 @@
 # Notes
 
 ## Open questions
-- If the reference lifts for a bend too, however lightly, the other lap's lift there isn't extra. So it isn't told, and if it's much deeper it can still take the marks of the nearest corner. Should it?
+None.
 
 ## Rules that must always hold
 1. The gains and losses of all sections add up to the lap time difference, to the millisecond.
@@ -11,7 +11,7 @@
 5. A braking point, a lowest speed or a return to full throttle is only marked where the samples show it.
 6. A damaged file is refused, with the line at fault. It's never shown as if it were sound.
 7. Every extra lift that's told is in the samples, at the place given.
-8. A corner that both laps took alike has the same marks for both, whatever extra lifts come before or after it.
+8. A corner that both laps took alike has the same marks for both, whatever light, shared or extra lifts come before or after it.
 
 ## Other rules
 Laps
@@ -35,18 +35,21 @@ Track and corners
 - "Start" runs from the line to the first corner. There's a "Finish" section only if the reference slows before the line.
 
 Marks
-- The braking point is the first sample at 5% brake or more, in the press that follows the lap's top speed before the corner. With an extra lift before the corner, that top speed counts from the lift, and comes no later than the reference's.
+- The braking point is the first sample at 5% brake or more, in the press that follows the lap's top speed before the corner. With a light, shared or extra lift before the corner, that top speed counts from the lift, and comes no later than the reference's.
 - The lowest speed ignores a dip of under about 0.2 s, such as a locked wheel.
-- Full throttle is 95% or more, held for 0.3 s or until an extra lift.
-- An extra lift doesn't take a corner's marks, even if it isn't told. Nor does the braking that runs into it or on from it, or the low speed that it leaves. The marks all come before the first extra lift after the apex.
-- If the brake is held from an extra lift into the corner, the lap is "already braking" there.
+- Full throttle is 95% or more, held for 0.3 s or until a light, shared or extra lift.
+- A light, shared or extra lift doesn't take a corner's marks, even if it isn't told. Nor does the braking that runs into it or on from it, or the low speed that it leaves. The marks all come before the first such lift after the apex.
+- If the brake is held from such a lift into the corner, the lap is "already braking" there.
 - A lap has no marks in a corner where it's missing samples.
 - Differences of under 5 m or 2 km/h aren't put into words.
 
 Lifts
 - A *lift* lasts from a sample under 95% throttle to the next at 95% or more, or to the lap's end, and is at least 0.5 s long. One that began before the finish line counts from the lap's first sample.
-- The time off the throttle that ends at the reference's return to full throttle is its lift for that corner, however short it is.
+- The time off the throttle that ends at the reference's return to full throttle is its lift for that corner, however short it is. It counts as a lift of the reference in the rules below, but a short one is never light.
+- A lift *sheds* the speed at its first sample, less its lowest speed, counting the sample that ends it. If the lap ends between two samples, none does.
+- A lift of the reference is *light* if it sheds under 20 km/h, is at least 0.5 s from the reference's other lifts in that lap, and isn't the last to begin at or before some corner's apex.
 - A lift of the compared lap is *extra* if, by track position, it overlaps no lift of the reference and covers no corner's apex. Two lifts don't overlap if one ends where the other begins, but an apex at either end of a lift is covered.
+- It's *shared* if it covers no apex, and overlaps one or more light lifts and no other lift of the reference.
 - An extra lift is told in the section where it begins, Start and Finish included, in the table and in the zoom: "lifted at 1240 m", or "braked at 1240 m" if the brake reaches 5% during it.
 - Extra lifts come after the corner's own differences, in track order. "much the same" is only for a corner with nothing to tell.
 - A lift isn't told if it touches missing samples, even at one of its ends. A corner that says "samples are missing here" says only that.

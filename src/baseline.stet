@@ -1,22 +1,38 @@
-// How the reference took its corners, which is the same whatever lap it's compared with.
+// How the reference took its corners and bends, which is the same whatever lap it's compared with.
 import ./laps { Lap }
-import ./lifts { Lift }
+import ./lifts { BendLift, Lift }
 import ./marks { Marks }
 import ./sections { Layout }
 
+// How the reference took one corner. `top` is the track position where its top speed ends.
+pub data Example { marks: Marks, top: Size }
+
 pub data Baseline {
   // One for each of the layout's sections, which is none if that isn't a corner.
-  marks: List<Marks?>,
-  // These include its lift for each corner, however brief.
+  corners: List<Example?>,
+  // These include the light ones, and its lift for each corner, however brief.
   lifts: List<Lift>,
+  light: List<BendLift>,
 }
 
+// The marks depend on which lifts are light. That depends on the brief lifts that count, which
+// depend on the marks. So this begins with the lifts that would be light if no brief one counted.
 pub fn find(reference: Lap, layout: Layout) -> Baseline {
-  found = layout.sections.map(section => {
+  (trace, apexes) = (reference.trace, layout.apexes())
+  long = reference.lifts.filter(lift => not lift.is_brief())
+  guess = with_light(reference, layout, lifts.find_light(trace, long, apexes))
+  light = lifts.find_light(trace, guess.lifts, apexes)
+  if light == guess.light { guess } else { with_light(reference, layout, light) }
+}
+
+fn with_light(reference: Lap, layout: Layout, take light: List<BendLift>) -> Baseline {
+  trace = reference.trace
+  corners = layout.sections.map(section => {
     :corner(corner) = section.part else return none
-    marks.find(reference.trace, corner, section.end)
+    top = marks.top_past_light_lifts(trace, corner, light)
+    Example { marks: marks.find(trace, corner, top, section.end, light), top }
   })
 
-  returns = found.filter_map(corner => (try corner).full_throttle.position())
-  Baseline { marks: found, lifts: lifts.counted(reference.trace, reference.lifts, returns) }
+  returns = corners.filter_map(corner => (try corner).marks.full_throttle.position())
+  Baseline { corners, lifts: lifts.counted(trace, reference.lifts, returns), light }
 }

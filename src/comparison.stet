@@ -1,10 +1,10 @@
 // Two laps side by side, section by section.
 import ./alignment
-import ./baseline
+import ./baseline { Example }
 import ./corners
 import ./flaws { Gap }
 import ./laps { Lap }
-import ./lifts { ExtraLift }
+import ./lifts { BendLift }
 import ./marks { Marks }
 import ./sections { Layout, Section }
 import ./trace { Trace }
@@ -29,7 +29,7 @@ pub type Comparison {
   // One for each section too, which is none if that isn't a corner.
   pub readonly marks: List<CornerMarks?>,
   // In track order.
-  extra_lifts: List<ExtraLift>,
+  extra_lifts: List<BendLift>,
 }
   // A lap through the pits, or with missing samples, is never the reference.
   claim not @reference.is_pit_lap and @reference.gaps.is_empty() and @reference.is_one_circuit
@@ -59,30 +59,38 @@ pub fn Comparison.new(reference: Lap, lap: Lap) -> Comparison {
   layout = corners.find_layout(reference.trace)
   timings = time_sections(layout, reference.trace, aligned)
   usual = baseline.find(reference, layout)
-  extra_lifts =
-    lifts.find_extra(reference.trace, usual.lifts, aligned, lap.lifts, layout.apexes(), lap.gaps)
+  bends = lifts.find_bends(
+    reference.trace,
+    usual.lifts,
+    usual.light,
+    aligned,
+    lap.lifts,
+    layout.apexes(),
+    lap.gaps,
+  )
   found = List.filled_by(layout.sections.size, i => {
-    mark_corner(layout.sections[i], try usual.marks[i], aligned, extra_lifts, lap.gaps)
+    mark_corner(layout.sections[i], try usual.corners[i], aligned, bends, lap.gaps)
   })
 
+  extra_lifts = bends.filter(bend => bend.kind is :extra)
   Comparison { reference, lap, aligned, layout, timings, marks: found, extra_lifts }
 }
 
 fn mark_corner(
   section: Section,
-  reference: Marks,
+  example: Example,
   lap: Trace,
-  extra_lifts: [ExtraLift],
+  bends: [BendLift],
   gaps: [Gap],
 ) -> CornerMarks? {
   :corner(corner) = section.part else return none
-  found = marks.find(lap, corner, section.end, extra_lifts)
+  found = marks.find(lap, corner, example.top, section.end, bends)
 
   // A gap could hide the real braking point or lowest speed, anywhere that they were looked for.
   from = lap.time_at(min(section.start, found.braking.position() else section.start))
   to = lap.time_at(max(section.end, found.full_throttle.position() else corner.exit_end))
   has_gap = gaps.any(gap => gap.from <= to and from <= gap.to)
-  CornerMarks { reference, lap: if has_gap { none } else { found } }
+  CornerMarks { reference: example.marks, lap: if has_gap { none } else { found } }
 }
 
 // The time at each boundary is rounded, and not each section's time, so no rounding adds up.
@@ -112,7 +120,7 @@ fn time_sections(layout: Layout, reference: Trace, lap: Trace) -> List<Timing> {
 }
 
 // A lift belongs to the section in which it begins.
-pub fn Comparison.extra_lifts_in(self, index: Size) -> [ExtraLift] {
+pub fn Comparison.extra_lifts_in(self, index: Size) -> [BendLift] {
   section = @layout.sections[index]
   lifts.beginning_in(@extra_lifts, section.start, section.end)
 }

@@ -1,19 +1,32 @@
-// Finds where a lap came off the throttle, and which of those lifts the reference didn't make.
+// Finds where a lap came off the throttle, and which of those lifts weren't for a corner.
 import ./flaws { Gap }
 import ./recording { Millis, Recording, Sample }
 import ./trace { Trace }
 
 const min_lift_ms = 500
 
+// What a lift sheds is in whole millionths of a km/h, so that a logger's decimals compare exactly.
+pub const km_h = 1_000_000
+
+// A light lift sheds less than this, and is at least this far from the reference's other lifts.
+const light_shed_limit = 20 * km_h
+const min_clearance_ms = 500
+
 // From a sample that's off full throttle to the next that's on it, or to the lap's end. The times
-// are in milliseconds from the start of the lap.
-pub data Lift { from: Size, to: Size, is_braked: Bool }
+// are in milliseconds from the start of the lap. It sheds the speed at its first sample, less its
+// lowest speed, counting the sample that ends it.
+pub data Lift { from: Size, to: Size, is_braked: Bool, shed: Int }
 
 // A brief one may be just a gear change, so it only counts as the reference's lift for a corner.
 pub fn Lift.is_brief(self) -> Bool { @to - @from < min_lift_ms }
 
-// A lift where the reference was flat out. `start` and `end` are its track positions.
-pub data ExtraLift { lift: Lift, start: Size, end: Size, touches_gap: Bool = false }
+pub type Kind =
+  | light   // a small lift of the reference
+  | shared  // one of the compared lap, where the reference's lifts are all light
+  | extra   // one of the compared lap, where the reference is flat out
+
+// A lift that isn't for a corner, and so takes no marks. `start` and `end` are its track positions.
+pub data BendLift { lift: Lift, start: Size, end: Size, kind: Kind, touches_gap: Bool = false }
 
 // Whether the samples of the lap from `start` to `end` show this lift, no longer and no shorter.
 pub spec fn is_in_samples(lift: Lift, samples: [Sample], start: Int, end: Int) -> Bool {
@@ -57,11 +70,22 @@ pub fn find(session: Recording, start: Millis, end: Millis) -> List<Lift> {
 
     from = samples[first].time - start
     to = (if next < past { samples[next].time } else { end }) - start
-    if from < to { found.push(Lift { from, to, is_braked }) }
+    if from < to {
+      is_ended_by_sample = next < samples.size and samples[next].time == start + to
+      shed = shed_over(samples[first..if is_ended_by_sample { next + 1 } else { next }])
+      found.push(Lift { from, to, is_braked, shed })
+    }
+
     first = next + 1
   }
 
   found
+}
+
+fn shed_over(samples: [Sample]) -> Int {
+  lowest = samples.min_by(sample => sample.reading.speed) else panic("a lift has a sample")
+  ((samples[0].reading.speed - lowest.reading.speed) * F64(km_h)).round().to_int()
+    else panic("a recording's speeds are bounded")
 }
 
 // Leaves out the brief lifts, apart from those that end at a corner's return to full throttle.
@@ -72,55 +96,88 @@ pub fn counted(reference: Trace, all: [Lift], returns: [Size]) -> List<Lift> {
   })
 }
 
+// Returns those of the reference's lifts that are light. Both lists are in track order.
+pub fn find_light(reference: Trace, usual: [Lift], apexes: [Size]) -> List<BendLift> {
+  var light = List<BendLift>()
+  for index, lift in usual {
+    (before, after) = (usual.get(index - 1), usual.get(index + 1))
+    if lift.is_brief() or lift.shed >= light_shed_limit { continue }
+    if before is some(other) and lift.from - other.to < min_clearance_ms { continue }
+    if after is some(other) and other.from - lift.to < min_clearance_ms { continue }
+
+    // It's the last to begin at or before an apex, if one comes before the next lift does.
+    (start, end) = (reference.position_at(lift.from), reference.position_at(lift.to))
+    reach = if after is some(other) {
+      reference.position_at(other.from) - 1
+    } else {
+      reference.length()
+    }
+
+    if not covers_any(start, reach, apexes) {
+      light.push(BendLift { lift, start, end, kind: :light })
+    }
+  }
+
+  light
+}
+
 // The positions are in track order.
-fn covers_any(start: Size, end: Size, positions: [Size]) -> Bool {
+fn covers_any(start: Int, end: Int, positions: [Size]) -> Bool {
   positions.get(positions.partition_point(each => each < start)) is some(next) and next <= end
 }
 
 // Whether this is one of a lap's own lifts, of at least 0.5 s, and starts where the car was at its
 // first sample.
-pub spec fn is_placed(extra: ExtraLift, own: [Lift], aligned: Trace) -> Bool {
-  first = aligned.points.get(aligned.index_at_time(extra.lift.from))
-  own.has(extra.lift)
-    and extra.lift.from + 500 <= extra.lift.to
+pub spec fn is_placed(bend: BendLift, own: [Lift], aligned: Trace) -> Bool {
+  first = aligned.points.get(aligned.index_at_time(bend.lift.from))
+  own.has(bend.lift)
+    and bend.lift.from + 500 <= bend.lift.to
     and first is some(point)
-    and point.position == extra.start
+    and point.position == bend.start
 }
 
-// Returns the lifts of the lap that overlap none of the reference's and cover no apex. Every list
-// but `gaps` is in track order.
-pub fn find_extra(
+// Returns the lifts of the lap that cover no apex, and overlap none of the reference's `usual`
+// lifts but its `light` ones. Every list but `gaps` is in track order.
+pub fn find_bends(
   reference: Trace,
   usual: [Lift],
+  light: [BendLift],
   aligned: Trace,
   actual: [Lift],
   apexes: [Size],
   gaps: [Gap],
-) -> List<ExtraLift> {
+) -> List<BendLift> {
   claim every each in result { is_placed(each, actual, aligned) }
 
-  var extra = List<ExtraLift>()
+  var found = List<BendLift>()
   for lift in actual {
     if lift.is_brief() { continue }
     (start, end) = (aligned.position_at(lift.from), aligned.position_at(lift.to))
-    other = usual.get(usual.partition_point(each => reference.position_at(each.to) <= start))
-    if other is some(next) and reference.position_at(next.from) < end { continue }
-    if covers_any(start, end, apexes) { continue }
-    extra.push(ExtraLift { lift, start, end })
+    rest = usual[usual.partition_point(each => reference.position_at(each.to) <= start)..]
+    overlap_count = rest.partition_point(each => reference.position_at(each.from) < end)
+    met = overlapping(light, start, end)
+    if met.size < overlap_count or covers_any(start, end, apexes) { continue }
+    found.push(BendLift { lift, start, end, kind: if met.is_empty() { :extra } else { :shared } })
   }
 
   for gap in gaps {
-    for i in extra.partition_point(each => each.lift.to < gap.from)..extra.size {
-      if extra[i].lift.from > gap.to { break }
-      extra[i].touches_gap = true
+    for i in found.partition_point(each => each.lift.to < gap.from)..found.size {
+      if found[i].lift.from > gap.to { break }
+      found[i].touches_gap = true
     }
   }
 
-  extra
+  found
+}
+
+// Two lifts don't overlap if one ends where the other begins.
+fn overlapping(bends: [BendLift], start: Int, end: Int) -> [BendLift] {
+  rest = bends[bends.partition_point(each => each.end <= start)..]
+  rest[..rest.partition_point(each => each.start < end)]
 }
 
 // Returns those that begin at or after `start`, and before `end`.
-pub fn beginning_in(extra: [ExtraLift], start: Int, end: Int) -> [ExtraLift] {
-  rest = extra[extra.partition_point(each => each.start < start)..]
+pub fn beginning_in(bends: [BendLift], start: Int, end: Int) -> [BendLift] {
+  rest = bends[bends.partition_point(each => each.start < start)..]
   rest[..rest.partition_point(each => each.start < end)]
 }

@@ -18,10 +18,43 @@ test "a lift across the finish line is cut there, and each part has to be long e
   expect times(find(session, 2950, 5950)) == [(50, 750), (2050, 3000)]
 }
 
-fn extra_in(usual: [(Int, Int)], apexes: [Size], gaps: [Gap] = []) -> List<ExtraLift> {
+test "a lift sheds its first speed less its lowest, counting a sample that ends it" {
+  session = record(3000, [], time => Reading {
+    ..off_during([(1000, 2000)], time),
+    speed: if time == 1200 { 200.0 } else { 128.2 - F64(time - 1000) / 50.0 },
+  })
+
+  expect find(session, 0, each(3000, 2000)).map(lift => lift.shed) == [20 * km_h]
+  expect find(session, 0, 1990).map(lift => lift.shed) == [18 * km_h]
+}
+
+// Returns when each light lift begins.
+fn light_among(periods: [(Int, Int)], apexes: [Size] = [], shed: Int = 0) -> List<Int> {
+  reference = one_lap(9000, time => off_during(periods, time))
+  usual = reference.lifts.map(lift => Lift { ..lift, shed })
+  find_light(reference.trace, usual, apexes).map(bend => Int(bend.lift.from))
+}
+
+test "a light lift sheds under 20 km/h" {
+  expect light_among([(1000, 2000)], shed: 20 * km_h - 1) == [1000]
+  expect light_among([(1000, 2000)], shed: 20 * km_h).is_empty()
+}
+
+test "a light lift is at least 0.5 s from the others" {
+  expect light_among([(1000, 2000), (2500, 3000)]) == [1000, 2500]
+  expect light_among([(1000, 2000), (2400, 3000), (3500, 4000)]) == [3500]
+}
+
+test "a light lift isn't the last to begin at or before an apex" {
+  periods = [(1000, 2000), (3000, 4000), (6000, 7000)]
+  expect light_among(periods, [each(30_000, 35_000, 59_999)]) == [1000, 6000]
+  expect light_among(periods, [9999, 29_999, 90_000]) == [3000]
+}
+
+fn extra_in(usual: [(Int, Int)], apexes: [Size], gaps: [Gap] = []) -> List<BendLift> {
   reference = one_lap(9000, time => off_during(usual, time))
   lap = one_lap(9000, time => off_during([(3000, 4000)], time))
-  find_extra(reference.trace, reference.lifts, lap.trace, lap.lifts, apexes, gaps)
+  find_bends(reference.trace, reference.lifts, [], lap.trace, lap.lifts, apexes, gaps)
 }
 
 test "two lifts don't overlap if one ends where the other begins" {

@@ -1,6 +1,6 @@
 // Finds how a lap took a corner: where it braked, was slowest and got back to full throttle.
 import ./corners
-import ./lifts { ExtraLift, Lift }
+import ./lifts { BendLift, Lift }
 import ./sections { Corner }
 import ./trace { Point, Trace, steadying_ms }
 
@@ -17,28 +17,32 @@ pub fn Onset.position(self) -> Size? {
 pub data Marks { braking: Onset, lowest_at: Size, lowest_speed: F64, full_throttle: Onset }
 
 // Where a corner's marks are looked for, as indexes of a lap's points. None is past `limit`, which
-// is the lap's last point, or the last before the first extra lift that follows the apex.
+// is the lap's last point, or the last before the first bend lift that follows the apex.
 type Search {
   approach: Size,
   entry: Size,
+  // Where the reference's top speed ends.
+  top: Size,
   apex: Size,
   end: Size,
   exit_end: Size,
   limit: Size,
-  // The extra lifts between the approach and the apex.
-  earlier: [ExtraLift],
+  // The bend lifts between the approach and the apex.
+  earlier: [BendLift],
 }
 
 // The lowest speed is looked for up to `end`, where the next section starts. None of the lap's
-// `extra` lifts takes a mark: the search passes over those before the apex, and stops at the next.
-pub fn find(trace: Trace, corner: Corner, end: Size, extra: [ExtraLift] = []) -> Marks {
-  earlier = lifts.beginning_in(extra, corner.approach, corner.apex)
-  next = lifts.beginning_in(extra, corner.apex, trace.length()).first_items(1)
+// `bends` takes a mark: the search passes over those before the apex, and stops at the next. `top`
+// is the reference's `top_past_light_lifts`.
+pub fn find(trace: Trace, corner: Corner, top: Size, end: Size, bends: [BendLift]) -> Marks {
+  earlier = lifts.beginning_in(bends, corner.approach, corner.apex)
+  next = lifts.beginning_in(bends, corner.apex, trace.length()).first_items(1)
   reach = if next is [later] { lead_up(trace, later.lift).size } else { trace.points.size }
   limit = max(reach - 1, 0)
   search = Search {
     approach: min(trace.index_at(corner.approach), limit),
     entry: min(trace.index_at(corner.entry), limit),
+    top: min(trace.index_at(top), limit),
     apex: min(trace.index_at(corner.apex), limit),
     end: min(trace.index_at(end), limit),
     exit_end: min(trace.index_at(corner.exit_end), limit),
@@ -54,6 +58,25 @@ pub fn find(trace: Trace, corner: Corner, end: Size, extra: [ExtraLift] = []) ->
     lowest_speed: trace.points[lowest].reading.speed,
     full_throttle: return_to_full_throttle(trace, search, lowest, ignored),
   }
+}
+
+// Returns where the reference's top speed before the corner ends. That's the corner's entry, unless
+// it's a light lift that ends it there. Then the top speed counts again from that lift.
+pub fn top_past_light_lifts(reference: Trace, corner: Corner, light: [BendLift]) -> Size {
+  earlier = lifts.beginning_in(light, corner.approach, corner.apex)
+  if earlier.is_empty() { return corner.entry }
+  (entry, apex) = (reference.index_at(corner.entry), reference.index_at(corner.apex))
+  speeds = steady_speeds(reference, entry, apex)
+  var top = entry
+  for bend in earlier {
+    period = period_around(reference, bend.lift)
+    if period.from - steadying_ms <= reference.points[top].time <= period.to {
+      resumed = reference.index_at_time(period.to).clamp(top, apex)
+      top = entry + corners.end_of_top_speed(speeds, resumed - entry, apex - entry)
+    }
+  }
+
+  reference.points[top].position
 }
 
 fn is_braking(point: Point) -> Bool { point.reading.is_braking() }
@@ -95,14 +118,15 @@ fn steady_speeds(trace: Trace, first: Size, last: Size) -> List<F64> {
 fn slowest_point(trace: Trace, search: Search) -> Size {
   var first = search.entry, last_steady = search.end
 
-  // The car is still slow when an extra lift ends, so start from the best speed that it regains.
-  if search.earlier.last() is some(extra) {
-    resumed = trace.index_at_time(extra.lift.to)
+  // The car is still slow when a bend lift ends, so start from the best speed that it regains. If
+  // it stopped at the apex, the lift may end after it got there.
+  if search.earlier.last() is some(bend) {
+    resumed = min(trace.index_at_time(bend.lift.to), search.apex)
     fastest = steady_speeds(trace, resumed, search.apex).find_min_by(speed => -speed)
-    first = max(first, resumed + (fastest else panic("the lift ends before the apex")))
+    first = max(first, resumed + (fastest else panic("it has the apex")))
   }
 
-  // The steady speed looks ahead, and mustn't see a later extra lift.
+  // The steady speed looks ahead, and mustn't see a later bend lift.
   if search.limit < trace.points.size - 1 {
     clear = trace.index_at_time(trace.points[search.limit].time - steadying_ms)
     last_steady = min(last_steady, max(clear, search.apex))
@@ -118,12 +142,13 @@ fn slowest_point(trace: Trace, search: Search) -> Size {
   first + from + exact
 }
 
-// A lap may never regain the speed that it had before an extra lift, or may do so late. So with
+// A lap may never regain the speed that it had before a bend lift, or may do so late. So with
 // one, its top speed counts from that lift, and ends no later than the reference's does.
 fn end_of_top_speed(trace: Trace, search: Search, lowest: Size) -> Size {
-  resumed = search.earlier.map(extra => trace.index_at_time(extra.lift.to))
-  first = resumed.last_where(index => index <= search.entry) else search.approach
-  speeds = steady_speeds(trace, first, if resumed.is_empty() { lowest } else { search.entry })
+  resumed = search.earlier.map(bend => trace.index_at_time(bend.lift.to))
+  latest = min(search.top, lowest)
+  first = resumed.last_where(index => index <= latest) else search.approach
+  speeds = steady_speeds(trace, first, if resumed.is_empty() { lowest } else { latest })
   first + corners.end_of_top_speed(speeds, 0, speeds.size - 1)
 }
 
@@ -136,7 +161,7 @@ fn braking_point(trace: Trace, search: Search, lowest: Size, ignored: [Period]) 
 
   found = onset(trace.points[search.approach..top + pressed + 1], is_braking)
 
-  // If the brake has been held since an extra lift, no sample shows a press for this corner.
+  // If the brake has been held since a bend lift, no sample shows a press for this corner.
   is_held = found is :at(position) and search.earlier.any(each => each.start <= position < each.end)
   if is_held { :already } else { found }
 }

@@ -22,7 +22,7 @@ fn drive(brake: [(Int, Int)], throttle: [(Int, Int)], locks_at: Int? = none) -> 
 
   section = corners.find_layout(lap.trace).sections[1]
   :corner(corner) = section.part else panic("the second section is the corner")
-  Driven { trace: lap.trace, marks: find(lap.trace, corner, section.end) }
+  Driven { trace: lap.trace, marks: find(lap.trace, corner, corner.entry, section.end, []) }
 }
 
 fn Driven.at(self, time: Size) -> Onset { :at(@trace.point_at_time(time).position) }
@@ -85,10 +85,11 @@ fn with_extra(brake: [(Int, Int)], throttle: [(Int, Int)], extra: [(Int, Int)]) 
   lap = drive(brake, throttle).trace
   section = corners.find_layout(lap).sections[1]
   :corner(corner) = section.part else panic("the second section is the corner")
-  find(lap, corner, section.end, extra.map(((from, to)) => ExtraLift {
-    lift: Lift { from, to, is_braked: true },
+  find(lap, corner, corner.entry, section.end, extra.map(((from, to)) => BendLift {
+    lift: Lift { from, to, is_braked: true, shed: 0 },
     start: lap.position_at(from),
     end: lap.position_at(to),
+    kind: :extra,
   }))
 }
 

@@ -163,6 +163,10 @@ test "no session, screen size or keys make the view panic" (
   }
 }
 
+test "a lap can be slowest before the reference's top speed ends" {
+  expect screen_of(odd_session([0, 0, 60, 57], lost: 0), "").text().contains("Total")
+}
+
 test "a screen with no room for the charts still has the title" {
   expect screen_after(each("", "\r"), (80, each(1..10))).text().starts_with(" Lap 4")
 }

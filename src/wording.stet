@@ -1,6 +1,6 @@
 // Puts times, distances and the differences between two laps into a race engineer's words.
 import ./comparison { Comparison }
-import ./lifts { ExtraLift }
+import ./lifts { BendLift }
 import ./marks { Marks, Onset }
 
 // Smaller differences are within what a logger's rate and a sensor's drift can account for.
@@ -30,7 +30,7 @@ pub fn how(both: Comparison, section: Size) -> Text {
   if found.is_empty() { "much the same" } else { found.join(", ") }
 }
 
-fn extra_lift(extra: ExtraLift) -> Text {
+fn extra_lift(extra: BendLift) -> Text {
   "{if extra.lift.is_braked { "braked" } else { "lifted" }} at {metres(extra.start)}"
 }
 

@@ -1,0 +1,42 @@
+import ./corners
+import ./helpers { Drive, one_lap }
+
+// The car covers 50 m a second until it slows at 10 s, and is slowest at 12.4 s.
+fn baseline_of(braking: [(Int, Int)], off: [(Int, Int)]) -> Baseline {
+  slowing: List<(Int, F64)> = [(10_000, 180.0), (10_400, 162.0), (12_400, 144.0)]
+  drive = Drive { speeds: slowing + [(16_200, 180.0)], braking, off }
+  lap = one_lap(20_000, time => drive.reading(time))
+  find(lap, corners.find_layout(lap.trace))
+}
+
+fn Baseline.light_times(self) -> List<Int> { @light.map(bend => Int(bend.lift.from)) }
+
+const dab = [(10_000, 10_400)]
+
+test "a short dab is the last lift before its apex, so a bend's lift before it is light" {
+  expect baseline_of(dab, [(2000, 3000)]).light_times() == [2000]
+  expect baseline_of([], [(2000, 3000)]).light_times().is_empty()
+}
+
+test "a lift isn't light within 0.5 s of a corner's dab, but is beside a gear change" {
+  expect baseline_of(dab, [(9000, 9600)]).light_times().is_empty()
+  expect baseline_of(dab, [(2000, 3000), (3100, 3200)]).light_times() == [2000]
+}
+
+test "a light lift just after the apex doesn't take the return to full throttle" {
+  found = baseline_of(dab, [(2000, 3000), (12_500, 13_100)])
+  expect found.light_times() == [2000, 12_500] and found.lifts.size == 3
+  expect found.corners[1]?.marks == baseline_of(dab, []).corners[1]?.marks
+}
+
+test "a light lift can bring the car to a stop at the apex" {
+  drive = Drive {
+    speeds: [(2000, 15.0), (3000, 0.0), (8000, 0.0), (12_000, 100.0), (15_000, 15.0)],
+    off: [(2000, 4000), (5000, 6000)],
+  }
+
+  lap = one_lap(15_000, time => drive.reading(time))
+  found = find(lap, corners.find_layout(lap.trace))
+  expect found.light_times() == [2000]
+  expect found.corners.filter_map(corner => corner?.marks.lowest_speed) == [0.0]
+}
