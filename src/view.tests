@@ -227,7 +227,7 @@ test "a lift lasts at least half a second" {
 test "a lift isn't extra where the reference lifts too, but is where it only changes gear" {
   lifting = Drive { ..plain_lap(), off: [(27_000, 28_000)] }
   changing_gear = Drive { ..plain_lap(), off: [(27_000, 27_200)] }
-  expect table_of(lift_after_corner(), lifting)[1] == "Turn 1 +0.300 much the same"
+  expect table_of(lift_after_corner(), lifting)[1] == "Turn 1 +0.300 slowed 18 km/h more at 1240 m"
   expect table_of(lift_after_corner(), changing_gear)[1] == "Turn 1 +0.300 lifted at 1240 m"
 }
 
@@ -413,4 +413,57 @@ test "a corner that's braked for in two goes keeps the first as its braking poin
   }
 
   expect table_of(lap, reference)[1] == "Turn 1 +0.200 braked 40 m earlier"
+}
+
+test "a shared lift says how much more it slowed, and the zoom takes in its whole section" {
+  lap = braking_for_bend(90.0, end: 41_500)
+  expect table_of(lap, bend_lap())[1] == "Turn 1 +1.400 slowed 83 km/h more at 1240 m"
+  expect zoom_covers(turn_of(lap, bend_lap()), 425_000, 1_940_000)
+}
+
+test "a shared lift is told in the section where it begins, in the table and in the zoom" {
+  words = "slowed 11 km/h more at 100 m"
+  expect table_of(early_dab_lap, early_bend_lap)[0] == "Start +0.357 {words}"
+  expect rows_of(screen_of(two_laps(early_bend_lap, early_dab_lap), "\r")).has(words)
+}
+
+// The plain lap, which also lifts at 1240 m for 1 s, down to this speed.
+fn lifting_for_bend(speed: F64, regained: Int, end: Int) -> Drive {
+  lap = plain_lap([(26_000, 180.0), (27_000, speed), (regained, 180.0)], end)
+  Drive { ..lap, off: [(26_000, 27_000)] }
+}
+
+test "a shared lift is only told, and only widens the zoom, from 2 km/h more" {
+  close = lifting_for_bend(171.0, regained: 30_000, end: 40_100)
+  expect table_of(close, bend_lap())[1] == "Turn 1 0.000 much the same"
+  expect zoom_covers(turn_of(close, bend_lap()), 425_000, 657_500)
+  deeper = lifting_for_bend(169.2, regained: 36_000, end: 40_300)
+  expect table_of(deeper, bend_lap())[1] == "Turn 1 +0.200 slowed 4 km/h more at 1240 m"
+  just = lifting_for_bend(170.8, regained: 31_000, end: 40_200)
+  expect table_of(just, bend_lap())[1].ends_with("slowed 2 km/h more at 1240 m")
+}
+
+test "a light lift where the lap is flat out isn't told, and leaves the zoom as it is" {
+  lap = plain_lap([(26_000, 180.0), (28_000, 171.0), (34_000, 180.0)], end: 40_200)
+  expect table_of(lap, bend_lap())[1] == "Turn 1 +0.100 much the same"
+  expect zoom_covers(turn_of(lap, bend_lap()), 425_000, 657_500)
+}
+
+test "a shared lift that touches missing samples isn't told" {
+  lap = Drive { ..early_dab_lap, missing: [(2300, each(2500, 2600))] }
+  expect table_of(lap, early_bend_lap) == ["Start +0.357", "Turn 1 +0.043 much the same"]
+}
+
+test "shared lifts aren't cut off when the words are too long for one row" {
+  slow: List<(Int, F64)> = [(9000, 180.0), (12_000, 90.0), (17_000, 180.0), (26_000, 180.0)]
+  lap = Drive {
+    speeds: slow + [(28_000, 162.0), (32_000, 180.0), (41_300, 180.0)],
+    off: [(12_000, 13_000), (26_000, 28_000)],
+    braking: [(9000, 12_000)],
+  }
+
+  all = two_laps(bend_lap(), lap)
+  how = wording.how(App.new(all).comparison, 1)
+  expect how.size > 80 and how.ends_with("slowed 11 km/h more at 1194 m")
+  expect rows_of(screen_of(all, each("", "\r"))).join(" ").contains(how)
 }
