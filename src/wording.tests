@@ -1,5 +1,7 @@
 import ./helpers { ramp, record }
 import ./laps
+import ./lifts { Lift }
+import ./marks
 import ./recording { Line, Reading, Sample }
 import ./trace { Trace }
 
@@ -54,7 +56,10 @@ table Pedals  | throttle: F64 | brake: F64 {
 type Place = Int where 0 <= it < 180
 type Length = Int where 1 <= it <= 20
 
-data Move { from: Place, length: Length, pedals: Pedals }
+// In tenths of a km/h. It's too little to make a corner.
+type Dip = Int where 0 <= it < 80
+
+data Move { from: Place, length: Length, pedals: Pedals, dip: Dip }
 type Moves = List<Move> where it.size <= 12
 
 // The reference's speeds, which make Start, two corners and Finish.
@@ -69,14 +74,29 @@ const circuit: List<(Int, F64)> = [
   (16_000, 150.0),
 ]
 
-// A lap is flat out apart from its moves, and a later move overrides an earlier one.
-fn reading_of(moves: [Move], time: Int, speed: F64) -> Reading {
+// A lap is flat out apart from its moves, and a later move overrides an earlier one. The speed is
+// logged in tenths, and falls by `depth` times the move's dip.
+fn reading_of(moves: [Move], time: Int, speed: F64, depth: Int) -> Reading {
+  tenths = (speed * 10.0).round()
   move = moves.last_where(each => each.from <= time / 100 < each.from + each.length)
-  Reading { speed, throttle: move?.pedals.throttle else 100.0, brake: move?.pedals.brake else 0.0 }
+    else return Reading { speed: tenths / 10.0, throttle: 100.0, brake: 0.0 }
+  fallen = depth * move.dip * (time / 100 - move.from + 1) / move.length
+  Reading {
+    speed: (tenths - F64(fallen)) / 10.0,
+    throttle: move.pedals.throttle,
+    brake: move.pedals.brake,
+  }
 }
 
-// `from` and `to` are times in the lap, and `start` and `end` are track positions.
-data ModelLift { from: Int, to: Int, start: Int, end: Int, verb: Str }
+// `from` and `to` are times in the lap, and `start` and `end` are track positions. `shed` is in
+// tenths of a km/h.
+data ModelLift { from: Int, to: Int, start: Int, end: Int, verb: Str, shed: Int }
+
+fn tenths_of(sample: Sample) -> Int {
+  (sample.reading.speed * 10.0).round().to_int() else panic("it's a speed")
+}
+
+fn ModelLift.overlaps(self, other: ModelLift) -> Bool { other.start < @end and @start < other.end }
 
 fn ModelLift.is_long(self) -> Bool { @to - @from >= 500 }
 
@@ -93,16 +113,75 @@ fn model_lifts(samples: [Sample], line: Int, trace: Trace) -> List<ModelLift> {
     to = own[index..].first_where(next => next.reading.throttle >= 95.0)?.time else trace.duration()
     brakes = own.any(each => from <= each.time < to and each.reading.brake >= 5.0)
     (start, end) = (trace.point_at_time(from).position, trace.point_at_time(to).position)
-    found.push(ModelLift { from, to, start, end, verb: if brakes { "braked" } else { "lifted" } })
+    during = samples.filter(each => from <= each.time - line <= to).map(tenths_of)
+    shed = during[0] - (during.min() else panic("it has a sample"))
+    found.push(ModelLift {
+      from,
+      to,
+      start,
+      end,
+      verb: if brakes { "braked" } else { "lifted" },
+      shed,
+    })
   }
 
   found
 }
 
+// The reference's lifts, given where it gets back to full throttle.
+fn model_counted(all: [ModelLift], returns: [Size]) -> List<ModelLift> {
+  all.filter(lift => lift.is_long() or returns.any(position => lift.start < position <= lift.end))
+}
+
+fn model_light(counted: [ModelLift], apexes: [Size]) -> List<ModelLift> {
+  counted.filter(lift => {
+    lift.is_long()
+      and lift.shed < 200
+      and counted.all(
+        other => other == lift or other.to + 500 <= lift.from or lift.to + 500 <= other.from
+      )
+      and not apexes.any(apex => counted.filter(other => other.start <= apex).last() == lift)
+  })
+}
+
+// Where the reference gets back to full throttle, if these lifts take no marks.
+fn returns_without(both: Comparison, light: [ModelLift]) -> List<Size> {
+  trace = both.reference.trace
+  bends = light.map(each => BendLift {
+    lift: Lift { from: each.from, to: each.to, is_braked: false, shed: 0 },
+    start: each.start,
+    end: each.end,
+    kind: :light,
+  })
+
+  both.layout.sections.filter_map(section => {
+    :corner(corner) = section.part else return none
+    marks.find(trace, corner, corner.entry, section.end, bends).full_throttle.position()
+  })
+}
+
+// Returns where each lift that's told begins, and its words. The compared lap starts at `line`.
+fn model_told(both: Comparison, samples: [Sample], line: Int) -> List<(Int, Text)> {
+  (all, apexes) = (model_lifts(samples, 0, both.reference.trace), both.layout.apexes())
+  guess = model_light(model_counted(all, []), apexes)
+  light = model_light(model_counted(all, returns_without(both, guess)), apexes)
+  returns = both.marks.filter_map(corner => (try corner).reference.full_throttle.position())
+  counted = model_counted(all, returns)
+  model_lifts(samples, line, both.aligned).filter_map(lift => {
+    met = counted.filter(other => lift.overlaps(other))
+    if not lift.is_long() or apexes.any(apex => lift.start <= apex <= lift.end) { return none }
+    if both.lap.gaps.any(gap => gap.from <= lift.to and lift.from <= gap.to) { return none }
+    if met.is_empty() { return (lift.start, "{lift.verb} at {metres(lift.start)}") }
+    more = lift.shed - met.sum(other => other.shed)
+    if more < 20 or not met.all(other => light.has(other)) { return none }
+    (lift.start, "slowed {(more + 5) / 10} km/h more at {metres(lift.start)}")
+  })
+}
+
 // The compared lap is slower all the way round, so that time and track position disagree.
-test "a section tells just the extra lifts that the samples show, where they begin" (
-  reference_moves: Moves,
-  lap_moves: Moves,
+fn expect_told_as_modeled(
+  reference_moves: [Move],
+  lap_moves: [Move],
   lost: Place?,
   sector: Place,
   are_lines_between_samples: Bool,
@@ -119,11 +198,18 @@ test "a section tells just the extra lifts that the samples show, where they beg
 
   session = record(35_000, lines, time => {
     if time <= 16_000 {
-      return reading_of(reference_moves, time, ramp(circuit, time))
+      // It's at top speed before Turn 1, so that there's always a Start section.
+      depth = if 2500 <= time <= 3000 { 0 } else { 1 }
+      return reading_of(reference_moves, time, ramp(circuit, time), depth)
     }
 
     if lost is some(place) and time == 16_200 + place * 100 { return none }
-    reading_of(lap_moves, time - 16_000, ramp(circuit, (time - 16_000) * 8 / 9) * 8.0 / 9.0)
+    reading_of(
+      lap_moves,
+      time - 16_000,
+      ramp(circuit, (time - 16_000) * 8 / 9) * 8.0 / 9.0,
+      depth: 3,
+    )
   })
 
   found = laps.split(session)
@@ -132,23 +218,9 @@ test "a section tells just the extra lifts that the samples show, where they beg
   sections = both.layout.sections
   expect sections.map(section => section.name()) == ["Start", "Turn 1", "Turn 2", "Finish"]
 
-  returns = both.marks.filter_map(corner => (try corner).reference.full_throttle.position())
-  of_reference = model_lifts(session.samples, 0, both.reference.trace).filter(lift => {
-    lift.is_long() or returns.any(position => lift.start < position <= lift.end)
-  })
-
-  told = model_lifts(session.samples, middle, both.aligned).filter(lift => {
-    lift.is_long()
-      and not of_reference.any(other => other.start < lift.end and lift.start < other.end)
-      and not sections.any(
-        each => each.part is :corner(turn) and lift.start <= turn.apex <= lift.end
-      )
-      and not both.lap.gaps.any(gap => gap.from <= lift.to and lift.from <= gap.to)
-  })
-
+  told = model_told(both, session.samples, middle)
   for index, section in sections {
-    here = told.filter(lift => section.start <= lift.start < section.end)
-    var expected = here.map(lift => "{lift.verb} at {metres(lift.start)}")
+    var expected = told.filter(each => section.start <= each.0 < section.end).map(each => each.1)
     if both.marks[index] is some(corner) {
       if corner.lap is some(lap) {
         expected = differences(corner.reference, lap) + expected
@@ -159,5 +231,34 @@ test "a section tells just the extra lifts that the samples show, where they beg
     }
 
     expect how(both, index) == expected.join(", ")
+  }
+}
+
+test "a section tells just the extra and shared lifts that the samples show, where they begin" (
+  reference_moves: Moves,
+  lap_moves: Moves,
+  lost: Place?,
+  sector: Place,
+  are_lines_between_samples: Bool,
+) {
+  expect_told_as_modeled(reference_moves, lap_moves, lost, sector, are_lines_between_samples)
+}
+
+// Drawn moves seldom make several light lifts in a row.
+test "a lift is told as the samples show, wherever it falls among the reference's" {
+  bends =
+    [5, 15, 55, 65, 75, 115, 130, 140].map(from => Move { from, length: 5, pedals: :off, dip: 31 })
+  corners =
+    [(30, 10), (90, 3)].map(((from, length)) => Move { from, length, pedals: :braking, dip: 0 })
+  (length, dip) = each((5, 21), (20, 20), (20, 79))
+  for from in 0..180 {
+    lift = Move { from, length, pedals: :off, dip }
+    expect_told_as_modeled(
+      bends + corners,
+      [lift],
+      lost: none,
+      sector: 100,
+      are_lines_between_samples: from % 2 == 0,
+    )
   }
 }
