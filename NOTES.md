@@ -10,7 +10,7 @@ None.
 4. At each timing line that both laps crossed, the gap is the one that the timing gives, however far the speed sensor has drifted.
 5. A braking point, a lowest speed or a return to full throttle is only marked where the samples show it.
 6. A damaged file is refused, with the line at fault. It's never shown as if it were sound.
-7. Every extra lift that's told is in the samples, at the place given.
+7. Every extra lift that's told is in the samples, at the place given. Every "slowed more" is in both laps' samples, at the place and by the amount given.
 8. A corner that both laps took alike has the same marks for both, whatever light, shared or extra lifts come before or after it.
 
 ## Other rules
@@ -51,6 +51,8 @@ Lifts
 - A lift of the compared lap is *extra* if, by track position, it overlaps no lift of the reference and covers no corner's apex. Two lifts don't overlap if one ends where the other begins, but an apex at either end of a lift is covered.
 - It's *shared* if it covers no apex, and overlaps one or more light lifts and no other lift of the reference.
 - An extra lift is told in the section where it begins, Start and Finish included, in the table and in the zoom: "lifted at 1240 m", or "braked at 1240 m" if the brake reaches 5% during it.
+- A shared lift that sheds at least 2 km/h more than the light lifts that it overlaps do together is told as "slowed 11 km/h more at 100 m", to the nearest km/h, with a half rounded up. It follows an extra lift's rules for its section, its order, missing samples, the zoom and wrapping.
+- Any other shared lift isn't told, and leaves the zoom as it is. So does a light lift where the compared lap is flat out.
 - Extra lifts come after the corner's own differences, in track order. "much the same" is only for a corner with nothing to tell.
 - A lift isn't told if it touches missing samples, even at one of its ends. A corner that says "samples are missing here" says only that.
 - The zoom on a section with an extra lift takes in the whole section, even if the lift isn't told.

@@ -28,8 +28,8 @@ pub type Comparison {
   pub readonly timings: List<Timing>,
   // One for each section too, which is none if that isn't a corner.
   pub readonly marks: List<CornerMarks?>,
-  // In track order.
-  extra_lifts: List<BendLift>,
+  // The lap's extra lifts, and the shared ones that slowed it more, in track order.
+  notable_lifts: List<BendLift>,
 }
   // A lap through the pits, or with missing samples, is never the reference.
   claim not @reference.is_pit_lap and @reference.gaps.is_empty() and @reference.is_one_circuit
@@ -43,7 +43,7 @@ pub type Comparison {
   }
   // The gains and losses add up to the lap time difference.
   claim @timings.sum(timing => timing.lap - timing.reference) == @lap.time() - @reference.time()
-  claim every extra in @extra_lifts { lifts.is_placed(extra, @lap.lifts, @aligned) }
+  claim every bend in @notable_lifts { lifts.is_placed(bend, @lap.lifts, @aligned) }
 
 spec fn is_timed_over(timing: Timing, section: Section, reference: Trace, lap: Trace) -> Bool {
   timing.reference == reference.time_at(section.end) - reference.time_at(section.start)
@@ -72,8 +72,8 @@ pub fn Comparison.new(reference: Lap, lap: Lap) -> Comparison {
     mark_corner(layout.sections[i], try usual.corners[i], aligned, bends, lap.gaps)
   })
 
-  extra_lifts = bends.filter(bend => bend.kind is :extra)
-  Comparison { reference, lap, aligned, layout, timings, marks: found, extra_lifts }
+  notable_lifts = bends.filter(bend => bend.is_notable())
+  Comparison { reference, lap, aligned, layout, timings, marks: found, notable_lifts }
 }
 
 fn mark_corner(
@@ -120,13 +120,13 @@ fn time_sections(layout: Layout, reference: Trace, lap: Trace) -> List<Timing> {
 }
 
 // A lift belongs to the section in which it begins.
-pub fn Comparison.extra_lifts_in(self, index: Size) -> [BendLift] {
+pub fn Comparison.notable_lifts_in(self, index: Size) -> [BendLift] {
   section = @layout.sections[index]
-  lifts.beginning_in(@extra_lifts, section.start, section.end)
+  lifts.beginning_in(@notable_lifts, section.start, section.end)
 }
 
-pub fn Comparison.has_extra_lift(self, index: Size) -> Bool {
-  not @extra_lifts_in(index).is_empty()
+pub fn Comparison.has_notable_lift(self, index: Size) -> Bool {
+  not @notable_lifts_in(index).is_empty()
 }
 
 // How many milliseconds the lap is behind the reference at this position.

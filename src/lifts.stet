@@ -12,6 +12,8 @@ pub const km_h = 1_000_000
 const light_shed_limit = 20 * km_h
 const min_clearance_ms = 500
 
+const min_notable_excess = 2 * km_h
+
 // From a sample that's off full throttle to the next that's on it, or to the lap's end. The times
 // are in milliseconds from the start of the lap. It sheds the speed at its first sample, less its
 // lowest speed, counting the sample that ends it.
@@ -21,12 +23,24 @@ pub data Lift { from: Size, to: Size, is_braked: Bool, shed: Int }
 pub fn Lift.is_brief(self) -> Bool { @to - @from < min_lift_ms }
 
 pub type Kind =
-  | light   // a small lift of the reference
-  | shared  // one of the compared lap, where the reference's lifts are all light
-  | extra   // one of the compared lap, where the reference is flat out
+  // A small lift of the reference.
+  | light
+  // A lift of the compared lap, with how much more it sheds than the light ones that it overlaps.
+  | shared(Int)
+  // A lift of the compared lap, where the reference is flat out.
+  | extra
 
 // A lift that isn't for a corner, and so takes no marks. `start` and `end` are its track positions.
 pub data BendLift { lift: Lift, start: Size, end: Size, kind: Kind, touches_gap: Bool = false }
+
+// A notable lift widens its section's zoom, and is told unless it touches missing samples.
+pub fn BendLift.is_notable(self) -> Bool {
+  match @kind {
+    :light => false
+    :shared(excess) => excess >= min_notable_excess
+    :extra => true
+  }
+}
 
 // Whether the samples of the lap from `start` to `end` show this lift, no longer and no shorter.
 pub spec fn is_in_samples(lift: Lift, samples: [Sample], start: Int, end: Int) -> Bool {
@@ -157,7 +171,13 @@ pub fn find_bends(
     overlap_count = rest.partition_point(each => reference.position_at(each.from) < end)
     met = overlapping(light, start, end)
     if met.size < overlap_count or covers_any(start, end, apexes) { continue }
-    found.push(BendLift { lift, start, end, kind: if met.is_empty() { :extra } else { :shared } })
+    excess = lift.shed - met.sum(each => each.lift.shed)
+    found.push(BendLift {
+      lift,
+      start,
+      end,
+      kind: if met.is_empty() { :extra } else { :shared(excess) },
+    })
   }
 
   for gap in gaps {

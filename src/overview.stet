@@ -88,9 +88,9 @@ fn section_row(both: Comparison, index: Size, shows_times: Bool) {
   start =
     times_text(name, wording.seconds(timing.reference), wording.seconds(timing.lap), shows_times)
   how = wording.how(both, index)
-  if not both.has_extra_lift(index) { return timing_row(start, timing.loss(), how, Style {}) }
+  if not both.has_notable_lift(index) { return timing_row(start, timing.loss(), how, Style {}) }
 
-  // Extra lifts come last, so on one row they'd be the first thing to be cut off.
+  // Lifts come last, so on one row they'd be the first thing to be cut off.
   ui.row(() => {
     timing_row(start, timing.loss(), "", Style {})
     ui.text(how, width: :fill)

@@ -439,7 +439,7 @@ test "a shared lift is only told, and only widens the zoom, from 2 km/h more" {
   expect zoom_covers(turn_of(close, bend_lap()), 425_000, 657_500)
   deeper = lifting_for_bend(169.2, regained: 36_000, end: 40_300)
   expect table_of(deeper, bend_lap())[1] == "Turn 1 +0.200 slowed 4 km/h more at 1240 m"
-  just = lifting_for_bend(170.8, regained: 31_000, end: 40_200)
+  just = lifting_for_bend(170.8, regained: 33_800, end: 40_200)
   expect table_of(just, bend_lap())[1].ends_with("slowed 2 km/h more at 1240 m")
 }
 

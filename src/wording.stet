@@ -1,6 +1,6 @@
 // Puts times, distances and the differences between two laps into a race engineer's words.
 import ./comparison { Comparison }
-import ./lifts { BendLift }
+import ./lifts { BendLift, km_h }
 import ./marks { Marks, Onset }
 
 // Smaller differences are within what a logger's rate and a sensor's drift can account for.
@@ -23,15 +23,20 @@ pub fn metres(mm: Size) -> Text { "{(mm + 500) / 1000} m" }
 
 // Says what the lap did differently from the reference in this section.
 pub fn how(both: Comparison, section: Size) -> Text {
-  told = both.extra_lifts_in(section).filter(extra => not extra.touches_gap).map(extra_lift)
+  told = both.notable_lifts_in(section).filter(bend => not bend.touches_gap).map(bend_lift)
   corner = both.marks[section] else return told.join(", ")
   lap = corner.lap else return "samples are missing here"
   found = differences(corner.reference, lap) + told
   if found.is_empty() { "much the same" } else { found.join(", ") }
 }
 
-fn extra_lift(extra: BendLift) -> Text {
-  "{if extra.lift.is_braked { "braked" } else { "lifted" }} at {metres(extra.start)}"
+fn bend_lift(bend: BendLift) -> Text {
+  place = metres(bend.start)
+  if bend.kind is :shared(excess) {
+    return "slowed {(excess + km_h / 2) / km_h} km/h more at {place}"
+  }
+
+  "{if bend.lift.is_braked { "braked" } else { "lifted" }} at {place}"
 }
 
 fn differences(reference: Marks, lap: Marks) -> List<Text> {

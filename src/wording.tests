@@ -198,8 +198,8 @@ fn expect_told_as_modeled(
 
   session = record(35_000, lines, time => {
     if time <= 16_000 {
-      // It's at top speed before Turn 1, so that there's always a Start section.
-      depth = if 2500 <= time <= 3000 { 0 } else { 1 }
+      // It's at top speed on the line and before Turn 1, so that Start and Finish are always there.
+      depth = if time == 0 or 2500 <= time <= 3000 { 0 } else { 1 }
       return reading_of(reference_moves, time, ramp(circuit, time), depth)
     }
 

@@ -18,7 +18,7 @@ type Pin { letter: Str, position: Size }
 pub fn show(both: Comparison, index: Size) {
   section = both.layout.sections[index]
   sides = sides_of(both, index)
-  span = visible_span(section, sides, both.has_extra_lift(index))
+  span = visible_span(section, sides, both.has_notable_lift(index))
   summary(both, index)
   ui.canvas(height: :weighted(3), (edit frame) => {
     for side in sides {
@@ -68,14 +68,14 @@ fn Side.pins(self) -> List<Pin> {
 }
 
 // Covers every mark, but leaves out most of a long straight after the corner, unless the section
-// has an extra lift.
-fn visible_span(section: Section, sides: [Side], has_extra_lift: Bool) -> Span {
+// has a notable lift.
+fn visible_span(section: Section, sides: [Side], has_notable_lift: Bool) -> Span {
   positions = sides.flat_map(side => side.pins().map(pin => pin.position))
   (some(first), some(last)) = (positions.min(), positions.max())
     else return Span { start: section.start, end: section.end }
 
   start = min(section.start, first)
-  if has_extra_lift { return Span { start, end: max(last, section.end) } }
+  if has_notable_lift { return Span { start, end: max(last, section.end) } }
   run_out = max((last - start) / 2, 50_000)
   Span { start, end: max(min(last + run_out, section.end), max(last, section.start + 1)) }
 }
@@ -104,7 +104,7 @@ fn summary(both: Comparison, index: Size) {
   ui.styled_text(runs, wraps: false)
   how = wording.how(both, index)
   if how.is_empty() { return }
-  if both.has_extra_lift(index) {
+  if both.has_notable_lift(index) {
     ui.column(padding: (1, 0), () => ui.text(how))
   } else {
     ui.label(" {how}")
