@@ -15,9 +15,18 @@ pub data Baseline {
   light: List<BendLift>,
 }
 
+// Whether these are lifts of the reference that shed under 20 km/h, each listed once.
+pub spec fn are_light_lifts_of(light: [BendLift], reference: Lap) -> Bool {
+  lifts.are_in_track_order(light) and every bend in light {
+    lifts.is_placed(bend, reference.lifts, reference.trace) and bend.lift.shed < 20_000_000
+  }
+}
+
 // The marks depend on which lifts are light. That depends on the brief lifts that count, which
 // depend on the marks. So this begins with the lifts that would be light if no brief one counted.
 pub fn find(reference: Lap, layout: Layout) -> Baseline {
+  claim are_light_lifts_of(result.light, reference)
+
   (trace, apexes) = (reference.trace, layout.apexes())
   long = reference.lifts.filter(lift => not lift.is_brief())
   guess = with_light(reference, layout, lifts.find_light(trace, long, apexes))
@@ -26,6 +35,10 @@ pub fn find(reference: Lap, layout: Layout) -> Baseline {
 }
 
 fn with_light(reference: Lap, layout: Layout, take light: List<BendLift>) -> Baseline {
+  claim result.light == old light
+  claim lifts.are_in_order(result.lifts)
+    and every lift in result.lifts { reference.lifts.has(lift) }
+
   trace = reference.trace
   corners = layout.sections.map(section => {
     :corner(corner) = section.part else return none

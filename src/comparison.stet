@@ -30,6 +30,7 @@ pub type Comparison {
   pub readonly marks: List<CornerMarks?>,
   // The lap's extra lifts, and the shared ones that slowed it more, in track order.
   notable_lifts: List<BendLift>,
+  light_lifts: ProofOnly<List<BendLift>>,
 }
   // A lap through the pits, or with missing samples, is never the reference.
   claim not @reference.is_pit_lap and @reference.gaps.is_empty() and @reference.is_one_circuit
@@ -44,6 +45,9 @@ pub type Comparison {
   // The gains and losses add up to the lap time difference.
   claim @timings.sum(timing => timing.lap - timing.reference) == @lap.time() - @reference.time()
   claim every bend in @notable_lifts { lifts.is_placed(bend, @lap.lifts, @aligned) }
+  // Every "slowed more" is what a lift of the lap sheds, less what the reference's lifts there do.
+  claim baseline.are_light_lifts_of(@light_lifts, @reference)
+  claim every bend in @notable_lifts { lifts.is_measured_against(bend, @light_lifts) }
 
 spec fn is_timed_over(timing: Timing, section: Section, reference: Trace, lap: Trace) -> Bool {
   timing.reference == reference.time_at(section.end) - reference.time_at(section.start)
@@ -73,7 +77,16 @@ pub fn Comparison.new(reference: Lap, lap: Lap) -> Comparison {
   })
 
   notable_lifts = bends.filter(bend => bend.is_notable())
-  Comparison { reference, lap, aligned, layout, timings, marks: found, notable_lifts }
+  Comparison {
+    reference,
+    lap,
+    aligned,
+    layout,
+    timings,
+    marks: found,
+    notable_lifts,
+    light_lifts: proof_only(usual.light),
+  }
 }
 
 fn mark_corner(

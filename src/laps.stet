@@ -20,6 +20,7 @@ pub type Lap {
   pub readonly is_one_circuit: Bool,
 }
   claim @trace.length() > 0
+  claim lifts.are_in_order(@lifts)
 
 pub fn Lap.time(self) -> Size { @trace.duration() }
 

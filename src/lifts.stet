@@ -57,12 +57,33 @@ pub spec fn is_in_samples(lift: Lift, samples: [Sample], start: Int, end: Int) -
       or any sample in samples { sample.time == to and sample.reading.throttle >= 95.0 })
     and lift.is_braked
       == any sample in samples { from <= sample.time < to and sample.reading.brake >= 5.0 }
+    and any i in 0..samples.size {
+      samples[i].time == from and any j in 0..samples.size {
+        from <= samples[j].time <= to
+          and every sample in samples {
+            not (from <= sample.time <= to and sample.reading.speed < samples[j].reading.speed)
+          }
+          and is_fall(lift.shed, samples[i].reading.speed, samples[j].reading.speed)
+      }
+    }
+}
+
+// Whether `shed` is the fall from one speed to another, to the nearest millionth of a km/h.
+spec fn is_fall(shed: Int, from: F64, to: F64) -> Bool {
+  ((from - to) * 1_000_000.0).round().to_int() == shed
+}
+
+pub spec fn are_in_order(all: [Lift]) -> Bool {
+  every i in 0..all.size {
+    every j in 0..i { all[j].from < all[j].to <= all[i].from }
+  }
 }
 
 // Returns the brief ones too. This reads the samples and not the lap's trace, whose points on the
 // timing lines are estimates.
 pub fn find(session: Recording, start: Millis, end: Millis) -> List<Lift> {
   claim every lift in result { is_in_samples(lift, session.samples, start, end) }
+  claim are_in_order(result)
 
   samples = session.samples
   past = samples.partition_point(sample => sample.time < end)
@@ -72,6 +93,10 @@ pub fn find(session: Recording, start: Millis, end: Millis) -> List<Lift> {
       or first >= past
       or samples[first - 1].time < start
       or samples[first - 1].reading.throttle >= 95.0
+    invariant are_in_order(found)
+    invariant first >= past or every lift in found {
+      lift.from < lift.to and start + lift.to <= samples[first].time
+    }
 
     var next = first, is_braked = false
     while next < past and not samples[next].reading.is_full_throttle() {
@@ -97,6 +122,11 @@ pub fn find(session: Recording, start: Millis, end: Millis) -> List<Lift> {
 }
 
 fn shed_over(samples: [Sample]) -> Int {
+  claim any j in 0..samples.size {
+    every sample in samples { not (sample.reading.speed < samples[j].reading.speed) }
+      and is_fall(result, samples[0].reading.speed, samples[j].reading.speed)
+  }
+
   lowest = samples.min_by(sample => sample.reading.speed) else panic("a lift has a sample")
   ((samples[0].reading.speed - lowest.reading.speed) * F64(km_h)).round().to_int()
     else panic("a recording's speeds are bounded")
@@ -104,6 +134,9 @@ fn shed_over(samples: [Sample]) -> Int {
 
 // Leaves out the brief lifts, apart from those that end at a corner's return to full throttle.
 pub fn counted(reference: Trace, all: [Lift], returns: [Size]) -> List<Lift> {
+  claim every lift in result { all.has(lift) }
+  claim if are_in_order(all) { are_in_order(result) }
+
   all.filter(lift => {
     not lift.is_brief()
       or covers_any(reference.position_at(lift.from), reference.position_at(lift.to), returns)
@@ -112,8 +145,17 @@ pub fn counted(reference: Trace, all: [Lift], returns: [Size]) -> List<Lift> {
 
 // Returns those of the reference's lifts that are light. Both lists are in track order.
 pub fn find_light(reference: Trace, usual: [Lift], apexes: [Size]) -> List<BendLift> {
+  claim every each in result {
+    is_placed(each, usual, reference) and each.lift.shed < 20_000_000
+  }
+
+  claim if are_in_order(usual) { are_in_track_order(result) }
+
   var light = List<BendLift>()
   for index, lift in usual {
+    invariant every each in light { is_placed(each, usual[..index], reference) }
+    invariant if are_in_order(usual) { are_in_track_order(light) }
+
     (before, after) = (usual.get(index - 1), usual.get(index + 1))
     if lift.is_brief() or lift.shed >= light_shed_limit { continue }
     if before is some(other) and lift.from - other.to < min_clearance_ms { continue }
@@ -140,14 +182,37 @@ fn covers_any(start: Int, end: Int, positions: [Size]) -> Bool {
   positions.get(positions.partition_point(each => each < start)) is some(next) and next <= end
 }
 
-// Whether this is one of a lap's own lifts, of at least 0.5 s, and starts where the car was at its
-// first sample.
+// Whether this is one of a lap's own lifts, of at least 0.5 s, and starts and ends where the car
+// was at those times.
 pub spec fn is_placed(bend: BendLift, own: [Lift], aligned: Trace) -> Bool {
   first = aligned.points.get(aligned.index_at_time(bend.lift.from))
+  last = aligned.points.get(aligned.index_at_time(bend.lift.to))
   own.has(bend.lift)
     and bend.lift.from + 500 <= bend.lift.to
     and first is some(point)
     and point.position == bend.start
+    and last is some(other)
+    and other.position == bend.end
+}
+
+pub spec fn are_in_track_order(bends: [BendLift]) -> Bool {
+  every i in 0..bends.size {
+    every j in 0..i {
+      bends[j].lift.to <= bends[i].lift.from
+        and bends[j].start <= bends[i].start
+        and bends[j].end <= bends[i].end
+    }
+  }
+}
+
+// Whether it's shared just if it overlaps a light lift, and by what it sheds beyond all of those.
+pub spec fn is_measured_against(bend: BendLift, light: [BendLift]) -> Bool {
+  met = light.filter(each => each.start < bend.end and bend.start < each.end)
+  match bend.kind {
+    :light => false
+    :shared(excess) => met.size > 0 and excess == bend.lift.shed - met.sum(each => each.lift.shed)
+    :extra => met.size == 0
+  }
 }
 
 // Returns the lifts of the lap that cover no apex, and overlap none of the reference's `usual`
@@ -162,6 +227,9 @@ pub fn find_bends(
   gaps: [Gap],
 ) -> List<BendLift> {
   claim every each in result { is_placed(each, actual, aligned) }
+  claim if are_in_track_order(light) {
+    every each in result { is_measured_against(each, light) }
+  }
 
   var found = List<BendLift>()
   for lift in actual {
@@ -192,6 +260,10 @@ pub fn find_bends(
 
 // Two lifts don't overlap if one ends where the other begins.
 fn overlapping(bends: [BendLift], start: Int, end: Int) -> [BendLift] {
+  claim if are_in_track_order(bends) {
+    result == bends.filter(each => each.start < end and start < each.end)
+  }
+
   rest = bends[bends.partition_point(each => each.end <= start)..]
   rest[..rest.partition_point(each => each.start < end)]
 }
