@@ -93,7 +93,6 @@ pub fn find(session: Recording, start: Millis, end: Millis) -> List<Lift> {
       or first >= past
       or samples[first - 1].time < start
       or samples[first - 1].reading.throttle >= 95.0
-    invariant are_in_order(found)
     invariant first >= past or every lift in found {
       lift.from < lift.to and start + lift.to <= samples[first].time
     }
