@@ -467,3 +467,14 @@ test "shared lifts aren't cut off when the words are too long for one row" {
   expect how.size > 80 and how.ends_with("slowed 11 km/h more at 1194 m")
   expect rows_of(screen_of(all, each("", "\r"))).join(" ").contains(how)
 }
+
+test "a dab that's too short to be a lift takes no marks where the reference's is light" {
+  approach: List<(Int, F64)> = [(2300, 180.0), (2700, 172.8), (10_300, 172.8)]
+  reference = Drive {
+    speeds: approach + [(12_300, 108.0), (16_100, 180.0), (40_300, 180.0)],
+    braking: [(2300, 2800), (10_300, 12_300)],
+  }
+
+  lap = Drive { ..reference, braking: [(2300, 2700), (10_300, 12_300)] }
+  expect table_of(lap, reference) == ["Start 0.000", "Turn 1 0.000 much the same"]
+}
