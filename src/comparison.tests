@@ -228,8 +228,9 @@ data Bend { wait: Wait, length: LiftLength, shed: Shed, is_braked: Bool, is_rega
 type Bends = List<Bend> where it.size <= 3
 
 // A straight with each lap's own lifts, and then a corner that both take alike. With `has_tap`,
-// both tap the brake just before it.
-data Leg { reference: Bends, lap: Bends, has_tap: Bool, style: Style }
+// both tap the brake just before it. If the lap has no bends of its own, it takes the reference's
+// at the same speeds, but only lifts for the last 0.4 s of each.
+data Leg { reference: Bends, lap: Bends?, has_tap: Bool, style: Style }
 
 fn at_steps(steps: Int, pedals: u8 = '-') -> Reading {
   Reading {
@@ -240,13 +241,26 @@ fn at_steps(steps: Int, pedals: u8 = '-') -> Reading {
 }
 
 // A lift whose speed is regained sheds `depth` percent of its `shed`.
-fn drive_straight(bends: [Bend], depth: Int, has_tap: Bool) -> List<Reading> {
+fn drive_straight(
+  bends: [Bend],
+  depth: Int,
+  has_tap: Bool,
+  is_brief: Bool = false,
+) -> List<Reading> {
   var samples = List<(Int, u8)>(), speed = top_steps
   for bend in bends {
     shed = if bend.is_regained { bend.shed * depth / 100 } else { bend.shed }
     samples.grow_by(bend.wait, (speed, '-'))
     for i in 0..bend.length {
-      samples.push((speed - shed * i / bend.length, if bend.is_braked { 'b' } else { 'o' }))
+      pedals: u8 = if is_brief and i < bend.length - 4 {
+        '-'
+      } else if bend.is_braked {
+        'b'
+      } else {
+        'o'
+      }
+
+      samples.push((speed - shed * i / bend.length, pedals))
     }
 
     if bend.is_regained {
@@ -276,7 +290,12 @@ fn expect_same_marks_after_bends(legs: [Leg]) {
   }))
 
   lap = lap_of(legs.flat_map(leg => {
-    drive_straight(leg.lap, depth: 400, leg.has_tap) + drive_corner(leg.style)
+    straight = match leg.lap {
+      some(bends) => drive_straight(bends, depth: 400, leg.has_tap)
+      none => drive_straight(leg.reference, depth: 39, leg.has_tap, is_brief: true)
+    }
+
+    straight + drive_corner(leg.style)
   }))
 
   found = compare(reference, lap).marks.filter_map(corner => corner)
@@ -304,8 +323,8 @@ test "each kind of corner keeps its marks, with each kind of bend in either lap"
   }
 
   for reference in choices {
-    for lap in choices {
-      leg = Leg { reference, lap, has_tap, style }
+    for i in 0..=choices.size {
+      leg = Leg { reference, lap: choices.get(i), has_tap, style }
       expect_same_marks_after_bends([leg, leg])
     }
   }
