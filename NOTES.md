@@ -50,6 +50,7 @@ Lifts
 - A lift of the reference is *light* if it sheds under 20 km/h, is at least 0.5 s from the reference's other lifts in that lap, and isn't the last to begin at or before some corner's apex.
 - A lift of the compared lap is *extra* if, by track position, it overlaps no lift of the reference and covers no corner's apex. Two lifts don't overlap if one ends where the other begins, but an apex at either end of a lift is covered.
 - It's *shared* if it covers no apex, and overlaps one or more light lifts and no other lift of the reference.
+- If it would be shared but lasts under 0.5 s, it takes no marks either. It's never told, and leaves the zoom as it is.
 - An extra lift is told in the section where it begins, Start and Finish included, in the table and in the zoom: "lifted at 1240 m", or "braked at 1240 m" if the brake reaches 5% during it.
 - A shared lift that sheds at least 2 km/h more than the light lifts that it overlaps do together is told as "slowed 11 km/h more at 100 m", to the nearest km/h, with a half rounded up. It follows an extra lift's rules for its section, its order, missing samples, the zoom and wrapping.
 - Any other shared lift isn't told, and leaves the zoom as it is. So does a light lift where the compared lap is flat out.

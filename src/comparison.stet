@@ -44,7 +44,9 @@ pub type Comparison {
   }
   // The gains and losses add up to the lap time difference.
   claim @timings.sum(timing => timing.lap - timing.reference) == @lap.time() - @reference.time()
-  claim every bend in @notable_lifts { lifts.is_placed(bend, @lap.lifts, @aligned) }
+  claim every bend in @notable_lifts {
+    lifts.is_placed(bend, @lap.lifts, @aligned) and bend.lift.from + 500 <= bend.lift.to
+  }
   // Every "slowed more" is what a lift of the lap sheds, less what the reference's lifts there do.
   claim baseline.are_light_lifts_of(@light_lifts, @reference)
   claim every bend in @notable_lifts { lifts.is_measured_against(bend, @light_lifts) }

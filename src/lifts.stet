@@ -19,7 +19,7 @@ const min_notable_excess = 2 * km_h
 // lowest speed, counting the sample that ends it.
 pub data Lift { from: Size, to: Size, is_braked: Bool, shed: Int }
 
-// A brief one may be just a gear change, so it only counts as the reference's lift for a corner.
+// A brief one may be just a gear change, so it's never light, extra or told.
 pub fn Lift.is_brief(self) -> Bool { @to - @from < min_lift_ms }
 
 pub type Kind =
@@ -35,6 +35,7 @@ pub data BendLift { lift: Lift, start: Size, end: Size, kind: Kind, touches_gap:
 
 // A notable lift widens its section's zoom, and is told unless it touches missing samples.
 pub fn BendLift.is_notable(self) -> Bool {
+  if @lift.is_brief() { return false }
   match @kind {
     :light => false
     :shared(excess) => excess >= min_notable_excess
@@ -181,13 +182,11 @@ fn covers_any(start: Int, end: Int, positions: [Size]) -> Bool {
   positions.get(positions.partition_point(each => each < start)) is some(next) and next <= end
 }
 
-// Whether this is one of a lap's own lifts, of at least 0.5 s, and starts and ends where the car
-// was at those times.
+// Whether this is one of a lap's own lifts, and starts and ends where the car was at those times.
 pub spec fn is_placed(bend: BendLift, own: [Lift], aligned: Trace) -> Bool {
   first = aligned.points.get(aligned.index_at_time(bend.lift.from))
   last = aligned.points.get(aligned.index_at_time(bend.lift.to))
   own.has(bend.lift)
-    and bend.lift.from + 500 <= bend.lift.to
     and first is some(point)
     and point.position == bend.start
     and last is some(other)
@@ -232,11 +231,13 @@ pub fn find_bends(
 
   var found = List<BendLift>()
   for lift in actual {
-    if lift.is_brief() { continue }
     (start, end) = (aligned.position_at(lift.from), aligned.position_at(lift.to))
+    met = overlapping(light, start, end)
+
+    // A brief one mustn't take a corner's marks where the reference's lift doesn't.
+    if lift.is_brief() and met.is_empty() { continue }
     rest = usual[usual.partition_point(each => reference.position_at(each.to) <= start)..]
     overlap_count = rest.partition_point(each => reference.position_at(each.from) < end)
-    met = overlapping(light, start, end)
     if met.size < overlap_count or covers_any(start, end, apexes) { continue }
     excess = lift.shed - met.sum(each => each.lift.shed)
     found.push(BendLift {
