@@ -1,7 +1,7 @@
 # Notes
 
 ## Open questions
-None.
+- A lap's own slowing for a corner is still extra if it's over before the reference's lift for that corner begins. The corner then reads like "no braking, no lift, braked at 460 m". Should such a lift count as the corner's?
 
 ## Rules that must always hold
 1. The gains and losses of all sections add up to the lap time difference, to the millisecond.
@@ -45,7 +45,7 @@ Marks
 
 Lifts
 - A *lift* lasts from a sample under 95% throttle to the next at 95% or more, or to the lap's end, and is at least 0.5 s long. One that began before the finish line counts from the lap's first sample.
-- The time off the throttle that ends at the reference's return to full throttle is its lift for that corner, however short it is. It counts as a lift of the reference in the rules below, but a short one is never light.
+- The time off the throttle that ends at the reference's return to full throttle is its lift for that corner, however short it is. It counts as a lift of the reference in the rules below, but a short one is never light. That return is found as if the lifts that would be light without it took no marks.
 - A lift *sheds* the speed at its first sample, less its lowest speed, counting the sample that ends it. If the lap ends between two samples, none does.
 - A lift of the reference is *light* if it sheds under 20 km/h, is at least 0.5 s from the reference's other lifts in that lap, and isn't the last to begin at or before some corner's apex.
 - A lift of the compared lap is *extra* if, by track position, it overlaps no lift of the reference and covers no corner's apex. Two lifts don't overlap if one ends where the other begins, but an apex at either end of a lift is covered.

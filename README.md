@@ -46,6 +46,10 @@ It opens on the second fastest sound lap, against the fastest, with the worst co
 
 Where the lap comes off the throttle for half a second or more and the reference is flat out, the section says "lifted at 1240 m" or "braked at 1240 m", and its zoom takes in the whole section. Such an *extra lift* doesn't take a corner's marks.
 
+Nor does a bend that both laps lift for, if the reference's lift there is *light*: it sheds under 20 km/h, is at least half a second from its other lifts, and isn't its last to begin at or before an apex. If the lap's *shared* lift sheds at least 2 km/h more, the section says "slowed 11 km/h more at 100 m", and zooms out in the same way.
+
+That's the limit of the rule. Any other lift of the reference counts toward a corner, so a corner that's braked for in two goes keeps the first as its braking point. The time off the throttle that ends at the reference's return to full throttle is its lift for that corner, however short it is.
+
 The reference is cyan and the other lap is yellow. A screen of 100 columns also shows each lap's section times.
 
 ## The file
@@ -72,6 +76,7 @@ An hour at 1,000 samples a second opens in about half a second, and takes 260 MB
 - A lap that crossed a pit line, was in the pit lane, or has a blank or skipped sample is never the reference. A sample counts as skipped by the logger's usual interval. Finding that interval is only tested, and so is reading the file's rows.
 - The first reference is the fastest sound lap, and any sound lap can be made the reference. Telling that a lap isn't one circuit of the track is only tested.
 - Every extra lift is in the lap's samples. It runs from a sample where the throttle drops under 95%, or the lap's first, to the next at 95% or more, or the lap's end, and lasts at least 0.5 s. It counts as braked just when one of its samples has 5% brake or more, and its place is read from the aligned lap at the time of its first sample.
+- Every "slowed more" is a lift in the lap's samples, placed in the same way, that overlaps one or more lifts in the reference's samples which were found to be light. Its amount is what it sheds, less what those shed together, and what each sheds is read from its samples. Finding the light lifts is only tested, and so is rounding the amount for the screen.
 
 These hold for calls that return. That nothing panics is only tested, on generated sessions, screen sizes and keys.
 
@@ -79,8 +84,8 @@ These hold for calls that return. That nothing panics is only tested, on generat
 - Refusing a damaged file, with the line at fault.
 - Distance, the time at a position between two samples, the correction of drift, and that the gap at each timing line is the timed one.
 - Finding the corners and their marks, and putting the differences into words.
-- That no lift is missed, which lifts are extra, the section and the words that they're told in, and leaving out those that touch missing samples.
-- That a corner which both laps took alike has the same marks for both, whatever the extra lifts.
+- That no lift is missed, which lifts are light, shared or extra, which is the reference's for a corner, the section and the words that they're told in, and leaving out those that touch missing samples.
+- That a corner which both laps took alike has the same marks for both, whatever the light, shared or extra lifts.
 - The screens, including that the table as it's printed adds up.
 
 That a lap's time and position never go backward is checked as each point is added.
