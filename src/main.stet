@@ -24,8 +24,8 @@ Options is cli.Cli { file as "FILE" }
 const time_to_stop = 5s
 
 fn load(file: cli.File?) -> App {
-  text = if file is some(named) { io.read_text(named.path()) } else { demo.session() }
-  App.new(laps.split(session_file.parse(text)))
+  contents = if file is some(named) { io.read(named.path()) } else { demo.session().into_bytes() }
+  App.new(laps.split(session_file.parse(contents)))
 }
 
 // Takes over the terminal, runs the view until it ends, and then puts the terminal back.

@@ -53,6 +53,20 @@ test "a damaged file is refused before the screen opens" {
   expect Log.lines == ["lapwent: line 2: the speed has to be from 0 to 1000 km/h"]
 }
 
+test "a byte that isn't UTF-8 is refused with its line" {
+  run_as_written()
+  Fs.files["session.csv"] = concat([two_laps, "3,5", [0xff], ",0,0,\n"])
+  expect main() == 1 and Stdout.out.is_empty()
+  expect Log.lines == ["lapwent: line 5: it isn't UTF-8 text"]
+}
+
+test "a row that isn't CSV is refused with its line" {
+  run_as_written()
+  Fs.files["session.csv"] = copy "{two_laps}3,5".bytes
+  expect main() == 1 and Stdout.out.is_empty()
+  expect Log.lines is [line] and line.contains("on line 5")
+}
+
 test "it says so if the file is missing" {
   run_as_written()
   Fs.files.clear()

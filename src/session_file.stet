@@ -3,6 +3,7 @@ import csv
 import ./recording { Line, Millis, Reading, Recording, Sample }
 
 pub table Problem | message: LogLine {
+  not_utf8        | "it isn't UTF-8 text"
   missing_column  | "the first row has to name the columns time, speed, throttle, brake and line"
   bad_time        | "the time has to be a number of seconds"
   time_reversed   | "the time is earlier than the row before"
@@ -28,10 +29,21 @@ const max_pedal = 110.0
 // Where each value is in a row.
 type Columns { time: Size, speed: Size, throttle: Size, brake: Size, line: Size }
 
-pub fn parse(text: Str) -> Recording {
-  var rows = csv.named_reader(text, ',')
+spec fn are_in_range(samples: [Sample]) -> Bool {
+  every sample in samples {
+    0.0 <= sample.reading.speed <= 1000.0
+      and -10.0 <= sample.reading.throttle <= 110.0
+      and -10.0 <= sample.reading.brake <= 110.0
+  }
+}
+
+pub fn parse(contents: [u8]) -> Recording {
+  claim if succeeds { is_utf8(contents) and are_in_range(result.samples) }
+
+  var rows = csv.named_reader(decode(contents), ',')
   rows.rename_columns(name => name.trim().lower_ascii())
-  columns = find_columns(rows.names) else fail BadRow { line_number: 1, problem: :missing_column }
+  columns = find_columns(rows.names)
+    else fail BadRow { line_number: rows.line, problem: :missing_column }
 
   var session = Recording.new(), latest: Millis? = none
   while rows.next() {
@@ -41,6 +53,13 @@ pub fn parse(text: Str) -> Recording {
   }
 
   session
+}
+
+fn decode(contents: [u8]) -> Str {
+  contents.utf8() else {
+    at = contents.find_invalid_utf8() else panic("it isn't UTF-8")
+    fail BadRow { line_number: contents[..at].count(byte => byte == '\n') + 1, problem: :not_utf8 }
+  }
 }
 
 fn find_columns(names: [Text]) -> Columns? {
@@ -55,6 +74,8 @@ fn find_columns(names: [Text]) -> Columns? {
 
 // Returns the row's time. `latest` is the time of the row before.
 fn add_row(edit session: Recording, row: [Text], columns: Columns, latest: Millis?) -> Millis {
+  claim if are_in_range(old session.samples) { are_in_range(session.samples) }
+
   time = parse_time(row[columns.time].trim()) else fail Problem.bad_time
   if latest is some(before) and time < before { fail Problem.time_reversed }
 

@@ -63,3 +63,70 @@ test "a file that's cut off, or isn't a session, is refused" {
   expect parse("time,speed,throttle,brake\n") fails BadRow { problem: :missing_column, .. }
   expect parse("") fails BadRow { problem: :missing_column, .. }
 }
+
+fn line_at_fault(contents: [u8]) -> Int? {
+  _ = parse(contents) catch e {
+    return match e {
+      BadRow(bad) => bad.line_number
+      csv.ParseError(bad) => bad.line
+    }
+  }
+
+  none
+}
+
+test "a header that follows blank lines is refused with its own line" {
+  header = each("time,speed", "time,speed,throttle,brake,line,Time")
+  expect line_at_fault("\n\r\n{header}\n") == 3
+}
+
+test "a character that the file's end cuts off is refused with its line" {
+  text = "time,speed,throttle,brake,line,note\n1,50,0,0,,é"
+  expect line_at_fault(text.bytes[..text.size - 1]) == 2
+}
+
+// What may come between one sound row and the next.
+table Spacing | text: Str          | line_count: Int {
+  lf          | "\n"               | 1
+  cr_lf       | "\r\n"             | 1
+  blank_line  | "\n\n"             | 2
+  accent      | "Nürburgring\n"    | 1
+  long_note   | "\"wet,\ncold\"\n" | 2
+}
+
+// One row with each kind of fault, to follow a sample at `second`.
+fn damaged_rows(second: Int) -> List<List<u8>> {
+  next = second + 1
+  rows = [
+    "soon,50,0,0,,",
+    "{second - 1},50,0,0,,",
+    "{second},50,0,0,,",
+    "{next},1000.1,0,0,,",
+    "{next},-0.1,0,0,,",
+    "{next},50,110.1,0,,",
+    "{next},50,-10.1,0,,",
+    "{next},50,0,110.1,,",
+    "{next},50,0,-10.1,,",
+    "{next},,0,hard,,",
+    "{next},50,0,0,pit,",
+    "{next},50,0,0,",
+    "{next},50,0,0,,,",
+    "{next},5\"0,0,0,,",
+    "{next},50\r,0,0,,",
+  ].map(row => copy row.bytes)
+  not_utf8: List<List<u8>> = [[0xff], [0x80], [0xc3], [0xc0, 0x80], [0xed, 0xa0, 0x80]]
+  rows + not_utf8.map(bytes => concat(["{next},50,0,0,,", bytes]))
+}
+
+test "whatever is wrong with a row, and wherever that is, the file is refused with its line" (
+  before: List<Spacing>,
+  rows_after: u8,
+) {
+  var start = "time,speed,throttle,brake,line,note\n0,1000,110,-10,,\n", end = "\n"
+  for i, spacing in before { start.add("{i + 1},0,-10,110,,{spacing.text}") }
+  for i in 0..rows_after % 4 { end.add("{before.size + 2 + i},50,0,0,,\n") }
+  expect parse(start + end).samples.size == 1 + before.size + rows_after % 4
+  for row in damaged_rows(before.size) {
+    expect line_at_fault(concat([start, row, end])) == 3 + before.sum(each => each.line_count)
+  }
+}
