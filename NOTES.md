@@ -2,6 +2,7 @@
 
 ## Open questions
 - A lap's own slowing for a corner is still extra if it's over before the reference's lift for that corner begins. The corner then reads like "no braking, no lift, braked at 460 m". Should such a lift count as the corner's?
+- Times are read to the millisecond, so a logger at 1,000 samples a second that loses one in every second can't be told from one at 999 that loses none. It's taken for the slower one, unless some second has all 1,000. And above 500 a second, if the rate isn't a whole number, one lost sample can pass for rounding. Should times be read more finely where the file gives them?
 
 ## Rules that must always hold
 1. The gains and losses of all sections add up to the lap time difference, to the millisecond.
@@ -21,6 +22,7 @@ Laps
 - A finish or sector line that fires again within a second was crossed once.
 - After `pit_in`, the car counts as in the pits until the next pit line. Before `pit_out`, it counts as in them since the last one, or since the session began.
 - Samples are missing if two are over 1.5 times the usual interval apart. That interval is the session's median, and at most a second.
+- Between 500 and 1,000 samples a second, two that are 1 ms further apart than usual have lost one between them, unless they're in some second that has the usual number of samples. Where that can't be told, as in the session's first or last second, it counts as lost.
 - A lap is "not one circuit" if it crosses a sector line twice, or is over 5% off the length that most laps agree on. It can't be the reference either.
 - A *sound* lap has none of those three flaws. Of two equally fast ones, the earlier is chosen.
 - If there's only one sound lap, the lap before it is compared, or the one after if it's the first.

@@ -1,5 +1,5 @@
 // Splits a session into laps, and measures each one's distance from its speed.
-import ./flaws { Flaw, Gap }
+import ./flaws { Flaw, Gap, Pace }
 import ./lifts { Lift }
 import ./recording { Millis, Reading, Recording }
 import ./trace { Point, Trace }
@@ -38,10 +38,10 @@ pub fn Lap.can_be_reference(self) -> Bool {
 }
 
 // Whether the lap's time, flaws and lifts are what the recording shows from `start` to `end`.
-spec fn is_true_to(lap: Lap, session: Recording, interval: Int, start: Int, end: Int) -> Bool {
+spec fn is_true_to(lap: Lap, session: Recording, pace: Pace, start: Int, end: Int) -> Bool {
   lap.time() == end - start
     and lap.is_pit_lap == flaws.visits_pits(session.pit_crossings, start, end)
-    and lap.gaps.is_empty() == flaws.is_fully_sampled(session, interval, start, end)
+    and lap.gaps.is_empty() == flaws.is_fully_sampled(session, pace, start, end)
     and every lift in lap.lifts { lifts.is_in_samples(lift, session.samples, start, end) }
 }
 
@@ -51,15 +51,25 @@ pub fn split(session: Recording) -> List<Lap> {
     == if session.samples.is_empty() { 0 } else { max(session.finishes.size - 1, 0) }
   claim every i in 0..result.size {
     (start, end) = (session.finishes[i], session.finishes[i + 1])
-    is_true_to(result[i], session, flaws.usual_interval(session.samples), start, end)
+    is_true_to(result[i], session, flaws.usual_pace(session.samples), start, end)
+  }
+
+  // However the usual interval was found, a lap with no gaps has no long wait for a sample.
+  claim every i in 0..result.size {
+    every k in 1..session.samples.size {
+      (from, to) = (session.samples[k - 1].time, session.samples[k].time)
+      if result[i].gaps.is_empty() and session.finishes[i] < to and from < session.finishes[i + 1] {
+        to - from <= 1500
+      }
+    }
   }
 
   if session.samples.is_empty() { return [] }
-  interval = flaws.usual_interval(session.samples)
+  pace = flaws.usual_pace(session.samples)
   var laps = List<Lap>()
   for number in 1..session.finishes.size {
     (start, end) = (session.finishes[number - 1], session.finishes[number])
-    laps.push(cut_lap(session, interval, number, start, end))
+    laps.push(cut_lap(session, pace, number, start, end))
   }
 
   lengths = laps.filter_map(lap => if lap.can_be_reference() { lap.trace.length() } else { none })
@@ -93,9 +103,9 @@ pub fn fastest_sound_lap(laps: [Lap], excluded: Size? = none) -> Size? {
   fastest
 }
 
-fn cut_lap(session: Recording, interval: Int, number: Size, start: Millis, end: Millis) -> Lap {
+fn cut_lap(session: Recording, pace: Pace, number: Size, start: Millis, end: Millis) -> Lap {
   require start < end and not session.samples.is_empty()
-  claim is_true_to(result, session, interval, start, end)
+  claim is_true_to(result, session, pace, start, end)
 
   var trace = Trace.new(session.reading_at(start)), splits = List<Split>()
   crossings = session.sector_crossings
@@ -113,7 +123,7 @@ fn cut_lap(session: Recording, interval: Int, number: Size, start: Millis, end: 
     trace,
     splits,
     lifts: lifts.find(session, start, end),
-    gaps: flaws.find_gaps(session, interval, start, end),
+    gaps: flaws.find_gaps(session, pace, start, end),
     is_pit_lap: flaws.is_pit_lap(session, start, end),
     is_one_circuit: crosses_each_line_once,
   }

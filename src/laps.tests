@@ -94,3 +94,15 @@ test "a faster lap through the pits isn't chosen, and a tie goes to the earlier 
   expect fastest_sound_lap(laps) == 1 and fastest_sound_lap(laps, excluded: 1) == 2
   expect fastest_sound_lap(laps[..1]) is none
 }
+
+test "at 700 or 800 samples a second, only a lap that lost one is flawed" {
+  (rate, lost) = (each(700, 800), each(0..8))
+  var session = Recording.new()
+  for i in 0..=6 * rate {
+    if i == 3 * rate + lost { continue }
+    session.add_sample(Sample { time: (i * 1000 + rate / 2) / rate, reading: coasting(36.0) })
+  }
+
+  for time in 0..=6000 by 2000 { session.add_crossing(time, :finish) }
+  expect flaws_of(session) == [none, :missing_samples, none]
+}
