@@ -37,6 +37,7 @@ Track and corners
 - "Start" runs from the line to the first corner. There's a "Finish" section only if the reference slows before the line.
 
 Marks
+- Every mark is at a sample. On a timing line between two samples, the speed is interpolated and the pedals are as they were at the earlier one.
 - The braking point is the first sample at 5% brake or more, in the press that follows the lap's top speed before the corner. With a light, shared or extra lift before the corner, that top speed counts from the lift, and comes no later than the reference's.
 - The lowest speed ignores a dip of under about 0.2 s, such as a locked wheel.
 - Full throttle is 95% or more, held for 0.3 s or until a light, shared or extra lift.

@@ -24,7 +24,7 @@ pub fn align(reference: Lap, lap: Lap) -> Trace {
   claim result.length() == reference.trace.length() and result.duration() == lap.time()
 
   points = lap.trace.points
-  var aligned = Trace.new(points[0].reading), from = 0
+  var aligned = Trace.new(points[0].reading, points[0].is_sample), from = 0
   for anchor in shared_lines(reference, lap) {
     stretch(edit aligned, points[from..=anchor.index], anchor.position)
     from = anchor.index

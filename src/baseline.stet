@@ -8,7 +8,8 @@ import ./sections { Layout }
 pub data Example { marks: Marks, top: Size }
 
 pub data Baseline {
-  // One for each of the layout's sections, which is none if that isn't a corner.
+  // One for each of the layout's sections, which is none if that isn't a corner or the lap has no
+  // samples.
   corners: List<Example?>,
   // These include the light ones, and its lift for each corner, however brief.
   lifts: List<Lift>,
@@ -43,7 +44,7 @@ fn with_light(reference: Lap, layout: Layout, take light: List<BendLift>) -> Bas
   corners = layout.sections.map(section => {
     :corner(corner) = section.part else return none
     top = marks.top_past_light_lifts(trace, corner, light)
-    Example { marks: marks.find(trace, corner, top, section.end, light), top }
+    Example { marks: try marks.find(trace, corner, top, section.end, light), top }
   })
 
   returns = corners.filter_map(corner => (try corner).marks.full_throttle.position())

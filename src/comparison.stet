@@ -100,6 +100,7 @@ fn mark_corner(
 ) -> CornerMarks? {
   :corner(corner) = section.part else return none
   found = marks.find(lap, corner, example.top, section.end, bends)
+    else return CornerMarks { reference: example.marks, lap: none }
 
   // A gap could hide the real braking point or lowest speed, anywhere that they were looked for.
   from = lap.time_at(min(section.start, found.braking.position() else section.start))

@@ -1,6 +1,7 @@
 import ./helpers { Drive, coasting, demo_laps, one_lap, record, two_laps }
 import ./laps
-import ./recording { Line, Reading }
+import ./recording { Line, Reading, Sample }
+import ./trace { Trace }
 
 fn compare(reference: Lap, lap: Lap) -> Comparison {
   if not reference.can_be_reference() { panic("the test's reference is flawed") }
@@ -328,4 +329,96 @@ test "each kind of corner keeps its marks, with each kind of bend in either lap"
       expect_same_marks_after_bends([leg, leg])
     }
   }
+}
+
+// A mark's place has to be that of one of the lap's own samples, which is returned.
+fn sample_at(position: Size, trace: Trace, samples: [Sample], start: Int) -> Size? {
+  samples.find_where(sample => {
+    0 <= sample.time - start <= trace.duration()
+      and trace.position_at(sample.time - start) == position
+  })
+}
+
+fn expect_in_samples(found: Marks, trace: Trace, samples: [Sample], start: Int) {
+  if found.braking is :at(position) {
+    expect sample_at(position, trace, samples, start) is some(i)
+      and samples[i - 1].reading.brake < 5.0 <= samples[i].reading.brake
+  }
+
+  if found.full_throttle is :at(position) {
+    expect sample_at(position, trace, samples, start) is some(i)
+      and samples[i - 1].reading.throttle < 95.0 <= samples[i].reading.throttle
+  }
+
+  expect sample_at(found.lowest_at, trace, samples, start) is some(i)
+    and samples[i].reading.speed == found.lowest_speed
+}
+
+// Drives the same 12 s three times, and times two laps from `line`. Each has a sector line at each
+// of these times in the 12 s. Returns the marks, once they've been checked against the samples.
+fn marks_with_lines(line: Int, sectors: [Int], reading: fn(Int) -> Reading) -> List<CornerMarks> {
+  var lines: List<(Int, Line)> = []
+  for start in [0, 12_000, 24_000] {
+    lines.push((start + line, :finish))
+    for i, time in sectors.sorted() { lines.push((start + time, :sector(i))) }
+  }
+
+  session = record(36_000, lines, time => reading(time % 12_000))
+  all = laps.split(session)
+  both = compare(all[0], all[1])
+  found = both.marks.filter_map(corner => corner)
+  for corner in found {
+    expect_in_samples(corner.reference, both.reference.trace, session.samples, line)
+    lap = corner.lap else panic("no sample is missing")
+    expect_in_samples(lap, both.aligned, session.samples, line + 12_000)
+  }
+
+  found
+}
+
+const hairpin = Drive {
+  speeds: [(4000, 180.0), (6000, 108.0), (10_000, 180.0)],
+  off: [(6000, 7000)],
+  braking: [(4000, 6000)],
+}
+
+fn hairpin_at(time: Int) -> Reading { hairpin.reading(time) else panic("it has every sample") }
+
+test "a sector line between two samples doesn't take a mark" {
+  plain = marks_with_lines(0, [], hairpin_at)[0].reference
+  mark = each(4000, 6000, 7000)
+  for time in mark - 99..mark + 100 by 7 {
+    found = marks_with_lines(0, [time], hairpin_at)[0].reference
+
+    // A line's own point can change the distance by a millimetre's rounding.
+    expect ((found.braking.position() else 0) - (plain.braking.position() else 0)).abs() <= 1
+    expect found.lowest_speed == plain.lowest_speed
+  }
+}
+
+test "a finish line between two samples doesn't take a mark" {
+  for line in 3000..8000 by 33 { expect marks_with_lines(line, [], hairpin_at).size == 1 }
+}
+
+type Instant = Int where 0 <= it < 12_000
+type Pedal = Int where 0 <= it <= 100
+
+test "wherever the timing lines are, and whatever the pedals do, each mark is at a sample" (
+  line: Instant,
+  sector_spacing: u8,
+  speeds: List<u8>,
+  pedals: List<(Pedal, Pedal)>,
+) {
+  knots = List.filled_by(13, i => (i * 1000, 20.0 + F64(speeds.get(i % 12) else 100)))
+  sectors = List.filled_by(40, i => i * (Int(sector_spacing) + 45))
+  _ = marks_with_lines(line, sectors, time => {
+    (throttle, brake) = pedals.get(time / 400 % max(pedals.size, 1)) else (0, 0)
+    Reading { speed: helpers.ramp(knots, time), throttle: F64(100 - throttle), brake: F64(brake) }
+  })
+}
+
+test "a lap with no samples at all has no marks" {
+  all = two_laps(hairpin, Drive { ..hairpin, missing: [(0, 10_001)] })
+  expect compare(lap_of(List.filled_by(101, i => hairpin_at(i * 100))), all[1]).marks[1]
+    is some(CornerMarks { lap: none, .. })
 }

@@ -107,7 +107,8 @@ fn cut_lap(session: Recording, pace: Pace, number: Size, start: Millis, end: Mil
   require start < end and not session.samples.is_empty()
   claim is_true_to(result, session, pace, start, end)
 
-  var trace = Trace.new(session.reading_at(start)), splits = List<Split>()
+  var trace = Trace.new(session.reading_at(start), session.has_sample_at(start))
+  var splits = List<Split>()
   crossings = session.sector_crossings
   first = crossings.partition_point(crossing => crossing.time <= start)
   for crossing in crossings[first..] {
@@ -137,18 +138,19 @@ fn drive_to_line(edit trace: Trace, session: Recording, start: Millis, crossed: 
   first = session.samples.partition_point(sample => sample.time <= from)
   for sample in session.samples[first..] {
     if sample.time >= crossed { break }
-    trace.add(next_point(trace.last(), sample.time - start, sample.reading))
+    trace.add(next_point(trace.last(), sample.time - start, sample.reading, is_sample: true))
   }
 
   // A car has to move to cross a line, whatever its sensor says. That also gives the line a
   // position that no earlier point has, so the time at that position is the crossing's.
-  point = next_point(trace.last(), crossed - start, session.reading_at(crossed))
+  (reading, is_sample) = (session.reading_at(crossed), session.has_sample_at(crossed))
+  point = next_point(trace.last(), crossed - start, reading, is_sample)
   trace.add(Point { ..point, position: max(point.position, trace.length() + 1) })
 }
 
-fn next_point(last: Point, time: Size, reading: Reading) -> Point {
+fn next_point(last: Point, time: Size, reading: Reading, is_sample: Bool) -> Point {
   metres_per_second = (last.reading.speed + reading.speed) / 2.0 / 3.6
   millimetres = (metres_per_second * F64(time - last.time)).round().to_int()
     else panic("a recording's speeds and times are bounded")
-  Point { time, position: last.position + millimetres, reading }
+  Point { time, position: last.position + millimetres, reading, is_sample }
 }

@@ -33,8 +33,8 @@ type Search {
 
 // The lowest speed is looked for up to `end`, where the next section starts. None of the lap's
 // `bends` takes a mark: the search passes over those before the apex, and stops at the next. `top`
-// is the reference's `top_past_light_lifts`.
-pub fn find(trace: Trace, corner: Corner, top: Size, end: Size, bends: [BendLift]) -> Marks {
+// is the reference's `top_past_light_lifts`. A lap with no samples has no marks.
+pub fn find(trace: Trace, corner: Corner, top: Size, end: Size, bends: [BendLift]) -> Marks? {
   earlier = lifts.beginning_in(bends, corner.approach, corner.apex)
   next = lifts.beginning_in(bends, corner.apex, trace.length()).first_items(1)
   reach = if next is [later] { lead_up(trace, later.lift).size } else { trace.points.size }
@@ -51,11 +51,12 @@ pub fn find(trace: Trace, corner: Corner, top: Size, end: Size, bends: [BendLift
   }
 
   lowest = slowest_point(trace, search)
+  slowest_sample = try trace.sample_near(lowest)
   ignored = (earlier + next).map(each => period_around(trace, each.lift))
   Marks {
     braking: braking_point(trace, search, lowest, ignored),
-    lowest_at: trace.points[lowest].position,
-    lowest_speed: trace.points[lowest].reading.speed,
+    lowest_at: slowest_sample.position,
+    lowest_speed: slowest_sample.reading.speed,
     full_throttle: return_to_full_throttle(trace, search, lowest, ignored),
   }
 }
@@ -182,7 +183,7 @@ fn return_to_full_throttle(trace: Trace, search: Search, lowest: Size, ignored: 
 fn holds_full_throttle(points: [Point]) -> Bool {
   for point in points {
     if not is_full_throttle(point) { return false }
-    if point.time - points[0].time >= full_throttle_hold_ms { break }
+    if point.is_sample and point.time - points[0].time >= full_throttle_hold_ms { break }
   }
 
   true

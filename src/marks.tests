@@ -22,7 +22,8 @@ fn drive(brake: [(Int, Int)], throttle: [(Int, Int)], locks_at: Int? = none) -> 
 
   section = corners.find_layout(lap.trace).sections[1]
   :corner(corner) = section.part else panic("the second section is the corner")
-  Driven { trace: lap.trace, marks: find(lap.trace, corner, corner.entry, section.end, []) }
+  found = find(lap.trace, corner, corner.entry, section.end, []) else panic("it has samples")
+  Driven { trace: lap.trace, marks: found }
 }
 
 fn Driven.at(self, time: Size) -> Onset { :at(@trace.point_at_time(time).position) }
@@ -41,6 +42,18 @@ test "a tap on the straight, or a second press, isn't the braking point" {
 test "a blip or a stab isn't the return to full throttle, and a gear change doesn't move it" {
   lap = drive([], [(6000, 6500), (8200, 8400), (9000, 11_000), (11_100, 16_000)])
   expect lap.marks.full_throttle == lap.at(9000)
+}
+
+test "a timing line doesn't show that the throttle was held until then" {
+  is_sample = each(false, true)
+  points = [(0, 100.0, true), (400, 100.0, is_sample), (500, 0.0, true)].map(row => Point {
+    time: row.0,
+    position: row.0,
+    reading: Reading { speed: 3.6, throttle: row.1, brake: 0.0 },
+    is_sample: row.2,
+  })
+
+  expect holds_full_throttle(points) == is_sample
 }
 
 test "full throttle may come before the lowest speed" {
@@ -90,7 +103,7 @@ fn with_extra(brake: [(Int, Int)], throttle: [(Int, Int)], extra: [(Int, Int)]) 
     start: lap.position_at(from),
     end: lap.position_at(to),
     kind: :extra,
-  }))
+  })) else panic("it has samples")
 }
 
 test "full throttle needn't be held if it's an extra lift that cuts it short" {

@@ -89,13 +89,26 @@ pub fn Recording.add_crossing(edit self, time: Millis, line: Line) {
   }
 }
 
-// Interpolates between the samples on each side. Past either end, it's the nearest sample.
+// Returns the last sample at or before this time, or the first if there's none.
+fn Recording.latest_sample(self, time: Millis) -> Sample {
+  require not @samples.is_empty()
+
+  @samples[max(@samples.partition_point(sample => sample.time <= time) - 1, 0)]
+}
+
+pub fn Recording.has_sample_at(self, time: Millis) -> Bool {
+  not @samples.is_empty() and @latest_sample(time).time == time
+}
+
+// Between two samples the speed is interpolated, but the pedals stay as they were, so that a pedal
+// only ever moves at a sample. Past either end, it's the nearest sample.
 pub fn Recording.reading_at(self, time: Millis) -> Reading {
   require not @samples.is_empty()
 
-  index = @samples.partition_point(sample => sample.time <= time)
-  if index == 0 { return @samples[0].reading }
-  before = @samples[index - 1]
-  after = @samples.get(index) else return before.reading
-  before.reading.toward(after.reading, time - before.time, after.time - before.time)
+  before = @latest_sample(time)
+  if time <= before.time { return before.reading }
+  after =
+    @samples.get(@samples.partition_point(sample => sample.time <= time)) else return before.reading
+  between = before.reading.toward(after.reading, time - before.time, after.time - before.time)
+  Reading { ..before.reading, speed: between.speed }
 }

@@ -1,8 +1,9 @@
 // One lap's readings, laid out along the track.
 import ./recording { Reading }
 
-// `time` is in milliseconds and `position` in millimetres, both from the finish line.
-pub data Point { time: Size, position: Size, reading: Reading }
+// `time` is in milliseconds and `position` in millimetres, both from the finish line. A point
+// that isn't a sample is an estimate, on a timing line that was crossed between two.
+pub data Point { time: Size, position: Size, reading: Reading, is_sample: Bool }
 
 // How far to each side `steady_speed` looks.
 pub const steadying_ms = 200
@@ -16,8 +17,8 @@ pub type Trace { pub readonly points: List<Point> }
     }
   }
 
-pub fn Trace.new(reading: Reading) -> Trace {
-  Trace { points: [Point { time: 0, position: 0, reading }] }
+pub fn Trace.new(reading: Reading, is_sample: Bool) -> Trace {
+  Trace { points: [Point { time: 0, position: 0, reading, is_sample }] }
 }
 
 pub fn Trace.last(self) -> Point { @points[@points.size - 1] }
@@ -75,6 +76,13 @@ pub fn Trace.point_at_time(self, time: Size) -> Point {
   require time <= @duration()
 
   @points[@index_at_time(time)]
+}
+
+// Returns the last sample at or before this point, or else the first, or none if the lap has none.
+pub fn Trace.sample_near(self, index: Size) -> Point? {
+  found = @points[..=index].find_last_where(point => point.is_sample)
+    else @points.find_where(point => point.is_sample)
+  @points[try found]
 }
 
 pub fn Trace.position_at(self, time: Size) -> Size { @point_at_time(time).position }

@@ -2,10 +2,10 @@ fn at_speed(speed: F64) -> Reading { Reading { speed, throttle: 0.0, brake: 0.0 
 
 // The car stands still from 1 s to 3 s.
 fn with_a_stop() -> Trace {
-  var trace = Trace.new(at_speed(72.0))
-  trace.add(Point { time: 1000, position: 10_000, reading: at_speed(0.0) })
-  trace.add(Point { time: 3000, position: 10_000, reading: at_speed(0.0) })
-  trace.add(Point { time: 4000, position: 20_000, reading: at_speed(72.0) })
+  var trace = Trace.new(at_speed(72.0), is_sample: true)
+  trace.add(Point { time: 1000, position: 10_000, reading: at_speed(0.0), is_sample: true })
+  trace.add(Point { time: 3000, position: 10_000, reading: at_speed(0.0), is_sample: true })
+  trace.add(Point { time: 4000, position: 20_000, reading: at_speed(72.0), is_sample: true })
   trace
 }
 
