@@ -23,10 +23,17 @@ pub spec fn are_light_lifts_of(light: [BendLift], reference: Lap) -> Bool {
   }
 }
 
+pub spec fn are_shown_by(corners: [Example?], reference: Lap) -> Bool {
+  every corner in corners {
+    corner is not some(example) or marks.are_shown(example.marks, reference.trace.points)
+  }
+}
+
 // The marks depend on which lifts are light. That depends on the brief lifts that count, which
 // depend on the marks. So this begins with the lifts that would be light if no brief one counted.
 pub fn find(reference: Lap, layout: Layout) -> Baseline {
   claim are_light_lifts_of(result.light, reference)
+  claim are_shown_by(result.corners, reference)
 
   (trace, apexes) = (reference.trace, layout.apexes())
   long = reference.lifts.filter(lift => not lift.is_brief())
@@ -37,6 +44,7 @@ pub fn find(reference: Lap, layout: Layout) -> Baseline {
 
 fn with_light(reference: Lap, layout: Layout, take light: List<BendLift>) -> Baseline {
   claim result.light == old light
+  claim are_shown_by(result.corners, reference)
   claim lifts.are_in_order(result.lifts)
     and every lift in result.lifts { reference.lifts.has(lift) }
 

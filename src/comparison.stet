@@ -6,8 +6,11 @@ import ./flaws { Gap }
 import ./laps { Lap }
 import ./lifts { BendLift }
 import ./marks { Marks }
+import ./recording { Recording, Sample }
 import ./sections { Layout, Section }
-import ./trace { Trace }
+import ./trace { Point, Trace, are_same_points, follows_samples }
+
+part rules
 
 // The milliseconds that each lap took over one section.
 pub data Timing { reference: Int, lap: Int }
@@ -44,6 +47,9 @@ pub type Comparison {
   }
   // The gains and losses add up to the lap time difference.
   claim @timings.sum(timing => timing.lap - timing.reference) == @lap.time() - @reference.time()
+  // Every mark is where its own lap's points show it.
+  claim are_same_points(@aligned.points, @lap.trace.points)
+  claim every corner in @marks { are_shown(corner, @reference.trace, @aligned) }
   claim every bend in @notable_lifts {
     lifts.is_placed(bend, @lap.lifts, @aligned) and bend.lift.from + 500 <= bend.lift.to
   }
@@ -54,6 +60,12 @@ pub type Comparison {
 spec fn is_timed_over(timing: Timing, section: Section, reference: Trace, lap: Trace) -> Bool {
   timing.reference == reference.time_at(section.end) - reference.time_at(section.start)
     and timing.lap == lap.time_at(section.end) - lap.time_at(section.start)
+}
+
+spec fn are_shown(corner: CornerMarks?, reference: Trace, lap: Trace) -> Bool {
+  both = corner else return true
+  marks.are_shown(both.reference, reference.points)
+    and (both.lap is not some(found) or marks.are_shown(found, lap.points))
 }
 
 // The sections come from the reference alone, so they stay put while other laps are tried.
@@ -98,6 +110,11 @@ fn mark_corner(
   bends: [BendLift],
   gaps: [Gap],
 ) -> CornerMarks? {
+  claim if result is some(both) {
+    identical(both.reference, example.marks)
+      and (both.lap is not some(found) or marks.are_shown(found, lap.points))
+  }
+
   :corner(corner) = section.part else return none
   found = marks.find(lap, corner, example.top, section.end, bends)
     else return CornerMarks { reference: example.marks, lap: none }

@@ -1,7 +1,6 @@
 import ./helpers { Drive, coasting, demo_laps, one_lap, record, two_laps }
 import ./laps
-import ./recording { Line, Reading, Sample }
-import ./trace { Trace }
+import ./recording { Line, Reading }
 
 fn compare(reference: Lap, lap: Lap) -> Comparison {
   if not reference.can_be_reference() { panic("the test's reference is flawed") }

@@ -2,7 +2,7 @@
 import ./flaws { Flaw, Gap, Pace }
 import ./lifts { Lift }
 import ./recording { Millis, Reading, Recording }
-import ./trace { Point, Trace }
+import ./trace { Point, Trace, follows_samples }
 
 // The point of a lap's trace at which it crossed a sector line.
 pub data Split { line: Int, index: Size }
@@ -37,11 +37,13 @@ pub fn Lap.can_be_reference(self) -> Bool {
   @flaw() is none
 }
 
-// Whether the lap's time, flaws and lifts are what the recording shows from `start` to `end`.
+// Whether the lap's time, flaws, points and lifts are what the recording shows from `start` to
+// `end`.
 spec fn is_true_to(lap: Lap, session: Recording, pace: Pace, start: Int, end: Int) -> Bool {
   lap.time() == end - start
     and lap.is_pit_lap == flaws.visits_pits(session.pit_crossings, start, end)
     and lap.gaps.is_empty() == flaws.is_fully_sampled(session, pace, start, end)
+    and follows_samples(lap.trace.points, session.samples, start)
     and every lift in lap.lifts { lifts.is_in_samples(lift, session.samples, start, end) }
 }
 
@@ -112,6 +114,8 @@ fn cut_lap(session: Recording, pace: Pace, number: Size, start: Millis, end: Mil
   crossings = session.sector_crossings
   first = crossings.partition_point(crossing => crossing.time <= start)
   for crossing in crossings[first..] {
+    invariant follows_samples(trace.points, session.samples, start)
+
     if crossing.time >= end { break }
     drive_to_line(edit trace, session, start, crossing.time)
     splits.push(Split { line: crossing.line, index: trace.points.size - 1 })
@@ -133,10 +137,18 @@ fn cut_lap(session: Recording, pace: Pace, number: Size, start: Millis, end: Mil
 // Adds the samples up to a timing line, and then a point on the line itself.
 fn drive_to_line(edit trace: Trace, session: Recording, start: Millis, crossed: Millis) {
   claim trace.duration() == crossed - start and trace.length() > 0
+  claim if follows_samples((old trace).points, session.samples, start) {
+    follows_samples(trace.points, session.samples, start)
+  }
 
+  spec did_follow = follows_samples(trace.points, session.samples, start)
   from = start + trace.duration()
   first = session.samples.partition_point(sample => sample.time <= from)
-  for sample in session.samples[first..] {
+  for at, sample in session.samples[first..] {
+    invariant start + trace.duration()
+      == if at == 0 { from } else { session.samples[first + at - 1].time }
+    invariant if did_follow { follows_samples(trace.points, session.samples, start) }
+
     if sample.time >= crossed { break }
     trace.add(next_point(trace.last(), sample.time - start, sample.reading, is_sample: true))
   }

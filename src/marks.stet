@@ -16,6 +16,35 @@ pub fn Onset.position(self) -> Size? {
 
 pub data Marks { braking: Onset, lowest_at: Size, lowest_speed: F64, full_throttle: Onset }
 
+// Whether each mark is at a point that shows it.
+pub spec fn are_shown(found: Marks, points: [Point]) -> Bool {
+  is_braking_point(found.braking, points)
+    and is_throttle_point(found.full_throttle, points)
+    and any point in points {
+      point.is_sample
+        and point.position == found.lowest_at
+        and identical(point.reading.speed, found.lowest_speed)
+    }
+}
+
+spec fn is_braking_point(mark: Onset, points: [Point]) -> Bool {
+  :at(position) = mark else return true
+  any i in 1..points.size {
+    points[i].position == position
+      and points[i].reading.brake >= 5.0
+      and not (points[i - 1].reading.brake >= 5.0)
+  }
+}
+
+spec fn is_throttle_point(mark: Onset, points: [Point]) -> Bool {
+  :at(position) = mark else return true
+  any i in 1..points.size {
+    points[i].position == position
+      and points[i].reading.throttle >= 95.0
+      and not (points[i - 1].reading.throttle >= 95.0)
+  }
+}
+
 // Where a corner's marks are looked for, as indexes of a lap's points. None is past `limit`, which
 // is the lap's last point, or the last before the first bend lift that follows the apex.
 type Search {
@@ -35,6 +64,9 @@ type Search {
 // `bends` takes a mark: the search passes over those before the apex, and stops at the next. `top`
 // is the reference's `top_past_light_lifts`. A lap with no samples has no marks.
 pub fn find(trace: Trace, corner: Corner, top: Size, end: Size, bends: [BendLift]) -> Marks? {
+  claim if result is some(found) { are_shown(found, trace.points) }
+  claim (result is none) == every point in trace.points { not point.is_sample }
+
   earlier = lifts.beginning_in(bends, corner.approach, corner.apex)
   next = lifts.beginning_in(bends, corner.apex, trace.length()).first_items(1)
   reach = if next is [later] { lead_up(trace, later.lift).size } else { trace.points.size }
@@ -155,12 +187,14 @@ fn end_of_top_speed(trace: Trace, search: Search, lowest: Size) -> Size {
 
 // The search starts from the lap's top speed, which skips a tap of the brake on the straight.
 fn braking_point(trace: Trace, search: Search, lowest: Size, ignored: [Period]) -> Onset {
+  claim is_braking_point(result, trace.points)
+
   top = end_of_top_speed(trace, search, lowest)
   pressed = trace.points[top..=lowest].find_where(point => {
     is_braking(point) and not is_during(ignored, point)
   }) else return :absent
 
-  found = onset(trace.points[search.approach..top + pressed + 1], is_braking)
+  found = onset(trace.points, search.approach, top + pressed, is_braking, [])
 
   // If the brake has been held since a bend lift, no sample shows a press for this corner.
   is_held = found is :at(position) and search.earlier.any(each => each.start <= position < each.end)
@@ -168,11 +202,11 @@ fn braking_point(trace: Trace, search: Search, lowest: Size, ignored: [Period]) 
 }
 
 fn return_to_full_throttle(trace: Trace, search: Search, lowest: Size, ignored: [Period]) -> Onset {
+  claim is_throttle_point(result, trace.points)
+
   for index in lowest..=search.exit_end {
     if holds_full_throttle(trace.points[index..=search.limit]) {
-      return onset(trace.points[search.entry..=index], point => {
-        is_full_throttle(point) or is_during(ignored, point)
-      })
+      return onset(trace.points, search.entry, index, is_full_throttle, ignored)
     }
   }
 
@@ -189,8 +223,24 @@ fn holds_full_throttle(points: [Point]) -> Bool {
   true
 }
 
-// Returns where the pedal went down, given that it's down at the last of these points.
-fn onset(points: [Point], is_down: fn(Point) -> Bool) -> Onset {
-  last_up = points.find_last_where(point => not is_down(point)) else return :already
-  :at(points[last_up + 1].position)
+// Returns where the pedal went down, given that it's down at `last`. It looks back as far as
+// `first`, and passes over the `ignored` periods.
+fn onset(
+  points: [Point],
+  first: Size,
+  last: Size,
+  is_down: fn(Point) -> Bool,
+  ignored: [Period],
+) -> Onset {
+  claim if result is :at(position) {
+    any i in 1..points.size {
+      points[i].position == position and is_down(points[i]) and not is_down(points[i - 1])
+    }
+  }
+
+  up = points[first..=last].find_last_where(
+    point => not is_down(point) and not is_during(ignored, point)
+  ) else return :already
+  down = points[first + up..=last].find_where(is_down) else panic("it's down at the last")
+  :at(points[first + up + down].position)
 }

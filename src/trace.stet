@@ -1,5 +1,5 @@
 // One lap's readings, laid out along the track.
-import ./recording { Reading }
+import ./recording { Reading, Sample }
 
 // `time` is in milliseconds and `position` in millimetres, both from the finish line. A point
 // that isn't a sample is an estimate, on a timing line that was crossed between two.
@@ -17,6 +17,39 @@ pub type Trace { pub readonly points: List<Point> }
     }
   }
 
+// Whether these are the points of the lap from `start`: every sample, and nothing made up but the
+// speed on a timing line.
+pub spec fn follows_samples(points: [Point], samples: [Sample], start: Int) -> Bool {
+  every point in points { is_read_from(point, samples, start) } and every i in 1..points.size {
+    every sample in samples {
+      not (points[i - 1].time < sample.time - start < points[i].time)
+    }
+  }
+}
+
+// The last sample at or before this time, or the first if there's none.
+pub spec fn latest_index(samples: [Sample], time: Int) -> Int {
+  max(samples.partition_point(sample => sample.time <= time) - 1, 0)
+}
+
+spec fn is_read_from(point: Point, samples: [Sample], start: Int) -> Bool {
+  latest = latest_index(samples, start + point.time)
+  latest < samples.size
+    and identical(point.reading.throttle, samples[latest].reading.throttle)
+    and identical(point.reading.brake, samples[latest].reading.brake)
+    and point.is_sample == (samples[latest].time == start + point.time)
+    and (not point.is_sample or identical(point.reading.speed, samples[latest].reading.speed))
+}
+
+// Whether two traces differ only in their positions.
+pub spec fn are_same_points(a: [Point], b: [Point]) -> Bool {
+  a.size == b.size and every i in 0..a.size {
+    a[i].time == b[i].time
+      and a[i].is_sample == b[i].is_sample
+      and identical(a[i].reading, b[i].reading)
+  }
+}
+
 pub fn Trace.new(reading: Reading, is_sample: Bool) -> Trace {
   Trace { points: [Point { time: 0, position: 0, reading, is_sample }] }
 }
@@ -28,6 +61,7 @@ pub fn Trace.length(self) -> Size { @last().position }
 pub fn Trace.add(edit self, point: Point) {
   require point.time >= @duration() and point.position >= @length()
   claim @duration() == point.time and @length() == point.position
+  claim identical(@points, old @points + [point])
 
   @points.push(point)
 }
@@ -80,6 +114,12 @@ pub fn Trace.point_at_time(self, time: Size) -> Point {
 
 // Returns the last sample at or before this point, or else the first, or none if the lap has none.
 pub fn Trace.sample_near(self, index: Size) -> Point? {
+  claim if result is some(point) {
+    point.is_sample and any each in @points { identical(each, point) }
+  }
+
+  claim (result is none) == every point in @points { not point.is_sample }
+
   found = @points[..=index].find_last_where(point => point.is_sample)
     else @points.find_where(point => point.is_sample)
   @points[try found]

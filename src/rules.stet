@@ -1,0 +1,99 @@
+// Proofs that tie a comparison to the recording that its two laps came from.
+part of comparison
+
+// Whether the comparison is of the session's laps `first` and `second`, counted from 0.
+spec fn compares(both: Comparison, all: [Lap], first: Size, second: Size) -> Bool {
+  first < all.size
+    and second < all.size
+    and identical(both.reference, all[first])
+    and identical(both.lap, all[second])
+}
+
+// Whether the lap from `start` took this sample at this track position.
+spec fn is_taken_at(sample: Sample, position: Int, points: [Point], start: Int) -> Bool {
+  any point in points {
+    start + point.time == sample.time and point.position == position
+  }
+}
+
+spec fn brakes_at(position: Int, points: [Point], samples: [Sample], start: Int) -> Bool {
+  any k in 1..samples.size {
+    is_taken_at(samples[k], position, points, start)
+      and samples[k].reading.brake >= 5.0
+      and not (samples[k - 1].reading.brake >= 5.0)
+  }
+}
+
+spec fn opens_throttle_at(position: Int, points: [Point], samples: [Sample], start: Int) -> Bool {
+  any k in 1..samples.size {
+    is_taken_at(samples[k], position, points, start)
+      and samples[k].reading.throttle >= 95.0
+      and not (samples[k - 1].reading.throttle >= 95.0)
+  }
+}
+
+spec fn are_in_samples(found: Marks, points: [Point], samples: [Sample], start: Int) -> Bool {
+  (found.braking is not :at(braking) or brakes_at(braking, points, samples, start))
+    and (found.full_throttle is not :at(full) or opens_throttle_at(full, points, samples, start))
+    and any sample in samples {
+      is_taken_at(sample, found.lowest_at, points, start)
+        and identical(sample.reading.speed, found.lowest_speed)
+    }
+}
+
+// A braking point is the first sample of a press, a return to full throttle is the first sample
+// that has it, and a lowest speed is a sample's own.
+pub proof fn marks_are_in_samples(both: Comparison, session: Recording, first: Size, second: Size) {
+  require compares(both, laps.split(session), first, second)
+  claim every corner in both.marks {
+    if corner is some(each) {
+      are_in_samples(
+        each.reference,
+        both.reference.trace.points,
+        session.samples,
+        session.finishes[first],
+      )
+        and (each.lap is not some(found)
+          or are_in_samples(found, both.aligned.points, session.samples, session.finishes[second]))
+    }
+  } by {
+    if corner is some(each) {
+      shown_is_in_samples(each.reference, both.reference.trace, session, session.finishes[first])
+      if each.lap is some(found) {
+        shown_is_in_samples(found, both.aligned, session, session.finishes[second])
+      }
+    }
+  }
+}
+
+proof fn shown_is_in_samples(found: Marks, lap: Trace, session: Recording, start: Int) {
+  require marks.are_shown(found, lap.points), follows_samples(lap.points, session.samples, start)
+  claim are_in_samples(found, lap.points, session.samples, start)
+
+  prove every i in 1..lap.points.size {
+    if lap.points[i].reading.brake >= 5.0 and not (lap.points[i - 1].reading.brake >= 5.0) {
+      brakes_at(lap.points[i].position, lap.points, session.samples, start)
+    }
+  } by {
+    follow_on(lap, session, start, i)
+  }
+
+  prove every i in 1..lap.points.size {
+    if lap.points[i].reading.throttle >= 95.0 and not (lap.points[i - 1].reading.throttle >= 95.0) {
+      opens_throttle_at(lap.points[i].position, lap.points, session.samples, start)
+    }
+  } by {
+    follow_on(lap, session, start, i)
+  }
+}
+
+// Two points in a row are read from one sample, or the second is the very next sample.
+proof fn follow_on(lap: Trace, session: Recording, start: Int, i: Int) {
+  require 1 <= i < lap.points.size, follows_samples(lap.points, session.samples, start)
+  claim {
+    before = trace.latest_index(session.samples, start + lap.points[i - 1].time)
+    after = trace.latest_index(session.samples, start + lap.points[i].time)
+    after == before
+      or (after == before + 1 and session.samples[after].time == start + lap.points[i].time)
+  }
+}
