@@ -32,6 +32,7 @@ Laps
 
 Track and corners
 - Track position is the reference's own distance. The other lap is scaled to it between the timing lines that both crossed. Speeds are shown as they were logged.
+- If two laps cross the sector lines in different orders, or the compared lap crosses one twice, a crossing that's out of the reference's order isn't used.
 - A corner is where the reference's speed falls by 8 km/h and rises by as much. So a bend that's taken flat out isn't one, and the numbers may differ from the circuit's.
 - A corner's section starts 1.5 s before the reference slows, or halfway from the last apex if that's later, and includes the straight after it.
 - "Start" runs from the line to the first corner. There's a "Finish" section only if the reference slows before the line.

@@ -47,6 +47,10 @@ pub type Comparison {
   }
   // The gains and losses add up to the lap time difference.
   claim @timings.sum(timing => timing.lap - timing.reference) == @lap.time() - @reference.time()
+  // At each timing line, the gap is the timed one.
+  claim if alignment.are_in_same_order(@reference.splits, @lap.splits) {
+    alignment.agrees_with_timing(@aligned, @reference, @lap)
+  }
   // Every mark is where its own lap's points show it.
   claim are_same_points(@aligned.points, @lap.trace.points)
   claim every corner in @marks { are_shown(corner, @reference.trace, @aligned) }

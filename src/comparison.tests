@@ -421,3 +421,33 @@ test "a lap with no samples at all has no marks" {
   expect compare(lap_of(List.filled_by(101, i => hairpin_at(i * 100))), all[1]).marks[1]
     is some(CornerMarks { lap: none, .. })
 }
+
+type SectorTime = Int where 400 <= it <= 3000
+
+// The speeds have nothing to do with the timing here, and are often zero. Either lap may miss a
+// line.
+test "at every timing line that both laps crossed, the gap is the timed one" (
+  sectors: [SectorTime; 8],
+  is_missed: [Bool; 8],
+  speeds: List<u8>,
+) {
+  var lines: List<(Int, Line)> = [(0, :finish)]
+  for i in 0..8 {
+    time = sectors[..i + 1].sum()
+    if i % 4 == 3 { lines.push((time, :finish)) }
+    if i % 4 != 3 and not is_missed[i] { lines.push((time, :sector(i % 4))) }
+  }
+
+  all = laps.split(record(sectors.sum(), lines, time => {
+    coasting(if speeds.is_empty() { 0.0 } else { F64(speeds[time / 500 % speeds.size]) })
+  }))
+
+  best = laps.fastest_sound_lap(all) else panic("one lap always has the usual length")
+  both = compare(all[best], all[1 - best])
+  (usual, actual) = (sectors[4 * best..], sectors[4 - 4 * best..])
+  for i in 0..4 {
+    if i < 3 and (is_missed[i] or is_missed[4 + i]) { continue }
+    position = both.reference.trace.position_at(usual[..i + 1].sum())
+    expect both.loss_at(position) == actual[..i + 1].sum() - usual[..i + 1].sum()
+  }
+}

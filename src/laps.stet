@@ -1,7 +1,7 @@
 // Splits a session into laps, and measures each one's distance from its speed.
 import ./flaws { Flaw, Gap, Pace }
 import ./lifts { Lift }
-import ./recording { Millis, Reading, Recording }
+import ./recording { Millis, Reading, Recording, SectorCrossing }
 import ./trace { Point, Trace, follows_samples }
 
 // The point of a lap's trace at which it crossed a sector line.
@@ -21,6 +21,32 @@ pub type Lap {
 }
   claim @trace.length() > 0
   claim lifts.are_in_order(@lifts)
+  claim are_in_place(@splits, @trace.points, @trace.length())
+
+// Whether the lines are in order, and each is the first point at its position, short of `end`.
+spec fn are_in_place(splits: [Split], points: [Point], end: Int) -> Bool {
+  every crossed in splits {
+    0 < crossed.index < points.size
+      and points[crossed.index - 1].position < points[crossed.index].position < end
+  }
+    and every i in 0..splits.size {
+      every j in 0..i { splits[j].index < splits[i].index }
+    }
+}
+
+// Whether the lap from `start` has this crossing as this split.
+spec fn is_split_of(crossed: Split, crossing: SectorCrossing, points: [Point], start: Int) -> Bool {
+  crossed.line == crossing.line
+    and crossed.index < points.size
+    and start + points[crossed.index].time == crossing.time
+}
+
+pub spec fn has_each_crossing(lap: Lap, session: Recording, start: Int) -> Bool {
+  every crossing in session.sector_crossings {
+    not (0 < crossing.time - start < lap.time())
+      or any crossed in lap.splits { is_split_of(crossed, crossing, lap.trace.points, start) }
+  }
+}
 
 pub fn Lap.time(self) -> Size { @trace.duration() }
 
@@ -37,13 +63,14 @@ pub fn Lap.can_be_reference(self) -> Bool {
   @flaw() is none
 }
 
-// Whether the lap's time, flaws, points and lifts are what the recording shows from `start` to
-// `end`.
+// Whether the lap's time, flaws, points, splits and lifts are what the recording shows from `start`
+// to `end`.
 spec fn is_true_to(lap: Lap, session: Recording, pace: Pace, start: Int, end: Int) -> Bool {
   lap.time() == end - start
     and lap.is_pit_lap == flaws.visits_pits(session.pit_crossings, start, end)
     and lap.gaps.is_empty() == flaws.is_fully_sampled(session, pace, start, end)
     and follows_samples(lap.trace.points, session.samples, start)
+    and has_each_crossing(lap, session, start)
     and every lift in lap.lifts { lifts.is_in_samples(lift, session.samples, start, end) }
 }
 
@@ -113,8 +140,12 @@ fn cut_lap(session: Recording, pace: Pace, number: Size, start: Millis, end: Mil
   var splits = List<Split>()
   crossings = session.sector_crossings
   first = crossings.partition_point(crossing => crossing.time <= start)
-  for crossing in crossings[first..] {
+  for at, crossing in crossings[first..] {
     invariant follows_samples(trace.points, session.samples, start)
+    invariant are_in_place(splits, trace.points, trace.length() + 1)
+    invariant splits.size == at and every i in 0..at {
+      is_split_of(splits[i], crossings[first + i], trace.points, start)
+    }
 
     if crossing.time >= end { break }
     drive_to_line(edit trace, session, start, crossing.time)
@@ -122,6 +153,12 @@ fn cut_lap(session: Recording, pace: Pace, number: Size, start: Millis, end: Mil
   }
 
   drive_to_line(edit trace, session, start, end)
+  prove every i in first..crossings.size {
+    if crossings[i].time < end {
+      i - first < splits.size and is_split_of(splits[i - first], crossings[i], trace.points, start)
+    }
+  }
+
   crosses_each_line_once = Set.of(splits.map(crossed => crossed.line)).size == splits.size
   Lap {
     number,
@@ -137,16 +174,21 @@ fn cut_lap(session: Recording, pace: Pace, number: Size, start: Millis, end: Mil
 // Adds the samples up to a timing line, and then a point on the line itself.
 fn drive_to_line(edit trace: Trace, session: Recording, start: Millis, crossed: Millis) {
   claim trace.duration() == crossed - start and trace.length() > 0
+  claim trace.points.size > (old trace).points.size
+  claim identical(trace.points[..(old trace).points.size], (old trace).points)
+  claim trace.points[trace.points.size - 2].position < trace.length()
   claim if follows_samples((old trace).points, session.samples, start) {
     follows_samples(trace.points, session.samples, start)
   }
 
+  spec done = trace.points
   spec did_follow = follows_samples(trace.points, session.samples, start)
   from = start + trace.duration()
   first = session.samples.partition_point(sample => sample.time <= from)
   for at, sample in session.samples[first..] {
     invariant start + trace.duration()
       == if at == 0 { from } else { session.samples[first + at - 1].time }
+    invariant trace.points.size >= done.size and identical(trace.points[..done.size], done)
     invariant if did_follow { follows_samples(trace.points, session.samples, start) }
 
     if sample.time >= crossed { break }

@@ -50,6 +50,9 @@ pub type Recording {
   claim every i in 0..@finishes.size {
     every j in 0..i { @finishes[j] < @finishes[i] }
   }
+  claim every i in 0..@sector_crossings.size {
+    every j in 0..i { @sector_crossings[j].time <= @sector_crossings[i].time }
+  }
   claim every i in 0..@pit_crossings.size {
     every j in 0..i { @pit_crossings[j].time <= @pit_crossings[i].time }
   }
@@ -70,6 +73,9 @@ pub fn Recording.add_blank(edit self, time: Millis) {
 
 // Crossings have to be added in order of time.
 pub fn Recording.add_crossing(edit self, time: Millis, line: Line) {
+  require line is not :sector(_)
+    or @sector_crossings.is_empty()
+    or @sector_crossings[@sector_crossings.size - 1].time <= time
   require @pit_crossings.is_empty() or @pit_crossings[@pit_crossings.size - 1].time <= time
 
   match line {

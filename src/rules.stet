@@ -64,6 +64,17 @@ pub proof fn marks_are_in_samples(both: Comparison, session: Recording, first: S
       }
     }
   }
+
+  prove follows_samples(both.reference.trace.points, session.samples, session.finishes[first])
+  prove follows_samples(both.lap.trace.points, session.samples, session.finishes[second])
+
+  follows_when_aligned(both.aligned, both.lap.trace, session, session.finishes[second])
+}
+
+proof fn follows_when_aligned(aligned: Trace, lap: Trace, session: Recording, start: Int) {
+  require are_same_points(aligned.points, lap.points)
+  require follows_samples(lap.points, session.samples, start)
+  claim follows_samples(aligned.points, session.samples, start)
 }
 
 proof fn shown_is_in_samples(found: Marks, lap: Trace, session: Recording, start: Int) {
@@ -95,5 +106,49 @@ proof fn follow_on(lap: Trace, session: Recording, start: Int, i: Int) {
     after = trace.latest_index(session.samples, start + lap.points[i].time)
     after == before
       or (after == before + 1 and session.samples[after].time == start + lap.points[i].time)
+  }
+}
+
+// Whether the gap is `taken - expected`, at the place that the reference reached at `expected`.
+spec fn shows_gap(both: Comparison, expected: Int, taken: Int) -> Bool {
+  any point in both.reference.trace.points {
+    point.time == expected
+      and point.position <= both.layout.length
+      and both.reference.trace.time_at(point.position) == expected
+      and both.loss_at(point.position) == taken - expected
+  }
+}
+
+// At a sector line that both laps crossed, the gap is the one between the two rows of the file. At
+// the finish line, `loss_at` claims as much itself.
+pub proof fn gap_is_the_timed_one(both: Comparison, session: Recording, first: Size, second: Size) {
+  require compares(both, laps.split(session), first, second)
+  require alignment.are_in_same_order(both.reference.splits, both.lap.splits)
+  claim every usual in session.sector_crossings {
+    every actual in session.sector_crossings {
+      expected = usual.time - session.finishes[first]
+      taken = actual.time - session.finishes[second]
+      if usual.line == actual.line
+          and 0 < expected < both.reference.time()
+          and 0 < taken < both.lap.time() {
+        shows_gap(both, expected, taken)
+      }
+    }
+  }
+
+  prove laps.has_each_crossing(both.reference, session, session.finishes[first])
+  prove laps.has_each_crossing(both.lap, session, session.finishes[second])
+
+  gap_at_splits(both)
+}
+
+proof fn gap_at_splits(both: Comparison) {
+  require alignment.are_in_same_order(both.reference.splits, both.lap.splits)
+  claim every crossed in both.reference.splits {
+    every same in both.lap.splits {
+      expected = both.reference.trace.points[crossed.index].time
+      taken = both.lap.trace.points[same.index].time
+      if crossed.line == same.line { shows_gap(both, expected, taken) }
+    }
   }
 }

@@ -77,6 +77,11 @@ pub fn Trace.time_at(self, position: Size) -> Size {
   claim result <= @duration()
   claim if position == 0 { result == 0 }
   claim if 0 < position == @length() { result == @duration() }
+  claim every i in 1..@points.size {
+    if @points[i].position == position and @points[i - 1].position < position < @length() {
+      result == @points[i].time
+    }
+  }
 
   if position == 0 { return 0 }
   if position == @length() { return @duration() }
