@@ -14,12 +14,33 @@ pub data Baseline {
   // These include the light ones, and its lift for each corner, however brief.
   lifts: List<Lift>,
   light: List<BendLift>,
+  // The lifts that counted when the light ones were chosen.
+  judged_among: ProofOnly<List<Lift>>,
 }
 
 // Whether these are lifts of the reference that shed under 20 km/h, each listed once.
 pub spec fn are_light_lifts_of(light: [BendLift], reference: Lap) -> Bool {
   lifts.are_in_track_order(light) and every bend in light {
     lifts.is_placed(bend, reference.lifts, reference.trace) and bend.lift.shed < 20_000_000
+  }
+}
+
+// Whether these are the reference's lifts, with every one that lasts half a second.
+pub spec fn are_counted_of(counted: [Lift], reference: Lap) -> Bool {
+  lifts.are_in_order(counted)
+    and every lift in counted { reference.lifts.has(lift) }
+    and every lift in reference.lifts { not lifts.is_long(lift) or counted.has(lift) }
+}
+
+// Whether `light` has just the lifts that are light, given which of the brief ones count.
+pub spec fn has_just_the_light(
+  light: [BendLift],
+  counted: [Lift],
+  reference: Lap,
+  apexes: [Size],
+) -> Bool {
+  are_counted_of(counted, reference) and every lift in reference.lifts {
+    lifts.includes(light, lift) == lifts.is_light(lift, reference.trace, counted, apexes)
   }
 }
 
@@ -33,20 +54,23 @@ pub spec fn are_shown_by(corners: [Example?], reference: Lap) -> Bool {
 // depend on the marks. So this begins with the lifts that would be light if no brief one counted.
 pub fn find(reference: Lap, layout: Layout) -> Baseline {
   claim are_light_lifts_of(result.light, reference)
+  claim has_just_the_light(result.light, result.judged_among, reference, layout.apexes())
+  claim are_counted_of(result.lifts, reference)
   claim are_shown_by(result.corners, reference)
 
   (trace, apexes) = (reference.trace, layout.apexes())
   long = reference.lifts.filter(lift => not lift.is_brief())
   guess = with_light(reference, layout, lifts.find_light(trace, long, apexes))
   light = lifts.find_light(trace, guess.lifts, apexes)
-  if light == guess.light { guess } else { with_light(reference, layout, light) }
+  spec counted = guess.lifts
+  found = if light == guess.light { guess } else { with_light(reference, layout, light) }
+  Baseline { ..found, judged_among: proof_only(counted) }
 }
 
 fn with_light(reference: Lap, layout: Layout, take light: List<BendLift>) -> Baseline {
   claim result.light == old light
   claim are_shown_by(result.corners, reference)
-  claim lifts.are_in_order(result.lifts)
-    and every lift in result.lifts { reference.lifts.has(lift) }
+  claim are_counted_of(result.lifts, reference)
 
   trace = reference.trace
   corners = layout.sections.map(section => {
@@ -56,5 +80,6 @@ fn with_light(reference: Lap, layout: Layout, take light: List<BendLift>) -> Bas
   })
 
   returns = corners.filter_map(corner => (try corner).marks.full_throttle.position())
-  Baseline { corners, lifts: lifts.counted(trace, reference.lifts, returns), light }
+  counted = lifts.counted(trace, reference.lifts, returns)
+  Baseline { corners, lifts: counted, light, judged_among: proof_only(counted) }
 }

@@ -71,6 +71,7 @@ spec fn is_true_to(lap: Lap, session: Recording, pace: Pace, start: Int, end: In
     and lap.gaps.is_empty() == flaws.is_fully_sampled(session, pace, start, end)
     and follows_samples(lap.trace.points, session.samples, start)
     and has_each_crossing(lap, session, start)
+    and lifts.miss_no_sample(lap.lifts, session.samples, start, end)
     and every lift in lap.lifts { lifts.is_in_samples(lift, session.samples, start, end) }
 }
 

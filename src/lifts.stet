@@ -69,6 +69,15 @@ pub spec fn is_in_samples(lift: Lift, samples: [Sample], start: Int, end: Int) -
     }
 }
 
+// Whether every sample of the lap that's off full throttle is in one of these lifts.
+pub spec fn miss_no_sample(all: [Lift], samples: [Sample], start: Int, end: Int) -> Bool {
+  every sample in samples {
+    not (start <= sample.time < end)
+      or sample.reading.throttle >= 95.0
+      or any lift in all { lift.from <= sample.time - start < lift.to }
+  }
+}
+
 // Whether `shed` is the fall from one speed to another, to the nearest millionth of a km/h.
 spec fn is_fall(shed: Int, from: F64, to: F64) -> Bool {
   ((from - to) * 1_000_000.0).round().to_int() == shed
@@ -76,7 +85,7 @@ spec fn is_fall(shed: Int, from: F64, to: F64) -> Bool {
 
 pub spec fn are_in_order(all: [Lift]) -> Bool {
   every i in 0..all.size {
-    every j in 0..i { all[j].from < all[j].to <= all[i].from }
+    all[i].from < all[i].to and every j in 0..i { all[j].to <= all[i].from }
   }
 }
 
@@ -84,6 +93,7 @@ pub spec fn are_in_order(all: [Lift]) -> Bool {
 // timing lines are estimates.
 pub fn find(session: Recording, start: Millis, end: Millis) -> List<Lift> {
   claim every lift in result { is_in_samples(lift, session.samples, start, end) }
+  claim miss_no_sample(result, session.samples, start, end)
   claim are_in_order(result)
 
   samples = session.samples
@@ -97,6 +107,8 @@ pub fn find(session: Recording, start: Millis, end: Millis) -> List<Lift> {
     invariant first >= past or every lift in found {
       lift.from < lift.to and start + lift.to <= samples[first].time
     }
+
+    invariant miss_no_sample(found, samples[..min(first, past)], start, end)
 
     var next = first, is_braked = false
     while next < past and not samples[next].reading.is_full_throttle() {
@@ -132,15 +144,67 @@ fn shed_over(samples: [Sample]) -> Int {
     else panic("a recording's speeds are bounded")
 }
 
+// Where the lap was at this time.
+pub spec fn place(lap: Trace, time: Int) -> Int {
+  lap.points.get(lap.index_at_time(time))?.position else lap.length()
+}
+
+proof fn places_are_in_order(lap: Trace, earlier: Int, later: Int) {
+  about place(lap, earlier), place(lap, later)
+  claim if earlier <= later { place(lap, earlier) <= place(lap, later) }
+}
+
+pub spec fn is_ascending(positions: [Size]) -> Bool {
+  every i in 0..positions.size {
+    every j in 0..i { positions[j] <= positions[i] }
+  }
+}
+
+pub spec fn is_long(lift: Lift) -> Bool { lift.from + 500 <= lift.to }
+
+pub spec fn covers_one_of(lift: Lift, lap: Trace, positions: [Size]) -> Bool {
+  any position in positions { place(lap, lift.from) <= position <= place(lap, lift.to) }
+}
+
 // Leaves out the brief lifts, apart from those that end at a corner's return to full throttle.
-pub fn counted(reference: Trace, all: [Lift], returns: [Size]) -> List<Lift> {
+pub fn counted(reference: Trace, all: [Lift], full_throttles: [Size]) -> List<Lift> {
   claim every lift in result { all.has(lift) }
   claim if are_in_order(all) { are_in_order(result) }
+  claim every lift in all { not is_long(lift) or result.has(lift) }
+  claim if is_ascending(full_throttles) {
+    every lift in all {
+      result.has(lift) == (is_long(lift) or covers_one_of(lift, reference, full_throttles))
+    }
+  }
 
   all.filter(lift => {
     not lift.is_brief()
-      or covers_any(reference.position_at(lift.from), reference.position_at(lift.to), returns)
+      or covers_any(
+        reference.position_at(lift.from),
+        reference.position_at(lift.to),
+        full_throttles,
+      )
   })
+}
+
+// Whether this is a light one among the reference's `usual` lifts.
+pub spec fn is_light(lift: Lift, reference: Trace, usual: [Lift], apexes: [Size]) -> Bool {
+  is_long(lift)
+    and lift.shed < 20_000_000
+    and every other in usual {
+      other == lift or other.to + 500 <= lift.from or lift.to + 500 <= other.from
+    }
+    and every apex in apexes { not is_last_before(apex, lift, reference, usual) }
+}
+
+spec fn is_last_before(apex: Int, lift: Lift, reference: Trace, usual: [Lift]) -> Bool {
+  place(reference, lift.from) <= apex <= reference.length() and every other in usual {
+    other.from <= lift.from or apex < place(reference, other.from)
+  }
+}
+
+pub spec fn includes(bends: [BendLift], lift: Lift) -> Bool {
+  any bend in bends { bend.lift == lift }
 }
 
 // Returns those of the reference's lifts that are light. Both lists are in track order.
@@ -150,26 +214,26 @@ pub fn find_light(reference: Trace, usual: [Lift], apexes: [Size]) -> List<BendL
   }
 
   claim if are_in_order(usual) { are_in_track_order(result) }
+  claim if are_in_order(usual) and is_ascending(apexes) {
+    every lift in usual {
+      includes(result, lift) == is_light(lift, reference, usual, apexes)
+    }
+  }
 
   var light = List<BendLift>()
   for index, lift in usual {
     invariant every each in light { is_placed(each, usual[..index], reference) }
     invariant if are_in_order(usual) { are_in_track_order(light) }
 
-    (before, after) = (usual.get(index - 1), usual.get(index + 1))
-    if lift.is_brief() or lift.shed >= light_shed_limit { continue }
-    if before is some(other) and lift.from - other.to < min_clearance_ms { continue }
-    if after is some(other) and other.from - lift.to < min_clearance_ms { continue }
-
-    // It's the last to begin at or before an apex, if one comes before the next lift does.
-    (start, end) = (reference.position_at(lift.from), reference.position_at(lift.to))
-    reach = if after is some(other) {
-      reference.position_at(other.from) - 1
-    } else {
-      reference.length()
+    invariant if are_in_order(usual) and is_ascending(apexes) {
+      every each in light { is_light(each.lift, reference, usual, apexes) }
+        and every i in 0..index {
+          not is_light(usual[i], reference, usual, apexes) or includes(light, usual[i])
+        }
     }
 
-    if not covers_any(start, reach, apexes) {
+    if is_light_at(index, reference, usual, apexes) {
+      (start, end) = (reference.position_at(lift.from), reference.position_at(lift.to))
       light.push(BendLift { lift, start, end, kind: :light })
     }
   }
@@ -177,8 +241,34 @@ pub fn find_light(reference: Trace, usual: [Lift], apexes: [Size]) -> List<BendL
   light
 }
 
+fn is_light_at(index: Size, reference: Trace, usual: [Lift], apexes: [Size]) -> Bool {
+  require index < usual.size
+  claim if result { usual[index].shed < 20_000_000 }
+  claim if are_in_order(usual) and is_ascending(apexes) {
+    result == is_light(usual[index], reference, usual, apexes)
+  }
+
+  (before, lift, after) = (usual.get(index - 1), usual[index], usual.get(index + 1))
+  if lift.is_brief() or lift.shed >= light_shed_limit { return false }
+  if before is some(other) and lift.from - other.to < min_clearance_ms { return false }
+  if after is some(other) and other.from - lift.to < min_clearance_ms { return false }
+
+  // It's the last to begin at or before an apex, if one comes before the next lift does.
+  reach = if after is some(other) {
+    reference.position_at(other.from) - 1
+  } else {
+    reference.length()
+  }
+
+  not covers_any(reference.position_at(lift.from), reach, apexes)
+}
+
 // The positions are in track order.
 fn covers_any(start: Int, end: Int, positions: [Size]) -> Bool {
+  claim if is_ascending(positions) {
+    result == any each in positions { start <= each <= end }
+  }
+
   positions.get(positions.partition_point(each => each < start)) is some(next) and next <= end
 }
 

@@ -38,8 +38,17 @@ pub fn Layout.new(length: Size) -> Layout {
   Layout { sections: [Section { start: 0, end: length, part: :start_straight }], length }
 }
 
+// They're in order already, but sorting them spares a proof of that.
 pub fn Layout.apexes(self) -> List<Size> {
-  @sections.filter_map(section => if section.part is :corner(corner) { corner.apex } else { none })
+  claim result.is_sorted()
+  claim every apex: Size {
+    result.has(apex)
+      == any section in @sections { section.part is :corner(corner) and corner.apex == apex }
+  }
+
+  @sections
+    .filter_map(section => if section.part is :corner(corner) { corner.apex } else { none })
+    .sorted()
 }
 
 // Gives the rest of the lap, from `start`, to a new section. If that leaves nothing of the last
