@@ -1,10 +1,10 @@
 // Two laps side by side, section by section.
 import ./alignment
-import ./baseline { Example }
+import ./baseline { Baseline, Example }
 import ./corners
 import ./flaws { Gap }
 import ./laps { Lap }
-import ./lifts { BendLift }
+import ./lifts { BendLift, Lift }
 import ./marks { Marks }
 import ./recording { Recording, Sample }
 import ./sections { Layout, Section }
@@ -33,7 +33,7 @@ pub type Comparison {
   pub readonly marks: List<CornerMarks?>,
   // The lap's extra lifts, and the shared ones that slowed it more, in track order.
   notable_lifts: List<BendLift>,
-  light_lifts: ProofOnly<List<BendLift>>,
+  usual: ProofOnly<Baseline>,
 }
   // A lap through the pits, or with missing samples, is never the reference.
   claim not @reference.is_pit_lap and @reference.gaps.is_empty() and @reference.is_one_circuit
@@ -58,8 +58,31 @@ pub type Comparison {
     lifts.is_placed(bend, @lap.lifts, @aligned) and bend.lift.from + 500 <= bend.lift.to
   }
   // Every "slowed more" is what a lift of the lap sheds, less what the reference's lifts there do.
-  claim baseline.are_light_lifts_of(@light_lifts, @reference)
-  claim every bend in @notable_lifts { lifts.is_measured_against(bend, @light_lifts) }
+  claim baseline.are_light_lifts_of(@usual.light, @reference)
+  claim every bend in @notable_lifts { lifts.is_measured_against(bend, @usual.light) }
+  // No lift that the rules would tell is left out, and no other is let in.
+  claim baseline.are_counted_of(@usual.lifts, @reference)
+  claim baseline.has_just_the_light(@usual.light, @usual.judged_among, @reference, @layout.apexes())
+  claim are_just_the_notable(@notable_lifts, @lap, @aligned, @reference, @usual, @layout.apexes())
+
+spec fn are_just_the_notable(
+  bends: [BendLift],
+  lap: Lap,
+  aligned: Trace,
+  reference: Lap,
+  usual: Baseline,
+  apexes: [Size],
+) -> Bool {
+  lifts.are_in_track_order(bends)
+    and every bend in bends {
+      bend.touches_gap == lifts.touches_one_of(bend.lift, lap.gaps)
+    }
+    and every lift in lap.lifts {
+      lifts.includes(bends, lift)
+        == (lifts.is_bend(lift, aligned, reference.trace, usual.lifts, usual.light, apexes)
+          and lifts.is_worth_telling(lift, aligned, usual.light))
+    }
+}
 
 spec fn is_timed_over(timing: Timing, section: Section, reference: Trace, lap: Trace) -> Bool {
   timing.reference == reference.time_at(section.end) - reference.time_at(section.start)
@@ -94,7 +117,13 @@ pub fn Comparison.new(reference: Lap, lap: Lap) -> Comparison {
     mark_corner(layout.sections[i], try usual.corners[i], aligned, bends, lap.gaps)
   })
 
-  notable_lifts = bends.filter(bend => bend.is_notable())
+  notable_lifts = lifts.notable(bends)
+  prove every bend in bends {
+    bend.is_notable() == lifts.is_worth_telling(bend.lift, aligned, usual.light)
+  } by {
+    lifts.notable_is_worth_telling(bend, lap.lifts, aligned, usual.light)
+  }
+
   Comparison {
     reference,
     lap,
@@ -103,7 +132,7 @@ pub fn Comparison.new(reference: Lap, lap: Lap) -> Comparison {
     timings,
     marks: found,
     notable_lifts,
-    light_lifts: proof_only(usual.light),
+    usual: proof_only(usual),
   }
 }
 
@@ -158,6 +187,11 @@ fn time_sections(layout: Layout, reference: Trace, lap: Trace) -> List<Timing> {
 
 // A lift belongs to the section in which it begins.
 pub fn Comparison.notable_lifts_in(self, index: Size) -> [BendLift] {
+  require index < @layout.sections.size
+  claim result == @notable_lifts.filter(bend => {
+    @layout.sections[index].start <= bend.start < @layout.sections[index].end
+  })
+
   section = @layout.sections[index]
   lifts.beginning_in(@notable_lifts, section.start, section.end)
 }

@@ -303,6 +303,36 @@ pub spec fn is_measured_against(bend: BendLift, light: [BendLift]) -> Bool {
   }
 }
 
+// Whether this lift of the compared lap is extra or shared, or would be shared if it were longer.
+pub spec fn is_bend(
+  lift: Lift,
+  aligned: Trace,
+  reference: Trace,
+  usual: [Lift],
+  light: [BendLift],
+  apexes: [Size],
+) -> Bool {
+  (start, end) = (place(aligned, lift.from), place(aligned, lift.to))
+  not covers_one_of(lift, aligned, apexes)
+    and every other in usual {
+      includes(light, other)
+        or not (place(reference, other.from) < end and start < place(reference, other.to))
+    }
+    and (is_long(lift) or any each in light { each.start < end and start < each.end })
+}
+
+// Whether it's long enough to tell, and either extra or sheds 2 km/h more than the light lifts
+// there.
+pub spec fn is_worth_telling(lift: Lift, aligned: Trace, light: [BendLift]) -> Bool {
+  (start, end) = (place(aligned, lift.from), place(aligned, lift.to))
+  met = light.filter(each => each.start < end and start < each.end)
+  is_long(lift) and (met.size == 0 or lift.shed - met.sum(each => each.lift.shed) >= 2_000_000)
+}
+
+pub spec fn touches_one_of(lift: Lift, gaps: [Gap]) -> Bool {
+  any gap in gaps { gap.from <= lift.to and lift.from <= gap.to }
+}
+
 // Returns the lifts of the lap that cover no apex, and overlap none of the reference's `usual`
 // lifts but its `light` ones. Every list but `gaps` is in track order.
 pub fn find_bends(
@@ -319,16 +349,39 @@ pub fn find_bends(
     every each in result { is_measured_against(each, light) }
   }
 
+  claim if are_in_order(actual) { are_in_track_order(result) }
+  claim if are_in_order(actual) {
+    every each in result { each.touches_gap == touches_one_of(each.lift, gaps) }
+  }
+
+  claim if are_in_order(usual) and are_in_track_order(light) and is_ascending(apexes) {
+    every lift in actual {
+      includes(result, lift) == is_bend(lift, aligned, reference, usual, light, apexes)
+    }
+  }
+
+  others = without_light(usual, light)
   var found = List<BendLift>()
-  for lift in actual {
+  for index, lift in actual {
+    invariant every each in found {
+      is_placed(each, actual[..index], aligned) and not each.touches_gap
+    }
+
+    invariant if are_in_order(actual) { are_in_track_order(found) }
+    invariant if are_in_order(usual) and are_in_track_order(light) and is_ascending(apexes) {
+      every each in found { is_bend(each.lift, aligned, reference, usual, light, apexes) }
+        and every i in 0..index {
+          not is_bend(actual[i], aligned, reference, usual, light, apexes)
+            or includes(found, actual[i])
+        }
+    }
+
     (start, end) = (aligned.position_at(lift.from), aligned.position_at(lift.to))
     met = overlapping(light, start, end)
 
     // A brief one mustn't take a corner's marks where the reference's lift doesn't.
     if lift.is_brief() and met.is_empty() { continue }
-    rest = usual[usual.partition_point(each => reference.position_at(each.to) <= start)..]
-    overlap_count = rest.partition_point(each => reference.position_at(each.from) < end)
-    if met.size < overlap_count or covers_any(start, end, apexes) { continue }
+    if overlaps_any(reference, others, start, end) or covers_any(start, end, apexes) { continue }
     excess = lift.shed - met.sum(each => each.lift.shed)
     found.push(BendLift {
       lift,
@@ -338,14 +391,74 @@ pub fn find_bends(
     })
   }
 
-  for gap in gaps {
-    for i in found.partition_point(each => each.lift.to < gap.from)..found.size {
-      if found[i].lift.from > gap.to { break }
-      found[i].touches_gap = true
+  is_touched = touching(found.map(each => each.lift), gaps)
+  List.filled_by(found.size, i => BendLift { ..found[i], touches_gap: is_touched[i] })
+}
+
+fn without_light(usual: [Lift], light: [BendLift]) -> List<Lift> {
+  claim every lift in usual { includes(light, lift) or result.has(lift) }
+  claim every lift in result { usual.has(lift) and not includes(light, lift) }
+  claim if are_in_order(usual) { are_in_order(result) }
+
+  left_out = Set.of(light.map(each => each.lift))
+  usual.filter(lift => not left_out.has(lift))
+}
+
+fn overlaps_any(lap: Trace, all: [Lift], start: Int, end: Int) -> Bool {
+  claim if are_in_order(all) {
+    result == any lift in all { place(lap, lift.from) < end and start < place(lap, lift.to) }
+  }
+
+  next = all.get(all.partition_point(lift => lap.position_at(lift.to) <= start))
+  next is some(lift) and lap.position_at(lift.from) < end
+}
+
+// Returns whether each lift touches a gap. A failing logger can leave very many gaps, so this goes
+// through them just once.
+fn touching(all: [Lift], gaps: [Gap]) -> List<Bool> {
+  claim result.size == all.size
+  claim if are_in_order(all) {
+    every i in 0..all.size { result[i] == touches_one_of(all[i], gaps) }
+  }
+
+  var found = List.filled(all.size, false)
+  for at, gap in gaps {
+    invariant found.size == all.size
+    invariant if are_in_order(all) {
+      every i in 0..all.size { found[i] == touches_one_of(all[i], gaps[..at]) }
+    }
+
+    spec before = found
+    first = all.partition_point(lift => lift.to < gap.from)
+    past = all.partition_point(lift => lift.from <= gap.to)
+    for i in first..past {
+      invariant found.size == all.size
+      invariant every k in 0..all.size { found[k] == (before[k] or first <= k < i) }
+
+      found[i] = true
     }
   }
 
   found
+}
+
+// Leaves out the bends that aren't notable.
+pub fn notable(bends: [BendLift]) -> List<BendLift> {
+  claim every each in result { bends.has(each) and each.is_notable() }
+  claim every each in bends { not each.is_notable() or result.has(each) }
+  claim if are_in_track_order(bends) { are_in_track_order(result) }
+
+  bends.filter(bend => bend.is_notable())
+}
+
+pub proof fn notable_is_worth_telling(
+  bend: BendLift,
+  own: [Lift],
+  aligned: Trace,
+  light: [BendLift],
+) {
+  require is_placed(bend, own, aligned), is_measured_against(bend, light)
+  claim bend.is_notable() == is_worth_telling(bend.lift, aligned, light)
 }
 
 // Two lifts don't overlap if one ends where the other begins.
@@ -360,6 +473,8 @@ fn overlapping(bends: [BendLift], start: Int, end: Int) -> [BendLift] {
 
 // Returns those that begin at or after `start`, and before `end`.
 pub fn beginning_in(bends: [BendLift], start: Int, end: Int) -> [BendLift] {
+  claim if are_in_track_order(bends) { result == bends.filter(each => start <= each.start < end) }
+
   rest = bends[bends.partition_point(each => each.start < start)..]
   rest[..rest.partition_point(each => each.start < end)]
 }
