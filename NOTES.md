@@ -39,11 +39,12 @@ Track and corners
 
 Marks
 - Every mark is at a sample. On a timing line between two samples, the speed is interpolated and the pedals are as they were at the earlier one.
-- The braking point is the first sample at 5% brake or more, in the press that follows the lap's top speed before the corner. With a light, shared or extra lift before the corner, that top speed counts from the lift, and comes no later than the reference's.
+- The braking point is the first sample at 5% brake or more, in the press that follows the lap's top speed before the corner. With a light, shared or extra lift before the corner, that top speed counts from where the car stops slowing after the lift, and comes no later than the reference's.
 - The lowest speed ignores a dip of under about 0.2 s, such as a locked wheel.
 - Full throttle is 95% or more, held for 0.3 s or until a light, shared or extra lift.
 - A light, shared or extra lift doesn't take a corner's marks, even if it isn't told. Nor does the braking that runs into it or on from it, or the low speed that it leaves. The marks all come before the first such lift after the apex.
-- If the brake is held from such a lift into the corner, the lap is "already braking" there.
+- A pedal that crosses its threshold and is back within 0.1 s, at either end of such a lift or its braking, is part of that lift.
+- If the brake is held from such a lift, or from before it, into the corner, the lap is "already braking" there.
 - A lap has no marks in a corner where it's missing samples.
 - Differences of under 5 m or 2 km/h aren't put into words.
 

@@ -7,6 +7,14 @@ import ./trace { Point, Trace, steadying_ms }
 // A shorter stab, such as the blip of a downshift, isn't a return to full throttle.
 const full_throttle_hold_ms = 300
 
+// A noisy pedal that's moving slowly can cross its threshold and come back within this time. It can
+// go on doing that for up to `max_flickering_ms` in all.
+const flicker_ms = 100
+const max_flickering_ms = 500
+
+// The car has stopped slowing once this long passes without a lower speed.
+const settling_ms = 500
+
 // Where a pedal went down. With `already`, it had been down since before the corner.
 pub type Onset = at(Size) | already | absent
 
@@ -94,19 +102,20 @@ pub fn find(trace: Trace, corner: Corner, top: Size, end: Size, bends: [BendLift
 }
 
 // Returns where the reference's top speed before the corner ends. That's the corner's entry, unless
-// it's a light lift that ends it there. Then the top speed counts again from that lift.
+// a light lift comes first, or is what ends it. Then the top speed counts again from that lift.
 pub fn top_past_light_lifts(reference: Trace, corner: Corner, light: [BendLift]) -> Size {
   earlier = lifts.beginning_in(light, corner.approach, corner.apex)
   if earlier.is_empty() { return corner.entry }
-  (entry, apex) = (reference.index_at(corner.entry), reference.index_at(corner.apex))
-  speeds = steady_speeds(reference, entry, apex)
-  var top = entry
-  for bend in earlier {
-    period = period_around(reference, bend.lift)
-    if period.from - steadying_ms <= reference.points[top].time <= period.to {
-      resumed = reference.index_at_time(period.to).clamp(top, apex)
-      top = entry + corners.end_of_top_speed(speeds, resumed - entry, apex - entry)
-    }
+  (approach, apex) = (reference.index_at(corner.approach), reference.index_at(corner.apex))
+  speeds = steady_speeds(reference, approach, apex)
+  starts = earlier.map(bend => period_around(reference, bend.lift).from - steadying_ms)
+  var top = reference.index_at(corner.entry), passed = 0
+  loop {
+    reached = starts.partition_point(time => time <= reference.points[top].time)
+    if reached <= passed { break }
+    resumed = end_of_slowing(reference, earlier[reached - 1].lift, apex)
+    top = max(top, approach + corners.end_of_top_speed(speeds, resumed - approach, apex - approach))
+    passed = reached
   }
 
   reference.points[top].position
@@ -126,16 +135,50 @@ type Period { from: Size, to: Size }
 
 // A driver's feet can overlap, so this takes in any braking that runs into the lift or on from it.
 fn period_around(trace: Trace, lift: Lift) -> Period {
-  before = lead_up(trace, lift).last_where(point => not has_both_pedals(point))
-  after =
-    trace.points[trace.index_at_time(lift.to)..].first_where(point => not has_both_pedals(point))
+  (earlier, later) = (lead_up(trace, lift), trace.points[trace.index_at_time(lift.to)..])
+  before = earlier.get(earlier.size - 1 - run_on(earlier.size, i => earlier[earlier.size - 1 - i]))
+  after = later.get(run_on(later.size, i => later[i]))
   Period {
     from: if before is some(point) { point.time + 1 } else { 0 },
     to: after?.time else trace.duration(),
   }
 }
 
-fn has_both_pedals(point: Point) -> Bool { is_full_throttle(point) and is_braking(point) }
+type Pedals = flat_out | both | lifted
+
+fn pedals(point: Point) -> Pedals {
+  if not is_full_throttle(point) { :lifted } else if is_braking(point) { :both } else { :flat_out }
+}
+
+// Given the points that lead away from a lift, returns how many go with it, because both pedals are
+// down or one of them is flickering.
+fn run_on(count: Size, point_at: fn(Size) -> Point) -> Size {
+  var first = 0, flickering_ms = 0
+  for index in 1..count {
+    (start, point) = (point_at(first), point_at(index))
+    elapsed = if pedals(start) is :both { 0 } else { (point.time - start.time).abs() }
+    if elapsed >= flicker_ms or flickering_ms + elapsed > max_flickering_ms { return first }
+    if pedals(point) != pedals(start) { (first, flickering_ms) = (index, flickering_ms + elapsed) }
+  }
+
+  if first < count and pedals(point_at(first)) is :both { count } else { first }
+}
+
+// Returns the index from which a top speed counts after a bend lift, which is at most `latest`. The
+// car may go on slowing after the driver is flat out again, and that's still the bend's doing.
+fn end_of_slowing(trace: Trace, lift: Lift, latest: Size) -> Size {
+  first = min(trace.index_at_time(period_around(trace, lift).to), latest)
+  var slowest = first, lowest_speed = trace.steady_speed(trace.points[first].time)
+  for index in first..=latest {
+    point = trace.points[index]
+    if pedals(point) is not :flat_out { break }
+    speed = trace.steady_speed(point.time)
+    if speed < lowest_speed { (slowest, lowest_speed) = (index, speed) }
+    if point.time - trace.points[slowest].time >= settling_ms { break }
+  }
+
+  slowest
+}
 
 // The periods are in order.
 fn is_during(periods: [Period], point: Point) -> Bool {
@@ -178,10 +221,10 @@ fn slowest_point(trace: Trace, search: Search) -> Size {
 // A lap may never regain the speed that it had before a bend lift, or may do so late. So with
 // one, its top speed counts from that lift, and ends no later than the reference's does.
 fn end_of_top_speed(trace: Trace, search: Search, lowest: Size) -> Size {
-  resumed = search.earlier.map(bend => trace.index_at_time(bend.lift.to))
   latest = min(search.top, lowest)
-  first = resumed.last_where(index => index <= latest) else search.approach
-  speeds = steady_speeds(trace, first, if resumed.is_empty() { lowest } else { latest })
+  last_bend = search.earlier.last_where(bend => trace.index_at_time(bend.lift.to) <= latest)
+  first = last_bend.map(bend => end_of_slowing(trace, bend.lift, latest)) else search.approach
+  speeds = steady_speeds(trace, first, if search.earlier.is_empty() { lowest } else { latest })
   first + corners.end_of_top_speed(speeds, 0, speeds.size - 1)
 }
 
@@ -197,7 +240,8 @@ fn braking_point(trace: Trace, search: Search, lowest: Size, ignored: [Period]) 
   found = onset(trace.points, search.approach, top + pressed, is_braking, [])
 
   // If the brake has been held since a bend lift, no sample shows a press for this corner.
-  is_held = found is :at(position) and search.earlier.any(each => each.start <= position < each.end)
+  is_held = found is :at(position)
+    and search.earlier.any(each => position < each.end <= trace.points[top + pressed].position)
   if is_held { :already } else { found }
 }
 

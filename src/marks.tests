@@ -120,3 +120,8 @@ test "an extra lift from the line to past the corner's entry doesn't take its br
   found = with_extra([(0, 5500), (6000, 7800)], [(5500, 6000), (9000, 16_000)], [(0, 5500)])
   expect found == drive([(6000, 7800)], [(0, 6000), (9000, 16_000)]).marks
 }
+
+test "a brake that's held from before an extra lift into the corner has no braking point" {
+  found = with_extra([(2800, 7800)], [(0, 3000), (4900, 5000), (9000, 16_000)], [(3000, 4900)])
+  expect found.braking == :already
+}

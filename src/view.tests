@@ -478,3 +478,14 @@ test "a dab that's too short to be a lift takes no marks where the reference's i
   lap = Drive { ..reference, braking: [(2300, 2700), (10_300, 12_300)] }
   expect table_of(lap, reference) == ["Start 0.000", "Turn 1 0.000 much the same"]
 }
+
+test "a light lift that goes on slowing the car doesn't make a tap the braking point" {
+  approach: List<(Int, F64)> = [(2000, 180.0), (4000, 172.8), (10_300, 172.8)]
+  lap = Drive {
+    speeds: approach + [(12_300, 108.0), (16_100, 180.0), (40_300, 180.0)],
+    off: [(2000, 3000)],
+    braking: [(9000, 9200), (10_300, 12_300)],
+  }
+
+  expect braking_points(turn_of(lap, lap)) == ["500 m", "500 m"]
+}
