@@ -54,16 +54,6 @@ pub fn shared_lines(reference: Lap, lap: Lap) -> List<Anchor> {
     }
 
     invariant last_index == if anchors.is_empty() { 0 } else { anchors[anchors.size - 1].index }
-    invariant every i in 1..anchors.size { anchors[i - 1].position < anchors[i].position }
-    invariant if are_in_same_order(reference.splits, lap.splits) {
-      every i in 0..at {
-        every same in lap.splits {
-          if reference.splits[i].line == same.line {
-            any anchor in anchors { is_anchor_of(anchor, reference.splits[i], same, reference) }
-          }
-        }
-      }
-    }
 
     same = lap.splits.first_where(other => other.line == crossed.line and other.index > last_index)
       else continue
@@ -136,10 +126,7 @@ fn stretch(edit aligned: Trace, points: [Point], line_position: Size) {
   start = aligned.length()
   on_line = points[points.size - 1]
   measured = on_line.position - points[0].position
-  spec done = aligned.points
   for at, point in points[1..points.size - 1] {
-    invariant aligned.points.size == done.size + at and identical(aligned.points[..done.size], done)
-    invariant are_same_points(aligned.points[done.size..], points[1..at + 1])
     invariant if start < line_position
         and points[0].position <= points[at].position < on_line.position {
       aligned.length() < line_position

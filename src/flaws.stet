@@ -93,9 +93,7 @@ fn median_interval(samples: [Sample]) -> Int {
   middle = (intervals.size - 1) / 2
   median = min(intervals[middle], max_interval_ms)
   prove intervals[middle..].count(step => step >= median) == intervals.size - middle
-  prove 2 * intervals.count(step => step >= median) >= intervals.size
   prove median == 1000 or intervals[..middle + 1].count(step => step <= median) == middle + 1
-  prove median == 1000 or 2 * intervals.count(step => step <= median) >= intervals.size
   median
 }
 

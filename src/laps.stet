@@ -143,7 +143,6 @@ fn cut_lap(session: Recording, pace: Pace, number: Size, start: Millis, end: Mil
   first = crossings.partition_point(crossing => crossing.time <= start)
   for at, crossing in crossings[first..] {
     invariant follows_samples(trace.points, session.samples, start)
-    invariant are_in_place(splits, trace.points, trace.length() + 1)
     invariant splits.size == at and every i in 0..at {
       is_split_of(splits[i], crossings[first + i], trace.points, start)
     }

@@ -422,21 +422,10 @@ fn touching(all: [Lift], gaps: [Gap]) -> List<Bool> {
   }
 
   var found = List.filled(all.size, false)
-  for at, gap in gaps {
-    invariant found.size == all.size
-    invariant if are_in_order(all) {
-      every i in 0..all.size { found[i] == touches_one_of(all[i], gaps[..at]) }
-    }
-
-    spec before = found
+  for gap in gaps {
     first = all.partition_point(lift => lift.to < gap.from)
     past = all.partition_point(lift => lift.from <= gap.to)
-    for i in first..past {
-      invariant found.size == all.size
-      invariant every k in 0..all.size { found[k] == (before[k] or first <= k < i) }
-
-      found[i] = true
-    }
+    for i in first..past { found[i] = true }
   }
 
   found

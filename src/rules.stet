@@ -58,6 +58,7 @@ pub proof fn marks_are_in_samples(both: Comparison, session: Recording, first: S
     }
   } by {
     if corner is some(each) {
+      // The two laps' marks go the same way.
       shown_is_in_samples(each.reference, both.reference.trace, session, session.finishes[first])
       if each.lap is some(found) {
         shown_is_in_samples(found, both.aligned, session, session.finishes[second])
@@ -65,6 +66,7 @@ pub proof fn marks_are_in_samples(both: Comparison, session: Recording, first: S
     }
   }
 
+  // Each trace follows its samples, and aligning a lap only moves its points along the track.
   prove follows_samples(both.reference.trace.points, session.samples, session.finishes[first])
   prove follows_samples(both.lap.trace.points, session.samples, session.finishes[second])
 
@@ -81,6 +83,7 @@ proof fn shown_is_in_samples(found: Marks, lap: Trace, session: Recording, start
   require marks.are_shown(found, lap.points), follows_samples(lap.points, session.samples, start)
   claim are_in_samples(found, lap.points, session.samples, start)
 
+  // If a pedal differs between two points, they're read from two samples in a row.
   prove every i in 1..lap.points.size {
     if lap.points[i].reading.brake >= 5.0 and not (lap.points[i - 1].reading.brake >= 5.0) {
       brakes_at(lap.points[i].position, lap.points, session.samples, start)
@@ -89,6 +92,7 @@ proof fn shown_is_in_samples(found: Marks, lap: Trace, session: Recording, start
     follow_on(lap, session, start, i)
   }
 
+  // The same goes for the throttle.
   prove every i in 1..lap.points.size {
     if lap.points[i].reading.throttle >= 95.0 and not (lap.points[i - 1].reading.throttle >= 95.0) {
       opens_throttle_at(lap.points[i].position, lap.points, session.samples, start)
