@@ -28,7 +28,7 @@ Laps
 - If there's only one sound lap, the lap before it is compared, or the one after if it's the first.
 - Making the compared lap the reference swaps the two.
 - A session with fewer than two laps, or no sound lap, is refused with exit code 1, as a damaged file is.
-- A file is damaged if it has two samples in one millisecond, a speed outside 0 to 1,000 km/h, a pedal outside -10% to 110%, or an unknown line.
+- A file is damaged if it has two samples in one millisecond, a speed outside 0 to 1,000 km/h, a pedal outside -10% to 110%, an unknown line, or a byte that isn't UTF-8.
 
 Track and corners
 - Track position is the reference's own distance. The other lap is scaled to it between the timing lines that both crossed. Speeds are shown as they were logged.

@@ -68,24 +68,35 @@ A session is a CSV file with these five columns, in any order. Other columns are
 - `speed` is in km/h, and `throttle` and `brake` are in percent. A value that's blank or NaN makes the sample a missing one.
 - `line` is the line that the car crossed at that time, if any: `finish`, a sector line (`s1`, `s2` and so on), `pit_in` or `pit_out`. A row with just a time and a line gives a crossing between two samples.
 
-An hour at 1,000 samples a second opens in about half a second, and takes 260 MB.
+An hour at 1,000 samples a second opens in under a second, and takes 300 MB.
 
 ## What's proved
+Times and laps
 - The sections' gains and losses add up to the lap time difference, to the millisecond. A lap's time is the time between its two finish crossings.
 - Both laps are timed between the same boundaries. The sections cover the track with no gap or overlap, and don't move when another lap is compared.
-- A lap that crossed a pit line, was in the pit lane, or has a blank or skipped sample is never the reference. A sample counts as skipped by the logger's usual interval. Finding that interval is only tested, and so is reading the file's rows.
+- At the finish line, and at each sector line that both laps crossed, the gap is the timed one, whatever the speed sensor says. For sector lines, that's proved where the two laps cross them once each and in the same order.
+- A lap that crossed a pit line, was in the pit lane, or has a blank or skipped sample is never the reference. A sample counts as skipped by the logger's usual interval, which is never longer than the session's median one. A reference never goes over 1.5 s without a sample. Above 500 samples a second, it also depends on the logger's rate, and finding that is only tested.
 - The first reference is the fastest sound lap, and any sound lap can be made the reference. Telling that a lap isn't one circuit of the track is only tested.
-- Every extra lift is in the lap's samples. It runs from a sample where the throttle drops under 95%, or the lap's first, to the next at 95% or more, or the lap's end, and lasts at least 0.5 s. It counts as braked just when one of its samples has 5% brake or more, and its place is read from the aligned lap at the time of its first sample.
-- Every "slowed more" is a lift in the lap's samples, placed in the same way, that overlaps one or more lifts in the reference's samples which were found to be light. Its amount is what it sheds, less what those shed together, and what each sheds is read from its samples. Finding the light lifts is only tested, and so is rounding the amount for the screen.
+- A file that's accepted is UTF-8, and every sample that's read from it has its speed and pedals in range.
 
-These hold for calls that return. That nothing panics is only tested, on generated sessions, screen sizes and keys.
+Marks
+- A braking point is at a sample with 5% brake or more, after one with less. A return to full throttle is at a sample with 95% or more, after one with less. A lowest speed is a sample's own, at that sample's place. Which sample is marked is only tested, and so is when a pedal has no mark.
+
+Lifts
+- A lap's lifts are just those in its samples, and none is missed. Each runs from a sample where the throttle drops under 95%, or the lap's first, to the next at 95% or more, or the lap's end. It counts as braked just when one of its samples has 5% brake or more, and its place is read from the aligned lap at the time of its first sample.
+- A lift of the reference is light just when the rule above says so. Every lift of half a second counts toward that rule. Which shorter ones count, as a corner's lift, is only tested.
+- A section lists a lift just when it begins there, lasts half a second, and is extra, or is shared and sheds at least 2 km/h more. It's flagged as not to be told just when it touches one of the lap's gaps. Where those gaps are is only tested.
+- The amount of a "slowed more" is what the lift sheds, less what the light lifts that it overlaps shed together, and what each sheds is read from its samples.
+
+These start from the rows as they were read, end before anything is put into words or drawn, and hold for calls that return.
 
 ## What's only tested
-- Refusing a damaged file, with the line at fault.
-- Distance, the time at a position between two samples, the correction of drift, and that the gap at each timing line is the timed one.
-- Finding the corners and their marks, and putting the differences into words.
-- That no lift is missed, which lifts are light, shared or extra, which is the reference's for a corner, the section and the words that they're told in, and leaving out those that touch missing samples.
-- That a corner which both laps took alike has the same marks for both, whatever the light, shared or extra lifts.
-- The screens, including that the table as it's printed adds up.
+- Reading the file's rows, and refusing a damaged file with the line at fault.
+- That a whole session isn't taken for one with missing samples, and that one lost sample is found, at every whole rate from 1 to 1,000 a second.
+- Distance, the time at a position between two samples, and the correction of drift between two timing lines.
+- Finding the corners, and choosing the samples for their marks.
+- That a corner which both laps took alike has the same marks for both, whatever the light, shared or extra lifts. They're exactly the same on laps that share their samples. On corners of many shapes, with pedals that travel and up to 0.8 km/h of noise in the speed, each lap's braking point and return to full throttle are within 5 m of where it was driven.
+- The words, their rounding, and the screens, including that the table as it's printed adds up.
+- That nothing panics, on generated sessions, screen sizes and keys.
 
-That a lap's time and position never go backward is checked as each point is added.
+All of the test data is simulated. That a lap's time and position never go backward is checked as each point is added.
