@@ -68,7 +68,7 @@ A session is a CSV file with these five columns, in any order. Other columns are
 - `speed` is in km/h, and `throttle` and `brake` are in percent. A value that's blank or NaN makes the sample a missing one.
 - `line` is the line that the car crossed at that time, if any: `finish`, a sector line (`s1`, `s2` and so on), `pit_in` or `pit_out`. A row with just a time and a line gives a crossing between two samples.
 
-An hour at 1,000 samples a second opens in under a second, and takes 300 MB.
+An hour at 1,000 samples a second opens in about a second, and takes 300 MB.
 
 ## What's proved
 Times and laps
