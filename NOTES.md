@@ -2,7 +2,7 @@
 
 ## Open questions
 - A lap's own slowing for a corner is still extra if it's over before the reference's lift for that corner begins. The corner then reads like "no braking, no lift, braked at 460 m". Should such a lift count as the corner's?
-- Times are read to the millisecond, so a logger at 1,000 samples a second that loses one in every second can't be told from one at 999 that loses none. It's taken for the slower one, unless some second has all 1,000. And above 500 a second, if the rate isn't a whole number, one lost sample can pass for rounding. Should times be read more finely where the file gives them?
+- Times are read to the millisecond, so a logger at 1,000 samples a second that loses one in every second can't be told from one at 999 that loses none. It's taken for the slower one, unless some second has all 1,000. And from about 500 a second up, one lost sample can pass for rounding if the rate isn't a whole number or the times jitter. Should times be read more finely where the file gives them?
 
 ## Rules that must always hold
 1. The gains and losses of all sections add up to the lap time difference, to the millisecond.

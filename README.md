@@ -92,7 +92,7 @@ These start from the rows as they were read, end before anything is put into wor
 
 ## What's only tested
 - Reading the file's rows, and refusing a damaged file with the line at fault.
-- That a whole session isn't taken for one with missing samples, and that one lost sample is found, at every whole rate from 1 to 1,000 a second.
+- That a whole session isn't taken for one with missing samples, and that one lost sample is found, for a steady logger at every whole rate from 1 to 1,000 a second. From about 500 up, jitter or a rate that isn't whole can hide one lost sample.
 - Distance, the time at a position between two samples, and the correction of drift between two timing lines.
 - Finding the corners, and choosing the samples for their marks.
 - That a corner which both laps took alike has the same marks for both, whatever the light, shared or extra lifts. They're exactly the same on laps that share their samples. On corners of many shapes, with pedals that travel and up to 0.8 km/h of noise in the speed, each lap's braking point and return to full throttle are within 5 m of where it was driven.

@@ -58,9 +58,14 @@ test "a logger's rate needn't be a whole number" {
 }
 
 test "a fast logger's drift and jitter aren't missing samples, and don't hide one" (seed: u64) {
-  rate = each(500.0, 600.0, 700.0, 800.0) * each(0.9999, 1.0, 1.0001)
+  nominal = each(500.0, 600.0, 700.0, 800.0)
+  rate = nominal * each(0.9999, 1.0, 1.0001)
   expect inner_gaps(logged(rate, [], jitter: 0.1, seed)).is_empty()
-  expect not inner_gaps(logged(rate, [2000], jitter: 0.1, seed)).is_empty()
+
+  // At 500 a second, jitter can leave a hole that reads as 3 ms, which is how late a sample may be.
+  session = logged(rate, [2000], jitter: 0.1, seed)
+  hole = session.samples[2000].time - session.samples[1999].time
+  expect inner_gaps(session).is_empty() == (nominal == 500.0 and hole == 3)
 }
 
 test "a logger at 1,000 a second that often loses a sample isn't taken for a slower one" {
