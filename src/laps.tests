@@ -106,3 +106,19 @@ test "at 700 or 800 samples a second, only a lap that lost one is flawed" {
   for time in 0..=6000 by 2000 { session.add_crossing(time, :finish) }
   expect flaws_of(session) == [none, :missing_samples, none]
 }
+
+fn finishes_at(times: [Int]) -> List<(Int, Line)> { times.map(time => (time, Line.finish)) }
+
+test "a lap that a false beacon cut 2 s short isn't the fastest" {
+  all = split(steady(180_000, finishes_at([0, 60_000, 62_000, 120_000, 180_000])))
+  expect all.map(lap => lap.flaw()) == [none, :not_one_circuit, :not_one_circuit, none]
+  expect fastest_sound_lap(all) == 0
+}
+
+test "a piece of a lap isn't sound when every whole lap has lost a sample" {
+  session = record(30_000, finishes_at([0, 10_000, 13_000, 20_000, 30_000]), time => {
+    if time % 10_000 == 5000 { none } else { coasting(36.0) }
+  })
+
+  expect fastest_sound_lap(split(session)) is none
+}
