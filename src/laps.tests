@@ -122,3 +122,36 @@ test "a piece of a lap isn't sound when every whole lap has lost a sample" {
 
   expect fastest_sound_lap(split(session)) is none
 }
+
+// The sensor reads `drift` tenths of a percent fast, or slow.
+type Drift = Int where -3 <= it <= 3
+data Driven { drift: Drift, loses_sample: Bool }
+
+// Four laps of a minute, one of which a false beacon cuts in two.
+test "wherever a false beacon fires, the sound laps are just the whole ones with every sample" (
+  driven: [Driven; 4],
+  cut: u8,
+  place: u16,
+) {
+  // A drawn place is seldom near the line, where it's hardest to tell.
+  offset = each(1000 + place % 3000, 1000 + Int(place) % 58_000, 59_000 - place % 3000)
+  starts = List.filled_by(5, i => i * 60_000)
+  finishes = (starts + [starts[cut % 4] + offset]).sorted()
+  lost = List.filled_by(4, i => if driven[i].loses_sample { starts[i] + 30_000 } else { -1 })
+  session = record(240_000, finishes_at(finishes), time => {
+    lap = driven[min(time / 60_000, 3)]
+    if lost.has(time) { none } else { coasting(36.0 + 0.036 * F64(lap.drift)) }
+  })
+
+  for i, lap in split(session) {
+    is_whole = finishes[i + 1] - finishes[i] == 60_000
+    expect lap.can_be_reference() == (is_whole and not driven[finishes[i] / 60_000].loses_sample)
+  }
+}
+
+test "laps that are a little off the track's length don't excuse one that's far off" {
+  (near, far) = each((9600, 9200), (10_400, 10_900))
+  session =
+    steady(60_000, finishes_at([0, 10_000, 20_000, 30_000, 30_000 + near, 30_000 + near + far]))
+  expect flaws_of(session) == [none, none, none, none, :not_one_circuit]
+}
