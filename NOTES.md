@@ -23,7 +23,8 @@ Laps
 - After `pit_in`, the car counts as in the pits until the next pit line. Before `pit_out`, it counts as in them since the last one, or since the session began.
 - Samples are missing if two are over 1.5 times the usual interval apart. That interval is the session's median, and at most a second.
 - Between 500 and 1,000 samples a second, two that are 1 ms further apart than usual have lost one between them, unless they're in some second that has the usual number of samples. Where that can't be told, as in the session's first or last second, it counts as lost.
-- A lap is "not one circuit" if it crosses a sector line twice, or is over 5% off the length that most laps agree on. It can't be the reference either.
+- A lap is "not one circuit" if it crosses a sector line twice, or is over 5% off the track's length, or would be nearer that length if it were joined to the lap before or after it, as when a false beacon cuts a small piece off. It can't be the reference either.
+- The track's length is the median of the most laps that agree within 5%, and a tie goes to the longer. A lap has no say if it's through the pits, crosses a sector line twice, or has a gap of over 5% of its time.
 - A *sound* lap has none of those three flaws. Of two equally fast ones, the earlier is chosen.
 - If there's only one sound lap, the lap before it is compared, or the one after if it's the first.
 - Making the compared lap the reference swaps the two.

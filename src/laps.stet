@@ -102,13 +102,19 @@ pub fn split(session: Recording) -> List<Lap> {
     laps.push(cut_lap(session, pace, number, start, end))
   }
 
-  lengths = laps.filter_map(lap => if lap.can_be_reference() { lap.trace.length() } else { none })
-  usual = flaws.usual_length(lengths) else return laps
-  for edit lap in laps {
-    if not flaws.is_near_length(lap.trace.length(), usual) { lap.is_one_circuit = false }
+  usual = flaws.usual_length(laps.filter_map(lap => lap.track_length())) else return laps
+  lengths = laps.map(lap => lap.trace.length())
+  for index, edit lap in laps {
+    if not flaws.is_whole_circuit(lengths, index, usual) { lap.is_one_circuit = false }
   }
 
   laps
+}
+
+// Returns the track's length by this lap, unless there's already a reason to doubt that.
+fn Lap.track_length(self) -> Size? {
+  if @is_pit_lap or not @is_one_circuit or not flaws.are_short(@gaps, @time()) { return none }
+  @trace.length()
 }
 
 // Returns the index of the fastest lap that can be the reference, other than `excluded`.
