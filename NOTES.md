@@ -34,13 +34,14 @@ Laps
 Track and corners
 - Track position is the reference's own distance. The other lap is scaled to it between the timing lines that both crossed. Speeds are shown as they were logged.
 - If two laps cross the sector lines in different orders, or the compared lap crosses one twice, a crossing that's out of the reference's order isn't used.
-- A corner is where the reference's speed falls by 8 km/h and rises by as much. So a bend that's taken flat out isn't one, and the numbers may differ from the circuit's.
+- A corner is where the reference's speed falls by 8 km/h and rises by as much, once it's smoothed over 0.4 s, which takes a few km/h off a sharp dip. So a bend that's taken flat out isn't one, and the numbers may differ from the circuit's.
 - A corner's section starts 1.5 s before the reference slows, or halfway from the last apex if that's later, and includes the straight after it.
 - "Start" runs from the line to the first corner. There's a "Finish" section only if the reference slows before the line.
 
 Marks
 - Every mark is at a sample. On a timing line between two samples, the speed is interpolated and the pedals are as they were at the earlier one.
-- The braking point is the first sample at 5% brake or more, in the press that follows the lap's top speed before the corner. With a light, shared or extra lift before the corner, that top speed counts from where the car stops slowing after the lift, and comes no later than the reference's.
+- The braking point is the first sample at 5% brake or more, in the press that follows the lap's top speed since its lowest in the last corner. With a light, shared or extra lift before the corner, that top speed counts from where the car stops slowing after the lift, and comes no later than the reference's. If no press follows it, one that follows the reference's top speed counts.
+- The lowest speed is at the bottom of the lap's own dip around the apex. A lower one on the way up from the last corner, or down to the next, doesn't count, if the car is over 2 km/h faster in between.
 - The lowest speed ignores a dip of under about 0.2 s, such as a locked wheel.
 - Full throttle is 95% or more, held for 0.3 s or until a light, shared or extra lift.
 - A light, shared or extra lift doesn't take a corner's marks, even if it isn't told. Nor does the braking that runs into it or on from it, or the low speed that it leaves. The marks all come before the first such lift after the apex.

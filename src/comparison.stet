@@ -7,7 +7,7 @@ import ./laps { Lap }
 import ./lifts { BendLift, Lift }
 import ./marks { Marks }
 import ./recording { Recording, Sample }
-import ./sections { Layout, Section }
+import ./sections { Corner, Layout, Section }
 import ./trace { Point, Trace, are_same_points, follows_samples }
 
 part rules
@@ -113,10 +113,7 @@ pub fn Comparison.new(reference: Lap, lap: Lap) -> Comparison {
     layout.apexes(),
     lap.gaps,
   )
-  found = List.filled_by(layout.sections.size, i => {
-    mark_corner(layout.sections[i], try usual.corners[i], aligned, bends, lap.gaps)
-  })
-
+  found = mark_corners(layout, usual.corners, aligned, bends, lap.gaps)
   notable_lifts = lifts.notable(bends)
   prove every bend in bends {
     bend.is_notable() == lifts.is_worth_telling(bend.lift, aligned, usual.light)
@@ -136,27 +133,43 @@ pub fn Comparison.new(reference: Lap, lap: Lap) -> Comparison {
   }
 }
 
-fn mark_corner(
-  section: Section,
-  example: Example,
+fn mark_corners(
+  layout: Layout,
+  examples: [Example?],
   lap: Trace,
   bends: [BendLift],
   gaps: [Gap],
-) -> CornerMarks? {
-  claim if result is some(both) {
-    identical(both.reference, example.marks)
-      and (both.lap is not some(found) or marks.are_shown(found, lap.points))
+) -> List<CornerMarks?> {
+  claim result.size == layout.sections.size
+  claim every i in 0..result.size {
+    if result[i] is some(both) {
+      examples.get(i) is some(some(example))
+        and identical(both.reference, example.marks)
+        and (both.lap is not some(found) or marks.are_shown(found, lap.points))
+    }
   }
 
-  :corner(corner) = section.part else return none
-  found = marks.find(lap, corner, example.top, section.end, bends)
-    else return CornerMarks { reference: example.marks, lap: none }
+  var all = List<CornerMarks?>(), last_lowest = 0
+  for index, section in layout.sections {
+    (:corner(corner), some(example)) = (section.part, examples[index]) else {
+      all.push(none)
+      continue
+    }
 
-  // A gap could hide the real braking point or lowest speed, anywhere that they were looked for.
+    found = marks.find(lap, corner, example.top, section.end, bends, last_lowest)
+    last_lowest = found?.lowest_at else 0
+    is_sure = found is some(each) and not has_gap(each, section, corner, lap, gaps)
+    all.push(CornerMarks { reference: example.marks, lap: if is_sure { found } else { none } })
+  }
+
+  all
+}
+
+// A gap could hide the real braking point or lowest speed, anywhere that they were looked for.
+fn has_gap(found: Marks, section: Section, corner: Corner, lap: Trace, gaps: [Gap]) -> Bool {
   from = lap.time_at(min(section.start, found.braking.position() else section.start))
   to = lap.time_at(max(section.end, found.full_throttle.position() else corner.exit_end))
-  has_gap = gaps.any(gap => gap.from <= to and from <= gap.to)
-  CornerMarks { reference: example.marks, lap: if has_gap { none } else { found } }
+  gaps.any(gap => gap.from <= to and from <= gap.to)
 }
 
 // The time at each boundary is rounded, and not each section's time, so no rounding adds up.

@@ -15,6 +15,9 @@ const max_flickering_ms = 500
 // The car has stopped slowing once this long passes without a lower speed.
 const settling_ms = 500
 
+// A smaller rise in speed, in km/h, may be the sensor's noise.
+const min_rise = 2.0
+
 // Where a pedal went down. With `already`, it had been down since before the corner.
 pub type Onset = at(Size) | already | absent
 
@@ -57,6 +60,8 @@ spec fn is_throttle_point(mark: Onset, points: [Point]) -> Bool {
 // is the lap's last point, or the last before the first bend lift that follows the apex.
 type Search {
   approach: Size,
+  // Where the lap was slowest in the last corner, if that's after the approach.
+  last_lowest: Size,
   entry: Size,
   // Where the reference's top speed ends.
   top: Size,
@@ -70,8 +75,16 @@ type Search {
 
 // The lowest speed is looked for up to `end`, where the next section starts. None of the lap's
 // `bends` takes a mark: the search passes over those before the apex, and stops at the next. `top`
-// is the reference's `top_past_light_lifts`. A lap with no samples has no marks.
-pub fn find(trace: Trace, corner: Corner, top: Size, end: Size, bends: [BendLift]) -> Marks? {
+// is the reference's `top_past_light_lifts`, and `last_lowest` is where the lap was slowest in the
+// corner before. A lap with no samples has no marks.
+pub fn find(
+  trace: Trace,
+  corner: Corner,
+  top: Size,
+  end: Size,
+  bends: [BendLift],
+  last_lowest: Size = 0,
+) -> Marks? {
   claim if result is some(found) { are_shown(found, trace.points) }
   claim (result is none) == every point in trace.points { not point.is_sample }
 
@@ -81,6 +94,7 @@ pub fn find(trace: Trace, corner: Corner, top: Size, end: Size, bends: [BendLift
   limit = max(reach - 1, 0)
   search = Search {
     approach: min(trace.index_at(corner.approach), limit),
+    last_lowest: min(trace.index_at(last_lowest.clamp(corner.approach, corner.entry)), limit),
     entry: min(trace.index_at(corner.entry), limit),
     top: min(trace.index_at(top), limit),
     apex: min(trace.index_at(corner.apex), limit),
@@ -190,6 +204,25 @@ fn steady_speeds(trace: Trace, first: Size, last: Size) -> List<F64> {
   trace.points[first..=last].map(point => trace.steady_speed(point.time))
 }
 
+// Returns the index of the lowest speed in the dip around `apex`. The car may be slower still at
+// either end, on its way up from the last corner or down to the next.
+fn bottom_of_dip(speeds: [F64], apex: Size) -> Size {
+  first = apex - rim(speeds[..=apex].reversed())
+  last = apex + rim(speeds[apex..])
+  first + (speeds[first..=last].find_min_by(speed => speed) else panic("it has the apex"))
+}
+
+// Given the speeds that lead away from an apex, returns the index of the last that has risen from
+// the lowest before it, or of the very last if none has.
+fn rim(speeds: [F64]) -> Size {
+  var found = speeds.size - 1, lowest = speeds[0]
+  for index, speed in speeds {
+    if speed < lowest { lowest = speed } else if speed - lowest > min_rise { found = index }
+  }
+
+  found
+}
+
 // The steady speed says roughly where the car was slowest, and the samples near there say exactly.
 fn slowest_point(trace: Trace, search: Search) -> Size {
   var first = search.entry, last_steady = search.end
@@ -209,8 +242,7 @@ fn slowest_point(trace: Trace, search: Search) -> Size {
   }
 
   points = trace.points[first..=search.end]
-  rough = steady_speeds(trace, first, last_steady).find_min_by(speed => speed)
-    else panic("it has a point")
+  rough = bottom_of_dip(steady_speeds(trace, first, last_steady), search.apex - first)
   time = points[rough].time
   from = points.partition_point(point => point.time < time - steadying_ms)
   to = points.partition_point(point => point.time <= time + steadying_ms)
@@ -223,7 +255,7 @@ fn slowest_point(trace: Trace, search: Search) -> Size {
 fn end_of_top_speed(trace: Trace, search: Search, lowest: Size) -> Size {
   latest = min(search.top, lowest)
   last_bend = search.earlier.last_where(bend => trace.index_at_time(bend.lift.to) <= latest)
-  first = last_bend.map(bend => end_of_slowing(trace, bend.lift, latest)) else search.approach
+  first = last_bend.map(bend => end_of_slowing(trace, bend.lift, latest)) else search.last_lowest
   speeds = steady_speeds(trace, first, if search.earlier.is_empty() { lowest } else { latest })
   first + corners.end_of_top_speed(speeds, 0, speeds.size - 1)
 }
@@ -232,17 +264,23 @@ fn end_of_top_speed(trace: Trace, search: Search, lowest: Size) -> Size {
 fn braking_point(trace: Trace, search: Search, lowest: Size, ignored: [Period]) -> Onset {
   claim is_braking_point(result, trace.points)
 
-  top = end_of_top_speed(trace, search, lowest)
-  pressed = trace.points[top..=lowest].find_where(point => {
-    is_braking(point) and not is_during(ignored, point)
-  }) else return :absent
+  // A brake that hardly slows the car can be over before its top speed ends. It still counts if it
+  // comes after the reference's.
+  pressed = first_press(trace.points[..=lowest], end_of_top_speed(trace, search, lowest), ignored)
+    else first_press(trace.points[..=lowest], min(search.top, lowest), ignored)
+    else return :absent
 
-  found = onset(trace.points, search.approach, top + pressed, is_braking, [])
+  found = onset(trace.points, search.approach, pressed, is_braking, [])
 
   // If the brake has been held since a bend lift, no sample shows a press for this corner.
   is_held = found is :at(position)
-    and search.earlier.any(each => position < each.end <= trace.points[top + pressed].position)
+    and search.earlier.any(each => position < each.end <= trace.points[pressed].position)
   if is_held { :already } else { found }
+}
+
+fn first_press(points: [Point], from: Size, ignored: [Period]) -> Size? {
+  from
+    + (try points[from..].find_where(point => is_braking(point) and not is_during(ignored, point)))
 }
 
 fn return_to_full_throttle(trace: Trace, search: Search, lowest: Size, ignored: [Period]) -> Onset {
