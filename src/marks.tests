@@ -65,6 +65,10 @@ test "a locked wheel isn't the lowest speed" {
   expect drive([], [], locks_at: 6000).marks.lowest_speed == 80.0
 }
 
+test "a wheel that locks just before the apex isn't the lowest speed" {
+  expect 80.0 <= drive([], [], locks_at: 7900).marks.lowest_speed < 82.0
+}
+
 test "a pedal that's never pressed, or never released, has no mark" {
   untouched = drive([], []).marks
   expect untouched.braking == :absent and untouched.full_throttle == :absent
