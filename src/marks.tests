@@ -1,5 +1,6 @@
-import ./helpers { one_lap, ramp }
-import ./recording { Reading }
+import ./helpers { coasting, one_lap, ramp }
+import ./laps
+import ./recording { Reading, Recording, Sample }
 
 // The car slows from 5 s, and is slowest at 8 s.
 fn usual_speed(time: Int) -> F64 {
@@ -67,6 +68,37 @@ test "a locked wheel isn't the lowest speed" {
 
 test "a wheel that locks just before the apex isn't the lowest speed" {
   expect 80.0 <= drive([], [], locks_at: 7900).marks.lowest_speed < 82.0
+}
+
+// The wheel is locked around `middle`, for `reach` ms to each side, and reads up to `depth` km/h
+// slow.
+type Middle = Int where 7000 <= it <= 9000
+type Reach = Int where 5 <= it <= 95
+type Depth = Int where 10 <= it <= 80
+data Lock { middle: Middle, reach: Reach, depth: Depth, is_gradual: Bool }
+
+fn Lock.error_at(self, time: Int) -> F64 {
+  left = @reach - (time - @middle).abs()
+  if left <= 0 { return 0.0 }
+  F64(@depth) * if @is_gradual { min(2.0 * F64(left) / F64(@reach), 1.0) } else { 1.0 }
+}
+
+// The viewer calls anything under 2 km/h the same.
+test "wherever a wheel locks, the lowest speed is the car's own" (lock: Lock) {
+  interval = each(2, 5, 20, 100)
+  var session = Recording.new()
+  for time in 0..=15_000 by interval {
+    // Unlike `usual_speed`, this is rounded at the bottom, as a car's is.
+    real = min(80.0 + 10.0 * (F64(time - 8000) / 1000.0).powi(2), 200.0)
+    session.add_sample(Sample { time, reading: coasting(real - lock.error_at(time)) })
+  }
+
+  for time in [0, 15_000] { session.add_crossing(time, :finish) }
+  lap = laps.split(session)[0].trace
+  [_, section] = corners.find_layout(lap).sections else panic("it has one corner")
+  :corner(corner) = section.part else panic("the second section is the corner")
+  expect find(lap, corner, corner.entry, section.end, []) is some(found)
+    and (found.lowest_speed - 80.0).abs() < 2.0
 }
 
 test "a pedal that's never pressed, or never released, has no mark" {
