@@ -18,6 +18,9 @@ const settling_ms = 500
 // A smaller rise in speed, in km/h, may be the sensor's noise.
 const min_rise = 2.0
 
+// No car's own dip is so sharp that it's this many km/h under the steady speed.
+const min_lock_depth = 5.0
+
 // Where a pedal went down. With `already`, it had been down since before the corner.
 pub type Onset = at(Size) | already | absent
 
@@ -243,11 +246,29 @@ fn slowest_point(trace: Trace, search: Search) -> Size {
 
   points = trace.points[first..=search.end]
   rough = bottom_of_dip(steady_speeds(trace, first, last_steady), search.apex - first)
-  time = points[rough].time
-  from = points.partition_point(point => point.time < time - steadying_ms)
-  to = points.partition_point(point => point.time <= time + steadying_ms)
-  exact = points[from..to].find_min_by(point => point.reading.speed) else panic("it has `rough`")
-  first + from + exact
+  first + slowest_near(trace, points, points[rough].time)
+}
+
+// Returns the index of the slowest of the points that are near this time. If a wheel locked there,
+// no speed under the steady one is trusted. The edge of a lock looks like any other sample, so one
+// is looked for further out.
+fn slowest_near(trace: Trace, points: [Point], time: Size) -> Size {
+  (first, past) = within(points, time, 2 * steadying_ms)
+  has_lock = points[first..past].any(point => {
+    trace.steady_speed(point.time) - point.reading.speed > min_lock_depth
+  })
+
+  least = if has_lock { trace.steady_speed(time) } else { 0.0 }
+  (from, to) = within(points, time, steadying_ms)
+  slowest =
+    points[from..to].find_min_by(point => (point.reading.speed < least, point.reading.speed))
+  from + (slowest else panic("there's a point at that time"))
+}
+
+// Returns the range of the points that are at most `reach` from this time.
+fn within(points: [Point], time: Size, reach: Size) -> (Size, Size) {
+  first = points.partition_point(point => point.time < time - reach)
+  (first, points.partition_point(point => point.time <= time + reach))
 }
 
 // A lap may never regain the speed that it had before a bend lift, or may do so late. So with

@@ -83,22 +83,25 @@ fn Lock.error_at(self, time: Int) -> F64 {
   F64(@depth) * if @is_gradual { min(2.0 * F64(left) / F64(@reach), 1.0) } else { 1.0 }
 }
 
-// The viewer calls anything under 2 km/h the same.
 test "wherever a wheel locks, the lowest speed is the car's own" (lock: Lock) {
   interval = each(2, 5, 20, 100)
-  var session = Recording.new()
+  var session = Recording.new(), deepest = 0.0
   for time in 0..=15_000 by interval {
     // Unlike `usual_speed`, this is rounded at the bottom, as a car's is.
     real = min(80.0 + 10.0 * (F64(time - 8000) / 1000.0).powi(2), 200.0)
     session.add_sample(Sample { time, reading: coasting(real - lock.error_at(time)) })
+    if lock.error_at(time) > deepest { deepest = lock.error_at(time) }
   }
 
   for time in [0, 15_000] { session.add_crossing(time, :finish) }
   lap = laps.split(session)[0].trace
   [_, section] = corners.find_layout(lap).sections else panic("it has one corner")
   :corner(corner) = section.part else panic("the second section is the corner")
-  expect find(lap, corner, corner.entry, section.end, []) is some(found)
-    and (found.lowest_speed - 80.0).abs() < 2.0
+  found = find(lap, corner, corner.entry, section.end, []) else panic("it has samples")
+
+  // The viewer calls anything under 2 km/h the same. If the samples catch only the edge of a lock,
+  // it can pass for a sharp apex, which may be 5 km/h under the steady speed.
+  expect (if deepest < 7.0 { 75.0 } else { 78.0 }) <= found.lowest_speed < 82.0
 }
 
 test "a pedal that's never pressed, or never released, has no mark" {
