@@ -37,6 +37,10 @@ test "a clock may count from 1970, or start below zero" {
   expect parse_rows("-0.5,,,,finish\n1799334559.123,,,,finish\n").finishes == [-500, 1799334559123]
 }
 
+test "samples that are 1 ms apart aren't one, when their times end in half a millisecond" {
+  expect parse_rows("0.4995,50,0,0,\n0.5005,50,0,0,\n").samples.map(each => each.time) == [500, 501]
+}
+
 test "a damaged row is refused, with its line number" {
   cases: List<(Str, Problem)> = [
     ("soon,50,0,0,", :bad_time),

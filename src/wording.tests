@@ -36,6 +36,10 @@ test "a difference that may be noise isn't told" {
   expect differences(usual, close).is_empty()
 }
 
+test "a difference of just 2 km/h is told" {
+  expect speed_difference(126.2 - 128.2) == "2 km/h slower"
+}
+
 test "a corner that only one lap took flat out" {
   flat = Marks { ..usual, braking: :absent, full_throttle: :already }
   expect differences(usual, flat) == ["no braking", "no lift"]
