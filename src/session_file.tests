@@ -41,6 +41,14 @@ test "samples that are 1 ms apart aren't one, when their times end in half a mil
   expect parse_rows("0.4995,50,0,0,\n0.5005,50,0,0,\n").samples.map(each => each.time) == [500, 501]
 }
 
+test "a time is read to the nearest millisecond, with a half rounded up" (second: u16) {
+  start = each(-70_000, 0, 1_800_000_000) + Int(second)
+  for tenths in start * 10_000..(start + 1) * 10_000 by 5 {
+    cell = "{if tenths < 0 { "-" } else { "" }}{tenths.abs() / 10_000}.{(tenths.abs() % 10_000).zero_pad(4)}"
+    expect parse_time(cell) == (tenths + 5).floor_div(10)
+  }
+}
+
 test "a damaged row is refused, with its line number" {
   cases: List<(Str, Problem)> = [
     ("soon,50,0,0,", :bad_time),

@@ -40,6 +40,16 @@ test "a difference of just 2 km/h is told" {
   expect speed_difference(126.2 - 128.2) == "2 km/h slower"
 }
 
+test "the same difference in speed has the same words, whatever the speeds" {
+  for (tenths, words) in [(19, ""), (20, "2"), (24, "2"), (25, "3"), (35, "4")] {
+    for low in 0..4000 {
+      (slow, fast) = (F64(low) / 10.0, F64(low + tenths) / 10.0)
+      expect speed_difference(slow - fast) == if words == "" { none } else { "{words} km/h slower" }
+      expect speed_difference(fast - slow) == if words == "" { none } else { "{words} km/h faster" }
+    }
+  }
+}
+
 test "a corner that only one lap took flat out" {
   flat = Marks { ..usual, braking: :absent, full_throttle: :already }
   expect differences(usual, flat) == ["no braking", "no lift"]
