@@ -103,9 +103,11 @@ fn add_row(edit session: Recording, row: [Text], columns: Columns, latest: Milli
   time
 }
 
+// Half a millisecond is seldom exact in binary. Going by way of microseconds always rounds it up.
 fn parse_time(cell: Str) -> Millis? {
   seconds = try cell.to_float()
-  Millis.of(try (seconds * 1000.0).round().to_int())
+  micros = try (seconds * 1_000_000.0).round().to_int()
+  Millis.of((try micros.checked_add(500)).floor_div(1000))
 }
 
 // Other names are refused, or a misspelled pit line would pass as a sector line.

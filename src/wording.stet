@@ -5,7 +5,7 @@ import ./marks { Marks, Onset }
 
 // Smaller differences are within what a logger's rate and a sensor's drift can account for.
 const min_distance_mm = 5000
-const min_speed_difference = 2.0
+const min_speed_difference = 2 * km_h
 
 pub fn seconds(ms: Int) -> Text {
   sign = if ms < 0 { "-" } else { "" }
@@ -21,6 +21,8 @@ pub fn lap_time(ms: Size) -> Text { "{ms / 60_000}:{seconds(ms % 60_000).pad_sta
 
 pub fn metres(mm: Size) -> Text { "{(mm + 500) / 1000} m" }
 
+fn speed(millionths: Int) -> Text { "{(millionths + km_h / 2) / km_h} km/h" }
+
 // Says what the lap did differently from the reference in this section.
 pub fn how(both: Comparison, section: Size) -> Text {
   told = both.notable_lifts_in(section).filter(bend => not bend.touches_gap).map(bend_lift)
@@ -32,9 +34,7 @@ pub fn how(both: Comparison, section: Size) -> Text {
 
 fn bend_lift(bend: BendLift) -> Text {
   place = metres(bend.start)
-  if bend.kind is :shared(excess) {
-    return "slowed {(excess + km_h / 2) / km_h} km/h more at {place}"
-  }
+  if bend.kind is :shared(excess) { return "slowed {speed(excess)} more at {place}" }
 
   "{if bend.lift.is_braked { "braked" } else { "lifted" }} at {place}"
 }
@@ -59,8 +59,10 @@ fn braking_difference(reference: Onset, lap: Onset) -> Text? {
 }
 
 fn speed_difference(faster_by: F64) -> Text? {
-  if faster_by.abs() < min_speed_difference { return none }
-  "{faster_by.abs().to_fixed(0)} km/h {if faster_by > 0.0 { "faster" } else { "slower" }}"
+  amount =
+    (faster_by.abs() * F64(km_h)).round().to_int() else panic("a recording's speeds are bounded")
+  if amount < min_speed_difference { return none }
+  "{speed(amount)} {if faster_by > 0.0 { "faster" } else { "slower" }}"
 }
 
 fn throttle_difference(reference: Onset, lap: Onset) -> Text? {
