@@ -13,6 +13,10 @@ test "columns are found by name, and others are ignored" {
   expect session.samples == [Sample { time: 1001, reading }]
 }
 
+test "two other columns may have the same name" {
+  expect parse("time,speed,throttle,brake,line,Temp,Temp\n1,50,0,0,,80,90\n").samples.size == 1
+}
+
 test "a line is crossed at a sample, or between two" {
   session = parse_rows("0,50,0,0,pit_out\n1.017,,,,Finish\n2,50,0,0,s2\n3,,,,pit_in\n")
   expect session.samples.size == 2 and session.blanks.is_empty()
@@ -31,6 +35,10 @@ test "a beacon that fires twice in a second is crossed once" {
 test "a sample that lacks a value is missing" {
   session = parse_rows("0,,0,0,\n1,50,NaN,0,\n2,50,0,,finish\n3,,,,\n")
   expect session.samples.is_empty() and session.blanks == [0, 1000, 2000, 3000]
+}
+
+test "a NaN may have a sign, as C prints it" {
+  expect parse_rows("0,-nan,0,0,\n1,50,+NaN,0,\n").blanks == [0, 1000]
 }
 
 test "a clock may count from 1970, or start below zero" {
