@@ -17,6 +17,27 @@ test "two other columns may have the same name" {
   expect parse("time,speed,throttle,brake,line,Temp,Temp\n1,50,0,0,,80,90\n").samples.size == 1
 }
 
+table Other | heading: Str      | cell: Str {
+  gear      | "gear"            | "3"
+  loud_gear | " GEAR "          | "N"
+  unnamed   | ""                | ""
+  note      | "\"time, local\"" | "\"wet,\ncold\""
+}
+
+test "whatever other columns there are, and wherever, they change nothing" (
+  others: List<(Other, u8)>,
+) {
+  var names: List<Text> = ["time", "speed", "throttle", "brake", "line"]
+  var cells: List<Text> = ["1", "50", "20", "10", "finish"]
+  for (other, place) in others {
+    at = place % (names.size + 1)
+    names.insert(at, other.heading)
+    cells.insert(at, other.cell)
+  }
+
+  expect parse("{names.join(",")}\n{cells.join(",")}\n") == parse_rows("1,50,20,10,finish\n")
+}
+
 test "a line is crossed at a sample, or between two" {
   session = parse_rows("0,50,0,0,pit_out\n1.017,,,,Finish\n2,50,0,0,s2\n3,,,,pit_in\n")
   expect session.samples.size == 2 and session.blanks.is_empty()
