@@ -5,6 +5,7 @@ import ./recording { Line, Millis, Reading, Recording, Sample }
 pub table Problem | message: LogLine {
   not_utf8        | "it isn't UTF-8 text"
   missing_column  | "the first row has to name the columns time, speed, throttle, brake and line"
+  repeated_column | "the first row has to name each of time, speed, throttle, brake and line just once"
   bad_time        | "the time has to be a number of seconds"
   time_reversed   | "the time is earlier than the row before"
   time_repeated   | "there's already a sample for this millisecond"
@@ -40,13 +41,17 @@ spec fn are_in_range(samples: [Sample]) -> Bool {
 pub fn parse(contents: [u8]) -> Recording {
   claim if succeeds { is_utf8(contents) and are_in_range(result.samples) }
 
-  var rows = csv.named_reader(decode(contents), ',')
-  rows.rename_columns(name => name.trim().lower_ascii())
-  columns = find_columns(rows.names)
-    else fail BadRow { line_number: rows.line, problem: :missing_column }
+  // A `named_reader` would refuse two columns with one name, even if neither is used.
+  var rows = csv.reader(decode(contents), ',')
+  names: List<Text> = if rows.next() { rows.row.map(name => name.trim().lower_ascii()) } else { [] }
+  columns = find_columns(names) catch problem { fail BadRow { line_number: rows.line, problem } }
 
   var session = Recording.new(), latest: Millis? = none
   while rows.next() {
+    if rows.row.size != names.size {
+      fail csv.ParseError { line: rows.line, kind: :wrong_cell_count }
+    }
+
     latest = add_row(edit session, rows.row, columns, latest) catch problem {
       fail BadRow { line_number: rows.line, problem }
     }
@@ -62,14 +67,19 @@ fn decode(contents: [u8]) -> Str {
   }
 }
 
-fn find_columns(names: [Text]) -> Columns? {
+fn find_columns(names: [Text]) -> Columns {
   Columns {
-    time: try names.find("time"),
-    speed: try names.find("speed"),
-    throttle: try names.find("throttle"),
-    brake: try names.find("brake"),
-    line: try names.find("line"),
+    time: find_column(names, "time"),
+    speed: find_column(names, "speed"),
+    throttle: find_column(names, "throttle"),
+    brake: find_column(names, "brake"),
+    line: find_column(names, "line"),
   }
+}
+
+fn find_column(names: [Text], wanted: Str) -> Size {
+  if names.count(name => name == wanted) > 1 { fail Problem.repeated_column }
+  names.find(wanted) else fail Problem.missing_column
 }
 
 // Returns the row's time. `latest` is the time of the row before.
@@ -124,7 +134,10 @@ fn parse_line(cell: Str) -> Line? {
 // Returns none if the logger had no value.
 fn parse_value(cell: Str, low: F64, high: F64, problem: Problem) -> F64? {
   text = cell.trim()
-  if text.is_empty() or text.equals_no_case_ascii("nan") { return none }
+  if text.is_empty() or ["nan", "-nan", "+nan"].any(nan => text.equals_no_case_ascii(nan)) {
+    return none
+  }
+
   value = text.to_float() else fail problem
   if not (low <= value <= high) { fail problem }
   value
