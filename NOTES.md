@@ -2,7 +2,11 @@
 
 ## Open questions
 - A lap's own slowing for a corner is still extra if it's over before the reference's lift for that corner begins. The corner then reads like "no braking, no lift, braked at 460 m". Should such a lift count as the corner's?
-- Times are read to the millisecond, so a logger at 1,000 samples a second that loses one in every second can't be told from one at 999 that loses none. It's taken for the slower one, unless some second has all 1,000. And from about 500 a second up, one lost sample can pass for rounding if the rate isn't a whole number or the times jitter. Should times be read more finely where the file gives them?
+- Times are read to the millisecond, so a logger at 1,000 samples a second that loses one in every second can't be told from one at 999 that loses none. It's taken for the slower one, unless some second has all 1,000. And from about 500 a second up, one lost sample can pass for rounding if the rate isn't a whole number or the times jitter. A logger at 1,000 a second whose clock drifts by 50 parts in a million has its whole session refused, for missing samples if it's slow and for two in one millisecond if it's fast. Should times be read more finely where the file gives them?
+- The track's length comes from the laps themselves, so a bad finish beacon can outvote a good one, with no warning. One whole lap loses to two halves, or to two laps that a missed beacon joined if there are no sector lines. And a false beacon in every lap leaves all of them short. Should the user be able to give the track's length?
+- A sector line is trusted however far it stretches a lap, by rule 4. A beacon that fires 200 m from its place moved 2.6 s between the sections of two laps that were alike, with no warning. Should a line be left out, or warned of, if it stretches a sector by over 5%?
+- What a lift sheds is read from its samples, so a wheel that locks in a shared lift can read "slowed 96 km/h more". Should it ignore a brief dip, as a corner's lowest speed does?
+- If the car slows by over 2 km/h at full throttle, as it may up a hill, its top speed ends there, and a later tap of the brake is its braking point. Should a press have to slow the car to count?
 
 ## Rules that must always hold
 1. The gains and losses of all sections add up to the lap time difference, to the millisecond.

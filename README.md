@@ -76,7 +76,7 @@ Times and laps
 - Both laps are timed between the same boundaries. The sections cover the track with no gap or overlap, and don't move when another lap is compared.
 - At the finish line, and at each sector line that both laps crossed, the gap is the timed one, whatever the speed sensor says. For sector lines, that's proved where the two laps cross them once each and in the same order.
 - A lap that crossed a pit line, was in the pit lane, or has a blank or skipped sample is never the reference. A sample counts as skipped by the logger's usual interval, which is never longer than the session's median one. A reference never goes over 1.5 s without a sample. Above 500 samples a second, it also depends on the logger's rate, and finding that is only tested.
-- The first reference is the fastest sound lap, and any sound lap can be made the reference. Telling that a lap isn't one circuit of the track is only tested.
+- The first reference is the fastest sound lap, and any sound lap can be made the reference. Telling whether a lap is one circuit of the track is only tested.
 - A file that's accepted is UTF-8, and every sample that's read from it has its speed and pedals in range.
 
 Marks
@@ -94,7 +94,8 @@ These start from the rows as they were read, end before anything is put into wor
 - Reading the file's rows, and refusing a damaged file with the line at fault.
 - That a whole session isn't taken for one with missing samples, and that one lost sample is found, for a steady logger at every whole rate from 1 to 1,000 a second. From about 500 up, jitter or a rate that isn't whole can hide one lost sample.
 - Distance, the time at a position between two samples, and the correction of drift between two timing lines.
-- Finding the corners, and choosing the samples for their marks.
+- That a piece of a lap, cut off by a false beacon, isn't sound. That takes a session of mostly whole laps, whose lengths differ by less than the piece.
+- Finding the corners, and choosing the samples for their marks. That includes keeping each corner's marks when a lap brakes early or late for the next or the last, or locks a wheel at the apex.
 - That a corner which both laps took alike has the same marks for both, whatever the light, shared or extra lifts. They're exactly the same on laps that share their samples. On corners of many shapes, with pedals that travel and up to 0.8 km/h of noise in the speed, each lap's braking point and return to full throttle are within 5 m of where it was driven.
 - The words, their rounding, and the screens, including that the table as it's printed adds up.
 - That nothing panics, on generated sessions, screen sizes and keys.
