@@ -46,7 +46,7 @@ Marks
 - Every mark is at a sample. On a timing line between two samples, the speed is interpolated and the pedals are as they were at the earlier one.
 - The braking point is the first sample at 5% brake or more, in the press that follows the lap's top speed since its lowest in the last corner. With a light, shared or extra lift before the corner, that top speed counts from where the car stops slowing after the lift, and comes no later than the reference's. If no press follows it, one that follows the reference's top speed counts.
 - The lowest speed is at the bottom of the lap's own dip around the apex. A lower one on the way up from the last corner, or down to the next, doesn't count, if the car is over 2 km/h faster in between.
-- The lowest speed ignores a dip of under about 0.2 s, such as a locked wheel. At the apex itself, one that's no more than 5 km/h under the smoothed speed can't be told from a sharp apex, and counts.
+- The lowest speed ignores a dip of under about 0.2 s, such as a locked wheel. At the apex itself, one that's under 5 km/h deep may pass for a sharp apex, and count.
 - Full throttle is 95% or more, held for 0.3 s or until a light, shared or extra lift.
 - A light, shared or extra lift doesn't take a corner's marks, even if it isn't told. Nor does the braking that runs into it or on from it, or the low speed that it leaves. The marks all come before the first such lift after the apex.
 - A pedal that crosses its threshold and is back within 0.1 s, at either end of such a lift or its braking, is part of that lift.

@@ -256,3 +256,16 @@ test "a corner keeps its marks when a pedal flickers at either end of a bend" {
     expect_marks_as_driven([Leg { shape, has_tap, reference, lap: line }], 0.8, u64(seed))
   }
 }
+
+test "a sharp apex and a noisy sensor aren't a locked wheel" {
+  feet = Footwork { throttle: 0, brake: :hard, travel: 1, delay: 0 }
+  shape = Shape { lowest: each(50, 80, 110), slowing: 50, plateau: 0, coast: 0, wait: 0, feet }
+  line = Line { before: [], after: none }
+  for seed in 0..60 {
+    expect_marks_as_driven(
+      [Leg { shape, has_tap: false, reference: line, lap: line }],
+      0.8,
+      u64(seed),
+    )
+  }
+}
