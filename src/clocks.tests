@@ -1,0 +1,68 @@
+// Writes files as loggers with fine or drifting clocks would, and checks which laps are missing
+// samples. Times here are in nanoseconds.
+import ./app { App, Unusable }
+import ./laps { Lap }
+import ./session_file { BadRow }
+
+const second = 1_000_000_000
+
+// Returns the time that's left once it's written with this many decimals.
+fn rounded(time: Int, decimals: Int) -> Int {
+  unit = Int(10).pow(9 - decimals)
+  (time + unit / 2).floor_div(unit) * unit
+}
+
+fn written(time: Int, decimals: Int) -> Text {
+  size = rounded(time, decimals).abs()
+  "{if time < 0 { "-" } else { "" }}{size / second}.{(size % second).zero_pad(9)[..decimals]}"
+}
+
+// Both lists are in order.
+fn laps_of(samples: [Int], finishes: [Int], decimals: Int, speed: fn(Int) -> Str) -> List<Lap> {
+  var text = "time,speed,throttle,brake,line\n", ahead = finishes
+  for time in samples {
+    while ahead.first() is some(line) and line <= time {
+      text.add("{written(line, decimals)},,,,finish\n")
+      ahead = ahead[1..]
+    }
+
+    text.add("{written(time, decimals)},{speed(time)},100,0,\n")
+  }
+
+  for line in ahead { text.add("{written(line, decimals)},,,,finish\n") }
+  laps.split(session_file.parse(text))
+}
+
+// Three laps of 1500 m, which take 30, 31 and 32 s.
+fn three_laps(interval: Int, decimals: Int, is_lost: fn(Int) -> Bool) -> App {
+  numbers = List.filled_by(97 * second / interval + 1, i => i).filter(i => not is_lost(i))
+  finishes = [2, 32, 63, 95].map(time => time * second)
+  App.new(laps_of(numbers.map(i => i * interval), finishes, decimals, time => {
+    if time < 32 * second { "180" } else if time < 63 * second { "174.19" } else { "168.75" }
+  }))
+}
+
+// The compared lap's number and time, and then the reference's.
+fn opens_on(app: App) -> List<(Size, Size)> {
+  [app.compared, app.reference].map(i => (app.laps[i].number, app.laps[i].time()))
+}
+
+test "a fast logger that loses a sample every second has no sound lap" {
+  rate = each(1000, 800)
+  expect three_laps(second / rate, 6, i => i % rate == 3) fails Unusable.no_sound_lap(0, 3, 0)
+}
+
+test "with three decimals, that logger can't be told from a slower one" {
+  expect three_laps(1_000_000, 3, i => i % 1000 == 3).reference == 0
+}
+
+test "a clock that drifts isn't missing samples or damage, and doesn't hide a lost sample" {
+  interval = each(1_000_050, 999_950)
+  expect opens_on(three_laps(interval, 6, _ => false)) == [(2, 31_000), (1, 30_000)]
+  app = three_laps(interval, 6, i => i == 6000)
+  expect app.laps[0].flaw() == :missing_samples and opens_on(app) == [(3, 32_000), (2, 31_000)]
+}
+
+test "a sample every half millisecond is damage" {
+  expect three_laps(500_000, 6, _ => false) fails BadRow { line_number: 4, problem: :time_repeated }
+}
