@@ -66,3 +66,64 @@ test "a clock that drifts isn't missing samples or damage, and doesn't hide a lo
 test "a sample every half millisecond is damage" {
   expect three_laps(500_000, 6, _ => false) fails BadRow { line_number: 4, problem: :time_repeated }
 }
+
+type Decimals = Int where 4 <= it <= 6
+type Drift = Int where -300 <= it <= 300
+
+// Its clock drifts by `drift` parts in a million. With `loses_often`, it loses a sample in every
+// second.
+data Logger { decimals: Decimals, drift: Drift, phase: u32, loses_often: Bool }
+
+// A sample is lost this many places from a finish line, which is where it's hardest to tell whose
+// it was.
+type Nearby = Int where -3 <= it <= 3
+
+fn expect_just_the_losses(rate: Int, logger: Logger, origin: Int, nearby: Nearby?, lost: u16?) {
+  interval = second / rate * (1_000_000 + logger.drift) / 1_000_000
+  finishes = [1, 4, 7, 10].map(time => origin + time * second)
+  all = List.filled_by(11 * rate + 2, i => origin - logger.phase % interval + i * interval)
+  on_line = all.partition_point(time => time < finishes[1])
+  is_lost = List.filled_by(all.size, i => {
+    0 < i < all.size - 1
+      and (nearby == i - on_line
+        or lost == i
+        or (logger.loses_often and rate >= 5 and i % rate == 3))
+  })
+
+  kept = List.filled_by(all.size, i => i).filter(i => not is_lost[i]).map(i => all[i])
+  found = laps_of(kept, finishes, logger.decimals, _ => "36")
+  expect found.map(lap => lap.time()) == [3000, 3000, 3000]
+
+  // A lap is flawed by any part of the wait that a lost sample leaves.
+  logged = all.map(time => rounded(time, logger.decimals))
+  for k, lap in found {
+    has_loss = List.filled_by(all.size, i => i).any(i => {
+      is_lost[i] and logged[i + 1] > finishes[k] and logged[i - 1] < finishes[k + 1]
+    })
+
+    expect (k, lap.flaw() == :missing_samples) == (k, has_loss)
+  }
+}
+
+type Rate = Int where 1 <= it <= 999
+
+test "with fine times, just the laps that lost a sample are missing any" (
+  slower: Rate,
+  logger: Logger,
+  nearby: Nearby?,
+  lost: u16?,
+) {
+  // At one a second, a clock may be too slow for any lap to be sound.
+  rate = each(1000, 1001 - slower, 2 + slower % 100)
+  expect_just_the_losses(rate, logger, origin: 0, nearby, lost)
+}
+
+test "a sample that's lost beside the line is missed by the right laps, whatever the clock" {
+  (drift, origin) = (each(-300, 300), each(-5 * second, 1_800_000_000 * second))
+  for phase in 0..1_000_000 by 199_999 {
+    for nearby in -2..=1 {
+      logger = Logger { decimals: 6, drift, phase: u32(phase), loses_often: false }
+      expect_just_the_losses(1000, logger, origin, nearby, lost: none)
+    }
+  }
+}

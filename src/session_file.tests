@@ -70,6 +70,15 @@ test "samples that are 1 ms apart aren't one, when their times end in half a mil
   expect parse_rows("0.4995,50,0,0,\n0.5005,50,0,0,\n").samples.map(each => each.time) == [500, 501]
 }
 
+test "two samples in one millisecond are damage just if they're at most half of one apart" {
+  for first in 500..1500 by 37 {
+    for second in 500..1500 {
+      rows = [first, second].map(micros => "1.{micros.zero_pad(6)},50,0,0,\n")
+      expect refusal(rows.join(""))?.line_number == if second - first > 500 { none } else { 3 }
+    }
+  }
+}
+
 test "a time is read to the nearest millisecond, with a half rounded up" (second: u16) {
   start = each(-70_000, 0, 1_800_000_000) + Int(second)
   for tenths in start * 10_000..(start + 1) * 10_000 by 5 {
