@@ -2,7 +2,6 @@
 
 ## Open questions
 - A lap's own slowing for a corner is still extra if it's over before the reference's lift for that corner begins. The corner then reads like "no braking, no lift, braked at 460 m". Should such a lift count as the corner's?
-- Times are read to the millisecond, so a logger at 1,000 samples a second that loses one in every second can't be told from one at 999 that loses none. It's taken for the slower one, unless some second has all 1,000. And from about 500 a second up, one lost sample can pass for rounding if the rate isn't a whole number or the times jitter. A logger at 1,000 a second whose clock drifts by 50 parts in a million has its whole session refused, for missing samples if it's slow and for two in one millisecond if it's fast. Should times be read more finely where the file gives them?
 - The track's length comes from the laps themselves, so a bad finish beacon can outvote a good one, with no warning. One whole lap loses to two halves, or to two laps that a missed beacon joined if there are no sector lines. And a false beacon in every lap leaves all of them short. Should the user be able to give the track's length?
 - A sector line is trusted however far it stretches a lap, by rule 4. A beacon that fires 200 m from its place moved 2.6 s between the sections of two laps that were alike, with no warning. Should a line be left out, or warned of, if it stretches a sector by over 5%?
 - What a lift sheds is read from its samples, so a wheel that locks in a shared lift can read "slowed 96 km/h more". Should it ignore a brief dip, as a corner's lowest speed does?
@@ -17,6 +16,7 @@
 6. A damaged file is refused, with the line at fault. It's never shown as if it were sound.
 7. Every extra lift that's told is in the samples, at the place given. Every "slowed more" is in both laps' samples, at the place and by the amount given.
 8. A corner that both laps took alike has the same marks for both, whatever light, shared or extra lifts come before or after it.
+9. Where a file's times are finer than a millisecond, a lap that lost a sample is never the reference, and a steady logger's whole lap never has missing samples, even if its clock drifts.
 
 ## Other rules
 Laps
@@ -26,14 +26,18 @@ Laps
 - A finish or sector line that fires again within a second was crossed once.
 - After `pit_in`, the car counts as in the pits until the next pit line. Before `pit_out`, it counts as in them since the last one, or since the session began.
 - Samples are missing if two are over 1.5 times the usual interval apart. That interval is the session's median, and at most a second.
-- Between 500 and 1,000 samples a second, two that are 1 ms further apart than usual have lost one between them, unless they're in some second that has the usual number of samples. Where that can't be told, as in the session's first or last second, it counts as lost.
+- A file's times are *fine* if any sample's is written with more than three decimals, even zeros. A sample with a blank value counts, and a row with just a line doesn't. An exponent moves the point, so 15e-4 has four.
+- With fine times, the samples, the interval and the finish crossings are taken to the microsecond to tell what's missing. Everything else is in milliseconds.
+- A wait that's too long flaws each lap that any of it falls in, so a sample that's lost beside the line can flaw both.
+- Without fine times, between 500 and 1,000 samples a second, two that are 1 ms further apart than usual have lost one between them, unless they're in some second that has the usual number of samples. Where that can't be told, as in the session's first or last second, it counts as lost.
 - A lap is "not one circuit" if it crosses a sector line twice, or is over 5% off the track's length, or would be nearer that length if it were joined to the lap before or after it, as when a false beacon cuts a small piece off. It can't be the reference either.
 - The track's length is the median of the most laps that agree within 5%, and a tie goes to the longer. A lap has no say if it's through the pits, crosses a sector line twice, or has a gap of over 5% of its time.
 - A *sound* lap has none of those three flaws. Of two equally fast ones, the earlier is chosen.
 - If there's only one sound lap, the lap before it is compared, or the one after if it's the first.
 - Making the compared lap the reference swaps the two.
 - A session with fewer than two laps, or no sound lap, is refused with exit code 1, as a damaged file is.
-- A file is damaged if it has two samples in one millisecond, a speed outside 0 to 1,000 km/h, a pedal outside -10% to 110%, an unknown line, or a byte that isn't UTF-8.
+- A file is damaged if it has two samples in one millisecond that are half of one apart or less, a speed outside 0 to 1,000 km/h, a pedal outside -10% to 110%, an unknown line, or a byte that isn't UTF-8.
+- Of two samples in one millisecond that are further apart, the first stands for both. The second's line still counts.
 
 Track and corners
 - Track position is the reference's own distance. The other lap is scaled to it between the timing lines that both crossed. Speeds are shown as they were logged.

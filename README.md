@@ -64,18 +64,24 @@ A session is a CSV file with these five columns, in any order. Other columns are
     2.000,220.2,100,0,
     2.021,,,,finish
 
-- `time` is in seconds, and is read to the millisecond. It can't go backward. A logger may take from 1 to 1,000 samples a second.
+- `time` is in seconds, and can't go backward. A logger may take from 1 to 1,000 samples a second. Lap and section times are in milliseconds, but if any sample's time has more than three decimals, lost samples are looked for to the microsecond.
 - `speed` is in km/h, and `throttle` and `brake` are in percent. A value that's blank or NaN makes the sample a missing one.
 - `line` is the line that the car crossed at that time, if any: `finish`, a sector line (`s1`, `s2` and so on), `pit_in` or `pit_out`. A row with just a time and a line gives a crossing between two samples.
 
 An hour at 1,000 samples a second opens in about a second, and takes 300 MB.
+
+## Limits
+- **Lost samples.** Samples are missing where two are over 1.5 times the session's usual interval apart. So a sample that's over half an interval late counts as lost, and a logger that loses one in half of its steps, or more, passes for a slower one.
+  - With three decimals or fewer, from about 500 samples a second up, a lost sample can pass for rounding. One that's lost every second reads as a slower logger, and at 1,000 a second a clock that drifts has its session refused. Have such a logger write six decimals.
+  - More decimals are taken at their word. If a clock that counts whole milliseconds is padded with zeros, then between 500 and 1,000 samples a second its uneven steps can read as lost samples.
 
 ## What's proved
 Times and laps
 - The sections' gains and losses add up to the lap time difference, to the millisecond. A lap's time is the time between its two finish crossings.
 - Both laps are timed between the same boundaries. The sections cover the track with no gap or overlap, and don't move when another lap is compared.
 - At the finish line, and at each sector line that both laps crossed, the gap is the timed one, whatever the speed sensor says. For sector lines, that's proved where the two laps cross them once each and in the same order.
-- A lap that crossed a pit line, was in the pit lane, or has a blank or skipped sample is never the reference. A sample counts as skipped by the logger's usual interval, which is never longer than the session's median one. A reference never goes over 1.5 s without a sample. Above 500 samples a second, it also depends on the logger's rate, and finding that is only tested.
+- A lap that crossed a pit line, was in the pit lane, or has a blank or skipped sample is never the reference. A sample counts as skipped by the logger's usual interval, which is never longer than the session's median one. A reference never goes over 1.5 s without a sample. Without fine times, above 500 samples a second, it also depends on the logger's rate, and finding that is only tested.
+- Where a file's times are finer than a millisecond, a lap has missing samples just when it has a blank one, its samples stop over an interval short of a line, or two are over 1.5 intervals apart. That's to the microsecond, and the interval is the session's median, or a second if that's less. Telling that the times are fine is only tested.
 - The first reference is the fastest sound lap, and any sound lap can be made the reference. Telling whether a lap is one circuit of the track is only tested.
 - A file that's accepted is UTF-8, and every sample that's read from it has its speed and pedals in range.
 
@@ -88,11 +94,11 @@ Lifts
 - A section lists a lift just when it begins there, lasts half a second, and is extra, or is shared and sheds at least 2 km/h more. It's flagged as not to be told just when it touches one of the lap's gaps. Where those gaps are is only tested.
 - The amount of a "slowed more" is what the lift sheds, less what the light lifts that it overlaps shed together, and what each sheds is read from its samples.
 
-These start from the rows as they were read, end before anything is put into words or drawn, and hold for calls that return.
+These start from the rows as they were read, where the first sample in a millisecond stands for a second one. They end before anything is put into words or drawn, and hold for calls that return.
 
 ## What's only tested
 - Reading the file's rows, and refusing a damaged file with the line at fault.
-- That a whole session isn't taken for one with missing samples, and that one lost sample is found, for a steady logger at every whole rate from 1 to 1,000 a second. From about 500 up, jitter or a rate that isn't whole can hide one lost sample.
+- That a whole session isn't taken for one with missing samples, and that one lost sample is found, for a steady logger at every whole rate from 1 to 1,000 a second. With fine times, its clock may drift too. Without them, from about 500 up, jitter or a rate that isn't whole can hide one lost sample.
 - Distance, the time at a position between two samples, and the correction of drift between two timing lines.
 - That a piece of a lap, cut off by a false beacon, isn't sound. That takes a session of mostly whole laps, whose lengths differ by less than the piece.
 - Finding the corners, and choosing the samples for their marks. That includes keeping each corner's marks when a lap brakes early or late for the next or the last, or locks a wheel at the apex.

@@ -63,6 +63,34 @@ test "a clock that drifts isn't missing samples or damage, and doesn't hide a lo
   expect app.laps[0].flaw() == :missing_samples and opens_on(app) == [(3, 32_000), (2, 31_000)]
 }
 
+test "with fine times, a sample may be half an interval late, and no more" {
+  (interval, late) = (each(520_000, 1_250_000, 33_334_000), each(0, 1000))
+  samples = List.filled_by(2 * second / interval, i => {
+    i * interval + if i > 10 { interval / 2 + late } else { 0 }
+  })
+
+  [lap] = laps_of(samples, [0, second], 6, _ => "36") else panic("there's one lap")
+  expect lap.gaps.size == if late == 0 { 0 } else { 1 }
+}
+
+test "with fine times, the samples still have to reach both lines, and come every 1.5 s" {
+  samples = List.filled_by(30, i => (i + 2) * second / 10)
+  found = laps_of(samples, [0, 1100, 2200, 3300].map(ms => ms * 1_000_000), 6, _ => "36")
+  expect found.map(lap => lap.flaw()) == [:missing_samples, none, :missing_samples]
+
+  slow = laps_of(samples.map(time => time * 16), [4 * second, 9 * second], 6, _ => "36")
+  expect slow[0].flaw() == :missing_samples
+}
+
+test "with fine times, a blank is still a missing sample" {
+  samples = List.filled_by(21, i => i * second / 10) + [2_000_100_000]
+  found = laps_of(samples, [0, second, 2 * second], 6, time => {
+    if time > 2 * second { "" } else { "36" }
+  })
+
+  expect found.map(lap => lap.flaw()) == [none, :missing_samples]
+}
+
 test "a sample every half millisecond is damage" {
   expect three_laps(500_000, 6, _ => false) fails BadRow { line_number: 4, problem: :time_repeated }
 }
@@ -105,7 +133,7 @@ fn expect_just_the_losses(rate: Int, logger: Logger, origin: Int, nearby: Nearby
   }
 }
 
-type Rate = Int where 1 <= it <= 999
+type Rate = Int where 1 <= it <= 1000
 
 test "with fine times, just the laps that lost a sample are missing any" (
   slower: Rate,
@@ -113,8 +141,7 @@ test "with fine times, just the laps that lost a sample are missing any" (
   nearby: Nearby?,
   lost: u16?,
 ) {
-  // At one a second, a clock may be too slow for any lap to be sound.
-  rate = each(1000, 1001 - slower, 2 + slower % 100)
+  rate = each(1000, 1001 - slower, 1 + slower % 100)
   expect_just_the_losses(rate, logger, origin: 0, nearby, lost)
 }
 

@@ -1,5 +1,5 @@
 // Splits a session into laps, and measures each one's distance from its speed.
-import ./flaws { Flaw, Gap, Pace }
+import ./flaws { Cadence, Flaw, Gap }
 import ./lifts { Lift }
 import ./recording { Millis, Reading, Recording, SectorCrossing }
 import ./trace { Point, Trace, follows_samples }
@@ -63,12 +63,14 @@ pub fn Lap.can_be_reference(self) -> Bool {
   @flaw() is none
 }
 
-// Whether the lap's time, flaws, points, splits and lifts are what the recording shows from `start`
-// to `end`.
-spec fn is_true_to(lap: Lap, session: Recording, pace: Pace, start: Int, end: Int) -> Bool {
+// Whether the lap's time, flaws, points, splits and lifts are what the recording shows for its lap
+// `index`.
+spec fn is_true_to(lap: Lap, session: Recording, cadence: Cadence, index: Size) -> Bool {
+  (some(start), some(end)) =
+    (session.finishes.get(index), session.finishes.get(index + 1)) else return false
   lap.time() == end - start
     and lap.is_pit_lap == flaws.visits_pits(session.pit_crossings, start, end)
-    and lap.gaps.is_empty() == flaws.is_fully_sampled(session, pace, start, end)
+    and lap.gaps.is_empty() == flaws.has_every_sample(session, cadence, index)
     and follows_samples(lap.trace.points, session.samples, start)
     and has_each_crossing(lap, session, start)
     and lifts.miss_no_sample(lap.lifts, session.samples, start, end)
@@ -79,10 +81,7 @@ spec fn is_true_to(lap: Lap, session: Recording, pace: Pace, start: Int, end: In
 pub fn split(session: Recording) -> List<Lap> {
   claim result.size
     == if session.samples.is_empty() { 0 } else { max(session.finishes.size - 1, 0) }
-  claim every i in 0..result.size {
-    (start, end) = (session.finishes[i], session.finishes[i + 1])
-    is_true_to(result[i], session, flaws.usual_pace(session.samples), start, end)
-  }
+  claim every i in 0..result.size { is_true_to(result[i], session, flaws.cadence(session), i) }
 
   // However the usual interval was found, a lap with no gaps has no long wait for a sample.
   claim every i in 0..result.size {
@@ -95,12 +94,9 @@ pub fn split(session: Recording) -> List<Lap> {
   }
 
   if session.samples.is_empty() { return [] }
-  pace = flaws.usual_pace(session.samples)
+  cadence = flaws.cadence(session)
   var laps = List<Lap>()
-  for number in 1..session.finishes.size {
-    (start, end) = (session.finishes[number - 1], session.finishes[number])
-    laps.push(cut_lap(session, pace, number, start, end))
-  }
+  for index in 0..session.finishes.size - 1 { laps.push(cut_lap(session, cadence, index)) }
 
   usual = flaws.usual_length(laps.filter_map(lap => lap.track_length())) else return laps
   lengths = laps.map(lap => lap.trace.length())
@@ -139,10 +135,11 @@ pub fn fastest_sound_lap(laps: [Lap], excluded: Size? = none) -> Size? {
   fastest
 }
 
-fn cut_lap(session: Recording, pace: Pace, number: Size, start: Millis, end: Millis) -> Lap {
-  require start < end and not session.samples.is_empty()
-  claim is_true_to(result, session, pace, start, end)
+fn cut_lap(session: Recording, cadence: Cadence, index: Size) -> Lap {
+  require index + 1 < session.finishes.size and not session.samples.is_empty()
+  claim is_true_to(result, session, cadence, index)
 
+  (start, end) = (session.finishes[index], session.finishes[index + 1])
   var trace = Trace.new(session.reading_at(start), session.has_sample_at(start))
   var splits = List<Split>()
   crossings = session.sector_crossings
@@ -167,11 +164,11 @@ fn cut_lap(session: Recording, pace: Pace, number: Size, start: Millis, end: Mil
 
   crosses_each_line_once = Set.of(splits.map(crossed => crossed.line)).size == splits.size
   Lap {
-    number,
+    number: index + 1,
     trace,
     splits,
     lifts: lifts.find(session, start, end),
-    gaps: flaws.find_gaps(session, pace, start, end),
+    gaps: flaws.gaps_in_lap(session, cadence, index),
     is_pit_lap: flaws.is_pit_lap(session, start, end),
     is_one_circuit: crosses_each_line_once,
   }

@@ -3,6 +3,12 @@
 // Milliseconds on the logger's clock, which may count from 1970.
 pub type Millis = Int where -10_000_000_000_000 <= it <= 10_000_000_000_000
 
+// Microseconds on the same clock. They're only used to tell whether a sample is missing.
+pub type Micros = Int where -10_000_000_000_000_500 <= it < 10_000_000_000_000_500
+
+// A half is rounded up.
+pub fn to_millis(time: Micros) -> Millis { (time + 500).floor_div(1000) }
+
 // Speed is in km/h, and the pedals are in percent.
 pub data Reading { speed: F64, throttle: F64, brake: F64 }
 
@@ -33,10 +39,15 @@ pub data PitCrossing { time: Millis, is_entry: Bool }
 const beacon_echo_ms = 1000
 
 pub type Recording {
+  // It has one sample at most for each millisecond.
   pub readonly samples: List<Sample> = [],
+  // When every sample was taken, even one that shares its millisecond. It's none unless the logger
+  // writes its times more finely than that.
+  pub readonly fine_times: List<Micros>? = none,
   // When the logger wrote a sample that lacks a value.
   pub readonly blanks: List<Millis> = [],
   pub readonly finishes: List<Millis> = [],
+  pub readonly fine_finishes: List<Micros> = [],
   pub readonly sector_crossings: List<SectorCrossing> = [],
   pub readonly pit_crossings: List<PitCrossing> = [],
 }
@@ -56,13 +67,46 @@ pub type Recording {
   claim every i in 0..@pit_crossings.size {
     every j in 0..i { @pit_crossings[j].time <= @pit_crossings[i].time }
   }
+  claim @fine_finishes.size == @finishes.size
+    and every i in 0..@finishes.size { to_millis(@fine_finishes[i]) == @finishes[i] }
+  claim if @fine_times is some(times) { are_times_of(times, @samples) }
+
+// Whether the times are in order, and round to these samples' milliseconds.
+spec fn are_times_of(times: [Micros], samples: [Sample]) -> Bool {
+  times.is_empty() == samples.is_empty()
+    and (times.is_empty() or to_millis(times[times.size - 1]) == samples[samples.size - 1].time)
+    and every i in 0..times.size {
+      every j in 0..i { times[j] < times[i] }
+    }
+    and every k in 1..samples.size {
+      any i in 1..times.size {
+        to_millis(times[i - 1]) == samples[k - 1].time and to_millis(times[i]) == samples[k].time
+      }
+    }
+}
 
 pub fn Recording.new() -> Recording { Recording {} }
 
-pub fn Recording.add_sample(edit self, sample: Sample) {
-  require @samples.is_empty() or @samples[@samples.size - 1].time < sample.time
+// Any samples that it has so far are taken to be on whole milliseconds.
+pub fn Recording.keep_fine_times(edit self) {
+  if @fine_times is none { @fine_times = @samples.map(sample => sample.time * 1000) }
+}
 
-  @samples.push(sample)
+pub fn Recording.last_sample_time(self) -> Micros? {
+  if @fine_times is some(times) { times.last() } else { (try @samples.last()).time * 1000 }
+}
+
+pub fn Recording.add_sample(edit self, sample: Sample) {
+  @add_fine_sample(sample.time * 1000, sample.reading)
+}
+
+// The first sample in a millisecond stands for any other.
+pub fn Recording.add_fine_sample(edit self, time: Micros, reading: Reading) {
+  require @last_sample_time() is not some(last) or last < time
+
+  if edit @fine_times is some(times) { times.push(time) }
+  sample = Sample { time: to_millis(time), reading }
+  if @samples.last()?.time != sample.time { @samples.push(sample) }
 }
 
 pub fn Recording.add_blank(edit self, time: Millis) {
@@ -71,17 +115,24 @@ pub fn Recording.add_blank(edit self, time: Millis) {
   @blanks.push(time)
 }
 
-// Crossings have to be added in order of time.
 pub fn Recording.add_crossing(edit self, time: Millis, line: Line) {
+  @add_fine_crossing(time * 1000, line)
+}
+
+// Crossings have to be added in order of time.
+pub fn Recording.add_fine_crossing(edit self, fine_time: Micros, line: Line) {
   require line is not :sector(_)
     or @sector_crossings.is_empty()
-    or @sector_crossings[@sector_crossings.size - 1].time <= time
-  require @pit_crossings.is_empty() or @pit_crossings[@pit_crossings.size - 1].time <= time
+    or @sector_crossings[@sector_crossings.size - 1].time <= to_millis(fine_time)
+  require @pit_crossings.is_empty()
+    or @pit_crossings[@pit_crossings.size - 1].time <= to_millis(fine_time)
 
+  time = to_millis(fine_time)
   match line {
     :finish => {
       if @finishes.last() is some(last) and time - last < beacon_echo_ms { return }
       @finishes.push(time)
+      @fine_finishes.push(fine_time)
     }
     :sector(number) => {
       if @sector_crossings.last() is some(last) {

@@ -1,6 +1,6 @@
 // Reads a session's CSV file. README.md describes the format.
 import csv
-import ./recording { Line, Millis, Reading, Recording, Sample }
+import ./recording { Line, Micros, Millis, Reading, Recording, Sample, to_millis }
 
 pub table Problem | message: LogLine {
   not_utf8        | "it isn't UTF-8 text"
@@ -26,6 +26,9 @@ const max_speed = 1000.0
 // A pedal's sensor reads a little past each end of its travel.
 const min_pedal = -10.0
 const max_pedal = 110.0
+
+// A drifting clock can put two samples in one millisecond, but further apart than this.
+const max_repeat_micros = 500
 
 // Where each value is in a row.
 type Columns { time: Size, speed: Size, throttle: Size, brake: Size, line: Size }
@@ -86,12 +89,14 @@ fn find_column(names: [Text], wanted: Str) -> Size {
 fn add_row(edit session: Recording, row: [Text], columns: Columns, latest: Millis?) -> Millis {
   claim if are_in_range(old session.samples) { are_in_range(session.samples) }
 
-  time = parse_time(row[columns.time].trim()) else fail Problem.bad_time
+  written = row[columns.time].trim()
+  fine_time = parse_time(written) else fail Problem.bad_time
+  time = to_millis(fine_time)
   if latest is some(before) and time < before { fail Problem.time_reversed }
 
   line = row[columns.line].trim()
   if not line.is_empty() {
-    session.add_crossing(time, parse_line(line) else fail Problem.bad_line)
+    session.add_fine_crossing(fine_time, parse_line(line) else fail Problem.bad_line)
   }
 
   values = (
@@ -100,24 +105,33 @@ fn add_row(edit session: Recording, row: [Text], columns: Columns, latest: Milli
     parse_value(row[columns.brake], min_pedal, max_pedal, :bad_brake),
   )
 
-  match values {
-    (some(speed), some(throttle), some(brake)) => {
-      if session.samples.last()?.time == time { fail Problem.time_repeated }
-      session.add_sample(Sample { time, reading: Reading { speed, throttle, brake } })
+  // A row with just a line gives the exact time of a crossing between two samples.
+  if values is (none, none, none) and not line.is_empty() { return time }
+
+  if is_finer_than_millis(written) { session.keep_fine_times() }
+  if values is (some(speed), some(throttle), some(brake)) {
+    if session.last_sample_time() is some(last) and to_millis(last) == time {
+      if (fine_time - last).abs() <= max_repeat_micros { fail Problem.time_repeated }
+      if fine_time < last { fail Problem.time_reversed }
     }
-    // A row with just a line gives the exact time of a crossing between two samples.
-    (none, none, none) if not line.is_empty() => {}
-    else => session.add_blank(time)
+
+    session.add_fine_sample(fine_time, Reading { speed, throttle, brake })
+  } else {
+    session.add_blank(time)
   }
 
   time
 }
 
-// Half a millisecond is seldom exact in binary. Going by way of microseconds always rounds it up.
-fn parse_time(cell: Str) -> Millis? {
+fn parse_time(cell: Str) -> Micros? {
   seconds = try cell.to_float()
-  micros = try (seconds * 1_000_000.0).round().to_int()
-  Millis.of((try micros.checked_add(500)).floor_div(1000))
+  Micros.of(try (seconds * 1_000_000.0).round().to_int())
+}
+
+// Whether a number is written with more than three decimals, as 0.0010 and 15e-4 both are.
+fn is_finer_than_millis(number: Str) -> Bool {
+  (digits, exponent) = number.cut(if number.has('E') { 'E' } else { 'e' })
+  (digits.cut('.').1?.size else 0) - 3 > (exponent?.to_int() else 0)
 }
 
 // Other names are refused, or a misspelled pit line would pass as a sector line.

@@ -79,11 +79,29 @@ test "two samples in one millisecond are damage just if they're at most half of 
   }
 }
 
+test "the first sample in a millisecond stands for the second, whose line still counts" {
+  rows = "0.999,40,0,0,\n0.9995,50,0,0,\n1.0001,60,0,0,finish\n"
+  session = parse_rows(rows)
+  expect session.samples.map(each => (each.time, each.reading.speed)) == [(999, 40.0), (1000, 50.0)]
+  expect session.fine_times == [999_000, 999_500, 1_000_100] and session.finishes == [1000]
+  expect refusal("{rows}1.0004,70,0,0,\n") == BadRow { line_number: 5, problem: :time_repeated }
+}
+
+test "times are fine if any sample's is written with more than three decimals" {
+  for time in ["2.0000", "2.000000001", "20005e-4", "2.00E-2", "2.000000e+00", "2.00005e1"] {
+    expect parse_rows("0,50,0,0,\n{time},{each("50", "")},0,0,\n").fine_times is not none
+  }
+
+  for time in ["2", "2.", " 2.001 ", "2001e-3", "2.0005e1", "2.000500E+03"] {
+    expect parse_rows("0,50,0,0,\n0.0005,,,,finish\n{time},50,0,0,\n").fine_times is none
+  }
+}
+
 test "a time is read to the nearest millisecond, with a half rounded up" (second: u16) {
   start = each(-70_000, 0, 1_800_000_000) + Int(second)
   for tenths in start * 10_000..(start + 1) * 10_000 by 5 {
     cell = "{if tenths < 0 { "-" } else { "" }}{tenths.abs() / 10_000}.{(tenths.abs() % 10_000).zero_pad(4)}"
-    expect parse_time(cell) == (tenths + 5).floor_div(10)
+    expect parse_time(cell).map(to_millis) == (tenths + 5).floor_div(10)
   }
 }
 
