@@ -43,6 +43,7 @@ pub data Drive {
   off: List<(Int, Int)> = [],
   braking: List<(Int, Int)> = [],
   missing: List<(Int, Int)> = [],
+  lines: List<(Int, Line)> = [],
 }
 
 fn is_within(periods: [(Int, Int)], time: Int) -> Bool {
@@ -63,7 +64,9 @@ pub fn Drive.reading(self, time: Int) -> Reading? {
 
 pub fn two_laps(first: Drive, second: Drive) -> List<Lap> {
   (middle, end) = (first.end(), first.end() + second.end())
-  laps.split(record(end, [(0, :finish), (middle, :finish), (end, :finish)], time => {
+  finishes = [0, middle, end].map(time => (time, Line.finish))
+  others = first.lines + second.lines.map(((time, line)) => (middle + time, line))
+  laps.split(record(end, finishes + others, time => {
     if time < middle { first.reading(time) } else { second.reading(time - middle) }
   }))
 }

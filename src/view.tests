@@ -489,3 +489,27 @@ test "a light lift that goes on slowing the car doesn't make a tap the braking p
 
   expect braking_points(turn_of(lap, lap)) == ["500 m", "500 m"]
 }
+
+// Two plain laps, of which the first crosses s1 at 5 s.
+fn with_beacon_at(time: Int) -> List<Lap> {
+  two_laps(
+    Drive { ..plain_lap(), lines: [(5000, :sector(1))] },
+    Drive { ..plain_lap(), lines: [(time, :sector(1))] },
+  )
+}
+
+fn warning_of(length: Str, stretch: Str) -> Text {
+  "The laps differ by {length} from {stretch}, so the sections may be wrong."
+}
+
+test "a sector beacon that's out of place is warned of under the title, and the numbers stay" {
+  rows = rows_of(screen_of(with_beacon_at(9000), ""))
+  expect rows[1] == warning_of("200 m", "finish to s1")
+  expect rows.has("Start +4.261") and rows.any(row => row.starts_with("Turn 1 -4.261"))
+  expect rows_of(screen_of(with_beacon_at(9000), "\r"))[1] == rows[1]
+}
+
+test "a beacon that's 4% out is warned of, and one that's 2% out isn't" {
+  expect rows_of(screen_of(with_beacon_at(5200), ""))[1] == warning_of("10 m", "finish to s1")
+  expect not screen_of(with_beacon_at(5100), "").text().contains("differ")
+}
