@@ -513,3 +513,70 @@ test "a beacon that's 4% out is warned of, and one that's 2% out isn't" {
   expect rows_of(screen_of(with_beacon_at(5200), ""))[1] == warning_of("10 m", "finish to s1")
   expect not screen_of(with_beacon_at(5100), "").text().contains("differ")
 }
+
+// How many milliseconds later than the reference the lap crosses a line.
+type Late = Int where -400 <= it <= 400
+
+// Both laps cover 10 mm each millisecond. The reference crosses a line every 5 s, and the lap may
+// miss any sector line.
+fn expect_warned_as_driven(sectors: [Late?], finish: Late, keys: Str, size: (Int, Int)) {
+  end = 5000 * (sectors.size + 1)
+  var usual = List<(Int, Line)>(), actual = List<(Int, Line)>()
+  var shared: List<(Text, Int, Int)> = [("finish", 0, 0)]
+  for i, crossed in sectors {
+    (time, line) = (5000 * (i + 1), Line.sector(i + 1))
+    usual.push((time, line))
+    late = crossed else continue
+    actual.push((time + late, line))
+    shared.push(("s{i + 1}", time, time + late))
+  }
+
+  shared.push(("finish", end, end + finish))
+  warnings = List.filled_by(shared.size - 1, i => (shared[i], shared[i + 1])).filter_map(pair => {
+    (from, to) = pair
+    error = ((to.2 - from.2) - (to.1 - from.1)).abs()
+    if error * 100 <= 3 * (to.1 - from.1) { return none }
+    warning_of("{(error + 50) / 100} m", "{from.0} to {to.0}")
+  })
+
+  all = two_laps(
+    Drive { speeds: [(end, 36.0)], lines: usual },
+    Drive { speeds: [(end + finish, 36.0)], lines: actual },
+  )
+
+  var app = App.new(all)
+  app.set_reference(0)
+  expect all[1].can_be_reference()
+  var viewer = Viewer.new(app), session = ui.Session.new(size)
+  session.send_keys(keys, uses_alt: false)
+  text = rows_of(render(edit session, edit viewer))[1..].join(" ")
+  expect text.count("differ") == min(warnings.size, 1)
+  if warnings.first() is some(first) { expect text.starts_with(first) }
+}
+
+type Columns = Int where 30 <= it <= 200
+type Rows = Int where 5 <= it <= 60
+
+test "on any screen, the first stretch that's over 3% off is named, and no other" (
+  sectors: [Late?; 3],
+  finish: Late,
+  columns: Columns,
+  rows: Rows,
+) {
+  expect_warned_as_driven(sectors, finish, each("", "\r"), (columns, rows))
+}
+
+test "a stretch has to be over 3% of the reference's to be named, whether it's longer or shorter" {
+  late: Late = each(-151, -150, 150, 151)
+  expect_warned_as_driven([], late, "", (80, 24))
+  expect_warned_as_driven([late, late], late, "", (80, 24))
+  expect_warned_as_driven([0, late], 0, "", (80, 24))
+  expect_warned_as_driven([0, 0], late, "", (80, 24))
+}
+
+test "a flawed lap shows only its own warning" {
+  lap = Drive { ..plain_lap(), lines: [(9000, :sector(1))], missing: [(30_000, 30_100)] }
+  all = two_laps(Drive { ..plain_lap(), lines: [(5000, :sector(1))] }, lap)
+  text = screen_of(all, each("", "\r")).text()
+  expect text.contains("Lap 2: missing samples") and not text.contains("differ")
+}
