@@ -3,7 +3,6 @@
 ## Open questions
 - A lap's own slowing for a corner is still extra if it's over before the reference's lift for that corner begins. The corner then reads like "no braking, no lift, braked at 460 m". Should such a lift count as the corner's?
 - The track's length comes from the laps themselves, so a bad finish beacon can outvote a good one, with no warning. One whole lap loses to two halves, or to two laps that a missed beacon joined if there are no sector lines. And a false beacon in every lap leaves all of them short. Should the user be able to give the track's length?
-- A sector line is trusted however far it stretches a lap, by rule 4. A beacon that fires 200 m from its place moved 2.6 s between the sections of two laps that were alike, with no warning. Should a line be left out, or warned of, if it stretches a sector by over 5%?
 - What a lift sheds is read from its samples, so a wheel that locks in a shared lift can read "slowed 96 km/h more". Should it ignore a brief dip, as a corner's lowest speed does?
 - If the car slows by over 2 km/h at full throttle, as it may up a hill, its top speed ends there, and a later tap of the brake is its braking point. Should a press have to slow the car to count?
 
@@ -17,6 +16,7 @@
 7. Every extra lift that's told is in the samples, at the place given. Every "slowed more" is in both laps' samples, at the place and by the amount given.
 8. A corner that both laps took alike has the same marks for both, whatever light, shared or extra lifts come before or after it.
 9. Where a file's times are finer than a millisecond, a lap that lost a sample is never the reference, and a steady logger's whole lap never has missing samples, even if its clock drifts.
+10. A sound lap with a stretch that's over 3% off the reference's is never shown without the warning.
 
 ## Other rules
 Laps
@@ -42,6 +42,8 @@ Laps
 Track and corners
 - Track position is the reference's own distance. The other lap is scaled to it between the timing lines that both crossed. Speeds are shown as they were logged.
 - If two laps cross the sector lines in different orders, or the compared lap crosses one twice, a crossing that's out of the reference's order isn't used.
+- A *stretch* runs from one timing line that the laps are aligned on to the next. With no sector line in common, the whole lap is one, and its warning says "from finish to finish".
+- Only the first stretch that's over 3% off is named, to the nearest metre, in the overview and the zoom. The warning wraps on a narrow screen. A flawed lap shows only its own warning, and this one makes no lap unsound.
 - A corner is where the reference's speed falls by 8 km/h and rises by as much, once it's smoothed over 0.4 s, which takes a few km/h off a sharp dip. So a bend that's taken flat out isn't one, and the numbers may differ from the circuit's.
 - A corner's section starts 1.5 s before the reference slows, or halfway from the last apex if that's later, and includes the straight after it.
 - "Start" runs from the line to the first corner. There's a "Finish" section only if the reference slows before the line.

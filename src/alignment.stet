@@ -140,3 +140,59 @@ fn stretch(edit aligned: Trace, points: [Point], line_position: Size) {
 
   aligned.add(Point { ..on_line, position: line_position })
 }
+
+// How far a stretch's length may be from the reference's. A speed sensor drifts by much less.
+const stretch_tolerance_percent = 3
+
+// A timing line that the laps are aligned on, and how far each has come there by its own speed.
+// `sector` is none for the finish line.
+pub data AlignedLine { sector: Int?, reference: Size, lap: Size }
+
+// The part of the track from one of those lines to the next.
+pub data Stretch { from: AlignedLine, to: AlignedLine }
+
+// By how many millimetres the laps disagree about its length.
+pub fn Stretch.difference(self) -> Size {
+  ((@to.lap - @from.lap) - (@to.reference - @from.reference)).abs()
+}
+
+spec fn is_off(from: AlignedLine, to: AlignedLine) -> Bool {
+  (usual, actual) = (to.reference - from.reference, to.lap - from.lap)
+  100 * actual > 103 * usual or 100 * actual < 97 * usual
+}
+
+// Returns the first stretch that the laps disagree about, as they do if a beacon is out of place.
+pub fn first_doubtful_stretch(reference: Lap, lap: Lap) -> Stretch? {
+  claim {
+    lines = aligned_lines(reference, lap)
+    match result {
+      none => every i in 1..lines.size { not is_off(lines[i - 1], lines[i]) }
+      some(found) => is_off(found.from, found.to) and any i in 1..lines.size {
+        found.from == lines[i - 1]
+          and found.to == lines[i]
+          and every j in 1..i { not is_off(lines[j - 1], lines[j]) }
+      }
+    }
+  }
+
+  lines = aligned_lines(reference, lap)
+  for i in 1..lines.size {
+    found = Stretch { from: lines[i - 1], to: lines[i] }
+    usual = found.to.reference - found.from.reference
+    if found.difference() * 100 > usual * stretch_tolerance_percent { return found }
+  }
+
+  none
+}
+
+fn aligned_lines(reference: Lap, lap: Lap) -> List<AlignedLine> {
+  sectors = shared_lines(reference, lap).map(anchor => AlignedLine {
+    sector: anchor.line,
+    reference: anchor.position,
+    lap: lap.trace.points[anchor.index].position,
+  })
+
+  start = AlignedLine { sector: none, reference: 0, lap: 0 }
+  end = AlignedLine { sector: none, reference: reference.trace.length(), lap: lap.trace.length() }
+  [start] + sectors + [end]
+}

@@ -1,6 +1,8 @@
 // What the screen shows, and what each key does.
 import extra/term_ui as ui
 import extra/tui { Run, Style }
+import unicode/wrapping
+import ./alignment
 import ./app { App }
 import ./comparison { Comparison }
 import ./lap_picker { Picker }
@@ -15,22 +17,25 @@ pub type Viewer { app: App, is_zoomed: Bool = false, picker: Picker? = none }
 pub fn Viewer.new(take app: App) -> Viewer { Viewer { app } }
 
 pub fn show(edit viewer: Viewer) {
-  title(viewer.app.comparison)
-  if viewer.is_zoomed {
-    zoom.show(viewer.app.comparison, viewer.app.section)
-    hint("←→ section  Esc whole lap  w worst  [ ] next lap  l laps  q quit")
-    if ui.is_pressed(:escape) { viewer.is_zoomed = false }
-  } else {
-    ui.with_size((columns, rows) => overview.show(edit viewer.app, columns, rows))
-    hint("↑↓ section  Enter zoom  w worst  [ ] next lap  l laps  q quit")
-  }
-
+  ui.with_size((columns, _) => show_laps(edit viewer, columns))
   if ui.is_pressed(:enter) { viewer.is_zoomed = not viewer.is_zoomed }
   choice_keys(edit viewer.app)
   if ui.is_pressed(:char('q')) { ui.quit() }
   if ui.is_pressed(:char('l')) { viewer.picker = Picker.new(viewer.app) }
   if edit viewer.picker is some(picker) {
     if lap_picker.show(edit picker, edit viewer.app) { viewer.picker = none }
+  }
+}
+
+fn show_laps(edit viewer: Viewer, columns: Size) {
+  title(viewer.app.comparison, columns)
+  if viewer.is_zoomed {
+    zoom.show(viewer.app.comparison, viewer.app.section)
+    hint("←→ section  Esc whole lap  w worst  [ ] next lap  l laps  q quit")
+    if ui.is_pressed(:escape) { viewer.is_zoomed = false }
+  } else {
+    ui.with_size((_, rows) => overview.show(edit viewer.app, columns, rows))
+    hint("↑↓ section  Enter zoom  w worst  [ ] next lap  l laps  q quit")
   }
 }
 
@@ -47,7 +52,7 @@ fn hint(keys: Str) { ui.label(" {keys}", style: Style { dim: true }) }
 
 fn lap_title(lap: Lap) -> Text { "{lap.number}  {wording.lap_time(lap.time())}" }
 
-fn title(both: Comparison) {
+fn title(both: Comparison, columns: Size) {
   loss = both.total_loss()
   runs: List<Run> = [
     Run { text: " Lap {lap_title(both.lap)}", style: Style { color: plots.lap_color, bold: true } },
@@ -63,9 +68,20 @@ fn title(both: Comparison) {
   ]
   ui.styled_text(runs, wraps: false)
 
+  style = Style { color: :magenta, bold: true }
   if both.lap.flaw() is some(flaw) {
     warning =
       " Lap {both.lap.number}: {flaw.description}. Its total is exact, but its sections may not be."
-    ui.label(warning, style: Style { color: :magenta, bold: true })
+    ui.label(warning, style: style)
+  } else if alignment.first_doubtful_stretch(both.reference, both.lap) is some(stretch) {
+    whole_text(wording.doubt(stretch), style, columns)
   }
+}
+
+// On a short screen, a `ui.text` would give up its rows to what's under it.
+fn whole_text(text: Str, style: Style, columns: Size) {
+  rows = wrapping.at_spaces(text, F64(columns - 1), word => F64(word.char_count()))
+  ui.column(height: :fixed(rows.size), () => {
+    for row in rows { ui.label(" {row}", style: style) }
+  })
 }

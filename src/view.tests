@@ -505,7 +505,7 @@ fn warning_of(length: Str, stretch: Str) -> Text {
 test "a sector beacon that's out of place is warned of under the title, and the numbers stay" {
   rows = rows_of(screen_of(with_beacon_at(9000), ""))
   expect rows[1] == warning_of("200 m", "finish to s1")
-  expect rows.has("Start +4.261") and rows.any(row => row.starts_with("Turn 1 -4.261"))
+  for start in ["Start +4.261", "Turn 1 -4.261"] { expect rows.any(row => row.starts_with(start)) }
   expect rows_of(screen_of(with_beacon_at(9000), "\r"))[1] == rows[1]
 }
 

@@ -1,4 +1,5 @@
 // Puts times, distances and the differences between two laps into a race engineer's words.
+import ./alignment { AlignedLine, Stretch }
 import ./comparison { Comparison }
 import ./lifts { BendLift, km_h }
 import ./marks { Marks, Onset }
@@ -22,6 +23,15 @@ pub fn lap_time(ms: Size) -> Text { "{ms / 60_000}:{seconds(ms % 60_000).pad_sta
 pub fn metres(mm: Size) -> Text { "{(mm + 500) / 1000} m" }
 
 fn speed(millionths: Int) -> Text { "{(millionths + km_h / 2) / km_h} km/h" }
+
+fn line_name(line: AlignedLine) -> Text {
+  if line.sector is some(number) { "s{number}" } else { "finish" }
+}
+
+pub fn doubt(stretch: Stretch) -> Text {
+  place = "from {line_name(stretch.from)} to {line_name(stretch.to)}"
+  "The laps differ by {metres(stretch.difference())} {place}, so the sections may be wrong."
+}
 
 // Says what the lap did differently from the reference in this section.
 pub fn how(both: Comparison, section: Size) -> Text {
