@@ -44,6 +44,8 @@ pub data Drive {
   braking: List<(Int, Int)> = [],
   missing: List<(Int, Int)> = [],
   lines: List<(Int, Line)> = [],
+  // The samples at these times read these speeds.
+  misread: List<(Int, F64)> = [],
 }
 
 fn is_within(periods: [(Int, Int)], time: Int) -> Bool {
@@ -56,7 +58,7 @@ pub fn Drive.reading(self, time: Int) -> Reading? {
   if is_within(@missing, time) { return none }
   is_braking = is_within(@braking, time)
   Reading {
-    speed: ramp(@speeds, time),
+    speed: @misread.first_where(sample => sample.0 == time)?.1 else ramp(@speeds, time),
     throttle: if is_braking or is_within(@off, time) { 0.0 } else { 100.0 },
     brake: if is_braking { 80.0 } else { 0.0 },
   }

@@ -580,3 +580,19 @@ test "a flawed lap shows only its own warning" {
   text = screen_of(all, each("", "\r")).text()
   expect text.contains("Lap 2: missing samples") and not text.contains("differ")
 }
+
+// The plain lap, which also brakes at 1240 m for 1 s, and sheds 18 km/h.
+fn dabbing_for_bend() -> Drive {
+  lap = plain_lap([(26_000, 180.0), (27_000, 162.0), (30_000, 180.0)], end: 40_200)
+  Drive { ..lap, braking: [(10_000, 12_000), (26_000, 27_000)] }
+}
+
+test "a wheel that locks in a bend isn't what the lap shed" {
+  lap = Drive { ..dabbing_for_bend(), misread: [(26_500, 81.0)] }
+  expect table_of(lap, bend_lap())[1] == "Turn 1 +0.111 slowed 11 km/h more at 1242 m"
+}
+
+test "a wheel that locks in the reference's bend doesn't hide what the lap lost" {
+  reference = Drive { ..bend_lap(), misread: [(26_500, 86.4)] }
+  expect table_of(dabbing_for_bend(), reference)[1] == "Turn 1 +0.089 slowed 11 km/h more at 1238 m"
+}
