@@ -85,3 +85,16 @@ pub fn lift_after_corner() -> Drive {
   lap = plain_lap([(26_000, 180.0), (28_000, 162.0), (32_000, 180.0)], end: 40_300)
   Drive { ..lap, off: [(26_000, 28_000)] }
 }
+
+// The wheel is locked around `middle`, for `reach` ms to each side, and reads up to `depth` km/h
+// slow.
+pub type Middle = Int where 7000 <= it <= 9000
+pub type Reach = Int where 5 <= it <= 95
+pub type Depth = Int where 10 <= it <= 80
+pub data Lock { middle: Middle, reach: Reach, depth: Depth, is_gradual: Bool }
+
+pub fn Lock.error_at(self, time: Int) -> F64 {
+  left = @reach - (time - @middle).abs()
+  if left <= 0 { return 0.0 }
+  F64(@depth) * if @is_gradual { min(2.0 * F64(left) / F64(@reach), 1.0) } else { 1.0 }
+}

@@ -1,4 +1,4 @@
-import ./helpers { coasting, one_lap, ramp }
+import ./helpers { Lock, coasting, one_lap, ramp }
 import ./laps
 import ./recording { Reading, Recording, Sample }
 
@@ -68,19 +68,6 @@ test "a locked wheel isn't the lowest speed" {
 
 test "a wheel that locks just before the apex isn't the lowest speed" {
   expect 80.0 <= drive([], [], locks_at: 7900).marks.lowest_speed < 82.0
-}
-
-// The wheel is locked around `middle`, for `reach` ms to each side, and reads up to `depth` km/h
-// slow.
-type Middle = Int where 7000 <= it <= 9000
-type Reach = Int where 5 <= it <= 95
-type Depth = Int where 10 <= it <= 80
-data Lock { middle: Middle, reach: Reach, depth: Depth, is_gradual: Bool }
-
-fn Lock.error_at(self, time: Int) -> F64 {
-  left = @reach - (time - @middle).abs()
-  if left <= 0 { return 0.0 }
-  F64(@depth) * if @is_gradual { min(2.0 * F64(left) / F64(@reach), 1.0) } else { 1.0 }
 }
 
 test "wherever a wheel locks, the lowest speed is the car's own" (lock: Lock) {
