@@ -3,7 +3,6 @@
 ## Open questions
 - A lap's own slowing for a corner is still extra if it's over before the reference's lift for that corner begins. The corner then reads like "no braking, no lift, braked at 460 m". Should such a lift count as the corner's?
 - The track's length comes from the laps themselves, so a bad finish beacon can outvote a good one, with no warning. One whole lap loses to two halves, or to two laps that a missed beacon joined if there are no sector lines. And a false beacon in every lap leaves all of them short. Should the user be able to give the track's length?
-- What a lift sheds is read from its samples, so a wheel that locks in a shared lift can read "slowed 96 km/h more". Should it ignore a brief dip, as a corner's lowest speed does?
 - If the car slows by over 2 km/h at full throttle, as it may up a hill, its top speed ends there, and a later tap of the brake is its braking point. Should a press have to slow the car to count?
 
 ## Rules that must always hold
@@ -64,6 +63,7 @@ Lifts
 - A *lift* lasts from a sample under 95% throttle to the next at 95% or more, or to the lap's end, and is at least 0.5 s long. One that began before the finish line counts from the lap's first sample.
 - The time off the throttle that ends at the reference's return to full throttle is its lift for that corner, however short it is. It counts as a lift of the reference in the rules below, but a short one is never light. That return is found as if the lifts that would be light without it took no marks.
 - A lift *sheds* the speed at its first sample, less its lowest speed, counting the sample that ends it. If the lap ends between two samples, none does.
+- A brief dip that a corner's lowest speed would ignore is left out of that, in either lap. If it's at either end of the lift, the nearest sample beyond it stands in. One that's no more than 2 km/h under the steady speed is taken for noise and counts, as does one of up to 4 km/h at the lift's bottom.
 - A lift of the reference is *light* if it sheds under 20 km/h, is at least 0.5 s from the reference's other lifts in that lap, and isn't the last to begin at or before some corner's apex.
 - A lift of the compared lap is *extra* if, by track position, it overlaps no lift of the reference and covers no corner's apex. Two lifts don't overlap if one ends where the other begins, but an apex at either end of a lift is covered.
 - It's *shared* if it covers no apex, and overlaps one or more light lifts and no other lift of the reference.

@@ -1,4 +1,5 @@
 // Splits a session into laps, and measures each one's distance from its speed.
+import ./dips
 import ./flaws { Cadence, Flaw, Gap }
 import ./lifts { Lift }
 import ./recording { Millis, Reading, Recording, SectorCrossing }
@@ -75,6 +76,11 @@ spec fn is_true_to(lap: Lap, session: Recording, cadence: Cadence, index: Size) 
     and has_each_crossing(lap, session, start)
     and lifts.miss_no_sample(lap.lifts, session.samples, start, end)
     and every lift in lap.lifts { lifts.is_in_samples(lift, session.samples, start, end) }
+    and every lift in lap.lifts {
+      if dips.around(lap.trace, lift.from, lift.to) returns left_out {
+        lifts.is_shed_in(lift, session.samples, start, left_out)
+      }
+    }
 }
 
 // A lap runs from one crossing of the finish line to the next.
@@ -167,7 +173,7 @@ fn cut_lap(session: Recording, cadence: Cadence, index: Size) -> Lap {
     number: index + 1,
     trace,
     splits,
-    lifts: lifts.find(session, start, end),
+    lifts: lifts.find(session, start, end, trace),
     gaps: flaws.gaps_in_lap(session, cadence, index),
     is_pit_lap: flaws.is_pit_lap(session, start, end),
     is_one_circuit: crosses_each_line_once,

@@ -1,4 +1,5 @@
 // Finds where a lap came off the throttle, and which of those lifts weren't for a corner.
+import ./dips
 import ./flaws { Gap }
 import ./recording { Millis, Recording, Sample }
 import ./trace { Trace }
@@ -16,7 +17,7 @@ const min_notable_excess = 2 * km_h
 
 // From a sample that's off full throttle to the next that's on it, or to the lap's end. The times
 // are in milliseconds from the start of the lap. It sheds the speed at its first sample, less its
-// lowest speed, counting the sample that ends it.
+// lowest speed, counting the sample that ends it but no brief dip.
 pub data Lift { from: Size, to: Size, is_braked: Bool, shed: Int }
 
 // A brief one may be just a gear change, so it's never light, extra or told.
@@ -58,15 +59,48 @@ pub spec fn is_in_samples(lift: Lift, samples: [Sample], start: Int, end: Int) -
       or any sample in samples { sample.time == to and sample.reading.throttle >= 95.0 })
     and lift.is_braked
       == any sample in samples { from <= sample.time < to and sample.reading.brake >= 5.0 }
-    and any i in 0..samples.size {
-      samples[i].time == from and any j in 0..samples.size {
-        from <= samples[j].time <= to
-          and every sample in samples {
-            not (from <= sample.time <= to and sample.reading.speed < samples[j].reading.speed)
-          }
-          and is_fall(lift.shed, samples[i].reading.speed, samples[j].reading.speed)
-      }
+}
+
+// Whether the lift of the lap from `start` sheds what its samples show, apart from those whose
+// times in the lap are `left_out`.
+pub spec fn is_shed_in(lift: Lift, samples: [Sample], start: Int, left_out: Set<Int>) -> Bool {
+  any first in 0..samples.size {
+    samples[first].time == start + lift.from and any last in first..samples.size {
+      samples[last].time <= start + lift.to
+        and (last == samples.size - 1 or start + lift.to < samples[last + 1].time)
+        and is_shed_over(lift.shed, samples, first, last, start, left_out)
     }
+  }
+}
+
+// If either end is left out, the nearest sample beyond it that isn't stands in.
+spec fn is_shed_over(
+  shed: Int,
+  samples: [Sample],
+  first: Int,
+  last: Int,
+  start: Int,
+  left_out: Set<Int>,
+) -> Bool {
+  0 <= first <= last < samples.size and any from in 0..first + 1 {
+    any to in last..samples.size {
+      not left_out.has(samples[from].time - start)
+        and not left_out.has(samples[to].time - start)
+        and every i in from + 1..first + 1 { left_out.has(samples[i].time - start) }
+        and every i in last..to { left_out.has(samples[i].time - start) }
+        and is_fall_to_lowest(shed, samples[from..to + 1], start, left_out)
+    }
+  }
+}
+
+spec fn is_fall_to_lowest(shed: Int, samples: [Sample], start: Int, left_out: Set<Int>) -> Bool {
+  any j in 0..samples.size {
+    not left_out.has(samples[j].time - start)
+      and every sample in samples {
+        left_out.has(sample.time - start) or not (sample.reading.speed < samples[j].reading.speed)
+      }
+      and is_fall(shed, samples[0].reading.speed, samples[j].reading.speed)
+  }
 }
 
 // Whether every sample of the lap that's off full throttle is in one of these lifts.
@@ -90,9 +124,13 @@ pub spec fn are_in_order(all: [Lift]) -> Bool {
 }
 
 // Returns the brief ones too. This reads the samples and not the lap's trace, whose points on the
-// timing lines are estimates.
-pub fn find(session: Recording, start: Millis, end: Millis) -> List<Lift> {
+// timing lines are estimates. The trace only says where the dips are.
+pub fn find(session: Recording, start: Millis, end: Millis, trace: Trace) -> List<Lift> {
   claim every lift in result { is_in_samples(lift, session.samples, start, end) }
+  claim every lift in result {
+    is_shed_in(lift, session.samples, start, dips.around(trace, lift.from, lift.to))
+  }
+
   claim miss_no_sample(result, session.samples, start, end)
   claim are_in_order(result)
 
@@ -109,6 +147,9 @@ pub fn find(session: Recording, start: Millis, end: Millis) -> List<Lift> {
     }
 
     invariant miss_no_sample(found, samples[..min(first, past)], start, end)
+    invariant every lift in found {
+      is_shed_in(lift, samples, start, dips.around(trace, lift.from, lift.to))
+    }
 
     var next = first, is_braked = false
     while next < past and not samples[next].reading.is_full_throttle() {
@@ -123,8 +164,11 @@ pub fn find(session: Recording, start: Millis, end: Millis) -> List<Lift> {
     to = (if next < past { samples[next].time } else { end }) - start
     if from < to {
       is_ended_by_sample = next < samples.size and samples[next].time == start + to
-      shed = shed_over(samples[first..if is_ended_by_sample { next + 1 } else { next }])
-      found.push(Lift { from, to, is_braked, shed })
+      last = if is_ended_by_sample { next } else { next - 1 }
+      left_out = dips.around(trace, from, to)
+      lift = Lift { from, to, is_braked, shed: shed_over(samples, first, last, start, left_out) }
+      prove is_shed_in(lift, samples, start, left_out)
+      found.push(lift)
     }
 
     first = next + 1
@@ -133,13 +177,23 @@ pub fn find(session: Recording, start: Millis, end: Millis) -> List<Lift> {
   found
 }
 
-fn shed_over(samples: [Sample]) -> Int {
-  claim any j in 0..samples.size {
-    every sample in samples { not (sample.reading.speed < samples[j].reading.speed) }
-      and is_fall(result, samples[0].reading.speed, samples[j].reading.speed)
-  }
+fn shed_over(samples: [Sample], first: Size, last: Size, start: Millis, left_out: Set<Int>) -> Int {
+  require first <= last < samples.size
+  claim is_shed_over(result, samples, first, last, start, left_out)
 
-  lowest = samples.min_by(sample => sample.reading.speed) else panic("a lift has a sample")
+  // Neither of the session's own ends is ever in a dip.
+  var from = first, to = last
+  while left_out.has(samples[from].time - start) { from -= 1 }
+  while left_out.has(samples[to].time - start) { to += 1 }
+  fall_to_lowest(samples[from..to + 1], start, left_out)
+}
+
+fn fall_to_lowest(samples: [Sample], start: Millis, left_out: Set<Int>) -> Int {
+  require not samples.is_empty() and not left_out.has(samples[0].time - start)
+  claim is_fall_to_lowest(result, samples, start, left_out)
+
+  lowest = samples.min_by(sample => (left_out.has(sample.time - start), sample.reading.speed))
+    else panic("a lift has a sample")
   ((samples[0].reading.speed - lowest.reading.speed) * F64(km_h)).round().to_int()
     else panic("a recording's speeds are bounded")
 }

@@ -9,15 +9,20 @@ fn off_during(periods: [(Int, Int)], time: Int) -> Reading {
   Reading { speed: 36.0, throttle: if is_off { 0.0 } else { 100.0 }, brake: 0.0 }
 }
 
+fn lifts_in(take session: Recording, start: Millis, end: Millis) -> List<Lift> {
+  for time in [start, end] { session.add_crossing(time, :finish) }
+  laps.split(session)[0].lifts
+}
+
 fn times(found: [Lift]) -> List<(Int, Int)> {
   found.filter(lift => not lift.is_brief()).map(lift => (Int(lift.from), Int(lift.to)))
 }
 
 test "a lift across the finish line is cut there, and each part has to be long enough" {
   session = record(6000, [], time => off_during([(2600, 3700), (5000, 7000)], time))
-  expect times(find(session, 0, 3000)).is_empty()
-    and times(find(session, 0, 3100)) == [(2600, 3100)]
-  expect times(find(session, 2950, 5950)) == [(50, 750), (2050, 3000)]
+  expect times(lifts_in(session, 0, 3000)).is_empty()
+    and times(lifts_in(session, 0, 3100)) == [(2600, 3100)]
+  expect times(lifts_in(session, 2950, 5950)) == [(50, 750), (2050, 3000)]
 }
 
 test "a lift sheds its first speed less its lowest, counting a sample that ends it" {
@@ -26,8 +31,8 @@ test "a lift sheds its first speed less its lowest, counting a sample that ends 
     speed: if time == 1200 { 200.0 } else { 128.2 - F64(time - 1000) / 50.0 },
   })
 
-  expect find(session, 0, each(3000, 2000)).map(lift => lift.shed) == [20 * km_h]
-  expect find(session, 0, 1990).map(lift => lift.shed) == [18 * km_h]
+  expect lifts_in(session, 0, each(3000, 2000)).map(lift => lift.shed) == [20 * km_h]
+  expect lifts_in(session, 0, 1990).map(lift => lift.shed) == [18 * km_h]
 }
 
 // A lift from 7.5 s to 8.5 s, which is slowest as it ends, and regains `regained` km/h in a second.
@@ -48,8 +53,7 @@ fn shed_with(interval: Int, speed: fn(Int) -> F64) -> F64 {
     session.add_sample(Sample { time, reading })
   }
 
-  for time in [0, 10_000] { session.add_crossing(time, :finish) }
-  [lift] = laps.split(session)[0].lifts else panic("it has one lift")
+  [lift] = lifts_in(session, 0, 10_000) else panic("it has one lift")
   F64(lift.shed) / F64(km_h)
 }
 
@@ -63,8 +67,9 @@ test "wherever a wheel locks, a lift sheds what the car did" (bend: Bend, lock: 
     shed = shed_with(interval, time => bend.speed_at(time) - moved.error_at(time))
 
     // The car's own speed is hidden during the lock. As in a corner, the edge of one may count.
+    // That's measured from the steady speed, which a lock lowers by up to 0.2 s of the slowing.
     hidden = F64(bend.regained * (2 * lock.reach + interval)) / 1000.0
-    edge = if errors.all(error => error < 7.0) { 7.0 } else { 2.0 }
+    edge = if errors.all(error => error < 7.0) { 7.0 } else { 2.0 + F64(bend.drop) / 5.0 }
     expect (shed - F64(bend.drop)).abs() <= hidden + edge
   }
 }
@@ -107,7 +112,12 @@ test "with no brief dip, a lift sheds just its first speed less its lowest" (
 
   during = speeds[7500 / interval..=8500 / interval]
   lowest = during.min_by(speed => speed) else panic("it has samples")
-  expect (shed_with(interval, time => speeds[time / interval]) - (during[0] - lowest)).abs() < 1e-6
+
+  // If a long dip is still falling steeply as it ends, a corner takes its last 0.2 s for a lock.
+  // With noise, they can look like a shallow dip too.
+  last_fall = F64(2 * bend.drop + 2 * noise) / 10.0
+  expect (shed_with(interval, time => speeds[time / interval]) - (during[0] - lowest)).abs()
+    <= if depth > 0 and last_fall >= (if noise > 0 { 2.0 } else { 4.0 }) { last_fall } else { 1e-6 }
 }
 
 // Returns when each light lift begins.

@@ -1,5 +1,6 @@
 // Finds how a lap took a corner: where it braked, was slowest and got back to full throttle.
 import ./corners
+import ./dips
 import ./lifts { BendLift, Lift }
 import ./sections { Corner }
 import ./trace { Point, Trace, steadying_ms }
@@ -17,9 +18,6 @@ const settling_ms = 500
 
 // A smaller rise in speed, in km/h, may be the sensor's noise.
 const min_rise = 2.0
-
-// A sample that's no more than this many km/h too slow may be just noise, and not a locked wheel.
-const min_lock_depth = 4.0
 
 // Where a pedal went down. With `already`, it had been down since before the corner.
 pub type Onset = at(Size) | already | absent
@@ -254,25 +252,12 @@ fn slowest_point(trace: Trace, search: Search) -> Size {
 // is looked for further out.
 fn slowest_near(trace: Trace, points: [Point], time: Size) -> Size {
   (first, past) = within(points, time, 2 * steadying_ms)
-  has_lock = points[first..past].any(point => is_locked(trace, point))
+  has_lock = points[first..past].any(point => dips.is_locked(trace, point))
   least = if has_lock { trace.steady_speed(time) } else { 0.0 }
   (from, to) = within(points, time, steadying_ms)
   slowest =
     points[from..to].find_min_by(point => (point.reading.speed < least, point.reading.speed))
   from + (slowest else panic("there's a point at that time"))
-}
-
-// A sharp apex is under the steady speed too, but the slope on each side leads down to it.
-fn is_locked(trace: Trace, point: Point) -> Bool {
-  ceiling = point.reading.speed + min_lock_depth
-  trace.steady_speed(point.time) > ceiling and [-steadying_ms, steadying_ms].any(step => {
-    2.0 * speed_at(trace, point.time + step) - speed_at(trace, point.time + 2 * step) > ceiling
-  })
-}
-
-// Past either end of the lap, it's the speed on the line.
-fn speed_at(trace: Trace, time: Int) -> F64 {
-  trace.point_at_time(time.clamp(0, trace.duration())).reading.speed
 }
 
 // Returns the range of the points that are at most `reach` from this time.

@@ -1,3 +1,4 @@
+import ./dips
 import ./helpers { ramp, record }
 import ./laps
 import ./lifts { Lift }
@@ -114,6 +115,18 @@ fn ModelLift.overlaps(self, other: ModelLift) -> Bool { other.start < @end and @
 
 fn ModelLift.is_long(self) -> Bool { @to - @from >= 500 }
 
+// lifts.tests checks which samples are in a brief dip. One at either end of the lift gives way to
+// the nearest beyond it.
+fn model_shed(samples: [Sample], line: Int, from: Size, to: Size, trace: Trace) -> Int {
+  left_out = dips.around(trace, from, to)
+  kept = samples.filter(each => not left_out.has(each.time - line))
+  last = samples.last_where(each => each.time <= line + to) else panic("it has a sample")
+  before = kept.last_where(each => each.time <= line + from) else panic("no dip is that early")
+  after = kept.first_where(each => each.time >= last.time) else panic("no dip is that late")
+  during = kept.filter(each => before.time <= each.time <= after.time).map(tenths_of)
+  during[0] - (during.min() else panic("it has a sample"))
+}
+
 // Reads each time off the throttle in the lap that starts at `line`, from the logger's samples.
 fn model_lifts(samples: [Sample], line: Int, trace: Trace) -> List<ModelLift> {
   own = samples
@@ -127,8 +140,7 @@ fn model_lifts(samples: [Sample], line: Int, trace: Trace) -> List<ModelLift> {
     to = own[index..].first_where(next => next.reading.throttle >= 95.0)?.time else trace.duration()
     brakes = own.any(each => from <= each.time < to and each.reading.brake >= 5.0)
     (start, end) = (trace.point_at_time(from).position, trace.point_at_time(to).position)
-    during = samples.filter(each => from <= each.time - line <= to).map(tenths_of)
-    shed = during[0] - (during.min() else panic("it has a sample"))
+    shed = model_shed(samples, line, from, to, trace)
     found.push(ModelLift {
       from,
       to,
