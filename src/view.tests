@@ -596,3 +596,33 @@ test "a wheel that locks in the reference's bend doesn't hide what the lap lost"
   reference = Drive { ..bend_lap(), misread: [(26_500, 86.4)] }
   expect table_of(dabbing_for_bend(), reference)[1] == "Turn 1 +0.089 slowed 11 km/h more at 1238 m"
 }
+
+// It dabs the brake at 500 m, and goes on slowing at full throttle. Turn 1 starts at 425 m.
+const dab_reference = Drive {
+  speeds: [(10_000, 180.0), (10_400, 162.0), (12_400, 144.0), (16_200, 180.0), (40_700, 180.0)],
+  braking: [(10_000, 10_400)],
+}
+
+test "braking that's over before the reference's begins is still the corner's" {
+  lap = Drive {
+    speeds: [(9000, 180.0), (9800, 162.0), (12_600, 144.0), (16_000, 180.0), (40_800, 180.0)],
+    braking: [(9000, 9800)],
+  }
+
+  expect table_of(lap, dab_reference)[1]
+    == "Turn 1 +0.100 braked 50 m earlier, throttle 31 m earlier"
+  frame = turn_of(lap, dab_reference)
+  expect marks_of(frame)[1].starts_with("450 m") and marks_of(frame)[1].ends_with("488 m")
+  expect not rows_of(frame).any(row => row.starts_with("metres") and row.contains("╵1000"))
+}
+
+test "braking that's over before a corner's section begins stays extra" {
+  straight: List<(Int, F64)> = [(2000, 180.0), (2800, 162.0), (6000, 180.0), (10_200, 180.0)]
+  lap = Drive {
+    speeds: straight + [(10_600, 162.0), (12_600, 144.0), (16_400, 180.0), (40_900, 180.0)],
+    braking: [(2000, 2800)],
+  }
+
+  expect table_of(lap, dab_reference)
+    == ["Start +0.200 braked at 100 m", "Turn 1 0.000 no braking, no lift"]
+}
