@@ -1,7 +1,6 @@
 # Notes
 
 ## Open questions
-- A lap's own slowing for a corner is still extra if it's over before the reference's lift for that corner begins. The corner then reads like "no braking, no lift, braked at 460 m". Should such a lift count as the corner's?
 - The track's length comes from the laps themselves, so a bad finish beacon can outvote a good one, with no warning. One whole lap loses to two halves, or to two laps that a missed beacon joined if there are no sector lines. And a false beacon in every lap leaves all of them short. Should the user be able to give the track's length?
 - If the car slows by over 2 km/h at full throttle, as it may up a hill, its top speed ends there, and a later tap of the brake is its braking point. Should a press have to slow the car to count?
 
@@ -66,7 +65,9 @@ Lifts
 - A brief dip that a corner's lowest speed would ignore is left out of that, in either lap. If it's at either end of the lift, the nearest sample beyond it stands in. One that's no more than 2 km/h under the steady speed is taken for noise and counts, as does one of up to 4 km/h at the lift's bottom.
 - A lift of the reference is *light* if it sheds under 20 km/h, is at least 0.5 s from the reference's other lifts in that lap, and isn't the last to begin at or before some corner's apex.
 - A lift of the compared lap is *extra* if, by track position, it overlaps no lift of the reference and covers no corner's apex. Two lifts don't overlap if one ends where the other begins, but an apex at either end of a lift is covered.
-- It's *shared* if it covers no apex, and overlaps one or more light lifts and no other lift of the reference.
+- One that would be extra is the corner's *own* if it ends inside that corner's section, after its start, and the lap then stays at full throttle up to and including the apex. Even a gear change on the way leaves it extra. This holds whatever the reference did there, even if it took the corner flat out.
+- A corner's own lift takes its marks, isn't told, and leaves the zoom as it is. The marks are looked for from its start, and its braking counts even if the car then regains its top speed. To the corner before, it's still like an extra lift.
+- A lift of the compared lap is *shared* if it covers no apex, and overlaps one or more light lifts and no other lift of the reference.
 - If it would be shared but lasts under 0.5 s, it takes no marks either. It's never told, and leaves the zoom as it is.
 - An extra lift is told in the section where it begins, Start and Finish included, in the table and in the zoom: "lifted at 1240 m", or "braked at 1240 m" if the brake reaches 5% during it.
 - A shared lift that sheds at least 2 km/h more than the light lifts that it overlaps do together is told as "slowed 11 km/h more at 100 m", to the nearest km/h, with a half rounded up. It follows an extra lift's rules for its section, its order, missing samples, the zoom and wrapping.

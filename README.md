@@ -44,7 +44,7 @@ It opens on the second fastest sound lap, against the fastest, with the worst co
 | l | List the laps. There, Enter compares one, and r makes it the reference |
 | q | Quit |
 
-Where the lap comes off the throttle for half a second or more and the reference is flat out, the section says "lifted at 1240 m" or "braked at 1240 m", and its zoom takes in the whole section. Such an *extra lift* doesn't take a corner's marks.
+Where the lap comes off the throttle for half a second or more and the reference is flat out, the section says "lifted at 1240 m" or "braked at 1240 m", and its zoom takes in the whole section. Such an *extra lift* doesn't take a corner's marks. But if it ends inside a corner's section, and the lap then stays at full throttle to the apex, it's that corner's *own* lift: it takes the marks, and isn't told as a lift.
 
 Nor does a bend that both laps lift for, if the reference's lift there is *light*: it sheds under 20 km/h, is at least half a second from its other lifts, and isn't its last to begin at or before an apex. If the lap's *shared* lift sheds at least 2 km/h more, the section says "slowed 11 km/h more at 100 m", and zooms out in the same way. A brief dip in the speed, such as a locked wheel, doesn't count toward what either lift sheds.
 
@@ -95,7 +95,7 @@ Marks
 Lifts
 - A lap's lifts are just those in its samples, and none is missed. Each runs from a sample where the throttle drops under 95%, or the lap's first, to the next at 95% or more, or the lap's end. It counts as braked just when one of its samples has 5% brake or more, and its place is read from the aligned lap at the time of its first sample.
 - A lift of the reference is light just when the rule above says so. Every lift of half a second counts toward that rule. Which shorter ones count, as a corner's lift, is only tested.
-- A section lists a lift just when it begins there, lasts half a second, and is extra, or is shared and sheds at least 2 km/h more. It's flagged as not to be told just when it touches one of the lap's gaps. Where those gaps are is only tested.
+- A section lists a lift just when it begins there, lasts half a second, and is extra and no corner's own, or is shared and sheds at least 2 km/h more. It's flagged as not to be told just when it touches one of the lap's gaps. Where those gaps are is only tested.
 - The amount of a "slowed more" is what the lift sheds, less what the light lifts that it overlaps shed together, and what each sheds is read from its samples, less those in a brief dip. If either end is in one, the nearest sample beyond it stands in. Telling which samples those are is only tested.
 
 These start from the rows as they were read, where the first sample in a millisecond stands for a second one. They end before anything is put into words or drawn, and hold for calls that return.
@@ -105,7 +105,7 @@ These start from the rows as they were read, where the first sample in a millise
 - That a whole session isn't taken for one with missing samples, and that one lost sample is found, for a steady logger at every whole rate from 1 to 1,000 a second. With fine times, its clock may drift too. Without them, from about 500 up, jitter or a rate that isn't whole can hide one lost sample.
 - Distance, the time at a position between two samples, and the correction of drift between two timing lines.
 - That a piece of a lap, cut off by a false beacon, isn't sound. That takes a session of mostly whole laps, whose lengths differ by less than the piece.
-- Finding the corners, and choosing the samples for their marks. That includes keeping each corner's marks when a lap brakes early or late for the next or the last, or locks a wheel at the apex.
+- Finding the corners, and choosing the samples for their marks. That includes keeping each corner's marks when a lap brakes early or late for the next or the last, or locks a wheel at the apex, and giving a corner's own lift its marks.
 - That a corner which both laps took alike has the same marks for both, whatever the light, shared or extra lifts. They're exactly the same on laps that share their samples. On corners of many shapes, with pedals that travel and up to 0.8 km/h of noise in the speed, each lap's braking point and return to full throttle are within 5 m of where it was driven.
 - That a wheel which locks for under 0.2 s, anywhere in a lift, changes what it sheds by a few km/h at most, and that noise of up to 0.8 km/h isn't taken for one.
 - The words, their rounding, and the screens, including that the table as it's printed adds up.

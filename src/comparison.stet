@@ -31,7 +31,8 @@ pub type Comparison {
   pub readonly timings: List<Timing>,
   // One for each section too, which is none if that isn't a corner.
   pub readonly marks: List<CornerMarks?>,
-  // The lap's extra lifts, and the shared ones that slowed it more, in track order.
+  // The lap's extra lifts that are no corner's own, and the shared ones that slowed it more, in
+  // track order.
   notable_lifts: List<BendLift>,
   usual: ProofOnly<Baseline>,
 }
@@ -63,7 +64,7 @@ pub type Comparison {
   // No lift that the rules would tell is left out, and no other is let in.
   claim baseline.are_counted_of(@usual.lifts, @reference)
   claim baseline.has_just_the_light(@usual.light, @usual.judged_among, @reference, @layout.apexes())
-  claim are_just_the_notable(@notable_lifts, @lap, @aligned, @reference, @usual, @layout.apexes())
+  claim are_just_the_notable(@notable_lifts, @lap, @aligned, @reference, @usual, @layout)
 
 spec fn are_just_the_notable(
   bends: [BendLift],
@@ -71,7 +72,7 @@ spec fn are_just_the_notable(
   aligned: Trace,
   reference: Lap,
   usual: Baseline,
-  apexes: [Size],
+  layout: Layout,
 ) -> Bool {
   lifts.are_in_track_order(bends)
     and every bend in bends {
@@ -79,8 +80,9 @@ spec fn are_just_the_notable(
     }
     and every lift in lap.lifts {
       lifts.includes(bends, lift)
-        == (lifts.is_bend(lift, aligned, reference.trace, usual.lifts, usual.light, apexes)
-          and lifts.is_worth_telling(lift, aligned, usual.light))
+        == (lifts.is_bend(lift, aligned, reference.trace, usual.lifts, usual.light, layout.apexes())
+          and lifts.is_worth_telling(lift, aligned, usual.light)
+          and not lifts.is_corners_own(lift, aligned, lap.lifts, usual.light, layout.sections))
     }
 }
 
@@ -113,8 +115,8 @@ pub fn Comparison.new(reference: Lap, lap: Lap) -> Comparison {
     layout.apexes(),
     lap.gaps,
   )
-  found = mark_corners(layout, usual.corners, aligned, bends, lap.gaps)
-  notable_lifts = lifts.notable(bends)
+  found = mark_corners(layout, usual.corners, aligned, lap.lifts, bends, lap.gaps)
+  notable_lifts = lifts.notable(bends, aligned, lap.lifts, layout.sections)
   prove every bend in bends {
     bend.is_notable() == lifts.is_worth_telling(bend.lift, aligned, usual.light)
   } by {
@@ -137,6 +139,7 @@ fn mark_corners(
   layout: Layout,
   examples: [Example?],
   lap: Trace,
+  actual: [Lift],
   bends: [BendLift],
   gaps: [Gap],
 ) -> List<CornerMarks?> {
@@ -156,9 +159,14 @@ fn mark_corners(
       continue
     }
 
-    found = marks.find(lap, corner, example.top, section.end, bends, last_lowest)
+    before_apex = lifts.beginning_in(bends, 0, corner.apex)
+    own = before_apex.last_items(1).first_where(bend => bend.is_own(section, lap, actual))
+    found = marks.find(lap, corner, example.top, section.end, bends, last_lowest, own)
     last_lowest = found?.lowest_at else 0
-    is_sure = found is some(each) and not has_gap(each, section, corner, lap, gaps)
+
+    // The corner's own lift may begin before its section does.
+    searched = Section { ..section, start: min(section.start, own?.start else section.start) }
+    is_sure = found is some(each) and not has_gap(each, searched, corner, lap, gaps)
     all.push(CornerMarks { reference: example.marks, lap: if is_sure { found } else { none } })
   }
 

@@ -163,12 +163,28 @@ fn drive_with(mistakes: [Mistake], reference: Lap) -> Lap {
   lap_of(driven.flat_map(samples => samples))
 }
 
+// A mistake that's the lap's last lift before the apex, and ends in the section, is how the lap
+// took that corner. A mistake never overlaps a lift of the reference.
+fn is_taken_by_mistake(both: Comparison, section: Section) -> Bool {
+  :corner(corner) = section.part else return false
+  lift = both.lap.lifts.last_where(each => both.aligned.position_at(each.from) <= corner.apex)
+    else return false
+  (start, end) = (both.aligned.position_at(lift.from), both.aligned.position_at(lift.to))
+  section.start < end < corner.apex
+    and both.reference.trace.reading_at((start + end) / 2).is_full_throttle()
+}
+
 fn expect_same_marks(mistakes: [Mistake]) {
   reference = lap_of(circuit_readings())
   lap = drive_with(mistakes, reference)
-  found = compare(reference, lap).marks.filter_map(corner => corner)
-  expect lap.trace.length() == reference.trace.length() and found.size == 4
-  for corner in found { expect corner.lap == corner.reference }
+  both = compare(reference, lap)
+  expect lap.trace.length() == reference.trace.length()
+  expect both.marks.count(corner => corner is not none) == 4
+  for index, section in both.layout.sections {
+    if both.marks[index] is some(corner) and not is_taken_by_mistake(both, section) {
+      expect corner.lap == corner.reference
+    }
+  }
 }
 
 test "a corner that both laps took alike has the same marks, whatever the extra lifts" (
@@ -256,6 +272,18 @@ test "a lift that ends just at the start of a corner's section stays extra" {
   both = compare(all[0], all[1])
   expect both.aligned.position_at(8500) == both.layout.sections[1].start
   expect both.has_notable_lift(0) == (to == 8500)
+}
+
+test "a corner has no marks if samples are missing in its own lift, even before its section" {
+  reference = braking_during(10_000, 10_400)
+  all = two_laps(reference, Drive {
+    ..reference,
+    braking: [],
+    off: [(7500, 9000)],
+    missing: [(7800, 8000)],
+  })
+
+  expect compare(all[0], all[1]).marks[1] is some(CornerMarks { lap: none, .. })
 }
 
 test "a lift stays extra if the next one begins at the apex, but not if that begins after it" {

@@ -2,6 +2,7 @@
 import ./dips
 import ./flaws { Gap }
 import ./recording { Millis, Recording, Sample }
+import ./sections { Section }
 import ./trace { Trace }
 
 const min_lift_ms = 500
@@ -28,13 +29,15 @@ pub type Kind =
   | light
   // A lift of the compared lap, with how much more it sheds than the light ones that it overlaps.
   | shared(Int)
-  // A lift of the compared lap, where the reference is flat out.
+  // A lift of the compared lap, where the reference is flat out. It may yet be a corner's own.
   | extra
 
-// A lift that isn't for a corner, and so takes no marks. `start` and `end` are its track positions.
+// A lift that takes no marks, unless it `is_own` for a corner. `start` and `end` are its track
+// positions.
 pub data BendLift { lift: Lift, start: Size, end: Size, kind: Kind, touches_gap: Bool = false }
 
-// A notable lift widens its section's zoom, and is told unless it touches missing samples.
+// A notable lift widens its section's zoom, and is told unless it touches missing samples. Neither
+// goes for one that's a corner's own.
 pub fn BendLift.is_notable(self) -> Bool {
   if @lift.is_brief() { return false }
   match @kind {
@@ -42,6 +45,36 @@ pub fn BendLift.is_notable(self) -> Bool {
     :shared(excess) => excess >= min_notable_excess
     :extra => true
   }
+}
+
+// Whether a lift that would be extra is the lap's lift for this section's corner.
+pub fn BendLift.is_own(self, section: Section, aligned: Trace, actual: [Lift]) -> Bool {
+  claim if are_in_order(actual) and @end == place(aligned, @lift.to) {
+    result == (@kind is :extra and leads_into(@lift, section, aligned, actual))
+  }
+
+  :corner(corner) = section.part else return false
+  if @kind is not :extra or not (section.start < @end <= corner.apex) { return false }
+  next = actual.get(actual.partition_point(other => other.from <= @lift.from))
+  next is not some(lift) or corner.apex < aligned.position_at(lift.from)
+}
+
+// Whether it ends inside this corner's section, and the lap stays at full throttle to the apex.
+spec fn leads_into(lift: Lift, section: Section, aligned: Trace, actual: [Lift]) -> Bool {
+  section.part is :corner(corner)
+    and section.start < place(aligned, lift.to) <= corner.apex
+    and every other in actual {
+      other.from <= lift.from or corner.apex < place(aligned, other.from)
+    }
+}
+
+pub spec fn leads_into_one_of(
+  lift: Lift,
+  sections: [Section],
+  aligned: Trace,
+  actual: [Lift],
+) -> Bool {
+  any section in sections { leads_into(lift, section, aligned, actual) }
 }
 
 // Whether the samples of the lap from `start` to `end` show this lift, no longer and no shorter.
@@ -383,6 +416,19 @@ pub spec fn is_worth_telling(lift: Lift, aligned: Trace, light: [BendLift]) -> B
   is_long(lift) and (met.size == 0 or lift.shed - met.sum(each => each.lift.shed) >= 2_000_000)
 }
 
+// Whether it overlaps no light lift, and so would be extra, but is a corner's own.
+pub spec fn is_corners_own(
+  lift: Lift,
+  aligned: Trace,
+  actual: [Lift],
+  light: [BendLift],
+  sections: [Section],
+) -> Bool {
+  (start, end) = (place(aligned, lift.from), place(aligned, lift.to))
+  light.filter(each => each.start < end and start < each.end).size == 0
+    and leads_into_one_of(lift, sections, aligned, actual)
+}
+
 pub spec fn touches_one_of(lift: Lift, gaps: [Gap]) -> Bool {
   any gap in gaps { gap.from <= lift.to and lift.from <= gap.to }
 }
@@ -485,13 +531,30 @@ fn touching(all: [Lift], gaps: [Gap]) -> List<Bool> {
   found
 }
 
-// Leaves out the bends that aren't notable.
-pub fn notable(bends: [BendLift]) -> List<BendLift> {
+// Leaves out the bends that aren't notable, or are a corner's own. `actual` has all of the lap's
+// lifts.
+pub fn notable(
+  bends: [BendLift],
+  aligned: Trace,
+  actual: [Lift],
+  sections: [Section],
+) -> List<BendLift> {
   claim every each in result { bends.has(each) and each.is_notable() }
-  claim every each in bends { not each.is_notable() or result.has(each) }
+  claim if are_in_order(actual) {
+    every each in bends {
+      if each.is_notable() and each.end == place(aligned, each.lift.to) {
+        result.has(each)
+          == (each.kind is not :extra
+            or not leads_into_one_of(each.lift, sections, aligned, actual))
+      }
+    }
+  }
+
   claim if are_in_track_order(bends) { are_in_track_order(result) }
 
-  bends.filter(bend => bend.is_notable())
+  bends.filter(bend => {
+    bend.is_notable() and not sections.any(section => bend.is_own(section, aligned, actual))
+  })
 }
 
 pub proof fn notable_is_worth_telling(

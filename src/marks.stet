@@ -72,12 +72,16 @@ type Search {
   limit: Size,
   // The bend lifts between the approach and the apex.
   earlier: [BendLift],
+  own: Lift?,
 }
 
 // The lowest speed is looked for up to `end`, where the next section starts. None of the lap's
 // `bends` takes a mark: the search passes over those before the apex, and stops at the next. `top`
 // is the reference's `top_past_light_lifts`, and `last_lowest` is where the lap was slowest in the
 // corner before. A lap with no samples has no marks.
+//
+// If one of the bends is the corner's `own`, that does take the marks, and the search begins no
+// later than it does. It's still a bend to the corner before.
 pub fn find(
   trace: Trace,
   corner: Corner,
@@ -85,24 +89,28 @@ pub fn find(
   end: Size,
   bends: [BendLift],
   last_lowest: Size = 0,
+  own: BendLift? = none,
 ) -> Marks? {
   claim if result is some(found) { are_shown(found, trace.points) }
   claim (result is none) == every point in trace.points { not point.is_sample }
 
-  earlier = lifts.beginning_in(bends, corner.approach, corner.apex)
+  turn_in = own?.start else corner.apex
+  (approach, entry) = (min(corner.approach, turn_in), min(corner.entry, turn_in))
+  earlier = lifts.beginning_in(bends, approach, turn_in)
   next = lifts.beginning_in(bends, corner.apex, trace.length()).first_items(1)
   reach = if next is [later] { lead_up(trace, later.lift).size } else { trace.points.size }
   limit = max(reach - 1, 0)
   search = Search {
-    approach: min(trace.index_at(corner.approach), limit),
-    last_lowest: min(trace.index_at(last_lowest.clamp(corner.approach, corner.entry)), limit),
-    entry: min(trace.index_at(corner.entry), limit),
+    approach: min(trace.index_at(approach), limit),
+    last_lowest: min(trace.index_at(last_lowest.clamp(approach, entry)), limit),
+    entry: min(trace.index_at(entry), limit),
     top: min(trace.index_at(top), limit),
     apex: min(trace.index_at(corner.apex), limit),
     end: min(trace.index_at(end), limit),
     exit_end: min(trace.index_at(corner.exit_end), limit),
     limit,
     earlier,
+    own: own?.lift,
   }
 
   lowest = slowest_point(trace, search)
@@ -231,9 +239,11 @@ fn slowest_point(trace: Trace, search: Search) -> Size {
   // The car is still slow when a bend lift ends, so start from the best speed that it regains. If
   // it stopped at the apex, the lift may end after it got there.
   if search.earlier.last() is some(bend) {
-    resumed = min(trace.index_at_time(bend.lift.to), search.apex)
-    fastest = steady_speeds(trace, resumed, search.apex).find_min_by(speed => -speed)
-    first = max(first, resumed + (fastest else panic("it has the apex")))
+    latest =
+      min(search.own.map(lift => trace.index_at_time(lift.from)) else search.apex, search.apex)
+    resumed = min(trace.index_at_time(bend.lift.to), latest)
+    fastest = steady_speeds(trace, resumed, latest).find_min_by(speed => -speed)
+    first = max(first, resumed + (fastest else panic("it has the latest")))
   }
 
   // The steady speed looks ahead, and mustn't see a later bend lift.
@@ -276,13 +286,23 @@ fn end_of_top_speed(trace: Trace, search: Search, lowest: Size) -> Size {
   first + corners.end_of_top_speed(speeds, 0, speeds.size - 1)
 }
 
-// The search starts from the lap's top speed, which skips a tap of the brake on the straight.
+// The search starts from the lap's top speed, which skips a tap of the brake on the straight. But
+// it never skips all of the braking in the corner's own lift, though the car may regain its speed.
+fn start_of_braking_search(trace: Trace, search: Search, lowest: Size) -> Size {
+  top = end_of_top_speed(trace, search, lowest)
+  own = search.own else return top
+  (first, past) = (trace.index_at_time(own.from), trace.index_at_time(own.to))
+  is_skipped = own.is_braked and not trace.points[min(top, past)..past].any(is_braking)
+  if is_skipped { first } else { top }
+}
+
 fn braking_point(trace: Trace, search: Search, lowest: Size, ignored: [Period]) -> Onset {
   claim is_braking_point(result, trace.points)
 
   // A brake that hardly slows the car can be over before its top speed ends. It still counts if it
   // comes after the reference's.
-  pressed = first_press(trace.points[..=lowest], end_of_top_speed(trace, search, lowest), ignored)
+  from = start_of_braking_search(trace, search, lowest)
+  pressed = first_press(trace.points[..=lowest], from, ignored)
     else first_press(trace.points[..=lowest], min(search.top, lowest), ignored)
     else return :absent
 

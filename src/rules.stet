@@ -159,12 +159,14 @@ proof fn gap_at_splits(both: Comparison) {
 
 // Whatever counts as light, or as a corner's lift: if the driver comes off the throttle for half a
 // second, away from an apex, where the reference never does, then that section lists it as extra.
+// The one exception is the lap's last lift before an apex, if it ends in that corner's section.
 pub proof fn lift_where_reference_is_flat_out_is_listed(both: Comparison, lift: Lift, index: Size) {
   require both.lap.lifts.has(lift), lift.from + 500 <= lift.to, index < both.layout.sections.size
   require both.layout.sections[index].start
     <= lifts.place(both.aligned, lift.from)
     < both.layout.sections[index].end
   require not lifts.covers_one_of(lift, both.aligned, both.layout.apexes())
+  require not lifts.leads_into_one_of(lift, both.layout.sections, both.aligned, both.lap.lifts)
   require every other in both.reference.lifts {
     lifts.place(both.reference.trace, other.to) <= lifts.place(both.aligned, lift.from)
       or lifts.place(both.aligned, lift.to) <= lifts.place(both.reference.trace, other.from)

@@ -4,6 +4,7 @@ import ./laps
 import ./lifts { Lift }
 import ./marks
 import ./recording { Line, Reading, Sample }
+import ./sections { Section }
 import ./trace { Trace }
 
 expect [0, 7, -7, 1234, -60_000].map(loss) == ["0.000", "+0.007", "-0.007", "+1.234", "-60.000"]
@@ -186,6 +187,14 @@ fn returns_without(both: Comparison, light: [ModelLift]) -> List<Size> {
   })
 }
 
+// Whether it ends inside this corner's section, and the lap then stays at full throttle to the
+// apex.
+fn model_is_own(lift: ModelLift, section: Section, all: [ModelLift]) -> Bool {
+  :corner(corner) = section.part else return false
+  section.start < lift.end < section.end
+    and all.filter(other => other.start <= corner.apex).last() == lift
+}
+
 // Returns where each lift that's told begins, and its words. The compared lap starts at `line`.
 fn model_told(both: Comparison, samples: [Sample], line: Int) -> List<(Int, Text)> {
   (all, apexes) = (model_lifts(samples, 0, both.reference.trace), both.layout.apexes())
@@ -193,10 +202,15 @@ fn model_told(both: Comparison, samples: [Sample], line: Int) -> List<(Int, Text
   light = model_light(model_counted(all, returns_without(both, guess)), apexes)
   returns = both.marks.filter_map(corner => (try corner).reference.full_throttle.position())
   counted = model_counted(all, returns)
-  model_lifts(samples, line, both.aligned).filter_map(lift => {
+  actual = model_lifts(samples, line, both.aligned)
+  actual.filter_map(lift => {
     met = counted.filter(other => lift.overlaps(other))
     if not lift.is_long() or apexes.any(apex => lift.start <= apex <= lift.end) { return none }
     if both.lap.gaps.any(gap => gap.from <= lift.to and lift.from <= gap.to) { return none }
+    if met.is_empty() and both.layout.sections.any(section => model_is_own(lift, section, actual)) {
+      return none
+    }
+
     if met.is_empty() { return (lift.start, "{lift.verb} at {metres(lift.start)}") }
     more = lift.shed - met.sum(other => other.shed)
     if more < 20 or not met.all(other => light.has(other)) { return none }
