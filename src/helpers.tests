@@ -42,6 +42,8 @@ pub data Drive {
   speeds: List<(Int, F64)>,
   off: List<(Int, Int)> = [],
   braking: List<(Int, Int)> = [],
+  // The brake is down here too, whatever the throttle is doing.
+  taps: List<(Int, Int)> = [],
   missing: List<(Int, Int)> = [],
   lines: List<(Int, Line)> = [],
   // The samples at these times read these speeds.
@@ -60,7 +62,7 @@ pub fn Drive.reading(self, time: Int) -> Reading? {
   Reading {
     speed: @misread.first_where(sample => sample.0 == time)?.1 else ramp(@speeds, time),
     throttle: if is_braking or is_within(@off, time) { 0.0 } else { 100.0 },
-    brake: if is_braking { 80.0 } else { 0.0 },
+    brake: if is_braking or is_within(@taps, time) { 80.0 } else { 0.0 },
   }
 }
 

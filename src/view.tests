@@ -626,3 +626,28 @@ test "braking that's over before a corner's section begins stays extra" {
   expect table_of(lap, dab_reference)
     == ["Start +0.200 braked at 100 m", "Turn 1 0.000 no braking, no lift"]
 }
+
+// It slows by 7.2 km/h at full throttle from 3 s, and brakes for Turn 1 at 502 m.
+const uphill_lap = Drive {
+  speeds: [
+    (3000, 180.0),
+    (5000, 172.8),
+    (10_300, 172.8),
+    (12_300, 108.0),
+    (16_300, 180.0),
+    (40_300, 180.0),
+  ],
+  braking: [(10_300, 12_300)],
+}
+
+test "a tap of the brake up a hill isn't the braking point, in either lap" {
+  tapping = Drive { ..uphill_lap, taps: [(7000, 7200)] }
+  (lap, reference) = each((tapping, uphill_lap), (uphill_lap, tapping))
+  expect table_of(lap, reference)[1] == "Turn 1 0.000 much the same"
+  expect braking_points(turn_of(lap, reference)) == ["502 m", "502 m"]
+}
+
+test "a press at full throttle that runs on into the braking is the braking point" {
+  lap = Drive { ..uphill_lap, taps: [(10_100, 10_300)] }
+  expect table_of(lap, uphill_lap)[1] == "Turn 1 0.000 braked 10 m earlier"
+}
