@@ -40,6 +40,42 @@ test "a tap on the straight, or a second press, isn't the braking point" {
   expect lap.marks.braking == lap.at(4800)
 }
 
+// The brake is down for `length` samples, after `wait` with it up. The throttle is full, except at
+// the sample that's `lifted_at` from the start of the press, which may be outside it.
+type Wait = Int where 1 <= it <= 12
+type Length = Int where 1 <= it <= 12
+type Offset = Int where -1 <= it <= 12
+data Press { wait: Wait, length: Length, lifted_at: Offset? }
+type Presses = List<Press> where it.size <= 6
+
+test "the braking point is the first press that isn't all at full throttle, or else the last" (
+  presses: Presses,
+) {
+  var brake = List<(Int, Int)>(), lifted = List<Int>(), free = 4000
+  for press in presses {
+    from = free + press.wait * 100
+    free = from + press.length * 100
+    brake.push((from, free))
+    if press.lifted_at is some(offset) { lifted.push(from + offset * 100) }
+  }
+
+  times = List.filled_by(151, i => i * 100).filter(time => not lifted.has(time))
+  lap = drive(brake, times.map(time => (time, time + 100)))
+
+  // The top speed ends at 5 s. A press at the lowest speed itself doesn't come before it.
+  counted = brake.filter(((from, to)) => to > 5000 and from <= 8000)
+  chosen = counted.first_where(((from, to)) => {
+    lifted.any(time => from <= time < to) or not counted.any(later => from < later.0 < 8000)
+  })
+
+  expect lap.marks.braking == if chosen is some((from, _)) { lap.at(from) } else { :absent }
+}
+
+test "the braking in an extra lift isn't a later press that would count" {
+  found = with_extra([(5500, 5700), (6500, 7000)], [(0, 6500), (7000, 16_000)], [(6500, 7000)])
+  expect found.braking == drive([(5500, 5700)], []).marks.braking
+}
+
 test "a blip or a stab isn't the return to full throttle, and a gear change doesn't move it" {
   lap = drive([], [(6000, 6500), (8200, 8400), (9000, 11_000), (11_100, 16_000)])
   expect lap.marks.full_throttle == lap.at(9000)
