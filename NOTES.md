@@ -2,7 +2,6 @@
 
 ## Open questions
 - The track's length comes from the laps themselves, so a bad finish beacon can outvote a good one, with no warning. One whole lap loses to two halves, or to two laps that a missed beacon joined if there are no sector lines. And a false beacon in every lap leaves all of them short. Should the user be able to give the track's length?
-- If the car slows by over 2 km/h at full throttle, as it may up a hill, its top speed ends there, and a later tap of the brake is its braking point. Should a press have to slow the car to count?
 
 ## Rules that must always hold
 1. The gains and losses of all sections add up to the lap time difference, to the millisecond.
@@ -49,6 +48,7 @@ Track and corners
 Marks
 - Every mark is at a sample. On a timing line between two samples, the speed is interpolated and the pedals are as they were at the earlier one.
 - The braking point is the first sample at 5% brake or more, in the press that follows the lap's top speed since its lowest in the last corner. With a light, shared or extra lift before the corner, that top speed counts from where the car stops slowing after the lift, and comes no later than the reference's. If no press follows it, one that follows the reference's top speed counts.
+- A press with 95% throttle or more at each of its samples gives way to any later press that would count and that begins before the lowest speed, in either lap. So if there are only such presses, the last is the braking point.
 - The lowest speed is at the bottom of the lap's own dip around the apex. A lower one on the way up from the last corner, or down to the next, doesn't count, if the car is over 2 km/h faster in between.
 - The lowest speed ignores a dip of under about 0.2 s, such as a locked wheel. At the apex itself, one that's under 5 km/h deep may pass for a sharp apex, and count.
 - Full throttle is 95% or more, held for 0.3 s or until a light, shared or extra lift.

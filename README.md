@@ -77,6 +77,7 @@ An hour at 1,000 samples a second opens in about a second, and takes 300 MB.
   - With three decimals or fewer, from about 500 samples a second up, a lost sample can pass for rounding. One that's lost every second reads as a slower logger, and at 1,000 a second a clock that drifts has its session refused. Have such a logger write six decimals.
   - More decimals are taken at their word. If a clock that counts whole milliseconds is padded with zeros, then between 500 and 1,000 samples a second its uneven steps can read as lost samples.
 - **A beacon that's out of place.** Up to 3% of a stretch passes with no warning, which is about 0.9 s in a sector of 30 s. So does a beacon that's equally far out in both laps. The warning can't tell which lap is at fault, or a bad beacon from a bad speed sensor or a trip off the track, and it corrects nothing.
+- **A tap of the brake.** Once the top speed has ended, as it may up a hill, a tap is only passed over if the throttle is at 95% or more for all of it, and another press comes before the lowest speed. So it's still the braking point if the throttle dips for one sample, or if no press follows. And real braking that's all at full throttle is passed over if another press follows it.
 
 ## What's proved
 Times and laps
@@ -105,7 +106,7 @@ These start from the rows as they were read, where the first sample in a millise
 - That a whole session isn't taken for one with missing samples, and that one lost sample is found, for a steady logger at every whole rate from 1 to 1,000 a second. With fine times, its clock may drift too. Without them, from about 500 up, jitter or a rate that isn't whole can hide one lost sample.
 - Distance, the time at a position between two samples, and the correction of drift between two timing lines.
 - That a piece of a lap, cut off by a false beacon, isn't sound. That takes a session of mostly whole laps, whose lengths differ by less than the piece.
-- Finding the corners, and choosing the samples for their marks. That includes keeping each corner's marks when a lap brakes early or late for the next or the last, or locks a wheel at the apex, and giving a corner's own lift its marks.
+- Finding the corners, and choosing the samples for their marks. That includes keeping each corner's marks when a lap brakes early or late for the next or the last, or locks a wheel at the apex, passing over a tap of the brake, and giving a corner's own lift its marks.
 - That a corner which both laps took alike has the same marks for both, whatever the light, shared or extra lifts. They're exactly the same on laps that share their samples. On corners of many shapes, with pedals that travel and up to 0.8 km/h of noise in the speed, each lap's braking point and return to full throttle are within 5 m of where it was driven.
 - That a wheel which locks for under 0.2 s, anywhere in a lift, changes what it sheds by a few km/h at most, and that noise of up to 0.8 km/h isn't taken for one.
 - The words, their rounding, and the screens, including that the table as it's printed adds up.

@@ -314,7 +314,26 @@ fn braking_point(trace: Trace, search: Search, lowest: Size, ignored: [Period]) 
   if is_held { :already } else { found }
 }
 
+// The points end at the lowest speed. A tap gives way to any later press that comes before that.
 fn first_press(points: [Point], from: Size, ignored: [Period]) -> Size? {
+  var pressed = try next_press(points, from, ignored)
+  while end_of_tap(points, pressed) is some(released) {
+    pressed = next_press(points[..points.size - 1], released, ignored) else break
+  }
+
+  pressed
+}
+
+// Returns where the brake comes up, if it's down at `pressed` and the throttle is full throughout
+// that press.
+fn end_of_tap(points: [Point], pressed: Size) -> Size? {
+  after = pressed + (try points[pressed..].find_where(point => pedals(point) is not :both))
+  before = points[..pressed].last_where(point => pedals(point) is not :both)
+  is_tap = not is_braking(points[after]) and not (before is some(point) and is_braking(point))
+  if is_tap { after } else { none }
+}
+
+fn next_press(points: [Point], from: Size, ignored: [Period]) -> Size? {
   from
     + (try points[from..].find_where(point => is_braking(point) and not is_during(ignored, point)))
 }

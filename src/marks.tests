@@ -62,8 +62,8 @@ test "the braking point is the first press that isn't all at full throttle, or e
   times = List.filled_by(151, i => i * 100).filter(time => not lifted.has(time))
   lap = drive(brake, times.map(time => (time, time + 100)))
 
-  // The top speed ends at 5 s. A press at the lowest speed itself doesn't come before it.
-  counted = brake.filter(((from, to)) => to > 5000 and from <= 8000)
+  // The top speed ends at 5.1 s. A press at the lowest speed itself doesn't come before it.
+  counted = brake.filter(((from, to)) => to > 5100 and from <= 8000)
   chosen = counted.first_where(((from, to)) => {
     lifted.any(time => from <= time < to) or not counted.any(later => from < later.0 < 8000)
   })
