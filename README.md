@@ -70,7 +70,7 @@ A session is a CSV file with these five columns, in any order. Other columns are
 - `speed` is in km/h, and `throttle` and `brake` are in percent. A value that's blank or NaN makes the sample a missing one.
 - `line` is the line that the car crossed at that time, if any: `finish`, a sector line (`s1`, `s2` and so on), `pit_in` or `pit_out`. A row with just a time and a line gives a crossing between two samples.
 
-An hour at 1,000 samples a second opens in about a second, and takes 300 MB.
+An hour at 1,000 samples a second opens in about a second, and takes about 300 MB.
 
 ## Limits
 - **Lost samples.** Samples are missing where two are over 1.5 times the session's usual interval apart. So a sample that's over half an interval late counts as lost, and a logger that loses one in half of its steps, or more, passes for a slower one.

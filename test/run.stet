@@ -1,5 +1,5 @@
 // Types into the built program, PROGRAM, on a terminal of its own, and checks what it draws for an
-// hour's session at 1,000 samples a second.
+// hour's session at 1,000 samples a second, with times in milliseconds and in microseconds.
 import exec
 import io
 import math { tau }
@@ -15,7 +15,7 @@ const corner_count = 12
 // The last lap also comes off the throttle on every straight.
 fn lap_ms(lap: Int) -> Int { 90_000 + lap * 123 }
 
-fn write_session(path: Path) {
+fn write_session(path: Path, decimals: Size) {
   io.save_with(path, add => {
     add("time,speed,throttle,brake,line\n")
     var start = 0
@@ -26,7 +26,8 @@ fn write_session(path: Path) {
         is_extra_lift = lap == lap_count - 1 and phase.sin() < -0.95
         pedals = if phase.sin() > 0.0 { "0,80" } else if is_extra_lift { "0,0" } else { "100,0" }
         line = if ms == 0 { "finish" } else { "" }
-        add("{(F64(start + ms) / 1000.0).to_fixed(3)},{speed.to_fixed(2)},{pedals},{line}\n")
+        time = (F64(start + ms) / 1000.0).to_fixed(decimals)
+        add("{time},{speed.to_fixed(2)},{pedals},{line}\n")
       }
 
       start += lap_ms(lap)
@@ -43,7 +44,13 @@ fn wait_for(terminal: net.Conn, edit screen: tui.Pane, text: Str) {
 }
 
 fn main() {
-  write_session("hour.csv")
+  for decimals in [3, 6] {
+    write_session("hour.csv", decimals)
+    view_session()
+  }
+}
+
+fn view_session() {
   program = settings.program("PROGRAM") else panic("PROGRAM isn't set")
   options = exec.Start {
     input: :terminal,
