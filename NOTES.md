@@ -1,7 +1,7 @@
 # Notes
 
 ## Open questions
-- The track's length comes from the laps themselves, so a bad finish beacon can outvote a good one, with no warning. One whole lap loses to two halves, or to two laps that a missed beacon joined if there are no sector lines. And a false beacon in every lap leaves all of them short. Should the user be able to give the track's length?
+There are none.
 
 ## Rules that must always hold
 1. The gains and losses of all sections add up to the lap time difference, to the millisecond.
@@ -40,7 +40,7 @@ Track and corners
 - Track position is the reference's own distance. The other lap is scaled to it between the timing lines that both crossed. Speeds are shown as they were logged.
 - If two laps cross the sector lines in different orders, or the compared lap crosses one twice, a crossing that's out of the reference's order isn't used.
 - A *stretch* runs from one timing line that the laps are aligned on to the next. With no sector line in common, the whole lap is one, and its warning says "from finish to finish".
-- Only the first stretch that's over 3% off is named, to the nearest metre, in the overview and the zoom. The warning wraps on a narrow screen. A flawed lap shows only its own warning, and this one makes no lap unsound.
+- Only the first stretch that's over 3% off is named, to the nearest metre, in the overview and the zoom. The warning wraps on a narrow screen. On a short one, the list of laps may cover it while that's open. A flawed lap shows only its own warning, and this one makes no lap unsound.
 - A corner is where the reference's speed falls by 8 km/h and rises by as much, once it's smoothed over 0.4 s, which takes a few km/h off a sharp dip. So a bend that's taken flat out isn't one, and the numbers may differ from the circuit's.
 - A corner's section starts 1.5 s before the reference slows, or halfway from the last apex if that's later, and includes the straight after it.
 - "Start" runs from the line to the first corner. There's a "Finish" section only if the reference slows before the line.

@@ -66,17 +66,18 @@ A session is a CSV file with these five columns, in any order. Other columns are
     2.000,220.2,100,0,
     2.021,,,,finish
 
-- `time` is in seconds, and can't go backward. A logger may take from 1 to 1,000 samples a second. Lap and section times are in milliseconds, but if any sample's time has more than three decimals, lost samples are looked for to the microsecond.
+- `time` is in seconds, and can't go backward. A logger may take from 1 to 1,000 samples a second. Lap and section times are in milliseconds, but if any sample's time has more than three decimals, the file's times are *fine*, and lost samples are looked for to the microsecond.
 - `speed` is in km/h, and `throttle` and `brake` are in percent. A value that's blank or NaN makes the sample a missing one.
 - `line` is the line that the car crossed at that time, if any: `finish`, a sector line (`s1`, `s2` and so on), `pit_in` or `pit_out`. A row with just a time and a line gives a crossing between two samples.
 
 An hour at 1,000 samples a second opens in about a second, and takes about 300 MB.
 
 ## Limits
+- **The track's length** comes from the laps alone, and there's no way to give it. So bad finish beacons can outvote good ones, with no warning. One whole lap loses to two halves, or to two laps that a missed beacon joined if there are no sector lines. A false beacon in every lap leaves all of them short.
 - **Lost samples.** Samples are missing where two are over 1.5 times the session's usual interval apart. So a sample that's over half an interval late counts as lost, and a logger that loses one in half of its steps, or more, passes for a slower one.
   - With three decimals or fewer, from about 500 samples a second up, a lost sample can pass for rounding. One that's lost every second reads as a slower logger, and at 1,000 a second a clock that drifts has its session refused. Have such a logger write six decimals.
   - More decimals are taken at their word. If a clock that counts whole milliseconds is padded with zeros, then between 500 and 1,000 samples a second its uneven steps can read as lost samples.
-- **A beacon that's out of place.** Up to 3% of a stretch passes with no warning, which is about 0.9 s in a sector of 30 s. So does a beacon that's equally far out in both laps. The warning can't tell which lap is at fault, or a bad beacon from a bad speed sensor or a trip off the track, and it corrects nothing.
+- **A beacon that's out of place.** Up to 3% of a stretch passes with no warning, which is about 0.9 s in a sector of 30 s. So does a beacon that's equally far out in both laps. The warning can't tell which lap is at fault, or a bad beacon from a bad speed sensor or a trip off the track, and it corrects nothing. Each sample's distance is rounded to a millimetre, so at 1,000 samples a second and a perfectly constant speed, a length can be off by 1% at 180 km/h, and more when slower.
 - **A tap of the brake.** Once the top speed has ended, as it may up a hill, a tap is only passed over if the throttle is at 95% or more for all of it, and another press comes before the lowest speed. So it's still the braking point if the throttle dips for one sample, or if no press follows. And real braking that's all at full throttle is passed over if another press follows it.
 
 ## What's proved
