@@ -1,6 +1,5 @@
 // Tells a brief dip in the logged speed, such as a locked wheel, from the car's own slowing. Depths
 // are in km/h.
-import arrays
 import ./trace { Point, Trace, steadying_ms }
 
 // A sample that's no more than this much too slow may be a sharp apex, and not a locked wheel.
@@ -22,9 +21,11 @@ fn is_too_slow(trace: Trace, point: Point, depth: F64) -> Bool {
 
 // Returns the speed that the slope on each side of this point leads to.
 fn slopes_to(trace: Trace, point: Point) -> [F64; 2] {
-  arrays.map([-steadying_ms, steadying_ms], step => {
-    2.0 * speed_at(trace, point.time + step) - speed_at(trace, point.time + 2 * step)
-  })
+  [slope_to(trace, point.time, -steadying_ms), slope_to(trace, point.time, steadying_ms)]
+}
+
+fn slope_to(trace: Trace, time: Size, step: Int) -> F64 {
+  2.0 * speed_at(trace, time + step) - speed_at(trace, time + 2 * step)
 }
 
 // Past either end of the lap, it's the speed on the line.
