@@ -74,7 +74,7 @@ An hour at 1,000 samples a second opens in about a second, and takes about 300 M
 
 ## Limits
 - **The track's length** comes from the laps alone, and there's no way to give it. So bad finish beacons can outvote good ones, with no warning. One whole lap loses to two halves, or to two laps that a missed beacon joined if there are no sector lines. A false beacon in every lap leaves all of them short.
-- **Lost samples.** Samples are missing where two are over 1.5 times the session's usual interval apart. So a sample that's over half an interval late counts as lost, and a logger that loses one in half of its steps, or more, passes for a slower one.
+- **Lost samples.** Samples are missing where two are over 1.5 times the session's usual interval apart. So a sample that's over half an interval late counts as lost, and a logger that loses a sample in most of its steps passes for a slower one.
   - With three decimals or fewer, from about 500 samples a second up, a lost sample can pass for rounding. One that's lost every second reads as a slower logger, and at 1,000 a second a clock that drifts has its session refused. Have such a logger write six decimals.
   - More decimals are taken at their word. If a clock that counts whole milliseconds is padded with zeros, then between 500 and 1,000 samples a second its uneven steps can read as lost samples.
 - **A beacon that's out of place.** Up to 3% of a stretch passes with no warning, which is about 0.9 s in a sector of 30 s. So does a beacon that's equally far out in both laps. The warning can't tell which lap is at fault, or a bad beacon from a bad speed sensor or a trip off the track, and it corrects nothing. Each sample's distance is rounded to a millimetre, so at 1,000 samples a second and a perfectly constant speed, a length can be off by 1% at 180 km/h, and more when slower.
@@ -85,7 +85,7 @@ Times and laps
 - The sections' gains and losses add up to the lap time difference, to the millisecond. A lap's time is the time between its two finish crossings.
 - Both laps are timed between the same boundaries. The sections cover the track with no gap or overlap, and don't move when another lap is compared.
 - At the finish line, and at each sector line that both laps crossed, the gap is the timed one, whatever the speed sensor says. For sector lines, that's proved where the two laps cross them once each and in the same order.
-- A stretch is picked for the warning just when one is over 3% off the reference's, and it's the first such. Showing the warning is only tested, on screens from 30 columns by 5 rows.
+- A stretch is picked for the warning just when one is over 3% off the reference's, and it's the first such. Measuring the stretches is only tested, and so is showing the warning, on screens from 30 columns by 5 rows.
 - A lap that crossed a pit line, was in the pit lane, or has a blank or skipped sample is never the reference. A sample counts as skipped by the logger's usual interval, which is never longer than the session's median one. A reference never goes over 1.5 s without a sample. Without fine times, above 500 samples a second, it also depends on the logger's rate, and finding that is only tested.
 - Where a file's times are finer than a millisecond, a lap has missing samples just when it has a blank one, its samples stop over an interval short of a line, or two are over 1.5 intervals apart. That's to the microsecond, and the interval is the session's median, or a second if that's less. Telling that the times are fine is only tested.
 - The first reference is the fastest sound lap, and any sound lap can be made the reference. Telling whether a lap is one circuit of the track is only tested.
