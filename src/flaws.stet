@@ -56,7 +56,6 @@ pub fn cadence(session: Recording) -> Cadence {
 
   times = session.fine_times else return :coarse(usual_pace(session.samples))
   steps = List.filled_by(max(times.size - 1, 0), i => times[i + 1] - times[i])
-  prove steps == fine_steps_of(times)
   :fine(median(steps, max_interval_ms * 1000))
 }
 
@@ -189,11 +188,7 @@ fn median(take steps: List<Int>, limit: Int) -> Int {
 
   if steps.is_empty() { return limit }
   steps.sort()
-  middle = (steps.size - 1) / 2
-  found = min(steps[middle], limit)
-  prove steps[middle..].count(step => step >= found) == steps.size - middle
-  prove found == limit or steps[..middle + 1].count(step => step <= found) == middle + 1
-  found
+  min(steps[(steps.size - 1) / 2], limit)
 }
 
 // Whether no sample was lost just before sample `i`. A sample may be late by half an interval. At

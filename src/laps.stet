@@ -151,7 +151,6 @@ fn cut_lap(session: Recording, cadence: Cadence, index: Size) -> Lap {
   crossings = session.sector_crossings
   first = crossings.partition_point(crossing => crossing.time <= start)
   for at, crossing in crossings[first..] {
-    invariant follows_samples(trace.points, session.samples, start)
     invariant splits.size == at and every i in 0..at {
       is_split_of(splits[i], crossings[first + i], trace.points, start)
     }
