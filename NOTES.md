@@ -4,6 +4,8 @@
 There are none.
 
 ## Rules that must always hold
+They hold for one file and across two. A speed of the second file is its logged speed on the first's scale.
+
 1. The gains and losses of all sections add up to the lap time difference, to the millisecond.
 2. A lap through the pits, or with missing samples, is never the reference.
 3. Both laps are measured between the same section boundaries, and every part of the track is in exactly one section.
@@ -14,10 +16,12 @@ There are none.
 8. A corner that both laps took alike has the same marks for both, whatever light, shared or extra lifts come before or after it.
 9. Where a file's times are finer than a millisecond, a lap that lost a sample is never the reference, and a steady logger's whole lap never has missing samples, even if its clock drifts.
 10. A sound lap with a stretch that's over 3% off the reference's is never shown without the warning.
+11. A lap's number in its file, its time and its flaw never depend on the other file.
+12. Two cars that drove alike are told no difference in speed, however their sensors differ within 5%, so long as A has a track length.
 
 ## Other rules
 Laps
-- The viewer reads one session from one file, and knows pit laps only from its pit lines.
+- The viewer reads a session from each file, and knows pit laps only from its pit lines.
 - A flawed lap can be compared with the reference, under a warning.
 - A lap runs between two finish crossings, and laps count from 1. What comes before the first or after the last isn't shown.
 - A finish or sector line that fires again within a second was crossed once.
@@ -30,14 +34,27 @@ Laps
 - A lap is "not one circuit" if it crosses a sector line twice, or is over 5% off the track's length, or would be nearer that length if it were joined to the lap before or after it, as when a false beacon cuts a small piece off. It can't be the reference either.
 - The track's length is the median of the most laps that agree within 5%, and a tie goes to the longer. A lap has no say if it's through the pits, crosses a sector line twice, or has a gap of over 5% of its time.
 - A *sound* lap has none of those three flaws. Of two equally fast ones, the earlier is chosen.
-- If there's only one sound lap, the lap before it is compared, or the one after if it's the first.
+- If a lone file has only one sound lap, the lap before it is compared, or the one after if it's the first.
 - Making the compared lap the reference swaps the two.
-- A session with fewer than two laps, or no sound lap, is refused with exit code 1, as a damaged file is.
+- A lone file with fewer than two laps, or no sound lap, is refused with exit code 1, as a damaged file is.
 - A file is damaged if it has two samples in one millisecond that are half of one apart or less, a speed outside 0 to 1,000 km/h, a pedal outside -10% to 110%, an unknown line, or a byte that isn't UTF-8.
 - Of two samples in one millisecond that are further apart, the first stands for both. The second's line still counts.
 
+Two files
+- With `a.csv --against b.csv`, the first is A and the second is B. Each is read and judged alone, by its own clock, rate, decimals, pit lines and track length. One lap in each is enough.
+- It opens on A's fastest sound lap, or its first if none is sound, against B's fastest sound lap, even if that's the slower.
+- Laps are called A1, B1 and so on, wherever a lap's number is shown. The list has A's and then B's, and both laps may be chosen from one file.
+- [ and ] go round the compared lap's own file, past the reference. If it has no other lap, nothing changes.
+- A row under the title and any warning, in the zoom too, gives both names as they were typed, and B's scale to three decimals, with a half rounded up.
+- If that row doesn't fit, the longer name loses its beginning first, and "…" marks the cut. If it doesn't fit with no names either, the row loses its own beginning.
+- Every speed of B is multiplied by A's track length over B's, whichever laps are compared. Distances, corners, lifts, marks, plots and the 3% warning use the scaled speeds, and damage and flaws the logged ones. Times, pedals and A's speeds never change.
+- If A has no track length, B stays as logged, whatever its length, and the row ends at its name.
+- Sector lines are matched by name.
+- The first of these is refused with exit code 1: A can't be read, is damaged or has no lap; the same for B; B has no sound lap; B's track length is over 5% of A's away from it. Each message names the file at fault, or both.
+- `--against` with `--demo`, or with no first file, is a usage error with exit code 2.
+
 Track and corners
-- Track position is the reference's own distance. The other lap is scaled to it between the timing lines that both crossed. Speeds are shown as they were logged.
+- Track position is the reference's own distance. The other lap is scaled to it between the timing lines that both crossed. Speeds are shown as they were logged, apart from B's scale.
 - If two laps cross the sector lines in different orders, or the compared lap crosses one twice, a crossing that's out of the reference's order isn't used.
 - A *stretch* runs from one timing line that the laps are aligned on to the next. With no sector line in common, the whole lap is one, and its warning says "from finish to finish".
 - Only the first stretch that's over 3% off is named, to the nearest metre, in the overview and the zoom. The warning wraps on a narrow screen. On a short one, the list of laps may cover it while that's open. A flawed lap shows only its own warning, and this one makes no lap unsound.
