@@ -76,11 +76,15 @@ pub fn App.compare(edit self, index: Size) {
   self = App { ..self, compared: index, comparison: Frozen.of(both) }
 }
 
-// Goes round the session's laps, past the reference.
+// Goes round the compared lap's own file, past the reference.
 pub fn App.compare_next(edit self, is_forward: Bool) {
+  claim @reference == old @reference and @comparison.lap.source == old @comparison.lap.source
+
   step = if is_forward { 1 } else { -1 }
-  next = (@compared + step).floor_mod(@laps.size)
-  @compare(if next == @reference { (next + step).floor_mod(@laps.size) } else { next })
+  for count in 1..@laps.size {
+    next = (@compared + step * count).floor_mod(@laps.size)
+    if next != @reference and @laps[next].source == @comparison.lap.source { return @compare(next) }
+  }
 }
 
 // Goes round the track, so any index will do.

@@ -61,7 +61,7 @@ fn lap_row(app: App, index: Size) {
     ("", Style { dim: not lap.can_be_reference() })
   }
 
-  name = "Lap {lap.number}".pad_end(8)
+  name = "Lap {lap.name()}".pad_end(8)
   time = wording.lap_time(lap.time()).pad_start(9)
   loss = wording.loss(lap.time() - app.comparison.reference.time()).pad_start(9)
   ui.label(" {name}{time}{loss}  {role.pad_end(11)}{lap.flaw()?.description else ""}", style: style)

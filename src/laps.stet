@@ -8,7 +8,16 @@ import ./trace { Point, Trace, follows_samples }
 // The point of a lap's trace at which it crossed a sector line.
 pub data Split { line: Int, index: Size }
 
+// Which file a lap came from.
+pub table Source | letter: Str {
+  only_file      | ""
+  file_a         | "A"
+  file_b         | "B"
+}
+
 pub type Lap {
+  pub readonly source: Source,
+  // Each file's laps count from 1.
   pub readonly number: Size,
   // Its positions are by the car's own speed sensor, which drifts.
   pub readonly trace: Trace,
@@ -49,6 +58,7 @@ pub spec fn has_each_crossing(lap: Lap, session: Recording, start: Int) -> Bool 
   }
 }
 
+pub fn Lap.name(self) -> Text { "{@source.letter}{@number}" }
 pub fn Lap.time(self) -> Size { @trace.duration() }
 
 pub fn Lap.flaw(self) -> Flaw? {
@@ -84,7 +94,7 @@ spec fn is_true_to(lap: Lap, session: Recording, cadence: Cadence, index: Size) 
 }
 
 // A lap runs from one crossing of the finish line to the next.
-pub fn split(session: Recording) -> List<Lap> {
+pub fn split(session: Recording, source: Source = :only_file) -> List<Lap> {
   claim result.size
     == if session.samples.is_empty() { 0 } else { max(session.finishes.size - 1, 0) }
   claim every i in 0..result.size { is_true_to(result[i], session, flaws.cadence(session), i) }
@@ -102,7 +112,7 @@ pub fn split(session: Recording) -> List<Lap> {
   if session.samples.is_empty() { return [] }
   cadence = flaws.cadence(session)
   var laps = List<Lap>()
-  for index in 0..session.finishes.size - 1 { laps.push(cut_lap(session, cadence, index)) }
+  for index in 0..session.finishes.size - 1 { laps.push(cut_lap(session, source, cadence, index)) }
 
   usual = flaws.usual_length(laps.filter_map(lap => lap.track_length())) else return laps
   lengths = laps.map(lap => lap.trace.length())
@@ -141,7 +151,7 @@ pub fn fastest_sound_lap(laps: [Lap], excluded: Size? = none) -> Size? {
   fastest
 }
 
-fn cut_lap(session: Recording, cadence: Cadence, index: Size) -> Lap {
+fn cut_lap(session: Recording, source: Source, cadence: Cadence, index: Size) -> Lap {
   require index + 1 < session.finishes.size and not session.samples.is_empty()
   claim is_true_to(result, session, cadence, index)
 
@@ -169,6 +179,7 @@ fn cut_lap(session: Recording, cadence: Cadence, index: Size) -> Lap {
 
   crosses_each_line_once = Set.of(splits.map(crossed => crossed.line)).size == splits.size
   Lap {
+    source,
     number: index + 1,
     trace,
     splits,

@@ -66,7 +66,7 @@ fn times_text(name: Str, reference: Str, lap: Str, shows_times: Bool) -> Text {
 }
 
 fn heading_row(both: Comparison, shows_times: Bool) {
-  start = times_text("Section", "Lap {both.reference.number}", "Lap {both.lap.number}", shows_times)
+  start = times_text("Section", "Lap {both.reference.name()}", "Lap {both.lap.name()}", shows_times)
   ui.label("{start}{"Lost".pad_start(time_width)}  How", style: Style { bold: true })
 }
 

@@ -50,7 +50,7 @@ fn choice_keys(edit app: App) {
 
 fn hint(keys: Str) { ui.label(" {keys}", style: Style { dim: true }) }
 
-fn lap_title(lap: Lap) -> Text { "{lap.number}  {wording.lap_time(lap.time())}" }
+fn lap_title(lap: Lap) -> Text { "{lap.name()}  {wording.lap_time(lap.time())}" }
 
 fn title(both: Comparison, columns: Size) {
   loss = both.total_loss()
@@ -71,7 +71,7 @@ fn title(both: Comparison, columns: Size) {
   style = Style { color: :magenta, bold: true }
   if both.lap.flaw() is some(flaw) {
     warning =
-      " Lap {both.lap.number}: {flaw.description}. Its total is exact, but its sections may not be."
+      " Lap {both.lap.name()}: {flaw.description}. Its total is exact, but its sections may not be."
     ui.label(warning, style: style)
   } else if alignment.first_doubtful_stretch(both.reference, both.lap) is some(stretch) {
     whole_text(wording.doubt(stretch), style, columns)

@@ -49,11 +49,11 @@ fn sides_of(both: Comparison, index: Size) -> List<Side> {
   corner = both.marks[index] else return []
   [
     Side {
-      name: "Lap {both.reference.number}",
+      name: "Lap {both.reference.name()}",
       color: plots.reference_color,
       marks: corner.reference,
     },
-    Side { name: "Lap {both.lap.number}", color: plots.lap_color, marks: corner.lap },
+    Side { name: "Lap {both.lap.name()}", color: plots.lap_color, marks: corner.lap },
   ]
 }
 
