@@ -1,6 +1,8 @@
 // Which laps and which section are being looked at. This module knows nothing about the screen.
 import ./comparison { Comparison }
+import ./file_pair { BadFile, Names }
 import ./laps { Lap }
+import ./recording { Recording }
 
 pub type Unusable = too_few_laps(Size) | no_sound_lap(pit_laps: Size, with_gaps: Size, others: Size)
 
@@ -38,14 +40,34 @@ pub fn App.new(take all: List<Lap>) -> App {
   }
 
   if all.size < 2 { fail Unusable.too_few_laps(all.size) }
-  reference = laps.fastest_sound_lap(all) else fail Unusable.no_sound_lap(
+  reference = first_reference(all)
+  neighbor = if reference == 0 { 1 } else { reference - 1 }
+  compared = laps.fastest_sound_lap(all, excluded: reference) else neighbor
+  open(all, reference, compared)
+}
+
+// Compares A's fastest sound lap, or else its first, with B's fastest.
+pub fn App.against(take a: List<Lap>, b: Recording, names: Names) -> App {
+  require not a.is_empty()
+
+  logged = laps.split(b, :file_b)
+  best = first_reference(logged) catch e { fail BadFile { name: names.b, reason: "{e}" } }
+  (reference, compared) = (a.size + best, laps.fastest_sound_lap(a) else 0)
+  open(a + logged, reference, compared)
+}
+
+fn first_reference(all: [Lap]) -> Size {
+  laps.fastest_sound_lap(all) else fail Unusable.no_sound_lap(
     all.count(lap => lap.flaw() == :pits),
     all.count(lap => lap.flaw() == :missing_samples),
     all.count(lap => lap.flaw() == :not_one_circuit),
   )
+}
 
-  neighbor = if reference == 0 { 1 } else { reference - 1 }
-  compared = laps.fastest_sound_lap(all, excluded: reference) else neighbor
+fn open(take all: List<Lap>, reference: Size, compared: Size) -> App {
+  proved require reference < all.size and compared < all.size and reference != compared
+  proved require all[reference].can_be_reference()
+
   both = Comparison.new(all[reference], all[compared])
   section = both.worst_section()
   App { laps: Frozen.of(all), reference, compared, comparison: Frozen.of(both), section }

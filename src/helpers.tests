@@ -1,5 +1,7 @@
 // Small sessions for tests.
+import ./app { App }
 import ./demo
+import ./file_pair { Names }
 import ./laps { Lap }
 import ./recording { Line, Millis, Reading, Recording, Sample }
 import ./session_file
@@ -99,4 +101,52 @@ pub fn Lock.error_at(self, time: Int) -> F64 {
   left = @reach - (time - @middle).abs()
   if left <= 0 { return 0.0 }
   F64(@depth) * if @is_gradual { min(2.0 * F64(left) / F64(@reach), 1.0) } else { 1.0 }
+}
+
+// As `plain_lap`, but it brakes for longer, down to 72 km/h, and loses 0.6 s.
+pub const slow_lap = Drive {
+  speeds: [(10_000, 180.0), (12_400, 72.0), (16_000, 180.0), (40_600, 180.0)],
+  braking: [(10_000, 12_400)],
+}
+
+// How one car's laps are written down. Its sensor reads `gain` times the true speed.
+pub data Logger { gain: F64 = 1.0, interval: Int = 100, start: Int = 0, decimals: Size = 3 }
+
+fn line_cell(line: Line?) -> Text {
+  match line {
+    none => ""
+    some(:finish) => "finish"
+    some(:sector(number)) => "s{number}"
+    some(:pit_in) => "pit_in"
+    some(:pit_out) => "pit_out"
+  }
+}
+
+fn Logger.row(self, time: Int, reading: Reading, line: Line?) -> Text {
+  seconds = (F64(@start + time) / 1000.0).to_fixed(@decimals)
+  speed = (reading.speed * @gain).to_fixed(6)
+  "{seconds},{speed},{reading.throttle},{reading.brake},{line_cell(line)}\n"
+}
+
+// Returns a file of these laps. Every line has to be crossed at a sample.
+pub fn file_of(drives: [Drive], logger: Logger = Logger {}) -> Text {
+  var text = "time,speed,throttle,brake,line\n", start = 0
+  for drive in drives {
+    lines = [(0, Line.finish)] + drive.lines
+    for time in 0..drive.end() by logger.interval {
+      reading = drive.reading(time) else continue
+      text.add(logger.row(start + time, reading, lines.first_where(line => line.0 == time)?.1))
+    }
+
+    start += drive.end()
+  }
+
+  text + logger.row(start, drives[0].reading(0) else panic("it begins with a sample"), :finish)
+}
+
+pub fn holed_lap() -> Drive { Drive { ..plain_lap(), missing: [(20_000, 20_001)] } }
+pub fn pit_lap() -> Drive { Drive { ..plain_lap(), lines: [(35_000, :pit_in)] } }
+
+pub fn open_pair(a: Str, b: Str, names: Names = Names { a: "a.csv", b: "b.csv" }) -> App {
+  App.against(laps.split(session_file.parse(a), :file_a), session_file.parse(b), names)
 }

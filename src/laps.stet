@@ -93,6 +93,10 @@ spec fn is_true_to(lap: Lap, session: Recording, cadence: Cadence, index: Size) 
     }
 }
 
+pub fn has_any(session: Recording) -> Bool {
+  not session.samples.is_empty() and session.finishes.size >= 2
+}
+
 // A lap runs from one crossing of the finish line to the next.
 pub fn split(session: Recording, source: Source = :only_file) -> List<Lap> {
   claim result.size

@@ -1,7 +1,10 @@
 // A Session runs the view with no terminal.
 import extra/tui { Frame }
 import ./chart { Span }
-import ./helpers { Drive, demo_laps, lift_after_corner, plain_lap, record, two_laps }
+import ./helpers {
+  Drive, Logger, demo_laps, file_of, holed_lap, lift_after_corner, open_pair, pit_lap, plain_lap,
+  record, slow_lap, two_laps,
+}
 import ./laps
 import ./recording { Line, Reading }
 
@@ -16,10 +19,14 @@ fn render(edit session: ui.Session, edit viewer: Viewer) -> Frame {
 }
 
 // Returns the screen after these keys are typed.
-fn screen_of(all: List<Lap>, keys: Str, size: (Int, Int) = (80, 24)) -> Frame {
-  var viewer = Viewer.new(App.new(all)), session = ui.Session.new(size)
+fn app_screen(app: App, keys: Str, size: (Int, Int) = (80, 24)) -> Frame {
+  var viewer = Viewer.new(app), session = ui.Session.new(size)
   session.send_keys(keys, uses_alt: false)
   render(edit session, edit viewer)
+}
+
+fn screen_of(all: List<Lap>, keys: Str, size: (Int, Int) = (80, 24)) -> Frame {
+  app_screen(App.new(all), keys, size)
 }
 
 fn screen_after(keys: Str, size: (Int, Int) = (80, 24)) -> Frame {
@@ -650,4 +657,79 @@ test "a tap of the brake up a hill isn't the braking point, in either lap" {
 test "a press at full throttle that runs on into the braking is the braking point" {
   lap = Drive { ..uphill_lap, taps: [(10_100, 10_300)] }
   expect table_of(lap, uphill_lap)[1] == "Turn 1 0.000 braked 10 m earlier"
+}
+
+fn rows_after(app: App, keys: Str = "") -> List<Text> { rows_of(app_screen(app, keys)) }
+
+fn sections_after(app: App, keys: Str = "") -> List<Text> {
+  rows_after(app, keys).filter(row => row.starts_with("Start") or row.starts_with("Turn"))
+}
+
+// Returns the names of the compared lap and the reference, as the title has them.
+fn titled(app: App, keys: Str = "") -> Text {
+  words = rows_after(app, keys)[0].words().list()
+  "{words[1]} against {words[6]}"
+}
+
+// Returns the rows of the list of laps.
+fn listed(app: App) -> List<Text> {
+  rows_after(app, "l").filter_map(row => "{(try row.cut_text("│ Lap ").1).cut_text(" │").0}")
+}
+
+// She's slow in Turn 1 on every lap, and her teammate is on just one.
+fn with_teammate() -> App {
+  open_pair(file_of([slow_lap, slow_lap]), file_of([slow_lap, plain_lap()]))
+}
+
+test "a mistake on every lap shows against a teammate's fastest" {
+  expect app_screen(with_teammate(), "").text().lines()[0].trim()
+    == "Lap A1  0:40.600   against   reference lap B2  0:40.000   +0.600 s"
+  expect sections_after(with_teammate()) == ["Start 0.000", "Turn 1 +0.600 36 km/h slower"]
+}
+
+test "A's fastest lap is compared even if it's the faster one" {
+  app = open_pair(file_of([slow_lap, plain_lap()]), file_of([slow_lap, slow_lap]))
+  expect rows_after(app)[0] == "Lap A2 0:40.000 against reference lap B1 0:40.600 -0.600 s"
+}
+
+test "the table's heading and the zoom name each lap by its file" {
+  expect rows_of(app_screen(with_teammate(), "", (100, 24))).has("Section Lap B2 Lap A1 Lost How")
+  zoomed = rows_after(with_teammate(), "\r")
+  for start in ["Lap B2 B", "Lap A1 B", "Lap B2 500 m", "Lap A1 500 m"] {
+    expect zoomed.any(row => row.starts_with(start))
+  }
+}
+
+test "the list has both files' laps, and ] stays in the compared lap's" {
+  app = with_teammate()
+  expect listed(app).map(row => "{row.cut(' ').0}") == ["A1", "A2", "B1", "B2"]
+  expect titled(app, "]") == "A2 against B2" and titled(app, "]]") == "A1 against B2"
+  expect titled(app, "l{down}{down}\r") == "B1 against B2"
+  expect titled(app, "lr") == "B2 against A1" and titled(app, "lr]") == "B1 against A1"
+  expect sections_after(app, "lr")[1] == "Turn 1 -0.600 36 km/h faster"
+}
+
+test "each file is judged by its own clock, rate, decimals and pit lines" {
+  logger = Logger { interval: 20, start: 5_000_000, decimals: each(2, 6) }
+  app = open_pair(file_of([plain_lap(), pit_lap()]), file_of([plain_lap()], logger))
+  expect rows_after(app)[0] == "Lap A1 0:40.000 against reference lap B1 0:40.000 0.000 s"
+  expect listed(app) == [
+    "A1 0:40.000 0.000 compared",
+    "A2 0:40.000 0.000 through the pits",
+    "B1 0:40.000 0.000 reference",
+  ]
+}
+
+test "B's lap with missing samples isn't the reference, though it's the fastest" {
+  app = open_pair(file_of([plain_lap()]), file_of([holed_lap(), slow_lap]))
+  expect rows_after(app)[0] == "Lap A1 0:40.000 against reference lap B2 0:40.600 -0.600 s"
+  expect app_screen(app, "l{down}r").text().contains("It can't be the reference: missing samples.")
+}
+
+test "if A has no sound lap, its first is compared under its warning" {
+  slower = Drive { ..slow_lap, missing: holed_lap().missing }
+  app = open_pair(file_of(each([holed_lap()], [slower, holed_lap()])), file_of([plain_lap()]))
+  expect titled(app) == "A1 against B1"
+  expect rows_after(app)[1]
+    == "Lap A1: missing samples. Its total is exact, but its sections may not be."
 }
