@@ -47,7 +47,7 @@ Two files
 - [ and ] go round the compared lap's own file, past the reference. If it has no other lap, nothing changes.
 - A row under the title and any warning, in the zoom too, gives both names as they were typed, and B's scale to three decimals, with a half rounded up.
 - If that row doesn't fit, the longer name loses its beginning first, and "…" marks the cut. If it doesn't fit with no names either, the row loses its own beginning.
-- Every speed of B is multiplied by A's track length over B's, whichever laps are compared. Distances, corners, lifts, marks, plots and the 3% warning use the scaled speeds, and damage and flaws the logged ones. Times, pedals and A's speeds never change.
+- Every speed of B is multiplied by A's track length over B's, whichever laps are compared, and kept to a millionth of a km/h. It may then be over 1,000 km/h. Distances, corners, lifts, marks, plots and the 3% warning use the scaled speeds, and damage and flaws the logged ones. Times, pedals and A's speeds never change.
 - If A has no track length, B stays as logged, whatever its length, and the row ends at its name.
 - Sector lines are matched by name.
 - The first of these is refused with exit code 1: A can't be read, is damaged or has no lap; the same for B; B has no sound lap; B's track length is over 5% of A's away from it. Each message names the file at fault, or both.

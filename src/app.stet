@@ -46,14 +46,17 @@ pub fn App.new(take all: List<Lap>) -> App {
   open(all, reference, compared)
 }
 
-// Compares A's fastest sound lap, or else its first, with B's fastest.
-pub fn App.against(take a: List<Lap>, b: Recording, names: Names) -> App {
+// Compares A's fastest sound lap, or else its first, with B's fastest. B is judged as it was
+// logged, and only then put on A's scale.
+pub fn App.against(take a: List<Lap>, take b: Recording, names: Names) -> App {
   require not a.is_empty()
 
   logged = laps.split(b, :file_b)
   best = first_reference(logged) catch e { fail BadFile { name: names.b, reason: "{e}" } }
+  scale = file_pair.find_scale(a, logged, names)
+  scaled = if scale is some(found) { laps.measure_again(logged, b.scaled(found)) } else { logged }
   (reference, compared) = (a.size + best, laps.fastest_sound_lap(a) else 0)
-  open(a + logged, reference, compared)
+  open(a + scaled, reference, compared)
 }
 
 fn first_reference(all: [Lap]) -> Size {

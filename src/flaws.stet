@@ -278,7 +278,7 @@ pub fn are_short(gaps: [Gap], lap_time: Size) -> Bool {
   gaps.all(gap => (gap.to - gap.from) * 100 <= lap_time * length_tolerance_percent)
 }
 
-fn is_near_length(length: Size, usual: Size) -> Bool {
+pub fn is_near_length(length: Size, usual: Size) -> Bool {
   (length - usual).abs() * 100 <= usual * length_tolerance_percent
 }
 

@@ -118,7 +118,7 @@ pub fn split(session: Recording, source: Source = :only_file) -> List<Lap> {
   var laps = List<Lap>()
   for index in 0..session.finishes.size - 1 { laps.push(cut_lap(session, source, cadence, index)) }
 
-  usual = flaws.usual_length(laps.filter_map(lap => lap.track_length())) else return laps
+  usual = track_length(laps) else return laps
   lengths = laps.map(lap => lap.trace.length())
   for index, edit lap in laps {
     if not flaws.is_whole_circuit(lengths, index, usual) { lap.is_one_circuit = false }
@@ -127,10 +127,33 @@ pub fn split(session: Recording, source: Source = :only_file) -> List<Lap> {
   laps
 }
 
-// Returns the track's length by this lap, unless there's already a reason to doubt that.
+// Returns the track's length by one file's laps, or none if none of them has a say.
+pub fn track_length(laps: [Lap]) -> Size? {
+  flaws.usual_length(laps.filter_map(lap => lap.track_length()))
+}
+
+// Returns the track's length by this lap, unless the lap itself gives a reason to doubt that.
 fn Lap.track_length(self) -> Size? {
-  if @is_pit_lap or not @is_one_circuit or not flaws.are_short(@gaps, @time()) { return none }
+  if @is_pit_lap or not crosses_each_line_once(@splits) or not flaws.are_short(@gaps, @time()) {
+    return none
+  }
+
   @trace.length()
+}
+
+fn crosses_each_line_once(splits: [Split]) -> Bool {
+  Set.of(splits.map(crossed => crossed.line)).size == splits.size
+}
+
+// Gives a session's laps the speeds of `scaled`, which is that session on another scale. They keep
+// the flaws that they were found to have.
+pub fn measure_again(take laps: List<Lap>, scaled: Recording) -> List<Lap> {
+  for index, edit lap in laps {
+    Lap { trace, splits, lifts: found, .. } = measure_lap(scaled, lap.source, index)
+    (lap.trace, lap.splits, lap.lifts) = (trace, splits, found)
+  }
+
+  laps
 }
 
 // Returns the index of the fastest lap that can be the reference, other than `excluded`.
@@ -159,6 +182,17 @@ fn cut_lap(session: Recording, source: Source, cadence: Cadence, index: Size) ->
   require index + 1 < session.finishes.size and not session.samples.is_empty()
   claim is_true_to(result, session, cadence, index)
 
+  Lap {
+    ..measure_lap(session, source, index),
+    gaps: flaws.gaps_in_lap(session, cadence, index),
+    is_pit_lap: flaws.is_pit_lap(session, session.finishes[index], session.finishes[index + 1]),
+  }
+}
+
+// This doesn't look for gaps or pit visits.
+fn measure_lap(session: Recording, source: Source, index: Size) -> Lap {
+  require index + 1 < session.finishes.size and not session.samples.is_empty()
+
   (start, end) = (session.finishes[index], session.finishes[index + 1])
   var trace = Trace.new(session.reading_at(start), session.has_sample_at(start))
   var splits = List<Split>()
@@ -181,16 +215,16 @@ fn cut_lap(session: Recording, source: Source, cadence: Cadence, index: Size) ->
     }
   }
 
-  crosses_each_line_once = Set.of(splits.map(crossed => crossed.line)).size == splits.size
+  is_one_circuit = crosses_each_line_once(splits)
   Lap {
     source,
     number: index + 1,
     trace,
     splits,
     lifts: lifts.find(session, start, end, trace),
-    gaps: flaws.gaps_in_lap(session, cadence, index),
-    is_pit_lap: flaws.is_pit_lap(session, start, end),
-    is_one_circuit: crosses_each_line_once,
+    gaps: [],
+    is_pit_lap: false,
+    is_one_circuit,
   }
 }
 

@@ -2,7 +2,7 @@
 import sockets { FakeSignals }
 import system { FakeDisk, FakeEnv, FakeLog, FakeStdin, FakeStdout }
 import unix { FakeTerminal }
-import ./helpers { file_of, holed_lap, pit_lap, plain_lap, slow_lap }
+import ./helpers { Logger, file_of, holed_lap, pit_lap, plain_lap, slow_lap }
 
 const header = "time,speed,throttle,brake,line\n"
 const two_laps = "{header}0,50,0,0,finish\n1,50,0,0,finish\n2,50,0,0,finish\n"
@@ -152,6 +152,14 @@ test "a refusal has the name as it was given, however odd" {
 }
 
 test "B has to have a sound lap, and only its own laps are counted" {
-  expect refusal_of(file_of(each([plain_lap()], [pit_lap()])), file_of([holed_lap()]))
+  // This comes before the track's length.
+  holed = file_of([holed_lap()], Logger { gain: each(1.0, 1.06) })
+  expect refusal_of(file_of(each([plain_lap()], [pit_lap()])), holed)
     == "b.csv: no lap can be the reference: 0 through the pits, 1 with missing samples, 0 not one circuit"
+}
+
+test "a track that's over 5% longer or shorter than A's is refused" {
+  (gain, length) = each((1.06, 2056), (1.051, 2039), (0.949, 1841))
+  expect refusal_of(file_of([plain_lap()]), file_of([plain_lap()], Logger { gain }))
+    == "these aren't the same track: a.csv is 1940 m round, and b.csv is {length} m"
 }

@@ -30,6 +30,14 @@ pub fn Reading.toward(self, next: Reading, done: Int, whole: Int) -> Reading {
   }
 }
 
+// Multiplies speeds by `to` over `from`.
+pub data SpeedScale { to: Size, from: Size } where to > 0 and from > 0
+
+// It's to a millionth of a km/h, so that 187.2 over 1.04 is 180, and not a hair past a threshold.
+pub fn SpeedScale.apply(self, speed: F64) -> F64 {
+  (speed * F64(@to) / F64(@from) * 1_000_000.0).round() / 1_000_000.0
+}
+
 pub data Sample { time: Millis, reading: Reading }
 pub type Line = finish | sector(Int) | pit_in | pit_out
 pub data SectorCrossing { time: Millis, line: Int }
@@ -144,6 +152,11 @@ pub fn Recording.add_fine_crossing(edit self, fine_time: Micros, line: Line) {
     :pit_in => @pit_crossings.push(PitCrossing { time, is_entry: true })
     :pit_out => @pit_crossings.push(PitCrossing { time, is_entry: false })
   }
+}
+
+pub fn Recording.scaled(take self, scale: SpeedScale) -> Recording {
+  for edit sample in @samples { sample.reading.speed = scale.apply(sample.reading.speed) }
+  self
 }
 
 // Returns the last sample at or before this time, or the first if there's none.

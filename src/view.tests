@@ -7,6 +7,7 @@ import ./helpers {
 }
 import ./laps
 import ./recording { Line, Reading }
+import ./session_file
 
 const escape = "\x1b"
 const up = "\x1b[A"
@@ -732,4 +733,64 @@ test "if A has no sound lap, its first is compared under its warning" {
   expect titled(app) == "A1 against B1"
   expect rows_after(app)[1]
     == "Lap A1: missing samples. Its total is exact, but its sections may not be."
+}
+
+// B's sensor reads 4% high.
+fn against_high_sensor(a: [Drive], b: Drive = plain_lap()) -> App {
+  open_pair(file_of(a), file_of([b], Logger { gain: 1.04 }))
+}
+
+test "a sensor that reads high doesn't make a corner faster" {
+  app = against_high_sensor([plain_lap()])
+  expect titled(app) == "A1 against B1" and not app_screen(app, "").text().contains("may")
+  expect sections_after(app) == ["Start 0.000", "Turn 1 0.000 much the same"]
+  for name in ["A1", "B1"] {
+    expect rows_after(app, "{down}\r").has("Lap {name} {plain_marks}")
+  }
+
+  expect rows_after(app, "]") == rows_after(app)
+}
+
+test "if A has no track length, B stays as logged, however long it is" {
+  app = open_pair(file_of([pit_lap()]), file_of([plain_lap()], Logger { gain: 1.06 }))
+  expect rows_after(app)[1]
+    == "Lap A1: through the pits. Its total is exact, but its sections may not be."
+  expect rows_after(app, "{down}\r").has("Lap B1 530 m 114.5 km/h at 615 m 615 m")
+}
+
+fn crossing_s1(time: Int) -> Drive { Drive { ..plain_lap(), lines: [(time, :sector(1))] } }
+
+test "the warning goes by scaled speeds, and by the sector lines that both laps crossed" {
+  agreed = each(
+    against_high_sensor([crossing_s1(5000)], crossing_s1(5000)),
+    against_high_sensor([crossing_s1(9000)]),
+    against_high_sensor([crossing_s1(9000)], Drive { ..plain_lap(), lines: [(5000, :sector(2))] }),
+  )
+
+  expect not app_screen(agreed, "").text().contains("differ")
+  expect sections_after(agreed) == ["Start 0.000", "Turn 1 0.000 much the same"]
+}
+
+test "a beacon that's out of place in one file is warned of" {
+  rows = rows_after(against_high_sensor([crossing_s1(9000)], crossing_s1(5000)))
+  expect rows[1] == warning_of("200 m", "finish to s1")
+  for start in ["Start +4.261", "Turn 1 -4.261"] { expect rows.any(row => row.starts_with(start)) }
+}
+
+// Returns the rows that have the table or the marks, without the files' letters.
+fn numbers_and_words(app: App, keys: Str) -> List<Text> {
+  rows = rows_of(app_screen(app, keys, (100, 40))).map(row => row.replace("ap A", "ap "))
+  rows.filter(
+    row => row.contains("km/h ") and not row.contains("│")
+      or row.cut(' ').0 is "Section" | "Start" | "Turn" | "Total"
+  )
+}
+
+test "two of A's laps compare as they do without B" {
+  (both, zoom) = (against_high_sensor([plain_lap(), slow_lap]), each("", "\r"))
+  alone = App.new(laps.split(session_file.parse(file_of([plain_lap(), slow_lap]))))
+  keys = "lrl{up}\r"
+  expect titled(both, keys) == "A2 against A1"
+  expect numbers_and_words(both, "{keys}w{zoom}") == numbers_and_words(alone, zoom)
+  expect numbers_and_words(both, keys).has("Turn 1 31.500 32.100 +0.600 36 km/h slower")
 }
