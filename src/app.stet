@@ -1,6 +1,6 @@
 // Which laps and which section are being looked at. This module knows nothing about the screen.
 import ./comparison { Comparison }
-import ./file_pair { BadFile, Names }
+import ./file_pair { BadFile, Files, Names }
 import ./laps { Lap }
 import ./recording { Recording }
 
@@ -17,7 +17,10 @@ pub Unusable is Shown {
 
 // The screen copies this for every key, so the large parts are Frozen.
 pub type App {
+  // With two files, it has A's and then B's.
   pub readonly laps: Frozen<List<Lap>>,
+  // This is none if there's just one.
+  pub readonly files: Files?,
   pub readonly reference: Size,
   pub readonly compared: Size,
   pub readonly comparison: Frozen<Comparison>,
@@ -43,7 +46,7 @@ pub fn App.new(take all: List<Lap>) -> App {
   reference = first_reference(all)
   neighbor = if reference == 0 { 1 } else { reference - 1 }
   compared = laps.fastest_sound_lap(all, excluded: reference) else neighbor
-  open(all, reference, compared)
+  open(all, none, reference, compared)
 }
 
 // Compares A's fastest sound lap, or else its first, with B's fastest. B is judged as it was
@@ -56,7 +59,7 @@ pub fn App.against(take a: List<Lap>, take b: Recording, names: Names) -> App {
   scale = file_pair.find_scale(a, logged, names)
   scaled = if scale is some(found) { laps.measure_again(logged, b.scaled(found)) } else { logged }
   (reference, compared) = (a.size + best, laps.fastest_sound_lap(a) else 0)
-  open(a + scaled, reference, compared)
+  open(a + scaled, Files { names, scale }, reference, compared)
 }
 
 fn first_reference(all: [Lap]) -> Size {
@@ -67,13 +70,13 @@ fn first_reference(all: [Lap]) -> Size {
   )
 }
 
-fn open(take all: List<Lap>, reference: Size, compared: Size) -> App {
+fn open(take all: List<Lap>, take files: Files?, reference: Size, compared: Size) -> App {
   proved require reference < all.size and compared < all.size and reference != compared
   proved require all[reference].can_be_reference()
 
   both = Comparison.new(all[reference], all[compared])
   section = both.worst_section()
-  App { laps: Frozen.of(all), reference, compared, comparison: Frozen.of(both), section }
+  App { laps: Frozen.of(all), files, reference, compared, comparison: Frozen.of(both), section }
 }
 
 // Fails with the lap's flaw if it has one. If it's the compared lap, the two change places.
@@ -89,7 +92,7 @@ pub fn App.set_reference(edit self, index: Size) {
 
   // Another reference has other sections.
   section = both.worst_section()
-  self = App { laps: @laps, reference: index, compared, comparison: Frozen.of(both), section }
+  self = App { ..self, reference: index, compared, comparison: Frozen.of(both), section }
 }
 
 pub fn App.compare(edit self, index: Size) {

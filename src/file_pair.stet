@@ -8,6 +8,9 @@ import ./wording
 // As they were given.
 pub data Names { a: Text, b: Text }
 
+// With no scale, B's speeds are as they were logged.
+pub data Files { names: Names, scale: SpeedScale? }
+
 pub data BadFile { name: Text, reason: LogLine }
 
 pub BadFile is Shown {

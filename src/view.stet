@@ -29,6 +29,11 @@ pub fn show(edit viewer: Viewer) {
 
 fn show_laps(edit viewer: Viewer, columns: Size) {
   title(viewer.app.comparison, columns)
+  if viewer.app.files is some(files) {
+    // The last column is kept free, since a screen that's too short ends in an ellipsis.
+    ui.label(" {wording.files(files.names.a, files.names.b, files.scale, columns - 2)}")
+  }
+
   if viewer.is_zoomed {
     zoom.show(viewer.app.comparison, viewer.app.section)
     hint("←→ section  Esc whole lap  w worst  [ ] next lap  l laps  q quit")

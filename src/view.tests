@@ -1,6 +1,7 @@
 // A Session runs the view with no terminal.
 import extra/tui { Frame }
 import ./chart { Span }
+import ./file_pair { Names }
 import ./helpers {
   Drive, Logger, demo_laps, file_of, holed_lap, lift_after_corner, open_pair, pit_lap, plain_lap,
   record, slow_lap, two_laps,
@@ -793,4 +794,65 @@ test "two of A's laps compare as they do without B" {
   expect titled(both, keys) == "A2 against A1"
   expect numbers_and_words(both, "{keys}w{zoom}") == numbers_and_words(alone, zoom)
   expect numbers_and_words(both, keys).has("Turn 1 31.500 32.100 +0.600 36 km/h slower")
+}
+
+fn files_row(app: App, keys: Str = "", index: Size = 1, size: (Int, Int) = (80, 24)) -> Text {
+  app_screen(app, keys, size).text().lines()[index].trim()
+}
+
+test "a row under the title names the files and the scale, whichever laps are compared" {
+  keys = each("", "\r", "lr", "lr]\r")
+  expect files_row(with_teammate(), keys) == "A: a.csv   B: b.csv, speeds scaled by 1.000"
+  expect files_row(against_high_sensor([plain_lap()]), keys)
+    == "A: a.csv   B: b.csv, speeds scaled by 0.962"
+}
+
+test "the row comes after a warning, and ends at B's name if there's no scale" {
+  keys = each("", "\r")
+  unscaled = open_pair(file_of([pit_lap()]), file_of([plain_lap()], Logger { gain: 1.06 }))
+  expect files_row(unscaled, keys, 2) == "A: a.csv   B: b.csv"
+  expect files_row(against_high_sensor([crossing_s1(9000)], crossing_s1(5000)), keys, 2)
+    == "A: a.csv   B: b.csv, speeds scaled by 0.962"
+}
+
+test "the scale has a half rounded up" {
+  (a, b) = (Drive { speeds: [(19_250, 36.0)] }, Drive { speeds: [(20_000, 36.0)] })
+  expect files_row(open_pair(file_of([a], Logger { interval: 50 }), file_of([b])))
+    .ends_with("0.963")
+}
+
+fn named(a: Str, b: Str) -> App {
+  file = file_of([Drive { speeds: [(1000, 36.0)] }])
+  open_pair(file, file, Names { a, b })
+}
+
+test "names that don't fit lose their beginnings, the longer one first" {
+  (long, short) = ("practice/friday/anna.csv", "bo.csv")
+  (a, b, columns, names) = each(
+    (long, short, 65, "A: practice/friday/anna.csv   B: bo.csv"),
+    (long, short, 64, "A: …actice/friday/anna.csv   B: bo.csv"),
+    (long, short, 51, "A: …/anna.csv   B: bo.csv"),
+    (short, long, 51, "A: bo.csv   B: …/anna.csv"),
+    (long, long, 53, "A: …anna.csv   B: …anna.csv"),
+    (long, long, 37, "A: …   B: …"),
+    (long, long, 31, "…B: …"),
+  )
+
+  expect files_row(named(a, b), size: (columns, 24)) == "{names}, speeds scaled by 1.000"
+}
+
+test "the scale stays in sight, whatever the names and the screen" (
+  a: Text,
+  b: Text,
+  columns: Columns,
+  rows: Rows,
+) {
+  app = named(each("{a}", "鈴鹿\t{a}\x1b[2J/e\u{301}.csv".repeat(5)), b)
+  expect files_row(app, each("", "\r"), size: (columns, rows)).ends_with("speeds scaled by 1.000")
+}
+
+test "on any screen, the row doesn't push out the warning" (columns: Columns, rows: Rows) {
+  app = against_high_sensor([crossing_s1(9000)], crossing_s1(5000))
+  text = rows_of(app_screen(app, each("", "\r"), (each(30, columns), each(5, rows))))[1..].join(" ")
+  expect text.starts_with("{warning_of("200 m", "finish to s1")} ") and text.contains("by 0.962")
 }

@@ -1,8 +1,11 @@
 // Puts times, distances and the differences between two laps into a race engineer's words.
+import printf
+import unicode
 import ./alignment { AlignedLine, Stretch }
 import ./comparison { Comparison }
 import ./lifts { BendLift, km_h }
 import ./marks { Marks, Onset }
+import ./recording { SpeedScale }
 
 // Smaller differences are within what a logger's rate and a sensor's drift can account for.
 const min_distance_mm = 5000
@@ -31,6 +34,23 @@ fn line_name(line: AlignedLine) -> Text {
 pub fn doubt(stretch: Stretch) -> Text {
   place = "from {line_name(stretch.from)} to {line_name(stretch.to)}"
   "The laps differ by {metres(stretch.difference())} {place}, so the sections may be wrong."
+}
+
+// Names the two files in this many columns. The longer name gives way first, and the scale last.
+pub fn files(a: Str, b: Str, scale: SpeedScale?, columns: Int) -> Text {
+  ending = if scale is some(found) { ", speeds scaled by {factor(found)}" } else { "" }
+  room = columns - "A:    B: ".size - ending.size
+
+  // The screen would replace a control character anyway, but only once the name had been measured.
+  (first, second) = (printf.replace_control_chars(a), printf.replace_control_chars(b))
+  own = unicode.truncate_start(first, max(max(room - unicode.display_width(second), room / 2), 1))
+  other = unicode.truncate_start(second, max(room - unicode.display_width(own), 1))
+  unicode.truncate_start("A: {own}   B: {other}{ending}", columns)
+}
+
+fn factor(scale: SpeedScale) -> Text {
+  thousandths = scale.to.mul_div(1000, scale.from, :half_up) else panic("a scale is about 1")
+  "{thousandths / 1000}.{(thousandths % 1000).zero_pad(3)}"
 }
 
 // Says what the lap did differently from the reference in this section.
