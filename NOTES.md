@@ -1,7 +1,7 @@
 # Notes
 
 ## Open questions
-There are none.
+- **Should the scale always come from unrounded lengths?** A track's length has each sample's distance rounded to a millimetre. With a fast logger and a steady speed, that can put the scale out by enough to break rule 12: two cars that drove alike read "2 km/h faster". So where the rounding moves the scale by 0.2% or more, the same two laps' unrounded lengths stand in, for the scale and for the 5% refusal. Anywhere else the lengths are as they're found for one file. Dropping the rounding itself would be simpler, but would move one file's numbers.
 
 ## Rules that must always hold
 They hold for one file and across two. A speed of the second file is its logged speed on the first's scale.

@@ -5,6 +5,10 @@ import ./laps { Lap }
 import ./recording { SpeedScale }
 import ./wording
 
+// A scale that's out by less than this share moves no speed in a file by 2 km/h, so it's never
+// told.
+const max_rounding_error = 0.002
+
 // As they were given.
 pub data Names { a: Text, b: Text }
 
@@ -31,7 +35,16 @@ pub OtherTrack is Shown {
 // Returns what puts B's speeds on A's scale, given their laps as they were logged. It's none if
 // either has no track length.
 pub fn find_scale(a: [Lap], b: [Lap], names: Names) -> SpeedScale? {
-  (to, from) = (try laps.track_length(a), try laps.track_length(b))
+  (to, from) = try track_lengths(a, b)
   if not flaws.is_near_length(from, to) { fail OtherTrack { names, a: to, b: from } }
   SpeedScale { to, from }
+}
+
+// A lap's length has each step rounded to a millimetre. With a fast logger and a steady speed, that
+// adds up to enough to pass for a sensor's error, and then the unrounded lengths stand in.
+fn track_lengths(a: [Lap], b: [Lap]) -> (Size, Size)? {
+  rounded = (try laps.track_length(a), try laps.track_length(b))
+  exact = (try laps.unrounded_track_length(a), try laps.unrounded_track_length(b))
+  error = F64(rounded.0) / F64(rounded.1) * F64(exact.1) / F64(exact.0) - 1.0
+  if error.abs() < max_rounding_error { rounded } else { exact }
 }

@@ -69,6 +69,47 @@ test "two cars that drove alike are told no difference, whatever their sensors" 
   expect words_of(app).all(words => words is "" | "much the same")
 }
 
+// At 180 km/h these sensors read just under and just over 50.5 mm in each millisecond.
+test "at 1,000 samples a second, rounding each distance doesn't pass for a sensor's error" {
+  (own, other) = each((1.0099, 1.0101), (1.0101, 1.0099), (1.0099, 1.0099 * 1.049))
+  drive = lap_with(apex: 150, shed: 0)
+  app = open_pair(
+    file_of([drive], Logger { gain: own, interval: 1 }),
+    file_of([drive], Logger { gain: other, interval: 1 }),
+  )
+
+  expect words_of(app) == ["", "much the same"]
+}
+
+// In hundredths of a percent.
+type FineGain = Int where 9530 <= it <= 10_470
+
+test "no logger's rate makes two cars that drove alike differ in speed" (
+  apex: Apex,
+  own: FineGain,
+  other: FineGain,
+) {
+  speeds: List<(Int, F64)> = [
+    (2000, 180.0),
+    (2500, F64(apex)),
+    (3000, F64(apex)),
+    (3500, 180.0),
+    (6000, 180.0),
+  ]
+  (drive, gain) = (Drive { speeds, braking: [(2000, 2500)] }, F64(own) / 10_000.0)
+  (first, second) = each((1, 1), (1, 100), (5, 2))
+  app = open_pair(
+    file_of([drive], Logger { gain, interval: first }),
+    file_of([drive], Logger { gain: gain * F64(other) / 10_000.0, interval: second }),
+  )
+
+  expect not words_of(app).any(words => words.contains("km/h"))
+}
+
+test "two cars that never moved are on one scale" {
+  expect open_pair(steady_file(0.0), steady_file(0.0)).files?.scale == SpeedScale { to: 1, from: 1 }
+}
+
 type Kind = plain | slow | holed | pit | near_limit | half
 
 fn drive_of(kind: Kind) -> Drive {

@@ -132,6 +132,20 @@ pub fn track_length(laps: [Lap]) -> Size? {
   flaws.usual_length(laps.filter_map(lap => lap.track_length()))
 }
 
+// Returns the length of the lap that gives the track's, without rounding each step to a millimetre.
+pub fn unrounded_track_length(laps: [Lap]) -> Size? {
+  usual = try track_length(laps)
+  lap = laps.first_where(each => each.track_length() == usual) else panic("it's some lap's length")
+  points = lap.trace.points
+  var total = 0.0
+  for i in 1..points.size {
+    total += millimetres_to(points[i - 1], points[i].time, points[i].reading)
+  }
+
+  // As in the lap's trace, a car has to move to cross a line.
+  max(total.round().to_int() else panic("a recording's speeds and times are bounded"), 1)
+}
+
 // Returns the track's length by this lap, unless the lap itself gives a reason to doubt that.
 fn Lap.track_length(self) -> Size? {
   if @is_pit_lap or not crosses_each_line_once(@splits) or not flaws.are_short(@gaps, @time()) {
@@ -259,9 +273,13 @@ fn drive_to_line(edit trace: Trace, session: Recording, start: Millis, crossed: 
   trace.add(Point { ..point, position: max(point.position, trace.length() + 1) })
 }
 
-fn next_point(last: Point, time: Size, reading: Reading, is_sample: Bool) -> Point {
+fn millimetres_to(last: Point, time: Size, reading: Reading) -> F64 {
   metres_per_second = (last.reading.speed + reading.speed) / 2.0 / 3.6
-  millimetres = (metres_per_second * F64(time - last.time)).round().to_int()
+  metres_per_second * F64(time - last.time)
+}
+
+fn next_point(last: Point, time: Size, reading: Reading, is_sample: Bool) -> Point {
+  millimetres = millimetres_to(last, time, reading).round().to_int()
     else panic("a recording's speeds and times are bounded")
   Point { time, position: last.position + millimetres, reading, is_sample }
 }
