@@ -1,5 +1,6 @@
 // Types into the built program, PROGRAM, on a terminal of its own, and checks what it draws for an
-// hour's session at 1,000 samples a second, with times in milliseconds and in microseconds.
+// hour's session at 1,000 samples a second, with times in milliseconds and in microseconds. Then
+// it compares the two, of which the second has a sensor that reads 4% high.
 import exec
 import io
 import math { tau }
@@ -15,14 +16,14 @@ const corner_count = 12
 // The last lap also comes off the throttle on every straight.
 fn lap_ms(lap: Int) -> Int { 90_000 + lap * 123 }
 
-fn write_session(path: Path, decimals: Size) {
+fn write_session(path: Path, decimals: Size, gain: F64) {
   io.save_with(path, add => {
     add("time,speed,throttle,brake,line\n")
     var start = 0
     for lap in 0..=lap_count {
       for ms in 0..lap_ms(lap) {
         phase = tau * F64(corner_count * ms) / F64(lap_ms(lap))
-        speed = (150.0 + 70.0 * phase.cos()) * 90_000.0 / F64(lap_ms(lap))
+        speed = gain * (150.0 + 70.0 * phase.cos()) * 90_000.0 / F64(lap_ms(lap))
         is_extra_lift = lap == lap_count - 1 and phase.sin() < -0.95
         pedals = if phase.sin() > 0.0 { "0,80" } else if is_extra_lift { "0,0" } else { "100,0" }
         line = if ms == 0 { "finish" } else { "" }
@@ -43,15 +44,41 @@ fn wait_for(terminal: net.Conn, edit screen: tui.Pane, text: Str) {
   }
 }
 
-fn main() {
-  for decimals in [3, 6] {
-    write_session("hour.csv", decimals)
-    view_session()
-  }
+// Each step has some keys to type, and what the screen then has to show.
+type Step = (Str, Str)
+
+fn steps_for_one_file(lowest_speed: Str) -> List<Step> {
+  [
+    ("", "Lap 2  1:30.123   against   reference lap 1  1:30.000"),
+    ("", "Turn 12"),
+    ("", "Total     +0.123"),
+    ("[", "Total     +4.797"),
+    ("", "lifted at"),
+    ("\r", lowest_speed),
+  ]
 }
 
-fn view_session() {
+fn main() {
   program = settings.program("PROGRAM") else panic("PROGRAM isn't set")
+  write_session("a.csv", decimals: 3, gain: 1.0)
+  write_session("b.csv", decimals: 6, gain: 1.04)
+  view("{program} a.csv", steps_for_one_file("80.0 km/h at"))
+  view("{program} b.csv", steps_for_one_file("83.2 km/h at"))
+
+  // An option can't follow `program`, so this command is written as one string.
+  path = Env.get("PROGRAM") else panic("PROGRAM isn't set")
+  view("env {exec.any_argument(path)} a.csv --against b.csv", [
+    ("", "Lap A1  1:30.000   against   reference lap B1  1:30.000"),
+    ("", "A: a.csv   B: b.csv, speeds scaled by 0.962"),
+    ("", "much the same"),
+    ("[", "Lap A40"),
+    ("", "Total     +4.797"),
+    ("", "lifted at"),
+    ("\r", "80.0 km/h at"),
+  ])
+}
+
+fn view(command: exec.Command, steps: [Step]) {
   options = exec.Start {
     input: :terminal,
     output: :terminal,
@@ -60,17 +87,14 @@ fn view_session() {
     input_permit: exec.any_input(),
   }
 
-  :started(child) = exec.start("{program} hour.csv", options) else panic("it didn't start")
+  :started(child) = exec.start(command, options) else panic("it didn't start")
   terminal = Exec.stream(child, :input) else panic("it has no terminal")
   var screen = tui.Pane.new(80, 44, 0)
-  wait_for(terminal, edit screen, "Lap 2  1:30.123   against   reference lap 1  1:30.000")
-  wait_for(terminal, edit screen, "Turn 12")
-  wait_for(terminal, edit screen, "Total     +0.123")
-  terminal.add("[".bytes)
-  wait_for(terminal, edit screen, "Total     +4.797")
-  wait_for(terminal, edit screen, "lifted at")
-  terminal.add("\r".bytes)
-  wait_for(terminal, edit screen, "80.0 km/h at")
+  for (keys, shown) in steps {
+    terminal.add(keys.bytes)
+    wait_for(terminal, edit screen, shown)
+  }
+
   terminal.add("q".bytes)
 
   // Read to the end, since it can't end while the terminal's buffer is full.
