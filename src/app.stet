@@ -53,6 +53,47 @@ pub fn App.new(take all: List<Lap>) -> App {
 // logged, and only then put on A's scale.
 pub fn App.against(take a: List<Lap>, take b: Recording, names: Names) -> App {
   require not a.is_empty()
+  spec own = old a
+  spec session = old b
+  spec alone = laps.split(old b, :file_b)
+  claim succeeds
+    == (alone.any(lap => lap.can_be_reference())
+      and file_pair.find_scale(own, alone, names) returns _)
+
+  // Neither file changes the number, time or flaws of the other's laps, and A's don't change at
+  // all.
+  claim if succeeds {
+    result.laps.size == own.size + alone.size
+      and identical(result.laps[..own.size], own)
+      and every i in 0..alone.size { laps.are_judged_alike(result.laps[own.size + i], alone[i]) }
+  }
+
+  // B's laps are what its samples show, on the scale that's told.
+  claim if succeeds {
+    result.files is some(files)
+      and files.scale == file_pair.find_scale(own, alone, names)
+      and every i in 0..alone.size {
+        if files.scale is some(scale) {
+          laps.is_measured_from(result.laps[own.size + i], session.scaled(scale), i)
+        } else {
+          identical(result.laps[own.size + i], alone[i])
+        }
+      }
+  }
+
+  claim if succeeds {
+    result.reference >= own.size and is_as_fast(result.comparison.reference, alone)
+  }
+
+  claim if succeeds {
+    if own.any(lap => lap.can_be_reference()) {
+      result.compared < own.size
+        and result.comparison.lap.can_be_reference()
+        and is_as_fast(result.comparison.lap, own)
+    } else {
+      result.compared == 0
+    }
+  }
 
   logged = laps.split(b, :file_b)
   best = first_reference(logged) catch e { fail BadFile { name: names.b, reason: "{e}" } }
@@ -60,6 +101,11 @@ pub fn App.against(take a: List<Lap>, take b: Recording, names: Names) -> App {
   scaled = if scale is some(found) { laps.measure_again(logged, b.scaled(found)) } else { logged }
   (reference, compared) = (a.size + best, laps.fastest_sound_lap(a) else 0)
   open(a + scaled, Files { names, scale }, reference, compared)
+}
+
+// Whether none of the sound ones among these laps is faster.
+spec fn is_as_fast(best: Lap, all: [Lap]) -> Bool {
+  every lap in all { not lap.can_be_reference() or best.time() <= lap.time() }
 }
 
 fn first_reference(all: [Lap]) -> Size {
@@ -84,6 +130,7 @@ pub fn App.set_reference(edit self, index: Size) {
   require index < @laps.size
   claim succeeds == (old @laps)[index].can_be_reference()
   claim if succeeds { @reference == index } else { identical(self, old self) }
+  claim identical(@laps, old @laps) and @files == old @files
 
   if @laps[index].flaw() is some(flaw) { fail flaw }
   if index == @reference { return }
@@ -99,6 +146,7 @@ pub fn App.compare(edit self, index: Size) {
   require index < @laps.size and index != @reference
   claim @compared == index and @reference == old @reference and @section == old @section
   claim @comparison.layout == old @comparison.layout
+  claim identical(@laps, old @laps) and @files == old @files
 
   both = Comparison.new(@laps[@reference], @laps[index])
   self = App { ..self, compared: index, comparison: Frozen.of(both) }

@@ -35,6 +35,15 @@ pub OtherTrack is Shown {
 // Returns what puts B's speeds on A's scale, given their laps as they were logged. It's none if
 // either has no track length.
 pub fn find_scale(a: [Lap], b: [Lap], names: Names) -> SpeedScale? {
+  claim match track_lengths(a, b) {
+    none => succeeds and result is none
+    some((own, other)) => if 95 * own <= 100 * other <= 105 * own {
+      succeeds and result is some(scale) and scale.to == own and scale.from == other
+    } else {
+      fails
+    }
+  }
+
   (to, from) = try track_lengths(a, b)
   if not flaws.is_near_length(from, to) { fail OtherTrack { names, a: to, b: from } }
   SpeedScale { to, from }

@@ -74,14 +74,22 @@ pub fn Lap.can_be_reference(self) -> Bool {
   @flaw() is none
 }
 
-// Whether the lap's time, flaws, points, splits and lifts are what the recording shows for its lap
+// Whether the lap's flaws, and all that's measured of it, are what the recording shows for its lap
 // `index`.
 spec fn is_true_to(lap: Lap, session: Recording, cadence: Cadence, index: Size) -> Bool {
   (some(start), some(end)) =
     (session.finishes.get(index), session.finishes.get(index + 1)) else return false
-  lap.time() == end - start
+  is_measured_from(lap, session, index)
     and lap.is_pit_lap == flaws.visits_pits(session.pit_crossings, start, end)
     and lap.gaps.is_empty() == flaws.has_every_sample(session, cadence, index)
+}
+
+// Whether the lap's time, points, splits and lifts are what the recording shows for its lap
+// `index`.
+pub spec fn is_measured_from(lap: Lap, session: Recording, index: Size) -> Bool {
+  (some(start), some(end)) =
+    (session.finishes.get(index), session.finishes.get(index + 1)) else return false
+  lap.time() == end - start
     and follows_samples(lap.trace.points, session.samples, start)
     and has_each_crossing(lap, session, start)
     and lifts.miss_no_sample(lap.lifts, session.samples, start, end)
@@ -93,6 +101,16 @@ spec fn is_true_to(lap: Lap, session: Recording, cadence: Cadence, index: Size) 
     }
 }
 
+// Whether two laps have the same name, time and flaws.
+pub spec fn are_judged_alike(a: Lap, b: Lap) -> Bool {
+  a.source == b.source
+    and a.number == b.number
+    and a.time() == b.time()
+    and a.gaps == b.gaps
+    and a.is_pit_lap == b.is_pit_lap
+    and a.is_one_circuit == b.is_one_circuit
+}
+
 pub fn has_any(session: Recording) -> Bool {
   not session.samples.is_empty() and session.finishes.size >= 2
 }
@@ -101,7 +119,9 @@ pub fn has_any(session: Recording) -> Bool {
 pub fn split(session: Recording, source: Source = :only_file) -> List<Lap> {
   claim result.size
     == if session.samples.is_empty() { 0 } else { max(session.finishes.size - 1, 0) }
+  claim result.is_empty() == not has_any(session)
   claim every i in 0..result.size { is_true_to(result[i], session, flaws.cadence(session), i) }
+  claim every i in 0..result.size { result[i].source == source and result[i].number == i + 1 }
 
   // However the usual interval was found, a lap with no gaps has no long wait for a sample.
   claim every i in 0..result.size {
@@ -162,6 +182,15 @@ fn crosses_each_line_once(splits: [Split]) -> Bool {
 // Gives a session's laps the speeds of `scaled`, which is that session on another scale. They keep
 // the flaws that they were found to have.
 pub fn measure_again(take laps: List<Lap>, scaled: Recording) -> List<Lap> {
+  proved require laps.size < scaled.finishes.size and not scaled.samples.is_empty()
+  proved require every i in 0..laps.size {
+    laps[i].time() == scaled.finishes[i + 1] - scaled.finishes[i]
+  }
+
+  claim result.size == (old laps).size
+  claim every i in 0..result.size { are_judged_alike(result[i], (old laps)[i]) }
+  claim every i in 0..result.size { is_measured_from(result[i], scaled, i) }
+
   for index, edit lap in laps {
     Lap { trace, splits, lifts: found, .. } = measure_lap(scaled, lap.source, index)
     (lap.trace, lap.splits, lap.lifts) = (trace, splits, found)
@@ -195,6 +224,7 @@ pub fn fastest_sound_lap(laps: [Lap], excluded: Size? = none) -> Size? {
 fn cut_lap(session: Recording, source: Source, cadence: Cadence, index: Size) -> Lap {
   require index + 1 < session.finishes.size and not session.samples.is_empty()
   claim is_true_to(result, session, cadence, index)
+  claim result.source == source and result.number == index + 1
 
   Lap {
     ..measure_lap(session, source, index),
@@ -206,6 +236,8 @@ fn cut_lap(session: Recording, source: Source, cadence: Cadence, index: Size) ->
 // This doesn't look for gaps or pit visits.
 fn measure_lap(session: Recording, source: Source, index: Size) -> Lap {
   require index + 1 < session.finishes.size and not session.samples.is_empty()
+  claim is_measured_from(result, session, index)
+  claim result.source == source and result.number == index + 1
 
   (start, end) = (session.finishes[index], session.finishes[index + 1])
   var trace = Trace.new(session.reading_at(start), session.has_sample_at(start))

@@ -154,7 +154,20 @@ pub fn Recording.add_fine_crossing(edit self, fine_time: Micros, line: Line) {
   }
 }
 
+spec fn is_scaled(sample: Sample, logged: Sample, scale: SpeedScale) -> Bool {
+  sample.time == logged.time and identical(sample.reading, Reading {
+    ..logged.reading,
+    speed: scale.apply(logged.reading.speed),
+  })
+}
+
 pub fn Recording.scaled(take self, scale: SpeedScale) -> Recording {
+  // No time or pedal changes.
+  claim result.samples.size == (old @samples).size
+    and every i in 0..result.samples.size { is_scaled(result.samples[i], (old @samples)[i], scale) }
+
+  claim result.finishes == old @finishes and result.sector_crossings == old @sector_crossings
+
   for edit sample in @samples { sample.reading.speed = scale.apply(sample.reading.speed) }
   self
 }

@@ -1,12 +1,16 @@
-// Proofs that tie a comparison to the recording that its two laps came from.
+// Proofs that tie a comparison to the recordings that its two laps came from.
 part of comparison
 
-// Whether the comparison is of the session's laps `first` and `second`, counted from 0.
-spec fn compares(both: Comparison, all: [Lap], first: Size, second: Size) -> Bool {
-  first < all.size
-    and second < all.size
-    and identical(both.reference, all[first])
-    and identical(both.lap, all[second])
+// A lap of a recording, counted from 0. If it's B's, the recording is the one on A's scale.
+pub spec data Origin { session: Recording, index: Size }
+
+spec fn Origin.start(self) -> Int { @session.finishes.get(@index) else 0 }
+
+// Whether the comparison is of these two laps, which may be from one recording or from two.
+// `laps.split` and `App.against` claim this of every lap that they make.
+spec fn compares(both: Comparison, first: Origin, second: Origin) -> Bool {
+  laps.is_measured_from(both.reference, first.session, first.index)
+    and laps.is_measured_from(both.lap, second.session, second.index)
 }
 
 // Whether the lap from `start` took this sample at this track position.
@@ -43,34 +47,34 @@ spec fn are_in_samples(found: Marks, points: [Point], samples: [Sample], start: 
 
 // A braking point is the first sample of a press, a return to full throttle is the first sample
 // that has it, and a lowest speed is a sample's own.
-pub proof fn marks_are_in_samples(both: Comparison, session: Recording, first: Size, second: Size) {
-  require compares(both, laps.split(session), first, second)
+pub proof fn marks_are_in_samples(both: Comparison, first: Origin, second: Origin) {
+  require compares(both, first, second)
   claim every corner in both.marks {
     if corner is some(each) {
       are_in_samples(
         each.reference,
         both.reference.trace.points,
-        session.samples,
-        session.finishes[first],
+        first.session.samples,
+        first.start(),
       )
         and (each.lap is not some(found)
-          or are_in_samples(found, both.aligned.points, session.samples, session.finishes[second]))
+          or are_in_samples(found, both.aligned.points, second.session.samples, second.start()))
     }
   } by {
     if corner is some(each) {
       // The two laps' marks go the same way.
-      shown_is_in_samples(each.reference, both.reference.trace, session, session.finishes[first])
+      shown_is_in_samples(each.reference, both.reference.trace, first.session, first.start())
       if each.lap is some(found) {
-        shown_is_in_samples(found, both.aligned, session, session.finishes[second])
+        shown_is_in_samples(found, both.aligned, second.session, second.start())
       }
     }
   }
 
   // Each trace follows its samples, and aligning a lap only moves its points along the track.
-  prove follows_samples(both.reference.trace.points, session.samples, session.finishes[first])
-  prove follows_samples(both.lap.trace.points, session.samples, session.finishes[second])
+  prove follows_samples(both.reference.trace.points, first.session.samples, first.start())
+  prove follows_samples(both.lap.trace.points, second.session.samples, second.start())
 
-  follows_when_aligned(both.aligned, both.lap.trace, session, session.finishes[second])
+  follows_when_aligned(both.aligned, both.lap.trace, second.session, second.start())
 }
 
 proof fn follows_when_aligned(aligned: Trace, lap: Trace, session: Recording, start: Int) {
@@ -123,15 +127,15 @@ spec fn shows_gap(both: Comparison, expected: Int, taken: Int) -> Bool {
   }
 }
 
-// At a sector line that both laps crossed, the gap is the one between the two rows of the file. At
+// At a sector line that both laps crossed, the gap is the one between the two rows that give it. At
 // the finish line, `loss_at` claims as much itself.
-pub proof fn gap_is_the_timed_one(both: Comparison, session: Recording, first: Size, second: Size) {
-  require compares(both, laps.split(session), first, second)
+pub proof fn gap_is_the_timed_one(both: Comparison, first: Origin, second: Origin) {
+  require compares(both, first, second)
   require alignment.are_in_same_order(both.reference.splits, both.lap.splits)
-  claim every usual in session.sector_crossings {
-    every actual in session.sector_crossings {
-      expected = usual.time - session.finishes[first]
-      taken = actual.time - session.finishes[second]
+  claim every usual in first.session.sector_crossings {
+    every actual in second.session.sector_crossings {
+      expected = usual.time - first.start()
+      taken = actual.time - second.start()
       if usual.line == actual.line
           and 0 < expected < both.reference.time()
           and 0 < taken < both.lap.time() {
@@ -140,8 +144,8 @@ pub proof fn gap_is_the_timed_one(both: Comparison, session: Recording, first: S
     }
   }
 
-  prove laps.has_each_crossing(both.reference, session, session.finishes[first])
-  prove laps.has_each_crossing(both.lap, session, session.finishes[second])
+  prove laps.has_each_crossing(both.reference, first.session, first.start())
+  prove laps.has_each_crossing(both.lap, second.session, second.start())
 
   gap_at_splits(both)
 }
