@@ -7,7 +7,7 @@ import ./helpers {
   record, slow_lap, two_laps,
 }
 import ./laps
-import ./recording { Line, Reading }
+import ./recording { Line, Reading, Recording, SpeedScale }
 import ./session_file
 
 const escape = "\x1b"
@@ -135,7 +135,7 @@ test "q quits from every screen" {
 type LostSamples = Int where 0 <= it <= 40
 
 // Speeds are random, and one lap has a pit stop and a stretch without samples.
-fn odd_session(speeds: [u8], lost: LostSamples) -> List<Lap> {
+fn odd_recording(speeds: [u8], lost: LostSamples) -> Recording {
   lines: List<(Int, Line)> = [
     (0, :finish),
     (4000, :sector(1)),
@@ -147,11 +147,15 @@ fn odd_session(speeds: [u8], lost: LostSamples) -> List<Lap> {
     (23_000, :finish),
   ]
 
-  laps.split(record(23_000, lines, time => {
+  record(23_000, lines, time => {
     if 10_000 <= time < 10_000 + lost * 100 { return none }
     value = if speeds.is_empty() { 0 } else { Int(speeds[time / 600 % speeds.size]) }
     Reading { speed: F64(value), throttle: F64(value % 2 * 100), brake: F64(value % 3 * 50) }
-  }))
+  })
+}
+
+fn odd_session(speeds: [u8], lost: LostSamples) -> List<Lap> {
+  laps.split(odd_recording(speeds, lost))
 }
 
 test "no session, screen size or keys make the view panic" (
@@ -855,4 +859,27 @@ test "on any screen, the row doesn't push out the warning" (columns: Columns, ro
   app = against_high_sensor([crossing_s1(9000)], crossing_s1(5000))
   text = rows_of(app_screen(app, each("", "\r"), (each(30, columns), each(5, rows))))[1..].join(" ")
   expect text.starts_with("{warning_of("200 m", "finish to s1")} ") and text.contains("by 0.962")
+}
+
+// In tenths of a percent.
+type Gain = Int where 960 <= it <= 1040
+
+test "no two files, screen size or keys make the view panic, or a pit lap the reference" (
+  speeds: List<u8>,
+  lost: LostSamples,
+  gain: Gain,
+  size: (u8, u8),
+  choices: List<u8>,
+) {
+  own = laps.split(odd_recording(speeds, 0), :file_a)
+  other = odd_recording(speeds, lost).scaled(SpeedScale { to: gain, from: 1000 })
+  var viewer = Viewer.new(App.against(own, other, Names { a: "a.csv", b: "b.csv" }))
+  var session = ui.Session.new((Int(size.0), Int(size.1) % 64))
+  _ = render(edit session, edit viewer)
+  for choice in choices.first_items(30) {
+    events = session.active_events()
+    session.send_event(events[choice % events.size])
+    _ = render(edit session, edit viewer)
+    expect viewer.app.comparison.reference.number != 2
+  }
 }
