@@ -255,12 +255,6 @@ fn measure_lap(session: Recording, source: Source, index: Size) -> Lap {
   }
 
   drive_to_line(edit trace, session, start, end)
-  prove every i in first..crossings.size {
-    if crossings[i].time < end {
-      i - first < splits.size and is_split_of(splits[i - first], crossings[i], trace.points, start)
-    }
-  }
-
   is_one_circuit = crosses_each_line_once(splits)
   Lap {
     source,

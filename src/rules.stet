@@ -73,14 +73,6 @@ pub proof fn marks_are_in_samples(both: Comparison, first: Origin, second: Origi
   // Each trace follows its samples, and aligning a lap only moves its points along the track.
   prove follows_samples(both.reference.trace.points, first.session.samples, first.start())
   prove follows_samples(both.lap.trace.points, second.session.samples, second.start())
-
-  follows_when_aligned(both.aligned, both.lap.trace, second.session, second.start())
-}
-
-proof fn follows_when_aligned(aligned: Trace, lap: Trace, session: Recording, start: Int) {
-  require are_same_points(aligned.points, lap.points)
-  require follows_samples(lap.points, session.samples, start)
-  claim follows_samples(aligned.points, session.samples, start)
 }
 
 proof fn shown_is_in_samples(found: Marks, lap: Trace, session: Recording, start: Int) {
@@ -93,6 +85,7 @@ proof fn shown_is_in_samples(found: Marks, lap: Trace, session: Recording, start
       brakes_at(lap.points[i].position, lap.points, session.samples, start)
     }
   } by {
+    // The prover finds this by itself, but it's the reason.
     follow_on(lap, session, start, i)
   }
 
@@ -143,9 +136,6 @@ pub proof fn gap_is_the_timed_one(both: Comparison, first: Origin, second: Origi
       }
     }
   }
-
-  prove laps.has_each_crossing(both.reference, first.session, first.start())
-  prove laps.has_each_crossing(both.lap, second.session, second.start())
 
   gap_at_splits(both)
 }
