@@ -2,6 +2,7 @@
 
 ## Open questions
 - **Should the scale always come from unrounded lengths?** A track's length has each sample's distance rounded to a millimetre. With a fast logger and a steady speed, that can put the scale out by enough to break rule 12: two cars that drove alike read "2 km/h faster". So where the rounding moves the scale by 0.2% or more, the same two laps' unrounded lengths stand in, for the scale and for the 5% refusal. Anywhere else the lengths are as they're found for one file. Dropping the rounding itself would be simpler, but would move one file's numbers.
+- **Is rule 12 meant to hold at a threshold?** No scale is exact, so a brief dip at the apex that's just 4 km/h deep can be a locked wheel in one file and the lowest speed in the other, and read "4 km/h slower". Real loggers' rounding would do the same, and a softer threshold would change one file's marks, so it's left.
 
 ## Rules that must always hold
 They hold for one file and across two. A speed of the second file is its logged speed on the first's scale.

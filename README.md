@@ -3,8 +3,9 @@
 A terminal program that aligns two racing laps by track position, and shows which corner lost the time and how.
 
     stet build
-    tmp/main --demo         # a simulated practice session
-    tmp/main session.csv    # your own
+    tmp/main --demo                   # a simulated practice session
+    tmp/main session.csv              # your own
+    tmp/main a.csv --against b.csv    # yours against a teammate's, or an earlier session
 
 It opens on the second fastest sound lap, against the fastest, with the worst corner selected. A lap is sound if it's one whole circuit, with no pit visit and no missing samples. A plus is time lost.
 
@@ -40,7 +41,7 @@ It opens on the second fastest sound lap, against the fastest, with the worst co
 | arrows | Choose a section |
 | Enter, Esc | Zoom in and out. B, L and T mark each lap's braking point, lowest speed and return to full throttle |
 | w | Go to the section that lost the most |
-| [ and ] | Compare the previous or the next lap |
+| [ and ] | Compare the previous or the next lap in the same file |
 | l | List the laps. There, Enter compares one, and r makes it the reference |
 | q | Quit |
 
@@ -53,6 +54,18 @@ That's the limit of the rule. Any other lift of the reference counts toward a co
 Timing lines are always trusted. But if the two laps' own speeds disagree by over 3% about the distance from one line to the next, as they do when a beacon is out of place, a warning under the title says "The laps differ by 200 m from finish to s1, so the sections may be wrong."
 
 The reference is cyan and the other lap is yellow. A screen of 100 columns also shows each lap's section times.
+
+## Two files
+With `a.csv --against b.csv`, the first is A and the second is B. It opens on A's fastest sound lap, or its first if none is sound, against B's fastest sound lap. The list has A's laps and then B's, and any two can be compared.
+
+```
+ Lap A1  0:40.600   against   reference lap B2  0:40.000   +0.600 s
+ A: a.csv   B: b.csv, speeds scaled by 0.962
+```
+
+Each file is read and judged alone, so the loggers may differ in clock, rate and decimals, and one lap in each is enough. Sector lines are matched by name.
+
+Tyre sizes differ, so every speed of B is multiplied by A's track length over B's, and all that's shown uses the scaled speeds. If A has no track length, as when all its laps are through the pits, B stays as logged. The files are refused if B has no sound lap, or if its track length differs from A's by over 5%.
 
 ## The file
 A session is a CSV file with these five columns, in any order. Other columns are ignored.
@@ -70,10 +83,13 @@ A session is a CSV file with these five columns, in any order. Other columns are
 - `speed` is in km/h, and `throttle` and `brake` are in percent. A value that's blank or NaN makes the sample a missing one.
 - `line` is the line that the car crossed at that time, if any: `finish`, a sector line (`s1`, `s2` and so on), `pit_in` or `pit_out`. A row with just a time and a line gives a crossing between two samples.
 
-An hour at 1,000 samples a second opens in about a second, and takes about 300 MB.
+An hour at 1,000 samples a second opens in about a second, and takes about 300 MB. Two of them take twice as long, and about 500 MB.
 
 ## Limits
 - **The track's length** comes from the laps alone, and there's no way to give it. So bad finish beacons can outvote good ones, with no warning. One whole lap loses to two halves, or to two laps that a missed beacon joined if there are no sector lines. A false beacon in every lap leaves all of them short.
+- **Two files.** Both loggers must use the same finish line. Another track of the same length isn't told apart, and a shorter line on every lap passes for a sensor's error.
+  - The scale is one number, so it doesn't correct a sensor whose error changes with speed, or a track length that bad beacons have put out. It isn't exact either, so a brief dip that's just at the depth of a locked wheel can count in one car's lowest speed and not in the other's.
+  - Every mark is at a sample, so a slow logger can be a sample late with a braking point, or miss the bottom of a sharp apex.
 - **Lost samples.** Samples are missing where two are over 1.5 times the session's usual interval apart. So a sample that's over half an interval late counts as lost, and a logger that loses a sample in most of its steps passes for a slower one.
   - With three decimals or fewer, from about 500 samples a second up, a lost sample can pass for rounding. One that's lost every second reads as a slower logger, and at 1,000 a second a clock that drifts has its session refused. Have such a logger write six decimals.
   - More decimals are taken at their word. If a clock that counts whole milliseconds is padded with zeros, then between 500 and 1,000 samples a second its uneven steps can read as lost samples.
@@ -81,6 +97,8 @@ An hour at 1,000 samples a second opens in about a second, and takes about 300 M
 - **A tap of the brake.** Once the top speed has ended, as it may up a hill, a tap is only passed over if the throttle is at 95% or more for all of it, and another press comes before the lowest speed. So it's still the braking point if the throttle dips for one sample, or if no press follows. And real braking that's all at full throttle is passed over if another press follows it.
 
 ## What's proved
+All of this holds whether the two laps come from one file or from two. For a lap of B, a sample's speed means its speed on A's scale, except in judging damage and flaws.
+
 Times and laps
 - The sections' gains and losses add up to the lap time difference, to the millisecond. A lap's time is the time between its two finish crossings.
 - Both laps are timed between the same boundaries. The sections cover the track with no gap or overlap, and don't move when another lap is compared.
@@ -88,8 +106,13 @@ Times and laps
 - A stretch is picked for the warning just when one is over 3% off the reference's, and it's the first such. Measuring the stretches is only tested, and so is showing the warning, on screens from 30 columns by 5 rows.
 - A lap that crossed a pit line, was in the pit lane, or has a blank or skipped sample is never the reference. A sample counts as skipped by the logger's usual interval, which is never longer than the session's median one. A reference never goes over 1.5 s without a sample. Without fine times, above 500 samples a second, it also depends on the logger's rate, and finding that is only tested.
 - Where a file's times are finer than a millisecond, a lap has missing samples just when it has a blank one, its samples stop over an interval short of a line, or two are over 1.5 intervals apart. That's to the microsecond, and the interval is the session's median, or a second if that's less. Telling that the times are fine is only tested.
-- The first reference is the fastest sound lap, and any sound lap can be made the reference. Telling whether a lap is one circuit of the track is only tested.
+- The first reference is the fastest sound lap, which with two files is B's, and any sound lap can be made the reference. Telling whether a lap is one circuit of the track is only tested.
 - A file that's accepted is UTF-8, and every sample that's read from it has its speed and pedals in range.
+
+Two files
+- A lap's number in its file, its time and its flaw never depend on the other file, and A's laps don't change at all.
+- The first lap to be compared is A's fastest sound one, or its first if none is sound. [ and ] never leave the compared lap's file.
+- Every sample of B goes through the same scale, and keeps its time and pedals. That scale is A's track length over B's, and two files with laps are refused just when B has no sound one, or the lengths differ by over 5% of A's. Finding the lengths is only tested, and so is the multiplication.
 
 Marks
 - A braking point is at a sample with 5% brake or more, after one with less. A return to full throttle is at a sample with 95% or more, after one with less. A lowest speed is a sample's own, at that sample's place. Which sample is marked is only tested, and so is when a pedal has no mark.
@@ -104,6 +127,8 @@ These start from the rows as they were read, where the first sample in a millise
 
 ## What's only tested
 - Reading the file's rows, and refusing a damaged file with the line at fault.
+- That two cars which drove alike are told no difference in speed, with sensors up to 5% apart and loggers from 2 to 1,000 samples a second.
+- Which refusal of two files comes first, and that the scale stays in sight on screens from 30 columns by 5 rows.
 - That a whole session isn't taken for one with missing samples, and that one lost sample is found, for a steady logger at every whole rate from 1 to 1,000 a second. With fine times, its clock may drift too. Without them, from about 500 up, jitter or a rate that isn't whole can hide one lost sample.
 - Distance, the time at a position between two samples, and the correction of drift between two timing lines.
 - That a piece of a lap, cut off by a false beacon, isn't sound. That takes a session of mostly whole laps, whose lengths differ by less than the piece.
