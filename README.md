@@ -112,7 +112,7 @@ Times and laps
 Two files
 - A lap's number in its file, its time and its flaw never depend on the other file, and A's laps don't change at all.
 - The first lap to be compared is A's fastest sound one, or its first if none is sound. [ and ] never leave the compared lap's file.
-- Every sample of B goes through the same scale, and keeps its time and pedals. That scale is A's track length over B's, and two files with laps are refused just when B has no sound one, or the lengths differ by over 5% of A's. Finding the lengths is only tested, and so is the multiplication.
+- Where both files have a track length, every sample of B goes through one scale, and keeps its time and pedals. That scale is A's length over B's. Once both are read and have a lap, they're refused just when B has no sound one, or the lengths differ by over 5% of A's. Finding the lengths is only tested, and so is the multiplication.
 
 Marks
 - A braking point is at a sample with 5% brake or more, after one with less. A return to full throttle is at a sample with 95% or more, after one with less. A lowest speed is a sample's own, at that sample's place. Which sample is marked is only tested, and so is when a pedal has no mark.
