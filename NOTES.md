@@ -1,8 +1,7 @@
 # Notes
 
 ## Open questions
-- **Should the scale always come from unrounded lengths?** A track's length has each sample's distance rounded to a millimetre. With a fast logger and a steady speed, that can put the scale out by enough to break rule 12: two cars that drove alike read "2 km/h faster". So where the rounding moves the scale by 0.2% or more, the same two laps' unrounded lengths stand in, for the scale and for the 5% refusal. Anywhere else the lengths are as they're found for one file. Dropping the rounding itself would be simpler, but would move one file's numbers.
-- **Is rule 12 meant to hold at a threshold?** No scale is exact, so a brief dip at the apex that's just 4 km/h deep can be a locked wheel in one file and the lowest speed in the other, and read "4 km/h slower". Real loggers' rounding would do the same, and a softer threshold would change one file's marks, so it's left.
+- **Should the table alone leave out the 3% warning?** Its ticket lists the rows "and nothing else", and that warning isn't among them. But rule 10 says that such a lap is never shown without it, and the ticket doesn't name that rule. So the warning stays under the title, for just those laps, and the sections have a row less, or more than one if it wraps.
 
 ## Rules that must always hold
 They hold for one file and across two. A speed of the second file is its logged speed on the first's scale.
@@ -18,7 +17,9 @@ They hold for one file and across two. A speed of the second file is its logged 
 9. Where a file's times are finer than a millisecond, a lap that lost a sample is never the reference, and a steady logger's whole lap never has missing samples, even if its clock drifts.
 10. A sound lap with a stretch that's over 3% off the reference's is never shown without the warning.
 11. A lap's number in its file, its time and its flaw never depend on the other file.
-12. Two cars that drove alike are told no difference in speed, however their sensors differ within 5%, so long as A has a track length.
+12. Two cars that drove alike are told no difference in speed, however their sensors differ within 5%, so long as A has a track length. But a brief dip that's just at a locked wheel's depth may count in one file and not in the other.
+13. The table has the same numbers and words with the plots or without them.
+14. t never changes the compared lap, the reference or the chosen section.
 
 ## Other rules
 Laps
@@ -46,9 +47,10 @@ Two files
 - It opens on A's fastest sound lap, or its first if none is sound, against B's fastest sound lap, even if that's the slower.
 - Laps are called A1, B1 and so on, wherever a lap's number is shown. The list has A's and then B's, and both laps may be chosen from one file.
 - [ and ] go round the compared lap's own file, past the reference. If it has no other lap, nothing changes.
-- A row under the title and any warning, in the zoom too, gives both names as they were typed, and B's scale to three decimals, with a half rounded up.
+- A row under the title and any warning, in the zoom too but not with the table alone, gives both names as they were typed, and B's scale to three decimals, with a half rounded up.
 - If that row doesn't fit, the longer name loses its beginning first, and "…" marks the cut. If it doesn't fit with no names either, the row loses its own beginning.
 - Every speed of B is multiplied by A's track length over B's, whichever laps are compared, and kept to a millionth of a km/h. It may then be over 1,000 km/h. Distances, corners, lifts, marks, plots and the 3% warning use the scaled speeds, and damage and flaws the logged ones. Times, pedals and A's speeds never change.
+- A track's length has each sample's distance rounded to a millimetre. Only where that moves the scale by 0.2% or more, the same two laps' unrounded lengths stand in, for the scale and for the 5% refusal.
 - If A has no track length, B stays as logged, whatever its length, and the row ends at its name.
 - Sector lines are matched by name.
 - The first of these is refused with exit code 1: A can't be read, is damaged or has no lap; the same for B; B has no sound lap; B's track length is over 5% of A's away from it. Each message names the file at fault, or both.
@@ -58,7 +60,7 @@ Track and corners
 - Track position is the reference's own distance. The other lap is scaled to it between the timing lines that both crossed. Speeds are shown as they were logged, apart from B's scale.
 - If two laps cross the sector lines in different orders, or the compared lap crosses one twice, a crossing that's out of the reference's order isn't used.
 - A *stretch* runs from one timing line that the laps are aligned on to the next. With no sector line in common, the whole lap is one, and its warning says "from finish to finish".
-- Only the first stretch that's over 3% off is named, to the nearest metre, in the overview and the zoom. The warning wraps on a narrow screen. On a short one, the list of laps may cover it while that's open. A flawed lap shows only its own warning, and this one makes no lap unsound.
+- Only the first stretch that's over 3% off is named, to the nearest metre, in the overview, with or without its plots, and in the zoom. The warning wraps on a narrow screen. On a short one, the list of laps may cover it while that's open. A flawed lap shows only its own warning, and this one makes no lap unsound.
 - A corner is where the reference's speed falls by 8 km/h and rises by as much, once it's smoothed over 0.4 s, which takes a few km/h off a sharp dip. So a bend that's taken flat out isn't one, and the numbers may differ from the circuit's.
 - A corner's section starts 1.5 s before the reference slows, or halfway from the last apex if that's later, and includes the straight after it.
 - "Start" runs from the line to the first corner. There's a "Finish" section only if the reference slows before the line.
@@ -94,3 +96,10 @@ Lifts
 - A lift isn't told if it touches missing samples, even at one of its ends. A corner that says "samples are missing here" says only that.
 - The zoom on a section with an extra lift takes in the whole section, even if the lift isn't told.
 - In a section with an extra lift, words that are too long for one row go on in the next.
+
+The table alone
+- The overview opens with its plots. There, t switches to the table alone, and back. In the zoom and the list of laps, it does nothing.
+- The choice lasts until the next t, through other laps, other references and the zoom.
+- From the top, the table alone has the title, any warning, the heading, the sections, and Total straight after them. The keys are on the screen's last row.
+- The sections may use all the rows that are left, and scroll only if they don't fit.
+- The overview's row of keys has "t table" before "q quit", or "t plots" while the table is alone.
