@@ -33,7 +33,7 @@ It opens on the second fastest sound lap, against the fastest, with the worst co
  Turn 5    +0.017  much the same
  Turn 6    +0.265  throttle 12 m later
  Total     +1.645
- ↑↓ section  Enter zoom  w worst  [ ] next lap  l laps  q quit
+ ↑↓ section  Enter zoom  w worst  [ ] next lap  l laps  t table  q quit
 ```
 
 | Key | What it does |
@@ -43,7 +43,10 @@ It opens on the second fastest sound lap, against the fastest, with the worst co
 | w | Go to the section that lost the most |
 | [ and ] | Compare the previous or the next lap in the same file |
 | l | List the laps. There, Enter compares one, and r makes it the reference |
+| t | In the overview, show the table alone, or bring the plots back |
 | q | Quit |
+
+The table alone has room for 20 rows of sections on a screen of 24. It leaves out the plots and the row that names two files, but a lap's warning stays, and takes some of that room.
 
 Where the lap comes off the throttle for half a second or more and the reference is flat out, the section says "lifted at 1240 m" or "braked at 1240 m", and its zoom takes in the whole section. Such an *extra lift* doesn't take a corner's marks. But if it ends inside a corner's section, and the lap then stays at full throttle to the apex, it's that corner's *own* lift: it takes the marks, and isn't told as a lift.
 

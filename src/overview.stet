@@ -13,10 +13,16 @@ const columns_for_times = 100
 const name_width = 7
 const time_width = 8
 
-pub fn show(edit app: App, columns: Size, rows: Size) {
-  both = app.comparison
+pub fn show(edit app: App, columns: Size, rows: Size, is_table_alone: Bool) {
+  if not is_table_alone { show_plots(app.comparison, app.section) }
+
+  // The heading and Total take a row each.
+  section_rows = if is_table_alone { rows - 2 } else { rows / 3 }
+  show_table(edit app, columns, max(section_rows, 1))
+}
+
+fn show_plots(both: Comparison, selected: Size) {
   span = Span { start: 0, end: both.layout.length }
-  selected = app.section
   ui.canvas(height: :fixed(1), (edit frame) => plots.draw_timing_lines(edit frame, both, span))
   ui.canvas(height: :weighted(3), (edit frame) => {
     draw_boundaries(edit frame, both, span, selected)
@@ -30,11 +36,14 @@ pub fn show(edit app: App, columns: Size, rows: Size) {
   })
 
   ui.canvas(height: :fixed(1), (edit frame) => chart.distance_axis(edit frame, span))
+}
 
+fn show_table(edit app: App, columns: Size, section_rows: Size) {
+  both = app.comparison
   shows_times = columns >= columns_for_times
   count = both.timings.size
   heading_row(both, shows_times)
-  app.select(ui.list("sections", count, selected, height: :at_most(max(rows / 3, 1)), index => {
+  app.select(ui.list("sections", count, app.section, height: :at_most(section_rows), index => {
     section_row(both, index, shows_times)
   }))
 

@@ -12,7 +12,12 @@ import ./plots
 import ./wording
 import ./zoom
 
-pub type Viewer { app: App, is_zoomed: Bool = false, picker: Picker? = none }
+pub type Viewer {
+  app: App,
+  is_zoomed: Bool = false,
+  is_table_alone: Bool = false,
+  picker: Picker? = none,
+}
 
 pub fn Viewer.new(take app: App) -> Viewer { Viewer { app } }
 
@@ -29,7 +34,8 @@ pub fn show(edit viewer: Viewer) {
 
 fn show_laps(edit viewer: Viewer, columns: Size) {
   title(viewer.app.comparison, columns)
-  if viewer.app.files is some(files) {
+  shows_plots = viewer.is_zoomed or not viewer.is_table_alone
+  if shows_plots and viewer.app.files is some(files) {
     // The last column is kept free, since a screen that's too short ends in an ellipsis.
     ui.label(" {wording.files(files.names.a, files.names.b, files.scale, columns - 2)}")
   }
@@ -39,8 +45,10 @@ fn show_laps(edit viewer: Viewer, columns: Size) {
     hint("←→ section  Esc whole lap  w worst  [ ] next lap  l laps  q quit")
     if ui.is_pressed(:escape) { viewer.is_zoomed = false }
   } else {
-    ui.with_size((_, rows) => overview.show(edit viewer.app, columns, rows))
-    hint("↑↓ section  Enter zoom  w worst  [ ] next lap  l laps  q quit")
+    ui.with_size((_, rows) => overview.show(edit viewer.app, columns, rows, viewer.is_table_alone))
+    other = if viewer.is_table_alone { "plots" } else { "table" }
+    hint("↑↓ section  Enter zoom  w worst  [ ] next lap  l laps  t {other}  q quit")
+    if ui.is_pressed(:char('t')) { viewer.is_table_alone = not viewer.is_table_alone }
   }
 }
 

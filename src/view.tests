@@ -127,7 +127,7 @@ test "the list says why it refuses a choice" {
 
 test "q quits from every screen" {
   var viewer = Viewer.new(App.new(demo_laps())), session = ui.Session.new((80, 24))
-  session.send_keys(each("q", "\rq", "lq"))
+  session.send_keys(each("q", "\rq", "lq", "tq"))
   _ = render(edit session, edit viewer)
   expect session.has_quit()
 }
@@ -576,7 +576,7 @@ test "on any screen, the first stretch that's over 3% off is named, and no other
   columns: Columns,
   rows: Rows,
 ) {
-  expect_warned_as_driven(sectors, finish, each("", "\r"), (columns, rows))
+  expect_warned_as_driven(sectors, finish, each("", "\r", "t"), (columns, rows))
 }
 
 test "a stretch has to be over 3% of the reference's to be named, whether it's longer or shorter" {
@@ -882,4 +882,118 @@ test "no two files, screen size or keys make the view panic, or a pit lap the re
     _ = render(edit session, edit viewer)
     expect viewer.app.comparison.reference.number != 2
   }
+}
+
+// 8420 m with 18 corners. In the last, it slows for this long, down to this speed.
+fn long_lap(slowing: Int = 2000, lowest: F64 = 108.0, end: Int = 190_000) -> Drive {
+  var lap = Drive { speeds: [] }
+  for start in 5000..=175_000 by 10_000 {
+    (apex, speed) = if start == 175_000 { (start + slowing, lowest) } else { (start + 2000, 108.0) }
+    lap.speeds += [(start, 180.0), (apex, speed), (start + 6000, 180.0)]
+    lap.braking.push((start, apex))
+  }
+
+  lap.speeds.push((end, 180.0))
+  lap
+}
+
+fn long_file() -> Text {
+  file_of([long_lap(), long_lap(slowing: 2400, lowest: 72.0, end: 190_600)])
+}
+
+fn long_laps() -> List<Lap> { laps.split(session_file.parse(long_file())) }
+
+// Returns the table's rows for the sections of the long laps.
+fn long_sections() -> List<Text> {
+  alike = List.filled_by(17, i => "Turn {i + 1} 0.000 much the same")
+  ["Start 0.000"] + alike + ["Turn 18 +0.600 36 km/h slower"]
+}
+
+const heading = "Section Lost How"
+const table_keys = "↑↓ section  Enter zoom  w worst  [ ] next lap  l laps  t plots  q quit"
+const scroll_bar = "┃"
+
+test "t shows the table alone, with the keys on the last row" {
+  frame = screen_after("t")
+  (lines, rows) = (frame.text().lines().map(line => "{line.trim()}"), rows_of(frame))
+  expect lines[0] == "Lap 4  1:12.379   against   reference lap 3  1:10.734   +1.645 s"
+  expect rows[1..10] == [
+    heading,
+    "Start -0.006",
+    "Turn 1 +0.229 braked 33 m earlier",
+    "Turn 2 +0.114 6 km/h slower",
+    "Turn 3 -0.104 3 km/h faster",
+    "Turn 4 +1.130 braked 16 m earlier, 4 km/h slower, throttle 17 m later",
+    "Turn 5 +0.017 much the same",
+    "Turn 6 +0.265 throttle 12 m later",
+    "Total +1.645",
+  ]
+  expect rows[10..23].all(row => row.is_empty()) and lines[23] == table_keys
+  expect ui.highlighted_text(frame).contains("Turn 4")
+}
+
+test "another t brings back the screen that it opened on" {
+  all = each(demo_laps(), long_laps())
+  expect screen_of(all, "tt").runs() == screen_of(all, "").runs()
+  expect screen_of(all, "").text().lines()[23].ends_with("l laps  t table  q quit")
+}
+
+test "at 100 columns, the table alone has each lap's times" {
+  expect rows_of(screen_after("t", (100, 24)))[6].starts_with("Turn 4 12.700 13.830 +1.130")
+}
+
+test "the table alone shows all of a lap with 18 corners" {
+  frame = screen_of(long_laps(), "t")
+  expect rows_of(frame)[2..22] == long_sections() + ["Total +0.600"]
+  expect ui.highlighted_text(frame).contains("Turn 18")
+}
+
+test "the table alone scrolls on a screen that's too short for it" {
+  (keys, first, chosen) = each(("t", 11, "Turn 18"), ("t{right}", 0, "Start"))
+  frame = screen_of(long_laps(), keys, (80, 12))
+  rows = rows_of(frame).map(row => "{row.trim_suffix(scroll_bar).trim()}")
+  expect rows[2..10] == long_sections()[first..first + 8] and rows[10] == "Total +0.600"
+  expect frame.text().lines()[11].trim() == table_keys
+  expect ui.highlighted_text(frame).contains(chosen)
+}
+
+test "t does nothing in the zoom, and leaving that returns to the table alone" {
+  zoomed = "t{down}\r{each("", "t")}"
+  expect screen_after(zoomed).runs() == screen_after("{down}\r").runs()
+  back = "{zoomed}{each(escape, "\r")}"
+  expect screen_after(back).text() == screen_after("t").text()
+  expect selected_after(back).contains("Turn 5") and selected_after("{back}w").contains("Turn 4")
+}
+
+test "the table alone lasts through another lap, and names its flaw" {
+  rows = rows_of(screen_after("t]"))
+  expect rows[1] == "Lap 5: missing samples. Its total is exact, but its sections may not be."
+  expect rows[2] == heading and rows[6] == "Turn 3 -0.106 samples are missing here"
+  expect rows[10] == "Total -0.103"
+}
+
+test "t does nothing in the list of laps, and the table alone lasts through another reference" {
+  opened = each("l", "tl")
+  expect screen_after("{opened}t").runs() == screen_after(opened).runs()
+  rows = rows_of(screen_after("tltr"))
+  expect rows[0] == "Lap 3 1:10.734 against reference lap 4 1:12.379 -1.645 s"
+  expect rows[1] == heading and rows[6].starts_with("Turn 4 -1.131") and rows[9] == "Total -1.645"
+}
+
+test "the table alone leaves out the row that names two files, but its zoom doesn't" {
+  app = open_pair(long_file(), long_file())
+  expect titled(app, "t]") == "A2 against B1"
+  expect rows_after(app, "t]")[1..22] == [heading] + long_sections() + ["Total +0.600"]
+  for keys in ["t]\r", "t]t"] {
+    expect files_row(app, keys) == "A: a.csv   B: b.csv, speeds scaled by 1.000"
+  }
+}
+
+test "the table alone still warns of a beacon that's out of place" {
+  app = each(
+    App.new(with_beacon_at(9000)),
+    against_high_sensor([crossing_s1(9000)], crossing_s1(5000)),
+  )
+
+  expect rows_after(app, "t")[1..3] == [warning_of("200 m", "finish to s1"), heading]
 }
