@@ -139,6 +139,7 @@ These start from the rows as they were read, where the first sample in a millise
 - That a corner which both laps took alike has the same marks for both, whatever the light, shared or extra lifts. They're exactly the same on laps that share their samples. On corners of many shapes, with pedals that travel and up to 0.8 km/h of noise in the speed, each lap's braking point and return to full throttle are within 5 m of where it was driven.
 - That a wheel which locks for under 0.2 s, anywhere in a lift, changes what it sheds by a few km/h at most, and that noise of up to 0.8 km/h isn't taken for one.
 - The words, their rounding, and the screens, including that the table as it's printed adds up.
+- That the table has the same numbers and words with the plots or without them, and that t never changes the compared lap, the reference or the chosen section. While the table scrolls, its scroll bar takes a column, so a long row is cut or wrapped that much sooner.
 - That nothing panics, on generated sessions, screen sizes and keys.
 
 All of the test data is simulated. That a lap's time and position never go backward is checked as each point is added.

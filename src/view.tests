@@ -15,6 +15,8 @@ const up = "\x1b[A"
 const down = "\x1b[B"
 const right = "\x1b[C"
 const left = "\x1b[D"
+const home_key = "\x1b[H"
+const end_key = "\x1b[F"
 
 fn render(edit session: ui.Session, edit viewer: Viewer) -> Frame {
   session.render((edit provider) => with ui.View = edit provider { show(edit viewer) })
@@ -996,4 +998,72 @@ test "the table alone still warns of a beacon that's out of place" {
   )
 
   expect rows_after(app, "t")[1..3] == [warning_of("200 m", "finish to s1"), heading]
+}
+
+// Both of its sections have too many lifts for one row of 80 columns.
+fn laps_with_many_lifts() -> List<Lap> {
+  starts = [1000, 2000, 3000, 4000, 20_000, 22_000, 24_000, 26_000]
+  two_laps(plain_lap(), Drive { ..plain_lap(), off: starts.map(start => (start, start + 600)) })
+}
+
+// Returns the rows from the heading to Total, with their colors.
+fn styled_table(frame: Frame) -> List<List<Run>> {
+  rows = rows_of(frame)
+  first = rows.find_where(row => row.starts_with("Section")) else panic("there's no heading")
+  last = rows.find_where(row => row.starts_with("Total")) else panic("there's no Total")
+  copy frame.runs()[first..=last]
+}
+
+test "the table has the same numbers, words and colors with the plots or without them" (
+  columns: Columns,
+  steps: u8,
+) {
+  app = each(App.new(demo_laps()), App.new(laps_with_many_lifts()), with_teammate())
+  keys = "]".repeat(steps % 7)
+  size = (columns, 100)
+  expect styled_table(app_screen(app, "{keys}t", size)) == styled_table(app_screen(app, keys, size))
+}
+
+test "the table alone scrolls only if it doesn't fit, however its words wrap" {
+  app = App.new(each(long_laps(), laps_with_many_lifts()))
+  for columns in 30..=120 {
+    whole = styled_table(app_screen(app, "t", (columns, 60)))
+
+    // The title and the keys take a row each.
+    rows = whole.size + 2
+    fitting = app_screen(app, "t", (columns, rows))
+    expect styled_table(fitting) == whole and not fitting.text().contains(scroll_bar)
+    short = app_screen(app, "t", (columns, rows - 1))
+    expect styled_table(short).size == whole.size - 1 and short.text().contains(scroll_bar)
+  }
+}
+
+fn choices_of(viewer: Viewer) -> (Size, Size, Size) {
+  (viewer.app.compared, viewer.app.reference, viewer.app.section)
+}
+
+// Two viewers get the same keys, and one also gets a t before some of them.
+test "t never changes the laps or the section, or what the other keys choose" (
+  size: (u8, u8),
+  steps: List<(Bool, u8)>,
+) {
+  keys = [up, down, left, right, home_key, end_key, "\r", escape, "w", "[", "]", "l", "r"]
+  app = each(App.new(demo_laps()), with_teammate())
+  screen = (Int(size.0), Int(size.1) % 32)
+  var plain = Viewer.new(app), plain_session = ui.Session.new(screen)
+  var viewer = Viewer.new(app), session = ui.Session.new(screen)
+  for (switches, choice) in steps.first_items(20) {
+    if switches {
+      session.send_keys("t")
+      _ = render(edit session, edit viewer)
+      expect choices_of(viewer) == choices_of(plain)
+    }
+
+    key = keys[choice % keys.size]
+    plain_session.send_keys(key, uses_alt: false)
+    _ = render(edit plain_session, edit plain)
+    session.send_keys(key, uses_alt: false)
+    _ = render(edit session, edit viewer)
+    expect choices_of(viewer) == choices_of(plain)
+  }
 }
