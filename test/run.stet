@@ -54,6 +54,8 @@ fn steps_for_one_file(lowest_speed: Str) -> List<Step> {
     ("", "Total     +0.123"),
     ("[", "Total     +4.797"),
     ("", "lifted at"),
+    ("t", "t plots"),
+    ("", "Total     +4.797"),
     ("\r", lowest_speed),
   ]
 }
@@ -74,6 +76,8 @@ fn main() {
     ("[", "Lap A40"),
     ("", "Total     +4.797"),
     ("", "lifted at"),
+    ("t", "t plots"),
+    ("", "Total     +4.797"),
     ("\r", "80.0 km/h at"),
   ])
 }
