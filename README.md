@@ -100,33 +100,40 @@ An hour at 1,000 samples a second opens in about a second, and takes about 300 M
 - **A tap of the brake.** Once the top speed has ended, as it may up a hill, a tap is only passed over if the throttle is at 95% or more for all of it, and another press comes before the lowest speed. So it's still the braking point if the throttle dips for one sample, or if no press follows. And real braking that's all at full throttle is passed over if another press follows it.
 
 ## What's proved
-All of this holds whether the two laps come from one file or from two. For a lap of B, a sample's speed means its speed on A's scale, except in judging damage and flaws.
+The proofs start from the rows once they've been read, and end before anything is put into words or drawn. They don't cover the keys, or rule out a panic. They also take distances and corners as given, since finding those is only tested. REVIEWS.md has cases where the unproved parts went wrong.
 
-Times and laps
-- The sections' gains and losses add up to the lap time difference, to the millisecond. A lap's time is the time between its two finish crossings.
+All of this holds whether the two laps come from one file or from two. B's speeds are the scaled ones, except in judging damage and flaws. Of two samples in one millisecond, the first stands for both.
+
+Times
+- The sections' gains and losses add up to the lap time difference, to the millisecond.
+- A lap's time is the time between its two finish crossings. Telling a crossing from a beacon that fires again is only tested.
 - Both laps are timed between the same boundaries. The sections cover the track with no gap or overlap, and don't move when another lap is compared.
-- At the finish line, and at each sector line that both laps crossed, the gap is the timed one, whatever the speed sensor says. For sector lines, that's proved where the two laps cross them once each and in the same order.
-- A stretch is picked for the warning just when one is over 3% off the reference's, and it's the first such. Measuring the stretches is only tested, and so is showing the warning, on screens from 30 columns by 5 rows.
-- A lap that crossed a pit line, was in the pit lane, or has a blank or skipped sample is never the reference. A sample counts as skipped by the logger's usual interval, which is never longer than the session's median one. A reference never goes over 1.5 s without a sample. Without fine times, above 500 samples a second, it also depends on the logger's rate, and finding that is only tested.
-- Where a file's times are finer than a millisecond, a lap has missing samples just when it has a blank one, its samples stop over an interval short of a line, or two are over 1.5 intervals apart. That's to the microsecond, and the interval is the session's median, or a second if that's less. Telling that the times are fine is only tested.
-- The first reference is the fastest sound lap, which with two files is B's, and any sound lap can be made the reference. Telling whether a lap is one circuit of the track is only tested.
-- A file that's accepted is UTF-8, and every sample that's read from it has its speed and pedals in range.
+- At the finish line, the time between the two laps is the one that the beacons give, whatever the speed sensor says. So it is at the sector lines that both crossed, if they crossed them once each and in the same order.
+- The warning that the laps differ is for the first stretch between timing lines that's over 3% off the reference's, and no lap with such a stretch is missed. Measuring the stretches is only tested, and so is showing the warning, on screens from 30 columns by 5 rows. A lap that isn't sound shows its flaw instead.
 
-Two files
+The reference
+- The program opens with the fastest sound lap as the reference, or B's fastest with two files. Any sound lap can be made the reference, and no other. Telling whether a lap is one circuit of the track is only tested.
+- A lap is never the reference if the file's pit lines put it in the pits. A visit that they don't record isn't seen.
+- A reference has no blank sample, and never goes over 1.5 s without a sample.
+- With fine times, a lap has missing samples just when it has a blank one, two are over 1.5 intervals apart, or the file's samples begin or end over an interval inside the lap. That's to the microsecond. The interval is the session's median, or a second if that's less. Telling that the times are fine is only tested.
+- Without fine times, no two samples of a reference are over 1.5 median intervals apart either. But between 500 and 1,000 samples a second, a step that's 1 ms longer than usual may pass for rounding, and so hide a lost sample. Finding the logger's rate is only tested.
+
+Files
+- A file that's accepted is UTF-8, and every sample that's read from it has its speed and pedals in range.
 - A lap's number in its file, its time and its flaw never depend on the other file, and A's laps don't change at all.
-- The first lap to be compared is A's fastest sound one, or its first if none is sound. [ and ] never leave the compared lap's file.
-- Where both files have a track length, every sample of B goes through one scale, and keeps its time and pedals. That scale is A's length over B's. Once both are read and have a lap, they're refused just when B has no sound one, or the lengths differ by over 5% of A's. Finding the lengths is only tested, and so is the multiplication.
+- With two files, the first lap to be compared is A's fastest sound one, or its first if none is sound. Stepping to the next or the previous lap never leaves the compared lap's file.
+- Two files that have been read, and have a lap each, are refused just when B has no sound lap, or their track lengths differ by over 5% of A's.
+- If both have a track length, every speed of B goes through one scale, which is A's length over B's, and no time or pedal changes. Finding the lengths is only tested, and so is the multiplication. So it isn't proved that the scale matches the two sensors, and in a file of few laps, one odd lap can put it out.
 
 Marks
-- A braking point is at a sample with 5% brake or more, after one with less. A return to full throttle is at a sample with 95% or more, after one with less. A lowest speed is a sample's own, at that sample's place. Which sample is marked is only tested, and so is when a pedal has no mark.
+- A braking point is at a sample with 5% brake or more, after one with less. A return to full throttle is at a sample with 95% or more, after one with less. A lowest speed is a sample's own, at that sample's place.
+- Choosing the right sample is only tested. So is leaving a mark out, as in "no braking", "no lift" and "no full throttle".
 
 Lifts
-- A lap's lifts are just those in its samples, and none is missed. Each runs from a sample where the throttle drops under 95%, or the lap's first, to the next at 95% or more, or the lap's end. It counts as braked just when one of its samples has 5% brake or more, and its place is read from the aligned lap at the time of its first sample.
-- A lift of the reference is light just when the rule above says so. Every lift of half a second counts toward that rule. Which shorter ones count, as a corner's lift, is only tested.
-- A section lists a lift just when it begins there, lasts half a second, and is extra and no corner's own, or is shared and sheds at least 2 km/h more. It's flagged as not to be told just when it touches one of the lap's gaps. Where those gaps are is only tested.
-- The amount of a "slowed more" is what the lift sheds, less what the light lifts that it overlaps shed together, and what each sheds is read from its samples, less those in a brief dip. If either end is in one, the nearest sample beyond it stands in. Telling which samples those are is only tested.
-
-These start from the rows as they were read, where the first sample in a millisecond stands for a second one. They end before anything is put into words or drawn, and hold for calls that return.
+- A lap's lifts are just those in its samples, and none is missed. Each runs from a sample where the throttle drops under 95%, or the lap's first, to the next at 95% or more, or the lap's end. It counts as braked just when one of its samples has 5% brake or more. Its place is the lap's track position at its first sample.
+- A lift of the reference is light just when it lasts half a second or more and meets the rule above. In that rule, its "other lifts" include all that last as long. Which shorter ones count is only tested.
+- A section lists a lift just when it begins there, lasts half a second or more, covers no apex, and is either extra but no corner's own, or shared and sheds at least 2 km/h more. It's marked to be left out of the words just when it touches missing samples. Finding where in the lap those are is only tested.
+- The amount of a "slowed more" is what the lift sheds, less what the light lifts that it overlaps shed together. A lift sheds its first speed less its lowest, leaving out any brief dip. If either end is in one, the nearest sample beyond it stands in. Finding the dips is only tested.
 
 ## What's only tested
 - Reading the file's rows, and refusing a damaged file with the line at fault.
