@@ -49,7 +49,7 @@ There's a sample every 0.1 s. Each lap's first sample has `finish`, and so does 
 Each of these follows a written rule or limit, or has none against it, but could mislead a driver.
 
 Not among README.md's limits:
-- **A corner across the finish line loses a mark.** With the apex 1 s after the line, a lap that brakes 50 m earlier gets "much the same" and "already braking", and Finish has the loss with no words. With the apex 1 s before it, both laps' full throttle is "not reached", and a return that's 1 s late isn't told.
+- **A corner across the finish line loses a mark.** With the apex 1 s after the line, a lap that brakes 45 m earlier gets "much the same" and "already braking", and Finish has the loss with no words. With the apex 1 s before it, both laps' full throttle is "not reached", and a return that's 1 s late isn't told.
 - **One long lap sets the scale in a short file.** In bug 2, make A's second lap whole but 100 m longer, as after a trip off the track. The identical A1 and B1 then read "4 km/h slower".
 - **A lap with several short gaps can outvote a whole one.** With one whole lap, and one that loses 1.7 s in each of four slow corners, the whole one is "not one circuit" and the session is refused.
 - **Two different presses can be compared.** Both laps dab the brake for a kink, and brake for the next corner at the same spot. If the lap stays at 90% throttle in between, where the reference is flat out, it reads "braked 146 m earlier".
