@@ -63,3 +63,58 @@ Among its limits, and seen to give a wrong answer with no warning of the cause:
 - Two loggers whose finish lines are 100 m apart give "no braking, 72 km/h faster, no lift, braked at 600 m" for the same driving.
 - A tap of the brake up a hill, with the throttle at 94% for one sample, reads "braked 158 m earlier".
 - A lap is still the reference if it loses a sample every second at 1,000 a second with three decimals, or two in every five at 10 a second.
+
+## 2027-01-07, a second review, of 36b7050
+The code hasn't changed since the review above, so its bugs stand. These are numbered on from them, and their inputs are written in the same way.
+
+### What was tried
+All of it was on the built program, in a terminal.
+- Laps built by hand, with false beacons, spins, hills, gear changes, blips, dabs of the brake, a standing start and badly set pedals. They led to bugs 7 to 12.
+- The plots, their axes and strips, and the zoom, read against the samples. They led to bug 13.
+- 800 pairs of laps that were driven alike, at 10 to 100 samples a second. Each had speeds in whole km/h or mph, or held for 0.1 or 0.2 s as from a GPS, or sector lines beside the marks, or one or two brief locks, or a brief spike. All had the right number of corners. Just two were told a difference in speed, of 2 and 3 km/h: one with a spike, and one with two locks.
+- The list of laps, changing the reference and changing it again, unused keys, pasted text, Ctrl-Z and `fg`, four signals, a closed terminal and redirected output. No bug.
+- 24 hours at 50 samples a second, two files of 2,000 laps, and an hour with 200 other columns. Each opened in under a second. A clock that jumps by 57 years just flaws its lap.
+
+### Bugs, worst first
+**7. A false beacon makes a piece of the slowest lap the reference.**
+- Input: five plain laps, of 80, 80.1, 81.3, 80.2 and 80.1 s. The third also has `finish` at 79.3.
+- Right: the reference is lap 1, 1:20.000, as it is without that beacon. README.md says that a piece of a lap isn't sound in "a session of mostly whole laps, whose lengths differ by less than the piece". These differ by 65 m at most, and the beacon cuts off 100 m. NOTES.md's rule for "not one circuit" does let it through.
+- Seen: the reference is lap 3, 1:19.300, a time that nobody drove. The real fastest lap is shown losing 0.700 s to it, with no warning.
+
+**8. A dab of the brake on the next straight takes all three of a corner's marks.**
+- Input: lap 1 takes 40 s, and is (0, 180), (10, 180), (11, 165), (14, 180), braking from 10 to 11. Lap 2 takes 40.2 s, and is the same, but goes on (25, 180), (25.4, 160), (29, 180), braking from 25 to 25.4.
+- Right: both laps brake at 500 m, and are slowest at 548 m, at 165 km/h. They have the same samples for 14 s after the apex, and NOTES.md puts the lowest speed "at the bottom of the lap's own dip around the apex".
+- Seen: Turn 1 is "braked 742 m later, 5 km/h slower, throttle 713 m later". A dab of 0.5 s gets the right marks.
+
+**9. A lap that's 6 km/h slower in a corner reads "3 km/h faster".**
+- Input: lap 1 takes 40 s, and is (0, 180), (10, 180), (10.8, 150), (13.8, 180), braking from 10 to 10.8. Lap 2 takes 40.1 s, and is (0, 180), (8.6, 180), (9.4, 144), (13, 180), braking from 8.6 to 9.4, with throttle 80 from 9.4 to 10.5.
+- Right: "6 km/h slower", as it is without the throttle at 80. Lap 2 has just one dip, whose bottom is 144 km/h at 466 m, inside Turn 1's section.
+- Seen: "3 km/h faster". Its lowest speed is "153.0 km/h at 503 m", and the zoom puts its L partway up the slope.
+
+**10. A gear change is taken for the return to full throttle.**
+- Input: the track climbs out of the corner. Two laps of 40 s are both (0, 180), (10, 180), (12, 108), (15, 104), (20, 180), braking from 10 to 12. Lap 2 has throttle 0 in its one sample at 14.5.
+- Right: "much the same", with both returns at 580 m. NOTES.md asks that full throttle be held for 0.3 s, and lap 2 holds it for 2.5 s from there.
+- Seen: "throttle 77 m later". It hides a real difference too: if both laps change gear there, and lap 2 stays at throttle 50 from 12 to 14, it's "much the same".
+
+**11. A poor exit from Turn 1 is blamed on Turn 2, if the reference loses 3 km/h on the straight.**
+- Input: lap 1 takes 50 s, and is (0, 180), (10, 180), (12, 108), (16, 180), (17, 180), (18, 177), (35, 177), (37, 108), (41, 180), braking from 10 to 12 and from 35 to 37. Lap 2 takes 51.2 s, and is (0, 180), (10, 180), (12, 108), (16, 160), (36.2, 177), (38.2, 108), (42.2, 180), braking from 10 to 12 and from 36.2 to 38.2, with throttle 70 from 12 to 13.
+- Right: Turn 1 lost about 1.2 s, as it does with 180 for each 177. SPEC.md has the program show which corner lost the time, and NOTES.md says that a corner's section "includes the straight after it". It also starts a section "1.5 s before the reference slows", but the reference is flat out for all of that straight.
+- Seen: it opens on Turn 2 as the worst, at +0.946 and "much the same", and Turn 1 has +0.258. Turn 2's section starts at 745 m, which is 930 m before its braking point.
+
+**12. Three brief locks of a wheel add a corner, or become the lowest speed.**
+- Input: two plain laps, of 40 and 40.1 s. Lap 1's samples at 10.6, 10.8 and 11 read 90 km/h.
+- Right: one corner, and no difference in speed, as with just the first two of those. Each dip lasts one sample, and NOTES.md says that the lowest speed ignores one of under about 0.2 s.
+- Seen: Turn 1 is "58 km/h faster", and the real corner becomes Turn 2, where both laps are "already braking". With the locks in lap 2 instead, it's "18 km/h slower".
+
+**13. The strip between the plots calls Turns 11, 13 and 16 "T1".** This one is small.
+- Input: long.csv, from the ticket for the table alone, at 80 by 24. It has 18 corners, 10 s apart.
+- Right: each corner has its own number, or none where that doesn't fit.
+- Seen: `▏T9 ▏T10▏T1▏T12▏T1▏T14▏T15▏T1▏T17▏T18`. At 90 columns, it's right.
+
+### For the owner to decide
+Each of these follows a written rule, or has none against it, but could mislead a driver. None is among README.md's limits.
+- **A blip on a downshift can cost a lap its braking point.** Both laps blip to full throttle for one sample, 0.5 s into their braking, and the compared lap brakes 0.6 s earlier. It's then "already braking", with no B in the zoom, and reads "braked earlier, braked at 468 m".
+- **A lock or wheelspin of 0.4 s in the reference is a corner.** Every later corner gets another number. With the lock, the other lap reads "38 km/h faster".
+- **A badly set pedal gets no warning.** If the brake rests at 6%, or is logged as 0 or 1, a lap that brakes 50 m earlier is "much the same". If the throttle never passes 92%, full throttle is "not reached".
+- **The plots can miss a stop.** A lap that spins after a corner and stands for 3 s reads just "braked at 613 m". Its line stays above 20 km/h, in the zoom too, and its lowest speed is 108 km/h.
+- **"Its total is exact" is said of two laps that were joined.** If the one sample that's lost is the one with `finish`, laps of 40.1 and 40.2 s are shown as one of 1:20.300, at +40.300, and its only warning is of missing samples.
