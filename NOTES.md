@@ -1,7 +1,7 @@
 # Notes
 
 ## Open questions
-- **Should the table alone leave out the 3% warning?** Its ticket lists the rows "and nothing else", and that warning isn't among them. But rule 10 says that such a lap is never shown without it, and the ticket doesn't name that rule. So the warning stays under the title, for just those laps, and the sections have a row less, or more than one if it wraps.
+None.
 
 ## Rules that must always hold
 They hold for one file and across two. A speed of the second file is its logged speed on the first's scale.
@@ -17,7 +17,7 @@ They hold for one file and across two. A speed of the second file is its logged 
 9. Where a file's times are finer than a millisecond, a lap that lost a sample is never the reference, and a steady logger's whole lap never has missing samples, even if its clock drifts.
 10. A sound lap with a stretch that's over 3% off the reference's is never shown without the warning.
 11. A lap's number in its file, its time and its flaw never depend on the other file.
-12. Two cars that drove alike are told no difference in speed, however their sensors differ within 5%, so long as A has a track length. But a brief dip that's just at a locked wheel's depth may count in one file and not in the other.
+12. Two cars that drove alike are told no difference in speed, however their sensors differ within 5%, so long as A has a track length. But a brief dip that's just at a locked wheel's depth may count in one file and not in the other. And a slow logger can miss the start of a lift, so that the other car seems to have slowed more.
 13. The table has the same numbers and words with the plots or without them.
 14. t never changes the compared lap, the reference or the chosen section.
 
@@ -100,6 +100,6 @@ Lifts
 The table alone
 - The overview opens with its plots. There, t switches to the table alone, and back. In the zoom and the list of laps, it does nothing.
 - The choice lasts until the next t, through other laps, other references and the zoom.
-- From the top, the table alone has the title, any warning, the heading, the sections, and Total straight after them. The keys are on the screen's last row.
+- From the top, the table alone has the title, any warning (the 3% one too), the heading, the sections, and Total straight after them. The keys are on the screen's last row.
 - The sections may use all the rows that are left, and scroll only if they don't fit.
 - The overview's row of keys has "t table" before "q quit", or "t plots" while the table is alone.

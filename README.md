@@ -93,11 +93,13 @@ An hour at 1,000 samples a second opens in about a second, and takes about 300 M
 - **Two files.** Both loggers must use the same finish line. Another track of the same length isn't told apart, and a shorter line on every lap passes for a sensor's error.
   - The scale is one number, so it doesn't correct a sensor whose error changes with speed, or a track length that bad beacons have put out. It isn't exact either, so a brief dip that's just at the depth of a locked wheel can count in one car's lowest speed and not in the other's.
   - Every mark is at a sample, so a slow logger can be a sample late with a braking point, or miss the bottom of a sharp apex.
+  - A slow logger can also miss the start of a lift. Two cars that drove alike, at 25 and 10 samples a second, can be told "slowed 2 km/h more".
 - **Lost samples.** Samples are missing where two are over 1.5 times the session's usual interval apart. So a sample that's over half an interval late counts as lost, and a logger that loses a sample in most of its steps passes for a slower one.
   - With three decimals or fewer, from about 500 samples a second up, a lost sample can pass for rounding. One that's lost every second reads as a slower logger, and at 1,000 a second a clock that drifts has its session refused. Have such a logger write six decimals.
   - More decimals are taken at their word. If a clock that counts whole milliseconds is padded with zeros, then between 500 and 1,000 samples a second its uneven steps can read as lost samples.
 - **A beacon that's out of place.** Up to 3% of a stretch passes with no warning, which is about 0.9 s in a sector of 30 s. So does a beacon that's equally far out in both laps. The warning can't tell which lap is at fault, or a bad beacon from a bad speed sensor or a trip off the track, and it corrects nothing. Each sample's distance is rounded to a millimetre, so at 1,000 samples a second and a perfectly constant speed, a length can be off by 1% at 180 km/h, and more when slower.
 - **A tap of the brake.** Once the top speed has ended, as it may up a hill, a tap is only passed over if the throttle is at 95% or more for all of it, and another press comes before the lowest speed. So it's still the braking point if the throttle dips for one sample, or if no press follows. And real braking that's all at full throttle is passed over if another press follows it.
+- **A long lock.** A wheel that locks for 0.5 s passes for the lowest speed, so a lap that was 5 km/h slower can read "16 km/h slower".
 
 ## What's proved
 The proofs start from the rows once they've been read, and end before anything is put into words or drawn. They don't cover the keys, or rule out a panic. They also take distances and corners as given, since finding those is only tested. REVIEWS.md has cases where the unproved parts went wrong.
@@ -137,7 +139,7 @@ Lifts
 
 ## What's only tested
 - Reading the file's rows, and refusing a damaged file with the line at fault.
-- That two cars which drove alike are told no difference in speed, with sensors up to 5% apart and loggers from 2 to 1,000 samples a second.
+- That two cars which drove alike are told no difference in speed, with sensors up to 5% apart and loggers from 2 to 1,000 samples a second. Lifts for a bend are only tried with both at one rate.
 - Which refusal of two files comes first, and that the scale stays in sight on screens from 30 columns by 5 rows.
 - That a whole session isn't taken for one with missing samples, and that one lost sample is found, for a steady logger at every whole rate from 1 to 1,000 a second. With fine times, its clock may drift too. Without them, from about 500 up, jitter or a rate that isn't whole can hide one lost sample.
 - Distance, the time at a position between two samples, and the correction of drift between two timing lines.
