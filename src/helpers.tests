@@ -43,6 +43,8 @@ pub fn demo_laps() -> List<Lap> { laps.split(session_file.parse(demo.session()))
 pub data Drive {
   speeds: List<(Int, F64)>,
   off: List<(Int, Int)> = [],
+  // The throttle while it's `off`.
+  eased_to: F64 = 0.0,
   braking: List<(Int, Int)> = [],
   // The brake is down here too, whatever the throttle is doing.
   taps: List<(Int, Int)> = [],
@@ -63,7 +65,7 @@ pub fn Drive.reading(self, time: Int) -> Reading? {
   is_braking = is_within(@braking, time)
   Reading {
     speed: @misread.first_where(sample => sample.0 == time)?.1 else ramp(@speeds, time),
-    throttle: if is_braking or is_within(@off, time) { 0.0 } else { 100.0 },
+    throttle: if is_braking { 0.0 } else if is_within(@off, time) { @eased_to } else { 100.0 },
     brake: if is_braking or is_within(@taps, time) { 80.0 } else { 0.0 },
   }
 }

@@ -1067,3 +1067,30 @@ test "t never changes the laps or the section, or what the other keys choose" (
     expect choices_of(viewer) == choices_of(plain)
   }
 }
+
+fn opened(file: Str) -> App { App.new(laps.split(session_file.parse(file))) }
+
+test "a poor exit is its own corner's loss, though the reference fades on the straight" {
+  first: List<(Int, F64)> = [(10_000, 180.0), (12_000, 108.0)]
+  fading: List<(Int, F64)> = [(16_000, 180.0), (17_000, 180.0), (18_000, 177.0), (35_000, 177.0)]
+  reference = Drive {
+    speeds: first + fading + [(37_000, 108.0), (41_000, 180.0), (50_000, 180.0)],
+    off: each([], [(25_000, 25_200)]),
+    braking: [(10_000, 12_000), (35_000, 37_000)],
+  }
+
+  gaining: List<(Int, F64)> = [(16_000, 160.0), (36_200, 177.0)]
+  lap = Drive {
+    speeds: first + gaining + [(38_200, 108.0), (42_200, 180.0), (51_200, 180.0)],
+    off: [(12_000, 13_000)],
+    eased_to: 70.0,
+    braking: [(10_000, 12_000), (36_200, 38_200)],
+  }
+
+  app = opened(file_of([reference, lap]))
+  expect sections_after(app)
+    == ["Start -0.004", "Turn 1 +1.206 throttle 32 m later", "Turn 2 -0.002 much the same"]
+  expect rows_after(app).has("Total +1.200")
+  expect ui.highlighted_text(app_screen(app, "")).contains("Turn 1")
+  expect rows_after(app, "{down}\r")[1].contains("1602 m to")
+}
