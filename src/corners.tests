@@ -1,5 +1,5 @@
 import ./demo
-import ./helpers { coasting, demo_laps, one_lap, ramp }
+import ./helpers { Drive, coasting, demo_laps, one_lap, ramp }
 
 fn layout_for(speeds: [(Int, F64)]) -> Layout {
   find_layout(one_lap(speeds[speeds.size - 1].0, time => coasting(ramp(speeds, time))).trace)
@@ -62,4 +62,98 @@ test "on any trace, each corner's apex is in its own section" (speeds: List<u8>)
       expect corner.apex <= corner.exit_end
     }
   }
+}
+
+// Returns when the lap reaches the start of this section.
+fn start_of(name: Str, drive: Drive, interval: Int = 100) -> Int {
+  lap = one_lap(drive.end(), time => drive.reading(time), interval)
+  layout = find_layout(lap.trace)
+  section = layout.sections.first_where(each => each.name() == name) else panic("it has no {name}")
+  lap.trace.time_at(section.start)
+}
+
+// What the driver does first for a corner.
+type Slowing = lifts | brakes | dabs | brakes_before_lifting
+
+// Where the finish line is.
+type Place = before_both | early_on_straight | in_second_corner
+
+// These count steps of 100 ms, and each comes after one at full throttle.
+type Brief = Int where 1 <= it <= 4
+type Step = cruises(Brief) | changes_gear(Brief) | taps(Brief)
+type Fade = Int where 0 <= it <= 40
+
+test "a straight that's flat out stays out of the next section, however its speed fades" (
+  straight: List<Step>,
+  fade: Fade,
+  slowing: Slowing,
+  place: Place,
+) {
+  var drive = Drive { speeds: [] }, time = 7100
+  for step in straight {
+    (:cruises(length) | :changes_gear(length) | :taps(length)) = step
+    period = (time, time + length * 100)
+    if step is :changes_gear(_) { drive.off.push(period) }
+    if step is :taps(_) { drive.taps.push(period) }
+    time = period.1 + 100
+  }
+
+  match slowing {
+    :lifts => drive.off.push((time, time + 500))
+    :brakes => drive.braking.push((time, time + 2000))
+    :dabs => drive.braking.push((time, time + 100))
+    :brakes_before_lifting => {
+      drive.taps.push((time, time + 300))
+      drive.braking.push((time + 300, time + 2000))
+    }
+  }
+
+  if place is not :early_on_straight {
+    drive.speeds = [(2000, 180.0), (4000, 108.0), (6000, 180.0)]
+    drive.braking.push((2000, 4000))
+  }
+
+  faded = F64(180 - fade)
+  drive.speeds += [(6500, 180.0), (7000, faded), (time, faded), (time + 2000, 108.0)]
+  if place is not :in_second_corner { drive.speeds.push((time + 6000, 180.0)) }
+  name = match place {
+    :before_both => "Turn 2"
+    :early_on_straight => "Turn 1"
+    :in_second_corner => "Finish"
+  }
+
+  lead = time - start_of(name, drive, each(20, 100))
+  expect 1500 <= lead <= 2500
+  if time > 8000 { expect lead == 1500 }
+}
+
+// It's slowest in Turn 1 at 4 s. Its top speed ends at `top`, and it slows for Turn 2 at `slows`.
+fn fading(top: Int, slows: Int) -> Drive {
+  first: List<(Int, F64)> = [(2000, 180.0), (4000, 108.0), (4400, 108.0), (4600, 130.0)]
+  Drive {
+    speeds: first
+      + [(top, 130.0), (top + 100, 127.0), (slows, 127.0), (slows + 2000, 80.0), (20_000, 180.0)],
+    braking: [(2000, 4000), (slows, slows + 2000)],
+  }
+}
+
+test "a section only starts later if the car is flat out for over a second after its top speed" {
+  expect start_of("Turn 2", fading(10_000, 11_000)) == 8500
+  expect start_of("Turn 2", fading(10_000, 11_100)) == 9600
+  expect start_of("Turn 2", fading(10_000, 11_020), interval: 20) == 9520
+}
+
+test "after a short straight that fades, a section starts halfway from the last apex" {
+  expect start_of("Turn 2", fading(5000, 6400)) == 5200
+}
+
+test "a section starts before the first lift after the top speed, even if that's for a bend" {
+  expect start_of("Turn 2", Drive { ..fading(7000, 14_000), off: [(10_000, 10_500)] }) == 8500
+  expect start_of("Turn 2", Drive { ..fading(7000, 14_000), off: [(6600, 7100)] }) == 5500
+}
+
+test "if the car is flat out to the apex or the line, the section goes by its top speed" {
+  flat = Drive { ..fading(10_000, 14_000), braking: [(2000, 4000)], off: [(17_000, 18_000)] }
+  expect start_of("Turn 2", flat) == 8500
+  expect start_of("Finish", Drive { ..flat, speeds: flat.speeds[..flat.speeds.size - 1] }) == 8500
 }

@@ -6,10 +6,15 @@ import ./laps { Lap }
 import ./recording { Line, Millis, Reading, Recording, Sample }
 import ./session_file
 
-// Has a sample every 100 ms from 0 to `end`, apart from those for which `reading` returns none.
-pub fn record(end: Millis, crossings: [(Int, Line)], reading: fn(Int) -> Reading?) -> Recording {
+// Has a sample every `interval` from 0 to `end`, apart from those for which `reading` returns none.
+pub fn record(
+  end: Millis,
+  crossings: [(Int, Line)],
+  reading: fn(Int) -> Reading?,
+  interval: Int = 100,
+) -> Recording {
   var session = Recording.new()
-  for time in 0..=end by 100 {
+  for time in 0..=end by interval {
     if reading(time) is some(found) { session.add_sample(Sample { time, reading: found }) }
   }
 
@@ -33,8 +38,8 @@ pub fn ramp(knots: [(Int, F64)], time: Int) -> F64 {
 }
 
 // A session of one lap.
-pub fn one_lap(end: Millis, reading: fn(Int) -> Reading?) -> Lap {
-  laps.split(record(end, [(0, :finish), (end, :finish)], reading))[0]
+pub fn one_lap(end: Millis, reading: fn(Int) -> Reading?, interval: Int = 100) -> Lap {
+  laps.split(record(end, [(0, :finish), (end, :finish)], reading, interval))[0]
 }
 
 pub fn demo_laps() -> List<Lap> { laps.split(session_file.parse(demo.session())) }
