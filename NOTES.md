@@ -1,7 +1,7 @@
 # Notes
 
 ## Open questions
-None.
+- **Should Finish go, if the reference fades by 8 km/h and is flat out to the line?** The ticket moves only a corner's section. But Finish is the first corner's slowing, so rule 15 moves it too, if the reference lifts or brakes before the line. If it doesn't, Finish still goes by the top speed, like a corner that's flat out to its apex. It then takes some of the last corner's straight, as Start does.
 
 ## Rules that must always hold
 They hold for one file and across two. A speed of the second file is its logged speed on the first's scale.
@@ -20,6 +20,7 @@ They hold for one file and across two. A speed of the second file is its logged 
 12. Two cars that drove alike are told no difference in speed, however their sensors differ within 5%, so long as A has a track length. But a brief dip that's just at a locked wheel's depth may count in one file and not in the other. And a slow logger can miss the start of a lift, so that the other car seems to have slowed more.
 13. The table has the same numbers and words with the plots or without them.
 14. t never changes the compared lap, the reference or the chosen section.
+15. A straight that the reference takes flat out from one corner to the next belongs to the first, even if its speed fades, at least until 2.5 s before it lifts or brakes for the second.
 
 ## Other rules
 Laps
@@ -63,6 +64,8 @@ Track and corners
 - Only the first stretch that's over 3% off is named, to the nearest metre, in the overview, with or without its plots, and in the zoom. The warning wraps on a narrow screen. On a short one, the list of laps may cover it while that's open. A flawed lap shows only its own warning, and this one makes no lap unsound.
 - A corner is where the reference's speed falls by 8 km/h and rises by as much, once it's smoothed over 0.4 s, which takes a few km/h off a sharp dip. So a bend that's taken flat out isn't one, and the numbers may differ from the circuit's.
 - A corner's section starts 1.5 s before the reference slows, or halfway from the last apex if that's later, and includes the straight after it.
+- The reference *slows* where its top speed ends. But if it stays flat out for over a second from there, and not all the way to the apex, it slows where it next lifts or brakes, even for a light lift. For Finish, the line stands for the apex.
+- Under 0.5 s off the throttle with no brake is still *flat out*. So is a press of the brake of any length, with 95% throttle or more at each of its samples.
 - "Start" runs from the line to the first corner. There's a "Finish" section only if the reference slows before the line.
 
 Marks

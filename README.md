@@ -48,6 +48,8 @@ It opens on the second fastest sound lap, against the fastest, with the worst co
 
 The table alone has room for 20 rows of sections on a screen of 24. It leaves out the plots and the row that names two files, but a lap's warning stays, and takes some of that room.
 
+A corner's section starts 1.5 s before the reference slows for it, or halfway from the last apex if that's later, and includes the straight after it. Speed that the reference loses flat out on a straight isn't its slowing for a corner, unless it stays flat out to the apex, or for Finish, to the line.
+
 Where the lap comes off the throttle for half a second or more and the reference is flat out, the section says "lifted at 1240 m" or "braked at 1240 m", and its zoom takes in the whole section. Such an *extra lift* doesn't take a corner's marks. But if it ends inside a corner's section, and the lap then stays at full throttle to the apex, it's that corner's *own* lift: it takes the marks, and isn't told as a lift.
 
 Nor does a bend that both laps lift for, if the reference's lift there is *light*: it sheds under 20 km/h, is at least half a second from its other lifts, and isn't its last to begin at or before an apex. If the lap's *shared* lift sheds at least 2 km/h more, the section says "slowed 11 km/h more at 100 m", and zooms out in the same way. A brief dip in the speed, such as a locked wheel, doesn't count toward what either lift sheds.
@@ -145,6 +147,7 @@ Lifts
 - Distance, the time at a position between two samples, and the correction of drift between two timing lines.
 - That a piece of a lap, cut off by a false beacon, isn't sound. That takes a session of mostly whole laps, whose lengths differ by less than the piece.
 - Finding the corners, and choosing the samples for their marks. That includes keeping each corner's marks when a lap brakes early or late for the next or the last, or locks a wheel at the apex, passing over a tap of the brake, and giving a corner's own lift its marks.
+- That a straight which the reference takes flat out stays out of the next corner's section, however its speed fades, until 2.5 s or less before it lifts or brakes.
 - That a corner which both laps took alike has the same marks for both, whatever the light, shared or extra lifts. They're exactly the same on laps that share their samples. On corners of many shapes, with pedals that travel and up to 0.8 km/h of noise in the speed, each lap's braking point and return to full throttle are within 5 m of where it was driven.
 - That a wheel which locks for under 0.2 s, anywhere in a lift, changes what it sheds by a few km/h at most, and that noise of up to 0.8 km/h isn't taken for one.
 - The words, their rounding, and the screens, including that the table as it's printed adds up.

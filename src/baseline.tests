@@ -6,7 +6,7 @@ fn baseline_of(braking: [(Int, Int)], off: [(Int, Int)]) -> Baseline {
   slowing: List<(Int, F64)> = [(10_000, 180.0), (10_400, 162.0), (12_400, 144.0)]
   drive = Drive { speeds: slowing + [(16_200, 180.0)], braking, off }
   lap = one_lap(20_000, time => drive.reading(time))
-  find(lap, corners.find_layout(lap.trace))
+  find(lap, corners.find_layout(lap))
 }
 
 fn Baseline.light_times(self) -> List<Int> { @light.map(bend => Int(bend.lift.from)) }
@@ -36,7 +36,7 @@ test "a light lift can bring the car to a stop at the apex" {
   }
 
   lap = one_lap(15_000, time => drive.reading(time))
-  found = find(lap, corners.find_layout(lap.trace))
+  found = find(lap, corners.find_layout(lap))
   expect found.light_times() == [2000]
   expect found.corners.filter_map(corner => corner?.marks.lowest_speed) == [0.0]
 }

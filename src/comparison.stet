@@ -41,7 +41,7 @@ pub type Comparison {
   claim @aligned.duration() == @lap.time()
   // Both laps are measured between the same boundaries, which cover the whole track.
   claim @layout.length == @reference.trace.length() and @layout.length == @aligned.length()
-  claim @layout == corners.find_layout(@reference.trace)
+  claim @layout == corners.find_layout(@reference)
   claim @timings.size == @layout.sections.size and @marks.size == @layout.sections.size
   claim every i in 0..@timings.size {
     is_timed_over(@timings[i], @layout.sections[i], @reference.trace, @aligned)
@@ -103,7 +103,7 @@ pub fn Comparison.new(reference: Lap, lap: Lap) -> Comparison {
   claim identical(result.reference, reference) and identical(result.lap, lap)
 
   aligned = alignment.align(reference, lap)
-  layout = corners.find_layout(reference.trace)
+  layout = corners.find_layout(reference)
   timings = time_sections(layout, reference.trace, aligned)
   usual = baseline.find(reference, layout)
   bends = lifts.find_bends(

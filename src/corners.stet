@@ -1,4 +1,5 @@
 // Finds the corners in a lap's speed trace, and divides the lap into sections around them.
+import ./laps { Lap }
 import ./sections { Corner, Layout }
 import ./trace { Trace }
 
@@ -10,58 +11,87 @@ const top_speed_margin = 2.0
 
 const probe_interval_ms = 100
 
-// A section starts 1.5 s before its corner's entry, so that it covers a lap that brakes earlier.
-const lead_probes = 15
+// A section starts this long before its corner's entry, so that it covers a lap that brakes
+// earlier.
+const lead_ms = 1500
+
+// A car that's flat out for longer after its top speed ends is only fading on a straight.
+const max_flat_out_ms = 1000
 
 // The trace at a moment, whatever the logger's rate.
-type Probe { position: Size, speed: F64 }
+type Probe { time: Size, position: Size, speed: F64 }
 
-pub fn find_layout(trace: Trace) -> Layout {
-  require trace.length() > 0
-  claim result.length == trace.length()
+pub fn find_layout(lap: Lap) -> Layout {
+  claim result.length == lap.trace.length()
 
+  trace = lap.trace
   probes = probe(trace)
   speeds = probes.map(each => each.speed)
   apexes = find_apexes(speeds)
   var layout = Layout.new(trace.length()), previous = 0
   for index, apex in apexes {
-    entry = end_of_top_speed(speeds, previous, apex)
+    top = end_of_top_speed(speeds, previous, apex)
+    entry = start_of_slowing(lap, probes[top].time, probes[apex].time)
     exit_end = end_of_top_speed(speeds, apex, apexes.get(index + 1) else speeds.size - 1)
     corner = Corner {
       number: index + 1,
       approach: probes[previous].position,
-      entry: probes[entry].position,
+      entry: trace.position_at(entry),
       apex: probes[apex].position,
       exit_end: probes[exit_end].position,
     }
 
-    start = if index == 0 { max(entry - lead_probes, 0) } else { lead_in(previous, entry) }
-    if probes[start].position < layout.length {
-      layout.begin(probes[start].position, :corner(corner))
+    start_time = if index == 0 {
+      max(entry - lead_ms, 0)
+    } else {
+      lead_in(probes[previous].time, entry)
     }
 
+    start = trace.position_at(start_time)
+    if start < layout.length { layout.begin(start, :corner(corner)) }
     previous = apex
   }
 
   // If braking for the first corner starts before the line, that's not the last corner's doing.
   last_top = end_of_top_speed(speeds, previous, speeds.size - 1)
   if not apexes.is_empty() and speeds[last_top] - speeds[speeds.size - 1] >= min_speed_drop {
-    start = probes[lead_in(previous, last_top)].position
+    entry = start_of_slowing(lap, probes[last_top].time, lap.time())
+    start = trace.position_at(lead_in(probes[previous].time, entry))
     if start < layout.length { layout.begin(start, :run_to_line) }
   }
 
   layout
 }
 
+// Returns when the car starts to slow for a corner, given the times of the end of its top speed and
+// of the apex. A gear change, or a press of the brake that's all at full throttle, is flat out.
+fn start_of_slowing(lap: Lap, top: Size, apex: Size) -> Size {
+  ahead = lap.lifts[lap.lifts.partition_point(each => each.to <= top)..]
+  lift = ahead.first_where(each => each.is_braked or not each.is_brief() or each.from >= apex)
+    else return top
+
+  // The brake may go down before the throttle comes up.
+  points = lap.trace.points
+  var first = lap.trace.index_at_time(lift.from)
+  while points[first].time > top
+      and points[first - 1..=first].all(point => point.reading.is_braking()) {
+    first -= 1
+  }
+
+  slows = points[first].time
+  if top + max_flat_out_ms < slows < apex { slows } else { top }
+}
+
 // Where corners are close together, the boundary is halfway along the straight between them.
 fn lead_in(previous_apex: Size, entry: Size) -> Size {
-  max(entry - lead_probes, (previous_apex + entry + 1) / 2)
+  halfway = ((previous_apex + entry) / 2).round_up(probe_interval_ms)
+  max(entry - lead_ms, halfway)
 }
 
 fn probe(trace: Trace) -> List<Probe> {
   List.filled_by(trace.duration().ceil_div(probe_interval_ms) + 1, i => {
     time = min(i * probe_interval_ms, trace.duration())
-    Probe { position: trace.point_at_time(time).position, speed: trace.steady_speed(time) }
+    Probe { time, position: trace.position_at(time), speed: trace.steady_speed(time) }
   })
 }
 

@@ -2,7 +2,7 @@ import ./demo
 import ./helpers { Drive, coasting, demo_laps, one_lap, ramp }
 
 fn layout_for(speeds: [(Int, F64)]) -> Layout {
-  find_layout(one_lap(speeds[speeds.size - 1].0, time => coasting(ramp(speeds, time))).trace)
+  find_layout(one_lap(speeds[speeds.size - 1].0, time => coasting(ramp(speeds, time))))
 }
 
 fn names(speeds: [(Int, F64)]) -> Text {
@@ -14,7 +14,7 @@ fn corners_of(layout: Layout) -> List<Corner> {
 }
 
 test "the demo's corners are found where the track has them" {
-  found = corners_of(find_layout(demo_laps()[2].trace))
+  found = corners_of(find_layout(demo_laps()[2]))
   expect found.size == demo.bends.size
 
   // The slow part of a bend is 10 m long, and the sensor's drift is up to 0.5%.
@@ -67,7 +67,7 @@ test "on any trace, each corner's apex is in its own section" (speeds: List<u8>)
 // Returns when the lap reaches the start of this section.
 fn start_of(name: Str, drive: Drive, interval: Int = 100) -> Int {
   lap = one_lap(drive.end(), time => drive.reading(time), interval)
-  layout = find_layout(lap.trace)
+  layout = find_layout(lap)
   section = layout.sections.first_where(each => each.name() == name) else panic("it has no {name}")
   lap.trace.time_at(section.start)
 }

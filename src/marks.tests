@@ -1,6 +1,7 @@
 import ./helpers { Lock, coasting, one_lap, ramp }
 import ./laps
 import ./recording { Reading, Recording, Sample }
+import ./sections { Section }
 
 // The car slows from 5 s, and is slowest at 8 s.
 fn usual_speed(time: Int) -> F64 {
@@ -12,7 +13,7 @@ fn pedal(periods: [(Int, Int)], time: Int) -> F64 {
   if periods.any(((from, to)) => from <= time < to) { 100.0 } else { 0.0 }
 }
 
-type Driven { trace: Trace, marks: Marks }
+type Driven { trace: Trace, section: Section, marks: Marks }
 
 fn drive(brake: [(Int, Int)], throttle: [(Int, Int)], locks_at: Int? = none) -> Driven {
   lap = one_lap(15_000, time => Reading {
@@ -21,10 +22,10 @@ fn drive(brake: [(Int, Int)], throttle: [(Int, Int)], locks_at: Int? = none) -> 
     brake: pedal(brake, time),
   })
 
-  section = corners.find_layout(lap.trace).sections[1]
+  section = corners.find_layout(lap).sections[1]
   :corner(corner) = section.part else panic("the second section is the corner")
   found = find(lap.trace, corner, corner.entry, section.end, []) else panic("it has samples")
-  Driven { trace: lap.trace, marks: found }
+  Driven { trace: lap.trace, section, marks: found }
 }
 
 fn Driven.at(self, time: Size) -> Onset { :at(@trace.point_at_time(time).position) }
@@ -117,10 +118,10 @@ test "wherever a wheel locks, the lowest speed is the car's own" (lock: Lock) {
   }
 
   for time in [0, 15_000] { session.add_crossing(time, :finish) }
-  lap = laps.split(session)[0].trace
+  lap = laps.split(session)[0]
   [_, section] = corners.find_layout(lap).sections else panic("it has one corner")
   :corner(corner) = section.part else panic("the second section is the corner")
-  found = find(lap, corner, corner.entry, section.end, []) else panic("it has samples")
+  found = find(lap.trace, corner, corner.entry, section.end, []) else panic("it has samples")
 
   // The viewer calls anything under 2 km/h the same. If the samples catch only the edge of a lock,
   // it can pass for a sharp apex, which may be 5 km/h under the steady speed.
@@ -157,8 +158,7 @@ test "whatever the pedals do, a mark is at a sample where its pedal goes down" (
 
 // The corner's marks for a lap with these pedals, given that its lifts in `extra` are extra ones.
 fn with_extra(brake: [(Int, Int)], throttle: [(Int, Int)], extra: [(Int, Int)]) -> Marks {
-  lap = drive(brake, throttle).trace
-  section = corners.find_layout(lap).sections[1]
+  Driven { trace: lap, section, .. } = drive(brake, throttle)
   :corner(corner) = section.part else panic("the second section is the corner")
   find(lap, corner, corner.entry, section.end, extra.map(((from, to)) => BendLift {
     lift: Lift { from, to, is_braked: true, shed: 0 },

@@ -4,7 +4,8 @@ pub data Corner {
   number: Size,
   // The previous corner's apex, or the finish line. Braking for this corner starts after it.
   approach: Size,
-  // Where the reference stops gaining speed before the corner.
+  // Where the reference starts to slow for the corner. That's the end of its top speed, unless it
+  // fades on the straight.
   entry: Size,
   // Where the reference is slowest.
   apex: Size,
