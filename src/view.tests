@@ -1094,3 +1094,12 @@ test "a poor exit is its own corner's loss, though the reference fades on the st
   expect ui.highlighted_text(app_screen(app, "")).contains("Turn 1")
   expect rows_after(app, "{down}\r")[1].contains("1602 m to")
 }
+
+test "a piece of the slowest lap isn't the reference, after a false finish beacon" {
+  var drives = [80_000, 80_100, 81_300, 80_200, 80_100].map(time => plain_lap(end: time))
+  drives[2].lines = [(each(79_300, 2000), :finish)]
+  app = opened(file_of(drives))
+  expect rows_after(app)[0] == "Lap 2 1:20.100 against reference lap 1 1:20.000 +0.100 s"
+  expect app.laps.map(lap => lap.flaw())
+    == [none, none, :not_one_circuit, :not_one_circuit, none, none]
+}
