@@ -133,6 +133,18 @@ pub fn split(session: Recording, source: Source = :only_file) -> List<Lap> {
     }
   }
 
+  // A sound lap is longer than the one across a small piece from it, so the two laps that the piece
+  // may have been cut from are never both sound.
+  claim if track_length(result) is some(usual) {
+    every i in 1..result.size - 1 {
+      (before, after) = (result[i - 1], result[i + 1])
+      if 2 * result[i].trace.length() < usual {
+        (not before.is_one_circuit or before.trace.length() > after.trace.length())
+          and (not after.is_one_circuit or after.trace.length() > before.trace.length())
+      }
+    }
+  }
+
   if session.samples.is_empty() { return [] }
   cadence = flaws.cadence(session)
   var laps = List<Lap>()

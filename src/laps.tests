@@ -155,3 +155,40 @@ test "laps that are a little off the track's length don't excuse one that's far 
     steady(60_000, finishes_at([0, 10_000, 20_000, 30_000, 30_000 + near, 30_000 + near + far]))
   expect flaws_of(session) == [none, none, none, none, :not_one_circuit]
 }
+
+// These are in milliseconds, and so in hundredths of a metre.
+type Spread = Int where 0 <= it <= 300
+type Detour = Int where 0 <= it <= 20_000
+type Shortfall = Int where 1 <= it <= 4000
+
+// Five laps of about a minute. One has a detour, and a false beacon that leaves a piece of it
+// faster than any whole lap.
+test "however long a lap was, a piece of it isn't the fastest, and the whole laps stay sound" (
+  spreads: [Spread; 4],
+  detour: Detour,
+  shortfall: Shortfall,
+) {
+  whole = spreads.map(spread => 60_000 + spread)
+  (large, small) = (60_000 - shortfall, max(detour + shortfall, 1000))
+  place = each(1..=3)
+  times = whole[..place] + each([large, small], [small, large]) + whole[place..]
+  all = split(session_of(times))
+  expect all.filter(lap => lap.can_be_reference()).map(lap => Int(lap.time())) == whole
+}
+
+fn session_of(times: [Int]) -> Recording {
+  steady(times.sum(), finishes_at(List.filled_by(times.size + 1, i => times[..i].sum())))
+}
+
+// Returns the numbers of the laps that aren't one circuit.
+fn pieces_among(times: [Int]) -> List<Size> {
+  split(session_of(times)).filter(lap => not lap.is_one_circuit).map(lap => lap.number)
+}
+
+test "a lap of under half the track flaws the shorter lap beside it, or both if they're equal" {
+  expect pieces_among([10_000, 10_000, 4999, 10_001, 10_000]) == [2, 3]
+  expect pieces_among([10_000, 10_001, 4999, 10_000, 10_000]) == [3, 4]
+  expect pieces_among([10_000, 10_000, 4999, 10_000, 10_000]) == [2, 3, 4]
+  expect pieces_among([10_000, 10_000, 5000, 10_000, 10_000]) == [3]
+  expect pieces_among([4999, 10_000, 10_000, 10_000, 4999]) == [1, 5]
+}
