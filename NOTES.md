@@ -35,6 +35,7 @@ Laps
 - A wait that's too long flaws each lap that any of it falls in, so a sample that's lost beside the line can flaw both.
 - Without fine times, between 500 and 1,000 samples a second, two that are 1 ms further apart than usual have lost one between them, unless they're in some second that has the usual number of samples. Where that can't be told, as in the session's first or last second, it counts as lost.
 - A lap is "not one circuit" if it crosses a sector line twice, or is over 5% off the track's length, or would be nearer that length if it were joined to the lap before or after it, as when a false beacon cuts a small piece off. It can't be the reference either.
+- Where a lap of under half the track's length has a lap on each side, the shorter of those two by distance is "not one circuit" too, or both if they're equal. That holds whatever other flaws the three have.
 - The track's length is the median of the most laps that agree within 5%, and a tie goes to the longer. A lap has no say if it's through the pits, crosses a sector line twice, or has a gap of over 5% of its time.
 - A *sound* lap has none of those three flaws. Of two equally fast ones, the earlier is chosen.
 - If a lone file has only one sound lap, the lap before it is compared, or the one after if it's the first.

@@ -92,6 +92,7 @@ An hour at 1,000 samples a second opens in about a second, and takes about 300 M
 
 ## Limits
 - **The track's length** comes from the laps alone, and there's no way to give it. So bad finish beacons can outvote good ones, with no warning. One whole lap loses to two halves, or to two laps that a missed beacon joined if there are no sector lines. A false beacon in every lap leaves all of them short.
+- **A false finish beacon** cuts a lap in two, and the samples don't say which side the smaller piece came from. So where a lap of under half the track's length has a lap on each side, the shorter of those two is "not one circuit", or both if they're equal. If the cut lap was so long that the rest of it is still the longer, that flaws the whole lap instead, and the rest can be the reference. So can the rest of a long lap whose small piece is the file's first or last lap.
 - **Two files.** Both loggers must use the same finish line. Another track of the same length isn't told apart, and a shorter line on every lap passes for a sensor's error.
   - The scale is one number, so it doesn't correct a sensor whose error changes with speed, or a track length that bad beacons have put out. It isn't exact either, so a brief dip that's just at the depth of a locked wheel can count in one car's lowest speed and not in the other's.
   - Every mark is at a sample, so a slow logger can be a sample late with a braking point, or miss the bottom of a sharp apex.
@@ -116,7 +117,8 @@ Times
 - The warning that the laps differ is for the first stretch between timing lines that's over 3% off the reference's, and no lap with such a stretch is missed. Measuring the stretches is only tested, and so is showing the warning, on screens from 30 columns by 5 rows. A lap that isn't sound shows its flaw instead.
 
 The reference
-- The program opens with the fastest sound lap as the reference, or B's fastest with two files. Any sound lap can be made the reference, and no other. Telling whether a lap is one circuit of the track is only tested.
+- The program opens with the fastest sound lap as the reference, or B's fastest with two files. Any sound lap can be made the reference, and no other.
+- Where a lap of under half the track's length has a lap on each side, the shorter of those two is never the reference, nor either if they're equal. Finding the track's length is only tested, and so are the other reasons that a lap isn't one circuit.
 - A lap is never the reference if the file's pit lines put it in the pits. A visit that they don't record isn't seen.
 - A reference has no blank sample, and never goes over 1.5 s without a sample.
 - With fine times, a lap has missing samples just when it has a blank one, two are over 1.5 intervals apart, or the file's samples begin or end over an interval inside the lap. That's to the microsecond. The interval is the session's median, or a second if that's less. Telling that the times are fine is only tested.
@@ -145,7 +147,7 @@ Lifts
 - Which refusal of two files comes first, and that the scale stays in sight on screens from 30 columns by 5 rows.
 - That a whole session isn't taken for one with missing samples, and that one lost sample is found, for a steady logger at every whole rate from 1 to 1,000 a second. With fine times, its clock may drift too. Without them, from about 500 up, jitter or a rate that isn't whole can hide one lost sample.
 - Distance, the time at a position between two samples, and the correction of drift between two timing lines.
-- That a piece of a lap, cut off by a false beacon, isn't sound. That takes a session of mostly whole laps, whose lengths differ by less than the piece.
+- That a piece of a lap, cut off by a false beacon, isn't sound. That takes a session of mostly whole laps. Either their lengths differ by less than the small piece, or the large piece is shorter than the whole lap on the small one's other side.
 - Finding the corners, and choosing the samples for their marks. That includes keeping each corner's marks when a lap brakes early or late for the next or the last, or locks a wheel at the apex, passing over a tap of the brake, and giving a corner's own lift its marks.
 - That a straight which the reference takes flat out stays out of the next corner's section, however its speed fades, until 2.5 s or less before it lifts or brakes.
 - That a corner which both laps took alike has the same marks for both, whatever the light, shared or extra lifts. They're exactly the same on laps that share their samples. On corners of many shapes, with pedals that travel and up to 0.8 km/h of noise in the speed, each lap's braking point and return to full throttle are within 5 m of where it was driven.

@@ -283,14 +283,21 @@ pub fn is_near_length(length: Size, usual: Size) -> Bool {
 }
 
 // `lengths` has each of the session's laps. A false beacon near the line cuts only a small piece
-// off a lap, so that lap is known by being nearer the usual length with the piece put back.
+// off a lap, so that lap is known by being nearer the usual length with the piece put back. That
+// misses a lap that was long to begin with, so the shorter lap beside a piece is doubted too.
 pub fn is_whole_circuit(lengths: [Size], index: Size, usual: Size) -> Bool {
   length = lengths[index]
   is_cut_short = [index - 1, index + 1].any(beside => {
     lengths.get(beside) is some(piece) and (length + piece - usual).abs() < (length - usual).abs()
   })
 
-  is_near_length(length, usual) and not is_cut_short
+  is_shorter_beside_piece = [-1, 1].any(step => {
+    (some(piece), some(other)) =
+      (lengths.get(index + step), lengths.get(index + 2 * step)) else return false
+    2 * piece < usual and length <= other
+  })
+
+  is_near_length(length, usual) and not is_cut_short and not is_shorter_beside_piece
 }
 
 // Returns the median of the largest group of lengths that agree. A tie goes to the longer, because
