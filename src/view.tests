@@ -1103,3 +1103,21 @@ test "a piece of the slowest lap isn't the reference, after a false finish beaco
   expect app.laps.map(lap => lap.flaw())
     == [none, none, :not_one_circuit, :not_one_circuit, none, none]
 }
+
+test "a lap that's slowest before the reference slows is told its own lowest speed" {
+  reference = Drive {
+    speeds: [(10_000, 180.0), (10_800, 150.0), (13_800, 180.0), (40_000, 180.0)],
+    braking: [(10_000, 10_800)],
+  }
+
+  lap = Drive {
+    speeds: [(8600, 180.0), (9400, 144.0), (13_000, 180.0), (40_100, 180.0)],
+    off: [(9400, 10_500)],
+    eased_to: 80.0,
+    braking: [(8600, 9400)],
+  }
+
+  expect table_of(lap, reference)[1]
+    .ends_with(" braked 70 m earlier, 6 km/h slower, throttle 25 m earlier")
+  expect marks_of(turn_of(lap, reference))[1].contains(" 144.0 km/h at 466 m")
+}
