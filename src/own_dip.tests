@@ -1,0 +1,92 @@
+// Drives laps whose dip for a corner isn't where the reference's is, or isn't their only one, and
+// checks that the marks come from that dip and the braking that leads into it.
+import ./comparison { Comparison }
+import ./helpers { Drive, one_lap }
+import ./marks { Marks }
+import ./trace { Trace }
+
+// When a lap braked, was slowest and got back to full throttle.
+data Taken { braking: Int, bottom: Int, lowest: F64, full_throttle: Int }
+
+fn Taken.marks_on(self, lap: Trace) -> Marks {
+  Marks {
+    braking: :at(lap.position_at(@braking)),
+    lowest_at: lap.position_at(@bottom),
+    lowest_speed: @lowest,
+    full_throttle: :at(lap.position_at(@full_throttle)),
+  }
+}
+
+// It's back at 180 km/h by `regained`.
+fn Taken.drive(self, regained: Int) -> Drive {
+  Drive {
+    speeds: [(@braking, 180.0), (@bottom, @lowest), (regained, 180.0)],
+    off: [(@braking, @full_throttle)],
+    braking: [(@braking, min(@bottom, @full_throttle))],
+  }
+}
+
+fn compare(reference: Drive, lap: Drive) -> Comparison {
+  first = one_lap(60_000, time => reference.reading(time))
+  if not first.can_be_reference() { panic("the test's reference is flawed") }
+  Comparison.new(first, one_lap(60_000, time => lap.reading(time)))
+}
+
+fn expect_as_taken(both: Comparison, taken: Taken) {
+  expect both.marks[1]?.lap == taken.marks_on(both.aligned)
+}
+
+// Its section starts at 8.5 s.
+const usual = Taken { braking: 10_000, bottom: 11_000, lowest: 160.0, full_throttle: 11_000 }
+
+// These count samples, which are 100 ms apart.
+type Early = Int where -10 <= it <= 40
+type Slowing = Int where 3 <= it <= 20
+type Lifted = Int where 1 <= it <= 50
+
+type Drop = Int where 10 <= it <= 60
+
+test "a lap's marks are in its own dip, however early that comes" (
+  early: Early,
+  slowing: Slowing,
+  lifted: Lifted,
+  drop: Drop,
+) {
+  braking = 10_000 - early * 100
+  (bottom, lowest) = (braking + slowing * 100, F64(180 - drop))
+
+  // A longer lift that was over before the section began would be an extra one.
+  is_dab = slowing < 5 and each(true, false)
+  full_throttle = if is_dab { bottom } else { max(braking + lifted * 100, 9900) }
+  taken = Taken { braking, bottom, lowest, full_throttle }
+  expect_as_taken(compare(usual.drive(14_000), taken.drive(16_000)), taken)
+}
+
+test "a lap's only dip in the section has the marks, even if it's over before the reference slows" {
+  taken = Taken { braking: 8600, bottom: 9000, lowest: 165.0, full_throttle: 9000 }
+  expect_as_taken(compare(usual.drive(14_000), taken.drive(9800)), taken)
+}
+
+test "a lap that's still gaining speed at the reference's apex has its marks in its own dip" {
+  taken = Taken { braking: 12_400, bottom: 12_800, lowest: 192.0, full_throttle: 12_800 }
+  lap = Drive {
+    ..taken.drive(16_000),
+    speeds: [(9000, 180.0), (12_400, 200.0), (12_800, 192.0), (14_000, 200.0), (16_000, 180.0)],
+  }
+
+  expect_as_taken(compare(usual.drive(14_000), lap), taken)
+}
+
+test "a deeper dip that the lap has left before the reference slows takes no marks" {
+  from = each(10..=86) * 100
+  var lap = usual.drive(14_000)
+  lap.speeds = [(from, 180.0), (from + 400, 150.0), (from + 1200, 180.0)] + lap.speeds
+  lap.braking.push((from, from + 400))
+  expect_as_taken(compare(usual.drive(14_000), lap), usual)
+}
+
+test "a corner has no marks if samples are missing at the bottom of an early dip" {
+  taken = Taken { braking: 6000, bottom: 7000, lowest: 150.0, full_throttle: 11_000 }
+  lap = Drive { ..taken.drive(16_000), braking: [], missing: [(6900, 7200)] }
+  expect compare(usual.drive(14_000), lap).marks[1]?.lap is none
+}
