@@ -21,6 +21,7 @@ They hold for one file and across two. A speed of the second file is its logged 
 13. The table has the same numbers and words with the plots or without them.
 14. t never changes the compared lap, the reference or the chosen section.
 15. A straight that the reference takes flat out from one corner to the next belongs to the first, even if its speed fades, at least until 2.5 s before it lifts or brakes for the second.
+16. A corner's marks come from the lap's own dip there, and the braking that leads into it.
 
 ## Other rules
 Laps
@@ -71,9 +72,11 @@ Track and corners
 
 Marks
 - Every mark is at a sample. On a timing line between two samples, the speed is interpolated and the pedals are as they were at the earlier one.
-- The braking point is the first sample at 5% brake or more, in the press that follows the lap's top speed since its lowest in the last corner. With a light, shared or extra lift before the corner, that top speed counts from where the car stops slowing after the lift, and comes no later than the reference's. If no press follows it, one that follows the reference's top speed counts.
+- The braking point is the first sample at 5% brake or more, in the press that follows the lap's top speed since its lowest in the last corner. With a light, shared or extra lift before the corner, that top speed counts from where the car stops slowing after the lift, and comes no later than the reference's. If no press follows it, one that follows the reference's top speed counts, or else a dab off the throttle that begins the lap's dip.
 - A press with 95% throttle or more at each of its samples gives way to any later press that would count and that begins before the lowest speed, in either lap. So if there are only such presses, the last is the braking point.
-- The lowest speed is at the bottom of the lap's own dip around the apex. A lower one on the way up from the last corner, or down to the next, doesn't count, if the car is over 2 km/h faster in between.
+- The lowest speed is at the bottom of the lap's own dip, even if that comes before the reference slows. A lower one on the way up from the last corner, or down to the next, doesn't count, if the car is over 2 km/h faster in between.
+- The lap's *own dip* is its fall of over 2 km/h that's nearest to the reference's slowing, or the last that overlaps it. It takes in any earlier one in the section, unless that's before the reference slows and the lap regains its speed in between, to within 2 km/h and at full throttle.
+- A dip whose bottom is before the section only counts if the lap hasn't regained its speed where the reference slows, but later gains over 2 km/h. Unless the lap braked into it, it has to have gained that much by then.
 - The lowest speed ignores a dip of under about 0.2 s, such as a locked wheel. At the apex itself, one that's under 5 km/h deep may pass for a sharp apex, and count.
 - Full throttle is 95% or more, held for 0.3 s or until a light, shared or extra lift.
 - A light, shared or extra lift doesn't take a corner's marks, even if it isn't told. Nor does the braking that runs into it or on from it, or the low speed that it leaves. The marks all come before the first such lift after the apex.

@@ -76,7 +76,7 @@ fn with_light(reference: Lap, layout: Layout, take light: List<BendLift>) -> Bas
   corners = layout.sections.map(section => {
     :corner(corner) = section.part else return none
     top = marks.top_past_light_lifts(trace, corner, light)
-    Example { marks: try marks.find(trace, corner, top, section.end, light), top }
+    Example { marks: try marks.find(trace, corner, top, section, light), top }
   })
 
   returns = corners.filter_map(corner => (try corner).marks.full_throttle.position())

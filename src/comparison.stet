@@ -161,7 +161,7 @@ fn mark_corners(
 
     before_apex = lifts.beginning_in(bends, 0, corner.apex)
     own = before_apex.last_items(1).first_where(bend => bend.is_own(section, lap, actual))
-    found = marks.find(lap, corner, example.top, section.end, bends, last_lowest, own)
+    found = marks.find(lap, corner, example.top, section, bends, last_lowest, own)
     last_lowest = found?.lowest_at else 0
 
     // The corner's own lift may begin before its section does.
@@ -175,7 +175,8 @@ fn mark_corners(
 
 // A gap could hide the real braking point or lowest speed, anywhere that they were looked for.
 fn has_gap(found: Marks, section: Section, corner: Corner, lap: Trace, gaps: [Gap]) -> Bool {
-  from = lap.time_at(min(section.start, found.braking.position() else section.start))
+  start = min(section.start, found.lowest_at)
+  from = lap.time_at(min(start, found.braking.position() else start))
   to = lap.time_at(max(section.end, found.full_throttle.position() else corner.exit_end))
   gaps.any(gap => gap.from <= to and from <= gap.to)
 }

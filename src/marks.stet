@@ -2,7 +2,8 @@
 import ./corners
 import ./dips
 import ./lifts { BendLift, Lift }
-import ./sections { Corner }
+import ./own_dip { Landmarks, OwnDip }
+import ./sections { Corner, Section }
 import ./trace { Point, Trace, steadying_ms }
 
 // A shorter stab, such as the blip of a downshift, isn't a return to full throttle.
@@ -15,9 +16,6 @@ const max_flickering_ms = 500
 
 // The car has stopped slowing once this long passes without a lower speed.
 const settling_ms = 500
-
-// A smaller rise in speed, in km/h, may be the sensor's noise.
-const min_rise = 2.0
 
 // Where a pedal went down. With `already`, it had been down since before the corner.
 pub type Onset = at(Size) | already | absent
@@ -63,6 +61,7 @@ type Search {
   approach: Size,
   // Where the lap was slowest in the last corner, if that's after the approach.
   last_lowest: Size,
+  start: Size,
   entry: Size,
   // Where the reference's top speed ends.
   top: Size,
@@ -75,10 +74,10 @@ type Search {
   own: Lift?,
 }
 
-// The lowest speed is looked for up to `end`, where the next section starts. None of the lap's
-// `bends` takes a mark: the search passes over those before the apex, and stops at the next. `top`
-// is the reference's `top_past_light_lifts`, and `last_lowest` is where the lap was slowest in the
-// corner before. A lap with no samples has no marks.
+// The lowest speed is looked for up to the end of the corner's `section`. None of the lap's `bends`
+// takes a mark: the search passes over those before the apex, and stops at the next. `top` is the
+// reference's `top_past_light_lifts`, and `last_lowest` is where the lap was slowest in the corner
+// before. A lap with no samples has no marks.
 //
 // If one of the bends is the corner's `own`, that does take the marks, and the search begins no
 // later than it does. It's still a bend to the corner before.
@@ -86,7 +85,7 @@ pub fn find(
   trace: Trace,
   corner: Corner,
   top: Size,
-  end: Size,
+  section: Section,
   bends: [BendLift],
   last_lowest: Size = 0,
   own: BendLift? = none,
@@ -103,24 +102,25 @@ pub fn find(
   search = Search {
     approach: min(trace.index_at(approach), limit),
     last_lowest: min(trace.index_at(last_lowest.clamp(approach, entry)), limit),
+    start: min(trace.index_at(min(section.start, entry)), limit),
     entry: min(trace.index_at(entry), limit),
     top: min(trace.index_at(top), limit),
     apex: min(trace.index_at(corner.apex), limit),
-    end: min(trace.index_at(end), limit),
+    end: min(trace.index_at(section.end), limit),
     exit_end: min(trace.index_at(corner.exit_end), limit),
     limit,
     earlier,
     own: own?.lift,
   }
 
-  lowest = slowest_point(trace, search)
-  slowest_sample = try trace.sample_near(lowest)
+  dip = find_dip(trace, search)
+  slowest_sample = try trace.sample_near(dip.bottom)
   ignored = (earlier + next).map(each => period_around(trace, each.lift))
   Marks {
-    braking: braking_point(trace, search, lowest, ignored),
+    braking: braking_point(trace, search, dip, ignored),
     lowest_at: slowest_sample.position,
     lowest_speed: slowest_sample.reading.speed,
-    full_throttle: return_to_full_throttle(trace, search, lowest, ignored),
+    full_throttle: return_to_full_throttle(trace, search, dip, ignored),
   }
 }
 
@@ -213,28 +213,9 @@ fn steady_speeds(trace: Trace, first: Size, last: Size) -> List<F64> {
   trace.points[first..=last].map(point => trace.steady_speed(point.time))
 }
 
-// Returns the index of the lowest speed in the dip around `apex`. The car may be slower still at
-// either end, on its way up from the last corner or down to the next.
-fn bottom_of_dip(speeds: [F64], apex: Size) -> Size {
-  first = apex - rim(speeds[..=apex].reversed())
-  last = apex + rim(speeds[apex..])
-  first + (speeds[first..=last].find_min_by(speed => speed) else panic("it has the apex"))
-}
-
-// Given the speeds that lead away from an apex, returns the index of the last that has risen from
-// the lowest before it, or of the very last if none has.
-fn rim(speeds: [F64]) -> Size {
-  var found = speeds.size - 1, lowest = speeds[0]
-  for index, speed in speeds {
-    if speed < lowest { lowest = speed } else if speed - lowest > min_rise { found = index }
-  }
-
-  found
-}
-
 // The steady speed says roughly where the car was slowest, and the samples near there say exactly.
-fn slowest_point(trace: Trace, search: Search) -> Size {
-  var first = search.entry, last_steady = search.end
+fn find_dip(trace: Trace, search: Search) -> OwnDip {
+  var from = search.last_lowest, last_steady = search.end
 
   // The car is still slow when a bend lift ends, so start from the best speed that it regains. If
   // it stopped at the apex, the lift may end after it got there.
@@ -243,7 +224,7 @@ fn slowest_point(trace: Trace, search: Search) -> Size {
       min(search.own.map(lift => trace.index_at_time(lift.from)) else search.apex, search.apex)
     resumed = min(trace.index_at_time(bend.lift.to), latest)
     fastest = steady_speeds(trace, resumed, latest).find_min_by(speed => -speed)
-    first = max(first, resumed + (fastest else panic("it has the latest")))
+    from = max(from, resumed + (fastest else panic("it has the latest")))
   }
 
   // The steady speed looks ahead, and mustn't see a later bend lift.
@@ -252,9 +233,19 @@ fn slowest_point(trace: Trace, search: Search) -> Size {
     last_steady = min(last_steady, max(clear, search.apex))
   }
 
-  points = trace.points[first..=search.end]
-  rough = bottom_of_dip(steady_speeds(trace, first, last_steady), search.apex - first)
-  first + slowest_near(trace, points, points[rough].time)
+  rough = own_dip.find(
+    trace.points[from..=last_steady],
+    steady_speeds(trace, from, last_steady),
+    Landmarks {
+      start: max(search.start - from, 0),
+      entry: max(search.entry - from, 0),
+      apex: search.apex - from,
+    },
+  )
+
+  (first, time) = (from + rough.first, trace.points[from + rough.bottom].time)
+  bottom = first + slowest_near(trace, trace.points[first..=search.end], time)
+  OwnDip { first, dab: rough.dab.map(dab => Size(from + dab)), bottom }
 }
 
 // Returns the index of the slowest of the points that are near this time. If a wheel locked there,
@@ -296,14 +287,15 @@ fn start_of_braking_search(trace: Trace, search: Search, lowest: Size) -> Size {
   if is_skipped { first } else { top }
 }
 
-fn braking_point(trace: Trace, search: Search, lowest: Size, ignored: [Period]) -> Onset {
+fn braking_point(trace: Trace, search: Search, dip: OwnDip, ignored: [Period]) -> Onset {
   claim is_braking_point(result, trace.points)
 
   // A brake that hardly slows the car can be over before its top speed ends. It still counts if it
-  // comes after the reference's.
-  from = start_of_braking_search(trace, search, lowest)
-  pressed = first_press(trace.points[..=lowest], from, ignored)
-    else first_press(trace.points[..=lowest], min(search.top, lowest), ignored)
+  // comes after the reference's, or starts the dip.
+  way_in = trace.points[..=dip.bottom]
+  pressed = first_press(way_in, start_of_braking_search(trace, search, dip.bottom), ignored)
+    else first_press(way_in, min(search.top, dip.bottom), ignored)
+    else dip.dab
     else return :absent
 
   found = onset(trace.points, search.approach, pressed, is_braking, [])
@@ -338,12 +330,12 @@ fn next_press(points: [Point], from: Size, ignored: [Period]) -> Size? {
     + (try points[from..].find_where(point => is_braking(point) and not is_during(ignored, point)))
 }
 
-fn return_to_full_throttle(trace: Trace, search: Search, lowest: Size, ignored: [Period]) -> Onset {
+fn return_to_full_throttle(trace: Trace, search: Search, dip: OwnDip, ignored: [Period]) -> Onset {
   claim is_throttle_point(result, trace.points)
 
-  for index in lowest..=search.exit_end {
+  for index in dip.bottom..=search.exit_end {
     if holds_full_throttle(trace.points[index..=search.limit]) {
-      return onset(trace.points, search.entry, index, is_full_throttle, ignored)
+      return onset(trace.points, dip.first, index, is_full_throttle, ignored)
     }
   }
 

@@ -1,7 +1,6 @@
 import ./helpers { Lock, coasting, one_lap, ramp }
 import ./laps
 import ./recording { Reading, Recording, Sample }
-import ./sections { Section }
 
 // The car slows from 5 s, and is slowest at 8 s.
 fn usual_speed(time: Int) -> F64 {
@@ -24,7 +23,7 @@ fn drive(brake: [(Int, Int)], throttle: [(Int, Int)], locks_at: Int? = none) -> 
 
   section = corners.find_layout(lap).sections[1]
   :corner(corner) = section.part else panic("the second section is the corner")
-  found = find(lap.trace, corner, corner.entry, section.end, []) else panic("it has samples")
+  found = find(lap.trace, corner, corner.entry, section, []) else panic("it has samples")
   Driven { trace: lap.trace, section, marks: found }
 }
 
@@ -64,7 +63,10 @@ test "the braking point is the first press that isn't all at full throttle, or e
   lap = drive(brake, times.map(time => (time, time + 100)))
 
   // The top speed ends at 5.1 s. A press at the lowest speed itself doesn't come before it.
-  counted = brake.filter(((from, to)) => to > 5100 and from <= 8000)
+  var counted = brake.filter(((from, to)) => to > 5100 and from <= 8000)
+
+  // With no other, one that's off the throttle as the speed begins to fall is the corner's braking.
+  if counted.is_empty() and lifted.has(5000) { counted = brake.filter(((_, to)) => to == 5100) }
   chosen = counted.first_where(((from, to)) => {
     lifted.any(time => from <= time < to) or not counted.any(later => from < later.0 < 8000)
   })
@@ -121,7 +123,7 @@ test "wherever a wheel locks, the lowest speed is the car's own" (lock: Lock) {
   lap = laps.split(session)[0]
   [_, section] = corners.find_layout(lap).sections else panic("it has one corner")
   :corner(corner) = section.part else panic("the second section is the corner")
-  found = find(lap.trace, corner, corner.entry, section.end, []) else panic("it has samples")
+  found = find(lap.trace, corner, corner.entry, section, []) else panic("it has samples")
 
   // The viewer calls anything under 2 km/h the same. If the samples catch only the edge of a lock,
   // it can pass for a sharp apex, which may be 5 km/h under the steady speed.
@@ -160,7 +162,7 @@ test "whatever the pedals do, a mark is at a sample where its pedal goes down" (
 fn with_extra(brake: [(Int, Int)], throttle: [(Int, Int)], extra: [(Int, Int)]) -> Marks {
   Driven { trace: lap, section, .. } = drive(brake, throttle)
   :corner(corner) = section.part else panic("the second section is the corner")
-  find(lap, corner, corner.entry, section.end, extra.map(((from, to)) => BendLift {
+  find(lap, corner, corner.entry, section, extra.map(((from, to)) => BendLift {
     lift: Lift { from, to, is_braked: true, shed: 0 },
     start: lap.position_at(from),
     end: lap.position_at(to),

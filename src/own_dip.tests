@@ -39,8 +39,8 @@ fn expect_as_taken(both: Comparison, taken: Taken) {
 // Its section starts at 8.5 s.
 const usual = Taken { braking: 10_000, bottom: 11_000, lowest: 160.0, full_throttle: 11_000 }
 
-// These count samples, which are 100 ms apart.
-type Early = Int where -10 <= it <= 40
+// These count samples, which are 100 ms apart. A lift that began after the apex would be extra.
+type Early = Int where -5 <= it <= 40
 type Slowing = Int where 3 <= it <= 20
 type Lifted = Int where 1 <= it <= 50
 
@@ -60,6 +60,17 @@ test "a lap's marks are in its own dip, however early that comes" (
   full_throttle = if is_dab { bottom } else { max(braking + lifted * 100, 9900) }
   taken = Taken { braking, bottom, lowest, full_throttle }
   expect_as_taken(compare(usual.drive(14_000), taken.drive(16_000)), taken)
+}
+
+test "a dab that's over before the car has lost 2 km/h has the marks of the dip that it begins" {
+  braking = each(7000, 9000, 10_000)
+  taken = Taken { braking, bottom: braking + 1000, lowest: 170.0, full_throttle: braking + 100 }
+  expect_as_taken(compare(usual.drive(14_000), taken.drive(16_000)), taken)
+}
+
+test "a dab before the section keeps the marks, however slowly the lap regains its speed" {
+  taken = Taken { braking: 8300, bottom: 8600, lowest: 170.0, full_throttle: 8600 }
+  expect_as_taken(compare(usual.drive(14_000), taken.drive(each(16_000, 40_000))), taken)
 }
 
 test "a lap's only dip in the section has the marks, even if it's over before the reference slows" {

@@ -183,7 +183,7 @@ fn returns_without(both: Comparison, light: [ModelLift]) -> List<Size> {
 
   both.layout.sections.filter_map(section => {
     :corner(corner) = section.part else return none
-    (try marks.find(trace, corner, corner.entry, section.end, bends)).full_throttle.position()
+    (try marks.find(trace, corner, corner.entry, section, bends)).full_throttle.position()
   })
 }
 
