@@ -1121,3 +1121,19 @@ test "a lap that's slowest before the reference slows is told its own lowest spe
     .ends_with(" braked 70 m earlier, 6 km/h slower, throttle 25 m earlier")
   expect marks_of(turn_of(lap, reference))[1].contains(" 144.0 km/h at 466 m")
 }
+
+fn two_goes(between: F64) -> Drive {
+  first: List<(Int, F64)> = [(8000, 150.0), (10_000, 180.0), (10_300, 170.0), (11_000, between)]
+  Drive {
+    speeds: first + [(12_500, between), (14_000, 108.0), (18_000, 150.0), (40_000, 150.0)],
+    off: [(10_300, 12_500)],
+    eased_to: 60.0,
+    braking: [(10_000, 10_300), (12_500, 14_000)],
+  }
+}
+
+test "two laps that brake at the same spot, in two goes, have the same braking point" {
+  (reference, lap) = (two_goes(174.0), two_goes(175.0))
+  expect braking_points(turn_of(lap, reference)) == ["425 m", "425 m"]
+  expect table_of(lap, reference)[1].ends_with("much the same")
+}
