@@ -101,3 +101,70 @@ test "a corner has no marks if samples are missing at the bottom of an early dip
   lap = Drive { ..taken.drive(16_000), braking: [], missing: [(6900, 7200)] }
   expect compare(usual.drive(14_000), lap).marks[1]?.lap is none
 }
+
+// In km/h.
+type Gain = Int where 0 <= it <= 60
+type Between = Int where 165 <= it <= 185
+
+// These count samples.
+type Dab = Int where 2 <= it <= 4
+type Wait = Int where 8 <= it <= 25
+
+test "a corner that's braked for in two goes keeps the first, unless the car is faster between" (
+  gain: Gain,
+  dab: Dab,
+  wait: Wait,
+  between: Between,
+  is_flat_out: Bool,
+) {
+  released = 10_000 + dab * 100
+  second = released + wait * if is_flat_out { 100 } else { 300 }
+  bottom = second + 1500
+  drive = Drive {
+    speeds: [
+      // Up a hill, its top speed is long before the corner.
+      (2000, each(F64(180 - gain), 187.0 - F64(gain))),
+      (8000, F64(180 - gain)),
+      (10_000, 180.0),
+      (released, 165.0),
+      (released + 700, F64(between)),
+      (second, F64(between)),
+      (bottom, 108.0),
+      (bottom + 4000, 180.0),
+    ],
+    off: if is_flat_out { [] } else { [(released, second)] },
+    braking: [(10_000, released), (second, bottom)],
+  }
+
+  // A car that's back to its speed at full throttle has left that dip.
+  keeps_first = if is_flat_out { between < 180 } else { between <= 180 }
+  braking = if keeps_first { 10_000 } else { second }
+  reference = Drive { ..drive, speeds: drive.speeds[..4] + [(second, 165.0)] + drive.speeds[6..] }
+  expect_as_taken(compare(reference, drive), Taken {
+    braking,
+    bottom,
+    lowest: 108.0,
+    full_throttle: bottom,
+  })
+}
+
+type Fade = Int where 0 <= it <= 7
+type DabPlace = Int where 30 <= it <= 60
+
+test "a dab on the straight takes no marks of the next corner, even if the speed fades" (
+  fade: Fade,
+  place: DabPlace,
+  drop: Drop,
+) {
+  var plain = usual.drive(14_000)
+  plain.speeds = [(1000, F64(181 + fade)), (2000, 181.0)] + plain.speeds
+  from = place * 100
+  dab: List<(Int, F64)> = [(from, 181.0), (from + 400, F64(180 - drop)), (from + 2000, 180.0)]
+  lap = Drive {
+    ..plain,
+    speeds: plain.speeds[..2] + dab + plain.speeds[2..],
+    braking: plain.braking + [(from, from + 400)],
+  }
+
+  expect_as_taken(compare(each(plain, usual.drive(14_000)), lap), usual)
+}
