@@ -54,7 +54,7 @@ Where the lap comes off the throttle for half a second or more and the reference
 
 Nor does a bend that both laps lift for, if the reference's lift there is *light*: it sheds under 20 km/h, is at least half a second from its other lifts, and isn't its last to begin at or before an apex. If the lap's *shared* lift sheds at least 2 km/h more, the section says "slowed 11 km/h more at 100 m", and zooms out in the same way. A brief dip in the speed, such as a locked wheel, doesn't count toward what either lift sheds.
 
-That's the limit of the rule. Any other lift of the reference counts toward a corner, so a corner that's braked for in two goes keeps the first as its braking point. The time off the throttle that ends at the reference's return to full throttle is its lift for that corner, however short it is.
+That's the limit of the rule. Any other lift of the reference counts toward a corner, so a corner that's braked for in two goes keeps the first as its braking point, so long as the car is no faster between them. A dab after which it regains its speed at full throttle isn't a first go. The time off the throttle that ends at the reference's return to full throttle is its lift for that corner, however short it is.
 
 Timing lines are always trusted. But if the two laps' own speeds disagree by over 3% about the distance from one line to the next, as they do when a beacon is out of place, a warning under the title says "The laps differ by 200 m from finish to s1, so the sections may be wrong."
 

@@ -1,6 +1,7 @@
 // Finds how a lap took a corner: where it braked, was slowest and got back to full throttle.
 import ./corners
 import ./dips
+import ./goes
 import ./lifts { BendLift, Lift }
 import ./own_dip { Landmarks, OwnDip }
 import ./sections { Corner, Section }
@@ -267,12 +268,17 @@ fn within(points: [Point], time: Size, reach: Size) -> (Size, Size) {
   (first, points.partition_point(point => point.time <= time + reach))
 }
 
+// Returns the index from which the lap is clear of the last corner, and of any bend lift since.
+fn start_of_approach(trace: Trace, search: Search, lowest: Size) -> Size {
+  latest = min(search.top, lowest)
+  last_bend = search.earlier.last_where(bend => trace.index_at_time(bend.lift.to) <= latest)
+  last_bend.map(bend => end_of_slowing(trace, bend.lift, latest)) else search.last_lowest
+}
+
 // A lap may never regain the speed that it had before a bend lift, or may do so late. So with
 // one, its top speed counts from that lift, and ends no later than the reference's does.
 fn end_of_top_speed(trace: Trace, search: Search, lowest: Size) -> Size {
-  latest = min(search.top, lowest)
-  last_bend = search.earlier.last_where(bend => trace.index_at_time(bend.lift.to) <= latest)
-  first = last_bend.map(bend => end_of_slowing(trace, bend.lift, latest)) else search.last_lowest
+  (first, latest) = (start_of_approach(trace, search, lowest), min(search.top, lowest))
   speeds = steady_speeds(trace, first, if search.earlier.is_empty() { lowest } else { latest })
   first + corners.end_of_top_speed(speeds, 0, speeds.size - 1)
 }
@@ -293,11 +299,14 @@ fn braking_point(trace: Trace, search: Search, dip: OwnDip, ignored: [Period]) -
   // A brake that hardly slows the car can be over before its top speed ends. It still counts if it
   // comes after the reference's, or starts the dip.
   way_in = trace.points[..=dip.bottom]
-  pressed = first_press(way_in, start_of_braking_search(trace, search, dip.bottom), ignored)
-    else first_press(way_in, min(search.top, dip.bottom), ignored)
-    else dip.dab
+  after_top = first_press(way_in, start_of_braking_search(trace, search, dip.bottom), ignored)
+    else first_press(way_in, min(min(search.top, dip.dab else search.top), dip.bottom), ignored)
     else return :absent
 
+  // The top speed doesn't tell one go from another. The corner's own lift never gives way.
+  from = min(start_of_approach(trace, search, dip.bottom), after_top)
+  first_go = goes.find_first(trace, list_presses(way_in, from, after_top, ignored), after_top)
+  pressed = if search.own?.is_braked == true { min(first_go, after_top) } else { first_go }
   found = onset(trace.points, search.approach, pressed, is_braking, [])
 
   // If the brake has been held since a bend lift, no sample shows a press for this corner.
@@ -314,6 +323,19 @@ fn first_press(points: [Point], from: Size, ignored: [Period]) -> Size? {
   }
 
   pressed
+}
+
+// Returns the press that's down at `chosen`, and any others but taps that begin before the last of
+// the points.
+fn list_presses(points: [Point], first: Size, chosen: Size, ignored: [Period]) -> List<goes.Press> {
+  var presses = List<goes.Press>(), to = first
+  while next_press(points, to, ignored) is some(from) {
+    to = from + (points[from..].find_where(point => not is_braking(point)) else points.size - from)
+    is_go = from < points.size - 1 and not points[from..to].all(is_full_throttle)
+    if is_go or from <= chosen < to { presses.push(goes.Press { from, to }) }
+  }
+
+  presses
 }
 
 // Returns where the brake comes up, if it's down at `pressed` and the throttle is full throughout

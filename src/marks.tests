@@ -65,8 +65,13 @@ test "the braking point is the first press that isn't all at full throttle, or e
   // The top speed ends at 5.1 s. A press at the lowest speed itself doesn't come before it.
   var counted = brake.filter(((from, to)) => to > 5100 and from <= 8000)
 
-  // With no other, one that's off the throttle as the speed begins to fall is the corner's braking.
-  if counted.is_empty() and lifted.has(5000) { counted = brake.filter(((_, to)) => to == 5100) }
+  // The car is never faster than in a press that ends there, so that can be the first of two goes.
+  // By itself, it has to be off the throttle as the speed begins to fall.
+  if brake.first_where(((_, to)) => to == 5100) is some(press) {
+    is_go = lifted.any(time => press.0 <= time < 5100) and not counted.is_empty()
+    if is_go or lifted.has(5000) { counted.insert(0, press) }
+  }
+
   chosen = counted.first_where(((from, to)) => {
     lifted.any(time => from <= time < to) or not counted.any(later => from < later.0 < 8000)
   })

@@ -4,7 +4,10 @@ import ./corners { end_of_top_speed }
 import ./trace { Point }
 
 // A smaller change in speed, in km/h, may be the sensor's noise.
-const min_change = 2.0
+pub const min_change = 2.0
+
+// A car that has been flat out for longer is on a straight.
+pub const min_straight_ms = 2500
 
 // A dab of the brake can be over before the car has lost that much, but not by longer than this.
 const max_lag_ms = 500

@@ -1,0 +1,61 @@
+// Tells the first go of a corner's braking from a press that the car has got over. Speeds are in
+// km/h.
+import ./own_dip { min_change, min_straight_ms }
+import ./trace { Point, Trace }
+
+// The brake is down at a lap's points `from..to`.
+pub data Press { from: Size, to: Size }
+
+// Returns the index of a point in the corner's first go. The presses are those before its lowest
+// speed, and `pressed` is in the one that follows the top speed.
+pub fn find_first(trace: Trace, presses: [Press], pressed: Size) -> Size {
+  require not presses.is_empty()
+
+  // These cover the way from the press in hand to the last.
+  var fastest = 0.0, flat_out_ms = 0
+  var first = presses[presses.size - 1]
+  for i in reverse 0..presses.size - 1 {
+    (press, next) = (presses[i], presses[i + 1])
+    fastest = max(fastest, max(top_speed(trace, press.to, next.from), speed_at(trace, next)))
+    flat_out_ms += time_at_full_throttle(trace.points[press.to..=next.from])
+
+    speed = speed_at(trace, press)
+    has_slowed = trace.points[press.from..=next.from].any(
+      point => speed - trace.steady_speed(point.time) > min_change
+    )
+
+    // On a straight, or if it lost next to nothing, the car needn't regain quite all of its speed.
+    margin = if has_slowed and flat_out_ms <= min_straight_ms { 0.0 } else { min_change }
+    is_over = fastest > speed or (flat_out_ms > 0 and fastest >= speed - margin)
+
+    // Noise could make the car seem faster after a press that didn't slow it.
+    if not is_over or (pressed < press.to and not has_slowed) { first = press }
+  }
+
+  if first.from <= pressed < first.to { pressed } else { first.from }
+}
+
+// The speed that the car brakes from is often a sharp peak, which the steady speed takes off.
+fn speed_at(trace: Trace, press: Press) -> F64 {
+  (before, first) = (trace.points[max(press.from - 1, 0)], trace.points[press.from])
+  max(max(before.reading.speed, first.reading.speed), top_speed(trace, press.from, press.to))
+}
+
+// Returns the top speed of the points `from..to`. A spike counts for no more than noise would.
+fn top_speed(trace: Trace, from: Size, to: Size) -> F64 {
+  var top = 0.0
+  for point in trace.points[from..to] {
+    top = max(top, min(point.reading.speed, trace.steady_speed(point.time) + min_change))
+  }
+
+  top
+}
+
+fn time_at_full_throttle(points: [Point]) -> Int {
+  var total = 0
+  for i in 1..points.size {
+    if points[i - 1].reading.is_full_throttle() { total += points[i].time - points[i - 1].time }
+  }
+
+  total
+}
