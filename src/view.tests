@@ -1137,3 +1137,16 @@ test "two laps that brake at the same spot, in two goes, have the same braking p
   expect braking_points(turn_of(lap, reference)) == ["425 m", "425 m"]
   expect table_of(lap, reference)[1].ends_with("much the same")
 }
+
+test "a dab of the brake on the next straight takes none of a corner's marks, and isn't told" {
+  corner: List<(Int, F64)> = [(10_000, 180.0), (11_000, 165.0), (14_000, 180.0)]
+  reference = Drive { speeds: corner + [(40_000, 180.0)], braking: [(10_000, 11_000)] }
+  lap = Drive {
+    speeds: corner + [(25_000, 180.0), (25_400, 160.0), (29_000, 180.0), (40_200, 180.0)],
+    braking: [(10_000, 11_000), (25_000, 25_400)],
+  }
+
+  expect table_of(lap, reference)[1] == "Turn 1 +0.205 much the same"
+  alike = "500 m 165.0 km/h at 548 m 548 m"
+  expect marks_of(turn_of(lap, reference)) == [alike, alike]
+}
