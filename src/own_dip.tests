@@ -168,3 +168,56 @@ test "a dab on the straight takes no marks of the next corner, even if the speed
 
   expect_as_taken(compare(each(plain, usual.drive(14_000)), lap), usual)
 }
+
+// What makes a later dip.
+type Cause = brake | throttle | tap | hill
+
+// These count samples.
+type Recovery = Int where 5 <= it <= 40
+type Later = Int where 3 <= it <= 200
+
+// In km/h.
+type Shortfall = Int where 0 <= it <= 20
+
+test "once a lap has left a corner's dip, no later one takes its marks" (
+  recovery: Recovery,
+  shortfall: Shortfall,
+  later: Later,
+  slowing: Slowing,
+  drop: Drop,
+) {
+  // A lap that never regains its speed has left the dip once it's well along the straight.
+  (level, speed) = (11_000 + recovery * 100, F64(180 - each(0, shortfall)))
+  from = max(level + later * 100, if speed < 178.0 { 13_700 } else { 0 })
+  to = from + each(slowing, 3) * 100
+  var lap = usual.drive(level)
+  lap.speeds =
+    lap.speeds[..2] + [(level, speed), (from, speed), (to, F64(165 - drop)), (to + 3000, 180.0)]
+  match each(Cause.all) {
+    :brake => lap.braking.push((from, to))
+    :throttle => lap.off.push((from, to))
+    :tap => lap.taps.push((from, to))
+    :hill => {}
+  }
+
+  expect_as_taken(compare(usual.drive(14_000), lap), usual)
+}
+
+test "a lap that slows again before it has left the dip is slowest at the second bottom" {
+  (between, off) = each((170.0, (11_000, 11_500)), (180.0, (11_000, 12_000)))
+  lap = Drive {
+    speeds: [(10_000, 180.0), (11_000, 160.0), (12_000, between), (12_400, 155.0), (16_000, 180.0)],
+    off: [off],
+    braking: [(10_000, 11_000), (12_000, 12_400)],
+  }
+
+  taken = Taken { braking: 10_000, bottom: 12_400, lowest: 155.0, full_throttle: 12_400 }
+  expect_as_taken(compare(usual.drive(14_000), lap), taken)
+}
+
+test "a lap that's slowest after the reference has begun to fade keeps its full throttle" {
+  var reference = usual.drive(12_000)
+  reference.speeds.push((12_500, 175.0))
+  taken = Taken { ..usual, bottom: 15_000, lowest: 150.0 }
+  expect_as_taken(compare(reference, taken.drive(18_000)), taken)
+}
