@@ -79,6 +79,7 @@ Marks
 - The lowest speed is at the bottom of the lap's own dip, even if that comes before the reference slows. A lower one on the way up from the last corner, or down to the next, doesn't count, if the car is over 2 km/h faster in between.
 - The lap's *own dip* is its fall of over 2 km/h that's nearest to the reference's slowing, or the last that overlaps it. It takes in any earlier one in the section, unless that's before the reference slows and the lap regains its speed in between, to within 2 km/h and at full throttle.
 - A dip whose bottom is before the section only counts if the lap hasn't regained its speed where the reference slows, but later gains over 2 km/h. Unless the lap braked into it, it has to have gained that much by then.
+- A lap has *left* its dip once it's at full throttle, and back to within 2 km/h of the speed that it slowed from. If it never is, it has left once it has been flat out for over 2.5 s in all since the apex, and has stopped slowing. A later dip that begins after the apex takes none of the corner's marks, however brief, and under 0.5 s it isn't told.
 - The lowest speed ignores a dip of under about 0.2 s, such as a locked wheel. At the apex itself, one that's under 5 km/h deep may pass for a sharp apex, and count.
 - Full throttle is 95% or more, held for 0.3 s or until a light, shared or extra lift.
 - A light, shared or extra lift doesn't take a corner's marks, even if it isn't told. Nor does the braking that runs into it or on from it, or the low speed that it leaves. The marks all come before the first such lift after the apex.

@@ -137,7 +137,7 @@ pub fn top_past_light_lifts(reference: Trace, corner: Corner, light: [BendLift])
   loop {
     reached = starts.partition_point(time => time <= reference.points[top].time)
     if reached <= passed { break }
-    resumed = end_of_slowing(reference, earlier[reached - 1].lift, apex)
+    resumed = past_bend(reference, earlier[reached - 1].lift, apex)
     top = max(top, approach + corners.end_of_top_speed(speeds, resumed - approach, apex - approach))
     passed = reached
   }
@@ -188,10 +188,14 @@ fn run_on(count: Size, point_at: fn(Size) -> Point) -> Size {
   if first < count and pedals(point_at(first)) is :both { count } else { first }
 }
 
-// Returns the index from which a top speed counts after a bend lift, which is at most `latest`. The
-// car may go on slowing after the driver is flat out again, and that's still the bend's doing.
-fn end_of_slowing(trace: Trace, lift: Lift, latest: Size) -> Size {
-  first = min(trace.index_at_time(period_around(trace, lift).to), latest)
+// Returns the index from which a top speed counts after a bend lift, which is at most `latest`.
+fn past_bend(trace: Trace, lift: Lift, latest: Size) -> Size {
+  end_of_slowing(trace, min(trace.index_at_time(period_around(trace, lift).to), latest), latest)
+}
+
+// Returns the index in `first..=latest` at which the car stops slowing. It may go on after the
+// driver is flat out again, and that's still the doing of the bend or the corner.
+fn end_of_slowing(trace: Trace, first: Size, latest: Size) -> Size {
   var slowest = first, lowest_speed = trace.steady_speed(trace.points[first].time)
   for index in first..=latest {
     point = trace.points[index]
@@ -241,12 +245,28 @@ fn find_dip(trace: Trace, search: Search) -> OwnDip {
       start: max(search.start - from, 0),
       entry: max(search.entry - from, 0),
       apex: search.apex - from,
+      straight: start_of_straight(trace, search.apex, last_steady) - from,
     },
   )
 
   (first, time) = (from + rough.first, trace.points[from + rough.bottom].time)
   bottom = first + slowest_near(trace, trace.points[first..=search.end], time)
   OwnDip { first, dab: rough.dab.map(dab => Size(from + dab)), bottom }
+}
+
+// A lap may never regain its speed, but it has left the corner once it has been flat out for long
+// enough since the apex, and has stopped slowing.
+fn start_of_straight(trace: Trace, apex: Size, latest: Size) -> Size {
+  var index = apex, flat_out_ms = 0
+  while index < latest and flat_out_ms <= own_dip.min_straight_ms {
+    point = trace.points[index]
+    if pedals(point) is :flat_out { flat_out_ms += trace.points[index + 1].time - point.time }
+    index += 1
+  }
+
+  time = trace.points[index].time
+  is_slowing = trace.steady_speed(time) < trace.steady_speed(max(time - settling_ms, 0))
+  if is_slowing { end_of_slowing(trace, index, latest) } else { index }
 }
 
 // Returns the index of the slowest of the points that are near this time. If a wheel locked there,
@@ -272,7 +292,7 @@ fn within(points: [Point], time: Size, reach: Size) -> (Size, Size) {
 fn start_of_approach(trace: Trace, search: Search, lowest: Size) -> Size {
   latest = min(search.top, lowest)
   last_bend = search.earlier.last_where(bend => trace.index_at_time(bend.lift.to) <= latest)
-  last_bend.map(bend => end_of_slowing(trace, bend.lift, latest)) else search.last_lowest
+  last_bend.map(bend => past_bend(trace, bend.lift, latest)) else search.last_lowest
 }
 
 // A lap may never regain the speed that it had before a bend lift, or may do so late. So with
@@ -355,7 +375,7 @@ fn next_press(points: [Point], from: Size, ignored: [Period]) -> Size? {
 fn return_to_full_throttle(trace: Trace, search: Search, dip: OwnDip, ignored: [Period]) -> Onset {
   claim is_throttle_point(result, trace.points)
 
-  for index in dip.bottom..=search.exit_end {
+  for index in dip.bottom..=max(search.exit_end, dip.bottom) {
     if holds_full_throttle(trace.points[index..=search.limit]) {
       return onset(trace.points, dip.first, index, is_full_throttle, ignored)
     }

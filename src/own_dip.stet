@@ -12,8 +12,10 @@ pub const min_straight_ms = 2500
 // A dab of the brake can be over before the car has lost that much, but not by longer than this.
 const max_lag_ms = 500
 
-// Where the corner's section starts, and where the reference starts to slow and is slowest.
-pub data Landmarks { start: Size, entry: Size, apex: Size } where start <= entry <= apex
+// Where the corner's section starts, where the reference starts to slow and is slowest, and where
+// the lap is on the next straight.
+pub data Landmarks { start: Size, entry: Size, apex: Size, straight: Size }
+  where start <= entry <= apex <= straight
 
 // The lowest speed and the return to full throttle come no earlier than `first`. `dab` is in the
 // braking that began the dip, if any did.
@@ -26,12 +28,11 @@ type Dip { top: Size, bottom: Size, end: Size? }
 // There's a speed for each point.
 pub fn find(points: [Point], speeds: [F64], corner: Landmarks) -> OwnDip {
   dip = nearest_dip(points, speeds, corner) else {
-    bottom = lowest_around(speeds, corner.entry, corner.apex, speeds.size - 1)
+    bottom = lowest_around(speeds, corner.entry, corner.apex, corner.straight)
     return OwnDip { first: corner.entry, dab: none, bottom }
   }
 
-  // The lap may slow more than once for a corner, so its dip runs from where it was last up to
-  // speed.
+  // The lap may slow more than once for a corner. It's all one dip until the car is up to speed.
   lifted = points[..min(corner.start, dip.bottom)].find_last_where(
     point => point.reading.is_full_throttle()
   ) else 0
@@ -46,7 +47,9 @@ pub fn find(points: [Point], speeds: [F64], corner: Landmarks) -> OwnDip {
   dab = dab_before(points, dip.top)
   latest = if dip.bottom <= corner.entry { dip.top } else { corner.entry }
   first = min(max(before, corner.start), min(latest, dab else latest))
-  OwnDip { first, dab, bottom: lowest_around(speeds, first, dip.bottom, speeds.size - 1) }
+  after = is_up_to_speed[dip.bottom..=corner.straight].find(true)
+  last = if after is some(count) { dip.bottom + count } else { corner.straight }
+  OwnDip { first, dab, bottom: lowest_around(speeds, first, dip.bottom, last) }
 }
 
 // Returns where the lap last braked, off the throttle, if its speed fell from there past `top`.
@@ -71,6 +74,8 @@ fn nearest_dip(points: [Point], speeds: [F64], corner: Landmarks) -> Dip? {
 }
 
 fn is_at_corner(dip: Dip, points: [Point], speeds: [F64], corner: Landmarks) -> Bool {
+  if dip.bottom > corner.straight { return false }
+
   // The lap has to be still in one that's before the section, and not just have faded to that
   // speed.
   if dip.bottom < corner.start {

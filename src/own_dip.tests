@@ -203,6 +203,13 @@ test "once a lap has left a corner's dip, no later one takes its marks" (
   expect_as_taken(compare(usual.drive(14_000), lap), usual)
 }
 
+test "a hill at the very start of the straight isn't the lap still slowing for the corner" {
+  var lap = usual.drive(14_000)
+  lap.speeds =
+    lap.speeds[..2] + [(11_500, 163.0), (13_700, 163.0), (14_000, 155.0), (17_000, 180.0)]
+  expect_as_taken(compare(usual.drive(14_000), lap), usual)
+}
+
 test "a lap that slows again before it has left the dip is slowest at the second bottom" {
   (between, off) = each((170.0, (11_000, 11_500)), (180.0, (11_000, 12_000)))
   lap = Drive {
