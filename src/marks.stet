@@ -220,7 +220,7 @@ fn steady_speeds(trace: Trace, first: Size, last: Size) -> List<F64> {
 
 // The steady speed says roughly where the car was slowest, and the samples near there say exactly.
 fn find_dip(trace: Trace, search: Search) -> OwnDip {
-  var from = search.last_lowest, last_steady = search.end
+  var from = search.last_lowest, entry = search.entry, last_steady = search.end
 
   // The car is still slow when a bend lift ends, so start from the best speed that it regains. If
   // it stopped at the apex, the lift may end after it got there.
@@ -228,8 +228,15 @@ fn find_dip(trace: Trace, search: Search) -> OwnDip {
     latest =
       min(search.own.map(lift => trace.index_at_time(lift.from)) else search.apex, search.apex)
     resumed = min(trace.index_at_time(bend.lift.to), latest)
-    fastest = steady_speeds(trace, resumed, latest).find_min_by(speed => -speed)
-    from = max(from, resumed + (fastest else panic("it has the latest")))
+    regained = fastest_point(trace, resumed, latest)
+    entry = max(entry, regained)
+
+    // If it has stopped slowing before the section, its own dip may come before that best speed.
+    settled = past_bend(trace, bend.lift, latest)
+    from = max(
+      from,
+      if settled < search.start { fastest_point(trace, settled, search.start) } else { regained },
+    )
   }
 
   // The steady speed looks ahead, and mustn't see a later bend lift.
@@ -243,7 +250,7 @@ fn find_dip(trace: Trace, search: Search) -> OwnDip {
     steady_speeds(trace, from, last_steady),
     Landmarks {
       start: max(search.start - from, 0),
-      entry: max(search.entry - from, 0),
+      entry: max(entry - from, 0),
       apex: search.apex - from,
       straight: start_of_straight(trace, search.apex, last_steady) - from,
     },
@@ -252,6 +259,11 @@ fn find_dip(trace: Trace, search: Search) -> OwnDip {
   (first, time) = (from + rough.first, trace.points[from + rough.bottom].time)
   bottom = first + slowest_near(trace, trace.points[first..=search.end], time)
   OwnDip { first, dab: rough.dab.map(dab => Size(from + dab)), bottom }
+}
+
+fn fastest_point(trace: Trace, first: Size, last: Size) -> Size {
+  first
+    + (steady_speeds(trace, first, last).find_min_by(speed => -speed) else panic("it has the last"))
 }
 
 // A lap may never regain its speed, but it has left the corner once it has been flat out for long
@@ -345,13 +357,14 @@ fn first_press(points: [Point], from: Size, ignored: [Period]) -> Size? {
   pressed
 }
 
-// Returns the press that's down at `chosen`, and any others but taps that begin before the last of
-// the points.
+// Returns the press that's down at `chosen`, and any others but taps that begin after `first` and
+// before the last of the points.
 fn list_presses(points: [Point], first: Size, chosen: Size, ignored: [Period]) -> List<goes.Press> {
   var presses = List<goes.Press>(), to = first
   while next_press(points, to, ignored) is some(from) {
     to = from + (points[from..].find_where(point => not is_braking(point)) else points.size - from)
-    is_go = from < points.size - 1 and not points[from..to].all(is_full_throttle)
+    is_held = from == first or is_braking(points[from - 1])
+    is_go = not is_held and from < points.size - 1 and not points[from..to].all(is_full_throttle)
     if is_go or from <= chosen < to { presses.push(goes.Press { from, to }) }
   }
 
@@ -377,7 +390,7 @@ fn return_to_full_throttle(trace: Trace, search: Search, dip: OwnDip, ignored: [
 
   for index in dip.bottom..=max(search.exit_end, dip.bottom) {
     if holds_full_throttle(trace.points[index..=search.limit]) {
-      return onset(trace.points, dip.first, index, is_full_throttle, ignored)
+      return onset(trace.points, min(search.entry, dip.first), index, is_full_throttle, ignored)
     }
   }
 

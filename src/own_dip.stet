@@ -17,8 +17,8 @@ const max_lag_ms = 500
 pub data Landmarks { start: Size, entry: Size, apex: Size, straight: Size }
   where start <= entry <= apex <= straight
 
-// The lowest speed and the return to full throttle come no earlier than `first`. `dab` is in the
-// braking that began the dip, if any did.
+// The lowest speed is looked for from `first`. `dab` is in the braking that began the dip, if any
+// did.
 pub data OwnDip { first: Size, dab: Size?, bottom: Size }
 
 // One fall in speed. It ends where the car has regained what it lost, or all that it will. It has

@@ -228,3 +228,25 @@ test "a lap that's slowest after the reference has begun to fade keeps its full 
   taken = Taken { ..usual, bottom: 15_000, lowest: 150.0 }
   expect_as_taken(compare(reference, taken.drive(18_000)), taken)
 }
+
+test "a brake that's still down from the last corner isn't the first of two goes" {
+  chicane = Drive {
+    speeds: [(9000, 220.0), (11_000, 150.0), (12_000, 162.0), (13_500, 100.0), (18_000, 220.0)],
+    braking: [(9000, 11_500), (12_000, 13_500)],
+  }
+
+  lap = one_lap(20_000, time => chicane.reading(time), interval: 500)
+  if not lap.can_be_reference() { panic("the test's reference is flawed") }
+  expect Comparison.new(lap, lap).marks[2]?.reference.braking == :at(lap.trace.position_at(12_000))
+}
+
+test "an extra lift doesn't hide an early dip, even if the lap is at its fastest by the apex" {
+  lap = Drive {
+    speeds: [(8800, 180.0), (9200, 170.0), (11_000, 185.0), (16_000, 180.0)],
+    off: each([], [(2000, 3000)]),
+    braking: [(8800, 9200)],
+  }
+
+  taken = Taken { braking: 8800, bottom: 9200, lowest: 170.0, full_throttle: 9200 }
+  expect_as_taken(compare(usual.drive(14_000), lap), taken)
+}
