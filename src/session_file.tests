@@ -1,3 +1,4 @@
+import ./laps
 import ./recording { PitCrossing, SectorCrossing }
 
 fn parse_rows(rows: Str) -> Recording { parse("time,speed,throttle,brake,line\n{rows}") }
@@ -197,4 +198,55 @@ test "whatever is wrong with a row, and wherever that is, the file is refused wi
   for row in damaged_rows(before.size) {
     expect line_at_fault(concat([start, row, end])) == 3 + before.sum(each => each.line_count)
   }
+}
+
+// A sample's speed and pedals. Its `kind` is f for over 40 km/h, 0 for exactly that, or else -.
+table Logged         | cells: Str    | kind: Str {
+  zero               | "0,100,0"     | "0"
+  signed_zero        | "-0.0,0,80"   | "0"
+  zero_without_pedal | "0,,0"        | "0"
+  fast               | "180,100,0"   | "f"
+  just_over          | "40.001,0,80" | "f"
+  fast_without_pedal | "180,100,"    | "f"
+  just_at            | "40,0,80"     | "-"
+  creeping           | "0.001,0,0"   | "-"
+  no_speed           | ",100,0"      | "-"
+}
+
+fn is_lost_at(samples: [Logged], index: Size) -> Bool {
+  kinds = samples[..=index].map(sample => sample.kind).join("")
+  kinds.ends_with("0") and kinds.replace("0", "").ends_with("f")
+}
+
+// There are two samples a second, and a lap has three. The finish line is between two of them.
+fn expect_lost_as_blank(samples: [Logged], decimals: Size) {
+  var logged = "", blanked = ""
+  for i, sample in samples {
+    line = if i % 3 == 0 { "{F64(i) / 2.0 - 0.25},,,,finish\n" } else { "" }
+    time = (F64(i) / 2.0).to_fixed(decimals)
+    logged.add("{line}{time},{sample.cells},\n")
+    blanked.add("{line}{time},{if is_lost_at(samples, i) { ",0,0" } else { sample.cells }},\n")
+  }
+
+  session = parse_rows(logged)
+  for number, lap in laps.split(session) {
+    is_lost = [0, 1, 2].any(i => is_lost_at(samples, 3 * number + i))
+    expect not (is_lost and lap.can_be_reference())
+  }
+
+  expect session == parse_rows(blanked)
+}
+
+test "just the zeros of a lost signal are blank, and their lap is never the reference" (
+  samples: List<Logged>,
+) {
+  expect_lost_as_blank(samples, each(3, 6))
+}
+
+test "a lost signal is told from a stop, whatever three samples come before it" {
+  expect_lost_as_blank([each(Logged.all), each(Logged.all), each(Logged.all), :zero], 3)
+}
+
+test "a lost speed with no pedals is a blank sample, even if it has a line" {
+  expect parse_rows("0,50,0,0,\n1,0,,,finish\n").blanks == [1000]
 }
