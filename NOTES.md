@@ -22,6 +22,7 @@ They hold for one file and across two. A speed of the second file is its logged 
 14. t never changes the compared lap, the reference or the chosen section.
 15. A straight that the reference takes flat out from one corner to the next belongs to the first, even if its speed fades, at least until 2.5 s before it lifts or brakes for the second.
 16. A corner's marks come from the lap's own dip there, and the braking that leads into it.
+17. A lap whose speed signal was lost is never the reference.
 
 ## Other rules
 Laps
@@ -31,6 +32,7 @@ Laps
 - A finish or sector line that fires again within a second was crossed once.
 - After `pit_in`, the car counts as in the pits until the next pit line. Before `pit_out`, it counts as in them since the last one, or since the session began.
 - Samples are missing if two are over 1.5 times the usual interval apart. That interval is the session's median, and at most a second.
+- The speed signal is *lost* at a speed of exactly 0 straight after a sample of over 40 km/h, as logged, and at each 0 that follows it in a row. Those count as blank values, so as with any blank, a repeated time isn't damage. A blank pedal, or a row with just a line, doesn't break the run, but a blank speed does.
 - A file's times are *fine* if any sample's is written with more than three decimals, even zeros. A sample with a blank value counts, and a row with just a line doesn't. An exponent moves the point, so 15e-4 has four.
 - With fine times, the samples, the interval and the finish crossings are taken to the microsecond to tell what's missing. Everything else is in milliseconds.
 - A wait that's too long flaws each lap that any of it falls in, so a sample that's lost beside the line can flaw both.

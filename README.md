@@ -50,6 +50,8 @@ The table alone has room for 20 rows of sections on a screen of 24. It leaves ou
 
 A corner's section starts 1.5 s before the reference slows for it, or halfway from the last apex if that's later, and includes the straight after it. Speed that the reference loses flat out on a straight isn't its slowing for a corner, unless it stays flat out to the apex, or for Finish, to the line.
 
+A corner's marks come from the lap's own dip in speed there, and the braking that leads into it, even if that comes before the reference slows. Once the lap has left that dip at full throttle and regained its speed, a later dip takes none of them.
+
 Where the lap comes off the throttle for half a second or more and the reference is flat out, the section says "lifted at 1240 m" or "braked at 1240 m", and its zoom takes in the whole section. Such an *extra lift* doesn't take a corner's marks. But if it ends inside a corner's section, and the lap then stays at full throttle to the apex, it's that corner's *own* lift: it takes the marks, and isn't told as a lift.
 
 Nor does a bend that both laps lift for, if the reference's lift there is *light*: it sheds under 20 km/h, is at least half a second from its other lifts, and isn't its last to begin at or before an apex. If the lap's *shared* lift sheds at least 2 km/h more, the section says "slowed 11 km/h more at 100 m", and zooms out in the same way. A brief dip in the speed, such as a locked wheel, doesn't count toward what either lift sheds.
@@ -85,7 +87,7 @@ A session is a CSV file with these five columns, in any order. Other columns are
     2.021,,,,finish
 
 - `time` is in seconds, and can't go backward. A logger may take from 1 to 1,000 samples a second. Lap and section times are in milliseconds, but if any sample's time has more than three decimals, the file's times are *fine*, and lost samples are looked for to the microsecond.
-- `speed` is in km/h, and `throttle` and `brake` are in percent. A value that's blank or NaN makes the sample a missing one.
+- `speed` is in km/h, and `throttle` and `brake` are in percent. A value that's blank or NaN makes the sample a missing one. So does a lost speed signal: a speed of exactly 0 straight after a sample of over 40 km/h, as logged, and each 0 that follows it in a row.
 - `line` is the line that the car crossed at that time, if any: `finish`, a sector line (`s1`, `s2` and so on), `pit_in` or `pit_out`. A row with just a time and a line gives a crossing between two samples.
 
 An hour at 1,000 samples a second opens in about a second, and takes about 300 MB. Two of them take twice as long, and about 500 MB.
@@ -100,6 +102,7 @@ An hour at 1,000 samples a second opens in about a second, and takes about 300 M
 - **Lost samples.** Samples are missing where two are over 1.5 times the session's usual interval apart. So a sample that's over half an interval late counts as lost, and a logger that loses a sample in most of its steps passes for a slower one.
   - With three decimals or fewer, from about 500 samples a second up, a lost sample can pass for rounding. One that's lost every second reads as a slower logger, and at 1,000 a second a clock that drifts has its session refused. Have such a logger write six decimals.
   - More decimals are taken at their word. If a clock that counts whole milliseconds is padded with zeros, then between 500 and 1,000 samples a second its uneven steps can read as lost samples.
+- **A lost speed signal** is only seen if it reads exactly 0, straight after a sample of over 40 km/h. Any other 0 is trusted, such as one in a slow corner or after a blank speed, so it can make a corner or a lowest speed, and its lap can be the reference.
 - **A beacon that's out of place.** Up to 3% of a stretch passes with no warning, which is about 0.9 s in a sector of 30 s. So does a beacon that's equally far out in both laps. The warning can't tell which lap is at fault, or a bad beacon from a bad speed sensor or a trip off the track, and it corrects nothing. Each sample's distance is rounded to a millimetre, so at 1,000 samples a second and a perfectly constant speed, a length can be off by 1% at 180 km/h, and more when slower.
 - **A tap of the brake.** Once the top speed has ended, as it may up a hill, a tap is only passed over if the throttle is at 95% or more for all of it, and another press comes before the lowest speed. So it's still the braking point if the throttle dips for one sample, or if no press follows. And real braking that's all at full throttle is passed over if another press follows it.
 - **A long lock.** A wheel that locks for 0.5 s passes for the lowest speed, so a lap that was 5 km/h slower can read "16 km/h slower".
@@ -142,7 +145,7 @@ Lifts
 - The amount of a "slowed more" is what the lift sheds, less what the light lifts that it overlaps shed together. A lift sheds its first speed less its lowest, leaving out any brief dip. If either end is in one, the nearest sample beyond it stands in. Finding the dips is only tested.
 
 ## What's only tested
-- Reading the file's rows, and refusing a damaged file with the line at fault.
+- Reading the file's rows, and refusing a damaged file with the line at fault. That includes finding a lost speed signal, which then counts as blank samples.
 - That two cars which drove alike are told no difference in speed, with sensors up to 5% apart and loggers from 2 to 1,000 samples a second. Lifts for a bend are only tried with both at one rate.
 - Which refusal of two files comes first, and that the scale stays in sight on screens from 30 columns by 5 rows.
 - That a whole session isn't taken for one with missing samples, and that one lost sample is found, for a steady logger at every whole rate from 1 to 1,000 a second. With fine times, its clock may drift too. Without them, from about 500 up, jitter or a rate that isn't whole can hide one lost sample.
@@ -150,6 +153,7 @@ Lifts
 - That a piece of a lap, cut off by a false beacon, isn't sound. That takes a session of mostly whole laps. Either their lengths differ by less than the small piece, or the large piece is shorter than the whole lap on the small one's other side.
 - Finding the corners, and choosing the samples for their marks. That includes keeping each corner's marks when a lap brakes early or late for the next or the last, or locks a wheel at the apex, passing over a tap of the brake, and giving a corner's own lift its marks.
 - That a straight which the reference takes flat out stays out of the next corner's section, however its speed fades, until 2.5 s or less before it lifts or brakes.
+- That a corner's marks come from the lap's own dip, whether that's early, braked for in two goes, or has another dip on the straight before or after it.
 - That a corner which both laps took alike has the same marks for both, whatever the light, shared or extra lifts. They're exactly the same on laps that share their samples. On corners of many shapes, with pedals that travel and up to 0.8 km/h of noise in the speed, each lap's braking point and return to full throttle are within 5 m of where it was driven.
 - That a wheel which locks for under 0.2 s, anywhere in a lift, changes what it sheds by a few km/h at most, and that noise of up to 0.8 km/h isn't taken for one.
 - The words, their rounding, and the screens, including that the table as it's printed adds up.

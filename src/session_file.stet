@@ -23,6 +23,9 @@ pub BadRow is Shown {
 
 const max_speed = 1000.0
 
+// A car that was any faster hasn't stopped by the next sample.
+const max_stopping_speed = 40.0
+
 // A pedal's sensor reads a little past each end of its travel.
 const min_pedal = -10.0
 const max_pedal = 110.0
@@ -49,13 +52,13 @@ pub fn parse(contents: [u8]) -> Recording {
   names: List<Text> = if rows.next() { rows.row.map(name => name.trim().lower_ascii()) } else { [] }
   columns = find_columns(names) catch problem { fail BadRow { line_number: rows.line, problem } }
 
-  var session = Recording.new(), latest: Millis? = none
+  var session = Recording.new(), latest: Millis? = none, was_fast = false
   while rows.next() {
     if rows.row.size != names.size {
       fail csv.ParseError { line: rows.line, kind: :wrong_cell_count }
     }
 
-    latest = add_row(edit session, rows.row, columns, latest) catch problem {
+    latest = add_row(edit session, rows.row, columns, latest, edit was_fast) catch problem {
       fail BadRow { line_number: rows.line, problem }
     }
   }
@@ -85,8 +88,15 @@ fn find_column(names: [Text], wanted: Str) -> Size {
   names.find(wanted) else fail Problem.missing_column
 }
 
-// Returns the row's time. `latest` is the time of the row before.
-fn add_row(edit session: Recording, row: [Text], columns: Columns, latest: Millis?) -> Millis {
+// Returns the row's time. `latest` is the time of the row before. `was_fast` is whether the car was
+// too fast to stop at the last sample, not counting those whose speed signal was lost.
+fn add_row(
+  edit session: Recording,
+  row: [Text],
+  columns: Columns,
+  latest: Millis?,
+  edit was_fast: Bool,
+) -> Millis {
   claim if are_in_range(old session.samples) { are_in_range(session.samples) }
 
   written = row[columns.time].trim()
@@ -108,8 +118,13 @@ fn add_row(edit session: Recording, row: [Text], columns: Columns, latest: Milli
   // A row with just a line gives the exact time of a crossing between two samples.
   if values is (none, none, none) and not line.is_empty() { return time }
 
+  is_signal_lost = was_fast and values.0 == 0.0
+  if not is_signal_lost {
+    was_fast = values.0 is some(speed) and speed > max_stopping_speed
+  }
+
   if is_finer_than_millis(written) { session.keep_fine_times() }
-  if values is (some(speed), some(throttle), some(brake)) {
+  if values is (some(speed), some(throttle), some(brake)) and not is_signal_lost {
     if session.last_sample_time() is some(last) and to_millis(last) == time {
       if (fine_time - last).abs() <= max_repeat_micros { fail Problem.time_repeated }
       if fine_time < last { fail Problem.time_reversed }

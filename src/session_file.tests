@@ -191,8 +191,8 @@ test "whatever is wrong with a row, and wherever that is, the file is refused wi
   before: List<Spacing>,
   rows_after: u8,
 ) {
-  var start = "time,speed,throttle,brake,line,note\n0,1000,110,-10,,\n", end = "\n"
-  for i, spacing in before { start.add("{i + 1},0,-10,110,,{spacing.text}") }
+  var start = "time,speed,throttle,brake,line,note\n0,0,110,-10,,\n", end = "\n"
+  for i, spacing in before { start.add("{i + 1},1000,-10,110,,{spacing.text}") }
   for i in 0..rows_after % 4 { end.add("{before.size + 2 + i},50,0,0,,\n") }
   expect parse(start + end).samples.size == 1 + before.size + rows_after % 4
   for row in damaged_rows(before.size) {
