@@ -77,7 +77,7 @@ Marks
 - The braking point is the first sample at 5% brake or more, in the press that follows the lap's top speed since its lowest in the last corner. With a light, shared or extra lift before the corner, that top speed counts from where the car stops slowing after the lift, and comes no later than the reference's. If no press follows it, one that follows the reference's top speed counts, or else a dab off the throttle that begins the lap's dip.
 - A press with 95% throttle or more at each of its samples gives way to any later press that would count and that begins before the lowest speed, in either lap. So if there are only such presses, the last is the braking point.
 - Whatever the top speed, a corner that's braked for in two or more goes keeps the first, unless the car is faster before the last than it was in the first. A first press that follows the top speed and slows the car by 2 km/h or less is kept even so.
-- A press is no first go if the car is back to that speed before the last, with some full throttle between. Within 2 km/h will do if the press slowed it by no more, or after over 2.5 s of full throttle.
+- A press is no first go if the car is back to that speed before the last, with some full throttle between. Within 2 km/h will do if the press slowed it by no more, or after over 2.5 s of full throttle. The last press gives way too, if the car gets over it before its dip begins and the reference slows, and the lap then has no braking.
 - The lowest speed is at the bottom of the lap's own dip, even if that comes before the reference slows. A lower one on the way up from the last corner, or down to the next, doesn't count, if the car is over 2 km/h faster in between.
 - The lap's *own dip* is its fall of over 2 km/h that's nearest to the reference's slowing, or the last that overlaps it. It takes in any earlier one in the section, unless that's before the reference slows and the lap regains its speed in between, to within 2 km/h and at full throttle.
 - A dip whose bottom is before the section only counts if the lap hasn't regained its speed where the reference slows, but later gains over 2 km/h. Unless the lap braked into it, it has to have gained that much by then.

@@ -105,6 +105,7 @@ An hour at 1,000 samples a second opens in about a second, and takes about 300 M
 - **A lost speed signal** is only seen if it reads exactly 0, straight after a sample of over 40 km/h. Any other 0 is trusted, such as one in a slow corner or after a blank speed, so it can make a corner or a lowest speed, and its lap can be the reference.
 - **A beacon that's out of place.** Up to 3% of a stretch passes with no warning, which is about 0.9 s in a sector of 30 s. So does a beacon that's equally far out in both laps. The warning can't tell which lap is at fault, or a bad beacon from a bad speed sensor or a trip off the track, and it corrects nothing. Each sample's distance is rounded to a millimetre, so at 1,000 samples a second and a perfectly constant speed, a length can be off by 1% at 180 km/h, and more when slower.
 - **A tap of the brake.** Once the top speed has ended, as it may up a hill, a tap is only passed over if the throttle is at 95% or more for all of it, and another press comes before the lowest speed. So it's still the braking point if the throttle dips for one sample, or if no press follows. And real braking that's all at full throttle is passed over if another press follows it.
+- **A dab of the brake** that's under 0.5 s is part of a corner if the car hasn't regained its speed between the two. So one on the straight before is still the first of two goes if the car stays over 2 km/h slower, and one within 2.5 s of full throttle after the apex can still be the lowest speed.
 - **A long lock.** A wheel that locks for 0.5 s passes for the lowest speed, so a lap that was 5 km/h slower can read "16 km/h slower".
 
 ## What's proved

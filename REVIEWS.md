@@ -1,5 +1,7 @@
 # Reviews
 
+Bugs 1, 3, 7, 8, 9 and 11 have since been fixed, and a lost speed signal now counts as missing samples. The rest stand.
+
 ## 2027-01-07, of b966e6d
 
 ### What was tried

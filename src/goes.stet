@@ -6,10 +6,18 @@ import ./trace { Point, Trace }
 // The brake is down at a lap's points `from..to`.
 pub data Press { from: Size, to: Size }
 
-// Returns the index of a point in the corner's first go. The presses are those before its lowest
-// speed, and `pressed` is in the one that follows the top speed.
-pub fn find_first(trace: Trace, presses: [Press], pressed: Size) -> Size {
-  require not presses.is_empty()
+// Returns the index of a point in the corner's first go, or none if the car got over every press
+// before its dip began. The presses are those before its lowest speed, and `pressed` is in the one
+// that follows the top speed.
+pub fn find_first(
+  trace: Trace,
+  take presses: List<Press>,
+  pressed: Size,
+  dip_start: Size,
+) -> Size? {
+  // If the dip begins with no braking, an empty press stands for it.
+  unbraked = Press { from: dip_start, to: dip_start }
+  if presses.all(press => press.to <= dip_start) { presses.push(unbraked) }
 
   // These cover the way from the press in hand to the last.
   var fastest = 0.0, flat_out_ms = 0
@@ -32,6 +40,7 @@ pub fn find_first(trace: Trace, presses: [Press], pressed: Size) -> Size {
     if not is_over or (pressed < press.to and not has_slowed) { first = press }
   }
 
+  if first == unbraked { return none }
   if first.from <= pressed < first.to { pressed } else { first.from }
 }
 

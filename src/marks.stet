@@ -337,8 +337,14 @@ fn braking_point(trace: Trace, search: Search, dip: OwnDip, ignored: [Period]) -
 
   // The top speed doesn't tell one go from another. The corner's own lift never gives way.
   from = min(start_of_approach(trace, search, dip.bottom), after_top)
-  first_go = goes.find_first(trace, list_presses(way_in, from, after_top, ignored), after_top)
-  pressed = if search.own?.is_braked == true { min(first_go, after_top) } else { first_go }
+  presses = list_presses(way_in, from, after_top, ignored)
+  first_go = goes.find_first(trace, presses, after_top, dip.first)
+  pressed = if search.own?.is_braked == true {
+    min(first_go else after_top, after_top)
+  } else {
+    first_go else return :absent
+  }
+
   found = onset(trace.points, search.approach, pressed, is_braking, [])
 
   // If the brake has been held since a bend lift, no sample shows a press for this corner.

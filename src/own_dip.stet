@@ -9,7 +9,7 @@ pub const min_change = 2.0
 // A car that has been flat out for longer is on a straight.
 pub const min_straight_ms = 2500
 
-// A dab of the brake can be over before the car has lost that much, but not by longer than this.
+// A dab of the brake can be over before the car has lost `min_change`, but by no longer than this.
 const max_lag_ms = 500
 
 // Where the corner's section starts, where the reference starts to slow and is slowest, and where
@@ -43,7 +43,7 @@ pub fn find(points: [Point], speeds: [F64], corner: Landmarks) -> OwnDip {
       and speeds[i] - speeds[dip.bottom] > min_change
   })
 
-  before = is_up_to_speed[..dip.bottom].find_last_where(each => each) else 0
+  before = is_up_to_speed[..dip.bottom].find_last_where(is_up => is_up) else 0
   dab = dab_before(points, dip.top)
   latest = if dip.bottom <= corner.entry { dip.top } else { corner.entry }
   first = min(max(before, corner.start), min(latest, dab else latest))
@@ -76,8 +76,7 @@ fn nearest_dip(points: [Point], speeds: [F64], corner: Landmarks) -> Dip? {
 fn is_at_corner(dip: Dip, points: [Point], speeds: [F64], corner: Landmarks) -> Bool {
   if dip.bottom > corner.straight { return false }
 
-  // The lap has to be still in one that's before the section, and not just have faded to that
-  // speed.
+  // If it's before the section, the lap has to be still in it, and not just have faded.
   if dip.bottom < corner.start {
     fall = points[(dab_before(points, dip.top) else dip.top)..=dip.bottom]
     return dip.end is some(end)

@@ -166,7 +166,10 @@ test "a dab on the straight takes no marks of the next corner, even if the speed
     braking: plain.braking + [(from, from + 400)],
   }
 
-  expect_as_taken(compare(each(plain, usual.drive(14_000)), lap), usual)
+  reference = each(plain, usual.drive(14_000))
+  expect_as_taken(compare(reference, lap), usual)
+  coasting = Drive { ..lap, braking: [(from, from + 400)] }
+  expect compare(reference, coasting).marks[1]?.lap?.braking == :absent
 }
 
 // What makes a later dip.

@@ -1169,3 +1169,13 @@ test "a real stop isn't a lost signal" {
   app = opened(file_of([plain_lap(), lap]))
   expect app.laps[1].flaw() is none and sections_after(app)[1] == "Turn 1 +7.889 braked at 612 m"
 }
+
+test "a lift that begins the lap's dip has its return marked, even before the reference slows" {
+  lap = Drive {
+    speeds: [(9000, 180.0), (9800, 162.0), (12_600, 144.0), (16_000, 180.0), (40_800, 180.0)],
+    braking: [(9000, 9800)],
+  }
+
+  reference = Drive { ..dab_reference, off: [(9500, 10_000)], eased_to: 80.0 }
+  expect table_of(lap, reference)[1] == "Turn 1 +0.100 braked 50 m earlier, throttle 31 m earlier"
+}
