@@ -228,14 +228,14 @@ fn find_dip(trace: Trace, search: Search) -> OwnDip {
     latest =
       min(search.own.map(lift => trace.index_at_time(lift.from)) else search.apex, search.apex)
     resumed = min(trace.index_at_time(bend.lift.to), latest)
-    regained = fastest_point(trace, resumed, latest)
-    entry = max(entry, regained)
+    entry = max(entry, fastest_point(trace, resumed, latest))
 
-    // If it has stopped slowing before the section, its own dip may come before that best speed.
+    // The lap's own dip may come before that best speed.
     settled = past_bend(trace, bend.lift, latest)
+    braked = settled + (trace.points[settled..latest].find_where(is_braking) else latest - settled)
     from = max(
       from,
-      if settled < search.start { fastest_point(trace, settled, search.start) } else { regained },
+      fastest_point(trace, settled, if settled < search.start { search.start } else { braked }),
     )
   }
 

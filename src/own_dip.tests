@@ -243,6 +243,17 @@ test "a brake that's still down from the last corner isn't the first of two goes
   expect Comparison.new(lap, lap).marks[2]?.reference.braking == :at(lap.trace.position_at(12_000))
 }
 
+test "an extra lift that ends in the section doesn't hide the dip after it" {
+  lap = Drive {
+    speeds: [(9400, 180.0), (9800, 170.0), (11_000, 185.0), (16_000, 180.0)],
+    off: [(8200, 8900)],
+    braking: [(9400, 9800)],
+  }
+
+  taken = Taken { braking: 9400, bottom: 9800, lowest: 170.0, full_throttle: 9800 }
+  expect_as_taken(compare(usual.drive(14_000), lap), taken)
+}
+
 test "an extra lift doesn't hide an early dip, even if the lap is at its fastest by the apex" {
   lap = Drive {
     speeds: [(8800, 180.0), (9200, 170.0), (11_000, 185.0), (16_000, 180.0)],
