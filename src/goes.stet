@@ -19,17 +19,19 @@ pub fn find_first(
   unbraked = Press { from: dip_start, to: dip_start }
   if presses.all(press => press.to <= dip_start) { presses.push(unbraked) }
 
-  // These cover the way from the press in hand to the last.
-  var fastest = 0.0, flat_out_ms = 0
   var first = presses[presses.size - 1]
+
+  // These cover the way from the press in hand to the last.
+  var fastest = speed_at(trace, first), flat_out_ms = 0
   for i in reverse 0..presses.size - 1 {
     (press, next) = (presses[i], presses[i + 1])
-    fastest = max(fastest, max(top_speed(trace, press.to, next.from), speed_at(trace, next)))
+    fastest = top_speed(trace, press.to, next.from, at_least: fastest)
     flat_out_ms += time_at_full_throttle(trace.points[press.to..=next.from])
 
     speed = speed_at(trace, press)
     has_slowed = trace.points[press.from..=next.from].any(
-      point => speed - trace.steady_speed(point.time) > min_change
+      point => speed - point.reading.speed > min_change
+        and speed - trace.steady_speed(point.time) > min_change
     )
 
     // On a straight, or if it lost next to nothing, the car needn't regain quite all of its speed.
@@ -38,6 +40,7 @@ pub fn find_first(
 
     // Noise could make the car seem faster after a press that didn't slow it.
     if not is_over or (pressed < press.to and not has_slowed) { first = press }
+    fastest = max(fastest, speed)
   }
 
   if first == unbraked { return none }
@@ -47,13 +50,14 @@ pub fn find_first(
 // The speed that the car brakes from is often a sharp peak, which the steady speed takes off.
 fn speed_at(trace: Trace, press: Press) -> F64 {
   (before, first) = (trace.points[max(press.from - 1, 0)], trace.points[press.from])
-  max(max(before.reading.speed, first.reading.speed), top_speed(trace, press.from, press.to))
+  top_speed(trace, press.from, press.to, at_least: max(before.reading.speed, first.reading.speed))
 }
 
 // Returns the top speed of the points `from..to`. A spike counts for no more than noise would.
-fn top_speed(trace: Trace, from: Size, to: Size) -> F64 {
-  var top = 0.0
+fn top_speed(trace: Trace, from: Size, to: Size, at_least: F64) -> F64 {
+  var top = at_least
   for point in trace.points[from..to] {
+    if point.reading.speed <= top { continue }
     top = max(top, min(point.reading.speed, trace.steady_speed(point.time) + min_change))
   }
 

@@ -131,7 +131,7 @@ pub fn top_past_light_lifts(reference: Trace, corner: Corner, light: [BendLift])
   earlier = lifts.beginning_in(light, corner.approach, corner.apex)
   if earlier.is_empty() { return corner.entry }
   (approach, apex) = (reference.index_at(corner.approach), reference.index_at(corner.apex))
-  speeds = steady_speeds(reference, approach, apex)
+  speeds = reference.steady_speeds(approach, apex)
   starts = earlier.map(bend => period_around(reference, bend.lift).from - steadying_ms)
   var top = reference.index_at(corner.entry), passed = 0
   loop {
@@ -214,10 +214,6 @@ fn is_during(periods: [Period], point: Point) -> Bool {
   next is some(period) and period.from <= point.time
 }
 
-fn steady_speeds(trace: Trace, first: Size, last: Size) -> List<F64> {
-  trace.points[first..=last].map(point => trace.steady_speed(point.time))
-}
-
 // The steady speed says roughly where the car was slowest, and the samples near there say exactly.
 fn find_dip(trace: Trace, search: Search) -> OwnDip {
   var from = search.last_lowest, entry = search.entry, last_steady = search.end
@@ -247,7 +243,7 @@ fn find_dip(trace: Trace, search: Search) -> OwnDip {
 
   rough = own_dip.find(
     trace.points[from..=last_steady],
-    steady_speeds(trace, from, last_steady),
+    trace.steady_speeds(from, last_steady),
     Landmarks {
       start: max(search.start - from, 0),
       entry: max(entry - from, 0),
@@ -263,7 +259,7 @@ fn find_dip(trace: Trace, search: Search) -> OwnDip {
 
 fn fastest_point(trace: Trace, first: Size, last: Size) -> Size {
   first
-    + (steady_speeds(trace, first, last).find_min_by(speed => -speed) else panic("it has the last"))
+    + (trace.steady_speeds(first, last).find_min_by(speed => -speed) else panic("it has the last"))
 }
 
 // A lap may never regain its speed, but it has left the corner once it has been flat out for long
@@ -311,7 +307,7 @@ fn start_of_approach(trace: Trace, search: Search, lowest: Size) -> Size {
 // one, its top speed counts from that lift, and ends no later than the reference's does.
 fn end_of_top_speed(trace: Trace, search: Search, lowest: Size) -> Size {
   (first, latest) = (start_of_approach(trace, search, lowest), min(search.top, lowest))
-  speeds = steady_speeds(trace, first, if search.earlier.is_empty() { lowest } else { latest })
+  speeds = trace.steady_speeds(first, if search.earlier.is_empty() { lowest } else { latest })
   first + corners.end_of_top_speed(speeds, 0, speeds.size - 1)
 }
 

@@ -136,7 +136,26 @@ pub fn Trace.position_at(self, time: Size) -> Size { @point_at_time(time).positi
 pub fn Trace.steady_speed(self, time: Size) -> F64 {
   require time <= @duration()
 
+  median_speed(@times_around(time).map(each => @point_at_time(each)))
+}
+
+// Returns the steady speed at each of the points `first..=last`, without a search for each.
+pub fn Trace.steady_speeds(self, first: Size, last: Size) -> List<F64> {
+  var indexes = @times_around(@points[first].time).map(time => @index_at_time(time))
+  @points[first..=last].map(point => {
+    for i, time in @times_around(point.time) {
+      while @points[indexes[i]].time < time { indexes[i] += 1 }
+    }
+
+    median_speed(indexes.map(index => @points[index]))
+  })
+}
+
+fn Trace.times_around(self, time: Size) -> [Int; 5] {
   reach = min(min(time, @duration() - time), steadying_ms)
-  nearby = [-reach, -reach / 2, 0, reach / 2, reach].map(offset => @point_at_time(time + offset))
-  nearby.sorted_by(point => point.reading.speed)[2].reading.speed
+  [time - reach, time - reach / 2, time, time + reach / 2, time + reach]
+}
+
+fn median_speed(points: [Point]) -> F64 {
+  points.sorted_by(point => point.reading.speed)[points.size / 2].reading.speed
 }

@@ -18,3 +18,19 @@ test "a stop is counted after the place where the car stopped" {
   expect with_a_stop().time_at(10_000) == 1000
   expect with_a_stop().time_at(10_001) == 3000
 }
+
+test "a run of steady speeds has each point's own" (steps: List<(u8, u8)>, skipped: u8) {
+  var lap = Trace.new(Reading { speed: 0.0, throttle: 0.0, brake: 0.0 }, is_sample: true)
+  for (wait, speed) in steps {
+    last = lap.last()
+    lap.add(Point {
+      ..last,
+      time: last.time + wait,
+      reading: Reading { ..last.reading, speed: F64(speed) },
+    })
+  }
+
+  first = skipped % lap.points.size
+  expect lap.steady_speeds(first, steps.size)
+    == lap.points[first..].map(point => lap.steady_speed(point.time))
+}
