@@ -20,7 +20,7 @@ They hold for one file and across two. A speed of the second file is its logged 
 12. Two cars that drove alike are told no difference in speed, however their sensors differ within 5%, so long as A has a track length. But a brief dip that's just at a locked wheel's depth may count in one file and not in the other. And a slow logger can miss the start of a lift, so that the other car seems to have slowed more.
 13. The table has the same numbers and words with the plots or without them.
 14. t never changes the compared lap, the reference or the chosen section.
-15. A straight that the reference takes flat out from one corner to the next belongs to the first, even if its speed fades, at least until 2.5 s before it lifts or brakes for the second.
+15. A straight that the reference takes flat out from one corner to the next belongs to the first, even if its speed fades, at least until 2.5 s before it lifts or brakes for the second. On the straight across the finish line, Start and Finish keep their parts.
 16. A corner's marks come from the lap's own dip there, and the braking that leads into it.
 17. A lap whose speed signal was lost is never the reference.
 
