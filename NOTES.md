@@ -1,8 +1,5 @@
 # Notes
 
-## Open questions
-- **Should Finish go, if the reference fades by 8 km/h and is flat out to the line?** The ticket moves only a corner's section. But Finish is the first corner's slowing, so rule 15 moves it too, if the reference lifts or brakes before the line. If it doesn't, Finish still goes by the top speed, like a corner that's flat out to its apex. It then takes some of the last corner's straight, as Start does.
-
 ## Rules that must always hold
 They hold for one file and across two. A speed of the second file is its logged speed on the first's scale.
 
@@ -70,7 +67,7 @@ Track and corners
 - A corner's section starts 1.5 s before the reference slows, or halfway from the last apex if that's later, and includes the straight after it.
 - The reference *slows* where its top speed ends. But if it stays flat out for over a second from there, and not all the way to the apex, it slows where it next lifts or brakes, even for a light lift. For Finish, the line stands for the apex.
 - Under 0.5 s off the throttle with no brake is still *flat out*. So is a press of the brake of any length, with 95% throttle or more at each of its samples.
-- "Start" runs from the line to the first corner. There's a "Finish" section only if the reference slows before the line.
+- "Start" runs from the line to the first corner. There's a "Finish" section only if the reference slows before the line. That's so even if it only fades by 8 km/h, flat out, and Finish then takes some of the last corner's straight.
 
 Marks
 - Every mark is at a sample. On a timing line between two samples, the speed is interpolated and the pedals are as they were at the earlier one.
