@@ -3,7 +3,7 @@
 // checked against where it was driven. Distances are in metres.
 import random
 import ./comparison { Comparison }
-import ./helpers { ramp }
+import ./helpers { compare, ramp }
 import ./laps
 import ./marks { Marks, Onset }
 import ./recording { Reading, Recording, Sample }
@@ -199,8 +199,7 @@ fn drive(legs: [Leg], noise: F64, seed: u64) -> Comparison {
   }
 
   all = laps.split(session)
-  if not all[0].can_be_reference() { panic("the test's reference is flawed") }
-  Comparison.new(all[0], all[1])
+  compare(all[0], all[1])
 }
 
 // The viewer calls anything under 5 m the same.

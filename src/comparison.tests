@@ -1,11 +1,6 @@
-import ./helpers { Drive, coasting, demo_laps, one_lap, record, two_laps }
+import ./helpers { Drive, coasting, compare, demo_laps, one_lap, record, two_laps }
 import ./laps
 import ./recording { Line, Reading }
-
-fn compare(reference: Lap, lap: Lap) -> Comparison {
-  if not reference.can_be_reference() { panic("the test's reference is flawed") }
-  Comparison.new(reference, lap)
-}
 
 test "the time is lost in the corners where the demo's driver made mistakes" {
   found = demo_laps()

@@ -1,5 +1,6 @@
 // Small sessions for tests.
 import ./app { App }
+import ./comparison { Comparison }
 import ./demo
 import ./file_pair { Names }
 import ./laps { Lap }
@@ -44,6 +45,11 @@ pub fn one_lap(end: Millis, reading: fn(Int) -> Reading?, interval: Int = 100) -
 
 pub fn demo_laps() -> List<Lap> { laps.split(session_file.parse(demo.session())) }
 
+pub fn compare(reference: Lap, lap: Lap) -> Comparison {
+  if not reference.can_be_reference() { panic("the test's reference is flawed") }
+  Comparison.new(reference, lap)
+}
+
 // One lap, in milliseconds from its start. It's flat out apart from the periods that are listed.
 pub data Drive {
   speeds: List<(Int, F64)>,
@@ -59,7 +65,7 @@ pub data Drive {
   misread: List<(Int, F64)> = [],
 }
 
-fn is_within(periods: [(Int, Int)], time: Int) -> Bool {
+pub fn is_within(periods: [(Int, Int)], time: Int) -> Bool {
   periods.any(((from, to)) => from <= time < to)
 }
 

@@ -1,12 +1,11 @@
 import random
-import ./helpers { Lock, one_lap, ramp, record }
+import ./helpers { Lock, is_within, one_lap, ramp, record }
 import ./laps
 import ./recording { Line, Reading }
 
 // The car covers 10 m each second.
 fn off_during(periods: [(Int, Int)], time: Int) -> Reading {
-  is_off = periods.any(((from, to)) => from <= time < to)
-  Reading { speed: 36.0, throttle: if is_off { 0.0 } else { 100.0 }, brake: 0.0 }
+  Reading { speed: 36.0, throttle: if is_within(periods, time) { 0.0 } else { 100.0 }, brake: 0.0 }
 }
 
 fn lifts_in(take session: Recording, start: Millis, end: Millis) -> List<Lift> {

@@ -1,4 +1,4 @@
-import ./helpers { Lock, coasting, one_lap, ramp }
+import ./helpers { Lock, coasting, is_within, one_lap, ramp }
 import ./laps
 import ./recording { Reading, Recording, Sample }
 
@@ -7,18 +7,14 @@ fn usual_speed(time: Int) -> F64 {
   ramp([(0, 150.0), (5000, 200.0), (8000, 80.0), (15_000, 200.0)], time)
 }
 
-// The pedal is fully down during each of these periods.
-fn pedal(periods: [(Int, Int)], time: Int) -> F64 {
-  if periods.any(((from, to)) => from <= time < to) { 100.0 } else { 0.0 }
-}
-
 type Driven { trace: Trace, section: Section, marks: Marks }
 
+// Each pedal is fully down during its periods.
 fn drive(brake: [(Int, Int)], throttle: [(Int, Int)], locks_at: Int? = none) -> Driven {
   lap = one_lap(15_000, time => Reading {
     speed: if locks_at == time { 10.0 } else { usual_speed(time) },
-    throttle: pedal(throttle, time),
-    brake: pedal(brake, time),
+    throttle: if is_within(throttle, time) { 100.0 } else { 0.0 },
+    brake: if is_within(brake, time) { 100.0 } else { 0.0 },
   })
 
   section = corners.find_layout(lap).sections[1]

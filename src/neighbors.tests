@@ -2,7 +2,7 @@
 // of the next or the last. Distances are in metres.
 import random
 import ./comparison { Comparison }
-import ./helpers { Drive, ramp, two_laps }
+import ./helpers { Drive, compare, ramp, two_laps }
 import ./laps
 import ./marks { Marks }
 import ./recording { Reading, Recording, Sample }
@@ -10,8 +10,7 @@ import ./wording
 
 fn how(reference: Drive, lap: Drive, section: Size) -> Text {
   all = two_laps(reference, lap)
-  if not all[0].can_be_reference() { panic("the test's reference is flawed") }
-  wording.how(Comparison.new(all[0], all[1]), section)
+  wording.how(compare(all[0], all[1]), section)
 }
 
 test "braking early for a hairpin doesn't take the marks of the fast corner before it" {
@@ -148,8 +147,7 @@ fn drive(reference: [Taken], lap: [Taken], noise: F64, seed: u64) -> Comparison 
   }
 
   all = laps.split(session)
-  if not all[0].can_be_reference() { panic("the test's reference is flawed") }
-  Comparison.new(all[0], all[1])
+  compare(all[0], all[1])
 }
 
 // The viewer calls anything under 5 m or 2 km/h the same.

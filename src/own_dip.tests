@@ -1,7 +1,7 @@
 // Drives laps whose dip for a corner isn't where the reference's is, or isn't their only one, and
 // checks that the marks come from that dip and the braking that leads into it.
 import ./comparison { Comparison }
-import ./helpers { Drive, one_lap }
+import ./helpers { Drive, compare, one_lap }
 import ./marks { Marks }
 import ./trace { Trace }
 
@@ -26,10 +26,11 @@ fn Taken.drive(self, regained: Int) -> Drive {
   }
 }
 
-fn compare(reference: Drive, lap: Drive) -> Comparison {
-  first = one_lap(60_000, time => reference.reading(time))
-  if not first.can_be_reference() { panic("the test's reference is flawed") }
-  Comparison.new(first, one_lap(60_000, time => lap.reading(time)))
+fn compare_drives(reference: Drive, lap: Drive) -> Comparison {
+  compare(
+    one_lap(60_000, time => reference.reading(time)),
+    one_lap(60_000, time => lap.reading(time)),
+  )
 }
 
 fn expect_as_taken(both: Comparison, taken: Taken) {
@@ -59,23 +60,23 @@ test "a lap's marks are in its own dip, however early that comes" (
   is_dab = slowing < 5 and each(true, false)
   full_throttle = if is_dab { bottom } else { max(braking + lifted * 100, 9900) }
   taken = Taken { braking, bottom, lowest, full_throttle }
-  expect_as_taken(compare(usual.drive(14_000), taken.drive(16_000)), taken)
+  expect_as_taken(compare_drives(usual.drive(14_000), taken.drive(16_000)), taken)
 }
 
 test "a dab that's over before the car has lost 2 km/h has the marks of the dip that it begins" {
   braking = each(7000, 9000, 10_000)
   taken = Taken { braking, bottom: braking + 1000, lowest: 170.0, full_throttle: braking + 100 }
-  expect_as_taken(compare(usual.drive(14_000), taken.drive(16_000)), taken)
+  expect_as_taken(compare_drives(usual.drive(14_000), taken.drive(16_000)), taken)
 }
 
 test "a dab before the section keeps the marks, however slowly the lap regains its speed" {
   taken = Taken { braking: 8300, bottom: 8600, lowest: 170.0, full_throttle: 8600 }
-  expect_as_taken(compare(usual.drive(14_000), taken.drive(each(16_000, 40_000))), taken)
+  expect_as_taken(compare_drives(usual.drive(14_000), taken.drive(each(16_000, 40_000))), taken)
 }
 
 test "a lap's only dip in the section has the marks, even if it's over before the reference slows" {
   taken = Taken { braking: 8600, bottom: 9000, lowest: 165.0, full_throttle: 9000 }
-  expect_as_taken(compare(usual.drive(14_000), taken.drive(9800)), taken)
+  expect_as_taken(compare_drives(usual.drive(14_000), taken.drive(9800)), taken)
 }
 
 test "a lap that's still gaining speed at the reference's apex has its marks in its own dip" {
@@ -85,7 +86,7 @@ test "a lap that's still gaining speed at the reference's apex has its marks in 
     speeds: [(9000, 180.0), (12_400, 200.0), (12_800, 192.0), (14_000, 200.0), (16_000, 180.0)],
   }
 
-  expect_as_taken(compare(usual.drive(14_000), lap), taken)
+  expect_as_taken(compare_drives(usual.drive(14_000), lap), taken)
 }
 
 test "a deeper dip that the lap has left before the reference slows takes no marks" {
@@ -93,13 +94,13 @@ test "a deeper dip that the lap has left before the reference slows takes no mar
   var lap = usual.drive(14_000)
   lap.speeds = [(from, 180.0), (from + 400, 150.0), (from + 1200, 180.0)] + lap.speeds
   lap.braking.push((from, from + 400))
-  expect_as_taken(compare(usual.drive(14_000), lap), usual)
+  expect_as_taken(compare_drives(usual.drive(14_000), lap), usual)
 }
 
 test "a corner has no marks if samples are missing at the bottom of an early dip" {
   taken = Taken { braking: 6000, bottom: 7000, lowest: 150.0, full_throttle: 11_000 }
   lap = Drive { ..taken.drive(16_000), braking: [], missing: [(6900, 7200)] }
-  expect compare(usual.drive(14_000), lap).marks[1]?.lap is none
+  expect compare_drives(usual.drive(14_000), lap).marks[1]?.lap is none
 }
 
 // In km/h.
@@ -140,7 +141,7 @@ test "a corner that's braked for in two goes keeps the first, unless the car is 
   keeps_first = if is_flat_out { between < 180 } else { between <= 180 }
   braking = if keeps_first { 10_000 } else { second }
   reference = Drive { ..drive, speeds: drive.speeds[..4] + [(second, 165.0)] + drive.speeds[6..] }
-  expect_as_taken(compare(reference, drive), Taken {
+  expect_as_taken(compare_drives(reference, drive), Taken {
     braking,
     bottom,
     lowest: 108.0,
@@ -167,9 +168,9 @@ test "a dab on the straight takes no marks of the next corner, even if the speed
   }
 
   reference = each(plain, usual.drive(14_000))
-  expect_as_taken(compare(reference, lap), usual)
+  expect_as_taken(compare_drives(reference, lap), usual)
   coasting = Drive { ..lap, braking: [(from, from + 400)] }
-  expect compare(reference, coasting).marks[1]?.lap?.braking == :absent
+  expect compare_drives(reference, coasting).marks[1]?.lap?.braking == :absent
 }
 
 // What makes a later dip.
@@ -203,14 +204,14 @@ test "once a lap has left a corner's dip, no later one takes its marks" (
     :hill => {}
   }
 
-  expect_as_taken(compare(usual.drive(14_000), lap), usual)
+  expect_as_taken(compare_drives(usual.drive(14_000), lap), usual)
 }
 
 test "a hill at the very start of the straight isn't the lap still slowing for the corner" {
   var lap = usual.drive(14_000)
   lap.speeds =
     lap.speeds[..2] + [(11_500, 163.0), (13_700, 163.0), (14_000, 155.0), (17_000, 180.0)]
-  expect_as_taken(compare(usual.drive(14_000), lap), usual)
+  expect_as_taken(compare_drives(usual.drive(14_000), lap), usual)
 }
 
 test "a lap that slows again before it has left the dip is slowest at the second bottom" {
@@ -222,14 +223,14 @@ test "a lap that slows again before it has left the dip is slowest at the second
   }
 
   taken = Taken { braking: 10_000, bottom: 12_400, lowest: 155.0, full_throttle: 12_400 }
-  expect_as_taken(compare(usual.drive(14_000), lap), taken)
+  expect_as_taken(compare_drives(usual.drive(14_000), lap), taken)
 }
 
 test "a lap that's slowest after the reference has begun to fade keeps its full throttle" {
   var reference = usual.drive(12_000)
   reference.speeds.push((12_500, 175.0))
   taken = Taken { ..usual, bottom: 15_000, lowest: 150.0 }
-  expect_as_taken(compare(reference, taken.drive(18_000)), taken)
+  expect_as_taken(compare_drives(reference, taken.drive(18_000)), taken)
 }
 
 test "a brake that's still down from the last corner isn't the first of two goes" {
@@ -239,8 +240,7 @@ test "a brake that's still down from the last corner isn't the first of two goes
   }
 
   lap = one_lap(20_000, time => chicane.reading(time), interval: 500)
-  if not lap.can_be_reference() { panic("the test's reference is flawed") }
-  expect Comparison.new(lap, lap).marks[2]?.reference.braking == :at(lap.trace.position_at(12_000))
+  expect compare(lap, lap).marks[2]?.reference.braking == :at(lap.trace.position_at(12_000))
 }
 
 test "an extra lift that ends in the section doesn't hide the dip after it" {
@@ -251,7 +251,7 @@ test "an extra lift that ends in the section doesn't hide the dip after it" {
   }
 
   taken = Taken { braking: 9400, bottom: 9800, lowest: 170.0, full_throttle: 9800 }
-  expect_as_taken(compare(usual.drive(14_000), lap), taken)
+  expect_as_taken(compare_drives(usual.drive(14_000), lap), taken)
 }
 
 test "an extra lift doesn't hide an early dip, even if the lap is at its fastest by the apex" {
@@ -262,5 +262,5 @@ test "an extra lift doesn't hide an early dip, even if the lap is at its fastest
   }
 
   taken = Taken { braking: 8800, bottom: 9200, lowest: 170.0, full_throttle: 9200 }
-  expect_as_taken(compare(usual.drive(14_000), lap), taken)
+  expect_as_taken(compare_drives(usual.drive(14_000), lap), taken)
 }

@@ -1,5 +1,5 @@
 import ./dips
-import ./helpers { ramp, record }
+import ./helpers { compare, ramp, record }
 import ./laps
 import ./lifts { Lift }
 import ./marks
@@ -253,8 +253,7 @@ fn expect_told_as_modeled(
   })
 
   found = laps.split(session)
-  if not found[0].can_be_reference() { panic("the test's reference is flawed") }
-  both = Comparison.new(found[0], found[1])
+  both = compare(found[0], found[1])
   sections = both.layout.sections
   expect sections.map(section => section.name()) == ["Start", "Turn 1", "Turn 2", "Finish"]
 
