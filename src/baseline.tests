@@ -1,17 +1,16 @@
 import ./corners
-import ./helpers { Drive, one_lap }
+import ./helpers { Drive, dab_lap, one_lap }
 
-// The car covers 50 m a second until it slows at 10 s, and is slowest at 12.4 s.
+// The lap has the speeds of `dab_lap`, whatever its pedals.
 fn baseline_of(braking: [(Int, Int)], off: [(Int, Int)]) -> Baseline {
-  slowing: List<(Int, F64)> = [(10_000, 180.0), (10_400, 162.0), (12_400, 144.0)]
-  drive = Drive { speeds: slowing + [(16_200, 180.0)], braking, off }
+  drive = Drive { ..dab_lap(), braking, off }
   lap = one_lap(20_000, time => drive.reading(time))
   find(lap, corners.find_layout(lap))
 }
 
 fn Baseline.light_times(self) -> List<Int> { @light.map(bend => Int(bend.lift.from)) }
 
-const dab = [(10_000, 10_400)]
+const dab = dab_lap().braking
 
 test "a short dab is the last lift before its apex, so a bend's lift before it is light" {
   expect baseline_of(dab, [(2000, 3000)]).light_times() == [2000]

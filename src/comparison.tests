@@ -1,4 +1,4 @@
-import ./helpers { Drive, coasting, compare, demo_laps, one_lap, record, two_laps }
+import ./helpers { Drive, coasting, compare, dab_lap, demo_laps, one_lap, record, two_laps }
 import ./laps
 import ./recording { Line, Reading }
 
@@ -195,12 +195,8 @@ test "a corner keeps its marks wherever one extra lift begins" {
   }
 }
 
-// Both laps have the same speeds, and are slowest at 12.4 s.
 fn braking_during(from: Int, to: Int) -> Drive {
-  Drive {
-    speeds: [(10_000, 180.0), (10_400, 162.0), (12_400, 144.0), (16_200, 180.0), (20_000, 180.0)],
-    braking: [(from, to)],
-  }
+  Drive { ..dab_lap(end: 20_000), braking: [(from, to)] }
 }
 
 test "braking that overlaps the reference's for a corner is marked, however short that is" {
@@ -242,7 +238,7 @@ fn expect_early_lift(early: Early, afterward: Afterward) {
   if early.is_braked { lap.braking.push((from, to)) } else { lap.off.push((from, to)) }
   if afterward is :changes_gear { lap.off.push((11_000, 11_100)) }
 
-  all = two_laps(braking_during(10_000, 10_400), lap)
+  all = two_laps(dab_lap(end: 20_000), lap)
   both = compare(all[0], all[1])
   (start, end) = (both.aligned.position_at(from), both.aligned.position_at(to))
   is_own = end > both.layout.sections[1].start and afterward is not :changes_gear
@@ -262,7 +258,7 @@ test "a lift that ends in a corner's section, and is the last before its apex, t
 
 test "a lift that ends just at the start of a corner's section stays extra" {
   to = each(8500, 8600)
-  reference = braking_during(10_000, 10_400)
+  reference = dab_lap(end: 20_000)
   all = two_laps(reference, Drive { ..reference, braking: [(7500, to)] })
   both = compare(all[0], all[1])
   expect both.aligned.position_at(8500) == both.layout.sections[1].start
@@ -270,7 +266,7 @@ test "a lift that ends just at the start of a corner's section stays extra" {
 }
 
 test "a corner has no marks if samples are missing in its own lift, even before its section" {
-  reference = braking_during(10_000, 10_400)
+  reference = dab_lap(end: 20_000)
   all = two_laps(reference, Drive {
     ..reference,
     braking: [],
@@ -283,7 +279,7 @@ test "a corner has no marks if samples are missing in its own lift, even before 
 
 test "a lift stays extra if the next one begins at the apex, but not if that begins after it" {
   from = each(12_300, 12_400)
-  reference = braking_during(10_000, 10_400)
+  reference = dab_lap(end: 20_000)
   all = two_laps(reference, Drive { ..reference, braking: [(9000, 9800)], off: [(from, 12_700)] })
   both = compare(all[0], all[1])
   expect [both.aligned.position_at(12_300)] == both.layout.apexes()

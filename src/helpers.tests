@@ -97,10 +97,37 @@ pub fn plain_lap(added: [(Int, F64)] = [], end: Int = 40_000) -> Drive {
   Drive { speeds: corner + added + [(end, 180.0)], braking: [(10_000, 12_000)] }
 }
 
-// Lifts at 1240 m, and loses 0.3 s.
-pub fn lift_after_corner() -> Drive {
-  lap = plain_lap([(26_000, 180.0), (28_000, 162.0), (32_000, 180.0)], end: 40_300)
-  Drive { ..lap, off: [(26_000, 28_000)] }
+// The plain lap, which also slows for a bend at 1240 m. It's off the throttle from 26 s `until`
+// it's at its `lowest` speed.
+pub fn bend_lap(
+  lowest: F64,
+  until: Int,
+  regained: Int,
+  end: Int,
+  is_braked: Bool = false,
+) -> Drive {
+  var lap = plain_lap([(26_000, 180.0), (until, lowest), (regained, 180.0)], end)
+  if is_braked { lap.braking.push((26_000, until)) } else { lap.off.push((26_000, until)) }
+  lap
+}
+
+// Its lift sheds 7.2 km/h, so in a reference that's a light one.
+pub const light_bend = bend_lap(172.8, until: 27_000, regained: 31_000, end: 40_100)
+
+// Its lift sheds 18 km/h, and loses 0.3 s.
+pub const lifted_bend = bend_lap(162.0, until: 28_000, regained: 32_000, end: 40_300)
+
+// It brakes down to 90 km/h, and loses 1.5 s.
+pub const braked_bend =
+  bend_lap(90.0, until: 28_000, regained: 32_000, end: 41_500, is_braked: true)
+
+// It dabs the brake at 500 m, and goes on slowing at full throttle until 12.4 s. Turn 1 starts at
+// 425 m, which is 8.5 s into the lap.
+pub fn dab_lap(end: Int = 40_700) -> Drive {
+  Drive {
+    speeds: [(10_000, 180.0), (10_400, 162.0), (12_400, 144.0), (16_200, 180.0), (end, 180.0)],
+    braking: [(10_000, 10_400)],
+  }
 }
 
 // The wheel is locked around `middle`, for `reach` ms to each side, and reads up to `depth` km/h

@@ -3,8 +3,8 @@ import extra/tui { Frame }
 import ./chart { Span }
 import ./file_pair { Names }
 import ./helpers {
-  Drive, Logger, demo_laps, file_of, holed_lap, lift_after_corner, open_pair, pit_lap, plain_lap,
-  record, slow_lap, two_laps,
+  Drive, Logger, demo_laps, file_of, bend_lap, braked_bend, dab_lap, holed_lap, lifted_bend,
+  light_bend, open_pair, pit_lap, plain_lap, record, slow_lap, two_laps,
 }
 import ./laps
 import ./recording { Line, Reading, Recording, SpeedScale }
@@ -206,8 +206,8 @@ fn table_of(lap: Drive, reference: Drive = plain_lap()) -> List<Text> {
 fn zoom_of(lap: Drive) -> Frame { screen_of(two_laps(plain_lap(), lap), "\r") }
 
 test "a lift where the reference is flat out is told in the table and in the zoom" {
-  expect table_of(lift_after_corner()) == ["Start 0.000", "Turn 1 +0.300 lifted at 1240 m"]
-  expect rows_of(zoom_of(lift_after_corner())).has("lifted at 1240 m")
+  expect table_of(lifted_bend) == ["Start 0.000", "Turn 1 +0.300 lifted at 1240 m"]
+  expect rows_of(zoom_of(lifted_bend)).has("lifted at 1240 m")
 }
 
 test "an extra lift is told in a section that isn't a corner" {
@@ -242,12 +242,12 @@ test "a lift lasts at least half a second" {
 test "a lift isn't extra where the reference lifts too, but is where it only changes gear" {
   lifting = Drive { ..plain_lap(), off: [(27_000, 28_000)] }
   changing_gear = Drive { ..plain_lap(), off: [(27_000, 27_200)] }
-  expect table_of(lift_after_corner(), lifting)[1] == "Turn 1 +0.300 slowed 18 km/h more at 1240 m"
-  expect table_of(lift_after_corner(), changing_gear)[1] == "Turn 1 +0.300 lifted at 1240 m"
+  expect table_of(lifted_bend, lifting)[1] == "Turn 1 +0.300 slowed 18 km/h more at 1240 m"
+  expect table_of(lifted_bend, changing_gear)[1] == "Turn 1 +0.300 lifted at 1240 m"
 }
 
 test "a corner with missing samples tells no lift, whether or not that touches them" {
-  lap = Drive { ..lift_after_corner(), missing: [each((26_500, 27_500), (35_000, 36_000))] }
+  lap = Drive { ..lifted_bend, missing: [each((26_500, 27_500), (35_000, 36_000))] }
   expect table_of(lap)[1] == "Turn 1 +0.300 samples are missing here"
 }
 
@@ -259,13 +259,8 @@ fn marks_of(frame: Frame) -> List<Text> {
 const plain_marks = "500 m 108.0 km/h at 580 m 580 m"
 
 test "braking after a corner doesn't take its marks" {
-  lap = Drive {
-    ..plain_lap([(26_000, 180.0), (28_000, 90.0), (32_000, 180.0)], end: 41_500),
-    braking: [(10_000, 12_000), (26_000, 28_000)],
-  }
-
-  expect table_of(lap)[1] == "Turn 1 +1.500 braked at 1240 m"
-  expect marks_of(zoom_of(lap)) == [plain_marks, plain_marks]
+  expect table_of(braked_bend)[1] == "Turn 1 +1.500 braked at 1240 m"
+  expect marks_of(zoom_of(braked_bend)) == [plain_marks, plain_marks]
 }
 
 test "braking before a corner doesn't take its braking point" {
@@ -281,7 +276,7 @@ test "braking before a corner doesn't take its braking point" {
 }
 
 test "the zoom takes in an extra lift, and the time that it lost" {
-  rows = rows_of(zoom_of(lift_after_corner()))
+  rows = rows_of(zoom_of(lifted_bend))
   expect rows.any(row => row.starts_with("metres") and row.contains("╵1800"))
   expect rows.any(row => row.starts_with("0.30 │"))
 }
@@ -326,35 +321,15 @@ test "extra lifts aren't cut off when the words are too long for one row" {
   expect text.contains(how) and text.contains("w worst")
 }
 
-// 2000 m with one corner, whose apex comes 2 s after a dab of the brake.
-fn dab_laps(released: Int) -> List<Lap> {
-  corner: List<(Int, F64)> = [(10_400, 162.0), (12_400, 144.0)]
-  reference = Drive {
-    speeds: [(10_000, 180.0)] + corner + [(16_200, 180.0), (40_700, 180.0)],
-    braking: [(10_000, released)],
+test "a short dab is the reference's lift for its corner" {
+  released = each(10_400, 10_500)
+  reference = Drive { ..dab_lap(), braking: [(10_000, released)] }
+  lap = Drive {
+    speeds: [(9600, 180.0)] + reference.speeds[1..3] + [(17_000, 180.0), (40_800, 180.0)],
+    braking: [(9600, released)],
   }
 
-  two_laps(reference, Drive {
-    speeds: [(9600, 180.0)] + corner + [(17_000, 180.0), (40_800, 180.0)],
-    braking: [(9600, released)],
-  })
-}
-
-test "a short dab is the reference's lift for its corner" {
-  rows = rows_of(screen_of(dab_laps(released: each(10_400, 10_500)), ""))
-  expect rows.has("Turn 1 +0.100 braked 20 m earlier")
-}
-
-// The plain lap with a light lift at 1240 m, which sheds 7.2 km/h.
-fn bend_lap() -> Drive {
-  lap = plain_lap([(26_000, 180.0), (27_000, 172.8), (31_000, 180.0)], end: 40_100)
-  Drive { ..lap, off: [(26_000, 27_000)] }
-}
-
-// The plain lap, which also brakes at 1240 m for 2 s, down to this speed.
-fn braking_for_bend(speed: F64, end: Int) -> Drive {
-  lap = plain_lap([(26_000, 180.0), (28_000, speed), (32_000, 180.0)], end)
-  Drive { ..lap, braking: [(10_000, 12_000), (26_000, 28_000)] }
+  expect table_of(lap, reference).has("Turn 1 +0.100 braked 20 m earlier")
 }
 
 // Zooms in on Turn 1, whichever section lost the most.
@@ -364,7 +339,7 @@ fn turn_of(lap: Drive, reference: Drive) -> Frame {
 }
 
 test "a bend that both laps lift for doesn't take the marks of the corner before it" {
-  frame = turn_of(braking_for_bend(90.0, end: 41_500), bend_lap())
+  frame = turn_of(braked_bend, light_bend)
   expect marks_of(frame) == [plain_marks, plain_marks]
 }
 
@@ -409,7 +384,7 @@ test "a light lift doesn't take the reference's own braking point" {
     braking: [(2300, 3300), (10_300, 12_300)],
   }
 
-  lap = braking_for_bend(144.0, end: 40_600)
+  lap = bend_lap(144.0, until: 28_000, regained: 32_000, end: 40_600, is_braked: true)
   expect table_of(lap, reference)[1] == "Turn 1 +0.300 braked at 1240 m"
   expect braking_points(turn_of(lap, reference)) == ["500 m", "500 m"]
 }
@@ -431,9 +406,8 @@ test "a corner that's braked for in two goes keeps the first as its braking poin
 }
 
 test "a shared lift says how much more it slowed, and the zoom takes in its whole section" {
-  lap = braking_for_bend(90.0, end: 41_500)
-  expect table_of(lap, bend_lap())[1] == "Turn 1 +1.400 slowed 83 km/h more at 1240 m"
-  expect zoom_covers(turn_of(lap, bend_lap()), 425_000, 1_940_000)
+  expect table_of(braked_bend, light_bend)[1] == "Turn 1 +1.400 slowed 83 km/h more at 1240 m"
+  expect zoom_covers(turn_of(braked_bend, light_bend), 425_000, 1_940_000)
 }
 
 test "a shared lift is told in the section where it begins, in the table and in the zoom" {
@@ -442,26 +416,20 @@ test "a shared lift is told in the section where it begins, in the table and in 
   expect rows_of(screen_of(two_laps(early_bend_lap, early_dab_lap), "\r")).has(words)
 }
 
-// The plain lap, which also lifts at 1240 m for 1 s, down to this speed.
-fn lifting_for_bend(speed: F64, regained: Int, end: Int) -> Drive {
-  lap = plain_lap([(26_000, 180.0), (27_000, speed), (regained, 180.0)], end)
-  Drive { ..lap, off: [(26_000, 27_000)] }
-}
-
 test "a shared lift is only told, and only widens the zoom, from 2 km/h more" {
-  close = lifting_for_bend(171.0, regained: 30_000, end: 40_100)
-  expect table_of(close, bend_lap())[1] == "Turn 1 0.000 much the same"
-  expect zoom_covers(turn_of(close, bend_lap()), 425_000, 657_500)
-  deeper = lifting_for_bend(169.2, regained: 36_000, end: 40_300)
-  expect table_of(deeper, bend_lap())[1] == "Turn 1 +0.200 slowed 4 km/h more at 1240 m"
-  just = lifting_for_bend(170.8, regained: 33_800, end: 40_200)
-  expect table_of(just, bend_lap())[1].ends_with("slowed 2 km/h more at 1240 m")
+  close = bend_lap(171.0, until: 27_000, regained: 30_000, end: 40_100)
+  expect table_of(close, light_bend)[1] == "Turn 1 0.000 much the same"
+  expect zoom_covers(turn_of(close, light_bend), 425_000, 657_500)
+  deeper = bend_lap(169.2, until: 27_000, regained: 36_000, end: 40_300)
+  expect table_of(deeper, light_bend)[1] == "Turn 1 +0.200 slowed 4 km/h more at 1240 m"
+  just = bend_lap(170.8, until: 27_000, regained: 33_800, end: 40_200)
+  expect table_of(just, light_bend)[1].ends_with("slowed 2 km/h more at 1240 m")
 }
 
 test "a light lift where the lap is flat out isn't told, and leaves the zoom as it is" {
   lap = plain_lap([(26_000, 180.0), (28_000, 171.0), (34_000, 180.0)], end: 40_200)
-  expect table_of(lap, bend_lap())[1] == "Turn 1 +0.100 much the same"
-  expect zoom_covers(turn_of(lap, bend_lap()), 425_000, 657_500)
+  expect table_of(lap, light_bend)[1] == "Turn 1 +0.100 much the same"
+  expect zoom_covers(turn_of(lap, light_bend), 425_000, 657_500)
 }
 
 test "a shared lift that touches missing samples isn't told" {
@@ -477,7 +445,7 @@ test "shared lifts aren't cut off when the words are too long for one row" {
     braking: [(9000, 12_000)],
   }
 
-  all = two_laps(bend_lap(), lap)
+  all = two_laps(light_bend, lap)
   how = wording.how(App.new(all).comparison, 1)
   expect how.size > 80 and how.ends_with("slowed 11 km/h more at 1194 m")
   expect rows_of(screen_of(all, each("", "\r"))).join(" ").contains(how)
@@ -596,37 +564,29 @@ test "a flawed lap shows only its own warning" {
   expect text.contains("Lap 2: missing samples") and not text.contains("differ")
 }
 
-// The plain lap, which also brakes at 1240 m for 1 s, and sheds 18 km/h.
-fn dabbing_for_bend() -> Drive {
-  lap = plain_lap([(26_000, 180.0), (27_000, 162.0), (30_000, 180.0)], end: 40_200)
-  Drive { ..lap, braking: [(10_000, 12_000), (26_000, 27_000)] }
-}
+// It brakes for 1 s, and sheds 18 km/h.
+const dabbed_bend = bend_lap(162.0, until: 27_000, regained: 30_000, end: 40_200, is_braked: true)
 
 test "a wheel that locks in a bend isn't what the lap shed" {
-  lap = Drive { ..dabbing_for_bend(), misread: [(26_500, 81.0)] }
-  expect table_of(lap, bend_lap())[1] == "Turn 1 +0.111 slowed 11 km/h more at 1242 m"
+  lap = Drive { ..dabbed_bend, misread: [(26_500, 81.0)] }
+  expect table_of(lap, light_bend)[1] == "Turn 1 +0.111 slowed 11 km/h more at 1242 m"
 }
 
 test "a wheel that locks in the reference's bend doesn't hide what the lap lost" {
-  reference = Drive { ..bend_lap(), misread: [(26_500, 86.4)] }
-  expect table_of(dabbing_for_bend(), reference)[1] == "Turn 1 +0.089 slowed 11 km/h more at 1238 m"
+  reference = Drive { ..light_bend, misread: [(26_500, 86.4)] }
+  expect table_of(dabbed_bend, reference)[1] == "Turn 1 +0.089 slowed 11 km/h more at 1238 m"
 }
 
-// It dabs the brake at 500 m, and goes on slowing at full throttle. Turn 1 starts at 425 m.
-const dab_reference = Drive {
-  speeds: [(10_000, 180.0), (10_400, 162.0), (12_400, 144.0), (16_200, 180.0), (40_700, 180.0)],
-  braking: [(10_000, 10_400)],
+// It's back at full throttle before `dab_lap` brakes.
+const early_braker = Drive {
+  speeds: [(9000, 180.0), (9800, 162.0), (12_600, 144.0), (16_000, 180.0), (40_800, 180.0)],
+  braking: [(9000, 9800)],
 }
 
 test "braking that's over before the reference's begins is still the corner's" {
-  lap = Drive {
-    speeds: [(9000, 180.0), (9800, 162.0), (12_600, 144.0), (16_000, 180.0), (40_800, 180.0)],
-    braking: [(9000, 9800)],
-  }
-
-  expect table_of(lap, dab_reference)[1]
+  expect table_of(early_braker, dab_lap())[1]
     == "Turn 1 +0.100 braked 50 m earlier, throttle 31 m earlier"
-  frame = turn_of(lap, dab_reference)
+  frame = turn_of(early_braker, dab_lap())
   expect marks_of(frame)[1].starts_with("450 m") and marks_of(frame)[1].ends_with("488 m")
   expect not rows_of(frame).any(row => row.starts_with("metres") and row.contains("╵1000"))
 }
@@ -638,7 +598,7 @@ test "braking that's over before a corner's section begins stays extra" {
     braking: [(2000, 2800)],
   }
 
-  expect table_of(lap, dab_reference)
+  expect table_of(lap, dab_lap())
     == ["Start +0.200 braked at 100 m", "Turn 1 0.000 no braking, no lift"]
 }
 
@@ -1171,11 +1131,7 @@ test "a real stop isn't a lost signal" {
 }
 
 test "a lift that begins the lap's dip has its return marked, even before the reference slows" {
-  lap = Drive {
-    speeds: [(9000, 180.0), (9800, 162.0), (12_600, 144.0), (16_000, 180.0), (40_800, 180.0)],
-    braking: [(9000, 9800)],
-  }
-
-  reference = Drive { ..dab_reference, off: [(9500, 10_000)], eased_to: 80.0 }
-  expect table_of(lap, reference)[1] == "Turn 1 +0.100 braked 50 m earlier, throttle 31 m earlier"
+  reference = Drive { ..dab_lap(), off: [(9500, 10_000)], eased_to: 80.0 }
+  expect table_of(early_braker, reference)[1]
+    == "Turn 1 +0.100 braked 50 m earlier, throttle 31 m earlier"
 }
