@@ -190,3 +190,10 @@ pub fn pit_lap() -> Drive { Drive { ..plain_lap(), lines: [(35_000, :pit_in)] } 
 pub fn open_pair(a: Str, b: Str, names: Names = Names { a: "a.csv", b: "b.csv" }) -> App {
   App.against(laps.split(session_file.parse(a), :file_a), session_file.parse(b), names)
 }
+
+pub fn opened(file: Str) -> App { App.new(laps.split(session_file.parse(file))) }
+
+// Opens on these two laps. The faster is the reference, or the one that's given if they tie.
+pub fn app_of(lap: Drive, reference: Drive = plain_lap()) -> App {
+  App.new(two_laps(reference, lap))
+}

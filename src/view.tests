@@ -1,43 +1,17 @@
 // A Session runs the view with no terminal.
 import extra/tui { Frame }
-import ./chart { Span }
 import ./file_pair { Names }
 import ./helpers {
-  Drive, Logger, demo_laps, file_of, bend_lap, braked_bend, dab_lap, holed_lap, lifted_bend,
-  light_bend, open_pair, pit_lap, plain_lap, record, slow_lap, two_laps,
+  Drive, Logger, app_of, bend_lap, braked_bend, dab_lap, demo_laps, file_of, holed_lap, lifted_bend,
+  light_bend, open_pair, opened, pit_lap, plain_lap, record, slow_lap, two_laps,
 }
 import ./laps
 import ./recording { Line, Reading, Recording, SpeedScale }
-import ./session_file
-
-const escape = "\x1b"
-const up = "\x1b[A"
-const down = "\x1b[B"
-const right = "\x1b[C"
-const left = "\x1b[D"
-const home_key = "\x1b[H"
-const end_key = "\x1b[F"
-
-fn render(edit session: ui.Session, edit viewer: Viewer) -> Frame {
-  session.render((edit provider) => with ui.View = edit provider { show(edit viewer) })
+import ./screens {
+  Columns, Rows, braking_points, down, end_key, escape, home_key, left, mark_columns, marks_of,
+  plain_marks, render, right, rows_after, rows_of, screen_after, screen_of, selected_after,
+  table_of, titled, up, zoom_covers, zoom_of,
 }
-
-// Returns the screen after these keys are typed.
-fn app_screen(app: App, keys: Str, size: (Int, Int) = (80, 24)) -> Frame {
-  var viewer = Viewer.new(app), session = ui.Session.new(size)
-  session.send_keys(keys, uses_alt: false)
-  render(edit session, edit viewer)
-}
-
-fn screen_of(all: List<Lap>, keys: Str, size: (Int, Int) = (80, 24)) -> Frame {
-  app_screen(App.new(all), keys, size)
-}
-
-fn screen_after(keys: Str, size: (Int, Int) = (80, 24)) -> Frame {
-  screen_of(demo_laps(), keys, size)
-}
-
-fn selected_after(keys: Str) -> Text { ui.highlighted_text(screen_after(keys)) }
 
 // Returns the milliseconds in the word at this place in each row of the table, and of its total.
 fn table_column(frame: Frame, place: Size) -> List<Int> {
@@ -82,13 +56,6 @@ test "a flawed lap comes with a warning" {
   expect screen_after("]").text().contains("Lap 5: missing samples")
   expect screen_after("]]").text().contains("Lap 6: through the pits")
   expect not screen_after("[").text().contains("may not be")
-}
-
-// Returns the columns of the marks B, L and T under the speed chart, for one lap.
-fn mark_columns(frame: Frame, lap: Str) -> List<Int> {
-  text = frame.text()
-  row = text.lines().filter(line => line.starts_with("   {lap}"))[0]
-  "BLT".bytes.filter_map(letter => row[8..].find(letter))
 }
 
 test "zooming in marks both braking points, lowest speeds and returns to full throttle" {
@@ -160,15 +127,10 @@ fn odd_session(speeds: [u8], lost: LostSamples) -> List<Lap> {
   laps.split(odd_recording(speeds, lost))
 }
 
-test "no session, screen size or keys make the view panic" (
-  speeds: List<u8>,
-  lost: LostSamples,
-  columns: u8,
-  rows: u8,
-  choices: List<u8>,
-) {
-  var viewer = Viewer.new(App.new(odd_session(speeds, lost)))
-  var session = ui.Session.new((Int(columns), Int(rows) % 64))
+// Each choice picks one of the keys that the screen takes. Lap 2 is the one through the pits.
+fn expect_no_panic(app: App, size: (u8, u8), choices: [u8]) {
+  var viewer = Viewer.new(app)
+  var session = ui.Session.new((Int(size.0), Int(size.1) % 64))
   _ = render(edit session, edit viewer)
   for choice in choices.first_items(30) {
     events = session.active_events()
@@ -178,8 +140,32 @@ test "no session, screen size or keys make the view panic" (
   }
 }
 
+test "no session, screen size or keys make the view panic" (
+  speeds: List<u8>,
+  lost: LostSamples,
+  size: (u8, u8),
+  choices: List<u8>,
+) {
+  expect_no_panic(App.new(odd_session(speeds, lost)), size, choices)
+}
+
+// In tenths of a percent.
+type Gain = Int where 960 <= it <= 1040
+
+test "no two files, screen size or keys make the view panic, or a pit lap the reference" (
+  speeds: List<u8>,
+  lost: LostSamples,
+  gain: Gain,
+  size: (u8, u8),
+  choices: List<u8>,
+) {
+  own = laps.split(odd_recording(speeds, 0), :file_a)
+  other = odd_recording(speeds, lost).scaled(SpeedScale { to: gain, from: 1000 })
+  expect_no_panic(App.against(own, other, Names { a: "a.csv", b: "b.csv" }), size, choices)
+}
+
 test "a lap can be slowest before the reference's top speed ends" {
-  expect screen_of(odd_session([0, 0, 60, 57], lost: 0), "").text().contains("Total")
+  expect screen_of(App.new(odd_session([0, 0, 60, 57], lost: 0))).text().contains("Total")
 }
 
 test "a screen with no room for the charts still has the title" {
@@ -191,23 +177,9 @@ test "on a short screen, the list of laps still says why it refuses a choice" {
   expect text.contains("Lap 5") and text.contains("can't be the reference")
 }
 
-// Returns the screen's rows, with one space between words.
-fn rows_of(frame: Frame) -> List<Text> {
-  frame.text().lines().map(row => row.words().map(word => "{word}").join(" "))
-}
-
-// Returns the table's rows for the sections.
-fn table_of(lap: Drive, reference: Drive = plain_lap()) -> List<Text> {
-  rows = rows_of(screen_of(two_laps(reference, lap), ""))
-  rows.filter(row => row.starts_with("Start") or row.starts_with("Turn"))
-}
-
-// Zooms in on the section that lost the most.
-fn zoom_of(lap: Drive) -> Frame { screen_of(two_laps(plain_lap(), lap), "\r") }
-
 test "a lift where the reference is flat out is told in the table and in the zoom" {
-  expect table_of(lifted_bend) == ["Start 0.000", "Turn 1 +0.300 lifted at 1240 m"]
-  expect rows_of(zoom_of(lifted_bend)).has("lifted at 1240 m")
+  expect table_of(app_of(lifted_bend)) == ["Start 0.000", "Turn 1 +0.300 lifted at 1240 m"]
+  expect rows_of(screen_of(app_of(lifted_bend), "\r")).has("lifted at 1240 m")
 }
 
 test "an extra lift is told in a section that isn't a corner" {
@@ -218,8 +190,8 @@ test "an extra lift is told in a section that isn't a corner" {
     braking: [(10_200, 12_200)],
   }
 
-  expect table_of(lap) == ["Start +0.200 lifted at 100 m", "Turn 1 0.000 much the same"]
-  expect rows_of(zoom_of(lap)).has("lifted at 100 m")
+  expect table_of(app_of(lap)) == ["Start +0.200 lifted at 100 m", "Turn 1 0.000 much the same"]
+  expect rows_of(screen_of(app_of(lap), "\r")).has("lifted at 100 m")
 }
 
 test "extra lifts are told in track order, with or without the brake" {
@@ -230,37 +202,30 @@ test "extra lifts are told in track order, with or without the brake" {
     braking: [(10_000, 12_000), (30_000, 31_000)],
   }
 
-  expect table_of(lap)[1] == "Turn 1 +0.400 lifted at 940 m, braked at 1430 m"
+  expect table_of(app_of(lap))[1] == "Turn 1 +0.400 lifted at 940 m, braked at 1430 m"
 }
 
 test "a lift lasts at least half a second" {
   (short, long) = ([(26_000, 26_400)], [(26_000, 26_500)])
-  expect table_of(Drive { ..plain_lap(), off: short })[1] == "Turn 1 0.000 much the same"
-  expect table_of(Drive { ..plain_lap(), off: long })[1] == "Turn 1 0.000 lifted at 1240 m"
+  expect table_of(app_of(Drive { ..plain_lap(), off: short }))[1] == "Turn 1 0.000 much the same"
+  expect table_of(app_of(Drive { ..plain_lap(), off: long }))[1] == "Turn 1 0.000 lifted at 1240 m"
 }
 
 test "a lift isn't extra where the reference lifts too, but is where it only changes gear" {
   lifting = Drive { ..plain_lap(), off: [(27_000, 28_000)] }
   changing_gear = Drive { ..plain_lap(), off: [(27_000, 27_200)] }
-  expect table_of(lifted_bend, lifting)[1] == "Turn 1 +0.300 slowed 18 km/h more at 1240 m"
-  expect table_of(lifted_bend, changing_gear)[1] == "Turn 1 +0.300 lifted at 1240 m"
+  expect table_of(app_of(lifted_bend, lifting))[1] == "Turn 1 +0.300 slowed 18 km/h more at 1240 m"
+  expect table_of(app_of(lifted_bend, changing_gear))[1] == "Turn 1 +0.300 lifted at 1240 m"
 }
 
 test "a corner with missing samples tells no lift, whether or not that touches them" {
   lap = Drive { ..lifted_bend, missing: [each((26_500, 27_500), (35_000, 36_000))] }
-  expect table_of(lap)[1] == "Turn 1 +0.300 samples are missing here"
+  expect table_of(app_of(lap))[1] == "Turn 1 +0.300 samples are missing here"
 }
-
-// Returns the zoom's row of marks for each lap, without the lap's name.
-fn marks_of(frame: Frame) -> List<Text> {
-  rows_of(frame).filter(row => row.contains("km/h at")).map(row => "{row["Lap 1 ".size..]}")
-}
-
-const plain_marks = "500 m 108.0 km/h at 580 m 580 m"
 
 test "braking after a corner doesn't take its marks" {
-  expect table_of(braked_bend)[1] == "Turn 1 +1.500 braked at 1240 m"
-  expect marks_of(zoom_of(braked_bend)) == [plain_marks, plain_marks]
+  expect table_of(app_of(braked_bend))[1] == "Turn 1 +1.500 braked at 1240 m"
+  expect marks_of(screen_of(app_of(braked_bend), "\r")) == [plain_marks, plain_marks]
 }
 
 test "braking before a corner doesn't take its braking point" {
@@ -270,20 +235,16 @@ test "braking before a corner doesn't take its braking point" {
     braking: [(1000, 3000), (12_000, 14_000)],
   }
 
-  expect table_of(lap) == ["Start +1.625 braked at 50 m", "Turn 1 +0.575 throttle 10 m earlier"]
-  expect marks_of(screen_of(two_laps(plain_lap(), lap), "{down}\r"))
+  expect table_of(app_of(lap))
+    == ["Start +1.625 braked at 50 m", "Turn 1 +0.575 throttle 10 m earlier"]
+  expect marks_of(screen_of(app_of(lap), "{down}\r"))
     == [plain_marks, "500 m 108.0 km/h at 570 m 570 m"]
 }
 
 test "the zoom takes in an extra lift, and the time that it lost" {
-  rows = rows_of(zoom_of(lifted_bend))
+  rows = rows_of(screen_of(app_of(lifted_bend), "\r"))
   expect rows.any(row => row.starts_with("metres") and row.contains("╵1800"))
   expect rows.any(row => row.starts_with("0.30 │"))
-}
-
-// The place of the reference's braking point on the screen shows which stretch of track is drawn.
-fn zoom_covers(frame: Frame, start: Size, end: Size) -> Bool {
-  Span { start, end }.column(frame, 500_000) == mark_columns(frame, "Lap 1")[0] + 8
 }
 
 test "the zoom takes in the whole section, wherever in that an extra lift begins" {
@@ -294,16 +255,12 @@ test "the zoom takes in the whole section, wherever in that an extra lift begins
     missing: each([], [(from + 200, from + 300)]),
   }
 
-  expect zoom_covers(
-    screen_of(two_laps(plain_lap(), lap), "{down}\r", (200, 40)),
-    425_000,
-    1_940_000,
-  )
+  expect zoom_covers(zoom_of(app_of(lap)), 425_000, 1_940_000)
 }
 
 test "the zoom leaves out most of the straight if no extra lift begins in the section" {
   lap = Drive { ..plain_lap(), off: [each((2000, 3000), (8400, 9400), (26_000, 26_400))] }
-  expect zoom_covers(screen_of(two_laps(plain_lap(), lap), "{down}\r", (200, 40)), 425_000, 657_500)
+  expect zoom_covers(zoom_of(app_of(lap)), 425_000, 657_500)
 }
 
 test "extra lifts aren't cut off when the words are too long for one row" {
@@ -314,10 +271,10 @@ test "extra lifts aren't cut off when the words are too long for one row" {
     braking: [(9000, 12_000), (30_000, 31_000)],
   }
 
-  all = two_laps(plain_lap(), lap)
-  how = wording.how(App.new(all).comparison, 1)
+  app = app_of(lap)
+  how = wording.how(app.comparison, 1)
   expect how.size > 80 and how.ends_with("braked at 1393 m")
-  text = rows_of(screen_of(all, each("", "\r"), (each(60, 80, 100), 24))).join(" ")
+  text = rows_of(screen_of(app, each("", "\r"), (each(60, 80, 100), 24))).join(" ")
   expect text.contains(how) and text.contains("w worst")
 }
 
@@ -329,17 +286,11 @@ test "a short dab is the reference's lift for its corner" {
     braking: [(9600, released)],
   }
 
-  expect table_of(lap, reference).has("Turn 1 +0.100 braked 20 m earlier")
-}
-
-// Zooms in on Turn 1, whichever section lost the most.
-fn turn_of(lap: Drive, reference: Drive) -> Frame {
-  all = two_laps(reference, lap)
-  screen_of(all, if App.new(all).section == 1 { "\r" } else { "{down}\r" }, (200, 40))
+  expect table_of(app_of(lap, reference)).has("Turn 1 +0.100 braked 20 m earlier")
 }
 
 test "a bend that both laps lift for doesn't take the marks of the corner before it" {
-  frame = turn_of(braked_bend, light_bend)
+  frame = zoom_of(app_of(braked_bend, light_bend))
   expect marks_of(frame) == [plain_marks, plain_marks]
 }
 
@@ -370,11 +321,9 @@ const early_dab_lap = Drive {
   braking: [(2000, 3000), (10_500, 12_500)],
 }
 
-fn braking_points(frame: Frame) -> List<Text> { marks_of(frame).map(row => "{row.cut('m').0}m") }
-
 test "a bend that both laps lift for doesn't take the braking point of the corner after it" {
-  expect table_of(early_dab_lap, early_bend_lap)[1] == "Turn 1 +0.043 much the same"
-  expect braking_points(turn_of(early_dab_lap, early_bend_lap)) == ["500 m", "500 m"]
+  expect table_of(app_of(early_dab_lap, early_bend_lap))[1] == "Turn 1 +0.043 much the same"
+  expect braking_points(zoom_of(app_of(early_dab_lap, early_bend_lap))) == ["500 m", "500 m"]
 }
 
 test "a light lift doesn't take the reference's own braking point" {
@@ -385,8 +334,8 @@ test "a light lift doesn't take the reference's own braking point" {
   }
 
   lap = bend_lap(144.0, until: 28_000, regained: 32_000, end: 40_600, is_braked: true)
-  expect table_of(lap, reference)[1] == "Turn 1 +0.300 braked at 1240 m"
-  expect braking_points(turn_of(lap, reference)) == ["500 m", "500 m"]
+  expect table_of(app_of(lap, reference))[1] == "Turn 1 +0.300 braked at 1240 m"
+  expect braking_points(zoom_of(app_of(lap, reference))) == ["500 m", "500 m"]
 }
 
 test "a corner that's braked for in two goes keeps the first as its braking point" {
@@ -402,39 +351,40 @@ test "a corner that's braked for in two goes keeps the first as its braking poin
     braking: [(5200, 7200), (10_700, 12_700)],
   }
 
-  expect table_of(lap, reference)[1] == "Turn 1 +0.200 braked 40 m earlier"
+  expect table_of(app_of(lap, reference))[1] == "Turn 1 +0.200 braked 40 m earlier"
 }
 
 test "a shared lift says how much more it slowed, and the zoom takes in its whole section" {
-  expect table_of(braked_bend, light_bend)[1] == "Turn 1 +1.400 slowed 83 km/h more at 1240 m"
-  expect zoom_covers(turn_of(braked_bend, light_bend), 425_000, 1_940_000)
+  expect table_of(app_of(braked_bend, light_bend))[1]
+    == "Turn 1 +1.400 slowed 83 km/h more at 1240 m"
+  expect zoom_covers(zoom_of(app_of(braked_bend, light_bend)), 425_000, 1_940_000)
 }
 
 test "a shared lift is told in the section where it begins, in the table and in the zoom" {
   words = "slowed 11 km/h more at 100 m"
-  expect table_of(early_dab_lap, early_bend_lap)[0] == "Start +0.357 {words}"
-  expect rows_of(screen_of(two_laps(early_bend_lap, early_dab_lap), "\r")).has(words)
+  expect table_of(app_of(early_dab_lap, early_bend_lap))[0] == "Start +0.357 {words}"
+  expect rows_of(screen_of(app_of(early_dab_lap, early_bend_lap), "\r")).has(words)
 }
 
 test "a shared lift is only told, and only widens the zoom, from 2 km/h more" {
   close = bend_lap(171.0, until: 27_000, regained: 30_000, end: 40_100)
-  expect table_of(close, light_bend)[1] == "Turn 1 0.000 much the same"
-  expect zoom_covers(turn_of(close, light_bend), 425_000, 657_500)
+  expect table_of(app_of(close, light_bend))[1] == "Turn 1 0.000 much the same"
+  expect zoom_covers(zoom_of(app_of(close, light_bend)), 425_000, 657_500)
   deeper = bend_lap(169.2, until: 27_000, regained: 36_000, end: 40_300)
-  expect table_of(deeper, light_bend)[1] == "Turn 1 +0.200 slowed 4 km/h more at 1240 m"
+  expect table_of(app_of(deeper, light_bend))[1] == "Turn 1 +0.200 slowed 4 km/h more at 1240 m"
   just = bend_lap(170.8, until: 27_000, regained: 33_800, end: 40_200)
-  expect table_of(just, light_bend)[1].ends_with("slowed 2 km/h more at 1240 m")
+  expect table_of(app_of(just, light_bend))[1].ends_with("slowed 2 km/h more at 1240 m")
 }
 
 test "a light lift where the lap is flat out isn't told, and leaves the zoom as it is" {
   lap = plain_lap([(26_000, 180.0), (28_000, 171.0), (34_000, 180.0)], end: 40_200)
-  expect table_of(lap, light_bend)[1] == "Turn 1 +0.100 much the same"
-  expect zoom_covers(turn_of(lap, light_bend), 425_000, 657_500)
+  expect table_of(app_of(lap, light_bend))[1] == "Turn 1 +0.100 much the same"
+  expect zoom_covers(zoom_of(app_of(lap, light_bend)), 425_000, 657_500)
 }
 
 test "a shared lift that touches missing samples isn't told" {
   lap = Drive { ..early_dab_lap, missing: [(2300, each(2500, 2600))] }
-  expect table_of(lap, early_bend_lap) == ["Start +0.357", "Turn 1 +0.043 much the same"]
+  expect table_of(app_of(lap, early_bend_lap)) == ["Start +0.357", "Turn 1 +0.043 much the same"]
 }
 
 test "shared lifts aren't cut off when the words are too long for one row" {
@@ -445,10 +395,10 @@ test "shared lifts aren't cut off when the words are too long for one row" {
     braking: [(9000, 12_000)],
   }
 
-  all = two_laps(light_bend, lap)
-  how = wording.how(App.new(all).comparison, 1)
+  app = app_of(lap, light_bend)
+  how = wording.how(app.comparison, 1)
   expect how.size > 80 and how.ends_with("slowed 11 km/h more at 1194 m")
-  expect rows_of(screen_of(all, each("", "\r"))).join(" ").contains(how)
+  expect rows_of(screen_of(app, each("", "\r"))).join(" ").contains(how)
 }
 
 test "a dab that's too short to be a lift takes no marks where the reference's is light" {
@@ -459,7 +409,7 @@ test "a dab that's too short to be a lift takes no marks where the reference's i
   }
 
   lap = Drive { ..reference, braking: [(2300, 2700), (10_300, 12_300)] }
-  expect table_of(lap, reference) == ["Start 0.000", "Turn 1 0.000 much the same"]
+  expect table_of(app_of(lap, reference)) == ["Start 0.000", "Turn 1 0.000 much the same"]
 }
 
 test "a light lift that goes on slowing the car doesn't make a tap the braking point" {
@@ -470,31 +420,26 @@ test "a light lift that goes on slowing the car doesn't make a tap the braking p
     braking: [(9000, 9200), (10_300, 12_300)],
   }
 
-  expect braking_points(turn_of(lap, lap)) == ["500 m", "500 m"]
+  expect braking_points(zoom_of(app_of(lap, lap))) == ["500 m", "500 m"]
 }
 
 // Two plain laps, of which the first crosses s1 at 5 s.
-fn with_beacon_at(time: Int) -> List<Lap> {
-  two_laps(
-    Drive { ..plain_lap(), lines: [(5000, :sector(1))] },
-    Drive { ..plain_lap(), lines: [(time, :sector(1))] },
-  )
-}
+fn with_beacon_at(time: Int) -> App { app_of(crossing_s1(time), crossing_s1(5000)) }
 
 fn warning_of(length: Str, stretch: Str) -> Text {
   "The laps differ by {length} from {stretch}, so the sections may be wrong."
 }
 
 test "a sector beacon that's out of place is warned of under the title, and the numbers stay" {
-  rows = rows_of(screen_of(with_beacon_at(9000), ""))
+  rows = rows_of(screen_of(with_beacon_at(9000)))
   expect rows[1] == warning_of("200 m", "finish to s1")
   for start in ["Start +4.261", "Turn 1 -4.261"] { expect rows.any(row => row.starts_with(start)) }
   expect rows_of(screen_of(with_beacon_at(9000), "\r"))[1] == rows[1]
 }
 
 test "a beacon that's 4% out is warned of, and one that's 2% out isn't" {
-  expect rows_of(screen_of(with_beacon_at(5200), ""))[1] == warning_of("10 m", "finish to s1")
-  expect not screen_of(with_beacon_at(5100), "").text().contains("differ")
+  expect rows_of(screen_of(with_beacon_at(5200)))[1] == warning_of("10 m", "finish to s1")
+  expect not screen_of(with_beacon_at(5100)).text().contains("differ")
 }
 
 // How many milliseconds later than the reference the lap crosses a line.
@@ -530,15 +475,10 @@ fn expect_warned_as_driven(sectors: [Late?], finish: Late, keys: Str, size: (Int
   var app = App.new(all)
   app.set_reference(0)
   expect all[1].can_be_reference()
-  var viewer = Viewer.new(app), session = ui.Session.new(size)
-  session.send_keys(keys, uses_alt: false)
-  text = rows_of(render(edit session, edit viewer))[1..].join(" ")
+  text = rows_of(screen_of(app, keys, size))[1..].join(" ")
   expect text.count("differ") == min(warnings.size, 1)
   if warnings.first() is some(first) { expect text.starts_with(first) }
 }
-
-type Columns = Int where 30 <= it <= 200
-type Rows = Int where 5 <= it <= 60
 
 test "on any screen, the first stretch that's over 3% off is named, and no other" (
   sectors: [Late?; 3],
@@ -558,9 +498,8 @@ test "a stretch has to be over 3% of the reference's to be named, whether it's l
 }
 
 test "a flawed lap shows only its own warning" {
-  lap = Drive { ..plain_lap(), lines: [(9000, :sector(1))], missing: [(30_000, 30_100)] }
-  all = two_laps(Drive { ..plain_lap(), lines: [(5000, :sector(1))] }, lap)
-  text = screen_of(all, each("", "\r")).text()
+  lap = Drive { ..crossing_s1(9000), missing: [(30_000, 30_100)] }
+  text = screen_of(app_of(lap, crossing_s1(5000)), each("", "\r")).text()
   expect text.contains("Lap 2: missing samples") and not text.contains("differ")
 }
 
@@ -569,12 +508,13 @@ const dabbed_bend = bend_lap(162.0, until: 27_000, regained: 30_000, end: 40_200
 
 test "a wheel that locks in a bend isn't what the lap shed" {
   lap = Drive { ..dabbed_bend, misread: [(26_500, 81.0)] }
-  expect table_of(lap, light_bend)[1] == "Turn 1 +0.111 slowed 11 km/h more at 1242 m"
+  expect table_of(app_of(lap, light_bend))[1] == "Turn 1 +0.111 slowed 11 km/h more at 1242 m"
 }
 
 test "a wheel that locks in the reference's bend doesn't hide what the lap lost" {
   reference = Drive { ..light_bend, misread: [(26_500, 86.4)] }
-  expect table_of(dabbed_bend, reference)[1] == "Turn 1 +0.089 slowed 11 km/h more at 1238 m"
+  expect table_of(app_of(dabbed_bend, reference))[1]
+    == "Turn 1 +0.089 slowed 11 km/h more at 1238 m"
 }
 
 // It's back at full throttle before `dab_lap` brakes.
@@ -584,9 +524,9 @@ const early_braker = Drive {
 }
 
 test "braking that's over before the reference's begins is still the corner's" {
-  expect table_of(early_braker, dab_lap())[1]
+  expect table_of(app_of(early_braker, dab_lap()))[1]
     == "Turn 1 +0.100 braked 50 m earlier, throttle 31 m earlier"
-  frame = turn_of(early_braker, dab_lap())
+  frame = zoom_of(app_of(early_braker, dab_lap()))
   expect marks_of(frame)[1].starts_with("450 m") and marks_of(frame)[1].ends_with("488 m")
   expect not rows_of(frame).any(row => row.starts_with("metres") and row.contains("╵1000"))
 }
@@ -598,7 +538,7 @@ test "braking that's over before a corner's section begins stays extra" {
     braking: [(2000, 2800)],
   }
 
-  expect table_of(lap, dab_lap())
+  expect table_of(app_of(lap, dab_lap()))
     == ["Start +0.200 braked at 100 m", "Turn 1 0.000 no braking, no lift"]
 }
 
@@ -618,25 +558,13 @@ const uphill_lap = Drive {
 test "a tap of the brake up a hill isn't the braking point, in either lap" {
   tapping = Drive { ..uphill_lap, taps: [(7000, 7200)] }
   (lap, reference) = each((tapping, uphill_lap), (uphill_lap, tapping))
-  expect table_of(lap, reference)[1] == "Turn 1 0.000 much the same"
-  expect braking_points(turn_of(lap, reference)) == ["502 m", "502 m"]
+  expect table_of(app_of(lap, reference))[1] == "Turn 1 0.000 much the same"
+  expect braking_points(zoom_of(app_of(lap, reference))) == ["502 m", "502 m"]
 }
 
 test "a press at full throttle that runs on into the braking is the braking point" {
   lap = Drive { ..uphill_lap, taps: [(10_100, 10_300)] }
-  expect table_of(lap, uphill_lap)[1] == "Turn 1 0.000 braked 10 m earlier"
-}
-
-fn rows_after(app: App, keys: Str = "") -> List<Text> { rows_of(app_screen(app, keys)) }
-
-fn sections_after(app: App, keys: Str = "") -> List<Text> {
-  rows_after(app, keys).filter(row => row.starts_with("Start") or row.starts_with("Turn"))
-}
-
-// Returns the names of the compared lap and the reference, as the title has them.
-fn titled(app: App, keys: Str = "") -> Text {
-  words = rows_after(app, keys)[0].words().list()
-  "{words[1]} against {words[6]}"
+  expect table_of(app_of(lap, uphill_lap))[1] == "Turn 1 0.000 braked 10 m earlier"
 }
 
 // Returns the rows of the list of laps.
@@ -650,9 +578,9 @@ fn with_teammate() -> App {
 }
 
 test "a mistake on every lap shows against a teammate's fastest" {
-  expect app_screen(with_teammate(), "").text().lines()[0].trim()
+  expect screen_of(with_teammate()).text().lines()[0].trim()
     == "Lap A1  0:40.600   against   reference lap B2  0:40.000   +0.600 s"
-  expect sections_after(with_teammate()) == ["Start 0.000", "Turn 1 +0.600 36 km/h slower"]
+  expect table_of(with_teammate()) == ["Start 0.000", "Turn 1 +0.600 36 km/h slower"]
 }
 
 test "A's fastest lap is compared even if it's the faster one" {
@@ -661,7 +589,7 @@ test "A's fastest lap is compared even if it's the faster one" {
 }
 
 test "the table's heading and the zoom name each lap by its file" {
-  expect rows_of(app_screen(with_teammate(), "", (100, 24))).has("Section Lap B2 Lap A1 Lost How")
+  expect rows_of(screen_of(with_teammate(), "", (100, 24))).has("Section Lap B2 Lap A1 Lost How")
   zoomed = rows_after(with_teammate(), "\r")
   for start in ["Lap B2 B", "Lap A1 B", "Lap B2 500 m", "Lap A1 500 m"] {
     expect zoomed.any(row => row.starts_with(start))
@@ -674,7 +602,7 @@ test "the list has both files' laps, and ] stays in the compared lap's" {
   expect titled(app, "]") == "A2 against B2" and titled(app, "]]") == "A1 against B2"
   expect titled(app, "l{down}{down}\r") == "B1 against B2"
   expect titled(app, "lr") == "B2 against A1" and titled(app, "lr]") == "B1 against A1"
-  expect sections_after(app, "lr")[1] == "Turn 1 -0.600 36 km/h faster"
+  expect table_of(app, "lr")[1] == "Turn 1 -0.600 36 km/h faster"
 }
 
 test "each file is judged by its own clock, rate, decimals and pit lines" {
@@ -691,7 +619,7 @@ test "each file is judged by its own clock, rate, decimals and pit lines" {
 test "B's lap with missing samples isn't the reference, though it's the fastest" {
   app = open_pair(file_of([plain_lap()]), file_of([holed_lap(), slow_lap]))
   expect rows_after(app)[0] == "Lap A1 0:40.000 against reference lap B2 0:40.600 -0.600 s"
-  expect app_screen(app, "l{down}r").text().contains("It can't be the reference: missing samples.")
+  expect screen_of(app, "l{down}r").text().contains("It can't be the reference: missing samples.")
 }
 
 test "if A has no sound lap, its first is compared under its warning" {
@@ -709,8 +637,8 @@ fn against_high_sensor(a: [Drive], b: Drive = plain_lap()) -> App {
 
 test "a sensor that reads high doesn't make a corner faster" {
   app = against_high_sensor([plain_lap()])
-  expect titled(app) == "A1 against B1" and not app_screen(app, "").text().contains("may")
-  expect sections_after(app) == ["Start 0.000", "Turn 1 0.000 much the same"]
+  expect titled(app) == "A1 against B1" and not screen_of(app).text().contains("may")
+  expect table_of(app) == ["Start 0.000", "Turn 1 0.000 much the same"]
   for name in ["A1", "B1"] {
     expect rows_after(app, "{down}\r").has("Lap {name} {plain_marks}")
   }
@@ -734,8 +662,8 @@ test "the warning goes by scaled speeds, and by the sector lines that both laps 
     against_high_sensor([crossing_s1(9000)], Drive { ..plain_lap(), lines: [(5000, :sector(2))] }),
   )
 
-  expect not app_screen(agreed, "").text().contains("differ")
-  expect sections_after(agreed) == ["Start 0.000", "Turn 1 0.000 much the same"]
+  expect not screen_of(agreed).text().contains("differ")
+  expect table_of(agreed) == ["Start 0.000", "Turn 1 0.000 much the same"]
 }
 
 test "a beacon that's out of place in one file is warned of" {
@@ -746,7 +674,7 @@ test "a beacon that's out of place in one file is warned of" {
 
 // Returns the rows that have the table or the marks, without the files' letters.
 fn numbers_and_words(app: App, keys: Str) -> List<Text> {
-  rows = rows_of(app_screen(app, keys, (100, 40))).map(row => row.replace("ap A", "ap "))
+  rows = rows_of(screen_of(app, keys, (100, 40))).map(row => row.replace("ap A", "ap "))
   rows.filter(
     row => row.contains("km/h ") and not row.contains("│")
       or row.cut(' ').0 is "Section" | "Start" | "Turn" | "Total"
@@ -755,7 +683,7 @@ fn numbers_and_words(app: App, keys: Str) -> List<Text> {
 
 test "two of A's laps compare as they do without B" {
   (both, zoom) = (against_high_sensor([plain_lap(), slow_lap]), each("", "\r"))
-  alone = App.new(laps.split(session_file.parse(file_of([plain_lap(), slow_lap]))))
+  alone = opened(file_of([plain_lap(), slow_lap]))
   keys = "lrl{up}\r"
   expect titled(both, keys) == "A2 against A1"
   expect numbers_and_words(both, "{keys}w{zoom}") == numbers_and_words(alone, zoom)
@@ -763,7 +691,7 @@ test "two of A's laps compare as they do without B" {
 }
 
 fn files_row(app: App, keys: Str = "", index: Size = 1, size: (Int, Int) = (80, 24)) -> Text {
-  app_screen(app, keys, size).text().lines()[index].trim()
+  screen_of(app, keys, size).text().lines()[index].trim()
 }
 
 test "a row under the title names the files and the scale, whichever laps are compared" {
@@ -819,31 +747,8 @@ test "the scale stays in sight, whatever the names and the screen" (
 
 test "on any screen, the row doesn't push out the warning" (columns: Columns, rows: Rows) {
   app = against_high_sensor([crossing_s1(9000)], crossing_s1(5000))
-  text = rows_of(app_screen(app, each("", "\r"), (each(30, columns), each(5, rows))))[1..].join(" ")
+  text = rows_of(screen_of(app, each("", "\r"), (each(30, columns), each(5, rows))))[1..].join(" ")
   expect text.starts_with("{warning_of("200 m", "finish to s1")} ") and text.contains("by 0.962")
-}
-
-// In tenths of a percent.
-type Gain = Int where 960 <= it <= 1040
-
-test "no two files, screen size or keys make the view panic, or a pit lap the reference" (
-  speeds: List<u8>,
-  lost: LostSamples,
-  gain: Gain,
-  size: (u8, u8),
-  choices: List<u8>,
-) {
-  own = laps.split(odd_recording(speeds, 0), :file_a)
-  other = odd_recording(speeds, lost).scaled(SpeedScale { to: gain, from: 1000 })
-  var viewer = Viewer.new(App.against(own, other, Names { a: "a.csv", b: "b.csv" }))
-  var session = ui.Session.new((Int(size.0), Int(size.1) % 64))
-  _ = render(edit session, edit viewer)
-  for choice in choices.first_items(30) {
-    events = session.active_events()
-    session.send_event(events[choice % events.size])
-    _ = render(edit session, edit viewer)
-    expect viewer.app.comparison.reference.number != 2
-  }
 }
 
 // 8420 m with 18 corners. In the last, it slows for this long, down to this speed.
@@ -862,8 +767,6 @@ fn long_lap(slowing: Int = 2000, lowest: F64 = 108.0, end: Int = 190_000) -> Dri
 fn long_file() -> Text {
   file_of([long_lap(), long_lap(slowing: 2400, lowest: 72.0, end: 190_600)])
 }
-
-fn long_laps() -> List<Lap> { laps.split(session_file.parse(long_file())) }
 
 // Returns the table's rows for the sections of the long laps.
 fn long_sections() -> List<Text> {
@@ -895,9 +798,9 @@ test "t shows the table alone, with the keys on the last row" {
 }
 
 test "another t brings back the screen that it opened on" {
-  all = each(demo_laps(), long_laps())
-  expect screen_of(all, "tt").runs() == screen_of(all, "").runs()
-  expect screen_of(all, "").text().lines()[23].ends_with("l laps  t table  q quit")
+  app = each(App.new(demo_laps()), opened(long_file()))
+  expect screen_of(app, "tt").runs() == screen_of(app).runs()
+  expect screen_of(app).text().lines()[23].ends_with("l laps  t table  q quit")
 }
 
 test "at 100 columns, the table alone has each lap's times" {
@@ -905,14 +808,14 @@ test "at 100 columns, the table alone has each lap's times" {
 }
 
 test "the table alone shows all of a lap with 18 corners" {
-  frame = screen_of(long_laps(), "t")
+  frame = screen_of(opened(long_file()), "t")
   expect rows_of(frame)[2..22] == long_sections() + ["Total +0.600"]
   expect ui.highlighted_text(frame).contains("Turn 18")
 }
 
 test "the table alone scrolls on a screen that's too short for it" {
   (keys, first, chosen) = each(("t", 11, "Turn 18"), ("t{right}", 0, "Start"))
-  frame = screen_of(long_laps(), keys, (80, 12))
+  frame = screen_of(opened(long_file()), keys, (80, 12))
   rows = rows_of(frame).map(row => "{row.trim_suffix(scroll_bar).trim()}")
   expect rows[2..10] == long_sections()[first..first + 8] and rows[10] == "Total +0.600"
   expect frame.text().lines()[11].trim() == table_keys
@@ -952,18 +855,15 @@ test "the table alone leaves out the row that names two files, but its zoom does
 }
 
 test "the table alone still warns of a beacon that's out of place" {
-  app = each(
-    App.new(with_beacon_at(9000)),
-    against_high_sensor([crossing_s1(9000)], crossing_s1(5000)),
-  )
+  app = each(with_beacon_at(9000), against_high_sensor([crossing_s1(9000)], crossing_s1(5000)))
 
   expect rows_after(app, "t")[1..3] == [warning_of("200 m", "finish to s1"), heading]
 }
 
 // Both of its sections have too many lifts for one row of 80 columns.
-fn laps_with_many_lifts() -> List<Lap> {
+fn with_many_lifts() -> App {
   starts = [1000, 2000, 3000, 4000, 20_000, 22_000, 24_000, 26_000]
-  two_laps(plain_lap(), Drive { ..plain_lap(), off: starts.map(start => (start, start + 600)) })
+  app_of(Drive { ..plain_lap(), off: starts.map(start => (start, start + 600)) })
 }
 
 // Returns the rows from the heading to Total, with their colors.
@@ -978,22 +878,22 @@ test "the table has the same numbers, words and colors with the plots or without
   columns: Columns,
   steps: u8,
 ) {
-  app = each(App.new(demo_laps()), App.new(laps_with_many_lifts()), with_teammate())
+  app = each(App.new(demo_laps()), with_many_lifts(), with_teammate())
   keys = "]".repeat(steps % 7)
   size = (columns, 100)
-  expect styled_table(app_screen(app, "{keys}t", size)) == styled_table(app_screen(app, keys, size))
+  expect styled_table(screen_of(app, "{keys}t", size)) == styled_table(screen_of(app, keys, size))
 }
 
 test "the table alone scrolls only if it doesn't fit, however its words wrap" {
-  app = App.new(each(long_laps(), laps_with_many_lifts()))
+  app = each(opened(long_file()), with_many_lifts())
   for columns in 30..=120 {
-    whole = styled_table(app_screen(app, "t", (columns, 60)))
+    whole = styled_table(screen_of(app, "t", (columns, 60)))
 
     // The title and the keys take a row each.
     rows = whole.size + 2
-    fitting = app_screen(app, "t", (columns, rows))
+    fitting = screen_of(app, "t", (columns, rows))
     expect styled_table(fitting) == whole and not fitting.text().contains(scroll_bar)
-    short = app_screen(app, "t", (columns, rows - 1))
+    short = screen_of(app, "t", (columns, rows - 1))
     expect styled_table(short).size == whole.size - 1 and short.text().contains(scroll_bar)
   }
 }
@@ -1028,8 +928,6 @@ test "t never changes the laps or the section, or what the other keys choose" (
   }
 }
 
-fn opened(file: Str) -> App { App.new(laps.split(session_file.parse(file))) }
-
 test "a poor exit is its own corner's loss, though the reference fades on the straight" {
   first: List<(Int, F64)> = [(10_000, 180.0), (12_000, 108.0)]
   fading: List<(Int, F64)> = [(16_000, 180.0), (17_000, 180.0), (18_000, 177.0), (35_000, 177.0)]
@@ -1048,10 +946,10 @@ test "a poor exit is its own corner's loss, though the reference fades on the st
   }
 
   app = opened(file_of([reference, lap]))
-  expect sections_after(app)
+  expect table_of(app)
     == ["Start -0.004", "Turn 1 +1.206 throttle 32 m later", "Turn 2 -0.002 much the same"]
   expect rows_after(app).has("Total +1.200")
-  expect ui.highlighted_text(app_screen(app, "")).contains("Turn 1")
+  expect ui.highlighted_text(screen_of(app)).contains("Turn 1")
   expect rows_after(app, "{down}\r")[1].contains("1602 m to")
 }
 
@@ -1077,9 +975,9 @@ test "a lap that's slowest before the reference slows is told its own lowest spe
     braking: [(8600, 9400)],
   }
 
-  expect table_of(lap, reference)[1]
+  expect table_of(app_of(lap, reference))[1]
     .ends_with(" braked 70 m earlier, 6 km/h slower, throttle 25 m earlier")
-  expect marks_of(turn_of(lap, reference))[1].contains(" 144.0 km/h at 466 m")
+  expect marks_of(zoom_of(app_of(lap, reference)))[1].contains(" 144.0 km/h at 466 m")
 }
 
 fn two_goes(between: F64) -> Drive {
@@ -1094,8 +992,8 @@ fn two_goes(between: F64) -> Drive {
 
 test "two laps that brake at the same spot, in two goes, have the same braking point" {
   (reference, lap) = (two_goes(174.0), two_goes(175.0))
-  expect braking_points(turn_of(lap, reference)) == ["425 m", "425 m"]
-  expect table_of(lap, reference)[1].ends_with("much the same")
+  expect braking_points(zoom_of(app_of(lap, reference))) == ["425 m", "425 m"]
+  expect table_of(app_of(lap, reference))[1].ends_with("much the same")
 }
 
 test "a dab of the brake on the next straight takes none of a corner's marks, and isn't told" {
@@ -1106,16 +1004,16 @@ test "a dab of the brake on the next straight takes none of a corner's marks, an
     braking: [(10_000, 11_000), (25_000, 25_400)],
   }
 
-  expect table_of(lap, reference)[1] == "Turn 1 +0.205 much the same"
+  expect table_of(app_of(lap, reference))[1] == "Turn 1 +0.205 much the same"
   alike = "500 m 165.0 km/h at 548 m 548 m"
-  expect marks_of(turn_of(lap, reference)) == [alike, alike]
+  expect marks_of(zoom_of(app_of(lap, reference))) == [alike, alike]
 }
 
 test "a lap whose speed signal was lost isn't the reference, and makes no corner" {
   lost = Drive { ..plain_lap(), misread: List.filled_by(5, i => (25_000 + i * 100, 0.0)) }
   app = opened(file_of([lost, plain_lap(end: 40_100), plain_lap(end: 40_200)]))
   expect app.laps[0].flaw() == :missing_samples and titled(app) == "3 against 2"
-  expect sections_after(app) == ["Start +0.022", "Turn 1 +0.078 much the same"]
+  expect table_of(app) == ["Start +0.022", "Turn 1 +0.078 much the same"]
   expect app.comparison.timings.size == 2
 }
 
@@ -1127,11 +1025,11 @@ test "a real stop isn't a lost signal" {
   }
 
   app = opened(file_of([plain_lap(), lap]))
-  expect app.laps[1].flaw() is none and sections_after(app)[1] == "Turn 1 +7.889 braked at 612 m"
+  expect app.laps[1].flaw() is none and table_of(app)[1] == "Turn 1 +7.889 braked at 612 m"
 }
 
 test "a lift that begins the lap's dip has its return marked, even before the reference slows" {
   reference = Drive { ..dab_lap(), off: [(9500, 10_000)], eased_to: 80.0 }
-  expect table_of(early_braker, reference)[1]
+  expect table_of(app_of(early_braker, reference))[1]
     == "Turn 1 +0.100 braked 50 m earlier, throttle 31 m earlier"
 }
