@@ -197,3 +197,15 @@ pub fn opened(file: Str) -> App { App.new(laps.split(session_file.parse(file))) 
 pub fn app_of(lap: Drive, reference: Drive = plain_lap()) -> App {
   App.new(two_laps(reference, lap))
 }
+
+pub fn crossing_s1(time: Int) -> Drive { Drive { ..plain_lap(), lines: [(time, :sector(1))] } }
+
+// She's slow in Turn 1 on every lap, and her teammate is on just one.
+pub fn with_teammate() -> App {
+  open_pair(file_of([slow_lap, slow_lap]), file_of([slow_lap, plain_lap()]))
+}
+
+// B's sensor reads 4% high.
+pub fn against_high_sensor(a: [Drive], b: Drive = plain_lap()) -> App {
+  open_pair(file_of(a), file_of([b], Logger { gain: 1.04 }))
+}

@@ -82,3 +82,12 @@ pub fn mark_columns(frame: Frame, lap: Str) -> List<Int> {
 pub fn zoom_covers(frame: Frame, start: Size, end: Size) -> Bool {
   Span { start, end }.column(frame, 500_000) == mark_columns(frame, "Lap 1")[0] + 8
 }
+
+// Returns the row that names two files, if that has this index.
+pub fn files_row(app: App, keys: Str = "", index: Size = 1, size: (Int, Int) = (80, 24)) -> Text {
+  screen_of(app, keys, size).text().lines()[index].trim()
+}
+
+pub fn warning_of(length: Str, stretch: Str) -> Text {
+  "The laps differ by {length} from {stretch}, so the sections may be wrong."
+}

@@ -2,13 +2,13 @@
 import extra/tui { Frame }
 import ./file_pair { Names }
 import ./helpers {
-  Drive, Logger, app_of, bend_lap, braked_bend, dab_lap, demo_laps, file_of, holed_lap, lifted_bend,
-  light_bend, open_pair, opened, pit_lap, plain_lap, record, slow_lap, two_laps,
+  Drive, app_of, bend_lap, braked_bend, dab_lap, demo_laps, file_of, lifted_bend, light_bend,
+  open_pair, opened, plain_lap, record, with_teammate,
 }
 import ./laps
 import ./recording { Line, Reading, Recording, SpeedScale }
 import ./screens {
-  Columns, Rows, braking_points, down, end_key, escape, home_key, left, mark_columns, marks_of,
+  Columns, braking_points, down, end_key, escape, files_row, home_key, left, mark_columns, marks_of,
   plain_marks, render, right, rows_after, rows_of, screen_after, screen_of, selected_after,
   table_of, titled, up, zoom_covers, zoom_of,
 }
@@ -50,12 +50,6 @@ test "the arrows choose a section, and w goes back to the worst" {
   expect selected_after(up).contains("Turn 3") and selected_after(left).contains("Turn 3")
   expect selected_after(right.repeat(3)).contains("Start")
   expect selected_after("{up}{up}w").contains("Turn 4")
-}
-
-test "a flawed lap comes with a warning" {
-  expect screen_after("]").text().contains("Lap 5: missing samples")
-  expect screen_after("]]").text().contains("Lap 6: through the pits")
-  expect not screen_after("[").text().contains("may not be")
 }
 
 test "zooming in marks both braking points, lowest speeds and returns to full throttle" {
@@ -423,86 +417,6 @@ test "a light lift that goes on slowing the car doesn't make a tap the braking p
   expect braking_points(zoom_of(app_of(lap, lap))) == ["500 m", "500 m"]
 }
 
-// Two plain laps, of which the first crosses s1 at 5 s.
-fn with_beacon_at(time: Int) -> App { app_of(crossing_s1(time), crossing_s1(5000)) }
-
-fn warning_of(length: Str, stretch: Str) -> Text {
-  "The laps differ by {length} from {stretch}, so the sections may be wrong."
-}
-
-test "a sector beacon that's out of place is warned of under the title, and the numbers stay" {
-  rows = rows_of(screen_of(with_beacon_at(9000)))
-  expect rows[1] == warning_of("200 m", "finish to s1")
-  for start in ["Start +4.261", "Turn 1 -4.261"] { expect rows.any(row => row.starts_with(start)) }
-  expect rows_of(screen_of(with_beacon_at(9000), "\r"))[1] == rows[1]
-}
-
-test "a beacon that's 4% out is warned of, and one that's 2% out isn't" {
-  expect rows_of(screen_of(with_beacon_at(5200)))[1] == warning_of("10 m", "finish to s1")
-  expect not screen_of(with_beacon_at(5100)).text().contains("differ")
-}
-
-// How many milliseconds later than the reference the lap crosses a line.
-type Late = Int where -400 <= it <= 400
-
-// Both laps cover 10 mm each millisecond. The reference crosses a line every 5 s, and the lap may
-// miss any sector line.
-fn expect_warned_as_driven(sectors: [Late?], finish: Late, keys: Str, size: (Int, Int)) {
-  end = 5000 * (sectors.size + 1)
-  var usual = List<(Int, Line)>(), actual = List<(Int, Line)>()
-  var shared: List<(Text, Int, Int)> = [("finish", 0, 0)]
-  for i, crossed in sectors {
-    (time, line) = (5000 * (i + 1), Line.sector(i + 1))
-    usual.push((time, line))
-    late = crossed else continue
-    actual.push((time + late, line))
-    shared.push(("s{i + 1}", time, time + late))
-  }
-
-  shared.push(("finish", end, end + finish))
-  warnings = List.filled_by(shared.size - 1, i => (shared[i], shared[i + 1])).filter_map(pair => {
-    (from, to) = pair
-    error = ((to.2 - from.2) - (to.1 - from.1)).abs()
-    if error * 100 <= 3 * (to.1 - from.1) { return none }
-    warning_of("{(error + 50) / 100} m", "{from.0} to {to.0}")
-  })
-
-  all = two_laps(
-    Drive { speeds: [(end, 36.0)], lines: usual },
-    Drive { speeds: [(end + finish, 36.0)], lines: actual },
-  )
-
-  var app = App.new(all)
-  app.set_reference(0)
-  expect all[1].can_be_reference()
-  text = rows_of(screen_of(app, keys, size))[1..].join(" ")
-  expect text.count("differ") == min(warnings.size, 1)
-  if warnings.first() is some(first) { expect text.starts_with(first) }
-}
-
-test "on any screen, the first stretch that's over 3% off is named, and no other" (
-  sectors: [Late?; 3],
-  finish: Late,
-  columns: Columns,
-  rows: Rows,
-) {
-  expect_warned_as_driven(sectors, finish, each("", "\r", "t"), (columns, rows))
-}
-
-test "a stretch has to be over 3% of the reference's to be named, whether it's longer or shorter" {
-  late: Late = each(-151, -150, 150, 151)
-  expect_warned_as_driven([], late, "", (80, 24))
-  expect_warned_as_driven([late, late], late, "", (80, 24))
-  expect_warned_as_driven([0, late], 0, "", (80, 24))
-  expect_warned_as_driven([0, 0], late, "", (80, 24))
-}
-
-test "a flawed lap shows only its own warning" {
-  lap = Drive { ..crossing_s1(9000), missing: [(30_000, 30_100)] }
-  text = screen_of(app_of(lap, crossing_s1(5000)), each("", "\r")).text()
-  expect text.contains("Lap 2: missing samples") and not text.contains("differ")
-}
-
 // It brakes for 1 s, and sheds 18 km/h.
 const dabbed_bend = bend_lap(162.0, until: 27_000, regained: 30_000, end: 40_200, is_braked: true)
 
@@ -565,190 +479,6 @@ test "a tap of the brake up a hill isn't the braking point, in either lap" {
 test "a press at full throttle that runs on into the braking is the braking point" {
   lap = Drive { ..uphill_lap, taps: [(10_100, 10_300)] }
   expect table_of(app_of(lap, uphill_lap))[1] == "Turn 1 0.000 braked 10 m earlier"
-}
-
-// Returns the rows of the list of laps.
-fn listed(app: App) -> List<Text> {
-  rows_after(app, "l").filter_map(row => "{(try row.cut_text("│ Lap ").1).cut_text(" │").0}")
-}
-
-// She's slow in Turn 1 on every lap, and her teammate is on just one.
-fn with_teammate() -> App {
-  open_pair(file_of([slow_lap, slow_lap]), file_of([slow_lap, plain_lap()]))
-}
-
-test "a mistake on every lap shows against a teammate's fastest" {
-  expect screen_of(with_teammate()).text().lines()[0].trim()
-    == "Lap A1  0:40.600   against   reference lap B2  0:40.000   +0.600 s"
-  expect table_of(with_teammate()) == ["Start 0.000", "Turn 1 +0.600 36 km/h slower"]
-}
-
-test "A's fastest lap is compared even if it's the faster one" {
-  app = open_pair(file_of([slow_lap, plain_lap()]), file_of([slow_lap, slow_lap]))
-  expect rows_after(app)[0] == "Lap A2 0:40.000 against reference lap B1 0:40.600 -0.600 s"
-}
-
-test "the table's heading and the zoom name each lap by its file" {
-  expect rows_of(screen_of(with_teammate(), "", (100, 24))).has("Section Lap B2 Lap A1 Lost How")
-  zoomed = rows_after(with_teammate(), "\r")
-  for start in ["Lap B2 B", "Lap A1 B", "Lap B2 500 m", "Lap A1 500 m"] {
-    expect zoomed.any(row => row.starts_with(start))
-  }
-}
-
-test "the list has both files' laps, and ] stays in the compared lap's" {
-  app = with_teammate()
-  expect listed(app).map(row => "{row.cut(' ').0}") == ["A1", "A2", "B1", "B2"]
-  expect titled(app, "]") == "A2 against B2" and titled(app, "]]") == "A1 against B2"
-  expect titled(app, "l{down}{down}\r") == "B1 against B2"
-  expect titled(app, "lr") == "B2 against A1" and titled(app, "lr]") == "B1 against A1"
-  expect table_of(app, "lr")[1] == "Turn 1 -0.600 36 km/h faster"
-}
-
-test "each file is judged by its own clock, rate, decimals and pit lines" {
-  logger = Logger { interval: 20, start: 5_000_000, decimals: each(2, 6) }
-  app = open_pair(file_of([plain_lap(), pit_lap()]), file_of([plain_lap()], logger))
-  expect rows_after(app)[0] == "Lap A1 0:40.000 against reference lap B1 0:40.000 0.000 s"
-  expect listed(app) == [
-    "A1 0:40.000 0.000 compared",
-    "A2 0:40.000 0.000 through the pits",
-    "B1 0:40.000 0.000 reference",
-  ]
-}
-
-test "B's lap with missing samples isn't the reference, though it's the fastest" {
-  app = open_pair(file_of([plain_lap()]), file_of([holed_lap(), slow_lap]))
-  expect rows_after(app)[0] == "Lap A1 0:40.000 against reference lap B2 0:40.600 -0.600 s"
-  expect screen_of(app, "l{down}r").text().contains("It can't be the reference: missing samples.")
-}
-
-test "if A has no sound lap, its first is compared under its warning" {
-  slower = Drive { ..slow_lap, missing: holed_lap().missing }
-  app = open_pair(file_of(each([holed_lap()], [slower, holed_lap()])), file_of([plain_lap()]))
-  expect titled(app) == "A1 against B1"
-  expect rows_after(app)[1]
-    == "Lap A1: missing samples. Its total is exact, but its sections may not be."
-}
-
-// B's sensor reads 4% high.
-fn against_high_sensor(a: [Drive], b: Drive = plain_lap()) -> App {
-  open_pair(file_of(a), file_of([b], Logger { gain: 1.04 }))
-}
-
-test "a sensor that reads high doesn't make a corner faster" {
-  app = against_high_sensor([plain_lap()])
-  expect titled(app) == "A1 against B1" and not screen_of(app).text().contains("may")
-  expect table_of(app) == ["Start 0.000", "Turn 1 0.000 much the same"]
-  for name in ["A1", "B1"] {
-    expect rows_after(app, "{down}\r").has("Lap {name} {plain_marks}")
-  }
-
-  expect rows_after(app, "]") == rows_after(app)
-}
-
-test "if A has no track length, B stays as logged, however long it is" {
-  app = open_pair(file_of([pit_lap()]), file_of([plain_lap()], Logger { gain: 1.06 }))
-  expect rows_after(app)[1]
-    == "Lap A1: through the pits. Its total is exact, but its sections may not be."
-  expect rows_after(app, "{down}\r").has("Lap B1 530 m 114.5 km/h at 615 m 615 m")
-}
-
-fn crossing_s1(time: Int) -> Drive { Drive { ..plain_lap(), lines: [(time, :sector(1))] } }
-
-test "the warning goes by scaled speeds, and by the sector lines that both laps crossed" {
-  agreed = each(
-    against_high_sensor([crossing_s1(5000)], crossing_s1(5000)),
-    against_high_sensor([crossing_s1(9000)]),
-    against_high_sensor([crossing_s1(9000)], Drive { ..plain_lap(), lines: [(5000, :sector(2))] }),
-  )
-
-  expect not screen_of(agreed).text().contains("differ")
-  expect table_of(agreed) == ["Start 0.000", "Turn 1 0.000 much the same"]
-}
-
-test "a beacon that's out of place in one file is warned of" {
-  rows = rows_after(against_high_sensor([crossing_s1(9000)], crossing_s1(5000)))
-  expect rows[1] == warning_of("200 m", "finish to s1")
-  for start in ["Start +4.261", "Turn 1 -4.261"] { expect rows.any(row => row.starts_with(start)) }
-}
-
-// Returns the rows that have the table or the marks, without the files' letters.
-fn numbers_and_words(app: App, keys: Str) -> List<Text> {
-  rows = rows_of(screen_of(app, keys, (100, 40))).map(row => row.replace("ap A", "ap "))
-  rows.filter(
-    row => row.contains("km/h ") and not row.contains("│")
-      or row.cut(' ').0 is "Section" | "Start" | "Turn" | "Total"
-  )
-}
-
-test "two of A's laps compare as they do without B" {
-  (both, zoom) = (against_high_sensor([plain_lap(), slow_lap]), each("", "\r"))
-  alone = opened(file_of([plain_lap(), slow_lap]))
-  keys = "lrl{up}\r"
-  expect titled(both, keys) == "A2 against A1"
-  expect numbers_and_words(both, "{keys}w{zoom}") == numbers_and_words(alone, zoom)
-  expect numbers_and_words(both, keys).has("Turn 1 31.500 32.100 +0.600 36 km/h slower")
-}
-
-fn files_row(app: App, keys: Str = "", index: Size = 1, size: (Int, Int) = (80, 24)) -> Text {
-  screen_of(app, keys, size).text().lines()[index].trim()
-}
-
-test "a row under the title names the files and the scale, whichever laps are compared" {
-  keys = each("", "\r", "lr", "lr]\r")
-  expect files_row(with_teammate(), keys) == "A: a.csv   B: b.csv, speeds scaled by 1.000"
-  expect files_row(against_high_sensor([plain_lap()]), keys)
-    == "A: a.csv   B: b.csv, speeds scaled by 0.962"
-}
-
-test "the row comes after a warning, and ends at B's name if there's no scale" {
-  keys = each("", "\r")
-  unscaled = open_pair(file_of([pit_lap()]), file_of([plain_lap()], Logger { gain: 1.06 }))
-  expect files_row(unscaled, keys, 2) == "A: a.csv   B: b.csv"
-  expect files_row(against_high_sensor([crossing_s1(9000)], crossing_s1(5000)), keys, 2)
-    == "A: a.csv   B: b.csv, speeds scaled by 0.962"
-}
-
-test "the scale has a half rounded up" {
-  (a, b) = (Drive { speeds: [(19_250, 36.0)] }, Drive { speeds: [(20_000, 36.0)] })
-  expect files_row(open_pair(file_of([a], Logger { interval: 50 }), file_of([b])))
-    .ends_with("0.963")
-}
-
-fn named(a: Str, b: Str) -> App {
-  file = file_of([Drive { speeds: [(1000, 36.0)] }])
-  open_pair(file, file, Names { a, b })
-}
-
-test "names that don't fit lose their beginnings, the longer one first" {
-  (long, short) = ("practice/friday/anna.csv", "bo.csv")
-  (a, b, columns, names) = each(
-    (long, short, 65, "A: practice/friday/anna.csv   B: bo.csv"),
-    (long, short, 64, "A: …actice/friday/anna.csv   B: bo.csv"),
-    (long, short, 51, "A: …/anna.csv   B: bo.csv"),
-    (short, long, 51, "A: bo.csv   B: …/anna.csv"),
-    (long, long, 53, "A: …anna.csv   B: …anna.csv"),
-    (long, long, 37, "A: …   B: …"),
-    (long, long, 31, "…B: …"),
-  )
-
-  expect files_row(named(a, b), size: (columns, 24)) == "{names}, speeds scaled by 1.000"
-}
-
-test "the scale stays in sight, whatever the names and the screen" (
-  a: Text,
-  b: Text,
-  columns: Columns,
-  rows: Rows,
-) {
-  app = named(each("{a}", "鈴鹿\t{a}\x1b[2J/e\u{301}.csv".repeat(5)), b)
-  expect files_row(app, each("", "\r"), size: (columns, rows)).ends_with("speeds scaled by 1.000")
-}
-
-test "on any screen, the row doesn't push out the warning" (columns: Columns, rows: Rows) {
-  app = against_high_sensor([crossing_s1(9000)], crossing_s1(5000))
-  text = rows_of(screen_of(app, each("", "\r"), (each(30, columns), each(5, rows))))[1..].join(" ")
-  expect text.starts_with("{warning_of("200 m", "finish to s1")} ") and text.contains("by 0.962")
 }
 
 // 8420 m with 18 corners. In the last, it slows for this long, down to this speed.
@@ -852,12 +582,6 @@ test "the table alone leaves out the row that names two files, but its zoom does
   for keys in ["t]\r", "t]t"] {
     expect files_row(app, keys) == "A: a.csv   B: b.csv, speeds scaled by 1.000"
   }
-}
-
-test "the table alone still warns of a beacon that's out of place" {
-  app = each(with_beacon_at(9000), against_high_sensor([crossing_s1(9000)], crossing_s1(5000)))
-
-  expect rows_after(app, "t")[1..3] == [warning_of("200 m", "finish to s1"), heading]
 }
 
 // Both of its sections have too many lifts for one row of 80 columns.
