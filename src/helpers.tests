@@ -209,3 +209,30 @@ pub fn with_teammate() -> App {
 pub fn against_high_sensor(a: [Drive], b: Drive = plain_lap()) -> App {
   open_pair(file_of(a), file_of([b], Logger { gain: 1.04 }))
 }
+
+// Both of these laps lift at 100 m, and brake for Turn 1 at 500 m.
+pub const early_bend_lap = Drive {
+  speeds: [
+    (2000, 180.0),
+    (3000, 172.8),
+    (7000, 180.0),
+    (10_100, 180.0),
+    (12_100, 108.0),
+    (16_100, 180.0),
+    (40_100, 180.0),
+  ],
+  off: [(2000, 3000)],
+  braking: [(10_100, 12_100)],
+}
+
+pub const early_dab_lap = Drive {
+  speeds: [
+    (2000, 180.0),
+    (3000, 162.0),
+    (10_500, 176.4),
+    (12_500, 108.0),
+    (16_400, 180.0),
+    (40_500, 180.0),
+  ],
+  braking: [(2000, 3000), (10_500, 12_500)],
+}
