@@ -1,5 +1,5 @@
 // Drives two laps that take each corner alike, with pedals that travel and sensors that are noisy.
-// Unlike the laps in comparison.tests, these have no sample in common, so each lap's marks are
+// Unlike the laps in other_lifts.tests, these have no sample in common, so each lap's marks are
 // checked against where it was driven. Distances are in metres.
 import random
 import ./comparison { Comparison }

@@ -236,3 +236,8 @@ pub const early_dab_lap = Drive {
   ],
   braking: [(2000, 3000), (10_500, 12_500)],
 }
+
+// It has a sample every 100 ms.
+pub fn lap_of(readings: [Reading]) -> Lap {
+  one_lap((readings.size - 1) * 100, time => readings[time / 100])
+}

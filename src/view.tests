@@ -1,14 +1,13 @@
 // A Session runs the view with no terminal.
 import ./file_pair { Names }
 import ./helpers {
-  Drive, app_of, bend_lap, braked_bend, dab_lap, demo_laps, early_bend_lap, early_dab_lap, file_of,
-  light_bend, opened, plain_lap, record, with_teammate,
+  Drive, app_of, dab_lap, demo_laps, file_of, opened, plain_lap, record, with_teammate,
 }
 import ./laps
 import ./recording { Line, Reading, Recording, SpeedScale }
 import ./screens {
-  braking_points, down, end_key, escape, home_key, left, marks_of, plain_marks, render, right,
-  rows_after, rows_of, screen_after, screen_of, selected_after, table_of, titled, up, zoom_of,
+  braking_points, down, end_key, escape, home_key, left, marks_of, render, right, rows_after,
+  rows_of, screen_after, screen_of, selected_after, table_of, titled, up, zoom_of,
 }
 
 test "the arrows choose a section, and w goes back to the worst" {
@@ -96,24 +95,6 @@ test "a screen with no room for the charts still has the title" {
   expect screen_after(each("", "\r"), (80, each(1..10))).text().starts_with(" Lap 4")
 }
 
-test "braking after a corner doesn't take its marks" {
-  expect table_of(app_of(braked_bend))[1] == "Turn 1 +1.500 braked at 1240 m"
-  expect marks_of(screen_of(app_of(braked_bend), "\r")) == [plain_marks, plain_marks]
-}
-
-test "braking before a corner doesn't take its braking point" {
-  approach: List<(Int, F64)> = [(0, 180.0), (1000, 180.0), (3000, 144.0), (12_000, 144.0)]
-  lap = Drive {
-    speeds: approach + [(14_000, 108.0), (18_000, 180.0), (42_200, 180.0)],
-    braking: [(1000, 3000), (12_000, 14_000)],
-  }
-
-  expect table_of(app_of(lap))
-    == ["Start +1.625 braked at 50 m", "Turn 1 +0.575 throttle 10 m earlier"]
-  expect marks_of(screen_of(app_of(lap), "{down}\r"))
-    == [plain_marks, "500 m 108.0 km/h at 570 m 570 m"]
-}
-
 test "a short dab is the reference's lift for its corner" {
   released = each(10_400, 10_500)
   reference = Drive { ..dab_lap(), braking: [(10_000, released)] }
@@ -123,28 +104,6 @@ test "a short dab is the reference's lift for its corner" {
   }
 
   expect table_of(app_of(lap, reference)).has("Turn 1 +0.100 braked 20 m earlier")
-}
-
-test "a bend that both laps lift for doesn't take the marks of the corner before it" {
-  frame = zoom_of(app_of(braked_bend, light_bend))
-  expect marks_of(frame) == [plain_marks, plain_marks]
-}
-
-test "a bend that both laps lift for doesn't take the braking point of the corner after it" {
-  expect table_of(app_of(early_dab_lap, early_bend_lap))[1] == "Turn 1 +0.043 much the same"
-  expect braking_points(zoom_of(app_of(early_dab_lap, early_bend_lap))) == ["500 m", "500 m"]
-}
-
-test "a light lift doesn't take the reference's own braking point" {
-  approach: List<(Int, F64)> = [(2300, 180.0), (3300, 172.8), (10_300, 172.8)]
-  reference = Drive {
-    speeds: approach + [(12_300, 108.0), (16_100, 180.0), (40_300, 180.0)],
-    braking: [(2300, 3300), (10_300, 12_300)],
-  }
-
-  lap = bend_lap(144.0, until: 28_000, regained: 32_000, end: 40_600, is_braked: true)
-  expect table_of(app_of(lap, reference))[1] == "Turn 1 +0.300 braked at 1240 m"
-  expect braking_points(zoom_of(app_of(lap, reference))) == ["500 m", "500 m"]
 }
 
 test "a corner that's braked for in two goes keeps the first as its braking point" {
@@ -161,28 +120,6 @@ test "a corner that's braked for in two goes keeps the first as its braking poin
   }
 
   expect table_of(app_of(lap, reference))[1] == "Turn 1 +0.200 braked 40 m earlier"
-}
-
-test "a dab that's too short to be a lift takes no marks where the reference's is light" {
-  approach: List<(Int, F64)> = [(2300, 180.0), (2700, 172.8), (10_300, 172.8)]
-  reference = Drive {
-    speeds: approach + [(12_300, 108.0), (16_100, 180.0), (40_300, 180.0)],
-    braking: [(2300, 2800), (10_300, 12_300)],
-  }
-
-  lap = Drive { ..reference, braking: [(2300, 2700), (10_300, 12_300)] }
-  expect table_of(app_of(lap, reference)) == ["Start 0.000", "Turn 1 0.000 much the same"]
-}
-
-test "a light lift that goes on slowing the car doesn't make a tap the braking point" {
-  approach: List<(Int, F64)> = [(2000, 180.0), (4000, 172.8), (10_300, 172.8)]
-  lap = Drive {
-    speeds: approach + [(12_300, 108.0), (16_100, 180.0), (40_300, 180.0)],
-    off: [(2000, 3000)],
-    braking: [(9000, 9200), (10_300, 12_300)],
-  }
-
-  expect braking_points(zoom_of(app_of(lap, lap))) == ["500 m", "500 m"]
 }
 
 // It's back at full throttle before `dab_lap` brakes.
