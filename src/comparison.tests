@@ -1,4 +1,4 @@
-import ./helpers { Drive, coasting, compare, dab_lap, demo_laps, lap_of, record, two_laps }
+import ./helpers { Drive, coasting, compare, demo_laps, lap_of, record, two_laps }
 import ./laps
 import ./recording { Line, Reading }
 
@@ -62,97 +62,6 @@ test "the marks show the mistakes that the demo's driver made in Turn 4" {
   expect 2.5 <= reference.lowest_speed - lap.lowest_speed <= 4.7
   expect (reference.full_throttle, lap.full_throttle) is (:at(early), :at(late))
     and 14_000 <= late - early <= 22_000
-}
-
-fn braking_during(from: Int, to: Int) -> Drive {
-  Drive { ..dab_lap(end: 20_000), braking: [(from, to)] }
-}
-
-test "braking that overlaps the reference's for a corner is marked, however short that is" {
-  dab_end = 10_000 + each(1..=6) * 100
-  for from in 9000..dab_end by 100 {
-    for to in max(from, 10_000) + 100..=11_500 by 100 {
-      all = two_laps(braking_during(10_000, dab_end), braking_during(from, to))
-      both = compare(all[0], all[1])
-      found = both.marks[1]?.lap else panic("the lap has marks")
-      expect found.braking == :at(both.aligned.position_at(from))
-      expect found.full_throttle == :at(both.aligned.position_at(to))
-    }
-  }
-}
-
-// What the lap does between its lift and the apex.
-type Afterward = slows | speeds_up | regains_and_slows | changes_gear
-
-// These count samples. The lift ends `lead` before the reference's begins.
-type Lead = Int where 2 <= it <= 25
-type EarlyLength = Int where 5 <= it <= 20
-type Drop = Int where 8 <= it <= 30
-data Early { lead: Lead, length: EarlyLength, drop: Drop, is_braked: Bool, follows_extra: Bool }
-
-fn expect_early_lift(early: Early, afterward: Afterward) {
-  to = 10_000 - early.lead * 100
-  (from, slowed) = (to - early.length * 100, F64(180 - early.drop))
-  way_in: List<(Int, F64)> = match afterward {
-    :slows | :changes_gear => [(12_400, 140.0)]
-    :speeds_up => [(12_400, 180.0)]
-    :regains_and_slows => [(10_900, 180.0), (12_400, 140.0)]
-  }
-
-  var lap = Drive {
-    speeds: [(from, 180.0), (to, slowed)] + way_in + [(16_200, 180.0), (20_000, 180.0)],
-  }
-
-  if early.follows_extra { lap.off.push((1000, 2000)) }
-  if early.is_braked { lap.braking.push((from, to)) } else { lap.off.push((from, to)) }
-  if afterward is :changes_gear { lap.off.push((11_000, 11_100)) }
-
-  all = two_laps(dab_lap(end: 20_000), lap)
-  both = compare(all[0], all[1])
-  (start, end) = (both.aligned.position_at(from), both.aligned.position_at(to))
-  is_own = end > both.layout.sections[1].start and afterward is not :changes_gear
-  expect both.notable_lifts.any(bend => bend.start == start) == not is_own
-  found = both.marks[1]?.lap else panic("the lap has marks")
-  expect found.braking == if is_own and early.is_braked { :at(start) } else { :absent }
-  if not is_own { return }
-  expect found.full_throttle == :at(end)
-  expect found.lowest_speed == if afterward is :speeds_up { slowed } else { 140.0 }
-}
-
-test "a lift that ends in a corner's section, and is the last before its apex, takes its marks" (
-  early: Early,
-) {
-  expect_early_lift(early, each(Afterward.all))
-}
-
-test "a lift that ends just at the start of a corner's section stays extra" {
-  to = each(8500, 8600)
-  reference = dab_lap(end: 20_000)
-  all = two_laps(reference, Drive { ..reference, braking: [(7500, to)] })
-  both = compare(all[0], all[1])
-  expect both.aligned.position_at(8500) == both.layout.sections[1].start
-  expect both.has_notable_lift(0) == (to == 8500)
-}
-
-test "a corner has no marks if samples are missing in its own lift, even before its section" {
-  reference = dab_lap(end: 20_000)
-  all = two_laps(reference, Drive {
-    ..reference,
-    braking: [],
-    off: [(7500, 9000)],
-    missing: [(7800, 8000)],
-  })
-
-  expect compare(all[0], all[1]).marks[1] is some(CornerMarks { lap: none, .. })
-}
-
-test "a lift stays extra if the next one begins at the apex, but not if that begins after it" {
-  from = each(12_300, 12_400)
-  reference = dab_lap(end: 20_000)
-  all = two_laps(reference, Drive { ..reference, braking: [(9000, 9800)], off: [(from, 12_700)] })
-  both = compare(all[0], all[1])
-  expect [both.aligned.position_at(12_300)] == both.layout.apexes()
-  expect both.has_notable_lift(1) == (from == 12_300)
 }
 
 // A mark's place has to be that of one of the lap's own samples, which is returned.

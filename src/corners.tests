@@ -1,5 +1,7 @@
+import extra/term_ui as ui
 import ./demo
-import ./helpers { Drive, coasting, demo_laps, one_lap, ramp }
+import ./helpers { Drive, coasting, demo_laps, file_of, one_lap, opened, ramp }
+import ./screens { down, rows_after, screen_of, table_of }
 
 fn layout_for(speeds: [(Int, F64)]) -> Layout {
   find_layout(one_lap(speeds[speeds.size - 1].0, time => coasting(ramp(speeds, time))))
@@ -156,4 +158,29 @@ test "if the car is flat out to the apex or the line, the section goes by its to
   flat = Drive { ..fading(10_000, 14_000), braking: [(2000, 4000)], off: [(17_000, 18_000)] }
   expect start_of("Turn 2", flat) == 8500
   expect start_of("Finish", Drive { ..flat, speeds: flat.speeds[..flat.speeds.size - 1] }) == 8500
+}
+
+test "a poor exit is its own corner's loss, though the reference fades on the straight" {
+  first: List<(Int, F64)> = [(10_000, 180.0), (12_000, 108.0)]
+  fading: List<(Int, F64)> = [(16_000, 180.0), (17_000, 180.0), (18_000, 177.0), (35_000, 177.0)]
+  reference = Drive {
+    speeds: first + fading + [(37_000, 108.0), (41_000, 180.0), (50_000, 180.0)],
+    off: each([], [(25_000, 25_200)]),
+    braking: [(10_000, 12_000), (35_000, 37_000)],
+  }
+
+  gaining: List<(Int, F64)> = [(16_000, 160.0), (36_200, 177.0)]
+  lap = Drive {
+    speeds: first + gaining + [(38_200, 108.0), (42_200, 180.0), (51_200, 180.0)],
+    off: [(12_000, 13_000)],
+    eased_to: 70.0,
+    braking: [(10_000, 12_000), (36_200, 38_200)],
+  }
+
+  app = opened(file_of([reference, lap]))
+  expect table_of(app)
+    == ["Start -0.004", "Turn 1 +1.206 throttle 32 m later", "Turn 2 -0.002 much the same"]
+  expect rows_after(app).has("Total +1.200")
+  expect ui.highlighted_text(screen_of(app)).contains("Turn 1")
+  expect rows_after(app, "{down}\r")[1].contains("1602 m to")
 }

@@ -1,5 +1,6 @@
-import ./helpers { coasting, record, steady }
+import ./helpers { coasting, file_of, opened, plain_lap, record, steady }
 import ./recording { Line, Sample }
+import ./screens { rows_after }
 
 test "laps run between finish crossings, and the ends of the session are left out" {
   laps = split(steady(30_000, [(2017, :finish), (12_050, :finish), (22_000, :finish)]))
@@ -191,4 +192,13 @@ test "a lap of under half the track flaws the shorter lap beside it, or both if 
   expect pieces_among([10_000, 10_000, 4999, 10_000, 10_000]) == [2, 3, 4]
   expect pieces_among([10_000, 10_000, 5000, 10_000, 10_000]) == [3]
   expect pieces_among([4999, 10_000, 10_000, 10_000, 4999]) == [1, 5]
+}
+
+test "a piece of the slowest lap isn't the reference, after a false finish beacon" {
+  var drives = [80_000, 80_100, 81_300, 80_200, 80_100].map(time => plain_lap(end: time))
+  drives[2].lines = [(each(79_300, 2000), :finish)]
+  app = opened(file_of(drives))
+  expect rows_after(app)[0] == "Lap 2 1:20.100 against reference lap 1 1:20.000 +0.100 s"
+  expect app.laps.map(lap => lap.flaw())
+    == [none, none, :not_one_circuit, :not_one_circuit, none, none]
 }

@@ -1,8 +1,9 @@
 // Drives laps whose dip for a corner isn't where the reference's is, or isn't their only one, and
 // checks that the marks come from that dip and the braking that leads into it.
 import ./comparison { Comparison }
-import ./helpers { Drive, compare, one_lap }
+import ./helpers { Drive, app_of, compare, one_lap }
 import ./marks { Marks }
+import ./screens { marks_of, table_of, zoom_of }
 import ./trace { Trace }
 
 // When a lap braked, was slowest and got back to full throttle.
@@ -263,4 +264,35 @@ test "an extra lift doesn't hide an early dip, even if the lap is at its fastest
 
   taken = Taken { braking: 8800, bottom: 9200, lowest: 170.0, full_throttle: 9200 }
   expect_as_taken(compare_drives(usual.drive(14_000), lap), taken)
+}
+
+test "a lap that's slowest before the reference slows is told its own lowest speed" {
+  reference = Drive {
+    speeds: [(10_000, 180.0), (10_800, 150.0), (13_800, 180.0), (40_000, 180.0)],
+    braking: [(10_000, 10_800)],
+  }
+
+  lap = Drive {
+    speeds: [(8600, 180.0), (9400, 144.0), (13_000, 180.0), (40_100, 180.0)],
+    off: [(9400, 10_500)],
+    eased_to: 80.0,
+    braking: [(8600, 9400)],
+  }
+
+  expect table_of(app_of(lap, reference))[1]
+    .ends_with(" braked 70 m earlier, 6 km/h slower, throttle 25 m earlier")
+  expect marks_of(zoom_of(app_of(lap, reference)))[1].contains(" 144.0 km/h at 466 m")
+}
+
+test "a dab of the brake on the next straight takes none of a corner's marks, and isn't told" {
+  corner: List<(Int, F64)> = [(10_000, 180.0), (11_000, 165.0), (14_000, 180.0)]
+  reference = Drive { speeds: corner + [(40_000, 180.0)], braking: [(10_000, 11_000)] }
+  lap = Drive {
+    speeds: corner + [(25_000, 180.0), (25_400, 160.0), (29_000, 180.0), (40_200, 180.0)],
+    braking: [(10_000, 11_000), (25_000, 25_400)],
+  }
+
+  expect table_of(app_of(lap, reference))[1] == "Turn 1 +0.205 much the same"
+  alike = "500 m 165.0 km/h at 548 m 548 m"
+  expect marks_of(zoom_of(app_of(lap, reference))) == [alike, alike]
 }

@@ -1,5 +1,7 @@
+import ./helpers { Drive, file_of, opened, plain_lap }
 import ./laps
 import ./recording { PitCrossing, SectorCrossing }
+import ./screens { rows_after, table_of, titled }
 
 fn parse_rows(rows: Str) -> Recording { parse("time,speed,throttle,brake,line\n{rows}") }
 
@@ -249,4 +251,23 @@ test "a lost signal is told from a stop, whatever three samples come before it" 
 
 test "a lost speed with no pedals is a blank sample, even if it has a line" {
   expect parse_rows("0,50,0,0,\n1,0,,,finish\n").blanks == [1000]
+}
+
+test "a lap whose speed signal was lost isn't the reference, and makes no corner" {
+  lost = Drive { ..plain_lap(), misread: List.filled_by(5, i => (25_000 + i * 100, 0.0)) }
+  app = opened(file_of([lost, plain_lap(end: 40_100), plain_lap(end: 40_200)]))
+  expect app.laps[0].flaw() == :missing_samples and titled(app) == "3 against 2"
+  expect table_of(app) == ["Start +0.022", "Turn 1 +0.078 much the same"]
+  expect app.comparison.timings.size == 2
+}
+
+test "a real stop isn't a lost signal" {
+  stop: List<(Int, F64)> = [(13_000, 126.0), (15_000, 0.0), (18_000, 0.0), (26_000, 180.0)]
+  lap = Drive {
+    speeds: [(10_000, 180.0), (12_000, 108.0)] + stop + [(47_900, 180.0)],
+    braking: [(10_000, 12_000), (13_000, 18_000)],
+  }
+
+  app = opened(file_of([plain_lap(), lap]))
+  expect app.laps[1].flaw() is none and table_of(app)[1] == "Turn 1 +7.889 braked at 612 m"
 }
