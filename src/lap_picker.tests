@@ -1,4 +1,17 @@
-import ./screens { down, escape, screen_after, up }
+import ./helpers { demo_laps }
+import ./screens { down, escape, listed, screen_after, up }
+
+test "the list has each lap's time, its loss, and its role or flaw" {
+  rows = listed(App.new(demo_laps()))
+  expect rows.size == 8
+  expect [0, 2, 3, 4, 6].map(i => rows[i]) == [
+    "1 1:15.981 +5.247",
+    "3 1:10.734 0.000 reference",
+    "4 1:12.379 +1.645 compared",
+    "5 1:10.631 -0.103 missing samples",
+    "7 1:21.289 +10.555 through the pits",
+  ]
+}
 
 fn title_after(keys: Str) -> Text { screen_after(keys).text().lines()[0] }
 

@@ -1,6 +1,7 @@
-import ./helpers { Lock, coasting, is_within, one_lap, ramp }
+import ./helpers { Drive, Lock, coasting, file_of, is_within, one_lap, opened, plain_lap, ramp }
 import ./laps
 import ./recording { Reading, Recording, Sample }
+import ./screens { marks_of, rows_of, screen_of, table_of, zoom_of }
 
 // The car slows from 5 s, and is slowest at 8 s.
 fn usual_speed(time: Int) -> F64 {
@@ -189,4 +190,47 @@ test "an extra lift from the line to past the corner's entry doesn't take its br
 test "a brake that's held from before an extra lift into the corner has no braking point" {
   found = with_extra([(2800, 7800)], [(0, 3000), (4900, 5000), (9000, 16_000)], [(3000, 4900)])
   expect found.braking == :already
+}
+
+// It brakes for the last second of the lap, and for the first.
+fn across_the_line(end: Int) -> Drive {
+  Drive {
+    speeds: [(0, 144.0), (1000, 108.0), (5000, 180.0), (end - 1000, 180.0), (end, 144.0)],
+    braking: [(0, 1000), (end - 1000, end)],
+  }
+}
+
+test "in a corner across the finish line, both laps are already braking" {
+  app = opened(file_of([across_the_line(40_000), across_the_line(40_100)]))
+  expect table_of(app) == ["Turn 1 +0.094 much the same", "Finish +0.006"]
+  alike = "already braking 108.0 km/h at 35 m 35 m"
+  expect marks_of(screen_of(app, "\r")) == [alike, alike]
+}
+
+fn two_corners(end: Int) -> Drive {
+  var lap = plain_lap([(25_000, 180.0), (27_000, 108.0), (31_000, 180.0)], end)
+  lap.braking.push((25_000, 27_000))
+  lap
+}
+
+test "a lap that never gets back to full throttle has no mark for it" {
+  eased = Drive { ..two_corners(40_100), off: [(12_000, 25_000)], eased_to: 90.0 }
+  app = opened(file_of([two_corners(40_000), eased]))
+  expect table_of(app)[1] == "Turn 1 +0.036 no full throttle"
+  expect table_of(app, "lr")[1] == "Turn 1 -0.036 reached full throttle"
+  zoomed = zoom_of(app)
+  expect marks_of(zoomed)[1].ends_with("not reached")
+  expect rows_of(zoomed).has("Lap 2 B L")
+}
+
+test "a corner that the reference takes flat out has the marks of a lap that brakes for it" {
+  speeds: List<(Int, F64)> = [(10_000, 180.0), (12_000, 162.0), (16_000, 180.0)]
+  app = opened(file_of([
+    Drive { speeds: speeds + [(40_000, 180.0)] },
+    Drive { speeds: speeds + [(40_100, 180.0)], braking: [(10_000, 12_000)] },
+  ]))
+
+  expect table_of(app)[1] == "Turn 1 +0.078 extra braking, lifted"
+  expect marks_of(zoom_of(app))
+    == ["no braking 162.0 km/h at 595 m no lift", "499 m 162.0 km/h at 594 m 594 m"]
 }

@@ -1,8 +1,9 @@
 import extra/tui { Run }
 import ./helpers { Drive, app_of, demo_laps, file_of, open_pair, opened, plain_lap, with_teammate }
+import ./recording { Line }
 import ./screens {
   Columns, down, escape, files_row, right, rows_after, rows_of, screen_after, screen_of,
-  selected_after, titled,
+  selected_after, table_of, titled,
 }
 
 // Returns the milliseconds in the word at this place in each row of the table, and of its total.
@@ -35,6 +36,21 @@ test "the table on the screen adds up, for every lap" {
 test "it opens on the worst corner, and says how the time was lost" {
   selected = selected_after("")
   for words in ["Turn 4", "m earlier", "km/h slower", "m later"] { expect selected.contains(words) }
+}
+
+test "the plots have just the sector lines that both laps crossed, and a strip of corners" {
+  lines: List<(Int, Line)> = [(5000, :sector(1)), (30_000, :sector(2))]
+  app = opened(file_of([
+    Drive { ..plain_lap(), lines },
+    Drive { ..plain_lap(end: 40_100), lines },
+    Drive { ..plain_lap(end: 40_200), lines: lines[..1] },
+  ]))
+
+  expect titled(app) == "2 against 1"
+  expect rows_after(app)[1] == "▾s1 ▾s2" and rows_after(app).has("▏ ▏T1")
+  expect table_of(app) == ["Start 0.000", "Turn 1 +0.100 much the same"]
+  expect rows_after(app, "]")[1] == "▾s1"
+  expect table_of(app, "]") == ["Start +0.021", "Turn 1 +0.179 much the same"]
 }
 
 // 8420 m with 18 corners. In the last, it slows for this long, down to this speed.
@@ -124,8 +140,8 @@ test "the table alone lasts through another lap, and names its flaw" {
 }
 
 test "t does nothing in the list of laps, and the table alone lasts through another reference" {
-  opened = each("l", "tl")
-  expect screen_after("{opened}t").runs() == screen_after(opened).runs()
+  keys = each("l", "tl")
+  expect screen_after("{keys}t").runs() == screen_after(keys).runs()
   rows = rows_of(screen_after("tltr"))
   expect rows[0] == "Lap 3 1:10.734 against reference lap 4 1:12.379 -1.645 s"
   expect rows[1] == heading and rows[6].starts_with("Turn 4 -1.131") and rows[9] == "Total -1.645"

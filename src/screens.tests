@@ -51,12 +51,16 @@ pub fn titled(app: App, keys: Str = "") -> Text {
 
 // Returns the table's rows for the sections.
 pub fn table_of(app: App, keys: Str = "") -> List<Text> {
-  rows_after(app, keys).filter(row => row.starts_with("Start") or row.starts_with("Turn"))
+  rows_after(app, keys).filter(row => row.cut(' ').0 is "Start" | "Turn" | "Finish")
 }
 
-// Zooms in on Turn 1 of a lap with one corner, whichever section lost the most.
+// Zooms in on Turn 1, whichever section lost the most. It has to follow Start.
 pub fn zoom_of(app: App) -> Frame {
-  screen_of(app, if app.section == 1 { "\r" } else { "{down}\r" }, (200, 40))
+  screen_of(
+    app,
+    "{right.repeat((1 - app.section).floor_mod(app.comparison.timings.size))}\r",
+    (200, 40),
+  )
 }
 
 // Returns the zoom's row of marks for each lap, without the lap's name.
@@ -90,4 +94,9 @@ pub fn files_row(app: App, keys: Str = "", index: Size = 1, size: (Int, Int) = (
 
 pub fn warning_of(length: Str, stretch: Str) -> Text {
   "The laps differ by {length} from {stretch}, so the sections may be wrong."
+}
+
+// Returns the rows of the list of laps.
+pub fn listed(app: App) -> List<Text> {
+  rows_after(app, "l").filter_map(row => "{(try row.cut_text("│ Lap ").1).cut_text(" │").0}")
 }

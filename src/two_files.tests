@@ -7,13 +7,8 @@ import ./helpers {
   plain_lap, slow_lap, with_teammate,
 }
 import ./screens {
-  Columns, Rows, down, files_row, plain_marks, rows_after, rows_of, screen_of, table_of, titled, up,
-  warning_of,
-}
-
-// Returns the rows of the list of laps.
-fn listed(app: App) -> List<Text> {
-  rows_after(app, "l").filter_map(row => "{(try row.cut_text("│ Lap ").1).cut_text(" │").0}")
+  Columns, Rows, down, files_row, listed, plain_marks, rows_after, rows_of, screen_of, table_of,
+  titled, up, warning_of,
 }
 
 test "a mistake on every lap shows against a teammate's fastest" {

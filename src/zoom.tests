@@ -1,4 +1,4 @@
-import ./helpers { Drive, app_of, lifted_bend, plain_lap }
+import ./helpers { Drive, app_of, file_of, lifted_bend, opened, plain_lap, slow_lap }
 import ./screens {
   down, escape, left, mark_columns, right, rows_of, screen_after, screen_of, selected_after, up,
   zoom_covers, zoom_of,
@@ -10,6 +10,15 @@ test "zooming in marks both braking points, lowest speeds and returns to full th
   expect reference.size == 3 and reference.is_sorted() and lap.size == 3 and lap.is_sorted()
   expect lap[0] < reference[0] and lap[2] > reference[2]
   expect frame.text().contains("Turn 4") and frame.text().count("km/h at") == 2
+}
+
+test "the zoom splits a corner's loss at the apex, and has its own keys" {
+  lines = screen_of(opened(file_of([plain_lap(), slow_lap])), "\r")
+    .text()
+    .lines()
+    .map(line => "{line.trim()}")
+  expect lines[1] == "Turn 1  +0.600 s: +0.180 to the apex, +0.420 after it   425 m to 1940 m"
+  expect lines[23] == "←→ section  Esc whole lap  w worst  [ ] next lap  l laps  q quit"
 }
 
 test "the arrows move between sections while zoomed in, and Esc zooms out" {
