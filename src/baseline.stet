@@ -5,12 +5,12 @@ import ./marks { Marks }
 import ./sections { Layout }
 
 // How the reference took one corner. `top` is the track position where its top speed ends.
-pub data Example { marks: Marks, top: Size }
+pub data ReferenceCorner { marks: Marks, top: Size }
 
 pub data Baseline {
   // One for each of the layout's sections, which is none if that isn't a corner or the lap has no
   // samples.
-  corners: List<Example?>,
+  corners: List<ReferenceCorner?>,
   // These include the light ones, and its lift for each corner, however brief.
   lifts: List<Lift>,
   light: List<BendLift>,
@@ -44,9 +44,9 @@ pub spec fn has_just_the_light(
   }
 }
 
-pub spec fn are_shown_by(corners: [Example?], reference: Lap) -> Bool {
+pub spec fn are_shown_by(corners: [ReferenceCorner?], reference: Lap) -> Bool {
   every corner in corners {
-    corner is not some(example) or marks.are_shown(example.marks, reference.trace.points)
+    corner is not some(taken) or marks.are_shown(taken.marks, reference.trace.points)
   }
 }
 
@@ -76,7 +76,7 @@ fn with_light(reference: Lap, layout: Layout, take light: List<BendLift>) -> Bas
   corners = layout.sections.map(section => {
     :corner(corner) = section.part else return none
     top = marks.top_past_light_lifts(trace, corner, light)
-    Example { marks: try marks.find(trace, corner, top, section, light), top }
+    ReferenceCorner { marks: try marks.find(trace, corner, top, section, light), top }
   })
 
   returns = corners.filter_map(corner => (try corner).marks.full_throttle.position())

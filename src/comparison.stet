@@ -1,6 +1,6 @@
 // Two laps side by side, section by section.
 import ./alignment
-import ./baseline { Baseline, Example }
+import ./baseline { Baseline, ReferenceCorner }
 import ./corners
 import ./flaws { Gap }
 import ./laps { Lap }
@@ -137,7 +137,7 @@ pub fn Comparison.new(reference: Lap, lap: Lap) -> Comparison {
 
 fn mark_corners(
   layout: Layout,
-  examples: [Example?],
+  references: [ReferenceCorner?],
   lap: Trace,
   actual: [Lift],
   bends: [BendLift],
@@ -146,28 +146,28 @@ fn mark_corners(
   claim result.size == layout.sections.size
   claim every i in 0..result.size {
     if result[i] is some(both) {
-      examples.get(i) is some(some(example))
-        and identical(both.reference, example.marks)
+      references.get(i) is some(some(usual))
+        and identical(both.reference, usual.marks)
         and (both.lap is not some(found) or marks.are_shown(found, lap.points))
     }
   }
 
   var all = List<CornerMarks?>(), last_lowest = 0
   for index, section in layout.sections {
-    (:corner(corner), some(example)) = (section.part, examples[index]) else {
+    (:corner(corner), some(usual)) = (section.part, references[index]) else {
       all.push(none)
       continue
     }
 
     before_apex = lifts.beginning_in(bends, 0, corner.apex)
     own = before_apex.last_items(1).first_where(bend => bend.is_own(section, lap, actual))
-    found = marks.find(lap, corner, example.top, section, bends, last_lowest, own)
+    found = marks.find(lap, corner, usual.top, section, bends, last_lowest, own)
     last_lowest = found?.lowest_at else 0
 
     // The corner's own lift may begin before its section does.
     searched = Section { ..section, start: min(section.start, own?.start else section.start) }
     is_sure = found is some(each) and not has_gap(each, searched, corner, lap, gaps)
-    all.push(CornerMarks { reference: example.marks, lap: if is_sure { found } else { none } })
+    all.push(CornerMarks { reference: usual.marks, lap: if is_sure { found } else { none } })
   }
 
   all

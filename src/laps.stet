@@ -1,5 +1,5 @@
 // Splits a session into laps, and measures each one's distance from its speed.
-import ./dips
+import ./wheel_locks
 import ./flaws { Cadence, Flaw, Gap }
 import ./lifts { Lift }
 import ./recording { Millis, Reading, Recording, SectorCrossing }
@@ -95,7 +95,7 @@ pub spec fn is_measured_from(lap: Lap, session: Recording, index: Size) -> Bool 
     and lifts.miss_no_sample(lap.lifts, session.samples, start, end)
     and every lift in lap.lifts { lifts.is_in_samples(lift, session.samples, start, end) }
     and every lift in lap.lifts {
-      if dips.around(lap.trace, lift.from, lift.to) returns left_out {
+      if wheel_locks.around(lap.trace, lift.from, lift.to) returns left_out {
         lifts.is_shed_in(lift, session.samples, start, left_out)
       }
     }

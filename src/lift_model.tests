@@ -1,7 +1,7 @@
 // A slow model of which lifts are told, written from the rules and checked against the program's
 // words on drawn laps.
 import ./comparison { Comparison }
-import ./dips
+import ./wheel_locks
 import ./helpers { compare, ramp, record }
 import ./laps
 import ./lifts { BendLift, Lift }
@@ -68,14 +68,14 @@ fn ModelLift.overlaps(self, other: ModelLift) -> Bool { other.start < @end and @
 
 fn ModelLift.is_long(self) -> Bool { @to - @from >= 500 }
 
-// lifts.tests checks which samples are in a brief dip. One at either end of the lift gives way to
+// lifts.tests checks which samples are in a lock. One at either end of the lift gives way to
 // the nearest beyond it.
 fn model_shed(samples: [Sample], line: Int, from: Size, to: Size, trace: Trace) -> Int {
-  left_out = dips.around(trace, from, to)
+  left_out = wheel_locks.around(trace, from, to)
   kept = samples.filter(each => not left_out.has(each.time - line))
   last = samples.last_where(each => each.time <= line + to) else panic("it has a sample")
-  before = kept.last_where(each => each.time <= line + from) else panic("no dip is that early")
-  after = kept.first_where(each => each.time >= last.time) else panic("no dip is that late")
+  before = kept.last_where(each => each.time <= line + from) else panic("no lock is that early")
+  after = kept.first_where(each => each.time >= last.time) else panic("no lock is that late")
   during = kept.filter(each => before.time <= each.time <= after.time).map(tenths_of)
   during[0] - (during.min() else panic("it has a sample"))
 }

@@ -1,5 +1,5 @@
 // Finds where a lap came off the throttle, and which of those lifts weren't for a corner.
-import ./dips
+import ./wheel_locks
 import ./flaws { Gap }
 import ./recording { Millis, Recording, Sample }
 import ./sections { Section }
@@ -18,7 +18,7 @@ const min_notable_excess = 2 * km_h
 
 // From a sample that's off full throttle to the next that's on it, or to the lap's end. The times
 // are in milliseconds from the start of the lap. It sheds the speed at its first sample, less its
-// lowest speed, counting the sample that ends it but no brief dip.
+// lowest speed, counting the sample that ends it but no locked wheel.
 pub data Lift { from: Size, to: Size, is_braked: Bool, shed: Int }
 
 // A brief one may be just a gear change, so it's never light, extra or told.
@@ -157,11 +157,11 @@ pub spec fn are_in_order(all: [Lift]) -> Bool {
 }
 
 // Returns the brief ones too. This reads the samples and not the lap's trace, whose points on the
-// timing lines are estimates. The trace only says where the dips are.
+// timing lines are estimates. The trace only says where the wheels locked.
 pub fn find(session: Recording, start: Millis, end: Millis, trace: Trace) -> List<Lift> {
   claim every lift in result { is_in_samples(lift, session.samples, start, end) }
   claim every lift in result {
-    is_shed_in(lift, session.samples, start, dips.around(trace, lift.from, lift.to))
+    is_shed_in(lift, session.samples, start, wheel_locks.around(trace, lift.from, lift.to))
   }
 
   claim miss_no_sample(result, session.samples, start, end)
@@ -181,7 +181,7 @@ pub fn find(session: Recording, start: Millis, end: Millis, trace: Trace) -> Lis
 
     invariant miss_no_sample(found, samples[..min(first, past)], start, end)
     invariant every lift in found {
-      is_shed_in(lift, samples, start, dips.around(trace, lift.from, lift.to))
+      is_shed_in(lift, samples, start, wheel_locks.around(trace, lift.from, lift.to))
     }
 
     var next = first, is_braked = false
@@ -198,7 +198,7 @@ pub fn find(session: Recording, start: Millis, end: Millis, trace: Trace) -> Lis
     if from < to {
       is_ended_by_sample = next < samples.size and samples[next].time == start + to
       last = if is_ended_by_sample { next } else { next - 1 }
-      left_out = dips.around(trace, from, to)
+      left_out = wheel_locks.around(trace, from, to)
       lift = Lift { from, to, is_braked, shed: shed_over(samples, first, last, start, left_out) }
       prove is_shed_in(lift, samples, start, left_out)
       found.push(lift)
@@ -214,7 +214,7 @@ fn shed_over(samples: [Sample], first: Size, last: Size, start: Millis, left_out
   require first <= last < samples.size
   claim is_shed_over(result, samples, first, last, start, left_out)
 
-  // Neither of the session's own ends is ever in a dip.
+  // Neither of the session's own ends is ever in a lock.
   var from = first, to = last
   while left_out.has(samples[from].time - start) { from -= 1 }
   while left_out.has(samples[to].time - start) { to += 1 }

@@ -83,7 +83,7 @@ test "a lock of any depth changes nothing, where the samples still show the lift
   }
 }
 
-test "a shallow dip only counts at the bottom of a lift, where it may be a sharp apex" {
+test "a shallow lock only counts at the bottom of a lift, where it may be a sharp apex" {
   bend = Bend { drop: 1, regained: 1 }
   (at, expected) = each((7900, 1.0), (8500, 4.0))
   expect shed_with(100, time => bend.speed_at(time) - if time == at { 3.0 } else { 0.0 })
@@ -95,7 +95,7 @@ type Depth = Int where 0 <= it <= 80
 type Width = Int where 300 <= it <= 800
 
 // The noise is in tenths of a km/h.
-test "with no brief dip, a lift sheds just its first speed less its lowest" (
+test "with no lock, a lift sheds just its first speed less its lowest" (
   bend: Bend,
   noise: Noise,
   seed: u64,
@@ -113,7 +113,7 @@ test "with no brief dip, a lift sheds just its first speed less its lowest" (
   lowest = during.min_by(speed => speed) else panic("it has samples")
 
   // If a long dip is still falling steeply as it ends, a corner takes its last 0.2 s for a lock.
-  // With noise, they can look like a shallow dip too.
+  // With noise, they can look like a shallow lock too.
   last_fall = F64(2 * bend.drop + 2 * noise) / 10.0
   expect (shed_with(interval, time => speeds[time / interval]) - (during[0] - lowest)).abs()
     <= if depth > 0 and last_fall >= (if noise > 0 { 2.0 } else { 4.0 }) { last_fall } else { 1e-6 }

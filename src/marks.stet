@@ -1,6 +1,6 @@
 // Finds how a lap took a corner: where it braked, was slowest and got back to full throttle.
 import ./corners
-import ./dips
+import ./wheel_locks
 import ./goes
 import ./lifts { BendLift, Lift }
 import ./own_dip { Landmarks, OwnDip }
@@ -282,7 +282,7 @@ fn start_of_straight(trace: Trace, apex: Size, latest: Size) -> Size {
 // is looked for further out.
 fn slowest_near(trace: Trace, points: [Point], time: Size) -> Size {
   (first, past) = within(points, time, 2 * steadying_ms)
-  has_lock = points[first..past].any(point => dips.is_locked(trace, point))
+  has_lock = points[first..past].any(point => wheel_locks.is_locked(trace, point))
   least = if has_lock { trace.steady_speed(time) } else { 0.0 }
   (from, to) = within(points, time, steadying_ms)
   slowest =
