@@ -1,13 +1,11 @@
 // Finds the corners in a lap's speed trace, and divides the lap into sections around them.
 import ./laps { Lap }
 import ./sections { Corner, Layout }
+import ./speed_shape { end_of_top_speed, find_falls }
 import ./trace { Trace }
 
 // In a corner, the speed falls by at least this many km/h and then rises by as many.
 const min_speed_drop = 8.0
-
-// On a long straight the speed levels off, so anything this near the top speed counts as the top.
-const top_speed_margin = 2.0
 
 const probe_interval_ms = 100
 
@@ -102,30 +100,8 @@ fn find_apexes(speeds: [F64]) -> List<Size> {
   step = speeds[count] - speeds[0]
   laps =
     speeds[..count].map(speed => speed - step) + speeds[..count] + speeds.map(speed => speed + step)
-  find_dips(laps).filter_map(at => if count <= at < 2 * count { Size.of(at - count) } else { none })
-}
-
-// Returns the index of the lowest speed in each dip.
-fn find_dips(speeds: [F64]) -> List<Size> {
-  // `extreme` is the lowest speed so far in a dip, and the highest outside one.
-  var dips = List<Size>(), extreme = 0, is_in_dip = false
-  for index, speed in speeds {
-    turned_by = if is_in_dip { speed - speeds[extreme] } else { speeds[extreme] - speed }
-    if turned_by < 0.0 {
-      extreme = index
-    } else if turned_by >= min_speed_drop {
-      if is_in_dip { dips.push(extreme) }
-      (extreme, is_in_dip) = (index, not is_in_dip)
-    }
-  }
-
-  dips
-}
-
-// Returns the last index in `first..=last` at which the speed is about its highest there.
-pub fn end_of_top_speed(speeds: [F64], first: Size, last: Size) -> Size {
-  part = speeds[first..=last]
-  top = part.max_by(speed => speed) else panic("the range isn't empty")
-  first
-    + (part.find_last_where(speed => speed >= top - top_speed_margin) else panic("top is there"))
+  find_falls(laps, change => change >= min_speed_drop).filter_map(fall => {
+    is_apex = fall.next_peak is not none and count <= fall.bottom < 2 * count
+    if is_apex { Size.of(fall.bottom - count) } else { none }
+  })
 }

@@ -184,3 +184,8 @@ test "a poor exit is its own corner's loss, though the reference fades on the st
   expect ui.highlighted_text(screen_of(app)).contains("Turn 1")
   expect rows_after(app, "{down}\r")[1].contains("1602 m to")
 }
+
+test "a fall and a rise of just 8 km/h make a corner" {
+  expect find_apexes([180.0, 172.0, 180.0]) == [1]
+  expect find_apexes([180.0, 172.1, 180.0]).is_empty()
+}

@@ -1,10 +1,10 @@
 // Finds how a lap took a corner: where it braked, was slowest and got back to full throttle.
-import ./corners
 import ./wheel_locks
 import ./goes
 import ./lifts { BendLift, Lift }
 import ./own_dip { Landmarks, OwnDip }
 import ./sections { Corner, Section }
+import ./speed_shape { end_of_top_speed }
 import ./trace { Point, Trace, steadying_ms }
 
 // A shorter stab, such as the blip of a downshift, isn't a return to full throttle.
@@ -138,7 +138,7 @@ pub fn top_past_light_lifts(reference: Trace, corner: Corner, light: [BendLift])
     reached = starts.partition_point(time => time <= reference.points[top].time)
     if reached <= passed { break }
     resumed = past_bend(reference, earlier[reached - 1].lift, apex)
-    top = max(top, approach + corners.end_of_top_speed(speeds, resumed - approach, apex - approach))
+    top = max(top, approach + end_of_top_speed(speeds, resumed - approach, apex - approach))
     passed = reached
   }
 
@@ -305,16 +305,16 @@ fn start_of_approach(trace: Trace, search: Search, lowest: Size) -> Size {
 
 // A lap may never regain the speed that it had before a bend lift, or may do so late. So with
 // one, its top speed counts from that lift, and ends no later than the reference's does.
-fn end_of_top_speed(trace: Trace, search: Search, lowest: Size) -> Size {
+fn top_speed_on_approach(trace: Trace, search: Search, lowest: Size) -> Size {
   (first, latest) = (start_of_approach(trace, search, lowest), min(search.top, lowest))
   speeds = trace.steady_speeds(first, if search.earlier.is_empty() { lowest } else { latest })
-  first + corners.end_of_top_speed(speeds, 0, speeds.size - 1)
+  first + end_of_top_speed(speeds, 0, speeds.size - 1)
 }
 
 // The search starts from the lap's top speed, which skips a tap of the brake on the straight. But
 // it never skips all of the braking in the corner's own lift, though the car may regain its speed.
 fn start_of_braking_search(trace: Trace, search: Search, lowest: Size) -> Size {
-  top = end_of_top_speed(trace, search, lowest)
+  top = top_speed_on_approach(trace, search, lowest)
   own = search.own else return top
   (first, past) = (trace.index_at_time(own.from), trace.index_at_time(own.to))
   is_skipped = own.is_braked and not trace.points[min(top, past)..past].any(is_braking)

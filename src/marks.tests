@@ -1,3 +1,4 @@
+import ./corners
 import ./helpers { Drive, Lock, coasting, file_of, is_within, one_lap, opened, plain_lap, ramp }
 import ./laps
 import ./recording { Reading, Recording, Sample }

@@ -1,6 +1,6 @@
 // Finds a lap's own dip in speed for a corner, which needn't be where the reference's is. Every
 // place here is an index of the lap's steady speeds.
-import ./corners { end_of_top_speed }
+import ./speed_shape { Fall, end_of_top_speed, find_falls }
 import ./trace { Point }
 
 // A smaller change in speed, in km/h, may be the sensor's noise.
@@ -66,7 +66,8 @@ fn is_braking_alone(point: Point) -> Bool {
 
 // Returns the dip that's nearest to the reference's slowing, or the last of those that overlap it.
 fn nearest_dip(points: [Point], speeds: [F64], corner: Landmarks) -> Dip? {
-  found = find_dips(speeds).filter(dip => is_at_corner(dip, points, speeds, corner))
+  dips = find_falls(speeds, change => change > min_change).map(fall => dip_of(fall, speeds))
+  found = dips.filter(dip => is_at_corner(dip, points, speeds, corner))
   try found.min_by(dip => {
     distance = max(corner.entry - (dip.end else speeds.size), dip.top + 1 - corner.apex)
     (max(distance, 0), -dip.bottom)
@@ -88,36 +89,14 @@ fn is_at_corner(dip: Dip, points: [Point], speeds: [F64], corner: Landmarks) -> 
   dip.top < corner.apex or dip.end is not none
 }
 
-fn find_dips(speeds: [F64]) -> List<Dip> {
-  turns = turning_points(speeds)
-  List.filled_by(turns.size / 2, i => {
-    (peak, bottom) = (turns[2 * i], turns[2 * i + 1])
-    end = turns.get(2 * i + 2).map(next => {
-      regained = min(speeds[peak], speeds[next]) - min_change
-      Size(
-        bottom + (speeds[bottom..].find_where(speed => speed >= regained) else panic("it peaks"))
-      )
-    })
-
-    Dip { top: end_of_top_speed(speeds, peak, bottom), bottom, end }
+fn dip_of(fall: Fall, speeds: [F64]) -> Dip {
+  Fall { peak, bottom, next_peak } = fall
+  end = next_peak.map(next => {
+    regained = min(speeds[peak], speeds[next]) - min_change
+    Size(bottom + (speeds[bottom..].find_where(speed => speed >= regained) else panic("it peaks")))
   })
-}
 
-// Returns the peaks and the bottoms in turn, beginning with a peak.
-fn turning_points(speeds: [F64]) -> List<Size> {
-  var turns = List<Size>(), extreme = 0
-  for index, speed in speeds {
-    is_falling = turns.size % 2 == 1
-    turned_by = if is_falling { speed - speeds[extreme] } else { speeds[extreme] - speed }
-    if turned_by < 0.0 {
-      extreme = index
-    } else if turned_by > min_change {
-      turns.push(extreme)
-      extreme = index
-    }
-  }
-
-  turns + [extreme]
+  Dip { top: end_of_top_speed(speeds, peak, bottom), bottom, end }
 }
 
 // Returns where the speed is lowest in the dip around `middle`. The car may be slower still at
