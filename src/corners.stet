@@ -62,11 +62,10 @@ pub fn find_layout(lap: Lap) -> Layout {
 }
 
 // Returns when the car starts to slow for a corner, given the times of the end of its top speed and
-// of the apex. A gear change, or a press of the brake that's all at full throttle, is flat out.
+// of the apex. A tap of the brake is no lift, so the car is still flat out through one.
 fn start_of_slowing(lap: Lap, top: Size, apex: Size) -> Size {
   ahead = lap.lifts[lap.lifts.partition_point(each => each.to <= top)..]
-  lift = ahead.first_where(each => each.is_braked or not each.is_brief() or each.from >= apex)
-    else return top
+  lift = ahead.first_where(each => not each.is_gear_change() or each.from >= apex) else return top
 
   // The brake may go down before the throttle comes up.
   points = lap.trace.points

@@ -22,11 +22,11 @@ pub fn find_first(
   var first = presses[presses.size - 1]
 
   // These cover the way from the press in hand to the last.
-  var fastest = speed_at(trace, first), flat_out_ms = 0
+  var fastest = speed_at(trace, first), full_throttle_ms = 0
   for i in reverse 0..presses.size - 1 {
     (press, next) = (presses[i], presses[i + 1])
     fastest = top_speed(trace, press.to, next.from, at_least: fastest)
-    flat_out_ms += time_at_full_throttle(trace.points[press.to..=next.from])
+    full_throttle_ms += time_at_full_throttle(trace.points[press.to..=next.from])
 
     speed = speed_at(trace, press)
     has_slowed = trace.points[press.from..=next.from].any(
@@ -35,8 +35,8 @@ pub fn find_first(
     )
 
     // On a straight, or if it lost next to nothing, the car needn't regain quite all of its speed.
-    margin = if has_slowed and flat_out_ms <= min_straight_ms { 0.0 } else { min_change }
-    is_over = fastest > speed or (flat_out_ms > 0 and fastest >= speed - margin)
+    margin = if has_slowed and full_throttle_ms <= min_straight_ms { 0.0 } else { min_change }
+    is_over = fastest > speed or (full_throttle_ms > 0 and fastest >= speed - margin)
 
     // Noise could make the car seem faster after a press that didn't slow it.
     if not is_over or (pressed < press.to and not has_slowed) { first = press }

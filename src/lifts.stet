@@ -24,12 +24,16 @@ pub data Lift { from: Size, to: Size, is_braked: Bool, shed: Int }
 // A brief one may be just a gear change, so it's never light, extra or told.
 pub fn Lift.is_brief(self) -> Bool { @to - @from < min_lift_ms }
 
+// A car is flat out so long as it has no other kind of lift.
+pub fn Lift.is_gear_change(self) -> Bool { @is_brief() and not @is_braked }
+
 pub type Kind =
   // A small lift of the reference.
   | light
   // A lift of the compared lap, with how much more it sheds than the light ones that it overlaps.
   | shared(Int)
-  // A lift of the compared lap, where the reference is flat out. It may yet be a corner's own.
+  // A lift of the compared lap, where the reference has none that counts. It may yet be a corner's
+  // own.
   | extra
 
 // A lift that takes no marks, unless it `is_own` for a corner. `start` and `end` are its track

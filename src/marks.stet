@@ -168,10 +168,16 @@ fn period_around(trace: Trace, lift: Lift) -> Period {
   }
 }
 
-type Pedals = flat_out | both | lifted
+type Pedals = throttle_only | both | lifted
 
 fn pedals(point: Point) -> Pedals {
-  if not is_full_throttle(point) { :lifted } else if is_braking(point) { :both } else { :flat_out }
+  if not is_full_throttle(point) {
+    :lifted
+  } else if is_braking(point) {
+    :both
+  } else {
+    :throttle_only
+  }
 }
 
 // Given the points that lead away from a lift, returns how many go with it, because both pedals are
@@ -194,12 +200,12 @@ fn past_bend(trace: Trace, lift: Lift, latest: Size) -> Size {
 }
 
 // Returns the index in `first..=latest` at which the car stops slowing. It may go on after the
-// driver is flat out again, and that's still the doing of the bend or the corner.
+// driver is back on the throttle only, and that's still the doing of the bend or the corner.
 fn end_of_slowing(trace: Trace, first: Size, latest: Size) -> Size {
   var slowest = first, lowest_speed = trace.steady_speed(trace.points[first].time)
   for index in first..=latest {
     point = trace.points[index]
-    if pedals(point) is not :flat_out { break }
+    if not point.reading.is_throttle_only() { break }
     speed = trace.steady_speed(point.time)
     if speed < lowest_speed { (slowest, lowest_speed) = (index, speed) }
     if point.time - trace.points[slowest].time >= settling_ms { break }
@@ -262,13 +268,16 @@ fn fastest_point(trace: Trace, first: Size, last: Size) -> Size {
     + (trace.steady_speeds(first, last).find_min_by(speed => -speed) else panic("it has the last"))
 }
 
-// A lap may never regain its speed, but it has left the corner once it has been flat out for long
-// enough since the apex, and has stopped slowing.
+// A lap may never regain its speed, but it has left the corner once it has been on the throttle
+// only for long enough since the apex, and has stopped slowing.
 fn start_of_straight(trace: Trace, apex: Size, latest: Size) -> Size {
-  var index = apex, flat_out_ms = 0
-  while index < latest and flat_out_ms <= own_dip.min_straight_ms {
+  var index = apex, throttle_only_ms = 0
+  while index < latest and throttle_only_ms <= own_dip.min_straight_ms {
     point = trace.points[index]
-    if pedals(point) is :flat_out { flat_out_ms += trace.points[index + 1].time - point.time }
+    if point.reading.is_throttle_only() {
+      throttle_only_ms += trace.points[index + 1].time - point.time
+    }
+
     index += 1
   }
 

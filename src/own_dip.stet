@@ -6,7 +6,7 @@ import ./trace { Point }
 // A smaller change in speed, in km/h, may be the sensor's noise.
 pub const min_change = 2.0
 
-// A car that has been flat out for longer is on a straight.
+// A car that has been back on the throttle for longer is on a straight.
 pub const min_straight_ms = 2500
 
 // A dab of the brake can be over before the car has lost `min_change`, but by no longer than this.

@@ -16,7 +16,13 @@ const braking_threshold = 5.0
 const full_throttle_threshold = 95.0
 
 pub fn Reading.is_braking(self) -> Bool { @brake >= braking_threshold }
+
+// There are three ways to be hard on the throttle, and each allows more than the next:
+// - *Flat out* allows a gear change and a tap of the brake. See `Lift.is_gear_change`.
+// - *Full throttle* allows just a tap.
+// - *Throttle only* allows neither.
 pub fn Reading.is_full_throttle(self) -> Bool { @throttle >= full_throttle_threshold }
+pub fn Reading.is_throttle_only(self) -> Bool { @is_full_throttle() and not @is_braking() }
 
 // Returns the reading that's `done` out of `whole` steps along the way to `next`.
 pub fn Reading.toward(self, next: Reading, done: Int, whole: Int) -> Reading {
