@@ -1,6 +1,7 @@
 // How the reference took its corners and bends, which is the same whatever lap it's compared with.
 import ./laps { Lap }
-import ./lifts { BendLift, Lift }
+import ./lift_kinds { BendLift }
+import ./lifts { Lift }
 import ./marks { Marks }
 import ./sections { Layout }
 
@@ -20,8 +21,8 @@ pub data Baseline {
 
 // Whether these are lifts of the reference that shed under 20 km/h, each listed once.
 pub spec fn are_light_lifts_of(light: [BendLift], reference: Lap) -> Bool {
-  lifts.are_in_track_order(light) and every bend in light {
-    lifts.is_placed(bend, reference.lifts, reference.trace) and bend.lift.shed < 20_000_000
+  lift_kinds.are_in_track_order(light) and every bend in light {
+    lift_kinds.is_placed(bend, reference.lifts, reference.trace) and bend.lift.shed < 20_000_000
   }
 }
 
@@ -29,7 +30,7 @@ pub spec fn are_light_lifts_of(light: [BendLift], reference: Lap) -> Bool {
 pub spec fn are_counted_of(counted: [Lift], reference: Lap) -> Bool {
   lifts.are_in_order(counted)
     and every lift in counted { reference.lifts.has(lift) }
-    and every lift in reference.lifts { not lifts.is_long(lift) or counted.has(lift) }
+    and every lift in reference.lifts { not lift_kinds.is_long(lift) or counted.has(lift) }
 }
 
 // Whether `light` has just the lifts that are light, given which of the brief ones count.
@@ -40,7 +41,7 @@ pub spec fn has_just_the_light(
   apexes: [Size],
 ) -> Bool {
   are_counted_of(counted, reference) and every lift in reference.lifts {
-    lifts.includes(light, lift) == lifts.is_light(lift, reference.trace, counted, apexes)
+    lift_kinds.includes(light, lift) == lift_kinds.is_light(lift, reference.trace, counted, apexes)
   }
 }
 
@@ -60,8 +61,8 @@ pub fn find(reference: Lap, layout: Layout) -> Baseline {
 
   (trace, apexes) = (reference.trace, layout.apexes())
   long = reference.lifts.filter(lift => not lift.is_brief())
-  guess = with_light(reference, layout, lifts.find_light(trace, long, apexes))
-  light = lifts.find_light(trace, guess.lifts, apexes)
+  guess = with_light(reference, layout, lift_kinds.find_light(trace, long, apexes))
+  light = lift_kinds.find_light(trace, guess.lifts, apexes)
   spec counted = guess.lifts
   found = if light == guess.light { guess } else { with_light(reference, layout, light) }
   Baseline { ..found, judged_among: proof_only(counted) }
@@ -80,6 +81,6 @@ fn with_light(reference: Lap, layout: Layout, take light: List<BendLift>) -> Bas
   })
 
   returns = corners.filter_map(corner => (try corner).marks.full_throttle.position())
-  counted = lifts.counted(trace, reference.lifts, returns)
+  counted = lift_kinds.counted(trace, reference.lifts, returns)
   Baseline { corners, lifts: counted, light, judged_among: proof_only(counted) }
 }

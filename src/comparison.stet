@@ -4,7 +4,8 @@ import ./baseline { Baseline, ReferenceCorner }
 import ./corners
 import ./flaws { Gap }
 import ./laps { Lap }
-import ./lifts { BendLift, Lift }
+import ./lift_kinds { BendLift }
+import ./lifts { Lift }
 import ./marks { Marks }
 import ./recording { Recording, Sample }
 import ./sections { Corner, Layout, Section }
@@ -56,11 +57,11 @@ pub type Comparison {
   claim are_same_points(@aligned.points, @lap.trace.points)
   claim every corner in @marks { are_shown(corner, @reference.trace, @aligned) }
   claim every bend in @notable_lifts {
-    lifts.is_placed(bend, @lap.lifts, @aligned) and bend.lift.from + 500 <= bend.lift.to
+    lift_kinds.is_placed(bend, @lap.lifts, @aligned) and bend.lift.from + 500 <= bend.lift.to
   }
   // Every "slowed more" is what a lift of the lap sheds, less what the reference's lifts there do.
   claim baseline.are_light_lifts_of(@usual.light, @reference)
-  claim every bend in @notable_lifts { lifts.is_measured_against(bend, @usual.light) }
+  claim every bend in @notable_lifts { lift_kinds.is_measured_against(bend, @usual.light) }
   // No lift that the rules would tell is left out, and no other is let in.
   claim baseline.are_counted_of(@usual.lifts, @reference)
   claim baseline.has_just_the_light(@usual.light, @usual.judged_among, @reference, @layout.apexes())
@@ -74,15 +75,22 @@ spec fn are_just_the_notable(
   usual: Baseline,
   layout: Layout,
 ) -> Bool {
-  lifts.are_in_track_order(bends)
+  lift_kinds.are_in_track_order(bends)
     and every bend in bends {
-      bend.touches_gap == lifts.touches_one_of(bend.lift, lap.gaps)
+      bend.touches_gap == lift_kinds.touches_one_of(bend.lift, lap.gaps)
     }
     and every lift in lap.lifts {
-      lifts.includes(bends, lift)
-        == (lifts.is_bend(lift, aligned, reference.trace, usual.lifts, usual.light, layout.apexes())
-          and lifts.is_worth_telling(lift, aligned, usual.light)
-          and not lifts.is_corners_own(lift, aligned, lap.lifts, usual.light, layout.sections))
+      lift_kinds.includes(bends, lift)
+        == (lift_kinds.is_bend(
+          lift,
+          aligned,
+          reference.trace,
+          usual.lifts,
+          usual.light,
+          layout.apexes(),
+        )
+          and lift_kinds.is_worth_telling(lift, aligned, usual.light)
+          and not lift_kinds.is_corners_own(lift, aligned, lap.lifts, usual.light, layout.sections))
     }
 }
 
@@ -106,7 +114,7 @@ pub fn Comparison.new(reference: Lap, lap: Lap) -> Comparison {
   layout = corners.find_layout(reference)
   timings = time_sections(layout, reference.trace, aligned)
   usual = baseline.find(reference, layout)
-  bends = lifts.find_bends(
+  bends = lift_kinds.find_bends(
     reference.trace,
     usual.lifts,
     usual.light,
@@ -116,11 +124,11 @@ pub fn Comparison.new(reference: Lap, lap: Lap) -> Comparison {
     lap.gaps,
   )
   found = mark_corners(layout, usual.corners, aligned, lap.lifts, bends, lap.gaps)
-  notable_lifts = lifts.notable(bends, aligned, lap.lifts, layout.sections)
+  notable_lifts = lift_kinds.notable(bends, aligned, lap.lifts, layout.sections)
   prove every bend in bends {
-    bend.is_notable() == lifts.is_worth_telling(bend.lift, aligned, usual.light)
+    bend.is_notable() == lift_kinds.is_worth_telling(bend.lift, aligned, usual.light)
   } by {
-    lifts.notable_is_worth_telling(bend, lap.lifts, aligned, usual.light)
+    lift_kinds.notable_is_worth_telling(bend, lap.lifts, aligned, usual.light)
   }
 
   Comparison {
@@ -159,7 +167,7 @@ fn mark_corners(
       continue
     }
 
-    before_apex = lifts.beginning_in(bends, 0, corner.apex)
+    before_apex = lift_kinds.beginning_in(bends, 0, corner.apex)
     own = before_apex.last_items(1).first_where(bend => bend.is_own(section, lap, actual))
     found = marks.find(lap, corner, usual.top, section, bends, last_lowest, own)
     last_lowest = found?.lowest_at else 0
@@ -215,7 +223,7 @@ pub fn Comparison.notable_lifts_in(self, index: Size) -> [BendLift] {
   })
 
   section = @layout.sections[index]
-  lifts.beginning_in(@notable_lifts, section.start, section.end)
+  lift_kinds.beginning_in(@notable_lifts, section.start, section.end)
 }
 
 pub fn Comparison.has_notable_lift(self, index: Size) -> Bool {

@@ -241,3 +241,8 @@ pub const early_dab_lap = Drive {
 pub fn lap_of(readings: [Reading]) -> Lap {
   one_lap((readings.size - 1) * 100, time => readings[time / 100])
 }
+
+// The car covers 10 m each second.
+pub fn off_during(periods: [(Int, Int)], time: Int) -> Reading {
+  Reading { speed: 36.0, throttle: if is_within(periods, time) { 0.0 } else { 100.0 }, brake: 0.0 }
+}

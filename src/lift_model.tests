@@ -4,7 +4,8 @@ import ./comparison { Comparison }
 import ./wheel_locks
 import ./helpers { compare, ramp, record }
 import ./laps
-import ./lifts { BendLift, Lift }
+import ./lift_kinds { BendLift }
+import ./lifts { Lift }
 import ./marks
 import ./recording { Line, Reading, Sample }
 import ./sections { Section }

@@ -1,7 +1,8 @@
 // Finds how a lap took a corner: where it braked, was slowest and got back to full throttle.
 import ./wheel_locks
 import ./goes
-import ./lifts { BendLift, Lift }
+import ./lift_kinds { BendLift }
+import ./lifts { Lift }
 import ./own_dip { Landmarks, OwnDip }
 import ./sections { Corner, Section }
 import ./speed_shape { end_of_top_speed }
@@ -96,8 +97,8 @@ pub fn find(
 
   turn_in = own?.start else corner.apex
   (approach, entry) = (min(corner.approach, turn_in), min(corner.entry, turn_in))
-  earlier = lifts.beginning_in(bends, approach, turn_in)
-  next = lifts.beginning_in(bends, corner.apex, trace.length()).first_items(1)
+  earlier = lift_kinds.beginning_in(bends, approach, turn_in)
+  next = lift_kinds.beginning_in(bends, corner.apex, trace.length()).first_items(1)
   reach = if next is [later] { lead_up(trace, later.lift).size } else { trace.points.size }
   limit = max(reach - 1, 0)
   search = Search {
@@ -128,7 +129,7 @@ pub fn find(
 // Returns where the reference's top speed before the corner ends. That's the corner's entry, unless
 // a light lift comes first, or is what ends it. Then the top speed counts again from that lift.
 pub fn top_past_light_lifts(reference: Trace, corner: Corner, light: [BendLift]) -> Size {
-  earlier = lifts.beginning_in(light, corner.approach, corner.apex)
+  earlier = lift_kinds.beginning_in(light, corner.approach, corner.apex)
   if earlier.is_empty() { return corner.entry }
   (approach, apex) = (reference.index_at(corner.approach), reference.index_at(corner.apex))
   speeds = reference.steady_speeds(approach, apex)

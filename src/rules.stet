@@ -157,21 +157,23 @@ proof fn gap_at_splits(both: Comparison) {
 pub proof fn lift_where_reference_is_flat_out_is_listed(both: Comparison, lift: Lift, index: Size) {
   require both.lap.lifts.has(lift), lift.from + 500 <= lift.to, index < both.layout.sections.size
   require both.layout.sections[index].start
-    <= lifts.place(both.aligned, lift.from)
+    <= lift_kinds.place(both.aligned, lift.from)
     < both.layout.sections[index].end
-  require not lifts.covers_one_of(lift, both.aligned, both.layout.apexes())
-  require not lifts.leads_into_one_of(lift, both.layout.sections, both.aligned, both.lap.lifts)
+  require not lift_kinds.covers_one_of(lift, both.aligned, both.layout.apexes())
+  require not lift_kinds.leads_into_one_of(lift, both.layout.sections, both.aligned, both.lap.lifts)
   require every other in both.reference.lifts {
-    lifts.place(both.reference.trace, other.to) <= lifts.place(both.aligned, lift.from)
-      or lifts.place(both.aligned, lift.to) <= lifts.place(both.reference.trace, other.from)
+    lift_kinds.place(both.reference.trace, other.to) <= lift_kinds.place(both.aligned, lift.from)
+      or lift_kinds.place(both.aligned, lift.to)
+        <= lift_kinds.place(both.reference.trace, other.from)
   }
 
   claim any bend in both.notable_lifts_in(index) { bend.lift == lift and bend.kind is :extra }
 
-  (start, end) = (lifts.place(both.aligned, lift.from), lifts.place(both.aligned, lift.to))
+  (start, end) =
+    (lift_kinds.place(both.aligned, lift.from), lift_kinds.place(both.aligned, lift.to))
   prove every each in both.usual.light { not (each.start < end and start < each.end) }
-  prove lifts.is_worth_telling(lift, both.aligned, both.usual.light)
-  prove lifts.is_bend(
+  prove lift_kinds.is_worth_telling(lift, both.aligned, both.usual.light)
+  prove lift_kinds.is_bend(
     lift,
     both.aligned,
     both.reference.trace,
@@ -179,7 +181,7 @@ pub proof fn lift_where_reference_is_flat_out_is_listed(both: Comparison, lift: 
     both.usual.light,
     both.layout.apexes(),
   )
-  prove lifts.includes(both.notable_lifts, lift)
+  prove lift_kinds.includes(both.notable_lifts, lift)
   prove every bend in both.notable_lifts {
     if bend.lift == lift {
       bend.start == start

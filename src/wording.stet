@@ -3,7 +3,8 @@ import printf
 import unicode
 import ./alignment { AlignedLine, Stretch }
 import ./comparison { Comparison }
-import ./lifts { BendLift, km_h }
+import ./lift_kinds { BendLift }
+import ./lifts { km_h }
 import ./marks { Marks, Onset }
 import ./recording { SpeedScale }
 

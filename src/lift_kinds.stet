@@ -1,0 +1,420 @@
+// Sorts lifts into kinds: the reference's light ones, and those of the compared lap that aren't
+// just its way through a corner that the reference lifts for too.
+import ./flaws { Gap }
+import ./lifts { Lift, are_in_order, km_h }
+import ./sections { Section }
+import ./trace { Trace }
+
+// A light lift sheds less than this, and is at least this far from the reference's other lifts.
+const light_shed_limit = 20 * km_h
+const min_clearance_ms = 500
+
+const min_notable_excess = 2 * km_h
+
+pub type Kind =
+  // A small lift of the reference.
+  | light
+  // A lift of the compared lap, with how much more it sheds than the light ones that it overlaps.
+  | shared(Int)
+  // A lift of the compared lap, where the reference has none that counts. It may yet be a corner's
+  // own.
+  | extra
+
+// A lift that takes no marks, unless it `is_own` for a corner. `start` and `end` are its track
+// positions.
+pub data BendLift { lift: Lift, start: Size, end: Size, kind: Kind, touches_gap: Bool = false }
+
+// A notable lift widens its section's zoom, and is told unless it touches missing samples. Neither
+// goes for one that's a corner's own.
+pub fn BendLift.is_notable(self) -> Bool {
+  if @lift.is_brief() { return false }
+  match @kind {
+    :light => false
+    :shared(excess) => excess >= min_notable_excess
+    :extra => true
+  }
+}
+
+// Whether a lift that would be extra is the lap's lift for this section's corner.
+pub fn BendLift.is_own(self, section: Section, aligned: Trace, actual: [Lift]) -> Bool {
+  claim if are_in_order(actual) and @end == place(aligned, @lift.to) {
+    result == (@kind is :extra and leads_into(@lift, section, aligned, actual))
+  }
+
+  :corner(corner) = section.part else return false
+  if @kind is not :extra or not (section.start < @end <= corner.apex) { return false }
+  next = actual.get(actual.partition_point(other => other.from <= @lift.from))
+  next is not some(lift) or corner.apex < aligned.position_at(lift.from)
+}
+
+// Whether it ends inside this corner's section, and the lap stays at full throttle to the apex.
+spec fn leads_into(lift: Lift, section: Section, aligned: Trace, actual: [Lift]) -> Bool {
+  section.part is :corner(corner)
+    and section.start < place(aligned, lift.to) <= corner.apex
+    and every other in actual {
+      other.from <= lift.from or corner.apex < place(aligned, other.from)
+    }
+}
+
+pub spec fn leads_into_one_of(
+  lift: Lift,
+  sections: [Section],
+  aligned: Trace,
+  actual: [Lift],
+) -> Bool {
+  any section in sections { leads_into(lift, section, aligned, actual) }
+}
+
+// Where the lap was at this time.
+pub spec fn place(lap: Trace, time: Int) -> Int {
+  lap.points.get(lap.index_at_time(time))?.position else lap.length()
+}
+
+proof fn places_are_in_order(lap: Trace, earlier: Int, later: Int) {
+  about place(lap, earlier), place(lap, later)
+  claim if earlier <= later { place(lap, earlier) <= place(lap, later) }
+}
+
+pub spec fn is_ascending(positions: [Size]) -> Bool {
+  every i in 0..positions.size {
+    every j in 0..i { positions[j] <= positions[i] }
+  }
+}
+
+pub spec fn is_long(lift: Lift) -> Bool { lift.from + 500 <= lift.to }
+
+pub spec fn covers_one_of(lift: Lift, lap: Trace, positions: [Size]) -> Bool {
+  any position in positions { place(lap, lift.from) <= position <= place(lap, lift.to) }
+}
+
+// Leaves out the brief lifts, apart from those that end at a corner's return to full throttle.
+pub fn counted(reference: Trace, all: [Lift], full_throttles: [Size]) -> List<Lift> {
+  claim every lift in result { all.has(lift) }
+  claim if are_in_order(all) { are_in_order(result) }
+  claim every lift in all { not is_long(lift) or result.has(lift) }
+  claim if is_ascending(full_throttles) {
+    every lift in all {
+      result.has(lift) == (is_long(lift) or covers_one_of(lift, reference, full_throttles))
+    }
+  }
+
+  all.filter(lift => {
+    not lift.is_brief()
+      or covers_any(
+        reference.position_at(lift.from),
+        reference.position_at(lift.to),
+        full_throttles,
+      )
+  })
+}
+
+// Whether this is a light one among the reference's `usual` lifts.
+pub spec fn is_light(lift: Lift, reference: Trace, usual: [Lift], apexes: [Size]) -> Bool {
+  is_long(lift)
+    and lift.shed < 20_000_000
+    and every other in usual {
+      other == lift or other.to + 500 <= lift.from or lift.to + 500 <= other.from
+    }
+    and every apex in apexes { not is_last_before(apex, lift, reference, usual) }
+}
+
+spec fn is_last_before(apex: Int, lift: Lift, reference: Trace, usual: [Lift]) -> Bool {
+  place(reference, lift.from) <= apex <= reference.length() and every other in usual {
+    other.from <= lift.from or apex < place(reference, other.from)
+  }
+}
+
+pub spec fn includes(bends: [BendLift], lift: Lift) -> Bool {
+  any bend in bends { bend.lift == lift }
+}
+
+// Returns those of the reference's lifts that are light. Both lists are in track order.
+pub fn find_light(reference: Trace, usual: [Lift], apexes: [Size]) -> List<BendLift> {
+  claim every each in result {
+    is_placed(each, usual, reference) and each.lift.shed < 20_000_000
+  }
+
+  claim if are_in_order(usual) { are_in_track_order(result) }
+  claim if are_in_order(usual) and is_ascending(apexes) {
+    every lift in usual {
+      includes(result, lift) == is_light(lift, reference, usual, apexes)
+    }
+  }
+
+  var light = List<BendLift>()
+  for index, lift in usual {
+    invariant every each in light { is_placed(each, usual[..index], reference) }
+    invariant if are_in_order(usual) { are_in_track_order(light) }
+
+    invariant if are_in_order(usual) and is_ascending(apexes) {
+      every each in light { is_light(each.lift, reference, usual, apexes) }
+        and every i in 0..index {
+          not is_light(usual[i], reference, usual, apexes) or includes(light, usual[i])
+        }
+    }
+
+    if is_light_at(index, reference, usual, apexes) {
+      (start, end) = (reference.position_at(lift.from), reference.position_at(lift.to))
+      light.push(BendLift { lift, start, end, kind: :light })
+    }
+  }
+
+  light
+}
+
+fn is_light_at(index: Size, reference: Trace, usual: [Lift], apexes: [Size]) -> Bool {
+  require index < usual.size
+  claim if result { usual[index].shed < 20_000_000 }
+  claim if are_in_order(usual) and is_ascending(apexes) {
+    result == is_light(usual[index], reference, usual, apexes)
+  }
+
+  (before, lift, after) = (usual.get(index - 1), usual[index], usual.get(index + 1))
+  if lift.is_brief() or lift.shed >= light_shed_limit { return false }
+  if before is some(other) and lift.from - other.to < min_clearance_ms { return false }
+  if after is some(other) and other.from - lift.to < min_clearance_ms { return false }
+
+  // It's the last to begin at or before an apex, if one comes before the next lift does.
+  reach = if after is some(other) {
+    reference.position_at(other.from) - 1
+  } else {
+    reference.length()
+  }
+
+  not covers_any(reference.position_at(lift.from), reach, apexes)
+}
+
+// The positions are in track order.
+fn covers_any(start: Int, end: Int, positions: [Size]) -> Bool {
+  claim if is_ascending(positions) {
+    result == any each in positions { start <= each <= end }
+  }
+
+  positions.get(positions.partition_point(each => each < start)) is some(next) and next <= end
+}
+
+// Whether this is one of a lap's own lifts, and starts and ends where the car was at those times.
+pub spec fn is_placed(bend: BendLift, own: [Lift], aligned: Trace) -> Bool {
+  first = aligned.points.get(aligned.index_at_time(bend.lift.from))
+  last = aligned.points.get(aligned.index_at_time(bend.lift.to))
+  own.has(bend.lift)
+    and first is some(point)
+    and point.position == bend.start
+    and last is some(other)
+    and other.position == bend.end
+}
+
+pub spec fn are_in_track_order(bends: [BendLift]) -> Bool {
+  every i in 0..bends.size {
+    every j in 0..i {
+      bends[j].lift.to <= bends[i].lift.from
+        and bends[j].start <= bends[i].start
+        and bends[j].end <= bends[i].end
+    }
+  }
+}
+
+// Whether it's shared just if it overlaps a light lift, and by what it sheds beyond all of those.
+pub spec fn is_measured_against(bend: BendLift, light: [BendLift]) -> Bool {
+  met = light.filter(each => each.start < bend.end and bend.start < each.end)
+  match bend.kind {
+    :light => false
+    :shared(excess) => met.size > 0 and excess == bend.lift.shed - met.sum(each => each.lift.shed)
+    :extra => met.size == 0
+  }
+}
+
+// Whether this lift of the compared lap is extra or shared, or would be shared if it were longer.
+pub spec fn is_bend(
+  lift: Lift,
+  aligned: Trace,
+  reference: Trace,
+  usual: [Lift],
+  light: [BendLift],
+  apexes: [Size],
+) -> Bool {
+  (start, end) = (place(aligned, lift.from), place(aligned, lift.to))
+  not covers_one_of(lift, aligned, apexes)
+    and every other in usual {
+      includes(light, other)
+        or not (place(reference, other.from) < end and start < place(reference, other.to))
+    }
+    and (is_long(lift) or any each in light { each.start < end and start < each.end })
+}
+
+// Whether it's long enough to tell, and either extra or sheds 2 km/h more than the light lifts
+// there.
+pub spec fn is_worth_telling(lift: Lift, aligned: Trace, light: [BendLift]) -> Bool {
+  (start, end) = (place(aligned, lift.from), place(aligned, lift.to))
+  met = light.filter(each => each.start < end and start < each.end)
+  is_long(lift) and (met.size == 0 or lift.shed - met.sum(each => each.lift.shed) >= 2_000_000)
+}
+
+// Whether it overlaps no light lift, and so would be extra, but is a corner's own.
+pub spec fn is_corners_own(
+  lift: Lift,
+  aligned: Trace,
+  actual: [Lift],
+  light: [BendLift],
+  sections: [Section],
+) -> Bool {
+  (start, end) = (place(aligned, lift.from), place(aligned, lift.to))
+  light.filter(each => each.start < end and start < each.end).size == 0
+    and leads_into_one_of(lift, sections, aligned, actual)
+}
+
+pub spec fn touches_one_of(lift: Lift, gaps: [Gap]) -> Bool {
+  any gap in gaps { gap.from <= lift.to and lift.from <= gap.to }
+}
+
+// Returns the lifts of the lap that cover no apex, and overlap none of the reference's `usual`
+// lifts but its `light` ones. Every list but `gaps` is in track order.
+pub fn find_bends(
+  reference: Trace,
+  usual: [Lift],
+  light: [BendLift],
+  aligned: Trace,
+  actual: [Lift],
+  apexes: [Size],
+  gaps: [Gap],
+) -> List<BendLift> {
+  claim every each in result { is_placed(each, actual, aligned) }
+  claim if are_in_track_order(light) {
+    every each in result { is_measured_against(each, light) }
+  }
+
+  claim if are_in_order(actual) { are_in_track_order(result) }
+  claim if are_in_order(actual) {
+    every each in result { each.touches_gap == touches_one_of(each.lift, gaps) }
+  }
+
+  claim if are_in_order(usual) and are_in_track_order(light) and is_ascending(apexes) {
+    every lift in actual {
+      includes(result, lift) == is_bend(lift, aligned, reference, usual, light, apexes)
+    }
+  }
+
+  others = without_light(usual, light)
+  var found = List<BendLift>()
+  for index, lift in actual {
+    invariant every each in found {
+      is_placed(each, actual[..index], aligned) and not each.touches_gap
+    }
+
+    invariant if are_in_order(actual) { are_in_track_order(found) }
+    invariant if are_in_order(usual) and are_in_track_order(light) and is_ascending(apexes) {
+      every each in found { is_bend(each.lift, aligned, reference, usual, light, apexes) }
+        and every i in 0..index {
+          not is_bend(actual[i], aligned, reference, usual, light, apexes)
+            or includes(found, actual[i])
+        }
+    }
+
+    (start, end) = (aligned.position_at(lift.from), aligned.position_at(lift.to))
+    met = overlapping(light, start, end)
+
+    // A brief one mustn't take a corner's marks where the reference's lift doesn't.
+    if lift.is_brief() and met.is_empty() { continue }
+    if overlaps_any(reference, others, start, end) or covers_any(start, end, apexes) { continue }
+    excess = lift.shed - met.sum(each => each.lift.shed)
+    found.push(BendLift {
+      lift,
+      start,
+      end,
+      kind: if met.is_empty() { :extra } else { :shared(excess) },
+    })
+  }
+
+  is_touched = touching(found.map(each => each.lift), gaps)
+  List.filled_by(found.size, i => BendLift { ..found[i], touches_gap: is_touched[i] })
+}
+
+fn without_light(usual: [Lift], light: [BendLift]) -> List<Lift> {
+  claim every lift in usual { includes(light, lift) or result.has(lift) }
+  claim every lift in result { usual.has(lift) and not includes(light, lift) }
+  claim if are_in_order(usual) { are_in_order(result) }
+
+  left_out = Set.of(light.map(each => each.lift))
+  usual.filter(lift => not left_out.has(lift))
+}
+
+fn overlaps_any(lap: Trace, all: [Lift], start: Int, end: Int) -> Bool {
+  claim if are_in_order(all) {
+    result == any lift in all { place(lap, lift.from) < end and start < place(lap, lift.to) }
+  }
+
+  next = all.get(all.partition_point(lift => lap.position_at(lift.to) <= start))
+  next is some(lift) and lap.position_at(lift.from) < end
+}
+
+// Returns whether each lift touches a gap. A failing logger can leave very many gaps, so this goes
+// through them just once.
+fn touching(all: [Lift], gaps: [Gap]) -> List<Bool> {
+  claim result.size == all.size
+  claim if are_in_order(all) {
+    every i in 0..all.size { result[i] == touches_one_of(all[i], gaps) }
+  }
+
+  var found = List.filled(all.size, false)
+  for gap in gaps {
+    first = all.partition_point(lift => lift.to < gap.from)
+    past = all.partition_point(lift => lift.from <= gap.to)
+    for i in first..past { found[i] = true }
+  }
+
+  found
+}
+
+// Leaves out the bends that aren't notable, or are a corner's own. `actual` has all of the lap's
+// lifts.
+pub fn notable(
+  bends: [BendLift],
+  aligned: Trace,
+  actual: [Lift],
+  sections: [Section],
+) -> List<BendLift> {
+  claim every each in result { bends.has(each) and each.is_notable() }
+  claim if are_in_order(actual) {
+    every each in bends {
+      if each.is_notable() and each.end == place(aligned, each.lift.to) {
+        result.has(each)
+          == (each.kind is not :extra
+            or not leads_into_one_of(each.lift, sections, aligned, actual))
+      }
+    }
+  }
+
+  claim if are_in_track_order(bends) { are_in_track_order(result) }
+
+  bends.filter(bend => {
+    bend.is_notable() and not sections.any(section => bend.is_own(section, aligned, actual))
+  })
+}
+
+pub proof fn notable_is_worth_telling(
+  bend: BendLift,
+  own: [Lift],
+  aligned: Trace,
+  light: [BendLift],
+) {
+  require is_placed(bend, own, aligned), is_measured_against(bend, light)
+  claim bend.is_notable() == is_worth_telling(bend.lift, aligned, light)
+}
+
+// Two lifts don't overlap if one ends where the other begins.
+fn overlapping(bends: [BendLift], start: Int, end: Int) -> [BendLift] {
+  claim if are_in_track_order(bends) {
+    result == bends.filter(each => each.start < end and start < each.end)
+  }
+
+  rest = bends[bends.partition_point(each => each.end <= start)..]
+  rest[..rest.partition_point(each => each.start < end)]
+}
+
+// Returns those that begin at or after `start`, and before `end`.
+pub fn beginning_in(bends: [BendLift], start: Int, end: Int) -> [BendLift] {
+  claim if are_in_track_order(bends) { result == bends.filter(each => start <= each.start < end) }
+
+  rest = bends[bends.partition_point(each => each.start < start)..]
+  rest[..rest.partition_point(each => each.start < end)]
+}
