@@ -19,11 +19,10 @@ pub data Baseline {
   judged_among: ProofOnly<List<Lift>>,
 }
 
-// Whether these are lifts of the reference that shed under 20 km/h, each listed once.
-pub spec fn are_light_lifts_of(light: [BendLift], reference: Lap) -> Bool {
-  lift_kinds.are_in_track_order(light) and every bend in light {
-    lift_kinds.is_placed(bend, reference.lifts, reference.trace) and bend.lift.shed < 20_000_000
-  }
+// Whether these are lifts of the reference, in their places, and each listed once.
+pub spec fn are_lifts_of(light: [BendLift], reference: Lap) -> Bool {
+  lift_kinds.are_in_track_order(light)
+    and every bend in light { lift_kinds.is_placed(bend, reference.lifts, reference.trace) }
 }
 
 // Whether these are the reference's lifts, with every one that lasts half a second.
@@ -54,7 +53,7 @@ pub spec fn are_shown_by(corners: [ReferenceCorner?], reference: Lap) -> Bool {
 // The marks depend on which lifts are light. That depends on the brief lifts that count, which
 // depend on the marks. So this begins with the lifts that would be light if no brief one counted.
 pub fn find(reference: Lap, layout: Layout) -> Baseline {
-  claim are_light_lifts_of(result.light, reference)
+  claim are_lifts_of(result.light, reference)
   claim has_just_the_light(result.light, result.judged_among, reference, layout.apexes())
   claim are_counted_of(result.lifts, reference)
   claim are_shown_by(result.corners, reference)

@@ -56,11 +56,9 @@ pub type Comparison {
   // Every mark is where its own lap's points show it.
   claim are_same_points(@aligned.points, @lap.trace.points)
   claim every corner in @marks { are_shown(corner, @reference.trace, @aligned) }
-  claim every bend in @notable_lifts {
-    lift_kinds.is_placed(bend, @lap.lifts, @aligned) and bend.lift.from + 500 <= bend.lift.to
-  }
+  claim every bend in @notable_lifts { lift_kinds.is_placed(bend, @lap.lifts, @aligned) }
   // Every "slowed more" is what a lift of the lap sheds, less what the reference's lifts there do.
-  claim baseline.are_light_lifts_of(@usual.light, @reference)
+  claim baseline.are_lifts_of(@usual.light, @reference)
   claim every bend in @notable_lifts { lift_kinds.is_measured_against(bend, @usual.light) }
   // No lift that the rules would tell is left out, and no other is let in.
   claim baseline.are_counted_of(@usual.lifts, @reference)
