@@ -32,8 +32,7 @@ pub type Comparison {
   pub readonly timings: List<Timing>,
   // One for each section too, which is none if that isn't a corner.
   pub readonly marks: List<CornerMarks?>,
-  // The lap's extra lifts that are no corner's own, and the shared ones that slowed it more, in
-  // track order.
+  // The lap's extra lifts, and the shared ones that slowed it more, in track order.
   notable_lifts: List<BendLift>,
   usual: ProofOnly<Baseline>,
 }
@@ -56,7 +55,9 @@ pub type Comparison {
   // Every mark is where its own lap's points show it.
   claim are_same_points(@aligned.points, @lap.trace.points)
   claim every corner in @marks { are_shown(corner, @reference.trace, @aligned) }
-  claim every bend in @notable_lifts { lift_kinds.is_placed(bend, @lap.lifts, @aligned) }
+  claim every bend in @notable_lifts {
+    lift_kinds.is_placed(bend, @lap.lifts, @aligned) and bend.kind is not :own
+  }
   // Every "slowed more" is what a lift of the lap sheds, less what the reference's lifts there do.
   claim baseline.are_lifts_of(@usual.light, @reference)
   claim every bend in @notable_lifts { lift_kinds.is_measured_against(bend, @usual.light) }
@@ -113,18 +114,13 @@ pub fn Comparison.new(reference: Lap, lap: Lap) -> Comparison {
   timings = time_sections(layout, reference.trace, aligned)
   usual = baseline.find(reference, layout)
   bends = lift_kinds.find_bends(
-    reference.trace,
-    usual.lifts,
-    usual.light,
-    aligned,
-    lap.lifts,
-    layout.apexes(),
-    lap.gaps,
+    reference.trace, usual.lifts, usual.light, aligned, lap.lifts, layout, lap.gaps,
   )
-  found = mark_corners(layout, usual.corners, aligned, lap.lifts, bends, lap.gaps)
-  notable_lifts = lift_kinds.notable(bends, aligned, lap.lifts, layout.sections)
+  found = mark_corners(layout, usual.corners, aligned, bends, lap.gaps)
+  notable_lifts = lift_kinds.notable(bends)
   prove every bend in bends {
-    bend.is_notable() == lift_kinds.is_worth_telling(bend.lift, aligned, usual.light)
+    bend.is_notable()
+      == (lift_kinds.is_worth_telling(bend.lift, aligned, usual.light) and bend.kind is not :own)
   } by {
     lift_kinds.notable_is_worth_telling(bend, lap.lifts, aligned, usual.light)
   }
@@ -145,7 +141,6 @@ fn mark_corners(
   layout: Layout,
   references: [ReferenceCorner?],
   lap: Trace,
-  actual: [Lift],
   bends: [BendLift],
   gaps: [Gap],
 ) -> List<CornerMarks?> {
@@ -166,7 +161,8 @@ fn mark_corners(
     }
 
     before_apex = lift_kinds.beginning_in(bends, 0, corner.apex)
-    own = before_apex.last_items(1).first_where(bend => bend.is_own(section, lap, actual))
+    own = before_apex.last_items(1)
+      .first_where(bend => bend.kind is :own and section.start < bend.end)
     found = marks.find(lap, corner, usual.top, section, bends, last_lowest, own)
     last_lowest = found?.lowest_at else 0
 

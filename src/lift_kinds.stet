@@ -2,7 +2,7 @@
 // just its way through a corner that the reference lifts for too.
 import ./flaws { Gap }
 import ./lifts { Lift, are_in_order, km_h }
-import ./sections { Section }
+import ./sections { Layout, Section }
 import ./trace { Trace }
 
 part lift_kinds_spec
@@ -18,35 +18,23 @@ pub type Kind =
   | light
   // A lift of the compared lap, with how much more it sheds than the light ones that it overlaps.
   | shared(Int)
-  // A lift of the compared lap, where the reference has none that counts. It may yet be a corner's
-  // own.
+  // A lift of the compared lap that overlaps none of the reference's.
   | extra
+  // One that would be extra, but is how the lap took a corner. Only this kind takes any marks, and
+  // just that corner's.
+  | own
 
-// A lift that takes no marks, unless it `is_own` for a corner. `start` and `end` are its track
-// positions.
+// `start` and `end` are track positions.
 pub data BendLift { lift: Lift, start: Size, end: Size, kind: Kind, touches_gap: Bool = false }
 
-// A notable lift widens its section's zoom, and is told unless it touches missing samples. Neither
-// goes for one that's a corner's own.
+// A notable lift widens its section's zoom, and is told unless it touches missing samples.
 pub fn BendLift.is_notable(self) -> Bool {
   if @lift.is_brief() { return false }
   match @kind {
-    :light => false
+    :light | :own => false
     :shared(excess) => excess >= min_notable_excess
     :extra => true
   }
-}
-
-// Whether a lift that would be extra is the lap's lift for this section's corner.
-pub fn BendLift.is_own(self, section: Section, aligned: Trace, actual: [Lift]) -> Bool {
-  claim if are_in_order(actual) and @end == place(aligned, @lift.to) {
-    result == (@kind is :extra and leads_into(@lift, section, aligned, actual))
-  }
-
-  :corner(corner) = section.part else return false
-  if @kind is not :extra or not (section.start < @end <= corner.apex) { return false }
-  next = actual.get(actual.partition_point(other => other.from <= @lift.from))
-  next is not some(lift) or corner.apex < aligned.position_at(lift.from)
 }
 
 // Leaves out the brief lifts, apart from those that end at a corner's return to full throttle.
@@ -143,7 +131,7 @@ pub fn find_bends(
   light: [BendLift],
   aligned: Trace,
   actual: [Lift],
-  apexes: [Size],
+  layout: Layout,
   gaps: [Gap],
 ) -> List<BendLift> {
   claim every each in result { is_placed(each, actual, aligned) }
@@ -151,17 +139,24 @@ pub fn find_bends(
     every each in result { is_measured_against(each, light) }
   }
 
+  claim if are_in_order(actual) and are_in_track_order(light) {
+    every each in result {
+      (each.kind is :own) == is_corners_own(each.lift, aligned, actual, light, layout.sections)
+    }
+  }
+
   claim if are_in_order(actual) { are_in_track_order(result) }
   claim if are_in_order(actual) {
     every each in result { each.touches_gap == touches_one_of(each.lift, gaps) }
   }
 
-  claim if are_in_order(usual) and are_in_track_order(light) and is_ascending(apexes) {
+  claim if are_in_order(usual) and are_in_track_order(light) {
     every lift in actual {
-      includes(result, lift) == is_bend(lift, aligned, reference, usual, light, apexes)
+      includes(result, lift) == is_bend(lift, aligned, reference, usual, light, layout.apexes())
     }
   }
 
+  apexes = layout.apexes()
   others = without_light(usual, light)
   var found = List<BendLift>()
   for index, lift in actual {
@@ -170,7 +165,7 @@ pub fn find_bends(
     }
 
     invariant if are_in_order(actual) { are_in_track_order(found) }
-    invariant if are_in_order(usual) and are_in_track_order(light) and is_ascending(apexes) {
+    invariant if are_in_order(usual) and are_in_track_order(light) {
       every each in found { is_bend(each.lift, aligned, reference, usual, light, apexes) }
         and every i in 0..index {
           not is_bend(actual[i], aligned, reference, usual, light, apexes)
@@ -184,17 +179,32 @@ pub fn find_bends(
     // A brief one mustn't take a corner's marks where the reference's lift doesn't.
     if lift.is_brief() and met.is_empty() { continue }
     if overlaps_any(reference, others, start, end) or covers_any(start, end, apexes) { continue }
-    excess = lift.shed - met.sum(each => each.lift.shed)
-    found.push(BendLift {
-      lift,
-      start,
-      end,
-      kind: if met.is_empty() { :extra } else { :shared(excess) },
-    })
+    kind: Kind = if not met.is_empty() {
+      :shared(lift.shed - met.sum(each => each.lift.shed))
+    } else if leads_into_corner(lift, layout.sections, aligned, actual) {
+      :own
+    } else {
+      :extra
+    }
+
+    found.push(BendLift { lift, start, end, kind })
   }
 
   is_touched = touching(found.map(each => each.lift), gaps)
   List.filled_by(found.size, i => BendLift { ..found[i], touches_gap: is_touched[i] })
+}
+
+// Whether the lift ends in a corner's section, and is the lap's last before that apex.
+fn leads_into_corner(lift: Lift, sections: [Section], aligned: Trace, actual: [Lift]) -> Bool {
+  claim if are_in_order(actual) { result == leads_into_one_of(lift, sections, aligned, actual) }
+
+  end = aligned.position_at(lift.to)
+  next = actual.get(actual.partition_point(other => other.from <= lift.from))
+  next_start = next.map(other => aligned.position_at(other.from))
+  sections.any(section => {
+    :corner(corner) = section.part else return false
+    section.start < end <= corner.apex and (next_start is not some(start) or corner.apex < start)
+  })
 }
 
 fn without_light(usual: [Lift], light: [BendLift]) -> List<Lift> {
@@ -233,30 +243,12 @@ fn touching(all: [Lift], gaps: [Gap]) -> List<Bool> {
   found
 }
 
-// Leaves out the bends that aren't notable, or are a corner's own. `actual` has all of the lap's
-// lifts.
-pub fn notable(
-  bends: [BendLift],
-  aligned: Trace,
-  actual: [Lift],
-  sections: [Section],
-) -> List<BendLift> {
+pub fn notable(bends: [BendLift]) -> List<BendLift> {
   claim every each in result { bends.has(each) and each.is_notable() }
-  claim if are_in_order(actual) {
-    every each in bends {
-      if each.is_notable() and each.end == place(aligned, each.lift.to) {
-        result.has(each)
-          == (each.kind is not :extra
-            or not leads_into_one_of(each.lift, sections, aligned, actual))
-      }
-    }
-  }
-
+  claim every each in bends { result.has(each) == each.is_notable() }
   claim if are_in_track_order(bends) { are_in_track_order(result) }
 
-  bends.filter(bend => {
-    bend.is_notable() and not sections.any(section => bend.is_own(section, aligned, actual))
-  })
+  bends.filter(each => each.is_notable())
 }
 
 // Two lifts don't overlap if one ends where the other begins.

@@ -1,5 +1,6 @@
 // Returns when each light lift begins.
 import ./helpers { off_during, one_lap }
+import ./sections { Corner }
 
 fn light_among(periods: [(Int, Int)], apexes: [Size] = [], shed: Int = 0) -> List<Int> {
   reference = one_lap(9000, time => off_during(periods, time))
@@ -23,10 +24,17 @@ test "a light lift isn't the last to begin at or before an apex" {
   expect light_among(periods, [9999, 29_999, 90_000]) == [3000]
 }
 
+// Each corner's section starts at its apex, so no lift is its own.
 fn extra_in(usual: [(Int, Int)], apexes: [Size], gaps: [Gap] = []) -> List<BendLift> {
   reference = one_lap(9000, time => off_during(usual, time))
   lap = one_lap(9000, time => off_during([(3000, 4000)], time))
-  find_bends(reference.trace, reference.lifts, [], lap.trace, lap.lifts, apexes, gaps)
+  var layout = Layout.new(reference.trace.length())
+  for index, apex in apexes {
+    corner = Corner { number: index + 1, approach: 0, entry: apex, apex, exit_end: apex }
+    layout.begin(apex, :corner(corner))
+  }
+
+  find_bends(reference.trace, reference.lifts, [], lap.trace, lap.lifts, layout, gaps)
 }
 
 test "two lifts don't overlap if one ends where the other begins" {

@@ -62,11 +62,11 @@ pub spec fn includes(bends: [BendLift], lift: Lift) -> Bool {
   any bend in bends { bend.lift == lift }
 }
 
-// Whether this is one of a lap's own lifts, and starts and ends where the car was at those times.
-pub spec fn is_placed(bend: BendLift, own: [Lift], aligned: Trace) -> Bool {
+// Whether this is one of a lap's lifts, and starts and ends where the car was at those times.
+pub spec fn is_placed(bend: BendLift, all: [Lift], aligned: Trace) -> Bool {
   first = aligned.points.get(aligned.index_at_time(bend.lift.from))
   last = aligned.points.get(aligned.index_at_time(bend.lift.to))
-  own.has(bend.lift)
+  all.has(bend.lift)
     and first is some(point)
     and point.position == bend.start
     and last is some(other)
@@ -89,7 +89,7 @@ pub spec fn is_measured_against(bend: BendLift, light: [BendLift]) -> Bool {
   match bend.kind {
     :light => false
     :shared(excess) => met.size > 0 and excess == bend.lift.shed - met.sum(each => each.lift.shed)
-    :extra => met.size == 0
+    :extra | :own => met.size == 0
   }
 }
 
@@ -138,10 +138,10 @@ pub spec fn touches_one_of(lift: Lift, gaps: [Gap]) -> Bool {
 
 pub proof fn notable_is_worth_telling(
   bend: BendLift,
-  own: [Lift],
+  actual: [Lift],
   aligned: Trace,
   light: [BendLift],
 ) {
-  require is_placed(bend, own, aligned), is_measured_against(bend, light)
-  claim bend.is_notable() == is_worth_telling(bend.lift, aligned, light)
+  require is_placed(bend, actual, aligned), is_measured_against(bend, light)
+  claim bend.is_notable() == (is_worth_telling(bend.lift, aligned, light) and bend.kind is not :own)
 }
