@@ -1,6 +1,6 @@
 // How the reference took its corners and bends, which is the same whatever lap it's compared with.
 import ./laps { Lap }
-import ./lift_kinds { BendLift }
+import ./lift_kinds { ClassifiedLift }
 import ./lifts { Lift }
 import ./marks { Marks }
 import ./sections { Layout }
@@ -14,15 +14,15 @@ pub data Baseline {
   corners: List<ReferenceCorner?>,
   // These include the light ones, and its lift for each corner, however brief.
   lifts: List<Lift>,
-  light: List<BendLift>,
+  light: List<ClassifiedLift>,
   // The lifts that counted when the light ones were chosen.
   judged_among: ProofOnly<List<Lift>>,
 }
 
 // Whether these are lifts of the reference, in their places, and each listed once.
-pub spec fn are_lifts_of(light: [BendLift], reference: Lap) -> Bool {
+pub spec fn are_lifts_of(light: [ClassifiedLift], reference: Lap) -> Bool {
   lift_kinds.are_in_track_order(light)
-    and every bend in light { lift_kinds.is_placed(bend, reference.lifts, reference.trace) }
+    and every each in light { lift_kinds.is_placed(each, reference.lifts, reference.trace) }
 }
 
 // Whether these are the reference's lifts, with every one that lasts half a second.
@@ -34,7 +34,7 @@ pub spec fn are_counted_of(counted: [Lift], reference: Lap) -> Bool {
 
 // Whether `light` has just the lifts that are light, given which of the brief ones count.
 pub spec fn has_just_the_light(
-  light: [BendLift],
+  light: [ClassifiedLift],
   counted: [Lift],
   reference: Lap,
   apexes: [Size],
@@ -67,7 +67,7 @@ pub fn find(reference: Lap, layout: Layout) -> Baseline {
   Baseline { ..found, judged_among: proof_only(counted) }
 }
 
-fn with_light(reference: Lap, layout: Layout, take light: List<BendLift>) -> Baseline {
+fn with_light(reference: Lap, layout: Layout, take light: List<ClassifiedLift>) -> Baseline {
   claim result.light == old light
   claim are_shown_by(result.corners, reference)
   claim are_counted_of(result.lifts, reference)

@@ -8,7 +8,7 @@ fn baseline_of(braking: [(Int, Int)], off: [(Int, Int)]) -> Baseline {
   find(lap, corners.find_layout(lap))
 }
 
-fn Baseline.light_times(self) -> List<Int> { @light.map(bend => Int(bend.lift.from)) }
+fn Baseline.light_times(self) -> List<Int> { @light.map(each => Int(each.lift.from)) }
 
 const dab = dab_lap().braking
 

@@ -4,7 +4,7 @@ import ./baseline { Baseline, ReferenceCorner }
 import ./corners
 import ./flaws { Gap }
 import ./laps { Lap }
-import ./lift_kinds { BendLift }
+import ./lift_kinds { ClassifiedLift }
 import ./lifts { Lift }
 import ./marks { Marks }
 import ./recording { Recording, Sample }
@@ -33,7 +33,7 @@ pub type Comparison {
   // One for each section too, which is none if that isn't a corner.
   pub readonly marks: List<CornerMarks?>,
   // The lap's extra lifts, and the shared ones that slowed it more, in track order.
-  notable_lifts: List<BendLift>,
+  notable_lifts: List<ClassifiedLift>,
   usual: ProofOnly<Baseline>,
 }
   // A lap through the pits, or with missing samples, is never the reference.
@@ -55,32 +55,32 @@ pub type Comparison {
   // Every mark is where its own lap's points show it.
   claim are_same_points(@aligned.points, @lap.trace.points)
   claim every corner in @marks { are_shown(corner, @reference.trace, @aligned) }
-  claim every bend in @notable_lifts {
-    lift_kinds.is_placed(bend, @lap.lifts, @aligned) and bend.kind is not :own
+  claim every each in @notable_lifts {
+    lift_kinds.is_placed(each, @lap.lifts, @aligned) and each.kind is not :own
   }
   // Every "slowed more" is what a lift of the lap sheds, less what the reference's lifts there do.
   claim baseline.are_lifts_of(@usual.light, @reference)
-  claim every bend in @notable_lifts { lift_kinds.is_measured_against(bend, @usual.light) }
+  claim every each in @notable_lifts { lift_kinds.is_measured_against(each, @usual.light) }
   // No lift that the rules would tell is left out, and no other is let in.
   claim baseline.are_counted_of(@usual.lifts, @reference)
   claim baseline.has_just_the_light(@usual.light, @usual.judged_among, @reference, @layout.apexes())
   claim are_just_the_notable(@notable_lifts, @lap, @aligned, @reference, @usual, @layout)
 
 spec fn are_just_the_notable(
-  bends: [BendLift],
+  notable: [ClassifiedLift],
   lap: Lap,
   aligned: Trace,
   reference: Lap,
   usual: Baseline,
   layout: Layout,
 ) -> Bool {
-  lift_kinds.are_in_track_order(bends)
-    and every bend in bends {
-      bend.touches_gap == lift_kinds.touches_one_of(bend.lift, lap.gaps)
+  lift_kinds.are_in_track_order(notable)
+    and every each in notable {
+      each.touches_gap == lift_kinds.touches_one_of(each.lift, lap.gaps)
     }
     and every lift in lap.lifts {
-      lift_kinds.includes(bends, lift)
-        == (lift_kinds.is_bend(
+      lift_kinds.includes(notable, lift)
+        == (lift_kinds.has_kind(
           lift,
           aligned,
           reference.trace,
@@ -113,16 +113,16 @@ pub fn Comparison.new(reference: Lap, lap: Lap) -> Comparison {
   layout = corners.find_layout(reference)
   timings = time_sections(layout, reference.trace, aligned)
   usual = baseline.find(reference, layout)
-  bends = lift_kinds.find_bends(
+  classified = lift_kinds.classify(
     reference.trace, usual.lifts, usual.light, aligned, lap.lifts, layout, lap.gaps,
   )
-  found = mark_corners(layout, usual.corners, aligned, bends, lap.gaps)
-  notable_lifts = lift_kinds.notable(bends)
-  prove every bend in bends {
-    bend.is_notable()
-      == (lift_kinds.is_worth_telling(bend.lift, aligned, usual.light) and bend.kind is not :own)
+  found = mark_corners(layout, usual.corners, aligned, classified, lap.gaps)
+  notable_lifts = lift_kinds.notable(classified)
+  prove every each in classified {
+    each.is_notable()
+      == (lift_kinds.is_worth_telling(each.lift, aligned, usual.light) and each.kind is not :own)
   } by {
-    lift_kinds.notable_is_worth_telling(bend, lap.lifts, aligned, usual.light)
+    lift_kinds.notable_is_worth_telling(each, lap.lifts, aligned, usual.light)
   }
 
   Comparison {
@@ -141,7 +141,7 @@ fn mark_corners(
   layout: Layout,
   references: [ReferenceCorner?],
   lap: Trace,
-  bends: [BendLift],
+  classified: [ClassifiedLift],
   gaps: [Gap],
 ) -> List<CornerMarks?> {
   claim result.size == layout.sections.size
@@ -160,10 +160,10 @@ fn mark_corners(
       continue
     }
 
-    before_apex = lift_kinds.beginning_in(bends, 0, corner.apex)
+    before_apex = lift_kinds.beginning_in(classified, 0, corner.apex)
     own = before_apex.last_items(1)
-      .first_where(bend => bend.kind is :own and section.start < bend.end)
-    found = marks.find(lap, corner, usual.top, section, bends, last_lowest, own)
+      .first_where(each => each.kind is :own and section.start < each.end)
+    found = marks.find(lap, corner, usual.top, section, classified, last_lowest, own)
     last_lowest = found?.lowest_at else 0
 
     // The corner's own lift may begin before its section does.
@@ -210,10 +210,10 @@ fn time_sections(layout: Layout, reference: Trace, lap: Trace) -> List<Timing> {
 }
 
 // A lift belongs to the section in which it begins.
-pub fn Comparison.notable_lifts_in(self, index: Size) -> [BendLift] {
+pub fn Comparison.notable_lifts_in(self, index: Size) -> [ClassifiedLift] {
   require index < @layout.sections.size
-  claim result == @notable_lifts.filter(bend => {
-    @layout.sections[index].start <= bend.start < @layout.sections[index].end
+  claim result == @notable_lifts.filter(each => {
+    @layout.sections[index].start <= each.start < @layout.sections[index].end
   })
 
   section = @layout.sections[index]

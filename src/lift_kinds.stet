@@ -25,10 +25,16 @@ pub type Kind =
   | own
 
 // `start` and `end` are track positions.
-pub data BendLift { lift: Lift, start: Size, end: Size, kind: Kind, touches_gap: Bool = false }
+pub data ClassifiedLift {
+  lift: Lift,
+  start: Size,
+  end: Size,
+  kind: Kind,
+  touches_gap: Bool = false,
+}
 
 // A notable lift widens its section's zoom, and is told unless it touches missing samples.
-pub fn BendLift.is_notable(self) -> Bool {
+pub fn ClassifiedLift.is_notable(self) -> Bool {
   if @lift.is_brief() { return false }
   match @kind {
     :light | :own => false
@@ -59,7 +65,7 @@ pub fn counted(reference: Trace, all: [Lift], full_throttles: [Size]) -> List<Li
 }
 
 // Returns those of the reference's lifts that are light. Both lists are in track order.
-pub fn find_light(reference: Trace, usual: [Lift], apexes: [Size]) -> List<BendLift> {
+pub fn find_light(reference: Trace, usual: [Lift], apexes: [Size]) -> List<ClassifiedLift> {
   claim every each in result {
     is_placed(each, usual, reference) and each.lift.shed < 20_000_000
   }
@@ -71,7 +77,7 @@ pub fn find_light(reference: Trace, usual: [Lift], apexes: [Size]) -> List<BendL
     }
   }
 
-  var light = List<BendLift>()
+  var light = List<ClassifiedLift>()
   for index, lift in usual {
     invariant every each in light { is_placed(each, usual[..index], reference) }
     invariant if are_in_order(usual) { are_in_track_order(light) }
@@ -85,7 +91,7 @@ pub fn find_light(reference: Trace, usual: [Lift], apexes: [Size]) -> List<BendL
 
     if is_light_at(index, reference, usual, apexes) {
       (start, end) = (reference.position_at(lift.from), reference.position_at(lift.to))
-      light.push(BendLift { lift, start, end, kind: :light })
+      light.push(ClassifiedLift { lift, start, end, kind: :light })
     }
   }
 
@@ -125,15 +131,15 @@ fn covers_any(start: Int, end: Int, positions: [Size]) -> Bool {
 
 // Returns the lifts of the lap that cover no apex, and overlap none of the reference's `usual`
 // lifts but its `light` ones. Every list but `gaps` is in track order.
-pub fn find_bends(
+pub fn classify(
   reference: Trace,
   usual: [Lift],
-  light: [BendLift],
+  light: [ClassifiedLift],
   aligned: Trace,
   actual: [Lift],
   layout: Layout,
   gaps: [Gap],
-) -> List<BendLift> {
+) -> List<ClassifiedLift> {
   claim every each in result { is_placed(each, actual, aligned) }
   claim if are_in_track_order(light) {
     every each in result { is_measured_against(each, light) }
@@ -152,13 +158,13 @@ pub fn find_bends(
 
   claim if are_in_order(usual) and are_in_track_order(light) {
     every lift in actual {
-      includes(result, lift) == is_bend(lift, aligned, reference, usual, light, layout.apexes())
+      includes(result, lift) == has_kind(lift, aligned, reference, usual, light, layout.apexes())
     }
   }
 
   apexes = layout.apexes()
   others = without_light(usual, light)
-  var found = List<BendLift>()
+  var found = List<ClassifiedLift>()
   for index, lift in actual {
     invariant every each in found {
       is_placed(each, actual[..index], aligned) and not each.touches_gap
@@ -166,9 +172,11 @@ pub fn find_bends(
 
     invariant if are_in_order(actual) { are_in_track_order(found) }
     invariant if are_in_order(usual) and are_in_track_order(light) {
-      every each in found { is_bend(each.lift, aligned, reference, usual, light, apexes) }
+      every each in found {
+        has_kind(each.lift, aligned, reference, usual, light, apexes)
+      }
         and every i in 0..index {
-          not is_bend(actual[i], aligned, reference, usual, light, apexes)
+          not has_kind(actual[i], aligned, reference, usual, light, apexes)
             or includes(found, actual[i])
         }
     }
@@ -187,11 +195,11 @@ pub fn find_bends(
       :extra
     }
 
-    found.push(BendLift { lift, start, end, kind })
+    found.push(ClassifiedLift { lift, start, end, kind })
   }
 
   is_touched = touching(found.map(each => each.lift), gaps)
-  List.filled_by(found.size, i => BendLift { ..found[i], touches_gap: is_touched[i] })
+  List.filled_by(found.size, i => ClassifiedLift { ..found[i], touches_gap: is_touched[i] })
 }
 
 // Whether the lift ends in a corner's section, and is the lap's last before that apex.
@@ -207,7 +215,7 @@ fn leads_into_corner(lift: Lift, sections: [Section], aligned: Trace, actual: [L
   })
 }
 
-fn without_light(usual: [Lift], light: [BendLift]) -> List<Lift> {
+fn without_light(usual: [Lift], light: [ClassifiedLift]) -> List<Lift> {
   claim every lift in usual { includes(light, lift) or result.has(lift) }
   claim every lift in result { usual.has(lift) and not includes(light, lift) }
   claim if are_in_order(usual) { are_in_order(result) }
@@ -243,28 +251,28 @@ fn touching(all: [Lift], gaps: [Gap]) -> List<Bool> {
   found
 }
 
-pub fn notable(bends: [BendLift]) -> List<BendLift> {
-  claim every each in result { bends.has(each) and each.is_notable() }
-  claim every each in bends { result.has(each) == each.is_notable() }
-  claim if are_in_track_order(bends) { are_in_track_order(result) }
+pub fn notable(listed: [ClassifiedLift]) -> List<ClassifiedLift> {
+  claim every each in result { listed.has(each) and each.is_notable() }
+  claim every each in listed { result.has(each) == each.is_notable() }
+  claim if are_in_track_order(listed) { are_in_track_order(result) }
 
-  bends.filter(each => each.is_notable())
+  listed.filter(each => each.is_notable())
 }
 
 // Two lifts don't overlap if one ends where the other begins.
-fn overlapping(bends: [BendLift], start: Int, end: Int) -> [BendLift] {
-  claim if are_in_track_order(bends) {
-    result == bends.filter(each => each.start < end and start < each.end)
+fn overlapping(listed: [ClassifiedLift], start: Int, end: Int) -> [ClassifiedLift] {
+  claim if are_in_track_order(listed) {
+    result == listed.filter(each => each.start < end and start < each.end)
   }
 
-  rest = bends[bends.partition_point(each => each.end <= start)..]
+  rest = listed[listed.partition_point(each => each.end <= start)..]
   rest[..rest.partition_point(each => each.start < end)]
 }
 
 // Returns those that begin at or after `start`, and before `end`.
-pub fn beginning_in(bends: [BendLift], start: Int, end: Int) -> [BendLift] {
-  claim if are_in_track_order(bends) { result == bends.filter(each => start <= each.start < end) }
+pub fn beginning_in(listed: [ClassifiedLift], start: Int, end: Int) -> [ClassifiedLift] {
+  claim if are_in_track_order(listed) { result == listed.filter(each => start <= each.start < end) }
 
-  rest = bends[bends.partition_point(each => each.start < start)..]
+  rest = listed[listed.partition_point(each => each.start < start)..]
   rest[..rest.partition_point(each => each.start < end)]
 }

@@ -5,7 +5,7 @@ import ./sections { Corner }
 fn light_among(periods: [(Int, Int)], apexes: [Size] = [], shed: Int = 0) -> List<Int> {
   reference = one_lap(9000, time => off_during(periods, time))
   usual = reference.lifts.map(lift => Lift { ..lift, shed })
-  find_light(reference.trace, usual, apexes).map(bend => Int(bend.lift.from))
+  find_light(reference.trace, usual, apexes).map(each => Int(each.lift.from))
 }
 
 test "a light lift sheds under 20 km/h" {
@@ -25,7 +25,7 @@ test "a light lift isn't the last to begin at or before an apex" {
 }
 
 // Each corner's section starts at its apex, so no lift is its own.
-fn extra_in(usual: [(Int, Int)], apexes: [Size], gaps: [Gap] = []) -> List<BendLift> {
+fn extra_in(usual: [(Int, Int)], apexes: [Size], gaps: [Gap] = []) -> List<ClassifiedLift> {
   reference = one_lap(9000, time => off_during(usual, time))
   lap = one_lap(9000, time => off_during([(3000, 4000)], time))
   var layout = Layout.new(reference.trace.length())
@@ -34,7 +34,7 @@ fn extra_in(usual: [(Int, Int)], apexes: [Size], gaps: [Gap] = []) -> List<BendL
     layout.begin(apex, :corner(corner))
   }
 
-  find_bends(reference.trace, reference.lifts, [], lap.trace, lap.lifts, layout, gaps)
+  classify(reference.trace, reference.lifts, [], lap.trace, lap.lifts, layout, gaps)
 }
 
 test "two lifts don't overlap if one ends where the other begins" {

@@ -58,48 +58,50 @@ spec fn is_last_before(apex: Int, lift: Lift, reference: Trace, usual: [Lift]) -
   }
 }
 
-pub spec fn includes(bends: [BendLift], lift: Lift) -> Bool {
-  any bend in bends { bend.lift == lift }
+pub spec fn includes(listed: [ClassifiedLift], lift: Lift) -> Bool {
+  any classified in listed { classified.lift == lift }
 }
 
 // Whether this is one of a lap's lifts, and starts and ends where the car was at those times.
-pub spec fn is_placed(bend: BendLift, all: [Lift], aligned: Trace) -> Bool {
-  first = aligned.points.get(aligned.index_at_time(bend.lift.from))
-  last = aligned.points.get(aligned.index_at_time(bend.lift.to))
-  all.has(bend.lift)
+pub spec fn is_placed(classified: ClassifiedLift, all: [Lift], aligned: Trace) -> Bool {
+  first = aligned.points.get(aligned.index_at_time(classified.lift.from))
+  last = aligned.points.get(aligned.index_at_time(classified.lift.to))
+  all.has(classified.lift)
     and first is some(point)
-    and point.position == bend.start
+    and point.position == classified.start
     and last is some(other)
-    and other.position == bend.end
+    and other.position == classified.end
 }
 
-pub spec fn are_in_track_order(bends: [BendLift]) -> Bool {
-  every i in 0..bends.size {
+pub spec fn are_in_track_order(listed: [ClassifiedLift]) -> Bool {
+  every i in 0..listed.size {
     every j in 0..i {
-      bends[j].lift.to <= bends[i].lift.from
-        and bends[j].start <= bends[i].start
-        and bends[j].end <= bends[i].end
+      listed[j].lift.to <= listed[i].lift.from
+        and listed[j].start <= listed[i].start
+        and listed[j].end <= listed[i].end
     }
   }
 }
 
 // Whether it's shared just if it overlaps a light lift, and by what it sheds beyond all of those.
-pub spec fn is_measured_against(bend: BendLift, light: [BendLift]) -> Bool {
-  met = light.filter(each => each.start < bend.end and bend.start < each.end)
-  match bend.kind {
+pub spec fn is_measured_against(classified: ClassifiedLift, light: [ClassifiedLift]) -> Bool {
+  met = light.filter(each => each.start < classified.end and classified.start < each.end)
+  match classified.kind {
     :light => false
-    :shared(excess) => met.size > 0 and excess == bend.lift.shed - met.sum(each => each.lift.shed)
+    :shared(excess) =>
+      met.size > 0 and excess == classified.lift.shed - met.sum(each => each.lift.shed)
     :extra | :own => met.size == 0
   }
 }
 
-// Whether this lift of the compared lap is extra or shared, or would be shared if it were longer.
-pub spec fn is_bend(
+// Whether this lift of the compared lap is extra, shared or a corner's own, or would be shared if
+// it were longer.
+pub spec fn has_kind(
   lift: Lift,
   aligned: Trace,
   reference: Trace,
   usual: [Lift],
-  light: [BendLift],
+  light: [ClassifiedLift],
   apexes: [Size],
 ) -> Bool {
   (start, end) = (place(aligned, lift.from), place(aligned, lift.to))
@@ -113,7 +115,7 @@ pub spec fn is_bend(
 
 // Whether it's long enough to tell, and either extra or sheds 2 km/h more than the light lifts
 // there.
-pub spec fn is_worth_telling(lift: Lift, aligned: Trace, light: [BendLift]) -> Bool {
+pub spec fn is_worth_telling(lift: Lift, aligned: Trace, light: [ClassifiedLift]) -> Bool {
   (start, end) = (place(aligned, lift.from), place(aligned, lift.to))
   met = light.filter(each => each.start < end and start < each.end)
   is_long(lift) and (met.size == 0 or lift.shed - met.sum(each => each.lift.shed) >= 2_000_000)
@@ -124,7 +126,7 @@ pub spec fn is_corners_own(
   lift: Lift,
   aligned: Trace,
   actual: [Lift],
-  light: [BendLift],
+  light: [ClassifiedLift],
   sections: [Section],
 ) -> Bool {
   (start, end) = (place(aligned, lift.from), place(aligned, lift.to))
@@ -137,11 +139,12 @@ pub spec fn touches_one_of(lift: Lift, gaps: [Gap]) -> Bool {
 }
 
 pub proof fn notable_is_worth_telling(
-  bend: BendLift,
+  classified: ClassifiedLift,
   actual: [Lift],
   aligned: Trace,
-  light: [BendLift],
+  light: [ClassifiedLift],
 ) {
-  require is_placed(bend, actual, aligned), is_measured_against(bend, light)
-  claim bend.is_notable() == (is_worth_telling(bend.lift, aligned, light) and bend.kind is not :own)
+  require is_placed(classified, actual, aligned), is_measured_against(classified, light)
+  claim classified.is_notable()
+    == (is_worth_telling(classified.lift, aligned, light) and classified.kind is not :own)
 }

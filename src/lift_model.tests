@@ -4,7 +4,7 @@ import ./comparison { Comparison }
 import ./wheel_locks
 import ./helpers { compare, ramp, record }
 import ./laps
-import ./lift_kinds { BendLift }
+import ./lift_kinds { ClassifiedLift }
 import ./lifts { Lift }
 import ./marks
 import ./recording { Line, Reading, Sample }
@@ -127,7 +127,7 @@ fn model_light(counted: [ModelLift], apexes: [Size]) -> List<ModelLift> {
 // Where the reference gets back to full throttle, if these lifts take no marks.
 fn returns_without(both: Comparison, light: [ModelLift]) -> List<Size> {
   trace = both.reference.trace
-  bends = light.map(each => BendLift {
+  classified = light.map(each => ClassifiedLift {
     lift: Lift { from: each.from, to: each.to, is_braked: false, shed: 0 },
     start: each.start,
     end: each.end,
@@ -136,7 +136,7 @@ fn returns_without(both: Comparison, light: [ModelLift]) -> List<Size> {
 
   both.layout.sections.filter_map(section => {
     :corner(corner) = section.part else return none
-    (try marks.find(trace, corner, corner.entry, section, bends)).full_throttle.position()
+    (try marks.find(trace, corner, corner.entry, section, classified)).full_throttle.position()
   })
 }
 

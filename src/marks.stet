@@ -1,7 +1,7 @@
 // Finds how a lap took a corner: where it braked, was slowest and got back to full throttle.
 import ./wheel_locks
 import ./goes
-import ./lift_kinds { BendLift }
+import ./lift_kinds { ClassifiedLift }
 import ./lifts { Lift }
 import ./own_dip { Landmarks, OwnDip }
 import ./sections { Corner, Section }
@@ -72,7 +72,7 @@ type Search {
   exit_end: Size,
   limit: Size,
   // The bend lifts between the approach and the apex.
-  earlier: [BendLift],
+  earlier: [ClassifiedLift],
   own: Lift?,
 }
 
@@ -88,9 +88,9 @@ pub fn find(
   corner: Corner,
   top: Size,
   section: Section,
-  bends: [BendLift],
+  bends: [ClassifiedLift],
   last_lowest: Size = 0,
-  own: BendLift? = none,
+  own: ClassifiedLift? = none,
 ) -> Marks? {
   claim if result is some(found) { are_shown(found, trace.points) }
   claim (result is none) == every point in trace.points { not point.is_sample }
@@ -128,7 +128,7 @@ pub fn find(
 
 // Returns where the reference's top speed before the corner ends. That's the corner's entry, unless
 // a light lift comes first, or is what ends it. Then the top speed counts again from that lift.
-pub fn top_past_light_lifts(reference: Trace, corner: Corner, light: [BendLift]) -> Size {
+pub fn top_past_light_lifts(reference: Trace, corner: Corner, light: [ClassifiedLift]) -> Size {
   earlier = lift_kinds.beginning_in(light, corner.approach, corner.apex)
   if earlier.is_empty() { return corner.entry }
   (approach, apex) = (reference.index_at(corner.approach), reference.index_at(corner.apex))

@@ -165,7 +165,7 @@ test "whatever the pedals do, a mark is at a sample where its pedal goes down" (
 fn with_extra(brake: [(Int, Int)], throttle: [(Int, Int)], extra: [(Int, Int)]) -> Marks {
   Driven { trace: lap, section, .. } = drive(brake, throttle)
   :corner(corner) = section.part else panic("the second section is the corner")
-  find(lap, corner, corner.entry, section, extra.map(((from, to)) => BendLift {
+  find(lap, corner, corner.entry, section, extra.map(((from, to)) => ClassifiedLift {
     lift: Lift { from, to, is_braked: true, shed: 0 },
     start: lap.position_at(from),
     end: lap.position_at(to),

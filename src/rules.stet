@@ -167,13 +167,13 @@ pub proof fn lift_where_reference_is_flat_out_is_listed(both: Comparison, lift: 
         <= lift_kinds.place(both.reference.trace, other.from)
   }
 
-  claim any bend in both.notable_lifts_in(index) { bend.lift == lift and bend.kind is :extra }
+  claim any each in both.notable_lifts_in(index) { each.lift == lift and each.kind is :extra }
 
   (start, end) =
     (lift_kinds.place(both.aligned, lift.from), lift_kinds.place(both.aligned, lift.to))
   prove every each in both.usual.light { not (each.start < end and start < each.end) }
   prove lift_kinds.is_worth_telling(lift, both.aligned, both.usual.light)
-  prove lift_kinds.is_bend(
+  prove lift_kinds.has_kind(
     lift,
     both.aligned,
     both.reference.trace,
@@ -182,12 +182,12 @@ pub proof fn lift_where_reference_is_flat_out_is_listed(both: Comparison, lift: 
     both.layout.apexes(),
   )
   prove lift_kinds.includes(both.notable_lifts, lift)
-  prove every bend in both.notable_lifts {
-    if bend.lift == lift {
-      bend.start == start
-        and bend.end == end
-        and bend.kind is :extra
-        and both.notable_lifts_in(index).has(bend)
+  prove every each in both.notable_lifts {
+    if each.lift == lift {
+      each.start == start
+        and each.end == end
+        and each.kind is :extra
+        and both.notable_lifts_in(index).has(each)
     }
   }
 }

@@ -3,7 +3,7 @@ import printf
 import unicode
 import ./alignment { AlignedLine, Stretch }
 import ./comparison { Comparison }
-import ./lift_kinds { BendLift }
+import ./lift_kinds { ClassifiedLift }
 import ./lifts { km_h }
 import ./marks { Marks, Onset }
 import ./recording { SpeedScale }
@@ -56,18 +56,18 @@ fn factor(scale: SpeedScale) -> Text {
 
 // Says what the lap did differently from the reference in this section.
 pub fn how(both: Comparison, section: Size) -> Text {
-  told = both.notable_lifts_in(section).filter(bend => not bend.touches_gap).map(bend_lift)
+  told = both.notable_lifts_in(section).filter(each => not each.touches_gap).map(lift_words)
   corner = both.marks[section] else return told.join(", ")
   lap = corner.lap else return "samples are missing here"
   found = differences(corner.reference, lap) + told
   if found.is_empty() { "much the same" } else { found.join(", ") }
 }
 
-fn bend_lift(bend: BendLift) -> Text {
-  place = metres(bend.start)
-  if bend.kind is :shared(excess) { return "slowed {speed(excess)} more at {place}" }
+fn lift_words(told: ClassifiedLift) -> Text {
+  place = metres(told.start)
+  if told.kind is :shared(excess) { return "slowed {speed(excess)} more at {place}" }
 
-  "{if bend.lift.is_braked { "braked" } else { "lifted" }} at {place}"
+  "{if told.lift.is_braked { "braked" } else { "lifted" }} at {place}"
 }
 
 fn differences(reference: Marks, lap: Marks) -> List<Text> {
