@@ -2,11 +2,11 @@
 import ./laps { Lap }
 import ./lift_kinds { ClassifiedLift }
 import ./lifts { Lift }
-import ./marks { Marks }
+import ./marks { Marks, Site }
 import ./sections { Layout }
 
-// How the reference took one corner. `top` is the track position where its top speed ends.
-pub data ReferenceCorner { marks: Marks, top: Size }
+// How the reference took one corner, and where any lap's marks are looked for there.
+pub data ReferenceCorner { site: Site, marks: Marks }
 
 pub data Baseline {
   // One for each of the layout's sections, which is none if that isn't a corner or the lap has no
@@ -74,9 +74,8 @@ fn with_light(reference: Lap, layout: Layout, take light: List<ClassifiedLift>) 
 
   trace = reference.trace
   corners = layout.sections.map(section => {
-    :corner(corner) = section.part else return none
-    top = marks.top_past_light_lifts(trace, corner, light)
-    ReferenceCorner { marks: try marks.find(trace, corner, top, section, light), top }
+    site = Site.of(trace, section, light) else return none
+    ReferenceCorner { site, marks: try marks.find(trace, site, light) }
   })
 
   returns = corners.filter_map(corner => (try corner).marks.full_throttle.position())

@@ -6,9 +6,9 @@ import ./flaws { Gap }
 import ./laps { Lap }
 import ./lift_kinds { ClassifiedLift }
 import ./lifts { Lift }
-import ./marks { Marks }
+import ./marks { Marks, Site }
 import ./recording { Recording, Sample }
-import ./sections { Corner, Layout, Section }
+import ./sections { Layout, Section }
 import ./trace { Point, Trace, are_same_points, follows_samples }
 
 part rules
@@ -154,32 +154,33 @@ fn mark_corners(
   }
 
   var all = List<CornerMarks?>(), last_lowest = 0
-  for index, section in layout.sections {
-    (:corner(corner), some(usual)) = (section.part, references[index]) else {
+  for index in 0..layout.sections.size {
+    usual = references[index] else {
       all.push(none)
       continue
     }
 
-    before_apex = lift_kinds.beginning_in(classified, 0, corner.apex)
-    own = before_apex.last_items(1)
-      .first_where(each => each.kind is :own and section.start < each.end)
-    found = marks.find(lap, corner, usual.top, section, classified, last_lowest, own)
+    found = marks.find(lap, usual.site, classified, last_lowest)
     last_lowest = found?.lowest_at else 0
-
-    // The corner's own lift may begin before its section does.
-    searched = Section { ..section, start: min(section.start, own?.start else section.start) }
-    is_sure = found is some(each) and not has_gap(each, searched, corner, lap, gaps)
+    is_sure = found is some(each) and not has_gap(each, usual.site, lap, classified, gaps)
     all.push(CornerMarks { reference: usual.marks, lap: if is_sure { found } else { none } })
   }
 
   all
 }
 
-// A gap could hide the real braking point or lowest speed, anywhere that they were looked for.
-fn has_gap(found: Marks, section: Section, corner: Corner, lap: Trace, gaps: [Gap]) -> Bool {
-  start = min(section.start, found.lowest_at)
+// A gap could hide the real braking point or lowest speed, anywhere that they were looked for. The
+// corner's own lift may begin before its section does.
+fn has_gap(
+  found: Marks,
+  site: Site,
+  lap: Trace,
+  classified: [ClassifiedLift],
+  gaps: [Gap],
+) -> Bool {
+  start = min(min(site.start, site.own_lift(classified)?.start else site.start), found.lowest_at)
   from = lap.time_at(min(start, found.braking.position() else start))
-  to = lap.time_at(max(section.end, found.full_throttle.position() else corner.exit_end))
+  to = lap.time_at(max(site.end, found.full_throttle.position() else site.corner.exit_end))
   gaps.any(gap => gap.from <= to and from <= gap.to)
 }
 

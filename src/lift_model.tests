@@ -135,8 +135,8 @@ fn returns_without(both: Comparison, light: [ModelLift]) -> List<Size> {
   })
 
   both.layout.sections.filter_map(section => {
-    :corner(corner) = section.part else return none
-    (try marks.find(trace, corner, corner.entry, section, classified)).full_throttle.position()
+    site = try marks.Site.of(trace, section, [])
+    (try marks.find(trace, site, classified)).full_throttle.position()
   })
 }
 

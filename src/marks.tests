@@ -1,6 +1,6 @@
 import ./corners
 import ./helpers { Drive, Lock, coasting, file_of, is_within, one_lap, opened, plain_lap, ramp }
-import ./laps
+import ./laps { Lap }
 import ./recording { Reading, Recording, Sample }
 import ./screens { marks_of, rows_of, screen_of, table_of, zoom_of }
 
@@ -9,7 +9,7 @@ fn usual_speed(time: Int) -> F64 {
   ramp([(0, 150.0), (5000, 200.0), (8000, 80.0), (15_000, 200.0)], time)
 }
 
-type Driven { trace: Trace, section: Section, marks: Marks }
+type Driven { trace: Trace, site: Site, marks: Marks }
 
 // Each pedal is fully down during its periods.
 fn drive(brake: [(Int, Int)], throttle: [(Int, Int)], locks_at: Int? = none) -> Driven {
@@ -19,10 +19,13 @@ fn drive(brake: [(Int, Int)], throttle: [(Int, Int)], locks_at: Int? = none) -> 
     brake: if is_within(brake, time) { 100.0 } else { 0.0 },
   })
 
-  section = corners.find_layout(lap).sections[1]
-  :corner(corner) = section.part else panic("the second section is the corner")
-  found = find(lap.trace, corner, corner.entry, section, []) else panic("it has samples")
-  Driven { trace: lap.trace, section, marks: found }
+  mark_only_corner(lap)
+}
+
+fn mark_only_corner(lap: Lap) -> Driven {
+  [_, section] = corners.find_layout(lap).sections else panic("it has one corner")
+  site = Site.of(lap.trace, section, []) else panic("the second section is the corner")
+  Driven { trace: lap.trace, site, marks: find(lap.trace, site, []) else panic("it has samples") }
 }
 
 fn Driven.at(self, time: Size) -> Onset { :at(@trace.point_at_time(time).position) }
@@ -123,10 +126,7 @@ test "wherever a wheel locks, the lowest speed is the car's own" (lock: Lock) {
   }
 
   for time in [0, 15_000] { session.add_crossing(time, :finish) }
-  lap = laps.split(session)[0]
-  [_, section] = corners.find_layout(lap).sections else panic("it has one corner")
-  :corner(corner) = section.part else panic("the second section is the corner")
-  found = find(lap.trace, corner, corner.entry, section, []) else panic("it has samples")
+  found = mark_only_corner(laps.split(session)[0]).marks
 
   // The viewer calls anything under 2 km/h the same. If the samples catch only the edge of a lock,
   // it can pass for a sharp apex, which may be 5 km/h under the steady speed.
@@ -163,9 +163,8 @@ test "whatever the pedals do, a mark is at a sample where its pedal goes down" (
 
 // The corner's marks for a lap with these pedals, given that its lifts in `extra` are extra ones.
 fn with_extra(brake: [(Int, Int)], throttle: [(Int, Int)], extra: [(Int, Int)]) -> Marks {
-  Driven { trace: lap, section, .. } = drive(brake, throttle)
-  :corner(corner) = section.part else panic("the second section is the corner")
-  find(lap, corner, corner.entry, section, extra.map(((from, to)) => ClassifiedLift {
+  Driven { trace: lap, site, .. } = drive(brake, throttle)
+  find(lap, site, extra.map(((from, to)) => ClassifiedLift {
     lift: Lift { from, to, is_braked: true, shed: 0 },
     start: lap.position_at(from),
     end: lap.position_at(to),
