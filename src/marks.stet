@@ -1,14 +1,13 @@
 // Finds how a lap took a corner: where it braked, was slowest and got back to full throttle.
 import ./wheel_locks
-import ./goes
 import ./lift_kinds { ClassifiedLift }
 import ./lifts { Lift }
-import ./own_dip { Landmarks, OwnDip }
+import ./own_dip { Landmarks, OwnDip, min_change, min_straight_ms }
 import ./sections { Corner, Section }
 import ./speed_shape { end_of_top_speed }
 import ./trace { Point, Trace, steadying_ms }
 
-part mark_search
+part mark_search, braking
 
 // A shorter stab, such as the blip of a downshift, isn't a return to full throttle.
 const full_throttle_hold_ms = 300
@@ -169,115 +168,6 @@ fn slowest_near(trace: Trace, points: [Point], time: Size) -> Size {
 fn within(points: [Point], time: Size, reach: Size) -> (Size, Size) {
   first = points.partition_point(point => point.time < time - reach)
   (first, points.partition_point(point => point.time <= time + reach))
-}
-
-// Returns the index from which the lap is clear of the last corner, and of any bend lift since.
-fn start_of_approach(search: Search, lowest: Size) -> Size {
-  latest = min(search.index_at(search.site.top_speed_end), lowest)
-  last_bend = search.earlier.last_where(bend => search.trace.index_at_time(bend.lift.to) <= latest)
-  last_bend.map(bend => settled_after(search.trace, bend.lift, latest)) else search.first_index
-}
-
-// A lap may never regain the speed that it had before a bend lift, or may do so late. So with
-// one, its top speed counts from that lift, and ends no later than the reference's does.
-fn top_speed_on_approach(search: Search, lowest: Size) -> Size {
-  (first, latest) =
-    (start_of_approach(search, lowest), min(search.index_at(search.site.top_speed_end), lowest))
-  speeds =
-    search.trace.steady_speeds(first, if search.earlier.is_empty() { lowest } else { latest })
-  first + end_of_top_speed(speeds, 0, speeds.size - 1)
-}
-
-// The search starts from the lap's top speed, which skips a tap of the brake on the straight. But
-// it never skips all of the braking in the corner's own lift, though the car may regain its speed.
-fn start_of_braking_search(search: Search, lowest: Size) -> Size {
-  top = top_speed_on_approach(search, lowest)
-  own = search.own else return top
-  (first, past) = (search.trace.index_at_time(own.from), search.trace.index_at_time(own.to))
-  is_skipped = own.is_braked and not search.trace.points[min(top, past)..past].any(is_braking)
-  if is_skipped { first } else { top }
-}
-
-fn braking_point(search: Search, dip: OwnDip) -> Onset {
-  claim is_braking_point(result, search.trace.points)
-
-  // A brake that hardly slows the car can be over before its top speed ends. It still counts if it
-  // comes after the reference's, or starts the dip.
-  way_in = search.trace.points[..=dip.bottom]
-  after_top = first_press(way_in, start_of_braking_search(search, dip.bottom), search.ignored)
-    else first_press(
-      way_in,
-      min(
-        min(
-          search.index_at(search.site.top_speed_end),
-          dip.dab else search.index_at(search.site.top_speed_end),
-        ),
-        dip.bottom,
-      ),
-      search.ignored,
-    )
-    else return :absent
-
-  // The top speed doesn't tell one go from another. The corner's own lift never gives way.
-  from = min(start_of_approach(search, dip.bottom), after_top)
-  presses = list_presses(way_in, from, after_top, search.ignored)
-  first_go = goes.find_first(search.trace, presses, after_top, dip.first)
-  pressed = if search.own?.is_braked == true {
-    min(first_go else after_top, after_top)
-  } else {
-    first_go else return :absent
-  }
-
-  found = onset(
-    search.trace.points,
-    search.index_at(search.site.corner.approach),
-    pressed,
-    is_braking,
-    [],
-  )
-
-  // If the brake has been held since a bend lift, no sample shows a press for this corner.
-  is_held = found is :at(position)
-    and search.earlier.any(each => position < each.end <= search.trace.points[pressed].position)
-  if is_held { :already } else { found }
-}
-
-// The points end at the lowest speed. A tap gives way to any later press that comes before that.
-fn first_press(points: [Point], from: Size, ignored: [Period]) -> Size? {
-  var pressed = try next_press(points, from, ignored)
-  while end_of_tap(points, pressed) is some(released) {
-    pressed = next_press(points[..points.size - 1], released, ignored) else break
-  }
-
-  pressed
-}
-
-// Returns the press that's down at `chosen`, and any others but taps that begin after `first` and
-// before the last of the points.
-fn list_presses(points: [Point], first: Size, chosen: Size, ignored: [Period]) -> List<goes.Press> {
-  var presses = List<goes.Press>(), to = first
-  while next_press(points, to, ignored) is some(from) {
-    to = from + (points[from..].find_where(point => not is_braking(point)) else points.size - from)
-    is_held = from == first or is_braking(points[from - 1])
-    is_go = not is_held and from < points.size - 1 and not points[from..to].all(is_full_throttle)
-    if is_go or from <= chosen < to { presses.push(goes.Press { from, to }) }
-  }
-
-  presses
-}
-
-// Returns where the brake comes up, if it's down at `pressed` and the throttle is full throughout
-// that press.
-fn end_of_tap(points: [Point], pressed: Size) -> Size? {
-  after = pressed + (try points[pressed..].find_where(point => pedals(point) is not :both))
-  before = points[..pressed].last_where(point => pedals(point) is not :both)
-  is_tap = not is_braking(points[after]) and not (before is some(point) and is_braking(point))
-  if is_tap { after } else { none }
-}
-
-fn next_press(points: [Point], from: Size, ignored: [Period]) -> Size? {
-  from
-    + (try points[from..].find_where(point => is_braking(point) and not is_during(ignored, point)))
 }
 
 fn return_to_full_throttle(search: Search, dip: OwnDip) -> Onset {

@@ -46,8 +46,8 @@ test "a tap on the straight, or a second press, isn't the braking point" {
 type Wait = Int where 1 <= it <= 12
 type Length = Int where 1 <= it <= 12
 type Offset = Int where -1 <= it <= 12
-data Press { wait: Wait, length: Length, lifted_at: Offset? }
-type Presses = List<Press> where it.size <= 6
+data DrawnPress { wait: Wait, length: Length, lifted_at: Offset? }
+type Presses = List<DrawnPress> where it.size <= 6
 
 test "the braking point is the first press that isn't all at full throttle, or else the last" (
   presses: Presses,
