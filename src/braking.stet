@@ -6,6 +6,9 @@
 // Speeds are in km/h, and a press is known by the index of a point at which the brake is down.
 part of marks
 
+// A dab of the brake can be over before the car has lost `min_change`, but by no longer than this.
+const max_lag_ms = 500
+
 fn braking_point(search: Search, dip: OwnDip) -> Onset {
   claim is_braking_point(result, search.trace.points)
 
@@ -62,6 +65,15 @@ fn press_from(search: Search, dip: OwnDip, from: Size) -> Size? {
   (way_in, usual) = (search.trace.points[..=dip.bottom], reference_top_speed(search, dip))
   first_press(way_in, from, search.ignored)
     else first_press(way_in, min(usual, dip.dab else usual), search.ignored)
+}
+
+// Returns the dab that begins a dip whose top is at `top`: where the lap last braked, off the
+// throttle, if its speed fell all the way from there.
+fn dab_before(points: [Point], top: Size) -> Size? {
+  from = points.partition_point(point => point.time < points[top].time - max_lag_ms)
+  dab = from + (try points[from..=top].find_last_where(is_braking_alone))
+  speed = points[dab].reading.speed
+  if points[dab + 1..=top].all(point => point.reading.speed < speed) { dab } else { none }
 }
 
 // The points end at the lowest speed. A tap gives way to any later press that comes before that.
