@@ -2,7 +2,7 @@
 import ./alignment
 import ./baseline { Baseline, ReferenceCorner }
 import ./corners
-import ./flaws { Gap }
+import ./missing_samples { Gap }
 import ./laps { Lap }
 import ./lift_kinds { ClassifiedLift }
 import ./lifts { Lift }

@@ -1,6 +1,6 @@
 // The two files that `--against` opens: how their speed sensors compare, and why they're refused.
 import system { unquoted_line }
-import ./flaws
+import ./lap_lengths
 import ./laps { Lap }
 import ./recording { SpeedScale }
 import ./wording
@@ -45,7 +45,7 @@ pub fn find_scale(a: [Lap], b: [Lap], names: Names) -> SpeedScale? {
   }
 
   (to, from) = try track_lengths(a, b)
-  if not flaws.is_near_length(from, to) { fail OtherTrack { names, a: to, b: from } }
+  if not lap_lengths.is_near_length(from, to) { fail OtherTrack { names, a: to, b: from } }
   SpeedScale { to, from }
 }
 

@@ -124,7 +124,7 @@ fn drive_of(kind: Kind) -> Drive {
   }
 }
 
-fn verdicts(all: [Lap]) -> List<(Size, Size, flaws.Flaw?)> {
+fn verdicts(all: [Lap]) -> List<(Size, Size, laps.Flaw?)> {
   all.map(lap => (lap.number, lap.time(), lap.flaw()))
 }
 

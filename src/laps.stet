@@ -1,12 +1,21 @@
 // Splits a session into laps, and measures each one's distance from its speed.
 import ./wheel_locks
-import ./flaws { Cadence, Flaw, Gap }
+import ./lap_lengths
+import ./missing_samples { Cadence, Gap }
+import ./pit_laps
 import ./lifts { Lift }
 import ./recording { Millis, Reading, Recording, SectorCrossing }
 import ./trace { Point, Trace, follows_samples }
 
 // The point of a lap's trace at which it crossed a sector line.
 pub data Split { line: Int, index: Size }
+
+// What makes a lap unfit to be the reference.
+pub table Flaw    | description: Str {
+  pits            | "through the pits"
+  missing_samples | "missing samples"
+  not_one_circuit | "not one circuit"
+}
 
 // Which file a lap came from.
 pub table Source | letter: Str {
@@ -80,8 +89,8 @@ spec fn is_true_to(lap: Lap, session: Recording, cadence: Cadence, index: Size) 
   (some(start), some(end)) =
     (session.finishes.get(index), session.finishes.get(index + 1)) else return false
   is_measured_from(lap, session, index)
-    and lap.is_pit_lap == flaws.visits_pits(session.pit_crossings, start, end)
-    and lap.gaps.is_empty() == flaws.has_every_sample(session, cadence, index)
+    and lap.is_pit_lap == pit_laps.visits_pits(session.pit_crossings, start, end)
+    and lap.gaps.is_empty() == missing_samples.has_every_sample(session, cadence, index)
 }
 
 // Whether the lap's time, points, splits and lifts are what the recording shows for its lap
@@ -120,7 +129,10 @@ pub fn split(session: Recording, source: Source = :only_file) -> List<Lap> {
   claim result.size
     == if session.samples.is_empty() { 0 } else { max(session.finishes.size - 1, 0) }
   claim result.is_empty() == not has_any(session)
-  claim every i in 0..result.size { is_true_to(result[i], session, flaws.cadence(session), i) }
+  claim every i in 0..result.size {
+    is_true_to(result[i], session, missing_samples.cadence(session), i)
+  }
+
   claim every i in 0..result.size { result[i].source == source and result[i].number == i + 1 }
 
   // However the usual interval was found, a lap with no gaps has no long wait for a sample.
@@ -146,14 +158,14 @@ pub fn split(session: Recording, source: Source = :only_file) -> List<Lap> {
   }
 
   if session.samples.is_empty() { return [] }
-  cadence = flaws.cadence(session)
+  cadence = missing_samples.cadence(session)
   var laps = List<Lap>()
   for index in 0..session.finishes.size - 1 { laps.push(cut_lap(session, source, cadence, index)) }
 
   usual = track_length(laps) else return laps
   lengths = laps.map(lap => lap.trace.length())
   for index, edit lap in laps {
-    if not flaws.is_whole_circuit(lengths, index, usual) { lap.is_one_circuit = false }
+    if not lap_lengths.is_whole_circuit(lengths, index, usual) { lap.is_one_circuit = false }
   }
 
   laps
@@ -161,7 +173,7 @@ pub fn split(session: Recording, source: Source = :only_file) -> List<Lap> {
 
 // Returns the track's length by one file's laps, or none if none of them has a say.
 pub fn track_length(laps: [Lap]) -> Size? {
-  flaws.usual_length(laps.filter_map(lap => lap.track_length()))
+  lap_lengths.usual_length(laps.filter_map(lap => lap.track_length()))
 }
 
 // Returns the length of the lap that gives the track's, without rounding each step to a millimetre.
@@ -180,7 +192,9 @@ pub fn unrounded_track_length(laps: [Lap]) -> Size? {
 
 // Returns the track's length by this lap, unless the lap itself gives a reason to doubt that.
 fn Lap.track_length(self) -> Size? {
-  if @is_pit_lap or not crosses_each_line_once(@splits) or not flaws.are_short(@gaps, @time()) {
+  if @is_pit_lap
+      or not crosses_each_line_once(@splits)
+      or not lap_lengths.are_short(@gaps, @time()) {
     return none
   }
 
@@ -240,8 +254,8 @@ fn cut_lap(session: Recording, source: Source, cadence: Cadence, index: Size) ->
 
   Lap {
     ..measure_lap(session, source, index),
-    gaps: flaws.gaps_in_lap(session, cadence, index),
-    is_pit_lap: flaws.is_pit_lap(session, session.finishes[index], session.finishes[index + 1]),
+    gaps: missing_samples.gaps_in_lap(session, cadence, index),
+    is_pit_lap: pit_laps.is_pit_lap(session, session.finishes[index], session.finishes[index + 1]),
   }
 }
 

@@ -1,6 +1,6 @@
 // Sorts lifts into kinds: the reference's light ones, and those of the compared lap that aren't
 // just its way through a corner that the reference lifts for too.
-import ./flaws { Gap }
+import ./missing_samples { Gap }
 import ./lifts { Lift, are_in_order, km_h }
 import ./sections { Layout, Section }
 import ./trace { Trace }

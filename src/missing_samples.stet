@@ -1,47 +1,11 @@
-// Finds what makes a lap unfit to be the reference.
-import ./recording { Micros, Millis, PitCrossing, Recording, Sample, to_millis }
-
-pub table Flaw    | description: Str {
-  pits            | "through the pits"
-  missing_samples | "missing samples"
-  not_one_circuit | "not one circuit"
-}
+// Finds where a lap is missing samples.
+import ./recording { Micros, Millis, Recording, Sample, to_millis }
 
 // A time without samples, in milliseconds from the start of its lap.
 pub data Gap { from: Int, to: Int }
 
 // A logger that's slower than this can't show a braking point.
 const max_interval_ms = 1000
-
-// How far a lap's length may be from the usual one. A speed sensor drifts by much less.
-const length_tolerance_percent = 5
-
-// Whether the car may have been in the pit lane between `start` and `end`. An entry counts until
-// the next pit line, and an exit since the last one, so a line that was missed hides no pit lap.
-pub spec fn visits_pits(crossings: [PitCrossing], start: Int, end: Int) -> Bool {
-  any i in 0..crossings.size {
-    if crossings[i].is_entry {
-      crossings[i].time <= end and (i == crossings.size - 1 or start <= crossings[i + 1].time)
-    } else {
-      start <= crossings[i].time and (i == 0 or crossings[i - 1].time <= end)
-    }
-  }
-}
-
-pub fn is_pit_lap(session: Recording, start: Millis, end: Millis) -> Bool {
-  require start < end
-  claim result == visits_pits(session.pit_crossings, start, end)
-
-  // However the pit lines pair up, a lap that crossed one is a pit lap.
-  claim every crossing in session.pit_crossings {
-    if start <= crossing.time <= end { result }
-  }
-
-  crossings = session.pit_crossings
-  index = crossings.partition_point(crossing => crossing.time < start)
-  if index > 0 and crossings[index - 1].is_entry { return true }
-  crossings.get(index) is some(next) and (next.time <= end or not next.is_entry)
-}
 
 // How often the logger samples, as finely as its times tell. A fine one has the usual interval in
 // microseconds.
@@ -271,46 +235,4 @@ fn is_after_skip(samples: [Sample], pace: Pace, i: Size) -> Bool {
   }
 
   2 * step > 3 * pace.interval
-}
-
-// Whether a lap's length is still about right with these gaps, across which it's only an estimate.
-pub fn are_short(gaps: [Gap], lap_time: Size) -> Bool {
-  gaps.all(gap => (gap.to - gap.from) * 100 <= lap_time * length_tolerance_percent)
-}
-
-pub fn is_near_length(length: Size, usual: Size) -> Bool {
-  (length - usual).abs() * 100 <= usual * length_tolerance_percent
-}
-
-// `lengths` has each of the session's laps. A false beacon near the line cuts only a small piece
-// off a lap, so that lap is known by being nearer the usual length with the piece put back. That
-// misses a lap that was long to begin with, so the shorter lap beside a piece is doubted too.
-pub fn is_whole_circuit(lengths: [Size], index: Size, usual: Size) -> Bool {
-  length = lengths[index]
-  is_cut_short = [index - 1, index + 1].any(beside => {
-    lengths.get(beside) is some(piece) and (length + piece - usual).abs() < (length - usual).abs()
-  })
-
-  is_shorter_beside_piece = [-1, 1].any(step => {
-    (some(piece), some(other)) =
-      (lengths.get(index + step), lengths.get(index + 2 * step)) else return false
-    2 * piece < usual and length <= other
-  })
-
-  is_near_length(length, usual) and not is_cut_short and not is_shorter_beside_piece
-}
-
-// Returns the median of the largest group of lengths that agree. A tie goes to the longer, because
-// a piece of a lap, cut off by a false beacon, would otherwise become the fastest lap.
-pub fn usual_length(lengths: [Size]) -> Size? {
-  sorted = lengths.sorted()
-  center = try sorted.max_by(length => (lengths_near(sorted, length).size, length))
-  group = lengths_near(sorted, center)
-  group[group.size / 2]
-}
-
-fn lengths_near(sorted: [Size], center: Size) -> [Size] {
-  first = sorted.partition_point(length => length < center and not is_near_length(length, center))
-  rest = sorted[first..]
-  rest[..rest.partition_point(length => is_near_length(length, center))]
 }
