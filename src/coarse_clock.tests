@@ -15,7 +15,7 @@ fn logged(rate: F64, lost: [Int] = [], jitter: F64 = 1e-9, seed: u64 = 0) -> Rec
 }
 
 fn gaps_in(session: Recording) -> List<Gap> {
-  find_gaps(session, usual_pace(session.samples), 0, 6000)
+  coarse_gaps(session, usual_pace(session.samples), 0, 6000)
 }
 
 // Rounding can leave it unclear which of the steps near a lost sample it was lost from.
@@ -48,7 +48,7 @@ test "a lost sample is found however the times around it were rounded" {
 
 // At the very ends of a session there may be too few seconds to tell, and then it counts as a gap.
 fn inner_gaps(session: Recording) -> List<Gap> {
-  find_gaps(session, usual_pace(session.samples), 1000, 5000)
+  coarse_gaps(session, usual_pace(session.samples), 1000, 5000)
 }
 
 test "a logger's rate needn't be a whole number" {
