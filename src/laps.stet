@@ -60,10 +60,10 @@ spec fn is_split_of(crossed: Split, crossing: SectorCrossing, points: [Point], s
     and start + points[crossed.index].time == crossing.time
 }
 
-pub spec fn has_each_crossing(lap: Lap, session: Recording, start: Int) -> Bool {
+spec fn has_each_crossing(splits: [Split], trace: Trace, session: Recording, start: Int) -> Bool {
   every crossing in session.sector_crossings {
-    not (0 < crossing.time - start < lap.time())
-      or any crossed in lap.splits { is_split_of(crossed, crossing, lap.trace.points, start) }
+    not (0 < crossing.time - start < trace.duration())
+      or any crossed in splits { is_split_of(crossed, crossing, trace.points, start) }
   }
 }
 
@@ -96,15 +96,25 @@ spec fn is_true_to(lap: Lap, session: Recording, cadence: Cadence, index: Size) 
 // Whether the lap's time, points, splits and lifts are what the recording shows for its lap
 // `index`.
 pub spec fn is_measured_from(lap: Lap, session: Recording, index: Size) -> Bool {
+  are_measured_from(lap.trace, lap.splits, lap.lifts, session, index)
+}
+
+spec fn are_measured_from(
+  trace: Trace,
+  splits: [Split],
+  found: [Lift],
+  session: Recording,
+  index: Size,
+) -> Bool {
   (some(start), some(end)) =
     (session.finishes.get(index), session.finishes.get(index + 1)) else return false
-  lap.time() == end - start
-    and follows_samples(lap.trace.points, session.samples, start)
-    and has_each_crossing(lap, session, start)
-    and lifts.miss_no_sample(lap.lifts, session.samples, start, end)
-    and every lift in lap.lifts { lifts.is_in_samples(lift, session.samples, start, end) }
-    and every lift in lap.lifts {
-      if wheel_locks.around(lap.trace, lift.from, lift.to) returns left_out {
+  trace.duration() == end - start
+    and follows_samples(trace.points, session.samples, start)
+    and has_each_crossing(splits, trace, session, start)
+    and lifts.miss_no_sample(found, session.samples, start, end)
+    and every lift in found { lifts.is_in_samples(lift, session.samples, start, end) }
+    and every lift in found {
+      if wheel_locks.around(trace, lift.from, lift.to) returns left_out {
         lifts.is_shed_in(lift, session.samples, start, left_out)
       }
     }
@@ -218,7 +228,7 @@ pub fn measure_again(take laps: List<Lap>, scaled: Recording) -> List<Lap> {
   claim every i in 0..result.size { is_measured_from(result[i], scaled, i) }
 
   for index, edit lap in laps {
-    Lap { trace, splits, lifts: found, .. } = measure_lap(scaled, lap.source, index)
+    Measurement { trace, splits, lifts: found } = measure_lap(scaled, index)
     (lap.trace, lap.splits, lap.lifts) = (trace, splits, found)
   }
 
@@ -252,18 +262,28 @@ fn cut_lap(session: Recording, source: Source, cadence: Cadence, index: Size) ->
   claim is_true_to(result, session, cadence, index)
   claim result.source == source and result.number == index + 1
 
+  Measurement { trace, splits, lifts: found } = measure_lap(session, index)
+  is_one_circuit = crosses_each_line_once(splits)
   Lap {
-    ..measure_lap(session, source, index),
+    source,
+    number: index + 1,
+    trace,
+    splits,
+    lifts: found,
     gaps: missing_samples.gaps_in_lap(session, cadence, index),
     is_pit_lap: pit_laps.is_pit_lap(session, session.finishes[index], session.finishes[index + 1]),
+    is_one_circuit,
   }
 }
 
-// This doesn't look for gaps or pit visits.
-fn measure_lap(session: Recording, source: Source, index: Size) -> Lap {
+// The parts of a lap that depend on the scale of its speeds.
+type Measurement { trace: Trace, splits: List<Split>, lifts: List<Lift> }
+
+fn measure_lap(session: Recording, index: Size) -> Measurement {
   require index + 1 < session.finishes.size and not session.samples.is_empty()
-  claim is_measured_from(result, session, index)
-  claim result.source == source and result.number == index + 1
+  claim are_measured_from(result.trace, result.splits, result.lifts, session, index)
+  claim result.trace.length() > 0 and lifts.are_in_order(result.lifts)
+  claim are_in_place(result.splits, result.trace.points, result.trace.length())
 
   (start, end) = (session.finishes[index], session.finishes[index + 1])
   var trace = Trace.new(session.reading_at(start), session.has_sample_at(start))
@@ -281,17 +301,8 @@ fn measure_lap(session: Recording, source: Source, index: Size) -> Lap {
   }
 
   drive_to_line(edit trace, session, start, end)
-  is_one_circuit = crosses_each_line_once(splits)
-  Lap {
-    source,
-    number: index + 1,
-    trace,
-    splits,
-    lifts: lifts.find(session, start, end, trace),
-    gaps: [],
-    is_pit_lap: false,
-    is_one_circuit,
-  }
+  found = lifts.find(session, start, end, trace)
+  Measurement { trace, splits, lifts: found }
 }
 
 // Adds the samples up to a timing line, and then a point on the line itself.
