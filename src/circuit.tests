@@ -3,7 +3,7 @@
 // checked against where it was driven. Distances are in metres.
 import random
 import ./comparison { Comparison }
-import ./helpers { compare, ramp }
+import ./helpers { add_crossing, add_sample, compare, ramp }
 import ./laps
 import ./marks { Marks, Onset }
 import ./recording { Reading, Recording, Sample }
@@ -180,13 +180,13 @@ fn with_noise(exact: Reading, noise: F64, edit rng: random.Rng) -> Reading {
 
 fn drive(legs: [Leg], noise: F64, seed: u64) -> Comparison {
   var session = Recording.new(), rng = random.new(seed), time = 0, position = 0.0
-  session.add_crossing(0, :finish)
+  add_crossing(edit session, 0, :finish)
   for is_reference in [true, false] {
     for leg in legs {
       (corner, bends) = (leg.shape.move(), leg.bends(is_reference))
       while position < F64(leg_length) {
         exact = reading_at(position, corner, bends, leg.has_tap)
-        session.add_sample(Sample { time, reading: with_noise(exact, noise, edit rng) })
+        add_sample(edit session, Sample { time, reading: with_noise(exact, noise, edit rng) })
         position += exact.speed / 3600.0 * F64(interval_ms)
         time += interval_ms
       }
@@ -195,7 +195,7 @@ fn drive(legs: [Leg], noise: F64, seed: u64) -> Comparison {
     }
 
     overshoot = (position / F64(top_speed) * 3600.0).to_int_clamped(0, interval_ms)
-    session.add_crossing(time - overshoot, :finish)
+    add_crossing(edit session, time - overshoot, :finish)
   }
 
   all = laps.split(session)

@@ -1,5 +1,5 @@
 import random
-import ./helpers { coasting }
+import ./helpers { add_sample, coasting }
 
 // Six seconds from a logger that takes `rate` samples a second, without those numbered in `lost`.
 // Each sample's time is off by up to `jitter` ms, and is then read to the millisecond.
@@ -8,7 +8,9 @@ fn logged(rate: F64, lost: [Int] = [], jitter: F64 = 1e-9, seed: u64 = 0) -> Rec
   for i in 0..=(6.0 * rate).ceil().to_int_clamped(0, 6000) {
     exact = F64(i) * 1000.0 / rate + jitter * (2.0 * noise.float() - 1.0)
     time = exact.round().to_int_clamped(-1, 7000)
-    if not lost.has(i) { session.add_sample(Sample { time, reading: coasting(36.0) }) }
+    if not lost.has(i) {
+      add_sample(edit session, Sample { time, reading: coasting(36.0) })
+    }
   }
 
   session

@@ -7,6 +7,14 @@ import ./laps { Lap }
 import ./recording { Line, Millis, Reading, Recording, Sample }
 import ./session_file
 
+pub fn add_sample(edit session: Recording, sample: Sample) {
+  session.add_fine_sample(sample.time * 1000, sample.reading)
+}
+
+pub fn add_crossing(edit session: Recording, time: Millis, line: Line) {
+  session.add_fine_crossing(time * 1000, line)
+}
+
 // Has a sample every `interval` from 0 to `end`, apart from those for which `reading` returns none.
 pub fn record(
   end: Millis,
@@ -16,10 +24,10 @@ pub fn record(
 ) -> Recording {
   var session = Recording.new()
   for time in 0..=end by interval {
-    if reading(time) is some(found) { session.add_sample(Sample { time, reading: found }) }
+    if reading(time) is some(found) { add_sample(edit session, Sample { time, reading: found }) }
   }
 
-  for (time, line) in crossings { session.add_crossing(time, line) }
+  for (time, line) in crossings { add_crossing(edit session, time, line) }
   session
 }
 

@@ -1,4 +1,4 @@
-import ./helpers { coasting, file_of, opened, plain_lap, record, steady }
+import ./helpers { add_crossing, add_sample, coasting, file_of, opened, plain_lap, record, steady }
 import ./recording { Line, Sample }
 import ./screens { rows_after }
 
@@ -69,10 +69,10 @@ test "a logger's jitter isn't a missing sample, but a very slow logger's wait is
   interval = each(100, 2000)
   var session = Recording.new()
   for i in 0..=100 {
-    session.add_sample(Sample { time: i * interval + i % 3 * 10, reading: coasting(36.0) })
+    add_sample(edit session, Sample { time: i * interval + i % 3 * 10, reading: coasting(36.0) })
   }
 
-  for time in [0, 100 * interval] { session.add_crossing(time, :finish) }
+  for time in [0, 100 * interval] { add_crossing(edit session, time, :finish) }
   expect flaws_of(session) == [if interval == 100 { none } else { :missing_samples }]
 }
 
@@ -101,10 +101,10 @@ test "at 700 or 800 samples a second, only a lap that lost one is flawed" {
   var session = Recording.new()
   for i in 0..=6 * rate {
     if i == 3 * rate + lost { continue }
-    session.add_sample(Sample { time: (i * 1000 + rate / 2) / rate, reading: coasting(36.0) })
+    add_sample(edit session, Sample { time: (i * 1000 + rate / 2) / rate, reading: coasting(36.0) })
   }
 
-  for time in 0..=6000 by 2000 { session.add_crossing(time, :finish) }
+  for time in 0..=6000 by 2000 { add_crossing(edit session, time, :finish) }
   expect flaws_of(session) == [none, :missing_samples, none]
 }
 

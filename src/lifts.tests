@@ -1,10 +1,10 @@
 import random
-import ./helpers { Lock, off_during, ramp, record }
+import ./helpers { Lock, add_crossing, add_sample, off_during, ramp, record }
 import ./laps
 import ./recording { Line, Reading }
 
 fn lifts_in(take session: Recording, start: Millis, end: Millis) -> List<Lift> {
-  for time in [start, end] { session.add_crossing(time, :finish) }
+  for time in [start, end] { add_crossing(edit session, time, :finish) }
   laps.split(session)[0].lifts
 }
 
@@ -44,7 +44,7 @@ fn shed_with(interval: Int, speed: fn(Int) -> F64) -> F64 {
   var session = Recording.new()
   for time in 0..=10_000 by interval {
     reading = Reading { ..off_during([(7500, 8500)], time), speed: speed(time) }
-    session.add_sample(Sample { time, reading })
+    add_sample(edit session, Sample { time, reading })
   }
 
   [lift] = lifts_in(session, 0, 10_000) else panic("it has one lift")

@@ -1,5 +1,8 @@
 import ./corners
-import ./helpers { Drive, Lock, coasting, file_of, is_within, one_lap, opened, plain_lap, ramp }
+import ./helpers {
+  Drive, Lock, add_crossing, add_sample, coasting, file_of, is_within, one_lap, opened, plain_lap,
+  ramp,
+}
 import ./laps { Lap }
 import ./recording { Reading, Recording, Sample }
 import ./screens { marks_of, rows_of, screen_of, table_of, zoom_of }
@@ -121,11 +124,11 @@ test "wherever a wheel locks, the lowest speed is the car's own" (lock: Lock) {
   for time in 0..=15_000 by interval {
     // Unlike `usual_speed`, this is rounded at the bottom, as a car's is.
     real = min(80.0 + 10.0 * (F64(time - 8000) / 1000.0).powi(2), 200.0)
-    session.add_sample(Sample { time, reading: coasting(real - lock.error_at(time)) })
+    add_sample(edit session, Sample { time, reading: coasting(real - lock.error_at(time)) })
     if lock.error_at(time) > deepest { deepest = lock.error_at(time) }
   }
 
-  for time in [0, 15_000] { session.add_crossing(time, :finish) }
+  for time in [0, 15_000] { add_crossing(edit session, time, :finish) }
   found = mark_only_corner(laps.split(session)[0]).marks
 
   // The viewer calls anything under 2 km/h the same. If the samples catch only the edge of a lock,

@@ -2,7 +2,7 @@
 // of the next or the last. Distances are in metres.
 import random
 import ./comparison { Comparison }
-import ./helpers { Drive, compare, ramp, two_laps }
+import ./helpers { Drive, add_crossing, add_sample, compare, ramp, two_laps }
 import ./laps
 import ./marks { Marks }
 import ./recording { Reading, Recording, Sample }
@@ -126,7 +126,7 @@ fn speeds_of(line: [Taken], length: Int) -> List<(Int, F64)> {
 fn drive(reference: [Taken], lap: [Taken], noise: F64, seed: u64) -> Comparison {
   length = reference[reference.size - 1].exit() + 1000
   var session = Recording.new(), rng = random.new(seed), time = 0, position = 0
-  session.add_crossing(0, :finish)
+  add_crossing(edit session, 0, :finish)
   for line in [reference, lap] {
     speeds = speeds_of(line, length)
     while position < length * 1000 {
@@ -137,13 +137,13 @@ fn drive(reference: [Taken], lap: [Taken], noise: F64, seed: u64) -> Comparison 
         brake: if line.any(turn => turn.braking <= metres < turn.apex) { 80.0 } else { 0.0 },
       }
 
-      session.add_sample(Sample { time, reading })
+      add_sample(edit session, Sample { time, reading })
       position += (speed / 3.6 * F64(interval_ms)).round().to_int() else panic("it's a car")
       time += interval_ms
     }
 
     position -= length * 1000
-    session.add_crossing(time - interval_ms, :finish)
+    add_crossing(edit session, time - interval_ms, :finish)
   }
 
   all = laps.split(session)

@@ -110,10 +110,6 @@ pub fn Recording.last_sample_time(self) -> Micros? {
   if @fine_times is some(times) { times.last() } else { (try @samples.last()).time * 1000 }
 }
 
-pub fn Recording.add_sample(edit self, sample: Sample) {
-  @add_fine_sample(sample.time * 1000, sample.reading)
-}
-
 // The first sample in a millisecond stands for any other.
 pub fn Recording.add_fine_sample(edit self, time: Micros, reading: Reading) {
   require @last_sample_time() is not some(last) or last < time
@@ -127,10 +123,6 @@ pub fn Recording.add_blank(edit self, time: Millis) {
   require @blanks.is_empty() or @blanks[@blanks.size - 1] <= time
 
   @blanks.push(time)
-}
-
-pub fn Recording.add_crossing(edit self, time: Millis, line: Line) {
-  @add_fine_crossing(time * 1000, line)
 }
 
 // Crossings have to be added in order of time.
