@@ -3,7 +3,7 @@ import ./app { App }
 import ./comparison { Comparison }
 import ./demo
 import ./file_pair { Names }
-import ./laps { Lap }
+import ./laps { Flaw, Lap }
 import ./recording { Line, Millis, Reading, Recording, Sample }
 import ./session_file
 
@@ -253,4 +253,11 @@ pub fn lap_of(readings: [Reading]) -> Lap {
 // The car covers 10 m each second.
 pub fn off_during(periods: [(Int, Int)], time: Int) -> Reading {
   Reading { speed: 36.0, throttle: if is_within(periods, time) { 0.0 } else { 100.0 }, brake: 0.0 }
+}
+
+pub fn flaws_of(session: Recording) -> List<Flaw?> { laps.split(session).map(lap => lap.flaw()) }
+
+// Four laps of 10 s, with these other crossings.
+pub fn four_laps(others: [(Int, Line)]) -> Recording {
+  steady(40_000, List.filled_by(5, i => (i * 10_000, Line.finish)) + others)
 }

@@ -1,7 +1,6 @@
 // A slow model of which lifts are told, written from the rules and checked against the program's
 // words on drawn laps.
 import ./comparison { Comparison }
-import ./wheel_locks
 import ./helpers { compare, ramp, record }
 import ./laps
 import ./lift_kinds { ClassifiedLift }
@@ -10,6 +9,7 @@ import ./marks
 import ./recording { Line, Reading, Sample }
 import ./sections { Section }
 import ./trace { Trace }
+import ./wheel_locks
 import ./wording { corner_differences, how, metres }
 
 table Pedals  | throttle: F64 | brake: F64 {
