@@ -2,11 +2,11 @@
 import ./alignment
 import ./baseline { Baseline, ReferenceCorner }
 import ./corners
-import ./missing_samples { Gap }
 import ./laps { Lap }
 import ./lift_kinds { ClassifiedLift }
 import ./lifts { Lift }
 import ./marks { Marks, Site }
+import ./missing_samples { Gap }
 import ./recording { Recording, Sample }
 import ./sections { Layout, Section }
 import ./trace { Point, Trace, are_same_points, follows_samples }

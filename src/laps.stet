@@ -1,11 +1,11 @@
 // Splits a session into laps, and measures each one's distance from its speed.
-import ./wheel_locks
 import ./lap_lengths
+import ./lifts { Lift }
 import ./missing_samples { Cadence, Gap }
 import ./pit_laps
-import ./lifts { Lift }
 import ./recording { Millis, Reading, Recording, SectorCrossing }
 import ./trace { Point, Trace, follows_samples }
+import ./wheel_locks
 
 // The point of a lap's trace at which it crossed a sector line.
 pub data Split { line: Int, index: Size }

@@ -1,7 +1,7 @@
 // Sorts lifts into kinds: the reference's light ones, and those of the compared lap that aren't
 // just its way through a corner that the reference lifts for too.
-import ./missing_samples { Gap }
 import ./lifts { Lift, are_in_order, km_h }
+import ./missing_samples { Gap }
 import ./sections { Layout, Section }
 import ./trace { Trace }
 

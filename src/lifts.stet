@@ -1,7 +1,7 @@
 // Finds where a lap came off the throttle, and how much speed it shed there.
-import ./wheel_locks
 import ./recording { Millis, Recording, Sample }
 import ./trace { Trace }
+import ./wheel_locks
 
 part lifts_spec
 
