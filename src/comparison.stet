@@ -122,6 +122,7 @@ pub fn Comparison.new(reference: Lap, lap: Lap) -> Comparison {
     each.is_notable()
       == (lift_kinds.is_worth_telling(each.lift, aligned, usual.light) and each.kind is not :own)
   } by {
+    // A lift's kind already says how it compares with the light ones.
     lift_kinds.notable_is_worth_telling(each, lap.lifts, aligned, usual.light)
   }
 

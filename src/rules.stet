@@ -70,8 +70,10 @@ pub proof fn marks_are_in_samples(both: Comparison, first: Origin, second: Origi
     }
   }
 
-  // Each trace follows its samples, and aligning a lap only moves its points along the track.
+  // Each trace follows its samples.
   prove follows_samples(both.reference.trace.points, first.session.samples, first.start())
+
+  // Aligning a lap only moves its points along the track.
   prove follows_samples(both.lap.trace.points, second.session.samples, second.start())
 }
 
